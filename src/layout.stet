@@ -1,0 +1,75 @@
+// Which column sits where in a row, under the old header and under the new one.
+
+pub type Layout {
+  pub readonly before: List<Text>,
+  pub readonly after: List<Text>,
+  moves: List<Size?>,  // where each old position went, if that's known
+}
+  claim @moves.size == @before.size
+  // A position only ever moves to a column of the same name.
+  claim every from in 0..@moves.size {
+    if @moves[from] is some(to) { to < @after.size and @after[to] == @before[from] }
+  }
+
+// Why a position has no counterpart in the new layout.
+pub type Obstacle =
+  | removed(Text)
+  | repeated(Text)  // Several columns share this name, so nothing says which went where.
+  | outside         // The use doesn't fit the old layout.
+
+fn only_position(names: [Text], name: Str) -> Size? {
+  claim if result is some(at) { at < names.size and names[at] == name }
+  claim (result is not none) == (names.count(each => each == name) == 1)
+
+  if names.count(each => each == name) != 1 { return none }
+  try names.find_where(each => each == name)
+}
+
+// The layout of a whole row.
+pub fn Layout.between(before: [Text], after: [Text]) -> Layout {
+  claim result.before == before and result.after == after
+
+  // A name that each header has once is always followed, and no other is.
+  claim every from, name in before {
+    (result.moves[from] is not none)
+      == (before.count(each => each == name) == 1 and after.count(each => each == name) == 1)
+  }
+
+  moves = before.map(name => {
+    _ = try only_position(before, name)
+    only_position(after, name)
+  })
+
+  Layout { before, after, moves }
+}
+
+// What Python's `names[index]` gives, or none where it raises IndexError.
+pub spec fn name_at(names: [Text], index: Int) -> Text? {
+  if index < 0 { names.get(names.size + index) } else { names.get(index) }
+}
+
+// Returns the index that now reaches what `index` did, counted from the same end.
+pub fn Layout.new_index(self, index: Int) -> Int {
+  claim if succeeds {
+    name_at(@before, index) is some(name) and name_at(@after, result) == name
+  }
+
+  claim if succeeds { (result < 0) == (index < 0) }
+  claim if name_at(@before, index) is some(name) and not @after.has(name) { fails :removed(_) }
+  claim succeeds
+    == (-@before.size <= index < @before.size
+      and @moves[if index < 0 { @before.size + index } else { index }] is not none)
+
+  from = if index < 0 { @before.size + index } else { index }
+  if not (0 <= from < @before.size) { fail Obstacle.outside }
+  to = @new_position(from)
+  if index < 0 { to - @after.size } else { to }
+}
+
+fn Layout.new_position(self, from: Size) -> Size {
+  require from < @before.size
+
+  if @moves[from] is some(to) { return to }
+  name = @before[from]
+  fail if @after.has(name) { Obstacle.repeated(name) } else { Obstacle.removed(name) }
+}
