@@ -1,0 +1,1 @@
+"""Turns Python scripts into the steps that steps.stet describes."""
