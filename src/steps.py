@@ -1,11 +1,39 @@
 """The Python side of steps.stet."""
+import sys
+
+from lowering.builder import Builder
 from lowering.source import Source
-from stet import Unreadable
+from lowering.statements import Statements
+from stet import Program, ScopeKind, Unreadable
+
+PARSING_DEPTH = 1000
+
+# ast allows three levels of nesting for each frame of the limit, and a level takes a few frames to lower.
+LOWERING_DEPTH = 30 * PARSING_DEPTH
+
+
+def read(data):
+    sys.setrecursionlimit(PARSING_DEPTH)
+    try:
+        return Source(data)
+    except SyntaxError as error:
+        return Unreadable(error.lineno or 1, error.msg)
 
 
 def check(source):
-    try:
-        Source(source)
-    except SyntaxError as error:
-        return Unreadable(error.lineno or 1, error.msg)
-    return None
+    result = read(source)
+    return result if isinstance(result, Unreadable) else None
+
+
+def lower(scripts):
+    sources = {number: read(script.source) for number, script in enumerate(scripts)}
+    unreadable = {number: source for number, source in sources.items() if isinstance(source, Unreadable)}
+    builder = Builder()
+    for number in sources:
+        builder.add_scope(ScopeKind.script, number)
+
+    sys.setrecursionlimit(LOWERING_DEPTH)
+    for number, source in sources.items():
+        if number not in unreadable:
+            Statements(builder, number, source).block(source.tree.body)
+    return Program(builder.steps, builder.scopes, unreadable)

@@ -1,8 +1,44 @@
-// Has Python's ast read the scripts. steps.py answers the port.
+// Has Python's ast turn the scripts into a flat list of steps. steps.py answers the port.
+//
+// A step is one operation, and names the steps that give it its operands. Branches and loops are
+// gone: a name that may hold several values becomes an `either` of them.
+import ./patch { Span }
 
+pub type StepId = Size
+pub type ScopeId = Size
+
+pub data Script { name: Text, source: List<u8> }
+
+// The first scopes are the scripts themselves, in order.
+pub data Program { steps: List<Step>, scopes: List<Scope>, unreadable: Map<ScopeId, Unreadable> }
 pub data Unreadable { line: Size, reason: Text }
 
+// `scope` is the script or function that runs the step.
+pub data Step { op: Op, scope: ScopeId, span: Span, line: Size }
+
+pub type ScopeKind = script | function | class
+pub data Scope { kind: ScopeKind, script: Size }
+
+// A name that another scope can read. It holds every value that it's ever given.
+pub data Variable { scope: ScopeId, name: Text }
+
+// `digits` leaves out any minus sign.
+pub data Number { value: Int, digits: Span }
+
+pub type Op =
+  | nothing  // None
+  | number(Number)
+  | opaque(List<StepId>)  // uses all of each operand, and gives a value that isn't followed
+  | either(List<StepId>)
+  | condition(StepId)  // tests whether a value is true
+  | load(Variable)
+  | store(Variable, StepId)
+  | item(StepId)           // what a loop over the value gives
+  | index(StepId, StepId)  // a value and a position in it
+
 pub port Python {
+  lower(scripts: [Script]) readonly -> Program
+
   // Says why a script can't be parsed, or returns none if it can.
   check(source: [u8]) readonly -> Unreadable?
 }

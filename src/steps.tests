@@ -12,3 +12,48 @@ test "a script that Python can't read is refused, with its line" {
   expect Python.check("x = \u{0}") is not none
   expect Python.check("x = {"-".repeat(100_000)}1") is not none
 }
+
+// The numbers that may be the position in the script's last subscript.
+fn positions(source: Str) -> List<Int> {
+  steps = Python.lower([Script { name: "a.py", source: source.bytes }]).steps
+  last = steps.last_where(step => step.op is :index(_, _)) else panic("there's a subscript")
+  :index(_, position) = last.op else panic("it's a subscript")
+  var seen = Set.of([position]), numbers = List<Int>(), at = 0
+  while at < seen.size {
+    match steps[seen.key_at(at)].op {
+      :number(number) => numbers.push(number.value)
+      :either(choices) => seen.extend(choices)
+      :load(variable) => for step in steps {
+        if step.op is :store(stored, value) and stored == variable { seen.add(value) }
+      }
+      else => {}
+    }
+
+    at += 1
+  }
+
+  numbers.sorted()
+}
+
+test positions {
+  "i = 1\ni = -2\nr[i]"                                     => [-2]
+  "i = 1\nif c: i = 2\nr[i]"                                => [1, 2]
+  "i = 1\nif c:\n  i = 2\n  raise E\nr[i]"                  => [1]
+  "i = 1\nwhile c:\n  r[i]\n  i = 2"                        => [1, 2]
+  "for x in y:\n  i = 1\n  if c: break\n  i = 2\nelse:\n  i = 3\nr[i]" => [1, 2, 3]
+  "i = 1\ntry:\n  i = 2\n  f()\n  i = 3\nexcept E:\n  r[i]" => [1, 2, 3]
+  "i = 1\ntry:\n  i = 2\nexcept E:\n  raise\nr[i]"          => [2]
+  "i = 1\nwith suppress(E):\n  i = 2\nr[i]"                 => [1, 2]
+  "i = 1\nmatch c:\n  case 0: i = 2\nr[i]"                  => [1, 2]
+  "i = 1\nc and (i := 2)\nr[i]"                             => [1, 2]
+  "i = 1\n[0 for i in y]\nr[i]"                             => [1]
+  "i = 1\ndef f(i): r[i]"                                   => []
+  "i = 1\ndef f(): r[i]\ni = 2"                             => [1, 2]
+  "i = 1\ndef f():\n  global i\n  i = 2\nr[i]"              => [1, 2]
+  "def f():\n  i = 1\n  def g():\n    nonlocal i\n    i = 2\n  r[i]" => [1, 2]
+  "i = 1\nclass C:\n  i = 2\n  def f(self): r[i]"           => [1]
+}
+
+test "a long chain of operators doesn't exhaust Python's stack" {
+  expect positions("r[1]{" + x".repeat(2500)}") == [1]
+}

@@ -1,0 +1,80 @@
+"""Collects the steps, and keeps track of which one each name holds."""
+import contextlib
+
+from stet import Op, Scope, Span, Step, Variable
+
+from .names import Names
+
+
+class Builder:
+    def __init__(self):
+        self.steps, self.scopes = [], []
+
+    def add_scope(self, kind, script):
+        self.scopes.append(Scope(kind, script))
+        return len(self.scopes) - 1
+
+
+class Emitter:
+    """Adds the steps of one script. Each method that adds a value returns its step's number."""
+
+    def __init__(self, builder, script, source):
+        self.builder, self.script, self.source = builder, script, source
+        self.running = script
+        self.names = Names("script", script, None, source.tree.body)
+
+    def span(self, node):
+        return Span(*self.source.span(node))
+
+    def emit(self, op, node):
+        self.builder.steps.append(Step(op, self.running, self.span(node), node.lineno))
+        return len(self.builder.steps) - 1
+
+    def opaque(self, node, *operands):
+        return self.emit(Op.opaque(list(operands)), node)
+
+    def either(self, node, *steps):
+        steps = list(dict.fromkeys(steps))
+        return steps[0] if len(steps) == 1 else self.emit(Op.either(steps), node)
+
+    @contextlib.contextmanager
+    def inside(self, names):
+        outer = self.names, self.running
+        self.names = names
+        if names.kind == "function":
+            self.running = names.scope
+        yield
+        self.names, self.running = outer
+
+    def read(self, name, node):
+        owner, is_running = self.names.owner(name)
+        if not owner:
+            return self.opaque(node)
+        if is_running and name not in owner.volatile:
+            return owner.current[name] if name in owner.current else self.opaque(node)
+        return self.emit(Op.load(Variable(owner.scope, name + owner.suffix)), node)
+
+    def bind(self, name, step, node):
+        owner, is_running = self.names.owner(name, is_binding=True)
+        if not owner:
+            self.opaque(node, step)
+            return
+        self.emit(Op.store(Variable(owner.scope, name + owner.suffix), step), node)
+        if is_running:
+            owner.current[name] = step
+            owner.history.append((name, step))
+
+    def merge(self, node, states):
+        """Continues from any of several states, each of which was once `names.current`."""
+        merged = dict(states[0])
+        for state in states[1:]:
+            for name, step in state.items():
+                if merged.setdefault(name, step) != step:
+                    merged[name] = self.either(node, merged[name], step)
+        self.names.current = merged
+
+    def allow_any_since(self, node, mark):
+        """Lets each name also hold whatever it was given after `mark`, which was the length of its history."""
+        current = self.names.current
+        for name, step in self.names.history[mark:]:
+            current[name] = self.either(node, current.get(name, step), step)

@@ -1,0 +1,125 @@
+"""Lowers expressions. One that has no method here uses all of its parts, which is always safe."""
+import ast
+
+from stet import Number, Op, ScopeKind
+
+from .builder import Emitter
+from .names import Names
+
+
+def literal_number(node):
+    """Returns an integer literal's value and the node of its digits, or None."""
+    match node:
+        case ast.Constant(value=value) if type(value) is int and value < 2**63:
+            return value, node
+        case ast.UnaryOp(op=ast.USub(), operand=ast.Constant(value=value)) if type(value) is int and 0 < value < 2**63:
+            return -value, node.operand
+
+
+class Expressions(Emitter):
+    def value(self, node):
+        if literal := literal_number(node):
+            return self.number(node, *literal)
+        return getattr(self, "lower_" + type(node).__name__, self.use_parts)(node)
+
+    def use_parts(self, node):
+        parts = [part for part in ast.iter_child_nodes(node) if isinstance(part, (ast.expr, ast.keyword))]
+        return self.opaque(node, *[self.value(part) for part in parts])
+
+    def number(self, node, value, digits):
+        return self.emit(Op.number(Number(value, self.span(digits))), node)
+
+    def condition(self, node):
+        step = self.value(node)
+        self.emit(Op.condition(step), node)
+        return step
+
+    def item(self, node):
+        return self.emit(Op.item(self.value(node)), node)
+
+    def lower_Constant(self, node):
+        return self.emit(Op.nothing, node) if node.value is None else self.opaque(node)
+
+    def lower_Name(self, node):
+        return self.read(node.id, node)
+
+    def lower_NamedExpr(self, node):
+        step = self.value(node.value)
+        self.bind(node.target.id, step, node)
+        return step
+
+    def lower_Await(self, node):
+        return self.value(node.value)
+
+    def lower_IfExp(self, node):
+        self.condition(node.test)
+        return self.either(node, self.value(node.body), self.value(node.orelse))
+
+    def lower_BoolOp(self, node):
+        tested = [self.condition(part) for part in node.values[:-1]]
+        return self.either(node, *tested, self.value(node.values[-1]))
+
+    def lower_UnaryOp(self, node):
+        if not isinstance(node.op, ast.Not):
+            return self.use_parts(node)
+        self.condition(node.operand)
+        return self.opaque(node)
+
+    def lower_Compare(self, node):
+        match node.ops:
+            case [ast.Is() | ast.IsNot()]:
+                self.value(node.left)
+                self.value(node.comparators[0])
+                return self.opaque(node)
+            case [ast.In() | ast.NotIn()]:
+                return self.opaque(node, self.value(node.left), self.item(node.comparators[0]))
+        return self.use_parts(node)
+
+    def lower_Subscript(self, node):
+        return self.emit(Op.index(self.value(node.value), self.value(node.slice)), node)
+
+    def comprehension(self, node, finish):
+        """Runs a comprehension's loops, and returns what `finish` gives inside them."""
+        first = self.item(node.generators[0].iter)
+        targets = [loop.target for loop in node.generators]
+        with self.inside(Names("comprehension", self.running, self.names, targets, suffix=f"@{first}")):
+            for loop in node.generators:
+                self.assign(loop.target, first if loop is node.generators[0] else self.item(loop.iter))
+                for test in loop.ifs:
+                    self.condition(test)
+            return finish()
+
+    def lower_SetComp(self, node):
+        return self.comprehension(node, lambda: self.opaque(node, self.value(node.elt)))
+
+    lower_ListComp = lower_GeneratorExp = lower_SetComp
+
+    def lower_DictComp(self, node):
+        return self.comprehension(node, lambda: self.opaque(node, self.value(node.key), self.value(node.value)))
+
+    def lower_Lambda(self, node):
+        return self.function(node, [ast.copy_location(ast.Return(node.body), node.body)])
+
+    def function(self, node, body):
+        self.opaque(node, *[self.value(default) for default in node.args.defaults + node.args.kw_defaults if default])
+        parameters = [part for part in ast.iter_child_nodes(node.args) if isinstance(part, ast.arg)]
+        scope = self.builder.add_scope(ScopeKind.function, self.script)
+        with self.inside(Names("function", scope, self.names, body, [each.arg for each in parameters])):
+            for parameter in parameters:
+                self.bind(parameter.arg, self.opaque(parameter), parameter)
+            self.block(body)
+        return self.opaque(node)
+
+    def assign(self, target, step):
+        if isinstance(target, ast.Name):
+            self.bind(target.id, step, target)
+            return
+        self.opaque(target, step)
+        match target:
+            case ast.Tuple() | ast.List():
+                for part in target.elts:
+                    self.assign(part, self.opaque(part))
+            case ast.Starred():
+                self.assign(target.value, self.opaque(target))
+            case _:
+                self.value(target)

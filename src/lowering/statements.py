@@ -1,0 +1,139 @@
+"""Lowers statements, and works out which values each name may hold where paths meet."""
+import ast
+
+from stet import Op, ScopeKind
+
+from .expressions import Expressions
+from .names import Names, bound_names
+
+JUMPS = (ast.Return, ast.Raise, ast.Continue, ast.Break)
+
+
+class Statements(Expressions):
+    def block(self, body):
+        for statement in body:
+            getattr(self, "run_" + type(statement).__name__, self.run_other)(statement)
+
+    def run_other(self, node):
+        self.use_parts(node)
+        for name in bound_names([node]):
+            self.bind(name, self.opaque(node), node)
+
+    def run_Expr(self, node):
+        self.value(node.value)
+
+    def run_Assert(self, node):
+        self.condition(node.test)
+        if node.msg:
+            self.opaque(node.msg, self.value(node.msg))
+
+    def run_Assign(self, node):
+        step = self.value(node.value)
+        for target in node.targets:
+            self.assign(target, step)
+
+    def run_AnnAssign(self, node):
+        if node.value:
+            self.assign(node.target, self.value(node.value))
+
+    def run_FunctionDef(self, node):
+        self.define(node, self.function(node, node.body))
+
+    def run_ClassDef(self, node):
+        self.opaque(node, *[self.value(part) for part in node.bases + node.keywords])
+        scope = self.builder.add_scope(ScopeKind.class_, self.script)
+        with self.inside(Names("class", scope, self.names, node.body)):
+            self.block(node.body)
+        self.define(node, self.opaque(node))
+
+    def define(self, node, step):
+        for decorator in reversed(node.decorator_list):
+            step = self.opaque(decorator, self.value(decorator), step)
+        self.bind(node.name, step, node)
+
+    def branches(self, node, branches):
+        """Runs each (node, block) from the same state. `node` is a case or a handler that starts it, or None."""
+        start, ends = self.names.current, []
+        for head, body in branches:
+            self.names.current = dict(start)
+            if head:
+                self.start_branch(head)
+            self.block(body)
+            if not (body and isinstance(body[-1], JUMPS)):
+                ends.append(self.names.current)
+        self.merge(node, ends or [start])
+
+    def start_branch(self, head):
+        if isinstance(head, ast.ExceptHandler):
+            if head.name:
+                self.bind(head.name, self.opaque(head), head)
+            return
+        for name in bound_names([head.pattern]):
+            self.bind(name, self.opaque(head.pattern), head.pattern)
+        for part in ast.walk(head.pattern):
+            if isinstance(part, ast.MatchValue):
+                self.use_parts(part)
+        if head.guard:
+            self.condition(head.guard)
+
+    def run_If(self, node):
+        self.condition(node.test)
+        self.branches(node, [(None, node.body), (None, node.orelse)])
+
+    def run_Match(self, node):
+        self.opaque(node.subject, self.value(node.subject))
+        self.branches(node, [(case, case.body) for case in node.cases] + [(None, [])])
+
+    def loop(self, node, start_pass):
+        """Before each pass and after the last, a name may hold anything that the loop gives it."""
+        names, choices = self.names, {}
+        for name in bound_names([node]):
+            choices[name] = [names.current[name]] if name in names.current else []
+            names.current[name] = self.emit(Op.either(choices[name]), node)
+        start, mark = dict(names.current), len(names.history)
+        start_pass()
+        self.block(node.body)
+        for name, step in names.history[mark:]:
+            if name in choices:
+                choices[name].append(step)  # This adds to the step above.
+        names.current = start
+        self.branches(node, [(None, node.orelse), (None, [])])
+
+    def run_For(self, node):
+        item = self.item(node.iter)
+        self.loop(node, lambda: self.assign(node.target, item))
+
+    def run_While(self, node):
+        self.loop(node, lambda: self.condition(node.test))
+
+    def run_Try(self, node):
+        start, mark = dict(self.names.current), len(self.names.history)
+        self.block(node.body)
+        finished = self.names.current
+        self.names.current = dict(start)
+        self.allow_any_since(node, mark)
+        self.branches(node, [(handler, handler.body) for handler in node.handlers])
+        handled = self.names.current
+        self.names.current = finished
+        self.block(node.orelse)
+        if any(not isinstance(handler.body[-1], JUMPS) for handler in node.handlers):
+            self.merge(node, [self.names.current, handled])
+        if node.finalbody:
+            self.merge(node, [self.names.current, start])
+            self.allow_any_since(node, mark)
+            self.block(node.finalbody)
+
+    def run_With(self, node):
+        for item in node.items:
+            step = self.value(item.context_expr)
+            if item.optional_vars:
+                self.assign(item.optional_vars, step)
+        start, mark = dict(self.names.current), len(self.names.history)
+        self.block(node.body)
+
+        # A manager that isn't given a name may be one that swallows errors, as contextlib.suppress does.
+        if any(not item.optional_vars for item in node.items):
+            self.merge(node, [self.names.current, start])
+            self.allow_any_since(node, mark)
+
+    run_AsyncFunctionDef, run_AsyncFor, run_AsyncWith, run_TryStar = run_FunctionDef, run_For, run_With, run_Try
