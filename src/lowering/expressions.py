@@ -37,6 +37,9 @@ class Expressions(Emitter):
     def item(self, node):
         return self.emit(Op.item(self.value(node)), node)
 
+    def list_of(self, node, item):
+        return self.emit(Op.collect(item), node)
+
     def lower_Constant(self, node):
         return self.emit(Op.nothing, node) if node.value is None else self.opaque(node)
 

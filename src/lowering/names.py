@@ -38,6 +38,17 @@ def declared(nodes, kind):
     return {name for node in nodes if isinstance(node, kind) for name in node.names}
 
 
+def imports(nodes):
+    """Yields each name that these nodes import, with the dotted name of what it stands for."""
+    for node in nodes:
+        if isinstance(node, ast.Import):
+            for alias in node.names:
+                yield name_bound_by(alias), alias.name if alias.asname else name_bound_by(alias)
+        elif isinstance(node, ast.ImportFrom):
+            for alias in node.names:
+                yield name_bound_by(alias), f"{node.module or ''}.{alias.name}"
+
+
 class Names:
     """The names of one script, function, class or comprehension."""
 
@@ -54,6 +65,8 @@ class Names:
         if not parent:
             self.bound |= self.volatile
 
+        reassigned = {name_bound_by(node) for node in own if not isinstance(node, ast.alias)}
+        self.imports = {name: origin for name, origin in imports(own) if name not in reassigned}
         self.current = {}  # The step that each name holds at this point.
         self.history = []  # Every (name, step) that has been bound so far.
 
@@ -71,3 +84,12 @@ class Names:
             is_running = is_running and names.kind != "function"
             names = names.parent
         return None, False
+
+    def full_name(self, node):
+        """Returns the dotted name of a builtin or of something imported, such as csv.reader, or None."""
+        if isinstance(node, ast.Attribute):
+            base = self.full_name(node.value)
+            return base and f"{base}.{node.attr}"
+        if isinstance(node, ast.Name):
+            owner, _ = self.owner(node.id)
+            return owner.imports.get(node.id) if owner else node.id

@@ -3,13 +3,13 @@ import ast
 
 from stet import Op, ScopeKind
 
-from .expressions import Expressions
+from .library import Library
 from .names import Names, bound_names
 
 JUMPS = (ast.Return, ast.Raise, ast.Continue, ast.Break)
 
 
-class Statements(Expressions):
+class Statements(Library):
     def block(self, body):
         for statement in body:
             getattr(self, "run_" + type(statement).__name__, self.run_other)(statement)

@@ -1,0 +1,155 @@
+// Works out what each step's value may be, without looking at the headers.
+//
+// Every value is a set of shapes. The sets only grow, and a step is run again whenever one that it
+// read has grown, so at the end each holds all that can reach it.
+import ./steps { Program, ScopeId, StepId, Variable }
+
+// A step as it's run for one chain of calls.
+pub data Node { step: StepId, context: Size }
+
+pub type Shape =
+  | nothing
+  | number(StepId)    // an integer literal
+  | other(Node)       // a value that isn't followed, and where it was made
+  | file(Node)        // an open file or its lines, and where its path was made
+  | line(Node)        // text from such a file
+  | row(Node)         // a row, and where it was made
+  | collection(Node)  // any other list, and where it was made
+
+// Somewhere that shapes gather.
+type Cell = value(Node) | variable(Variable) | items(Node)
+type Contents { shapes: Set<Shape> = Set(), readers: Set<Node> = Set() }
+
+pub type Flow {
+  pub readonly program: Frozen<Program>,
+  pub readonly nodes: List<Node> = [],
+  // What each node uses as a whole, or passes to code that isn't followed.
+  pub readonly leaks: Map<Node, Set<Shape>> = Map(),
+  cells: Map<Cell, Contents> = Map(),
+  steps_by_scope: Map<ScopeId, List<StepId>> = Map(),
+  pending: Deque<Node> = Deque(),
+  is_pending: Set<Node> = Set(),
+}
+
+pub fn Flow.of(take program: Program) -> Flow {
+  var flow = Flow { program: Frozen.of(program) }
+  for id, step in flow.program.steps { flow.steps_by_scope.get_or_insert(step.scope, []).push(id) }
+  for scope in 0..flow.program.scopes.size { flow.start(scope, 0) }
+  flow.settle()
+  flow
+}
+
+// What one of a node's operands may be.
+pub fn Flow.operand(self, node: Node, step: StepId) -> List<Shape> {
+  contents = @cells.get(:value(node.beside(step))) else return []
+  contents.shapes.keys()
+}
+
+pub fn Flow.step(self, id: StepId) -> read steps.Step { @program.steps[id] }
+
+pub fn Node.beside(self, step: StepId) -> Node { Node { step, context: @context } }
+
+fn Flow.start(edit self, scope: ScopeId, context: Size) {
+  for step in copy (@steps_by_scope.get(scope) else return) {
+    @nodes.push(Node { step, context })
+    @schedule(Node { step, context })
+  }
+}
+
+fn Flow.schedule(edit self, node: Node) {
+  if @is_pending.add(node) { @pending.push_back(node) }
+}
+
+fn Flow.settle(edit self) {
+  while @pending.pop_front() is some(node) {
+    @is_pending.swap_remove(node)
+    @add(:value(node), @run(node))
+  }
+}
+
+// Returns a cell's shapes, and has the node run again if it gets more.
+fn Flow.watch(edit self, node: Node, cell: Cell) -> List<Shape> {
+  edit contents = @cells.get_or_insert_by(cell, () => Contents {})
+  contents.readers.add(node)
+  contents.shapes.keys()
+}
+
+fn Flow.value(edit self, node: Node, step: StepId) -> List<Shape> {
+  @watch(node, :value(node.beside(step)))
+}
+
+fn Flow.add(edit self, cell: Cell, shapes: [Shape]) {
+  edit contents = @cells.get_or_insert_by(cell, () => Contents {})
+  size_before = contents.shapes.size
+  contents.shapes.extend(shapes)
+  if contents.shapes.size == size_before { return }
+  for reader in contents.readers.keys() { @schedule(reader) }
+}
+
+// Returns what the node's value may be.
+fn Flow.run(edit self, node: Node) -> List<Shape> {
+  program = copy @program
+  match program.steps[node.step].op {
+    :nothing => [:nothing]
+    :number(_) => [:number(node.step)]
+    :opaque(operands) => @use_whole(node, operands.flat_map(step => @value(node, step)))
+    :either(choices) => choices.flat_map(step => @value(node, step))
+    :condition(tested) =>
+      @use_whole(node, @value(node, tested).filter(shape => shape is :number(_)))
+    :load(variable) => @watch(node, :variable(variable))
+    :store(variable, stored) => {
+      @add(:variable(variable), @value(node, stored))
+      []
+    }
+    :item(source) => @value(node, source).flat_map(shape => @item(node, shape))
+    :index(base, position) => @value(node, base).flat_map(shape => @index(node, shape, position))
+    :open(path) => @value(node, path).filter_map(shape => @open(node, shape))
+    :parse(_) => [:row(node)]
+    :collect(item) => {
+      @add(:items(node), @value(node, item))
+      [:collection(node)]
+    }
+  }
+}
+
+// Records that the node uses all of each value, including what it holds, and gives an unknown one.
+fn Flow.use_whole(edit self, node: Node, shapes: [Shape]) -> List<Shape> {
+  var reached = Set.of(shapes), at = 0
+  while at < reached.size {
+    shape = reached.key_at(at)
+    at += 1
+    match shape {
+      :nothing | :other(_) => {}
+      :number(_) | :file(_) | :line(_) | :row(_) => @leaks.get_or_insert(node, Set()).add(shape)
+      :collection(made) => reached.extend(@watch(node, :items(made)))
+    }
+  }
+
+  [:other(node)]
+}
+
+fn Flow.item(edit self, node: Node, source: Shape) -> List<Shape> {
+  match source {
+    :nothing => []
+    :file(path) => [:line(path)]
+    :collection(made) => @watch(node, :items(made))
+    else => @use_whole(node, [source])
+  }
+}
+
+fn Flow.index(edit self, node: Node, base: Shape, position: StepId) -> List<Shape> {
+  if base is :row(_) { return [:other(node)] }
+  if base is not :nothing { _ = @use_whole(node, @value(node, position)) }
+  @item(node, base)
+}
+
+fn Flow.open(edit self, node: Node, path: Shape) -> Shape? {
+  match path {
+    :nothing => none
+    :other(made) => :file(made)
+    else => {
+      _ = @use_whole(node, [path])
+      :file(node)
+    }
+  }
+}

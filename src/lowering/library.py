@@ -1,0 +1,67 @@
+"""What the functions of Python's library do with rows.
+
+Each method that's marked `known` lowers a call of those functions. It gets the call's node, and then the nodes of
+its arguments. A call that doesn't fit the method's parameters is left as a call of unknown code.
+"""
+import ast
+import inspect
+
+from stet import Op
+
+from .expressions import Expressions
+
+KNOWN = {}
+
+
+def known(*names):
+    def register(method):
+        KNOWN.update(dict.fromkeys(names, (method, inspect.signature(method))))
+        return method
+
+    return register
+
+
+class Library(Expressions):
+    def lower_Call(self, node):
+        method, signature = KNOWN.get(self.names.full_name(node.func), (None, None))
+        keywords = {keyword.arg or "**": keyword.value for keyword in node.keywords}
+        if method and fits(signature, node, keywords):
+            return method(self, node, *node.args, **keywords)
+        return self.use_parts(node)
+
+    def lower_Name(self, node):
+        return self.standard_input(node) if self.is_standard_input(node) else super().lower_Name(node)
+
+    def lower_Attribute(self, node):
+        return self.standard_input(node) if self.is_standard_input(node) else self.use_parts(node)
+
+    def is_standard_input(self, node):
+        return self.names.full_name(node) in ("sys.stdin", "sys.stdin.buffer")
+
+    def standard_input(self, node):
+        return self.emit(Op.open(self.opaque(node)), node)
+
+    def use(self, node, *parts):
+        return self.opaque(node, *[self.value(part) for part in parts if part])
+
+    @known("open", "io.open", "codecs.open", "gzip.open", "bz2.open", "lzma.open")
+    def open_file(self, node, /, file, *rest, **options):
+        self.use(node, *rest, *options.values())
+        return self.emit(Op.open(self.value(file)), node)
+
+    @known("csv.reader")
+    def csv_reader(self, node, lines, /, *rest, **options):
+        self.use(node, *rest, *options.values())
+        return self.list_of(node, self.emit(Op.parse(self.item(lines)), node))
+
+    @known("next")
+    def next_item(self, node, items, default=None, /):
+        return self.either(node, self.item(items), *([self.value(default)] if default else []))
+
+
+def fits(signature, call, keywords):
+    try:
+        signature.bind(None, call, *call.args, **keywords)
+    except TypeError:
+        return False
+    return not any(isinstance(argument, ast.Starred) for argument in call.args)
