@@ -2,7 +2,8 @@
 //
 // Every value is a set of shapes. The sets only grow, and a step is run again whenever one that it
 // read has grown, so at the end each holds all that can reach it.
-import ./steps { Program, ScopeId, StepId, Variable }
+import ./patch { Span }
+import ./steps { Program, Python, ScopeId, Script, StepId, Variable }
 
 // A step as it's run for one chain of calls.
 pub data Node { step: StepId, context: Size }
@@ -21,6 +22,7 @@ type Cell = value(Node) | variable(Variable) | items(Node)
 type Contents { shapes: Set<Shape> = Set(), readers: Set<Node> = Set() }
 
 pub type Flow {
+  pub readonly scripts: List<Script>,
   pub readonly program: Frozen<Program>,
   pub readonly nodes: List<Node> = [],
   // What each node uses as a whole, or passes to code that isn't followed.
@@ -31,8 +33,8 @@ pub type Flow {
   is_pending: Set<Node> = Set(),
 }
 
-pub fn Flow.of(take program: Program) -> Flow {
-  var flow = Flow { program: Frozen.of(program) }
+pub fn Flow.of(scripts: [Script]) -> Flow {
+  var flow = Flow { scripts, program: Frozen.of(Python.lower(scripts)) }
   for id, step in flow.program.steps { flow.steps_by_scope.get_or_insert(step.scope, []).push(id) }
   for scope in 0..flow.program.scopes.size { flow.start(scope, 0) }
   flow.settle()
@@ -46,6 +48,19 @@ pub fn Flow.operand(self, node: Node, step: StepId) -> List<Shape> {
 }
 
 pub fn Flow.step(self, id: StepId) -> read steps.Step { @program.steps[id] }
+
+pub fn Flow.script_of(self, id: StepId) -> Size { @program.scopes[@step(id).scope].script }
+
+// The bytes of a span in the step's script.
+pub fn Flow.source(self, id: StepId, span: Span) -> [u8] {
+  @scripts[@script_of(id)].source[span.start..span.end]
+}
+
+pub fn Flow.quote(self, id: StepId) -> Text { one_line(@source(id, @step(id).span)) }
+
+pub fn Flow.place(self, id: StepId) -> Text { "{@scripts[@script_of(id)].name}:{@step(id).line}" }
+
+pub fn one_line(code: [u8]) -> Text { code.utf8_lossy().words().list().join(" ") }
 
 pub fn Node.beside(self, step: StepId) -> Node { Node { step, context: @context } }
 
@@ -92,6 +107,7 @@ fn Flow.run(edit self, node: Node) -> List<Shape> {
   match program.steps[node.step].op {
     :nothing => [:nothing]
     :number(_) => [:number(node.step)]
+    :text(_) => [:other(Node { step: node.step, context: 0 })]
     :opaque(operands) => @use_whole(node, operands.flat_map(step => @value(node, step)))
     :either(choices) => choices.flat_map(step => @value(node, step))
     :condition(tested) =>
@@ -104,7 +120,10 @@ fn Flow.run(edit self, node: Node) -> List<Shape> {
     :item(source) => @value(node, source).flat_map(shape => @item(node, shape))
     :index(base, position) => @value(node, base).flat_map(shape => @index(node, shape, position))
     :open(path) => @value(node, path).filter_map(shape => @open(node, shape))
-    :parse(_) => [:row(node)]
+    :parse(lines) => {
+      _ = @use_whole(node, @value(node, lines).filter(shape => shape is not :line(_)))
+      [:row(node)]
+    }
     :collect(item) => {
       @add(:items(node), @value(node, item))
       [:collection(node)]

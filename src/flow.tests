@@ -1,9 +1,7 @@
-import ./steps { Python, Script }
-
 // The subscripts that may be given a row, and the expressions that use all of one.
 fn uses_of_rows(body: Str) -> List<Text> {
   source = "import csv\nfrom csv import reader as parse\n{body}"
-  flow = Flow.of(Python.lower([Script { name: "a.py", source: source.bytes }]))
+  flow = Flow.of([Script { name: "a.py", source: source.bytes }])
   flow.nodes.filter_map(node => {
     step = flow.step(node.step)
     shapes = if step.op is :index(base, _) {

@@ -28,6 +28,7 @@ pub data Number { value: Int, digits: Span }
 pub type Op =
   | nothing  // None
   | number(Number)
+  | text(Text)            // a string literal
   | opaque(List<StepId>)  // uses all of each operand, and gives a value that isn't followed
   | either(List<StepId>)
   | condition(StepId)  // tests whether a value is true
@@ -35,9 +36,9 @@ pub type Op =
   | store(Variable, StepId)
   | item(StepId)           // what a loop over the value gives
   | index(StepId, StepId)  // a value and a position in it
-  | open(StepId)  // the file at a path
-  | parse(StepId)  // the row that a line of a table holds
-  | collect(StepId)  // a list or an iterator of the value
+  | open(StepId)           // the file at a path
+  | parse(StepId)          // the row that a line of a table holds
+  | collect(StepId)        // a list or an iterator of the value
 
 pub port Python {
   lower(scripts: [Script]) readonly -> Program

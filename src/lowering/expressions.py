@@ -41,6 +41,8 @@ class Expressions(Emitter):
         return self.emit(Op.collect(item), node)
 
     def lower_Constant(self, node):
+        if isinstance(node.value, str):
+            return self.emit(Op.text(node.value.encode(errors="replace").decode()), node)
         return self.emit(Op.nothing, node) if node.value is None else self.opaque(node)
 
     def lower_Name(self, node):

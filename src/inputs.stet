@@ -1,0 +1,52 @@
+// Finds the files that the scripts read as tables, and decides which are the client's. The rows
+// of any other file, such as a table of rates, have to be left alone.
+import ./flow { Flow, Node }
+
+// `origins` are the places that make the paths of the client's files.
+pub data Inputs { origins: Set<Node>, descriptions: List<Text> }
+
+// Each case has the descriptions of all the files that were found.
+pub type Problem = several(List<Text>) | no_match(Text, List<Text>)
+
+// Where the lines that a node parses may come from.
+pub fn origins(flow: Flow, node: Node) -> List<Node> {
+  :parse(lines) = flow.step(node.step).op else return []
+  flow.operand(node, lines).filter_map(shape => match shape {
+    :nothing => none
+    :line(origin) | :other(origin) => origin
+    else => node
+  })
+}
+
+// Selects the files whose descriptions contain any of `wanted`, or else the only one that there is.
+pub fn choose(flow: Flow, wanted: [Text]) -> Inputs {
+  found = Set.of(flow.nodes.flat_map(node => origins(flow, node))).keys()
+  described = found.map(origin => (origin, describe(flow, origin)))
+  all = Set.of(described.map(((_, description)) => description)).keys()
+  if wanted.is_empty() and all.size > 1 { fail Problem.several(all) }
+  for text in wanted {
+    if not all.any(description => description.contains(text)) { fail Problem.no_match(text, all) }
+  }
+
+  descriptions = all.filter(each => wanted.is_empty() or wanted.any(text => each.contains(text)))
+  Inputs {
+    origins: Set.of(described.filter(((_, text)) => descriptions.has(text)).map(pair => pair.0)),
+    descriptions,
+  }
+}
+
+// Two origins are taken for one file if they have the same description. So a literal path or an
+// argument is described by its text alone, and anything else by its place too.
+fn describe(flow: Flow, origin: Node) -> Text {
+  quote = flow.quote(origin.step)
+  if flow.step(origin.step).op is :text(_) or is_from_command_line(quote) { return quote }
+  "{quote} at {flow.place(origin.step)}"
+}
+
+fn is_from_command_line(quote: Str) -> Bool {
+  if quote.strip_prefix("sys.argv[")?.strip_suffix("]") is some(position) {
+    return position.to_int() is not none
+  }
+
+  quote == "sys.stdin"
+}
