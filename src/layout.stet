@@ -73,3 +73,11 @@ fn Layout.new_position(self, from: Size) -> Size {
   name = @before[from]
   fail if @after.has(name) { Obstacle.repeated(name) } else { Obstacle.removed(name) }
 }
+
+pub data Difference { added: List<Text>, removed: List<Text> }
+
+pub fn Layout.difference(self) -> Difference {
+  before = Set.of(@before)
+  after = Set.of(@after)
+  Difference { added: after.difference(before).keys(), removed: before.difference(after).keys() }
+}

@@ -1,0 +1,33 @@
+// The reasons that a use may need a person's attention, and how each is worded.
+import ./layout { Difference, Obstacle }
+
+pub type Concern =
+  | obstacle(Obstacle)
+  | computed
+  | shared_text(List<Text>)  // The columns that this use has to reach.
+  | whole_row(Difference)
+  | raw_text
+  | lost_at(Text)
+
+pub fn Concern.message(self) -> Text {
+  match self {
+    :obstacle(:removed(name)) => "uses \"{name}\", which the new file doesn't have"
+    :obstacle(:repeated(name)) => "uses \"{name}\", and several columns have that name"
+    :obstacle(:outside) => "doesn't fit the columns of the old header"
+    :computed => "the position is worked out while the script runs"
+    :shared_text(columns) =>
+      "has to change to reach {listed(columns)}, but is shared with a use that needs something else"
+    :whole_row(difference) => "uses the whole row, which {described(difference)}"
+    :raw_text => "uses the client's file or lines in a way that isn't followed"
+    :lost_at(place) => "it isn't known which column is where in this row, after {place}"
+  }
+}
+
+pub fn listed(columns: [Text]) -> Text { columns.map(name => "\"{name}\"").join(", ") }
+
+fn described(difference: Difference) -> Text {
+  var parts = List<Text>()
+  if not difference.added.is_empty() { parts.push("gains {listed(difference.added)}") }
+  if not difference.removed.is_empty() { parts.push("loses {listed(difference.removed)}") }
+  if parts.is_empty() { "is laid out differently" } else { parts.join(" and ") }
+}

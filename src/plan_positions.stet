@@ -1,0 +1,47 @@
+// Plans the rewriting of subscripts such as row[3] and row[-1].
+part of plan
+
+fn Planner.index(edit self, node: Node, base: StepId, position: StepId) {
+  for row in @flow.operand(node, base).filter(shape => shape is :row(_)) {
+    layout = @moved_layout(node, row)
+    for shape in @flow.operand(node, position) {
+      match (shape, layout) {
+        (:number(literal), some(moved)) => @move_index(node, literal, moved)
+        (:number(literal), none) => @keep(literal)
+        (:nothing, _) | (_, none) => {}
+        else => @report(node, :computed)
+      }
+    }
+  }
+}
+
+fn Planner.move_index(edit self, node: Node, literal: StepId, layout: Layout) {
+  index = @number(literal).value
+  moved = layout.new_index(index) catch obstacle {
+    @report(node, :obstacle(obstacle))
+    @keep(literal)
+    return
+  }
+
+  column = layout.before[index.floor_mod(layout.before.size)]
+  _ = @propose(node, [@renumber(node, literal, moved, [column])])
+}
+
+fn Planner.number(self, literal: StepId) -> steps.Number {
+  :number(number) = @flow.step(literal).op else panic("a number's shape names a literal")
+  number
+}
+
+fn Planner.renumber(
+  self,
+  node: Node,
+  literal: StepId,
+  value: Int,
+  take columns: List<Text>,
+) -> Wish {
+  number = @number(literal)
+  if (value < 0) != (number.value < 0) { panic("a literal keeps its sign, which isn't edited") }
+  if value == number.value { return Wish { site: literal, use: node.step } }
+  edits = [Edit { span: number.digits, text: "{value.abs()}".bytes }]
+  Wish { site: literal, use: node.step, edits, columns }
+}

@@ -1,0 +1,41 @@
+import ./examples { grown, old_header, outcome, shown }
+
+test "identical headers leave any bytes unchanged" (source: List<u8>) {
+  expect outcome(old_header, [("a.py", source)])
+    == Outcome { scripts: [Script { name: "a.py", source }] }
+}
+
+test "a script keeps its encoding and line endings" {
+  (start, pound) =
+    each((concat(["# coding: latin-1"]), concat([[0xa3]])), (concat(["\u{feff}"]), concat(["£"])))
+
+  ending = each("\n", "\r\n", "\r")
+  head = concat([
+    start,
+    ending,
+    "import csv",
+    ending,
+    "\u{c}for r in csv.reader(f): p('",
+    pound,
+    "', r[",
+  ])
+  result = outcome(grown, [("a.py", concat([head, "3])", ending]))])
+  expect result.scripts[0].source == concat([head, "4])", ending])
+}
+
+test "each change is listed with its line and column" {
+  source = "import csv\nNET = -2\nfor r in csv.reader(f): r[NET], r[1], r[0]"
+  expect outcome(grown, [("a.py", source.bytes)]).changes.map(each => (each.line, each.text))
+    == [(2, "-2 -> -3 (\"net\")"), (3, "r[1] -> r[2] (\"name\")")]
+}
+
+test "the rows of another file are left alone" {
+  source = "import csv\nfor r in csv.reader(open('acme.csv')): r[1]\nfor r in csv.reader(open('rates.csv')): r[1]"
+  expect shown(outcome(grown, [("a.py", source.bytes)], Hints { inputs: ["acme"] }))
+    == source.replace("acme.csv')): r[1]", "acme.csv')): r[2]")
+}
+
+test "a script that isn't Python 3 is returned as it is, and reported" {
+  expect shown(outcome(grown, [("a.py", "print row[1]".bytes)]))
+    .starts_with("print row[1]\n! Python can't read this script")
+}
