@@ -66,6 +66,15 @@ pub fn Layout.new_index(self, index: Int) -> Int {
   if index < 0 { to - @after.size } else { to }
 }
 
+pub fn Layout.new_positions(self, positions: [Size]) -> List<Size> {
+  require positions.all(from => from < @before.size)
+  claim if succeeds {
+    every from in positions { @after.has(@before[from]) }
+  }
+
+  positions.map(from => @new_position(from))
+}
+
 fn Layout.new_position(self, from: Size) -> Size {
   require from < @before.size
 

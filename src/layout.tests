@@ -1,7 +1,4 @@
-// Each letter is a column.
-fn layout(before: Str, after: Str) -> Layout {
-  Layout.between(before.char_list().map(c => "{c}"), after.char_list().map(c => "{c}"))
-}
+import ./letters { layout }
 
 test "an index follows its column, from the same end" {
   grown = layout("abc", "axbcy")
