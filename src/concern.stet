@@ -5,6 +5,7 @@ pub type Concern =
   | obstacle(Obstacle)
   | computed
   | shared_text(List<Text>)  // The columns that this use has to reach.
+  | new_form(List<Text>)
   | whole_row(Difference)
   | raw_text
   | lost_at(Text)
@@ -17,6 +18,7 @@ pub fn Concern.message(self) -> Text {
     :computed => "the position is worked out while the script runs"
     :shared_text(columns) =>
       "has to change to reach {listed(columns)}, but is shared with a use that needs something else"
+    :new_form(columns) => "has to be written another way to reach {listed(columns)}"
     :whole_row(difference) => "uses the whole row, which {described(difference)}"
     :raw_text => "uses the client's file or lines in a way that isn't followed"
     :lost_at(place) => "it isn't known which column is where in this row, after {place}"

@@ -119,15 +119,13 @@ fn Flow.run(edit self, node: Node) -> List<Shape> {
     }
     :item(source) => @value(node, source).flat_map(shape => @item(node, shape))
     :index(base, position) => @value(node, base).flat_map(shape => @index(node, shape, position))
+    :slice(slicing) => @value(node, slicing.base).flat_map(shape => @slice(node, shape))
     :open(path) => @value(node, path).filter_map(shape => @open(node, shape))
     :parse(lines) => {
       _ = @use_whole(node, @value(node, lines).filter(shape => shape is not :line(_)))
       [:row(node)]
     }
-    :collect(item) => {
-      @add(:items(node), @value(node, item))
-      [:collection(node)]
-    }
+    :collect(item) => @collect(node, @value(node, item))
   }
 }
 
@@ -160,6 +158,21 @@ fn Flow.index(edit self, node: Node, base: Shape, position: StepId) -> List<Shap
   if base is :row(_) { return [:other(node)] }
   if base is not :nothing { _ = @use_whole(node, @value(node, position)) }
   @item(node, base)
+}
+
+fn Flow.slice(edit self, node: Node, base: Shape) -> List<Shape> {
+  match base {
+    :nothing => []
+    :row(_) => [:row(node)]
+    :file(_) => [base]
+    :collection(_) => @collect(node, @item(node, base))
+    else => @use_whole(node, [base])
+  }
+}
+
+fn Flow.collect(edit self, node: Node, items: [Shape]) -> List<Shape> {
+  @add(:items(node), items)
+  [:collection(node)]
 }
 
 fn Flow.open(edit self, node: Node, path: Shape) -> Shape? {

@@ -72,6 +72,10 @@ pub fn Layout.new_positions(self, positions: [Size]) -> List<Size> {
     every from in positions { @after.has(@before[from]) }
   }
 
+  claim if succeeds {
+    result.size == positions.size and every at, to in result { @moves[positions[at]] == to }
+  }
+
   positions.map(from => @new_position(from))
 }
 
@@ -89,4 +93,23 @@ pub fn Layout.difference(self) -> Difference {
   before = Set.of(@before)
   after = Set.of(@after)
   Difference { added: after.difference(before).keys(), removed: before.difference(after).keys() }
+}
+
+// Returns the layout of the shortest stretch of the new row that has all of the old columns in
+// `start..stop`, and where it begins.
+pub fn Layout.part(self, start: Size, stop: Size) -> (Layout, Size) {
+  require start <= stop <= @before.size
+
+  positions = @new_positions(List.filled_by(stop - start, offset => Size(start + offset)))
+  (some(first), some(last)) = (positions.min(), positions.max())
+    else return (Layout { before: [], after: [], moves: [] }, @after.size)
+
+  moves = positions.map(to => some(Size(to - first)))
+  (Layout { before: @before[start..stop], after: @after[first..=last], moves }, first)
+}
+
+pub fn Layout.is_unchanged(self) -> Bool {
+  claim if result { @before == @after }
+
+  @after.size == @before.size and every from in 0..@moves.size { @moves[from] == from }
 }

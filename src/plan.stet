@@ -3,14 +3,15 @@
 // One piece of text can serve several uses, as a constant or a helper's subscript does. So each use
 // makes a wish for it, if only that it stays as it is. Where wishes disagree, the text is held as
 // it is, and the plan is made again, with each use that needed a change reported.
-part plan_tracks, plan_positions
+part plan_tracks, plan_positions, plan_slices
 
 import ./concern { Concern }
 import ./flow { Flow, Node, Shape }
 import ./inputs
 import ./layout { Layout, Obstacle }
 import ./patch { Edit }
-import ./steps { StepId }
+import ./slices { Bounds }
+import ./steps { Slicing, StepId }
 
 // `site` is the step whose text is edited, and `use` is the one that needs it.
 pub data Wish { site: StepId, use: StepId, edits: List<Edit> = [], columns: List<Text> = [] }
@@ -55,6 +56,7 @@ fn Planner.visit(edit self, node: Node) {
   match flow.step(node.step).op {
     :parse(_) => @tracks[node] = @parsed(node)
     :index(base, position) => @index(node, base, position)
+    :slice(slicing) => @tracks[node] = @slice(node, slicing)
     else => {}
   }
 }

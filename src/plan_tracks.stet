@@ -33,3 +33,9 @@ fn Planner.parsed(self, node: Node) -> Track {
   if from_client < origins.size { return :lost(node.step) }
   :moved(@whole_row)
 }
+
+// A step that may be given several rows makes a known one only if they agree.
+fn common_track(node: Node, tracks: [Track]) -> Track {
+  first = tracks.first() else return :same
+  if tracks.all(track => track == first) { first } else { :lost(node.step) }
+}

@@ -3,6 +3,7 @@
 // A step is one operation, and names the steps that give it its operands. Branches and loops are
 // gone: a name that may hold several values becomes an `either` of them.
 import ./patch { Span }
+import ./slices { Stride }
 
 pub type StepId = Size
 pub type ScopeId = Size
@@ -25,6 +26,17 @@ pub data Variable { scope: ScopeId, name: Text }
 // `digits` leaves out any minus sign.
 pub data Number { value: Int, digits: Span }
 
+pub data Slicing {
+  base: StepId,
+  start: StepId?,
+  stop: StepId?,
+  stride: Stride?,       // none unless it's a literal, or left out
+  bounds: Span,          // what's between the brackets
+  is_spelled_out: Bool,  // whether each bound is a literal, or left out
+  name: Span?,           // the base, if it's a name and so can be repeated
+  stands_alone: Bool,    // whether a sum could replace the slice with no parentheses
+}
+
 pub type Op =
   | nothing  // None
   | number(Number)
@@ -39,6 +51,7 @@ pub type Op =
   | open(StepId)           // the file at a path
   | parse(StepId)          // the row that a line of a table holds
   | collect(StepId)        // a list or an iterator of the value
+  | slice(Slicing)
 
 pub port Python {
   lower(scripts: [Script]) readonly -> Program

@@ -1,7 +1,7 @@
 """Lowers expressions. One that has no method here uses all of its parts, which is always safe."""
 import ast
 
-from stet import Number, Op, ScopeKind
+from stet import Number, Op, ScopeKind, Slicing
 
 from .builder import Emitter
 from .names import Names
@@ -14,6 +14,21 @@ def literal_number(node):
             return value, node
         case ast.UnaryOp(op=ast.USub(), operand=ast.Constant(value=value)) if type(value) is int and 0 < value < 2**63:
             return -value, node.operand
+
+
+def is_absent(node):
+    return node is None or (isinstance(node, ast.Constant) and node.value is None)
+
+
+def is_name(node):
+    """Whether it's something like row or self.row."""
+    return is_name(node.value) if isinstance(node, ast.Attribute) else isinstance(node, ast.Name)
+
+
+def stands_alone(node):
+    if isinstance(node.parent, ast.Call):
+        return node is not node.parent.func
+    return isinstance(node.parent, (ast.stmt, ast.keyword, ast.Tuple, ast.List, ast.Dict))
 
 
 class Expressions(Emitter):
@@ -81,7 +96,29 @@ class Expressions(Emitter):
         return self.use_parts(node)
 
     def lower_Subscript(self, node):
-        return self.emit(Op.index(self.value(node.value), self.value(node.slice)), node)
+        if not isinstance(node.slice, ast.Slice):
+            return self.emit(Op.index(self.value(node.value), self.value(node.slice)), node)
+        return self.slice(node) if isinstance(node.ctx, ast.Load) else self.use_parts(node)
+
+    def slice(self, node):
+        base, stride = self.value(node.value), 1
+        bounds = [None if is_absent(bound) else bound for bound in (node.slice.lower, node.slice.upper)]
+        start, stop = [bound and self.value(bound) for bound in bounds]
+        if not is_absent(node.slice.step):
+            literal = literal_number(node.slice.step)
+            stride = literal[0] if literal and literal[0] != 0 else None
+            self.opaque(node, self.value(node.slice.step))
+        slicing = Slicing(
+            base,
+            start,
+            stop,
+            stride,
+            bounds=self.span(node.slice),
+            is_spelled_out=all(bound is None or literal_number(bound) for bound in bounds),
+            name=self.span(node.value) if is_name(node.value) else None,
+            stands_alone=stands_alone(node),
+        )
+        return self.emit(Op.slice(slicing), node)
 
     def comprehension(self, node, finish):
         """Runs a comprehension's loops, and returns what `finish` gives inside them."""

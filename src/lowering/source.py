@@ -21,6 +21,9 @@ class Source:
         # ast counts columns in UTF-8 bytes, whatever the script's encoding is.
         self.lines = [self.as_utf8(line.rstrip(b"\r\n"), number) for number, line in enumerate(lines, 1)]
         self.tree = parse(b"\n".join(self.lines).decode() + "\n", "exec")
+        for parent in ast.walk(self.tree):
+            for child in ast.iter_child_nodes(parent):
+                child.parent = parent
 
     def as_utf8(self, line, number):
         try:

@@ -1,0 +1,99 @@
+// Plans the rewriting of slices. A rewritten slice gives the same columns in the same order, so
+// whatever is done with it afterward needs no change.
+part of plan
+
+fn Planner.slice(edit self, node: Node, slicing: Slicing) -> Track {
+  var tracks = List<Track>()
+  for shape in @flow.operand(node, slicing.base) {
+    if shape is :nothing { continue }
+    is_same = if @moved_layout(node, shape) is some(layout) {
+      @move_slice(node, slicing, layout)
+    } else {
+      @keep_slice(node, slicing)
+      @track(shape) is :same
+    }
+
+    tracks.push(if is_same { :same } else { :lost(node.step) })
+  }
+
+  common_track(node, tracks)
+}
+
+fn Planner.keep_slice(edit self, node: Node, slicing: Slicing) {
+  @keep(node.step)
+  for bound in [slicing.start, slicing.stop] {
+    step = bound else continue
+    for shape in @flow.operand(node, step) {
+      if shape is :number(literal) { @keep(literal) }
+    }
+  }
+}
+
+fn Planner.move_slice(edit self, node: Node, slicing: Slicing, layout: Layout) -> Bool {
+  wishes = @slice_wishes(node, slicing, layout) catch reason {
+    @report(node, reason)
+    @keep_slice(node, slicing)
+    return false
+  }
+
+  @propose(node, wishes)
+}
+
+fn Planner.slice_wishes(self, node: Node, slicing: Slicing, layout: Layout) -> List<Wish> {
+  start = @bound_literal(node, slicing.start)
+  stop = @bound_literal(node, slicing.stop)
+  bounds = Bounds {
+    start: start.map(literal => @number(literal).value),
+    stop: stop.map(literal => @number(literal).value),
+    stride: slicing.stride else fail Concern.computed,
+  }
+
+  pieces = slices.move(layout, bounds) catch obstacle { fail Concern.obstacle(obstacle) }
+  columns = slices.names_in(layout.before, [bounds])
+  if slicing.is_spelled_out {
+    edits: List<Edit> = if pieces == [bounds] {
+      []
+    } else {
+      [@slice_edit(node, slicing, pieces, columns)]
+    }
+
+    return [Wish { site: node.step, use: node.step, edits, columns }]
+  }
+
+  // A bound is a constant, so only the numbers can change, and not the slice's form.
+  [moved] = pieces else fail Concern.new_form(columns)
+  if moved.stride != bounds.stride { fail Concern.new_form(columns) }
+  var wishes = List<Wish>()
+  for pair in [(start, moved.start), (stop, moved.stop)] {
+    match pair {
+      (none, none) => {}
+      (some(literal), some(value)) if (value < 0) == (@number(literal).value < 0) =>
+        wishes.push(@renumber(node, literal, value, columns))
+      else => fail Concern.new_form(columns)
+    }
+  }
+
+  wishes
+}
+
+// Returns the one literal that a bound can be, or none if the bound is left out.
+fn Planner.bound_literal(self, node: Node, bound: StepId?) -> StepId? {
+  match @flow.operand(node, try bound) {
+    [:number(literal)] => literal
+    else => fail Concern.computed
+  }
+}
+
+fn Planner.slice_edit(
+  self,
+  node: Node,
+  slicing: Slicing,
+  pieces: [Bounds],
+  columns: [Text],
+) -> Edit {
+  if pieces is [one] { return Edit { span: slicing.bounds, text: one.text().bytes } }
+  row = @flow.source(node.step, slicing.name else fail Concern.new_form(columns))
+  joined = pieces.map(piece => concat([row, "[{piece.text()}]"])).join(" + ")
+  text = if slicing.stands_alone { joined } else { concat(["(", joined, ")"]) }
+  Edit { span: @flow.step(node.step).span, text }
+}
