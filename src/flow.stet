@@ -2,8 +2,10 @@
 //
 // Every value is a set of shapes. The sets only grow, and a step is run again whenever one that it
 // read has grown, so at the end each holds all that can reach it.
+part flow_calls
+
 import ./patch { Span }
-import ./steps { Program, Python, ScopeId, Script, StepId, Variable }
+import ./steps { Call, Program, Python, ScopeId, Script, StepId, Variable }
 
 // A step as it's run for one chain of calls.
 pub data Node { step: StepId, context: Size }
@@ -16,9 +18,10 @@ pub type Shape =
   | line(Node)        // text from such a file
   | row(Node)         // a row, and where it was made
   | collection(Node)  // any other list, and where it was made
+  | function(ScopeId)
 
 // Somewhere that shapes gather.
-type Cell = value(Node) | variable(Variable) | items(Node)
+type Cell = value(Node) | variable(Variable) | items(Node) | result(ScopeId, Size)
 type Contents { shapes: Set<Shape> = Set(), readers: Set<Node> = Set() }
 
 pub type Flow {
@@ -29,6 +32,10 @@ pub type Flow {
   pub readonly leaks: Map<Node, Set<Shape>> = Map(),
   cells: Map<Cell, Contents> = Map(),
   steps_by_scope: Map<ScopeId, List<StepId>> = Map(),
+  contexts: Set<List<StepId>> = Set.of([List<StepId>()]),  // A node's context is a position here.
+  started: Set<(ScopeId, Size)> = Set(),
+  is_called: Set<ScopeId> = Set(),
+  uncalled: Set<ScopeId> = Set(),
   pending: Deque<Node> = Deque(),
   is_pending: Set<Node> = Set(),
 }
@@ -36,8 +43,9 @@ pub type Flow {
 pub fn Flow.of(scripts: [Script]) -> Flow {
   var flow = Flow { scripts, program: Frozen.of(Python.lower(scripts)) }
   for id, step in flow.program.steps { flow.steps_by_scope.get_or_insert(step.scope, []).push(id) }
-  for scope in 0..flow.program.scopes.size { flow.start(scope, 0) }
+  for scope in 0..scripts.size { flow.start(scope, 0) }
   flow.settle()
+  flow.run_uncalled()
   flow
 }
 
@@ -56,7 +64,10 @@ pub fn Flow.source(self, id: StepId, span: Span) -> [u8] {
   @scripts[@script_of(id)].source[span.start..span.end]
 }
 
-pub fn Flow.quote(self, id: StepId) -> Text { one_line(@source(id, @step(id).span)) }
+pub fn Flow.quote(self, id: StepId) -> Text {
+  if @step(id).op is :function(scope) { return "def {@program.scopes[scope].name}" }
+  one_line(@source(id, @step(id).span))
+}
 
 pub fn Flow.place(self, id: StepId) -> Text { "{@scripts[@script_of(id)].name}:{@step(id).line}" }
 
@@ -65,6 +76,8 @@ pub fn one_line(code: [u8]) -> Text { code.utf8_lossy().words().list().join(" ")
 pub fn Node.beside(self, step: StepId) -> Node { Node { step, context: @context } }
 
 fn Flow.start(edit self, scope: ScopeId, context: Size) {
+  if not @started.add((scope, context)) { return }
+  @is_called.add(scope)
   for step in copy (@steps_by_scope.get(scope) else return) {
     @nodes.push(Node { step, context })
     @schedule(Node { step, context })
@@ -120,6 +133,13 @@ fn Flow.run(edit self, node: Node) -> List<Shape> {
     :item(source) => @value(node, source).flat_map(shape => @item(node, shape))
     :index(base, position) => @value(node, base).flat_map(shape => @index(node, shape, position))
     :slice(slicing) => @value(node, slicing.base).flat_map(shape => @slice(node, shape))
+    :function(scope) => @define(node, scope)
+    :parameter(_) => []
+    :call(call) => @value(node, call.callee).flat_map(callee => @call(node, callee, call))
+    :give(given) => {
+      @add(:result(program.steps[node.step].scope, node.context), @value(node, given))
+      []
+    }
     :open(path) => @value(node, path).filter_map(shape => @open(node, shape))
     :parse(lines) => {
       _ = @use_whole(node, @value(node, lines).filter(shape => shape is not :line(_)))
@@ -139,6 +159,7 @@ fn Flow.use_whole(edit self, node: Node, shapes: [Shape]) -> List<Shape> {
       :nothing | :other(_) => {}
       :number(_) | :file(_) | :line(_) | :row(_) => @leaks.get_or_insert(node, Set()).add(shape)
       :collection(made) => reached.extend(@watch(node, :items(made)))
+      :function(scope) => reached.extend(@enter_from_outside(node, scope))
     }
   }
 

@@ -1,6 +1,7 @@
 // Finds the files that the scripts read as tables, and decides which are the client's. The rows
 // of any other file, such as a table of rates, have to be left alone.
 import ./flow { Flow, Node }
+import ./steps { StepId }
 
 // `origins` are the places that make the paths of the client's files.
 pub data Inputs { origins: Set<Node>, descriptions: List<Text> }
@@ -21,7 +22,7 @@ pub fn origins(flow: Flow, node: Node) -> List<Node> {
 // Selects the files whose descriptions contain any of `wanted`, or else the only one that there is.
 pub fn choose(flow: Flow, wanted: [Text]) -> Inputs {
   found = Set.of(flow.nodes.flat_map(node => origins(flow, node))).keys()
-  described = found.map(origin => (origin, describe(flow, origin)))
+  described = found.map(origin => (origin, describe(flow, origin, is_repeated(origin, found))))
   all = Set.of(described.map(((_, description)) => description)).keys()
   if wanted.is_empty() and all.size > 1 { fail Problem.several(all) }
   for text in wanted {
@@ -36,11 +37,17 @@ pub fn choose(flow: Flow, wanted: [Text]) -> Inputs {
 }
 
 // Two origins are taken for one file if they have the same description. So a literal path or an
-// argument is described by its text alone, and anything else by its place too.
-fn describe(flow: Flow, origin: Node) -> Text {
+// argument is described by its text alone, and anything else by its place too, and by its callers
+// if it has several.
+fn describe(flow: Flow, origin: Node, with_callers: Bool) -> Text {
   quote = flow.quote(origin.step)
   if flow.step(origin.step).op is :text(_) or is_from_command_line(quote) { return quote }
-  "{quote} at {flow.place(origin.step)}"
+  callers: [StepId] = if with_callers { flow.callers(origin) } else { [] }
+  ([origin.step] + callers).map(step => "{flow.quote(step)} at {flow.place(step)}").join(", from ")
+}
+
+fn is_repeated(origin: Node, all: [Node]) -> Bool {
+  all.count(each => each.step == origin.step) > 1
 }
 
 fn is_from_command_line(quote: Str) -> Bool {

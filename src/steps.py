@@ -28,12 +28,12 @@ def check(source):
 def lower(scripts):
     sources = {number: read(script.source) for number, script in enumerate(scripts)}
     unreadable = {number: source for number, source in sources.items() if isinstance(source, Unreadable)}
-    builder = Builder()
-    for number in sources:
-        builder.add_scope(ScopeKind.script, number)
+    readable = {number: source for number, source in sources.items() if number not in unreadable}
+    builder = Builder({name for source in readable.values() for name in source.names_read})
+    for number, script in enumerate(scripts):
+        builder.add_scope(ScopeKind.script, number, script.name)
 
     sys.setrecursionlimit(LOWERING_DEPTH)
-    for number, source in sources.items():
-        if number not in unreadable:
-            Statements(builder, number, source).block(source.tree.body)
+    for number, source in readable.items():
+        Statements(builder, number, source).block(source.tree.body)
     return Program(builder.steps, builder.scopes, unreadable)

@@ -18,7 +18,20 @@ pub data Unreadable { line: Size, reason: Text }
 pub data Step { op: Op, scope: ScopeId, span: Span, line: Size }
 
 pub type ScopeKind = script | function | class
-pub data Scope { kind: ScopeKind, script: Size }
+
+pub data Scope {
+  kind: ScopeKind,
+  script: Size,
+  name: Text,
+  is_mentioned: Bool,  // whether any script reads that name
+  parameters: List<Parameter>,
+}
+
+pub data Parameter { name: Text, step: StepId, is_positional: Bool }
+
+// `has_more` is true if * or ** may give it other arguments.
+pub data Call { callee: StepId, arguments: List<Argument>, has_more: Bool }
+pub data Argument { name: Text?, value: StepId }
 
 // A name that another scope can read. It holds every value that it's ever given.
 pub data Variable { scope: ScopeId, name: Text }
@@ -52,6 +65,10 @@ pub type Op =
   | parse(StepId)          // the row that a line of a table holds
   | collect(StepId)        // a list or an iterator of the value
   | slice(Slicing)
+  | function(ScopeId)
+  | parameter(Variable)  // The variable holds its default.
+  | call(Call)
+  | give(StepId)  // returns a value
 
 pub port Python {
   lower(scripts: [Script]) readonly -> Program

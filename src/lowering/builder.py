@@ -7,11 +7,11 @@ from .names import Names
 
 
 class Builder:
-    def __init__(self):
-        self.steps, self.scopes = [], []
+    def __init__(self, names_read):
+        self.steps, self.scopes, self.names_read = [], [], names_read
 
-    def add_scope(self, kind, script):
-        self.scopes.append(Scope(kind, script))
+    def add_scope(self, kind, script, name):
+        self.scopes.append(Scope(kind, script, name, name in self.names_read, parameters=[]))
         return len(self.scopes) - 1
 
 

@@ -1,7 +1,7 @@
 """Lowers expressions. One that has no method here uses all of its parts, which is always safe."""
 import ast
 
-from stet import Number, Op, ScopeKind, Slicing
+from stet import Number, Op, Slicing
 
 from .builder import Emitter
 from .names import Names
@@ -138,19 +138,6 @@ class Expressions(Emitter):
 
     def lower_DictComp(self, node):
         return self.comprehension(node, lambda: self.opaque(node, self.value(node.key), self.value(node.value)))
-
-    def lower_Lambda(self, node):
-        return self.function(node, [ast.copy_location(ast.Return(node.body), node.body)])
-
-    def function(self, node, body):
-        self.opaque(node, *[self.value(default) for default in node.args.defaults + node.args.kw_defaults if default])
-        parameters = [part for part in ast.iter_child_nodes(node.args) if isinstance(part, ast.arg)]
-        scope = self.builder.add_scope(ScopeKind.function, self.script)
-        with self.inside(Names("function", scope, self.names, body, [each.arg for each in parameters])):
-            for parameter in parameters:
-                self.bind(parameter.arg, self.opaque(parameter), parameter)
-            self.block(body)
-        return self.opaque(node)
 
     def assign(self, target, step):
         if isinstance(target, ast.Name):

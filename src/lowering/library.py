@@ -8,7 +8,7 @@ import inspect
 
 from stet import Op
 
-from .expressions import Expressions
+from .functions import Functions
 
 KNOWN = {}
 
@@ -21,13 +21,13 @@ def known(*names):
     return register
 
 
-class Library(Expressions):
+class Library(Functions):
     def lower_Call(self, node):
         method, signature = KNOWN.get(self.names.full_name(node.func), (None, None))
         keywords = {keyword.arg or "**": keyword.value for keyword in node.keywords}
         if method and fits(signature, node, keywords):
             return method(self, node, *node.args, **keywords)
-        return self.use_parts(node)
+        return super().lower_Call(node)
 
     def lower_Name(self, node):
         return self.standard_input(node) if self.is_standard_input(node) else super().lower_Name(node)

@@ -24,6 +24,7 @@ class Source:
         for parent in ast.walk(self.tree):
             for child in ast.iter_child_nodes(parent):
                 child.parent = parent
+        self.names_read = set(names_read(self.tree))
 
     def as_utf8(self, line, number):
         try:
@@ -41,6 +42,13 @@ class Source:
 
     def span(self, node):
         return self.offset(node.lineno, node.col_offset), self.offset(node.end_lineno, node.end_col_offset)
+
+
+def names_read(tree):
+    for node in ast.walk(tree):
+        if isinstance(node, ast.Name):
+            if not isinstance(node.ctx, ast.Store) or isinstance(node.parent, ast.AugAssign):
+                yield node.id
 
 
 def parse(text, mode):

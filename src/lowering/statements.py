@@ -37,18 +37,18 @@ class Statements(Library):
             self.assign(node.target, self.value(node.value))
 
     def run_FunctionDef(self, node):
-        self.define(node, self.function(node, node.body))
+        self.define(node, self.function(node, node.name, node.body))
 
     def run_ClassDef(self, node):
         self.opaque(node, *[self.value(part) for part in node.bases + node.keywords])
-        scope = self.builder.add_scope(ScopeKind.class_, self.script)
+        scope = self.builder.add_scope(ScopeKind.class_, self.script, node.name)
         with self.inside(Names("class", scope, self.names, node.body)):
             self.block(node.body)
         self.define(node, self.opaque(node))
 
     def define(self, node, step):
         for decorator in reversed(node.decorator_list):
-            step = self.opaque(decorator, self.value(decorator), step)
+            step = self.apply(decorator, self.value(decorator), step)
         self.bind(node.name, step, node)
 
     def branches(self, node, branches):

@@ -1,0 +1,92 @@
+// Follows values into the scripts' own functions and back out.
+part of flow
+
+// A function is run separately for each chain of this many calls. A longer chain shares its run
+// with others, which may turn a rewrite into a report.
+const calls_remembered = 4
+
+fn Flow.call(edit self, node: Node, callee: Shape, call: Call) -> List<Shape> {
+  match callee {
+    :nothing => []
+    :function(scope) => @enter(node, scope, call)
+    else => @use_whole(node, [callee] + @arguments(node, call))
+  }
+}
+
+fn Flow.arguments(edit self, node: Node, call: Call) -> List<Shape> {
+  call.arguments.flat_map(argument => @value(node, argument.value))
+}
+
+fn Flow.enter(edit self, node: Node, scope: ScopeId, call: Call) -> List<Shape> {
+  context = @context_of_call(node, scope)
+  @start(scope, context)
+  var unfilled = copy @program.scopes[scope].parameters
+  for argument in call.arguments {
+    shapes = @value(node, argument.value)
+    found = unfilled.find_where(parameter => {
+      if argument.name is some(name) { parameter.name == name } else { parameter.is_positional }
+    })
+
+    if found is some(at) {
+      @add(:value(Node { step: unfilled.remove(at).step, context }), shapes)
+    } else {
+      _ = @use_whole(node, shapes)  // It goes to *args or **kwargs.
+    }
+  }
+
+  for parameter in unfilled {
+    @fill(node, Node { step: parameter.step, context }, call.has_more)
+  }
+
+  @watch(node, :result(scope, context))
+}
+
+// Gives a parameter its default, and perhaps an argument that can't be seen.
+fn Flow.fill(edit self, caller: Node, parameter: Node, may_be_unknown: Bool) {
+  program = copy @program
+  :parameter(default) = program.steps[parameter.step].op else panic("a parameter names its step")
+  @add(:value(parameter), @watch(caller, :variable(default)))
+  if may_be_unknown { @add(:value(parameter), [:other(parameter)]) }
+}
+
+// Runs a function as unknown code might, and returns what that code would get.
+fn Flow.enter_from_outside(edit self, node: Node, scope: ScopeId) -> List<Shape> {
+  @start(scope, 0)
+  for parameter in copy @program.scopes[scope].parameters {
+    @fill(node, Node { step: parameter.step, context: 0 }, true)
+  }
+
+  @watch(node, :result(scope, 0))
+}
+
+fn Flow.context_of_call(edit self, node: Node, callee: ScopeId) -> Size {
+  chain = [node.step] + @contexts.key_at(node.context)
+  is_recursive = chain.any(step => @step(step).scope == callee)
+  if is_recursive { return node.context }
+  recent = chain.first_items(calls_remembered)
+  @contexts.add(recent)
+  @contexts.position(recent) else panic("it was just added")
+}
+
+// The calls that led to a node, with the latest first.
+pub fn Flow.callers(self, node: Node) -> [StepId] { @contexts.key_at(node.context) }
+
+// A function that the scripts never call may still open the client's file. Those whose names
+// aren't mentioned go first, since they may call the others.
+fn Flow.run_uncalled(edit self) {
+  program = copy @program
+  for is_mentioned in [false, true] {
+    for id, step in program.steps {
+      :function(scope) = step.op else continue
+      if program.scopes[scope].is_mentioned != is_mentioned or @is_called.has(scope) { continue }
+      @uncalled.add(scope)
+      @schedule(Node { step: id, context: 0 })
+      @settle()
+    }
+  }
+}
+
+fn Flow.define(edit self, node: Node, scope: ScopeId) -> List<Shape> {
+  if @uncalled.has(scope) { _ = @use_whole(node, [:function(scope)]) }
+  [:function(scope)]
+}
