@@ -74,13 +74,18 @@ pub fn Flow.callers(self, node: Node) -> [StepId] { @contexts.key_at(node.contex
 // A function that the scripts never call may still open the client's file. Those whose names
 // aren't mentioned go first, since they may call the others.
 fn Flow.run_uncalled(edit self) {
-  program = copy @program
-  for is_mentioned in [false, true] {
-    for id, step in program.steps {
-      :function(scope) = step.op else continue
-      if program.scopes[scope].is_mentioned != is_mentioned or @is_called.has(scope) { continue }
+  for is_first_round in [true, false] {
+    var at = 0
+    while at < @nodes.size {
+      node = @nodes[at]
+      at += 1
+      :function(scope) = @step(node.step).op else continue
+      if @is_called.has(scope) or (is_first_round and @program.scopes[scope].is_mentioned) {
+        continue
+      }
+
       @uncalled.add(scope)
-      @schedule(Node { step: id, context: 0 })
+      @schedule(node)
       @settle()
     }
   }

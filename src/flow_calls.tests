@@ -40,7 +40,12 @@ test "a row that goes into *args is reported" {
 }
 
 test "a function that nothing calls is still read, before its helpers" {
-  code = "def name(r): return r[1]\ndef main(): name(next(rows))"
+  code = each(
+    "def name(r): return r[1]\ndef main(): name(next(rows))",
+    "name = lambda r: r[1]\ndef main(): name(next(rows))",
+    "def main(): (lambda r: r[1])(next(rows))",
+  )
+
   expect updated(grown, code) == code.replace("r[1]", "r[2]")
 }
 

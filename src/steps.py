@@ -29,7 +29,7 @@ def lower(scripts):
     sources = {number: read(script.source) for number, script in enumerate(scripts)}
     unreadable = {number: source for number, source in sources.items() if isinstance(source, Unreadable)}
     readable = {number: source for number, source in sources.items() if number not in unreadable}
-    builder = Builder({name for source in readable.values() for name in source.names_read})
+    builder = Builder({"lambda"}.union(*[source.names_read for source in readable.values()]))
     for number, script in enumerate(scripts):
         builder.add_scope(ScopeKind.script, number, script.name)
 

@@ -23,7 +23,7 @@ pub data Scope {
   kind: ScopeKind,
   script: Size,
   name: Text,
-  is_mentioned: Bool,  // whether any script reads that name
+  is_mentioned: Bool,  // whether any script reads that name. A lambda counts as mentioned.
   parameters: List<Parameter>,
 }
 
