@@ -140,6 +140,8 @@ fn Flow.run(edit self, node: Node) -> List<Shape> {
       @add(:result(program.steps[node.step].scope, node.context), @value(node, given))
       []
     }
+    :unpack(_) => []
+    :part(unpacking, number) => @part(node, unpacking, number)
     :open(path) => @value(node, path).filter_map(shape => @open(node, shape))
     :parse(lines) => {
       _ = @use_whole(node, @value(node, lines).filter(shape => shape is not :line(_)))
@@ -189,6 +191,19 @@ fn Flow.slice(edit self, node: Node, base: Shape) -> List<Shape> {
     :collection(_) => @collect(node, @item(node, base))
     else => @use_whole(node, [base])
   }
+}
+
+fn Flow.part(edit self, node: Node, unpacking: StepId, number: Size) -> List<Shape> {
+  program = copy @program
+  :unpack(pattern) = program.steps[unpacking].op else panic("a part names an unpacking")
+  is_starred = pattern.targets[number].is_starred
+  @value(node, pattern.source).flat_map(source => match source {
+    :row(_) => if is_starred { [:row(node.beside(unpacking))] } else { [:other(node)] }
+    else => {
+      items = @item(node, source)
+      if is_starred { @collect(node, items) } else { items }
+    }
+  })
 }
 
 fn Flow.collect(edit self, node: Node, items: [Shape]) -> List<Shape> {

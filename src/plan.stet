@@ -3,15 +3,16 @@
 // One piece of text can serve several uses, as a constant or a helper's subscript does. So each use
 // makes a wish for it, if only that it stays as it is. Where wishes disagree, the text is held as
 // it is, and the plan is made again, with each use that needed a change reported.
-part plan_tracks, plan_positions, plan_slices
+part plan_tracks, plan_positions, plan_slices, plan_unpacking
 
 import ./concern { Concern }
 import ./flow { Flow, Node, Shape }
 import ./inputs
 import ./layout { Layout, Obstacle }
-import ./patch { Edit }
+import ./patch { Edit, Span }
 import ./slices { Bounds }
-import ./steps { Slicing, StepId }
+import ./steps { Pattern, Slicing, StepId }
+import ./unpacking
 
 // `site` is the step whose text is edited, and `use` is the one that needs it.
 pub data Wish { site: StepId, use: StepId, edits: List<Edit> = [], columns: List<Text> = [] }
@@ -57,6 +58,7 @@ fn Planner.visit(edit self, node: Node) {
     :parse(_) => @tracks[node] = @parsed(node)
     :index(base, position) => @index(node, base, position)
     :slice(slicing) => @tracks[node] = @slice(node, slicing)
+    :unpack(pattern) => @tracks[node] = @unpack(node, pattern)
     else => {}
   }
 }

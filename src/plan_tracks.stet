@@ -6,6 +6,10 @@ type Track =
   | moved(Frozen<Layout>)
   | lost(StepId)  // Its columns aren't known after this step.
 
+fn track_of(take layout: Layout) -> Track {
+  if layout.is_unchanged() { :same } else { :moved(Frozen.of(layout)) }
+}
+
 fn Planner.track(edit self, shape: Shape) -> Track {
   :row(made) = shape else return :same
   @visit(made)

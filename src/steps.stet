@@ -4,6 +4,7 @@
 // gone: a name that may hold several values becomes an `either` of them.
 import ./patch { Span }
 import ./slices { Stride }
+import ./unpacking { Target }
 
 pub type StepId = Size
 pub type ScopeId = Size
@@ -50,6 +51,15 @@ pub data Slicing {
   stands_alone: Bool,    // whether a sum could replace the slice with no parentheses
 }
 
+pub data Pattern {
+  source: StepId,
+  targets: List<Target>,
+  spans: List<Span>,  // one for each target
+  is_movable: Bool,   // whether the targets can change places
+  has_final_comma: Bool,
+  filler: Text,  // a name that the script never reads
+}
+
 pub type Op =
   | nothing  // None
   | number(Number)
@@ -69,6 +79,8 @@ pub type Op =
   | parameter(Variable)  // The variable holds its default.
   | call(Call)
   | give(StepId)  // returns a value
+  | unpack(Pattern)
+  | part(StepId, Size)  // what one of an unpacking's targets is given
 
 pub port Python {
   lower(scripts: [Script]) readonly -> Program

@@ -3,6 +3,7 @@ import ast
 
 from stet import Number, Op, Slicing
 
+from . import patterns
 from .builder import Emitter
 from .names import Names
 
@@ -140,15 +141,13 @@ class Expressions(Emitter):
         return self.comprehension(node, lambda: self.opaque(node, self.value(node.key), self.value(node.value)))
 
     def assign(self, target, step):
-        if isinstance(target, ast.Name):
-            self.bind(target.id, step, target)
-            return
-        self.opaque(target, step)
         match target:
+            case ast.Name():
+                self.bind(target.id, step, target)
             case ast.Tuple() | ast.List():
-                for part in target.elts:
-                    self.assign(part, self.opaque(part))
-            case ast.Starred():
-                self.assign(target.value, self.opaque(target))
+                unpacking = self.emit(Op.unpack(patterns.describe(target, step, self.source)), target)
+                for number, part in enumerate(target.elts):
+                    self.assign(patterns.unstarred(part), self.emit(Op.part(unpacking, number), part))
             case _:
+                self.opaque(target, step)
                 self.value(target)

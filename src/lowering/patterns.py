@@ -1,0 +1,57 @@
+"""Describes the targets of an unpacking, and whether they can be moved."""
+import ast
+import re
+
+from stet import Pattern, Span, Target
+
+COMMA = re.compile(rb"[\s\\]*,[\s\\]*")
+
+
+def describe(node, step, source):
+    spans = [Span(*source.span(part)) for part in node.elts]
+    targets = [Target(isinstance(part, ast.Starred), is_ignored(part, source)) for part in node.elts]
+    used = [unstarred(part) for part, target in zip(node.elts, targets) if not target.is_ignored]
+    has_only_commas = all(COMMA.fullmatch(source.data, a.end, b.start) for a, b in zip(spans, spans[1:]))
+    return Pattern(
+        step,
+        targets,
+        spans,
+        is_movable=has_only_commas and are_independent(used),
+        has_final_comma=bool(spans and COMMA.match(source.data, spans[-1].end, source.span(node)[1])),
+        filler=filler(source),
+    )
+
+
+def unstarred(node):
+    return node.value if isinstance(node, ast.Starred) else node
+
+
+def is_ignored(node, source):
+    name = unstarred(node)
+    if not isinstance(name, ast.Name) or name.id in source.names_read:
+        return False
+    return name.id.startswith("_") or name is not node
+
+
+def are_independent(targets):
+    """Whether assigning to them in any order has the same effect."""
+    names = {target.id for target in targets if isinstance(target, ast.Name)}
+    for target in targets:
+        match target:
+            case ast.Name():
+                pass
+            case ast.Attribute(ast.Name(holder)) | ast.Subscript(ast.Name(holder), ast.Constant(str())):
+                if holder in names:
+                    return False
+            case _:
+                return False
+    return len(set(map(ast.dump, targets))) == len(targets)
+
+
+def filler(source):
+    if "_" not in source.names_read:
+        return "_"
+    name = "_unused"
+    while name.encode() in source.data:
+        name += "_"
+    return name
