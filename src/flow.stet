@@ -2,10 +2,12 @@
 //
 // Every value is a set of shapes. The sets only grow, and a step is run again whenever one that it
 // read has grown, so at the end each holds all that can reach it.
-part flow_calls
+part flow_calls, flow_collections
 
 import ./patch { Span }
-import ./steps { Call, Program, Python, ScopeId, Script, StepId, Variable }
+import ./steps {
+  Call, CollectionKind, Display, Key, Program, Python, ScopeId, Script, StepId, Variable,
+}
 
 // A step as it's run for one chain of calls.
 pub data Node { step: StepId, context: Size }
@@ -17,11 +19,17 @@ pub type Shape =
   | file(Node)        // an open file or its lines, and where its path was made
   | line(Node)        // text from such a file
   | row(Node)         // a row, and where it was made
-  | collection(Node)  // any other list, and where it was made
+  | collection(Node)  // any other list, tuple or dict, and where it was made
   | function(ScopeId)
 
 // Somewhere that shapes gather.
-type Cell = value(Node) | variable(Variable) | items(Node) | result(ScopeId, Size)
+type Cell =
+  | value(Node)
+  | variable(Variable)
+  | result(ScopeId, Size)
+  | items(Node)        // all that a collection holds
+  | entry(Node, Key?)  // what it holds under one key, or under keys that aren't known
+
 type Contents { shapes: Set<Shape> = Set(), readers: Set<Node> = Set() }
 
 pub type Flow {
@@ -46,6 +54,7 @@ pub fn Flow.of(scripts: [Script]) -> Flow {
   for scope in 0..scripts.size { flow.start(scope, 0) }
   flow.settle()
   flow.run_uncalled()
+  while flow.fill_gaps() { flow.run_uncalled() }
   flow
 }
 
@@ -130,7 +139,7 @@ fn Flow.run(edit self, node: Node) -> List<Shape> {
       @add(:variable(variable), @value(node, stored))
       []
     }
-    :item(source) => @value(node, source).flat_map(shape => @item(node, shape))
+    :item(source) => @items_of(node, source)
     :index(base, position) => @value(node, base).flat_map(shape => @index(node, shape, position))
     :slice(slicing) => @value(node, slicing.base).flat_map(shape => @slice(node, shape))
     :function(scope) => @define(node, scope)
@@ -142,6 +151,13 @@ fn Flow.run(edit self, node: Node) -> List<Shape> {
     }
     :unpack(_) => []
     :part(unpacking, number) => @part(node, unpacking, number)
+    :display(display) => @display(node, display)
+    :store_item(base, position, value) => {
+      @store_item(node, base, position, value)
+      []
+    }
+    :method(name, call) =>
+      @value(node, call.callee).flat_map(shape => @method(node, shape, name, call))
     :open(path) => @value(node, path).filter_map(shape => @open(node, shape))
     :parse(lines) => {
       _ = @use_whole(node, @value(node, lines).filter(shape => shape is not :line(_)))
@@ -168,11 +184,20 @@ fn Flow.use_whole(edit self, node: Node, shapes: [Shape]) -> List<Shape> {
   [:other(node)]
 }
 
+fn Flow.items_of(edit self, node: Node, step: StepId) -> List<Shape> {
+  @value(node, step).flat_map(shape => @item(node, shape))
+}
+
 fn Flow.item(edit self, node: Node, source: Shape) -> List<Shape> {
   match source {
     :nothing => []
     :file(path) => [:line(path)]
-    :collection(made) => @watch(node, :items(made))
+    // A dict gives its keys, which aren't followed.
+    :collection(made) => if @kind_of(made) is :dict {
+      [:other(node)]
+    } else {
+      @look_up(node, made, none)
+    }
     else => @use_whole(node, [source])
   }
 }
@@ -180,7 +205,7 @@ fn Flow.item(edit self, node: Node, source: Shape) -> List<Shape> {
 fn Flow.index(edit self, node: Node, base: Shape, position: StepId) -> List<Shape> {
   if base is :row(_) { return [:other(node)] }
   if base is not :nothing { _ = @use_whole(node, @value(node, position)) }
-  @item(node, base)
+  if base is :collection(made) { @look_up(node, made, @key(position)) } else { @item(node, base) }
 }
 
 fn Flow.slice(edit self, node: Node, base: Shape) -> List<Shape> {
@@ -197,18 +222,16 @@ fn Flow.part(edit self, node: Node, unpacking: StepId, number: Size) -> List<Sha
   program = copy @program
   :unpack(pattern) = program.steps[unpacking].op else panic("a part names an unpacking")
   is_starred = pattern.targets[number].is_starred
+  is_counted_from_start = not pattern.targets[..=number].any(target => target.is_starred)
   @value(node, pattern.source).flat_map(source => match source {
+    :collection(made) if is_counted_from_start and @kind_of(made) is :tuple =>
+      @look_up(node, made, :position(number))
     :row(_) => if is_starred { [:row(node.beside(unpacking))] } else { [:other(node)] }
     else => {
       items = @item(node, source)
       if is_starred { @collect(node, items) } else { items }
     }
   })
-}
-
-fn Flow.collect(edit self, node: Node, items: [Shape]) -> List<Shape> {
-  @add(:items(node), items)
-  [:collection(node)]
 }
 
 fn Flow.open(edit self, node: Node, path: Shape) -> Shape? {

@@ -13,6 +13,14 @@ fn Flow.call(edit self, node: Node, callee: Shape, call: Call) -> List<Shape> {
   }
 }
 
+fn Flow.method(edit self, node: Node, receiver: Shape, name: Str, call: Call) -> List<Shape> {
+  match receiver {
+    :nothing => []
+    :collection(made) => @collection_method(node, made, name, call)
+    else => @use_whole(node, [receiver] + @arguments(node, call))
+  }
+}
+
 fn Flow.arguments(edit self, node: Node, call: Call) -> List<Shape> {
   call.arguments.flat_map(argument => @value(node, argument.value))
 }

@@ -60,6 +60,11 @@ pub data Pattern {
   filler: Text,  // a name that the script never reads
 }
 
+pub type CollectionKind = list | tuple | dict
+pub type Key = position(Int) | text(Text)
+pub data Entry { key: Key?, value: StepId }
+pub data Display { kind: CollectionKind, entries: List<Entry> }
+
 pub type Op =
   | nothing  // None
   | number(Number)
@@ -80,7 +85,10 @@ pub type Op =
   | call(Call)
   | give(StepId)  // returns a value
   | unpack(Pattern)
-  | part(StepId, Size)  // what one of an unpacking's targets is given
+  | part(StepId, Size)                  // what one of an unpacking's targets is given
+  | display(Display)                    // a list, tuple or dict that's written out
+  | store_item(StepId, StepId, StepId)  // a value, a position in it, and what's put there
+  | method(Text, Call)                  // The callee is the value whose method it is.
 
 pub port Python {
   lower(scripts: [Script]) readonly -> Program

@@ -1,7 +1,7 @@
 """Lowers expressions. One that has no method here uses all of its parts, which is always safe."""
 import ast
 
-from stet import Number, Op, Slicing
+from stet import CollectionKind, Display, Entry, Key, Number, Op, Slicing
 
 from . import patterns
 from .builder import Emitter
@@ -15,6 +15,11 @@ def literal_number(node):
             return value, node
         case ast.UnaryOp(op=ast.USub(), operand=ast.Constant(value=value)) if type(value) is int and 0 < value < 2**63:
             return -value, node.operand
+
+
+def plain_text(text):
+    """A Python string may hold half of a surrogate pair, which a Stet Text can't."""
+    return text.encode(errors="backslashreplace").decode()
 
 
 def is_absent(node):
@@ -56,9 +61,36 @@ class Expressions(Emitter):
     def list_of(self, node, item):
         return self.emit(Op.collect(item), node)
 
+    def tuple_of(self, node, *steps):
+        entries = [Entry(Key.position(number), step) for number, step in enumerate(steps)]
+        return self.emit(Op.display(Display(CollectionKind.tuple, entries)), node)
+
+    def dict_of(self, node, entries):
+        return self.emit(Op.display(Display(CollectionKind.dict, entries)), node)
+
+    def entry(self, key, value):
+        self.opaque(key, self.value(key))
+        is_text = isinstance(key, ast.Constant) and isinstance(key.value, str)
+        return Entry(Key.text(plain_text(key.value)) if is_text else None, self.value(value))
+
+    def lower_Tuple(self, node):
+        if any(isinstance(part, ast.Starred) for part in node.elts):
+            return self.use_parts(node)
+        steps = [self.value(part) for part in node.elts]
+        if isinstance(node, ast.Tuple):
+            return self.tuple_of(node, *steps)
+        return self.emit(Op.display(Display(CollectionKind.list, [Entry(None, step) for step in steps])), node)
+
+    lower_List = lower_Tuple
+
+    def lower_Dict(self, node):
+        if None in node.keys:
+            return self.use_parts(node)
+        return self.dict_of(node, [self.entry(key, value) for key, value in zip(node.keys, node.values)])
+
     def lower_Constant(self, node):
         if isinstance(node.value, str):
-            return self.emit(Op.text(node.value.encode(errors="replace").decode()), node)
+            return self.emit(Op.text(plain_text(node.value)), node)
         return self.emit(Op.nothing, node) if node.value is None else self.opaque(node)
 
     def lower_Name(self, node):
@@ -135,10 +167,13 @@ class Expressions(Emitter):
     def lower_SetComp(self, node):
         return self.comprehension(node, lambda: self.opaque(node, self.value(node.elt)))
 
-    lower_ListComp = lower_GeneratorExp = lower_SetComp
+    def lower_ListComp(self, node):
+        return self.comprehension(node, lambda: self.list_of(node, self.value(node.elt)))
+
+    lower_GeneratorExp = lower_ListComp
 
     def lower_DictComp(self, node):
-        return self.comprehension(node, lambda: self.opaque(node, self.value(node.key), self.value(node.value)))
+        return self.comprehension(node, lambda: self.dict_of(node, [self.entry(node.key, node.value)]))
 
     def assign(self, target, step):
         match target:
@@ -148,6 +183,10 @@ class Expressions(Emitter):
                 unpacking = self.emit(Op.unpack(patterns.describe(target, step, self.source)), target)
                 for number, part in enumerate(target.elts):
                     self.assign(patterns.unstarred(part), self.emit(Op.part(unpacking, number), part))
+            case ast.Subscript() if not isinstance(target.slice, ast.Slice):
+                base, position = self.value(target.value), self.value(target.slice)
+                self.emit(Op.index(base, position), target)
+                self.emit(Op.store_item(base, position, step), target)
             case _:
                 self.opaque(target, step)
                 self.value(target)

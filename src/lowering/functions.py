@@ -49,6 +49,8 @@ class Functions(Expressions):
         return self.opaque(node)
 
     def lower_Call(self, node):
+        if isinstance(node.func, ast.Attribute):
+            return self.emit(Op.method(node.func.attr, self.call(node, self.value(node.func.value))), node)
         return self.emit(Op.call(self.call(node, self.value(node.func))), node)
 
     def call(self, node, callee):
@@ -66,6 +68,9 @@ class Functions(Expressions):
                 self.use_parts(keyword)
                 has_more = True
         return Call(callee, arguments, has_more)
+
+    def call_method(self, node, receiver, name):
+        return self.emit(Op.method(name, Call(receiver, [], False)), node)
 
     def apply(self, node, callee, *steps):
         return self.emit(Op.call(Call(callee, [Argument(None, step) for step in steps], False)), node)

@@ -8,6 +8,7 @@ import inspect
 
 from stet import Op
 
+from .expressions import is_absent
 from .functions import Functions
 
 KNOWN = {}
@@ -27,7 +28,26 @@ class Library(Functions):
         keywords = {keyword.arg or "**": keyword.value for keyword in node.keywords}
         if method and fits(signature, node, keywords):
             return method(self, node, *node.args, **keywords)
+        if isinstance(node.func, ast.Attribute) and not node.args:
+            if node.func.attr == "items" and not keywords:
+                return self.dict_items(node, node.func.value)
+            if node.func.attr == "sort" and keywords.keys() <= {"key", "reverse"}:
+                return self.sort_in_place(node, node.func.value, **keywords)
         return super().lower_Call(node)
+
+    def dict_items(self, node, receiver):
+        value = self.emit(Op.item(self.call_method(node, self.value(receiver), "values")), node)
+        return self.list_of(node, self.tuple_of(node, self.opaque(node), value))
+
+    def sort_in_place(self, node, receiver, key=None, reverse=None):
+        items = self.value(receiver)
+        self.compare(node, self.emit(Op.item(items), node), key)
+        self.use(node, reverse)
+        return self.call_method(node, items, "sort")
+
+    def compare(self, node, item, key):
+        """Sorting uses all of each item, or all of its key."""
+        self.opaque(node, item if is_absent(key) else self.apply(node, self.value(key), item))
 
     def lower_Name(self, node):
         return self.standard_input(node) if self.is_standard_input(node) else super().lower_Name(node)

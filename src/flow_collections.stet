@@ -1,0 +1,88 @@
+// Follows values through lists, tuples and dicts.
+part of flow
+
+fn Flow.collect(edit self, node: Node, items: [Shape]) -> List<Shape> {
+  @put(node, none, items)
+  [:collection(node)]
+}
+
+fn Flow.display(edit self, node: Node, display: Display) -> List<Shape> {
+  for entry in display.entries { @put(node, entry.key, @value(node, entry.value)) }
+  [:collection(node)]
+}
+
+fn Flow.kind_of(self, made: Node) -> CollectionKind {
+  if @step(made.step).op is :display(display) { display.kind } else { :list }
+}
+
+// The key that a step stands for, if it's a literal.
+fn Flow.key(self, step: StepId) -> Key? {
+  match @step(step).op {
+    :text(name) => :text(name)
+    :number(number) if number.value >= 0 => :position(number.value)
+    else => none
+  }
+}
+
+fn Flow.put(edit self, made: Node, key: Key?, shapes: [Shape]) {
+  @add(:items(made), shapes)
+  @add(:entry(made, key), shapes)
+}
+
+// A list's items can shift, so any of them may be at any position.
+fn Flow.look_up(edit self, node: Node, made: Node, key: Key?) -> List<Shape> {
+  if key is none or @kind_of(made) is :list { return @watch(node, :items(made)) }
+  @watch(node, :entry(made, key)) + @watch(node, :entry(made, none))
+}
+
+fn Flow.store_item(edit self, node: Node, base: StepId, position: StepId, value: StepId) {
+  shapes = @value(node, value)
+  for shape in @value(node, base) {
+    match shape {
+      :nothing => {}
+      :collection(made) => @put(made, @key(position), shapes)
+      else => _ = @use_whole(node, shapes)
+    }
+  }
+}
+
+fn Flow.collection_method(edit self, node: Node, made: Node, name: Str, call: Call) -> List<Shape> {
+  arguments = call.arguments.map(argument => argument.value)
+  if call.has_more {
+    return @use_whole(node, [:collection(made)] + @arguments(node, call))
+  }
+
+  match (name, arguments[..]) {
+    ("append" | "appendleft", [value]) => @put(made, none, @value(node, value))
+    ("insert", [position, value]) => {
+      _ = @use_whole(node, @value(node, position))
+      @put(made, none, @value(node, value))
+    }
+    ("extend", [values]) => @put(made, none, @items_of(node, values))
+    ("pop" | "popleft", []) => return @look_up(node, made, none)
+    ("get" | "pop" | "setdefault", [key, ..]) => {
+      _ = @use_whole(node, @value(node, key))
+      default = arguments[1..].flat_map(step => @value(node, step))
+      if name == "setdefault" { @put(made, @key(key), default) }
+      return @look_up(node, made, @key(key)) + default + [:nothing]
+    }
+    ("values", []) => return @collect(node, @look_up(node, made, none))
+    ("keys" | "clear" | "reverse" | "sort", []) => {}
+    else => return @use_whole(node, [:collection(made)] + @arguments(node, call))
+  }
+
+  [:other(node)]
+}
+
+// Code that isn't followed may fill a collection, so a read that finds nothing gives an unknown
+// value. Returns whether there was one.
+fn Flow.fill_gaps(edit self) -> Bool {
+  gaps = @nodes.filter(node => {
+    @step(node.step).op is :item(_) | :index(_, _) | :part(_, _) | :method(_, _)
+      and @operand(node, node.step).is_empty()
+  })
+
+  for node in gaps { @add(:value(node), [:other(node)]) }
+  @settle()
+  not gaps.is_empty()
+}

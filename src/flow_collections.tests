@@ -1,0 +1,38 @@
+import ./examples { grown, updated }
+
+test "rows are followed through lists, tuples and dicts" {
+  code = each(
+    "kept = []\nfor r in rows: kept.append(r)\nkept[1][3]; kept.pop()[3]",
+    "kept = []; kept.extend(r for r in rows if r[3]); kept.insert(1, row); kept[-1][3]",
+    "pair = ('text', row); pair[1][3]; pair[0][1]; a, b = pair; b[3]; a[1]",
+    "entry = \{'raw': row, 'tag': 'text'}; entry['raw'][3]; entry.get('tag')[1]",
+    "by = \{r[0]: r for r in rows}\nif k in by: by[k][3]\nfor k in by: k[1]",
+    "by = \{}; by[k] = row\nfor k, r in by.items(): k[1], r[3]",
+    "by = \{}; by.setdefault(row[3], []).append(row)\nfor g in by.values(): g[0][3]",
+    "kept = [row]; kept.sort(key=lambda r: r[3], reverse=True)",
+  )
+
+  expect updated(grown, code) == code.replace("[3]", "[4]")
+}
+
+test "positions are followed through them too" {
+  expect updated(grown, "[row[i] for i in (0, 1, -1)]") == "[row[i] for i in (0, 2, -2)]"
+  expect updated(grown, "AT = \{'net': 3, 'skip': 1}; row[AT['net']]; f(AT['skip'])")
+    == "AT = \{'net': 4, 'skip': 1}; row[AT['net']]; f(AT['skip'])"
+  expect updated(grown, "NAME, NET = 1, 3; row[NET]") == "NAME, NET = 1, 4; row[NET]"
+}
+
+test "positions that are compared or counted are left" {
+  other_use = each("AT.sort()", "n in AT", "AT.index(3)", "f(AT)")
+  expect updated(grown, "AT = [3]; row[AT[0]]; {other_use}").starts_with("AT = [3]")
+}
+
+test "rows that leave inside a collection are reported" {
+  code = each("out.writerows([row])", "f(\{'raw': (1, row)})", "unknown[0] = row", "[row].sort()")
+  expect updated(grown, code).contains("uses the whole row")
+}
+
+test "a list that unknown code fills may hold anything" {
+  code = "def name(r): r[1]\nname(row)\nmore = []; fill(more); name(more[0])"
+  expect updated(grown, code).starts_with("{code}\n! r[1]: has to change")
+}
