@@ -7,6 +7,7 @@ pub type Concern =
   | shared_text(List<Text>)  // The columns that this use has to reach.
   | new_form(List<Text>)
   | whole_row(Difference)
+  | new_length(Size, Size)
   | raw_text
   | lost_at(Text)
 
@@ -20,6 +21,7 @@ pub fn Concern.message(self) -> Text {
       "has to change to reach {listed(columns)}, but is shared with a use that needs something else"
     :new_form(columns) => "has to be written another way to reach {listed(columns)}"
     :whole_row(difference) => "uses the whole row, which {described(difference)}"
+    :new_length(before, after) => "was {before}, and is now {after}"
     :raw_text => "uses the client's file or lines in a way that isn't followed"
     :lost_at(place) => "it isn't known which column is where in this row, after {place}"
   }

@@ -2,7 +2,7 @@
 //
 // Every value is a set of shapes. The sets only grow, and a step is run again whenever one that it
 // read has grown, so at the end each holds all that can reach it.
-part flow_calls, flow_collections
+part flow_calls, flow_collections, flow_rows
 
 import ./patch { Span }
 import ./steps {
@@ -38,6 +38,7 @@ pub type Flow {
   pub readonly nodes: List<Node> = [],
   // What each node uses as a whole, or passes to code that isn't followed.
   pub readonly leaks: Map<Node, Set<Shape>> = Map(),
+  pub readonly alterations: Map<Node, Alteration> = Map(),
   cells: Map<Cell, Contents> = Map(),
   steps_by_scope: Map<ScopeId, List<StepId>> = Map(),
   contexts: Set<List<StepId>> = Set.of([List<StepId>()]),  // A node's context is a position here.
@@ -158,6 +159,15 @@ fn Flow.run(edit self, node: Node) -> List<Shape> {
     }
     :method(name, call) =>
       @value(node, call.callee).flat_map(shape => @method(node, shape, name, call))
+    :join(left, right) => @join(node, left, right)
+    :grow(target, added) => @value(node, target).flat_map(shape => @grow(node, shape, added))
+    :reshape(target) => @value(node, target).flat_map(shape => @reshape(node, shape))
+    :duplicate(original) => @value(node, original).flat_map(shape => @duplicate(node, shape))
+    :cell(source) => @value(node, source).flat_map(shape => {
+      if shape is :row(_) { [:other(node)] } else { @item(node, shape) }
+    })
+    :map(source, element) => @value(node, source).flat_map(shape => @map(node, shape, element))
+    :length(measured) => @use_whole(node, @value(node, measured).filter(shape => shape is :line(_)))
     :open(path) => @value(node, path).filter_map(shape => @open(node, shape))
     :parse(lines) => {
       _ = @use_whole(node, @value(node, lines).filter(shape => shape is not :line(_)))
@@ -176,7 +186,10 @@ fn Flow.use_whole(edit self, node: Node, shapes: [Shape]) -> List<Shape> {
     match shape {
       :nothing | :other(_) => {}
       :number(_) | :file(_) | :line(_) | :row(_) => @leaks.get_or_insert(node, Set()).add(shape)
-      :collection(made) => reached.extend(@watch(node, :items(made)))
+      :collection(made) => {
+        @alter(made, :reshaped(node.step))
+        reached.extend(@watch(node, :items(made)))
+      }
       :function(scope) => reached.extend(@enter_from_outside(node, scope))
     }
   }

@@ -17,6 +17,7 @@ fn Flow.method(edit self, node: Node, receiver: Shape, name: Str, call: Call) ->
   match receiver {
     :nothing => []
     :collection(made) => @collection_method(node, made, name, call)
+    :row(made) => @row_method(node, made, name, call)
     else => @use_whole(node, [receiver] + @arguments(node, call))
   }
 }

@@ -52,6 +52,7 @@ fn Flow.collection_method(edit self, node: Node, made: Node, name: Str, call: Ca
     return @use_whole(node, [:collection(made)] + @arguments(node, call))
   }
 
+  if name is not "get" | "values" | "keys" { @alter(made, :reshaped(node.step)) }
   match (name, arguments[..]) {
     ("append" | "appendleft", [value]) => @put(made, none, @value(node, value))
     ("insert", [position, value]) => {
@@ -78,8 +79,8 @@ fn Flow.collection_method(edit self, node: Node, made: Node, name: Str, call: Ca
 // value. Returns whether there was one.
 fn Flow.fill_gaps(edit self) -> Bool {
   gaps = @nodes.filter(node => {
-    @step(node.step).op is :item(_) | :index(_, _) | :part(_, _) | :method(_, _)
-      and @operand(node, node.step).is_empty()
+    @step(node.step).op is :item(_) | :cell(_) | :index(_, _) | :part(_, _) | :method(_, _)
+      and @operand(node, node.step).all(shape => shape is :nothing)
   })
 
   for node in gaps { @add(:value(node), [:other(node)]) }

@@ -113,3 +113,16 @@ pub fn Layout.is_unchanged(self) -> Bool {
 
   @after.size == @before.size and every from in 0..@moves.size { @moves[from] == from }
 }
+
+// The layout of items that don't come from the client's file, and so have no names.
+pub fn Layout.filler(size: Size) -> Layout {
+  names = List.filled(size, Text(""))
+  Layout { before: names, after: names, moves: List.filled_by(size, at => some(Size(at))) }
+}
+
+pub fn Layout.joined(self, next: Layout) -> Layout {
+  claim result.before == @before + next.before and result.after == @after + next.after
+
+  shifted = next.moves.map(move => move.map(to => Size(to + @after.size)))
+  Layout { before: @before + next.before, after: @after + next.after, moves: @moves + shifted }
+}

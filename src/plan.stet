@@ -59,6 +59,9 @@ fn Planner.visit(edit self, node: Node) {
     :index(base, position) => @index(node, base, position)
     :slice(slicing) => @tracks[node] = @slice(node, slicing)
     :unpack(pattern) => @tracks[node] = @unpack(node, pattern)
+    :join(left, right) => @tracks[node] = @joined(node, left, right)
+    :duplicate(original) | :map(original, _) => @tracks[node] = @copied(node, original)
+    :length(measured) => @measure(node, measured)
     else => {}
   }
 }
@@ -67,7 +70,7 @@ fn Planner.use_whole(edit self, node: Node, shape: Shape) {
   match shape {
     :number(literal) => @keep(literal)
     :file(origin) | :line(origin) => if @client_files.has(origin) { @report(node, :raw_text) }
-    else => if @moved_layout(node, shape) is some(layout) {
+    else => if @moved_layout(node, shape, reach: 0) is some(layout) {
       @report(node, :whole_row(layout.difference()))
     }
   }

@@ -3,20 +3,20 @@ part of plan
 
 fn Planner.index(edit self, node: Node, base: StepId, position: StepId) {
   for row in @flow.operand(node, base).filter(shape => shape is :row(_)) {
-    layout = @moved_layout(node, row)
     for shape in @flow.operand(node, position) {
-      match (shape, layout) {
-        (:number(literal), some(moved)) => @move_index(node, literal, moved)
-        (:number(literal), none) => @keep(literal)
-        (:nothing, _) | (_, none) => {}
-        else => @report(node, :computed)
+      match shape {
+        :nothing => {}
+        :number(literal) => @move_index(node, literal, row)
+        else => if @moved_layout(node, row) is not none { @report(node, :computed) }
       }
     }
   }
 }
 
-fn Planner.move_index(edit self, node: Node, literal: StepId, layout: Layout) {
+fn Planner.move_index(edit self, node: Node, literal: StepId, row: Shape) {
   index = @number(literal).value
+  reach = if index < 0 { none } else { index.checked_add(1) }
+  layout = @moved_layout(node, row, reach) else return @keep(literal)
   moved = layout.new_index(index) catch obstacle {
     @report(node, :obstacle(obstacle))
     @keep(literal)

@@ -3,20 +3,39 @@
 part of plan
 
 fn Planner.slice(edit self, node: Node, slicing: Slicing) -> Track {
+  bounds = some(@bounds(node, slicing)) catch _ { none }  // It's reported where it matters.
   var tracks = List<Track>()
   for shape in @flow.operand(node, slicing.base) {
     if shape is :nothing { continue }
-    is_same = if @moved_layout(node, shape) is some(layout) {
-      @move_slice(node, slicing, layout)
+    if @moved_layout(node, shape, reach_of(bounds)) is some(layout) {
+      is_moved = @move_slice(node, slicing, layout)
+      tracks.push(
+        if is_moved { :same(size_of(bounds, layout.before.size)) } else { :lost(node.step) }
+      )
     } else {
       @keep_slice(node, slicing)
-      @track(shape) is :same
+      tracks.push(
+        if @track(shape) is :same(size) { :same(size_of(bounds, size)) } else { :lost(node.step) }
+      )
     }
-
-    tracks.push(if is_same { :same } else { :lost(node.step) })
   }
 
   common_track(node, tracks)
+}
+
+fn reach_of(bounds: Bounds?) -> Int? {
+  Bounds { start, stop: some(stop), stride: 1 } = try bounds else return none
+  if (start else 0) >= 0 and stop >= 0 { stop } else { none }
+}
+
+fn size_of(bounds: Bounds?, row_size: Size?) -> Size? { (try bounds).positions(try row_size).size }
+
+fn Planner.bounds(self, node: Node, slicing: Slicing) -> Bounds {
+  Bounds {
+    start: @bound_literal(node, slicing.start).map(literal => @number(literal).value),
+    stop: @bound_literal(node, slicing.stop).map(literal => @number(literal).value),
+    stride: slicing.stride else fail Concern.computed,
+  }
 }
 
 fn Planner.keep_slice(edit self, node: Node, slicing: Slicing) {
@@ -40,14 +59,7 @@ fn Planner.move_slice(edit self, node: Node, slicing: Slicing, layout: Layout) -
 }
 
 fn Planner.slice_wishes(self, node: Node, slicing: Slicing, layout: Layout) -> List<Wish> {
-  start = @bound_literal(node, slicing.start)
-  stop = @bound_literal(node, slicing.stop)
-  bounds = Bounds {
-    start: start.map(literal => @number(literal).value),
-    stop: stop.map(literal => @number(literal).value),
-    stride: slicing.stride else fail Concern.computed,
-  }
-
+  bounds = @bounds(node, slicing)
   pieces = slices.move(layout, bounds) catch obstacle { fail Concern.obstacle(obstacle) }
   columns = slices.names_in(layout.before, [bounds])
   if slicing.is_spelled_out {
@@ -63,6 +75,8 @@ fn Planner.slice_wishes(self, node: Node, slicing: Slicing, layout: Layout) -> L
   // A bound is a constant, so only the numbers can change, and not the slice's form.
   [moved] = pieces else fail Concern.new_form(columns)
   if moved.stride != bounds.stride { fail Concern.new_form(columns) }
+  start = @bound_literal(node, slicing.start)
+  stop = @bound_literal(node, slicing.stop)
   var wishes = List<Wish>()
   for pair in [(start, moved.start), (stop, moved.stop)] {
     match pair {

@@ -2,28 +2,48 @@
 part of plan
 
 type Track =
-  | same  // It holds what it always did, or isn't from the client's file.
+  // It holds what it always did, or isn't from the client's file. Its size may be known.
+  | same(Size?)
   | moved(Frozen<Layout>)
-  | lost(StepId)  // Its columns aren't known after this step.
+  | extended(Frozen<Layout>, StepId)  // This step adds an unknown number of items to its end.
+  | lost(StepId)                      // Its columns aren't known after this step.
 
 fn track_of(take layout: Layout) -> Track {
-  if layout.is_unchanged() { :same } else { :moved(Frozen.of(layout)) }
+  if layout.is_unchanged() { :same(layout.before.size) } else { :moved(Frozen.of(layout)) }
 }
 
+// A change in place may come before or after any use, so it applies to all of them.
 fn Planner.track(edit self, shape: Shape) -> Track {
-  :row(made) = shape else return :same
+  if shape is :collection(made) { return :same(@flow.fixed_size(made)) }
+  :row(made) = shape else return :same(none)
   @visit(made)
 
   // A row that's made from itself, in a loop, is still being visited.
-  @tracks.get(made) else :lost(made.step)
+  track = @tracks.get(made) else return :lost(made.step)
+  match (track, @flow.alterations.get(made) else return track) {
+    (:same(_), _) => :same(none)
+    (:moved(layout), :extended(step)) => :extended(layout, step)
+    (:extended(_, _), :extended(_)) | (:lost(_), _) => track
+    (_, :reshaped(step)) => :lost(step)
+  }
 }
 
-// Returns a value's layout if it has changed, and reports the use if that isn't known.
-fn Planner.moved_layout(edit self, node: Node, shape: Shape) -> Frozen<Layout>? {
+// Returns a value's layout if it has changed, and reports the use if that isn't known. A use that
+// counts from the start says how many items it can `reach`.
+fn Planner.moved_layout(
+  edit self,
+  node: Node,
+  shape: Shape,
+  reach: Int? = none,
+) -> Frozen<Layout>? {
   match @track(shape) {
-    :same => none
+    :same(_) => none
     :moved(layout) => layout
-    :lost(step) => {
+
+    // The filler stands for what was added, so that a moved slice stops short of it.
+    :extended(layout, _) if reach is some(count) and count <= layout.before.size =>
+      Frozen.of(layout.joined(Layout.filler(1)))
+    :extended(_, step) | :lost(step) => {
       @report(node, :lost_at(@flow.place(step)))
       none
     }
@@ -33,13 +53,53 @@ fn Planner.moved_layout(edit self, node: Node, shape: Shape) -> Frozen<Layout>? 
 fn Planner.parsed(self, node: Node) -> Track {
   origins = inputs.origins(@flow, node)
   from_client = origins.count(origin => @client_files.has(origin))
-  if from_client == 0 { return :same }
+  if from_client == 0 { return :same(none) }
   if from_client < origins.size { return :lost(node.step) }
   :moved(@whole_row)
 }
 
+fn Planner.copied(edit self, node: Node, original: StepId) -> Track {
+  rows = @flow.operand(node, original).filter(shape => shape is :row(_))
+  common_track(node, rows.map(row => @track(row)))
+}
+
+fn Planner.joined(edit self, node: Node, left: StepId, right: StepId) -> Track {
+  rights = @flow.operand(node, right).filter(shape => shape is not :nothing)
+  var tracks = List<Track>()
+  for first in @flow.operand(node, left).filter(shape => shape is not :nothing) {
+    for second in rights.filter(second => first is :row(_) or second is :row(_)) {
+      tracks.push(joined_track(node.step, @track(first), @track(second)))
+    }
+  }
+
+  common_track(node, tracks)
+}
+
+fn joined_track(step: StepId, first: Track, second: Track) -> Track {
+  match (first, second) {
+    (:lost(earlier), _) | (_, :lost(earlier)) => :lost(earlier)
+    (:same(some(a)), :same(some(b))) => :same(Size.of(a + b))
+    (:same(_), :same(_)) => :same(none)
+    (:same(some(size)), _) => joined_track(step, :moved(Frozen.of(Layout.filler(size))), second)
+    (:moved(a), :same(some(size))) => :moved(Frozen.of(a.joined(Layout.filler(size))))
+    (:moved(a), :same(none)) => :extended(a, step)
+    (:moved(a), :moved(b)) => :moved(Frozen.of(a.joined(b)))
+    (:moved(a), :extended(b, since)) => :extended(Frozen.of(a.joined(b)), since)
+    (:extended(_, _), :same(_)) => first
+    (:same(none) | :extended(_, _), _) => :lost(step)
+  }
+}
+
 // A step that may be given several rows makes a known one only if they agree.
 fn common_track(node: Node, tracks: [Track]) -> Track {
-  first = tracks.first() else return :same
-  if tracks.all(track => track == first) { first } else { :lost(node.step) }
+  if tracks.first() is some(first) and tracks.all(track => track == first) { return first }
+  if tracks.all(track => track is :same(_)) { :same(none) } else { :lost(node.step) }
+}
+
+fn Planner.measure(edit self, node: Node, measured: StepId) {
+  for shape in @flow.operand(node, measured) {
+    if @moved_layout(node, shape) is some(layout) and layout.before.size != layout.after.size {
+      @report(node, :new_length(layout.before.size, layout.after.size))
+    }
+  }
 }

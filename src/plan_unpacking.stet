@@ -10,7 +10,7 @@ fn Planner.unpack(edit self, node: Node, pattern: Pattern) -> Track {
       tracks.push(@rearrange(node, pattern, layout))
     } else {
       @keep(node.step)
-      tracks.push(if @track(shape) is :same { :same } else { :lost(node.step) })
+      tracks.push(if @track(shape) is :same(_) { :same(none) } else { :lost(node.step) })
     }
   }
 
@@ -40,7 +40,7 @@ fn Planner.rearrange(edit self, node: Node, pattern: Pattern, layout: Layout) ->
     return :lost(node.step)
   }
 
-  track_of(arrangement.rest else return :same)
+  track_of(arrangement.rest else return :same(none))
 }
 
 fn Planner.leave_unpacking(edit self, node: Node, take concern: Concern) -> Track {

@@ -89,6 +89,13 @@ pub type Op =
   | display(Display)                    // a list, tuple or dict that's written out
   | store_item(StepId, StepId, StepId)  // a value, a position in it, and what's put there
   | method(Text, Call)                  // The callee is the value whose method it is.
+  | join(StepId, StepId)                // +
+  | grow(StepId, StepId)                // +=
+  | reshape(StepId)                     // removes, inserts or reorders items in place
+  | duplicate(StepId)
+  | cell(StepId)         // like `item`, for a loop that it's harmless to run on new columns
+  | map(StepId, StepId)  // a value, and what each of its items becomes
+  | length(StepId)
 
 pub port Python {
   lower(scripts: [Script]) readonly -> Program

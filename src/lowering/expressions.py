@@ -1,11 +1,15 @@
 """Lowers expressions. One that has no method here uses all of its parts, which is always safe."""
 import ast
+import functools
+import itertools
 
 from stet import CollectionKind, Display, Entry, Key, Number, Op, Slicing
 
 from . import patterns
 from .builder import Emitter
 from .names import Names
+
+STRING_METHODS = {"strip", "lstrip", "rstrip", "lower", "upper", "title", "casefold", "replace"}
 
 
 def literal_number(node):
@@ -24,6 +28,24 @@ def plain_text(text):
 
 def is_absent(node):
     return node is None or (isinstance(node, ast.Constant) and node.value is None)
+
+
+def is_starred(node):
+    return isinstance(node, ast.Starred)
+
+
+def only_tidies(node):
+    """Whether an expression does no more than tidy text, and so can't fail on a new column."""
+    match node:
+        case ast.Name() | ast.Constant():
+            return True
+        case ast.Call(ast.Attribute(text, method), arguments, []):
+            return method in STRING_METHODS and all(map(only_tidies, [text, *arguments]))
+        case ast.IfExp(test, body, orelse):
+            return all(map(only_tidies, [test, body, orelse]))
+        case ast.BoolOp(_, parts):
+            return all(map(only_tidies, parts))
+    return False
 
 
 def is_name(node):
@@ -74,14 +96,34 @@ class Expressions(Emitter):
         return Entry(Key.text(plain_text(key.value)) if is_text else None, self.value(value))
 
     def lower_Tuple(self, node):
-        if any(isinstance(part, ast.Starred) for part in node.elts):
-            return self.use_parts(node)
-        steps = [self.value(part) for part in node.elts]
-        if isinstance(node, ast.Tuple):
-            return self.tuple_of(node, *steps)
-        return self.emit(Op.display(Display(CollectionKind.list, [Entry(None, step) for step in steps])), node)
+        if any(map(is_starred, node.elts)):
+            return self.lower_List(node)
+        return self.tuple_of(node, *[self.value(part) for part in node.elts])
 
-    lower_List = lower_Tuple
+    def lower_List(self, node):
+        """[a, b, *row] is [a, b] + list(row)."""
+        pieces = []
+        for are_starred, parts in itertools.groupby(node.elts, is_starred):
+            if are_starred:
+                pieces += [self.as_list(part, part.value) for part in parts]
+            else:
+                pieces.append(self.written_list(node, parts))
+        if not pieces:
+            return self.written_list(node, [])
+        return functools.reduce(lambda left, right: self.emit(Op.join(left, right), node), pieces)
+
+    def written_list(self, node, parts):
+        entries = [Entry(None, self.value(part)) for part in parts]
+        return self.emit(Op.display(Display(CollectionKind.list, entries)), node)
+
+    def as_list(self, node, items):
+        source = self.value(items)
+        return self.emit(Op.map(source, self.emit(Op.cell(source), node)), node)
+
+    def lower_BinOp(self, node):
+        if not isinstance(node.op, ast.Add):
+            return self.use_parts(node)
+        return self.emit(Op.join(self.value(node.left), self.value(node.right)), node)
 
     def lower_Dict(self, node):
         if None in node.keys:
@@ -129,9 +171,21 @@ class Expressions(Emitter):
         return self.use_parts(node)
 
     def lower_Subscript(self, node):
-        if not isinstance(node.slice, ast.Slice):
-            return self.emit(Op.index(self.value(node.value), self.value(node.slice)), node)
-        return self.slice(node) if isinstance(node.ctx, ast.Load) else self.use_parts(node)
+        match node.slice:
+            case ast.Slice(None, None, None):
+                return self.emit(Op.duplicate(self.value(node.value)), node)
+            case ast.Slice():
+                return self.slice(node)
+        return self.emit(Op.index(self.value(node.value), self.position(node)), node)
+
+    def position(self, node):
+        """row[len(row) - 2] is row[-2]."""
+        match node.value, node.slice:
+            case ast.Name(name), ast.BinOp(ast.Call(function, [ast.Name(measured)]), ast.Sub(), count):
+                literal = literal_number(count)
+                if measured == name and self.names.full_name(function) == "len" and literal and literal[0] > 0:
+                    return self.number(node.slice, -literal[0], count)
+        return self.value(node.slice)
 
     def slice(self, node):
         base, stride = self.value(node.value), 1
@@ -153,9 +207,10 @@ class Expressions(Emitter):
         )
         return self.emit(Op.slice(slicing), node)
 
-    def comprehension(self, node, finish):
+    def comprehension(self, node, finish, first=None):
         """Runs a comprehension's loops, and returns what `finish` gives inside them."""
-        first = self.item(node.generators[0].iter)
+        if first is None:
+            first = self.item(node.generators[0].iter)
         targets = [loop.target for loop in node.generators]
         with self.inside(Names("comprehension", self.running, self.names, targets, suffix=f"@{first}")):
             for loop in node.generators:
@@ -168,7 +223,13 @@ class Expressions(Emitter):
         return self.comprehension(node, lambda: self.opaque(node, self.value(node.elt)))
 
     def lower_ListComp(self, node):
-        return self.comprehension(node, lambda: self.list_of(node, self.value(node.elt)))
+        loop, *inner_loops = node.generators
+        if inner_loops or loop.ifs:
+            return self.comprehension(node, lambda: self.list_of(node, self.value(node.elt)))
+        source = self.value(loop.iter)
+        is_harmless = isinstance(loop.target, ast.Name) and only_tidies(node.elt)
+        first = self.emit((Op.cell if is_harmless else Op.item)(source), loop.iter)
+        return self.comprehension(node, lambda: self.emit(Op.map(source, self.value(node.elt)), node), first)
 
     lower_GeneratorExp = lower_ListComp
 
@@ -183,10 +244,21 @@ class Expressions(Emitter):
                 unpacking = self.emit(Op.unpack(patterns.describe(target, step, self.source)), target)
                 for number, part in enumerate(target.elts):
                     self.assign(patterns.unstarred(part), self.emit(Op.part(unpacking, number), part))
-            case ast.Subscript() if not isinstance(target.slice, ast.Slice):
-                base, position = self.value(target.value), self.value(target.slice)
-                self.emit(Op.index(base, position), target)
-                self.emit(Op.store_item(base, position, step), target)
+            case ast.Subscript(slice=ast.Slice()):
+                self.emit(Op.grow(self.reshape(target), step), target)
+            case ast.Subscript():
+                self.update_item(target, lambda _: step)
             case _:
                 self.opaque(target, step)
                 self.value(target)
+
+    def update_item(self, target, change):
+        base, position = self.value(target.value), self.position(target)
+        step = change(self.emit(Op.index(base, position), target))
+        self.emit(Op.store_item(base, position, step), target)
+
+    def reshape(self, subscript):
+        base = self.value(subscript.value)
+        self.opaque(subscript, self.value(subscript.slice))
+        self.emit(Op.reshape(base), subscript)
+        return base

@@ -31,6 +31,8 @@ class Library(Functions):
         if isinstance(node.func, ast.Attribute) and not node.args:
             if node.func.attr == "items" and not keywords:
                 return self.dict_items(node, node.func.value)
+            if node.func.attr == "copy" and not keywords:
+                return self.duplicate(node, node.func.value)
             if node.func.attr == "sort" and keywords.keys() <= {"key", "reverse"}:
                 return self.sort_in_place(node, node.func.value, **keywords)
         return super().lower_Call(node)
@@ -73,6 +75,18 @@ class Library(Functions):
     def csv_reader(self, node, lines, /, *rest, **options):
         self.use(node, *rest, *options.values())
         return self.list_of(node, self.emit(Op.parse(self.item(lines)), node))
+
+    @known("copy.copy", "copy.deepcopy")
+    def duplicate(self, node, original, /):
+        return self.emit(Op.duplicate(self.value(original)), node)
+
+    @known("list", "tuple")
+    def make_list(self, node, items=None, /):
+        return self.as_list(node, items) if items else self.written_list(node, [])
+
+    @known("len")
+    def length(self, node, measured, /):
+        return self.emit(Op.length(self.value(measured)), node)
 
     @known("next")
     def next_item(self, node, items, default=None, /):

@@ -36,6 +36,33 @@ class Statements(Library):
         if node.value:
             self.assign(node.target, self.value(node.value))
 
+    def run_AugAssign(self, node):
+        def change(old):
+            if isinstance(node.op, ast.Add):
+                return self.emit(Op.grow(old, self.value(node.value)), node)
+            self.emit(Op.reshape(old), node)
+            return self.opaque(node, old, self.value(node.value))
+
+        match node.target:
+            case ast.Subscript(slice=ast.Slice()):
+                change(self.reshape(node.target))
+            case ast.Subscript():
+                self.update_item(node.target, change)
+            case ast.Name():
+                self.assign(node.target, change(self.value(node.target)))
+            case _:
+                self.opaque(node, change(self.value(node.target)))
+
+    def run_Delete(self, node):
+        targets = list(node.targets)
+        for target in targets:
+            if isinstance(target, (ast.Tuple, ast.List)):
+                targets += target.elts
+            elif isinstance(target, ast.Subscript):
+                self.reshape(target)
+            else:
+                self.value(target)
+
     def run_FunctionDef(self, node):
         self.define(node, self.function(node, node.name, node.body))
 
