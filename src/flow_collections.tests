@@ -36,3 +36,32 @@ test "a list that unknown code fills may hold anything" {
   code = "def name(r): r[1]\nname(row)\nmore = []; fill(more); name(more[0])"
   expect updated(grown, code).starts_with("{code}\n! r[1]: has to change")
 }
+
+test "rows are followed through Python's library" {
+  use = each(
+    "for n, r in enumerate(rows, 1): r[3]",
+    "for r, s in zip(rows, names): r[3], s[1]",
+    "for r in sorted(rows, key=lambda r: (r[3], r[0])): r[3]",
+    "for r in reversed(list(filter(None, rows))): r[3]",
+    "for r in filter(lambda r: r[3], islice(chain(rows, iter([row])), 1, None)): r[3]",
+    "sum(map(lambda r: float(r[3]), rows)); list(map(str.strip, row))[3]",
+    "max(rows, key=itemgetter(3), default=None)[3]",
+    "for key, group in groupby(rows, itemgetter(0, 3)): next(group)[3]",
+    "by = defaultdict(list); by[row[3]].append(row); by[k][0][3]",
+    "by = dict(); by[k] = row\nif isinstance(by[k], list): by[k][3]",
+  )
+
+  code = """
+    from collections import defaultdict
+    from itertools import chain, groupby, islice
+    from operator import itemgetter
+    {use}
+    """
+
+  expect updated(grown, code) == code.replace("3", "4")
+}
+
+test "sorting whole rows is reported, as their order may change" {
+  expect updated(grown, "sorted(rows)[0][1]")
+    .starts_with("sorted(rows)[0][2]\n! sorted(rows): uses the whole row")
+}

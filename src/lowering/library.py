@@ -6,9 +6,9 @@ its arguments. A call that doesn't fit the method's parameters is left as a call
 import ast
 import inspect
 
-from stet import Op
+from stet import Entry, Op
 
-from .expressions import is_absent
+from .expressions import STRING_METHODS, is_absent
 from .functions import Functions
 
 KNOWN = {}
@@ -91,6 +91,89 @@ class Library(Functions):
     @known("next")
     def next_item(self, node, items, default=None, /):
         return self.either(node, self.item(items), *([self.value(default)] if default else []))
+
+    @known("iter", "reversed")
+    def same_items(self, node, items, /):
+        return self.list_of(node, self.item(items))
+
+    @known("itertools.islice")
+    def some_items(self, node, items, /, *bounds):
+        self.use(node, *bounds)
+        return self.same_items(node, items)
+
+    @known("itertools.chain", "collections.deque")
+    def chain(self, node, /, *parts):
+        return self.list_of(node, self.either(node, *map(self.item, parts)))
+
+    @known("enumerate")
+    def enumerate(self, node, items, /, start=None):
+        return self.list_of(node, self.tuple_of(node, self.use(node, start), self.item(items)))
+
+    @known("zip")
+    def zip(self, node, /, *parts, strict=None):
+        self.use(node, strict)
+        return self.list_of(node, self.tuple_of(node, *map(self.item, parts)))
+
+    @known("map")
+    def map(self, node, function, items, /):
+        is_harmless = self.names.full_name(function) in {f"str.{method}" for method in STRING_METHODS}
+        source = self.value(items)
+        item = self.emit((Op.cell if is_harmless else Op.item)(source), items)
+        return self.emit(Op.map(source, self.apply(node, self.value(function), item)), node)
+
+    @known("filter", "itertools.filterfalse", "itertools.takewhile", "itertools.dropwhile")
+    def filter(self, node, test, items, /):
+        item = self.item(items)
+        self.emit(Op.condition(item if is_absent(test) else self.apply(node, self.value(test), item)), node)
+        return self.list_of(node, item)
+
+    @known("sorted")
+    def sorted(self, node, items, /, key=None, reverse=None):
+        self.use(node, reverse)
+        return self.list_of(node, self.compared_item(node, items, key))
+
+    @known("min", "max")
+    def extreme(self, node, items, /, *, key=None, default=None):
+        return self.either(node, self.compared_item(node, items, key), *([self.value(default)] if default else []))
+
+    @known("itertools.groupby")
+    def group(self, node, items, /, key=None):
+        members = self.list_of(node, self.compared_item(node, items, key))
+        return self.list_of(node, self.tuple_of(node, self.opaque(node), members))
+
+    def compared_item(self, node, items, key):
+        item = self.item(items)
+        self.compare(node, item, key)
+        return item
+
+    @known("operator.itemgetter")
+    def item_getter(self, node, first, /, *more):
+        """itemgetter(1, 3) is lambda row: (row[1], row[3])."""
+        function = ast.parse("lambda row: ()", mode="eval").body
+        function.args.args[0].arg = name = "the item"  # No script's own name has a space.
+        function.body.elts = [ast.Subscript(ast.Name(name, ast.Load()), None, ast.Load()) for _ in node.args]
+        for part in ast.walk(function):
+            ast.copy_location(part, node)
+        for subscript, position in zip(function.body.elts, node.args):
+            subscript.slice = position
+        if not more:
+            function.body = function.body.elts[0]
+        return self.value(function)
+
+    @known("dict", "collections.OrderedDict")
+    def empty_dict(self, node, /):
+        return self.dict_of(node, [])
+
+    @known("collections.defaultdict")
+    def default_dict(self, node, factory, /):
+        return self.dict_of(node, [Entry(None, self.value(ast.copy_location(ast.Call(factory, [], []), factory)))])
+
+    @known("bool", "isinstance")
+    def test(self, node, tested, kind=None, /):
+        self.condition(tested)
+        if kind:
+            self.value(kind)
+        return self.opaque(node)
 
 
 def fits(signature, call, keywords):
