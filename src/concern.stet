@@ -8,6 +8,7 @@ pub type Concern =
   | new_form(List<Text>)
   | whole_row(Difference)
   | new_length(Size, Size)
+  | new_separator(Char, Char)
   | raw_text
   | lost_at(Text)
 
@@ -22,6 +23,8 @@ pub fn Concern.message(self) -> Text {
     :new_form(columns) => "has to be written another way to reach {listed(columns)}"
     :whole_row(difference) => "uses the whole row, which {described(difference)}"
     :new_length(before, after) => "was {before}, and is now {after}"
+    :new_separator(before, after) =>
+      "the file's separator was {named(before)}, and is now {named(after)}"
     :raw_text => "uses the client's file or lines in a way that isn't followed"
     :lost_at(place) => "it isn't known which column is where in this row, after {place}"
   }
@@ -34,4 +37,8 @@ fn described(difference: Difference) -> Text {
   if not difference.added.is_empty() { parts.push("gains {listed(difference.added)}") }
   if not difference.removed.is_empty() { parts.push("loses {listed(difference.removed)}") }
   if parts.is_empty() { "is laid out differently" } else { parts.join(" and ") }
+}
+
+fn named(separator: Char) -> Text {
+  if separator == '\t' { "a tab" } else { "\"{separator}\"" }
 }

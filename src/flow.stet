@@ -2,7 +2,7 @@
 //
 // Every value is a set of shapes. The sets only grow, and a step is run again whenever one that it
 // read has grown, so at the end each holds all that can reach it.
-part flow_calls, flow_collections, flow_rows
+part flow_calls, flow_collections, flow_rows, flow_text
 
 import ./patch { Span }
 import ./steps {
@@ -168,6 +168,10 @@ fn Flow.run(edit self, node: Node) -> List<Shape> {
     })
     :map(source, element) => @value(node, source).flat_map(shape => @map(node, shape, element))
     :length(measured) => @use_whole(node, @value(node, measured).filter(shape => shape is :line(_)))
+    :as_file(source) => @value(node, source).flat_map(shape => match shape {
+      :file(origin) | :line(origin) | :other(origin) => [:file(origin)]
+      else => @use_whole(node, [shape])
+    })
     :open(path) => @value(node, path).filter_map(shape => @open(node, shape))
     :parse(lines) => {
       _ = @use_whole(node, @value(node, lines).filter(shape => shape is not :line(_)))
@@ -245,15 +249,4 @@ fn Flow.part(edit self, node: Node, unpacking: StepId, number: Size) -> List<Sha
       if is_starred { @collect(node, items) } else { items }
     }
   })
-}
-
-fn Flow.open(edit self, node: Node, path: Shape) -> Shape? {
-  match path {
-    :nothing => none
-    :other(made) => :file(made)
-    else => {
-      _ = @use_whole(node, [path])
-      :file(node)
-    }
-  }
 }

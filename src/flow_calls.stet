@@ -18,6 +18,14 @@ fn Flow.method(edit self, node: Node, receiver: Shape, name: Str, call: Call) ->
     :nothing => []
     :collection(made) => @collection_method(node, made, name, call)
     :row(made) => @row_method(node, made, name, call)
+    :file(origin) => @file_method(node, origin, name, call)
+    :line(origin) => @line_method(node, origin, name, call)
+
+    // These are pathlib's.
+    :other(_) if name is "open" | "read_text" => {
+      _ = @use_whole(node, @arguments(node, call))
+      [if name == "open" { :file(node) } else { :line(node) }]
+    }
     else => @use_whole(node, [receiver] + @arguments(node, call))
   }
 }

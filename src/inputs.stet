@@ -11,17 +11,31 @@ pub type Problem = several(List<Text>) | no_match(Text, List<Text>)
 
 // Where the lines that a node parses may come from.
 pub fn origins(flow: Flow, node: Node) -> List<Node> {
-  :parse(lines) = flow.step(node.step).op else return []
-  flow.operand(node, lines).filter_map(shape => match shape {
-    :nothing => none
-    :line(origin) | :other(origin) => origin
-    else => node
-  })
+  match flow.step(node.step).op {
+    :parse(lines) => flow.operand(node, lines).filter_map(shape => match shape {
+      :nothing => none
+      :line(origin) | :other(origin) => origin
+      else => node
+    })
+    :method("split", call) if flow.operand(node, node.step).has(:row(node)) => flow.operand(
+      node, call.callee,
+    )
+      .filter_map(shape => {
+        if shape is :line(origin) { origin } else { none }
+      })
+    else => []
+  }
+}
+
+// csv.reader is trusted to be told the file's separator.
+pub fn splits_at(flow: Flow, node: Node, separator: Char) -> Bool {
+  flow.step(node.step).op is :parse(_) or flow.separator(node) == "{separator}"
 }
 
 // Selects the files whose descriptions contain any of `wanted`, or else the only one that there is.
-pub fn choose(flow: Flow, wanted: [Text]) -> Inputs {
-  found = Set.of(flow.nodes.flat_map(node => origins(flow, node))).keys()
+pub fn choose(flow: Flow, separator: Char, wanted: [Text]) -> Inputs {
+  parsers = flow.nodes.filter(node => splits_at(flow, node, separator))
+  found = Set.of(parsers.flat_map(node => origins(flow, node))).keys()
   described = found.map(origin => (origin, describe(flow, origin, is_repeated(origin, found))))
   all = Set.of(described.map(((_, description)) => description)).keys()
   if wanted.is_empty() and all.size > 1 { fail Problem.several(all) }

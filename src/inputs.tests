@@ -2,7 +2,7 @@ import ./steps { Script }
 
 fn chosen(body: Str, wanted: [Text] = []) -> List<Text> {
   source = "import csv, sys\n{body}"
-  choose(Flow.of([Script { name: "a.py", source: source.bytes }]), wanted).descriptions
+  choose(Flow.of([Script { name: "a.py", source: source.bytes }]), ',', wanted).descriptions
 }
 
 const two_tables = "csv.reader(open('rates.csv'))\ncsv.reader(open(args.file))"

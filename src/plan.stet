@@ -7,6 +7,7 @@ part plan_tracks, plan_positions, plan_slices, plan_unpacking
 
 import ./concern { Concern }
 import ./flow { Flow, Node, Shape }
+import ./header { Header }
 import ./inputs
 import ./layout { Layout, Obstacle }
 import ./patch { Edit, Span }
@@ -21,7 +22,9 @@ pub data Plan { changes: List<Wish>, concerns: List<(StepId, Concern)> }
 
 type Planner {
   flow: read Flow,
-  whole_row: Frozen<Layout>,
+  before: read Header,
+  after: read Header,
+  whole_row: Track,
   client_files: read Set<Node>,
   held: Set<StepId>,
   visited: Set<Node> = Set(),
@@ -31,11 +34,11 @@ type Planner {
   concerns: List<(StepId, Concern)> = [],
 }
 
-pub fn make(flow: Flow, take layout: Layout, client_files: Set<Node>) -> Plan {
-  whole_row = Frozen.of(layout)
+pub fn make(flow: Flow, before: Header, after: Header, client_files: Set<Node>) -> Plan {
+  whole_row = track_of(Layout.between(before.names, after.names))
   var held = Set<StepId>()
   loop {
-    var planner = Planner { flow, whole_row, client_files, held }
+    var planner = Planner { flow, before, after, whole_row, client_files, held }
     for node in flow.nodes { planner.visit(node) }
     if planner.disputed.is_empty() {
       changes = planner.wishes.values().filter(wish => not wish.edits.is_empty())
@@ -55,7 +58,7 @@ fn Planner.visit(edit self, node: Node) {
   }
 
   match flow.step(node.step).op {
-    :parse(_) => @tracks[node] = @parsed(node)
+    :parse(_) | :method("split", _) => @tracks[node] = @parsed(node)
     :index(base, position) => @index(node, base, position)
     :slice(slicing) => @tracks[node] = @slice(node, slicing)
     :unpack(pattern) => @tracks[node] = @unpack(node, pattern)

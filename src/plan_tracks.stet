@@ -50,12 +50,16 @@ fn Planner.moved_layout(
   }
 }
 
-fn Planner.parsed(self, node: Node) -> Track {
+fn Planner.parsed(edit self, node: Node) -> Track {
   origins = inputs.origins(@flow, node)
   from_client = origins.count(origin => @client_files.has(origin))
   if from_client == 0 { return :same(none) }
-  if from_client < origins.size { return :lost(node.step) }
-  :moved(@whole_row)
+  if not inputs.splits_at(@flow, node, @before.separator) { return :lost(node.step) }
+  if @before.separator != @after.separator and @after.names.size > 1 {
+    @report(node, :new_separator(@before.separator, @after.separator))
+  }
+
+  if from_client < origins.size { :lost(node.step) } else { @whole_row }
 }
 
 fn Planner.copied(edit self, node: Node, original: StepId) -> Track {

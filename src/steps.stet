@@ -96,6 +96,7 @@ pub type Op =
   | cell(StepId)         // like `item`, for a loop that it's harmless to run on new columns
   | map(StepId, StepId)  // a value, and what each of its items becomes
   | length(StepId)
+  | as_file(StepId)  // a file that holds the same text as a value
 
 pub port Python {
   lower(scripts: [Script]) readonly -> Program

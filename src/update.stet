@@ -4,7 +4,6 @@ import ./concern
 import ./flow { Flow, one_line }
 import ./header { Header }
 import ./inputs
-import ./layout { Layout }
 import ./patch
 import ./plan { Wish }
 import ./steps { Python, Script, StepId }
@@ -33,8 +32,8 @@ pub fn run(scripts: [Script], before: Header, after: Header, hints: Hints) -> Ou
 
 fn rewrite(scripts: [Script], before: Header, after: Header, hints: Hints) -> Outcome {
   flow = Flow.of(scripts)
-  client = inputs.choose(flow, hints.inputs)
-  planned = plan.make(flow, Layout.between(before.names, after.names), client.origins)
+  client = inputs.choose(flow, before.separator, hints.inputs)
+  planned = plan.make(flow, before, after, client.origins)
   var concerns = planned.concerns.map(((step, reason)) => {
     remark(flow, step, "{flow.quote(step)}: {reason.message()}")
   })

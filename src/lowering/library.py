@@ -71,6 +71,15 @@ class Library(Functions):
         self.use(node, *rest, *options.values())
         return self.emit(Op.open(self.value(file)), node)
 
+    @known("fileinput.input")
+    def open_arguments(self, node, /, *rest, **options):
+        return self.emit(Op.open(self.use(node, *rest, *options.values())), node)
+
+    @known("io.StringIO", "io.TextIOWrapper")
+    def as_file(self, node, source, /, *rest, **options):
+        self.use(node, *rest, *options.values())
+        return self.emit(Op.as_file(self.value(source)), node)
+
     @known("csv.reader")
     def csv_reader(self, node, lines, /, *rest, **options):
         self.use(node, *rest, *options.values())

@@ -1,0 +1,60 @@
+// Follows a file's text until it's split into rows.
+part of flow
+
+const separators = ascii_set(",;\t|")
+
+fn Flow.open(edit self, node: Node, path: Shape) -> Shape? {
+  match path {
+    :nothing => none
+    :other(made) => :file(made)
+    else => {
+      _ = @use_whole(node, [path])
+      :file(node)
+    }
+  }
+}
+
+fn Flow.file_method(edit self, node: Node, origin: Node, name: Str, call: Call) -> List<Shape> {
+  _ = @use_whole(node, @arguments(node, call))
+  match name {
+    "read" | "readline" | "pop" => [:line(origin)]
+    "readlines" => [:file(origin)]
+    "close" | "seek" | "tell" => [:other(node)]
+    else => @use_whole(node, [:file(origin)])
+  }
+}
+
+fn Flow.line_method(edit self, node: Node, origin: Node, name: Str, call: Call) -> List<Shape> {
+  _ = @use_whole(node, @arguments(node, call))
+  texts = @texts(node, call)
+  spares_columns = texts is some(all) and all.all(text => text.find_in(separators) is none)
+  match name {
+    "strip" | "lstrip" | "rstrip" | "replace" | "removeprefix" | "removesuffix" | "lower" | "upper"
+        | "decode" if spares_columns => [:line(origin)]
+    "splitlines" => [:file(origin)]
+    "split" if texts == ["\n"] or texts == ["\r\n"] => [:file(origin)]
+    "split" if @separator(node) is not none => [:row(node)]
+    "isspace" => [:other(node)]
+    else => @use_whole(node, [:line(origin)])
+  }
+}
+
+// A call's arguments, if each can only be one string literal.
+fn Flow.texts(self, node: Node, call: Call) -> List<Text>? {
+  if call.has_more { return none }
+  var texts = List<Text>()
+  for argument in call.arguments {
+    [:other(made)] = @operand(node, argument.value) else return none
+    :text(text) = @step(made.step).op else return none
+    texts.push(text)
+  }
+
+  texts
+}
+
+// What a node splits at, if it's a call such as line.split(",").
+pub fn Flow.separator(self, node: Node) -> Text? {
+  :method("split", call) = @step(node.step).op else return none
+  [text] = try @texts(node, call) else return none
+  if text.size == 1 and separators.has(text[0]) { text } else { none }
+}

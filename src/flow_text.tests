@@ -1,0 +1,53 @@
+import ./examples { grown, outcome, shown }
+
+fn updated(new_header: Str, code: Str) -> Text {
+  shown(outcome(new_header, [("a.py", code.bytes)]))
+}
+
+test "rows are found wherever a file's lines are split" {
+  code = each(
+    "with open(p) as f:\n  next(f)\n  for line in f: line.rstrip('\\n').split(',')[3]",
+    "SEP = ','\nfor line in open(p).readlines()[1:]: line.split(SEP)[3]",
+    "for line in open(p).read().strip().split('\\n'):\n  if line.strip(): line.split(',')[3]",
+    "for line in path.read_text().splitlines(): line.split(',')[3]",
+    "with path.open() as f: f.readline().split(',')[3]; f.close()",
+    "import fileinput\nfor line in fileinput.input(): line.split(',')[3]",
+    "import csv, io\nfor r in csv.reader(io.StringIO(open(p).read())): r[3]",
+    "import csv\nfor r in csv.reader(l.replace('\\0', '') for l in open(p) if l): r[3]",
+  )
+
+  expect updated(grown, code) == code.replace("[3]", "[4]")
+}
+
+test "a cell that's split isn't a row" {
+  code = "for line in open(p): line.split(',')[3].split(',')[1]"
+  expect updated(grown, code) == code.replace("[3]", "[4]")
+}
+
+test "other uses of the client's lines are reported" {
+  use = each("line[11:20]", "line.split(',', 2)", "line.partition(',')", "out.write(line)")
+  expect updated(grown, "for line in open(p): line.split(','); {use}")
+    .ends_with("! {use}: uses the client's file or lines in a way that isn't followed")
+}
+
+test "a file that's split at something else isn't taken for the client's" {
+  code = "for line in open(q): line.split(';')[1], line.split('=')[1]\nfor line in open(p): line.split(',')[3]"
+  expect updated(grown, code) == code.replace("[3]", "[4]")
+}
+
+test "the client's lines aren't rewritten where they're split at something else" {
+  expect updated(grown, "for line in open(p): line.split(','), line.split(';')[1]")
+    .contains("line.split(';')[1]\n! line.split(';')[1]: it isn't known")
+}
+
+test "a new separator is reported where the lines are split" {
+  expect updated("date;name;memo;net;vat", "for line in open(p): f(line.split(','))") == """
+    for line in open(p): f(line.split(','))
+    ! line.split(','): the file's separator was ",", and is now ";"
+    """
+}
+
+test "a separator that varies isn't trusted" {
+  code = "for line in open(p):\n  line.split(',')\n  line.split(s)[1]\n  s = ',' if a else ';'"
+  expect updated(grown, code).starts_with("{code}\n!")
+}
