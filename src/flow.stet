@@ -2,7 +2,7 @@
 //
 // Every value is a set of shapes. The sets only grow, and a step is run again whenever one that it
 // read has grown, so at the end each holds all that can reach it.
-part flow_calls, flow_collections, flow_rows, flow_text
+part flow_calls, flow_collections, flow_rows, flow_text, flow_attributes
 
 import ./patch { Span }
 import ./steps {
@@ -21,11 +21,13 @@ pub type Shape =
   | row(Node)         // a row, and where it was made
   | collection(Node)  // any other list, tuple or dict, and where it was made
   | function(ScopeId)
+  | module(ScopeId)
 
 // Somewhere that shapes gather.
 type Cell =
   | value(Node)
   | variable(Variable)
+  | members(ScopeId)  // all of a module's variables
   | result(ScopeId, Size)
   | items(Node)        // all that a collection holds
   | entry(Node, Key?)  // what it holds under one key, or under keys that aren't known
@@ -45,6 +47,7 @@ pub type Flow {
   started: Set<(ScopeId, Size)> = Set(),
   is_called: Set<ScopeId> = Set(),
   uncalled: Set<ScopeId> = Set(),
+  gaps: Set<Node> = Set(),  // reads that found nothing
   pending: Deque<Node> = Deque(),
   is_pending: Set<Node> = Set(),
 }
@@ -105,6 +108,29 @@ fn Flow.settle(edit self) {
   }
 }
 
+// Code that isn't followed may fill a collection or set an attribute, so a read that finds nothing
+// gives an unknown value. Returns whether there was one.
+fn Flow.fill_gaps(edit self) -> Bool {
+  gaps = @nodes.filter(node => {
+    @step(node.step).op is :item(_)
+        | :cell(_)
+        | :index(_, _)
+        | :part(_, _)
+        | :method(_, _)
+        | :attribute(_, _)
+      and @operand(node, node.step).all(shape => shape is :nothing)
+  })
+
+  for node in gaps {
+    @gaps.add(node)
+    @add(:value(node), [:other(node)])
+    @schedule(node)
+  }
+
+  @settle()
+  not gaps.is_empty()
+}
+
 // Returns a cell's shapes, and has the node run again if it gets more.
 fn Flow.watch(edit self, node: Node, cell: Cell) -> List<Shape> {
   edit contents = @cells.get_or_insert_by(cell, () => Contents {})
@@ -137,7 +163,7 @@ fn Flow.run(edit self, node: Node) -> List<Shape> {
       @use_whole(node, @value(node, tested).filter(shape => shape is :number(_)))
     :load(variable) => @watch(node, :variable(variable))
     :store(variable, stored) => {
-      @add(:variable(variable), @value(node, stored))
+      @set_variable(variable, @value(node, stored))
       []
     }
     :item(source) => @items_of(node, source)
@@ -172,6 +198,13 @@ fn Flow.run(edit self, node: Node) -> List<Shape> {
       :file(origin) | :line(origin) | :other(origin) => [:file(origin)]
       else => @use_whole(node, [shape])
     })
+    :module(scope) => [:module(scope)]
+    :attribute(holder, name) =>
+      @value(node, holder).flat_map(shape => @attribute(node, shape, name))
+    :set_attribute(holder, name, value) => {
+      for shape in @value(node, holder) { @set_attribute(node, shape, name, @value(node, value)) }
+      []
+    }
     :open(path) => @value(node, path).filter_map(shape => @open(node, shape))
     :parse(lines) => {
       _ = @use_whole(node, @value(node, lines).filter(shape => shape is not :line(_)))
@@ -195,6 +228,7 @@ fn Flow.use_whole(edit self, node: Node, shapes: [Shape]) -> List<Shape> {
         reached.extend(@watch(node, :items(made)))
       }
       :function(scope) => reached.extend(@enter_from_outside(node, scope))
+      :module(scope) => reached.extend(@watch(node, :members(scope)))
     }
   }
 

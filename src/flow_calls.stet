@@ -18,6 +18,7 @@ fn Flow.method(edit self, node: Node, receiver: Shape, name: Str, call: Call) ->
     :nothing => []
     :collection(made) => @collection_method(node, made, name, call)
     :row(made) => @row_method(node, made, name, call)
+    :module(_) => @call_attribute(node, receiver, name, call)
     :file(origin) => @file_method(node, origin, name, call)
     :line(origin) => @line_method(node, origin, name, call)
 

@@ -74,16 +74,3 @@ fn Flow.collection_method(edit self, node: Node, made: Node, name: Str, call: Ca
 
   [:other(node)]
 }
-
-// Code that isn't followed may fill a collection, so a read that finds nothing gives an unknown
-// value. Returns whether there was one.
-fn Flow.fill_gaps(edit self) -> Bool {
-  gaps = @nodes.filter(node => {
-    @step(node.step).op is :item(_) | :cell(_) | :index(_, _) | :part(_, _) | :method(_, _)
-      and @operand(node, node.step).all(shape => shape is :nothing)
-  })
-
-  for node in gaps { @add(:value(node), [:other(node)]) }
-  @settle()
-  not gaps.is_empty()
-}

@@ -26,6 +26,9 @@ fn Flow.file_method(edit self, node: Node, origin: Node, name: Str, call: Call) 
 
 fn Flow.line_method(edit self, node: Node, origin: Node, name: Str, call: Call) -> List<Shape> {
   _ = @use_whole(node, @arguments(node, call))
+
+  // What the call does depends on its arguments, so it waits for them.
+  if call.arguments.any(argument => @operand(node, argument.value).is_empty()) { return [] }
   texts = @texts(node, call)
   spares_columns = texts is some(all) and all.all(text => text.find_in(separators) is none)
   match name {

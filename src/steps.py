@@ -2,6 +2,7 @@
 import sys
 
 from lowering.builder import Builder
+from lowering.modules import Modules
 from lowering.source import Source
 from lowering.statements import Statements
 from stet import Program, ScopeKind, Unreadable
@@ -29,7 +30,9 @@ def lower(scripts):
     sources = {number: read(script.source) for number, script in enumerate(scripts)}
     unreadable = {number: source for number, source in sources.items() if isinstance(source, Unreadable)}
     readable = {number: source for number, source in sources.items() if number not in unreadable}
-    builder = Builder({"lambda"}.union(*[source.names_read for source in readable.values()]))
+    modules = Modules([script.name for script in scripts], readable)
+    modules.spell_out_stars()
+    builder = Builder(modules, {"lambda"}.union(*[source.names_read for source in readable.values()]))
     for number, script in enumerate(scripts):
         builder.add_scope(ScopeKind.script, number, script.name)
 

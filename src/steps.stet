@@ -97,6 +97,9 @@ pub type Op =
   | map(StepId, StepId)  // a value, and what each of its items becomes
   | length(StepId)
   | as_file(StepId)  // a file that holds the same text as a value
+  | module(ScopeId)  // one of the scripts
+  | attribute(StepId, Text)
+  | set_attribute(StepId, Text, StepId)
 
 pub port Python {
   lower(scripts: [Script]) readonly -> Program

@@ -7,8 +7,8 @@ from .names import Names
 
 
 class Builder:
-    def __init__(self, names_read):
-        self.steps, self.scopes, self.names_read = [], [], names_read
+    def __init__(self, modules, names_read):
+        self.steps, self.scopes, self.modules, self.names_read = [], [], modules, names_read
 
     def add_scope(self, kind, script, name):
         self.scopes.append(Scope(kind, script, name, name in self.names_read, parameters=[]))

@@ -248,9 +248,8 @@ class Expressions(Emitter):
                 self.emit(Op.grow(self.reshape(target), step), target)
             case ast.Subscript():
                 self.update_item(target, lambda _: step)
-            case _:
-                self.opaque(target, step)
-                self.value(target)
+            case ast.Attribute():
+                self.emit(Op.set_attribute(self.value(target.value), target.attr, step), target)
 
     def update_item(self, target, change):
         base, position = self.value(target.value), self.position(target)

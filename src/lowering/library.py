@@ -55,7 +55,19 @@ class Library(Functions):
         return self.standard_input(node) if self.is_standard_input(node) else super().lower_Name(node)
 
     def lower_Attribute(self, node):
-        return self.standard_input(node) if self.is_standard_input(node) else self.use_parts(node)
+        if self.is_standard_input(node):
+            return self.standard_input(node)
+        if (name := self.names.full_name(node)) and self.builder.modules.find(name) is not None:
+            return self.imported(name, node)
+        return self.emit(Op.attribute(self.value(node.value), node.attr), node)
+
+    def imported(self, dotted_name, node):
+        module, _, name = dotted_name.rpartition(".")
+        if (script := self.builder.modules.find(module)) is not None:
+            return self.emit(Op.attribute(self.emit(Op.module(script), node), name), node)
+        if (script := self.builder.modules.find(dotted_name)) is not None:
+            return self.emit(Op.module(script), node)
+        return self.opaque(node)
 
     def is_standard_input(self, node):
         return self.names.full_name(node) in ("sys.stdin", "sys.stdin.buffer")

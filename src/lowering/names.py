@@ -46,7 +46,7 @@ def imports(nodes):
                 yield name_bound_by(alias), alias.name if alias.asname else name_bound_by(alias)
         elif isinstance(node, ast.ImportFrom):
             for alias in node.names:
-                yield name_bound_by(alias), f"{node.module or ''}.{alias.name}"
+                yield name_bound_by(alias), f"{'.' * node.level}{node.module or ''}.{alias.name}"
 
 
 class Names:

@@ -49,6 +49,8 @@ def names_read(tree):
         if isinstance(node, ast.Name):
             if not isinstance(node.ctx, ast.Store) or isinstance(node.parent, ast.AugAssign):
                 yield node.id
+        elif isinstance(node, ast.Attribute):
+            yield node.attr
 
 
 def parse(text, mode):

@@ -4,7 +4,7 @@ import ast
 from stet import Op, ScopeKind
 
 from .library import Library
-from .names import Names, bound_names
+from .names import Names, bound_names, imports
 
 JUMPS = (ast.Return, ast.Raise, ast.Continue, ast.Break)
 
@@ -18,6 +18,12 @@ class Statements(Library):
         self.use_parts(node)
         for name in bound_names([node]):
             self.bind(name, self.opaque(node), node)
+
+    def run_Import(self, node):
+        for name, dotted_name in imports([node]):
+            self.bind(name, self.imported(dotted_name, node), node)
+
+    run_ImportFrom = run_Import
 
     def run_Expr(self, node):
         self.value(node.value)
@@ -50,8 +56,10 @@ class Statements(Library):
                 self.update_item(node.target, change)
             case ast.Name():
                 self.assign(node.target, change(self.value(node.target)))
-            case _:
-                self.opaque(node, change(self.value(node.target)))
+            case ast.Attribute(attr=name):
+                holder = self.value(node.target.value)
+                step = change(self.emit(Op.attribute(holder, name), node.target))
+                self.emit(Op.set_attribute(holder, name, step), node)
 
     def run_Delete(self, node):
         targets = list(node.targets)
