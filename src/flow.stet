@@ -21,13 +21,18 @@ pub type Shape =
   | row(Node)         // a row, and where it was made
   | collection(Node)  // any other list, tuple or dict, and where it was made
   | function(ScopeId)
+  | method(ScopeId, ScopeId)  // a function, and the class that it was found through
   | module(ScopeId)
+  | class(ScopeId)
+  | object(ScopeId)
 
 // Somewhere that shapes gather.
 type Cell =
   | value(Node)
   | variable(Variable)
-  | members(ScopeId)  // all of a module's variables
+  | members(ScopeId)  // all of a module's or a class's variables
+  | bases(ScopeId)
+  | heirs(ScopeId)  // a class, and all that inherit from it
   | result(ScopeId, Size)
   | items(Node)        // all that a collection holds
   | entry(Node, Key?)  // what it holds under one key, or under keys that aren't known
@@ -199,6 +204,7 @@ fn Flow.run(edit self, node: Node) -> List<Shape> {
       else => @use_whole(node, [shape])
     })
     :module(scope) => [:module(scope)]
+    :class(class, bases) => @define_class(node, class, bases)
     :attribute(holder, name) =>
       @value(node, holder).flat_map(shape => @attribute(node, shape, name))
     :set_attribute(holder, name, value) => {
@@ -227,8 +233,10 @@ fn Flow.use_whole(edit self, node: Node, shapes: [Shape]) -> List<Shape> {
         @alter(made, :reshaped(node.step))
         reached.extend(@watch(node, :items(made)))
       }
-      :function(scope) => reached.extend(@enter_from_outside(node, scope))
+      :function(scope) | :method(scope, _) => reached.extend(@enter_from_outside(node, scope))
       :module(scope) => reached.extend(@watch(node, :members(scope)))
+      :class(scope) | :object(scope) =>
+        reached.extend(@watch(node, :members(scope)) + @watch(node, :bases(scope)))
     }
   }
 

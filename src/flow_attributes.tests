@@ -28,3 +28,48 @@ test "a module that's handed to unknown code keeps its constants" {
   expect shown(outcome(grown, [("intake.py", intake.bytes), ("shared.py", "NET = 3".bytes)]))
     .starts_with("{intake}\nNET = 3\n! r[shared.NET]: has to change")
 }
+
+test "rows and positions are followed through classes" {
+  code = """
+    class Reader:
+      NET = 3
+      def __init__(self, source): self.rows = source
+      def __enter__(self): return self
+      def run(self):
+        for r in self.rows: self.last = r; self.handle(r); self.net(r); Reader.vat(r)
+      def handle(self, r): 'text'[1]
+      @classmethod
+      def net(cls, r): return r[cls.NET]
+      @staticmethod
+      def vat(r): return r[3]
+      @property
+      def total(self): return self.last[3]
+    class Acme(Reader):
+      def handle(self, r): r[3]
+    with Acme(rows) as acme: acme.run()
+    """
+
+  expect updated(grown, code) == code.replace("3", "4")
+}
+
+test "a constant that's overridden is left" {
+  code = "class A:\n  NET = 1\n  def net(self, r): r[self.NET]\nclass B(A): NET = 3\nB().net(row)"
+  expect updated(grown, code) == code.replace("3", "4")
+}
+
+test "rows that go where a class isn't followed are reported" {
+  code = each(
+    "class A: pass\nA(row)",
+    "class A(Unknown): pass\nA().save(row)",
+    "class A:\n  def __init__(self, r): self.r = r\nsave(A(row))",
+    "unknown.last = row",
+  )
+
+  expect updated(grown, code).contains("uses the whole row")
+}
+
+test "a dataclass's default isn't taken for the only value" {
+  code = "from dataclasses import dataclass\n@dataclass\nclass At: net: int = 3\nrow[At(1).net]"
+  expect updated(grown, code)
+    .ends_with("row[At(1).net]: the position is worked out while the script runs")
+}

@@ -8,7 +8,9 @@ const calls_remembered = 4
 fn Flow.call(edit self, node: Node, callee: Shape, call: Call) -> List<Shape> {
   match callee {
     :nothing => []
-    :function(scope) => @enter(node, scope, call)
+    :function(scope) => @enter(node, scope, call, none)
+    :method(scope, class) => @enter(node, scope, call, @receiver(scope, class))
+    :class(class) => @construct(node, class, call)
     else => @use_whole(node, [callee] + @arguments(node, call))
   }
 }
@@ -18,7 +20,7 @@ fn Flow.method(edit self, node: Node, receiver: Shape, name: Str, call: Call) ->
     :nothing => []
     :collection(made) => @collection_method(node, made, name, call)
     :row(made) => @row_method(node, made, name, call)
-    :module(_) => @call_attribute(node, receiver, name, call)
+    :module(_) | :class(_) | :object(_) => @call_attribute(node, receiver, name, call)
     :file(origin) => @file_method(node, origin, name, call)
     :line(origin) => @line_method(node, origin, name, call)
 
@@ -35,10 +37,14 @@ fn Flow.arguments(edit self, node: Node, call: Call) -> List<Shape> {
   call.arguments.flat_map(argument => @value(node, argument.value))
 }
 
-fn Flow.enter(edit self, node: Node, scope: ScopeId, call: Call) -> List<Shape> {
+fn Flow.enter(edit self, node: Node, scope: ScopeId, call: Call, receiver: Shape?) -> List<Shape> {
   context = @context_of_call(node, scope)
   @start(scope, context)
   var unfilled = copy @program.scopes[scope].parameters
+  if receiver is some(shape) and unfilled.first() is some(first) and first.is_positional {
+    @add(:value(Node { step: unfilled.remove(0).step, context }), [shape])
+  }
+
   for argument in call.arguments {
     shapes = @value(node, argument.value)
     found = unfilled.find_where(parameter => {
@@ -70,8 +76,15 @@ fn Flow.fill(edit self, caller: Node, parameter: Node, may_be_unknown: Bool) {
 // Runs a function as unknown code might, and returns what that code would get.
 fn Flow.enter_from_outside(edit self, node: Node, scope: ScopeId) -> List<Shape> {
   @start(scope, 0)
-  for parameter in copy @program.scopes[scope].parameters {
-    @fill(node, Node { step: parameter.step, context: 0 }, true)
+  function = copy @program.scopes[scope]
+  for at, parameter in function.parameters {
+    target = Node { step: parameter.step, context: 0 }
+    if at == 0 and function.receiver is some(:object(owner) | :class(owner)) {
+      heirs = classes_among(@watch(node, :heirs(owner)))
+      @add(:value(target), heirs.map(class => @receiver(scope, class)))
+    } else {
+      @fill(node, target, true)
+    }
   }
 
   @watch(node, :result(scope, 0))
@@ -110,6 +123,13 @@ fn Flow.run_uncalled(edit self) {
 }
 
 fn Flow.define(edit self, node: Node, scope: ScopeId) -> List<Shape> {
-  if @uncalled.has(scope) { _ = @use_whole(node, [:function(scope)]) }
+  if @uncalled.has(scope) {
+    // A `with` statement is taken to give its name the object itself, which is followed there.
+    is_entry = @program.scopes[scope].name == "__enter__"
+    results =
+      @enter_from_outside(node, scope).filter(shape => not (is_entry and shape is :object(_)))
+    _ = @use_whole(node, results)
+  }
+
   [:function(scope)]
 }

@@ -26,7 +26,12 @@ pub data Scope {
   name: Text,
   is_mentioned: Bool,  // whether any script reads that name. A lambda counts as mentioned.
   parameters: List<Parameter>,
+  receiver: Receiver?,  // for a method
+  defines: List<Text>,  // for a class, the names in its body
 }
+
+// What a method is passed first, and the class that it's written in.
+pub type Receiver = object(ScopeId) | class(ScopeId)
 
 pub data Parameter { name: Text, step: StepId, is_positional: Bool }
 
@@ -100,6 +105,7 @@ pub type Op =
   | module(ScopeId)  // one of the scripts
   | attribute(StepId, Text)
   | set_attribute(StepId, Text, StepId)
+  | class(ScopeId, List<StepId>)  // with its bases
 
 pub port Python {
   lower(scripts: [Script]) readonly -> Program

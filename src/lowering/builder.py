@@ -10,8 +10,8 @@ class Builder:
     def __init__(self, modules, names_read):
         self.steps, self.scopes, self.modules, self.names_read = [], [], modules, names_read
 
-    def add_scope(self, kind, script, name):
-        self.scopes.append(Scope(kind, script, name, name in self.names_read, parameters=[]))
+    def add_scope(self, kind, script, name, receiver=None, defines=()):
+        self.scopes.append(Scope(kind, script, name, name in self.names_read, [], receiver, list(defines)))
         return len(self.scopes) - 1
 
 

@@ -11,8 +11,8 @@ class Functions(Expressions):
     def lower_Lambda(self, node):
         return self.function(node, "lambda", [ast.copy_location(ast.Return(node.body), node.body)])
 
-    def function(self, node, name, body):
-        scope = self.builder.add_scope(ScopeKind.function, self.script, name)
+    def function(self, node, name, body, receiver=None):
+        scope = self.builder.add_scope(ScopeKind.function, self.script, name, receiver)
         signature = node.args
         positional = signature.posonlyargs + signature.args
         named = positional + signature.kwonlyargs

@@ -1,12 +1,13 @@
 """Lowers statements, and works out which values each name may hold where paths meet."""
 import ast
 
-from stet import Op, ScopeKind
+from stet import Op, Receiver, ScopeKind
 
 from .library import Library
 from .names import Names, bound_names, imports
 
 JUMPS = (ast.Return, ast.Raise, ast.Continue, ast.Break)
+PLAIN_DECORATORS = {"staticmethod", "classmethod", "dataclasses.dataclass"}
 
 
 class Statements(Library):
@@ -39,8 +40,14 @@ class Statements(Library):
             self.assign(target, step)
 
     def run_AnnAssign(self, node):
-        if node.value:
-            self.assign(node.target, self.value(node.value))
+        if not node.value:
+            return
+        step = self.value(node.value)
+
+        # A field of a dataclass or a NamedTuple may be given another value in place of its default.
+        if isinstance(node.parent, ast.ClassDef) and (node.parent.decorator_list or node.parent.bases):
+            step = self.either(node, step, self.opaque(node))
+        self.assign(node.target, step)
 
     def run_AugAssign(self, node):
         def change(old):
@@ -72,18 +79,26 @@ class Statements(Library):
                 self.value(target)
 
     def run_FunctionDef(self, node):
-        self.define(node, self.function(node, node.name, node.body))
+        decorators = set(map(self.names.full_name, node.decorator_list))
+        receiver = None
+        if self.names.kind == "class" and "staticmethod" not in decorators:
+            receiver = (Receiver.class_ if "classmethod" in decorators else Receiver.object)(self.names.scope)
+        self.define(node, self.function(node, node.name, node.body, receiver))
 
     def run_ClassDef(self, node):
-        self.opaque(node, *[self.value(part) for part in node.bases + node.keywords])
-        scope = self.builder.add_scope(ScopeKind.class_, self.script, node.name)
+        bases = [self.value(base) for base in node.bases]
+        self.use(node, *node.keywords)
+        scope = self.builder.add_scope(ScopeKind.class_, self.script, node.name, defines=bound_names(node.body))
+        step = self.emit(Op.class_(scope, bases), node)
         with self.inside(Names("class", scope, self.names, node.body)):
             self.block(node.body)
-        self.define(node, self.opaque(node))
+        self.define(node, step)
 
     def define(self, node, step):
         for decorator in reversed(node.decorator_list):
-            step = self.apply(decorator, self.value(decorator), step)
+            name = self.names.full_name(decorator.func if isinstance(decorator, ast.Call) else decorator)
+            if name not in PLAIN_DECORATORS:
+                step = self.apply(decorator, self.value(decorator), step)
         self.bind(node.name, step, node)
 
     def branches(self, node, branches):
