@@ -57,8 +57,8 @@ pub type Flow {
   is_pending: Set<Node> = Set(),
 }
 
-pub fn Flow.of(scripts: [Script]) -> Flow {
-  var flow = Flow { scripts, program: Frozen.of(Python.lower(scripts)) }
+pub fn Flow.of(scripts: [Script], row_names: [Text] = []) -> Flow {
+  var flow = Flow { scripts, program: Frozen.of(Python.lower(scripts, row_names)) }
   for id, step in flow.program.steps { flow.steps_by_scope.get_or_insert(step.scope, []).push(id) }
   for scope in 0..scripts.size { flow.start(scope, 0) }
   flow.settle()
@@ -211,6 +211,8 @@ fn Flow.run(edit self, node: Node) -> List<Shape> {
       for shape in @value(node, holder) { @set_attribute(node, shape, name, @value(node, value)) }
       []
     }
+    :declared(_, given) =>
+      @value(node, given).map(shape => if shape is :other(_) { :row(node) } else { shape })
     :open(path) => @value(node, path).filter_map(shape => @open(node, shape))
     :parse(lines) => {
       _ = @use_whole(node, @value(node, lines).filter(shape => shape is not :line(_)))

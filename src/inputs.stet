@@ -23,16 +23,18 @@ pub fn origins(flow: Flow, node: Node) -> List<Node> {
       .filter_map(shape => {
         if shape is :line(origin) { origin } else { none }
       })
+    :declared(_, _) if flow.operand(node, node.step).has(:row(node)) => [node]
     else => []
   }
 }
 
 // csv.reader is trusted to be told the file's separator.
 pub fn splits_at(flow: Flow, node: Node, separator: Char) -> Bool {
-  flow.step(node.step).op is :parse(_) or flow.separator(node) == "{separator}"
+  flow.step(node.step).op is not :method(_, _) or flow.separator(node) == "{separator}"
 }
 
 // Selects the files whose descriptions contain any of `wanted`, or else the only one that there is.
+// The rows that the user has declared by name are always selected.
 pub fn choose(flow: Flow, separator: Char, wanted: [Text]) -> Inputs {
   parsers = flow.nodes.filter(node => splits_at(flow, node, separator))
   found = Set.of(parsers.flat_map(node => origins(flow, node))).keys()
@@ -43,10 +45,14 @@ pub fn choose(flow: Flow, separator: Char, wanted: [Text]) -> Inputs {
     if not all.any(description => description.contains(text)) { fail Problem.no_match(text, all) }
   }
 
-  descriptions = all.filter(each => wanted.is_empty() or wanted.any(text => each.contains(text)))
+  chosen = described.filter(((origin, description)) => {
+    is_declared = flow.step(origin.step).op is :declared(_, _)
+    is_declared or wanted.is_empty() or wanted.any(text => description.contains(text))
+  })
+
   Inputs {
-    origins: Set.of(described.filter(((_, text)) => descriptions.has(text)).map(pair => pair.0)),
-    descriptions,
+    origins: Set.of(chosen.map(((origin, _)) => origin)),
+    descriptions: Set.of(chosen.map(((_, description)) => description)).keys(),
   }
 }
 
@@ -54,6 +60,7 @@ pub fn choose(flow: Flow, separator: Char, wanted: [Text]) -> Inputs {
 // argument is described by its text alone, and anything else by its place too, and by its callers
 // if it has several.
 fn describe(flow: Flow, origin: Node, with_callers: Bool) -> Text {
+  if flow.step(origin.step).op is :declared(name, _) { return "the name {name}" }
   quote = flow.quote(origin.step)
   if flow.step(origin.step).op is :text(_) or is_from_command_line(quote) { return quote }
   callers: [StepId] = if with_callers { flow.callers(origin) } else { [] }

@@ -11,10 +11,11 @@ import ./update { Hints }
 // Rewrites the column positions in Python scripts, after a file's columns have changed.
 data Options {
   scripts: Scripts,
-  before: Text,        // the file's old header line
-  after: Text,         // its new header line
-  out: cli.File?,      // save the scripts in this folder. Without it, only the report is printed
-  inputs: List<Text>,  // which file is the client's, if the scripts read several
+  before: Text,           // the file's old header line
+  after: Text,            // its new header line
+  out: cli.File?,         // save the scripts in this folder. Without it, only the report is printed
+  inputs: List<Text>,     // which file is the client's, if the scripts read several
+  row_names: List<Text>,  // a name that holds whole rows which come from code that isn't followed
 }
 
 type Scripts = List<cli.File> where it.size > 0
@@ -24,7 +25,8 @@ Options is cli.Cli {
   before as "--old LINE",
   after as "--new LINE",
   out as "-o --out FOLDER",
-  inputs as "--input TEXT"
+  inputs as "--input TEXT",
+  row_names as "--row NAME"
 }
 
 type Failure = bad_input(Text) | write_failed(Text)
@@ -81,7 +83,8 @@ fn run(options: Options) -> Bool {
   before = read_header("--old", options.before)
   after = read_header("--new", options.after)
   scripts = read_scripts(options.scripts)
-  outcome = update.run(scripts, before, after, Hints { inputs: options.inputs }) catch problem {
+  hints = Hints { inputs: options.inputs, row_names: options.row_names }
+  outcome = update.run(scripts, before, after, hints) catch problem {
     fail Failure.bad_input(report.input_problem(problem))
   }
 

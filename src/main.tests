@@ -79,3 +79,11 @@ test "a folder that can't be written gives exit code 3" with scenarios {
     expect run_command("--old a,b --new b,a -o new jobs/intake.py").exit_code == 3
   })
 }
+
+test "--row names a variable that holds rows" with scenarios {
+  with_tool(() => {
+    write_file("hook.py", "def on_row(cells): return cells[0]")
+    expect run_command("--old a,b --new b,a --row cells -o new hook.py").exit_code == 0
+    expect read_file("new/hook.py") == "def on_row(cells): return cells[1]"
+  })
+}

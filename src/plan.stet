@@ -58,7 +58,7 @@ fn Planner.visit(edit self, node: Node) {
   }
 
   match flow.step(node.step).op {
-    :parse(_) | :method("split", _) => @tracks[node] = @parsed(node)
+    :parse(_) | :method("split", _) | :declared(_, _) => @tracks[node] = @parsed(node)
     :index(base, position) => @index(node, base, position)
     :slice(slicing) => @tracks[node] = @slice(node, slicing)
     :unpack(pattern) => @tracks[node] = @unpack(node, pattern)

@@ -26,13 +26,13 @@ def check(source):
     return result if isinstance(result, Unreadable) else None
 
 
-def lower(scripts):
+def lower(scripts, row_names):
     sources = {number: read(script.source) for number, script in enumerate(scripts)}
     unreadable = {number: source for number, source in sources.items() if isinstance(source, Unreadable)}
     readable = {number: source for number, source in sources.items() if number not in unreadable}
     modules = Modules([script.name for script in scripts], readable)
     modules.spell_out_stars()
-    builder = Builder(modules, {"lambda"}.union(*[source.names_read for source in readable.values()]))
+    builder = Builder(modules, row_names, {"lambda"}.union(*[source.names_read for source in readable.values()]))
     for number, script in enumerate(scripts):
         builder.add_scope(ScopeKind.script, number, script.name)
 

@@ -106,9 +106,10 @@ pub type Op =
   | attribute(StepId, Text)
   | set_attribute(StepId, Text, StepId)
   | class(ScopeId, List<StepId>)  // with its bases
+  | declared(Text, StepId)        // a value that's given to a name which the user says holds rows
 
 pub port Python {
-  lower(scripts: [Script]) readonly -> Program
+  lower(scripts: [Script], row_names: [Text]) readonly -> Program
 
   // Says why a script can't be parsed, or returns none if it can.
   check(source: [u8]) readonly -> Unreadable?

@@ -9,7 +9,7 @@ import ./plan { Wish }
 import ./steps { Python, Script, StepId }
 
 // What the user says about where the client's rows come from.
-pub data Hints { inputs: List<Text> = [] }
+pub data Hints { inputs: List<Text> = [], row_names: List<Text> = [] }
 
 // Remarks sort in the order of the scripts' text.
 pub data Remark { script: Size, line: Size, offset: Size, text: Text }
@@ -31,7 +31,7 @@ pub fn run(scripts: [Script], before: Header, after: Header, hints: Hints) -> Ou
 }
 
 fn rewrite(scripts: [Script], before: Header, after: Header, hints: Hints) -> Outcome {
-  flow = Flow.of(scripts)
+  flow = Flow.of(scripts, hints.row_names)
   client = inputs.choose(flow, before.separator, hints.inputs)
   planned = plan.make(flow, before, after, client.origins)
   var concerns = planned.concerns.map(((step, reason)) => {

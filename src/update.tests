@@ -39,3 +39,23 @@ test "a script that isn't Python 3 is returned as it is, and reported" {
   expect shown(outcome(grown, [("a.py", "print row[1]".bytes)]))
     .starts_with("print row[1]\n! Python can't read this script")
 }
+
+test "a name can be declared to hold rows" {
+  code = each(
+    "for r in sheet.iter_rows(): r[3]",
+    "def handle(r): return r[3]",
+    "r = fetch(); r[3]; r = ('a', 'b'); r[1]",
+  )
+
+  expect shown(outcome(grown, [("a.py", code.bytes)], Hints { row_names: ["r"] }))
+    == code.replace("3", "4")
+}
+
+test "declared rows don't make another table the client's" {
+  code = "import csv\nfor r in csv.reader(open('rates.csv')): r[1]\nfor r in fetch(): r[3]"
+  expect outcome(grown, [("a.py", code.bytes)], Hints { row_names: ["r"] }) fails :several(_)
+  expect shown(outcome(grown, [("a.py", code.bytes)], Hints {
+    row_names: ["r"],
+    inputs: ["name r"],
+  })) == code.replace("3", "4")
+}

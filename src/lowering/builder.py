@@ -7,8 +7,9 @@ from .names import Names
 
 
 class Builder:
-    def __init__(self, modules, names_read):
-        self.steps, self.scopes, self.modules, self.names_read = [], [], modules, names_read
+    def __init__(self, modules, row_names, names_read):
+        self.modules, self.row_names, self.names_read = modules, row_names, names_read
+        self.steps, self.scopes = [], []
 
     def add_scope(self, kind, script, name, receiver=None, defines=()):
         self.scopes.append(Scope(kind, script, name, name in self.names_read, [], receiver, list(defines)))
@@ -55,6 +56,8 @@ class Emitter:
         return self.emit(Op.load(Variable(owner.scope, name + owner.suffix)), node)
 
     def bind(self, name, step, node):
+        if name in self.builder.row_names:
+            step = self.emit(Op.declared(name, step), node)
         owner, is_running = self.names.owner(name, is_binding=True)
         if not owner:
             self.opaque(node, step)
