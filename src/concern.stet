@@ -11,6 +11,10 @@ pub type Concern =
   | new_separator(Char, Char)
   | raw_text
   | lost_at(Text)
+  | names_removed
+  | dynamic
+  | unknown_text
+  | unknown_argument(Text)  // The function's name.
 
 pub fn Concern.message(self) -> Text {
   match self {
@@ -25,6 +29,12 @@ pub fn Concern.message(self) -> Text {
     :new_length(before, after) => "was {before}, and is now {after}"
     :new_separator(before, after) =>
       "the file's separator was {named(before)}, and is now {named(after)}"
+    :names_removed => "names a column that the new file doesn't have"
+    :dynamic => "can reach any variable, which isn't followed"
+    :unknown_text =>
+      "this may be a row, but the text's source isn't known. If so, name it with --row"
+    :unknown_argument(function) =>
+      "this may be a row, but nothing in these scripts calls {function}. If so, name it with --row"
     :raw_text => "uses the client's file or lines in a way that isn't followed"
     :lost_at(place) => "it isn't known which column is where in this row, after {place}"
   }

@@ -46,12 +46,12 @@ pub type Flow {
   // What each node uses as a whole, or passes to code that isn't followed.
   pub readonly leaks: Map<Node, Set<Shape>> = Map(),
   pub readonly alterations: Map<Node, Alteration> = Map(),
+  pub readonly uncalled: Set<ScopeId> = Set(),  // the functions that the scripts never call
   cells: Map<Cell, Contents> = Map(),
   steps_by_scope: Map<ScopeId, List<StepId>> = Map(),
   contexts: Set<List<StepId>> = Set.of([List<StepId>()]),  // A node's context is a position here.
   started: Set<(ScopeId, Size)> = Set(),
   is_called: Set<ScopeId> = Set(),
-  uncalled: Set<ScopeId> = Set(),
   gaps: Set<Node> = Set(),  // reads that found nothing
   pending: Deque<Node> = Deque(),
   is_pending: Set<Node> = Set(),
@@ -213,6 +213,9 @@ fn Flow.run(edit self, node: Node) -> List<Shape> {
     }
     :declared(_, given) =>
       @value(node, given).map(shape => if shape is :other(_) { :row(node) } else { shape })
+    :dynamic => [:other(node)]
+    :read_table(lines) =>
+      @use_whole(node, @value(node, lines).filter(shape => shape is not :line(_)))
     :open(path) => @value(node, path).filter_map(shape => @open(node, shape))
     :parse(lines) => {
       _ = @use_whole(node, @value(node, lines).filter(shape => shape is not :line(_)))

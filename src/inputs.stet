@@ -12,11 +12,12 @@ pub type Problem = several(List<Text>) | no_match(Text, List<Text>)
 // Where the lines that a node parses may come from.
 pub fn origins(flow: Flow, node: Node) -> List<Node> {
   match flow.step(node.step).op {
-    :parse(lines) => flow.operand(node, lines).filter_map(shape => match shape {
-      :nothing => none
-      :line(origin) | :other(origin) => origin
-      else => node
-    })
+    :parse(lines) | :read_table(lines) => flow.operand(node, lines)
+      .filter_map(shape => match shape {
+        :nothing => none
+        :line(origin) | :other(origin) => origin
+        else => node
+      })
     :method("split", call) if flow.operand(node, node.step).has(:row(node)) => flow.operand(
       node, call.callee,
     )

@@ -107,6 +107,8 @@ pub type Op =
   | set_attribute(StepId, Text, StepId)
   | class(ScopeId, List<StepId>)  // with its bases
   | declared(Text, StepId)        // a value that's given to a name which the user says holds rows
+  | read_table(StepId)            // reads lines as a table, in a way that isn't followed
+  | dynamic                       // such as eval, which can reach any variable
 
 pub port Python {
   lower(scripts: [Script], row_names: [Text]) readonly -> Program

@@ -1,5 +1,6 @@
 // The whole job: takes scripts and two headers, and returns the edited scripts and what to tell
 // the user.
+import ./blind_spots
 import ./concern
 import ./flow { Flow, one_line }
 import ./header { Header }
@@ -34,13 +35,19 @@ fn rewrite(scripts: [Script], before: Header, after: Header, hints: Hints) -> Ou
   flow = Flow.of(scripts, hints.row_names)
   client = inputs.choose(flow, before.separator, hints.inputs)
   planned = plan.make(flow, before, after, client.origins)
-  var concerns = planned.concerns.map(((step, reason)) => {
+  unseen = blind_spots.find(flow, before, after, client.origins)
+  var concerns = (planned.concerns + unseen).map(((step, reason)) => {
     remark(flow, step, "{flow.quote(step)}: {reason.message()}")
   })
 
   for script, problem in flow.program.unreadable {
     text = "Python can't read this script, so none of it was checked: {problem.reason}"
     concerns.push(Remark { script, line: problem.line, offset: 0, text })
+  }
+
+  for script in blind_spots.scripts_without_rows(flow) {
+    text = "no rows were found in this script. If a variable holds them, name it with --row"
+    concerns.push(Remark { script, line: 1, offset: 0, text })
   }
 
   concerns.sort()

@@ -97,6 +97,19 @@ class Library(Functions):
         self.use(node, *rest, *options.values())
         return self.list_of(node, self.emit(Op.parse(self.item(lines)), node))
 
+    @known("csv.DictReader", "pandas.read_csv", "pandas.read_table", "numpy.loadtxt", "numpy.genfromtxt")
+    def read_table(self, node, source, /, *rest, **options):
+        self.use(node, *rest, *options.values())
+        lines = self.value(source)
+        if self.names.full_name(node.func) != "csv.DictReader":  # The others take a path too.
+            lines = self.emit(Op.as_file(lines), source)
+        return self.emit(Op.read_table(self.emit(Op.item(lines), source)), node)
+
+    @known("eval", "exec", "globals", "locals", "vars")
+    def dynamic(self, node, /, *arguments):
+        self.use(node, *arguments)
+        return self.emit(Op.dynamic, node)
+
     @known("copy.copy", "copy.deepcopy")
     def duplicate(self, node, original, /):
         return self.emit(Op.duplicate(self.value(original)), node)

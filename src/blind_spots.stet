@@ -1,0 +1,88 @@
+// Finds the places where a script may use the client's columns in a way that isn't followed.
+import ./concern { Concern }
+import ./flow { Flow, Node, Shape }
+import ./header { Header }
+import ./inputs
+import ./steps { StepId }
+
+pub fn find(
+  flow: Flow,
+  before: Header,
+  after: Header,
+  client_files: Set<Node>,
+) -> List<(StepId, Concern)> {
+  removed = Set.of(before.names).difference(Set.of(after.names))
+  declared = Set.of(flow.nodes.flat_map(node => {
+    if flow.step(node.step).op is :declared(_, given) { flow.operand(node, given) } else { [] }
+  }))
+
+  flow.nodes.filter_map(node => {
+    reason: Concern = match flow.step(node.step).op {
+      :dynamic => :dynamic
+      :text(name) if removed.has(name) and not name.is_empty() => :names_removed
+      :read_table(_) if inputs.origins(flow, node).any(origin => client_files.has(origin)) =>
+        :raw_text
+      :method("split", call)
+        if flow.separator(node) == "{before.separator}"
+          and not declared.has(:other(node))
+          and may_be_a_line(flow, node, call.callee) => :unknown_text
+      :index(base, position) if flow.operand(node, position).any(shape => shape is :number(_)) =>
+        try unknown_argument(flow, node, base)
+      :slice(slicing) => try unknown_argument(flow, node, slicing.base)
+      :unpack(pattern) => try unknown_argument(flow, node, pattern.source)
+      else => return none
+    }
+
+    (node.step, reason)
+  })
+}
+
+fn unknown_argument(flow: Flow, node: Node, operand: StepId) -> Concern? {
+  for shape in flow.operand(node, operand) {
+    :other(made) = shape else continue
+    step = flow.step(made.step)
+    if step.op is :parameter(_) and flow.uncalled.has(step.scope) {
+      return :unknown_argument(flow.program.scopes[step.scope].name)
+    }
+  }
+
+  none
+}
+
+// Whether a value may be text from an unknown source, and not just a cell that has been tidied.
+fn may_be_a_line(flow: Flow, node: Node, text: StepId) -> Bool {
+  var reached = Set.of(flow.operand(node, text)), at = 0
+  while at < reached.size {
+    shape = reached.key_at(at)
+    at += 1
+    :other(made) = shape else continue
+    match flow.step(made.step).op {
+      :text(_) => {}
+      :method(_, call) => reached.extend(flow.operand(made, call.callee))
+      :index(source, _) | :item(source) | :cell(source) | :part(source, _) =>
+        reached.extend(sources(flow, made, source))
+      else => return true
+    }
+  }
+
+  false
+}
+
+fn sources(flow: Flow, node: Node, step: StepId) -> List<Shape> {
+  flow.operand(node, if flow.step(step).op is :unpack(pattern) { pattern.source } else { step })
+}
+
+// The scripts that pick things by position, though no table's rows were found in them.
+pub fn scripts_without_rows(flow: Flow) -> List<Size> {
+  var with_positions = Set<Size>(), with_rows = Set<Size>()
+  for node in flow.nodes {
+    script = flow.script_of(node.step)
+    op = flow.step(node.step).op
+    if op is :index(_, _) | :slice(_) | :unpack(_) { with_positions.add(script) }
+    if op is :read_table(_) or flow.operand(node, node.step).any(shape => shape is :row(_)) {
+      with_rows.add(script)
+    }
+  }
+
+  with_positions.difference(with_rows).keys()
+}
