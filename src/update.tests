@@ -1,4 +1,4 @@
-import ./examples { grown, old_header, outcome, shown }
+import ./examples { grown, old_header, outcome, shown, updated }
 
 test "identical headers leave any bytes unchanged" (source: List<u8>) {
   expect outcome(old_header, [("a.py", source)])
@@ -58,4 +58,19 @@ test "declared rows don't make another table the client's" {
     row_names: ["r"],
     inputs: ["name r"],
   })) == code.replace("3", "4")
+}
+
+test "positions inside f-strings are rewritten, and their plain text isn't" {
+  code = each(
+    `f"{row[3]} {row[3]!r:>{len(row[3])}} {{row[1]}} £ {row[3] != 'a'}"`,
+    `("{row[1]}" f"{row[3]}"  # f"{row[1]}"` + "\n" + `   rf'\d{row[3]=}')`,
+    `x = f"""a` + "\n" + `  {row[3]} {` + "\n" + `row[3]} {f'{row[3]}'}"""`,
+    `f"{row[0], row[3]}" f"{ {'a': row[3]}['a'] }"`,
+  )
+
+  expect updated(grown, code) == code.replace("3", "4")
+}
+
+test "text that looks like a field isn't taken for one" {
+  expect updated(grown, `"{row[3]}" f"{{row[3]}} {row[3]}"`) == `"{row[3]}" f"{{row[3]}} {row[4]}"`
 }
