@@ -32,6 +32,7 @@ type Planner {
   wishes: Map<StepId, Wish> = Map(),
   disputed: Set<StepId> = Set(),
   concerns: List<(StepId, Concern)> = [],
+  reported: Set<StepId> = Set(),
 }
 
 pub fn make(flow: Flow, before: Header, after: Header, client_files: Set<Node>) -> Plan {
@@ -81,6 +82,7 @@ fn Planner.use_whole(edit self, node: Node, shape: Shape) {
 
 fn Planner.report(edit self, node: Node, take concern: Concern) {
   @concerns.push((node.step, concern))
+  @reported.add(node.step)
 }
 
 fn Planner.keep(edit self, site: StepId) { @record(Wish { site, use: site }) }

@@ -49,3 +49,8 @@ test "a slice of the rows isn't a slice of a row" {
 test "a row that's cut again and again is reported" {
   expect updated(grown, "while row: row = row[1:]").starts_with("while row: row = row[1:]\n!")
 }
+
+test "a line isn't reported twice for one cause" {
+  expect updated(shrunk, "','.join(row[2:]) + ','.join(row[2:])")
+    == "','.join(row[2:]) + ','.join(row[2:])\n! row[2:]: uses \"memo\", which the new file doesn't have"
+}

@@ -44,7 +44,9 @@ fn Planner.moved_layout(
     :extended(layout, _) if reach is some(count) and count <= layout.before.size =>
       Frozen.of(layout.joined(Layout.filler(1)))
     :extended(_, step) | :lost(step) => {
-      @report(node, :lost_at(@flow.place(step)))
+      place = @flow.place(step)
+      is_explained = @reported.has(step) and place == @flow.place(node.step)
+      if not is_explained { @report(node, :lost_at(place)) }
       none
     }
   }

@@ -51,7 +51,7 @@ fn rewrite(scripts: [Script], before: Header, after: Header, hints: Hints) -> Ou
   }
 
   concerns.sort()
-  concerns.dedup()
+  concerns.dedup_by(each => (each.script, each.line, copy each.text))
   Outcome {
     scripts: List.filled_by(scripts.size, number => edited(flow, number, planned.changes)),
     client_files: client.descriptions,
