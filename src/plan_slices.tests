@@ -54,3 +54,8 @@ test "a line isn't reported twice for one cause" {
   expect updated(shrunk, "','.join(row[2:]) + ','.join(row[2:])")
     == "','.join(row[2:]) + ','.join(row[2:])\n! row[2:]: uses \"memo\", which the new file doesn't have"
 }
+
+test "a sum doesn't run into the keyword before it" {
+  code = "def f(r): return(r)[:2]\nf(row)"
+  expect updated(grown, code).starts_with("{code}\n! (r)[:2]: has to be written another way")
+}

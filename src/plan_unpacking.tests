@@ -33,3 +33,8 @@ test "targets whose order matters, or that have comments among them, are left" {
 test "unpacking a slice needs no change of targets" {
   expect updated(grown, "net, vat = row[3:]") == "net, vat = row[4:6]"
 }
+
+test "targets that touch a keyword are left" {
+  code = each("for*_, vat in rows: pass", "for *_, e['vat']in rows: pass")
+  expect updated(reordered, code).starts_with("{code}\n!")
+}

@@ -195,6 +195,7 @@ class Expressions(Emitter):
             literal = literal_number(node.slice.step)
             stride = literal[0] if literal and literal[0] != 0 else None
             self.opaque(node, self.value(node.slice.step))
+        is_repeatable = is_name(node.value) and self.span(node.value).start == self.span(node).start
         slicing = Slicing(
             base,
             start,
@@ -202,7 +203,7 @@ class Expressions(Emitter):
             stride,
             bounds=self.span(node.slice),
             is_spelled_out=all(bound is None or literal_number(bound) for bound in bounds),
-            name=self.span(node.value) if is_name(node.value) else None,
+            name=self.span(node.value) if is_repeatable else None,
             stands_alone=stands_alone(node),
         )
         return self.emit(Op.slice(slicing), node)

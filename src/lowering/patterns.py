@@ -16,10 +16,16 @@ def describe(node, step, source):
         step,
         targets,
         spans,
-        is_movable=has_only_commas and are_independent(used),
+        is_movable=has_only_commas and not touches_keyword(spans, source.data) and are_independent(used),
         has_final_comma=bool(spans and COMMA.match(source.data, spans[-1].end, source.span(node)[1])),
         filler=filler(source),
     )
+
+
+def touches_keyword(spans, data):
+    """As in `for*rest, last in rows`, where a name in place of the * would join the keyword."""
+    edges = [spans[0].start - 1, spans[-1].end] if spans else []
+    return any(data[at : at + 1].isalpha() for at in edges)
 
 
 def unstarred(node):
