@@ -37,7 +37,12 @@ type Cell =
   | items(Node)        // all that a collection holds
   | entry(Node, Key?)  // what it holds under one key, or under keys that aren't known
 
-type Contents { shapes: Set<Shape> = Set(), readers: Set<Node> = Set() }
+type Contents { shapes: Set<Shape> = Set(), readers: Set<Node> = Set(), unknowns: Int = 0 }
+
+// Unknown values all act alike, and differ only in where they were made. That's needed to tell
+// files apart, which a few are enough for, so a cell keeps no more than this. It keeps every
+// literal.
+const unknowns_kept = 16
 
 pub type Flow {
   pub readonly scripts: List<Script>,
@@ -51,8 +56,9 @@ pub type Flow {
   steps_by_scope: Map<ScopeId, List<StepId>> = Map(),
   contexts: Set<List<StepId>> = Set.of([List<StepId>()]),  // A node's context is a position here.
   started: Set<(ScopeId, Size)> = Set(),
-  is_called: Set<ScopeId> = Set(),
-  gaps: Set<Node> = Set(),  // reads that found nothing
+  run_counts: Map<ScopeId, Int> = Map(),
+  entered: Map<(Node, ScopeId), Size> = Map(),  // the context that each call gives a function
+  gaps: Set<Node> = Set(),                      // reads that found nothing
   pending: Deque<Node> = Deque(),
   is_pending: Set<Node> = Set(),
 }
@@ -95,7 +101,7 @@ pub fn Node.beside(self, step: StepId) -> Node { Node { step, context: @context 
 
 fn Flow.start(edit self, scope: ScopeId, context: Size) {
   if not @started.add((scope, context)) { return }
-  @is_called.add(scope)
+  @run_counts.increment(scope)
   for step in copy (@steps_by_scope.get(scope) else return) {
     @nodes.push(Node { step, context })
     @schedule(Node { step, context })
@@ -148,9 +154,17 @@ fn Flow.value(edit self, node: Node, step: StepId) -> List<Shape> {
 }
 
 fn Flow.add(edit self, cell: Cell, shapes: [Shape]) {
+  program = copy @program
   edit contents = @cells.get_or_insert_by(cell, () => Contents {})
   size_before = contents.shapes.size
-  contents.shapes.extend(shapes)
+  for shape in shapes {
+    if shape is :other(made) and program.steps[made.step].op is not :text(_) {
+      if contents.unknowns < unknowns_kept and contents.shapes.add(shape) { contents.unknowns += 1 }
+    } else {
+      contents.shapes.add(shape)
+    }
+  }
+
   if contents.shapes.size == size_before { return }
   for reader in contents.readers.keys() { @schedule(reader) }
 }

@@ -5,6 +5,10 @@ part of flow
 // with others, which may turn a rewrite into a report.
 const calls_remembered = 4
 
+// Chains multiply in a tangled script. After this many runs of a function, only the last call
+// counts.
+const runs_with_long_chains = 24
+
 fn Flow.call(edit self, node: Node, callee: Shape, call: Call) -> List<Shape> {
   match callee {
     :nothing => []
@@ -91,12 +95,16 @@ fn Flow.enter_from_outside(edit self, node: Node, scope: ScopeId) -> List<Shape>
 }
 
 fn Flow.context_of_call(edit self, node: Node, callee: ScopeId) -> Size {
+  if @entered.get((node, callee)) is some(context) { return context }
   chain = [node.step] + @contexts.key_at(node.context)
   is_recursive = chain.any(step => @step(step).scope == callee)
   if is_recursive { return node.context }
-  recent = chain.first_items(calls_remembered)
+  is_crowded = @run_counts.get(callee) is some(runs) and runs >= runs_with_long_chains
+  recent = chain.first_items(if is_crowded { 1 } else { calls_remembered })
   @contexts.add(recent)
-  @contexts.position(recent) else panic("it was just added")
+  context = @contexts.position(recent) else panic("it was just added")
+  @entered[(node, callee)] = context
+  context
 }
 
 // The calls that led to a node, with the latest first.
@@ -111,7 +119,7 @@ fn Flow.run_uncalled(edit self) {
       node = @nodes[at]
       at += 1
       :function(scope) = @step(node.step).op else continue
-      if @is_called.has(scope) or (is_first_round and @program.scopes[scope].is_mentioned) {
+      if @run_counts.has(scope) or (is_first_round and @program.scopes[scope].is_mentioned) {
         continue
       }
 

@@ -64,3 +64,13 @@ test "one helper may open several files" {
   expect shown(outcome(grown, [("a.py", source.bytes)], Hints { inputs: ["acme"] }))
     == source.replace("('acme')[1]", "('acme')[2]")
 }
+
+test "helpers that call each other many times over don't multiply the work" {
+  var code = Text("def f0(r): return r[3]\n")
+  for level in 1..=6 {
+    code.add("def f{level}(r): return [{"f{level - 1}(r), ".repeat(40)}]\n")
+  }
+
+  code.add("f6(row)")
+  expect updated(grown, code) == code.replace("[3]", "[4]")
+}
