@@ -2,6 +2,7 @@
 //
 // Reads the scripts, saves the edited ones in another folder, and prints the report.
 import cli
+import file_details
 import io
 import ./header { Header }
 import ./report
@@ -69,7 +70,11 @@ fn save(folder: Path, scripts: [Script], originals: [cli.File]) {
   refuse_overwriting(folder, scripts, originals)
   {
     io.make_folders(folder)
-    for script in scripts { io.save("{folder}/{script.name}", script.source) }
+    for at, script in scripts {
+      path: Path = "{folder}/{script.name}"
+      io.save(path, script.source)
+      file_details.chmod(path, file_details.metadata_of(io.open(originals[at].path())).mode & 0o777)
+    }
   } catch e {
     fail Failure.write_failed("{e}")
   }
@@ -77,7 +82,7 @@ fn save(folder: Path, scripts: [Script], originals: [cli.File]) {
 
 // Returns whether anything needs attention.
 fn run(options: Options) -> Bool {
-  // Without --out, no file is written.
+  // Without --out, no script is saved.
   claim if options.out is none { io.save never called }
 
   before = read_header("--old", options.before)

@@ -8,10 +8,12 @@ for row in csv.reader(sys.stdin):
     print(row[1], row[-1])
 END
 cp intake.py original
+chmod +x intake.py
 
 "$PROGRAM" --old date,name,net --new date,branch,name,net,currency --out new intake.py > report
 grep -qx '2 rewritten, 0 to look at' report
 test "$(echo 2027-01-04,Leeds,Ann,12.50,GBP | python3 new/intake.py)" = 'Ann 12.50'
+test -x new/intake.py
 
 # A link to the original is never written through. One that leads out of the folder is denied.
 mkdir hard symbolic
