@@ -10,6 +10,7 @@ test "a script that Python can't read is refused, with its line" {
     == Unreadable { line: 3, reason: "the line isn't plain utf-8" }
   expect Python.check("# coding: nonsense\n") is not none
   expect Python.check("x = \u{0}") is not none
+  expect Python.check("*a, *b = row") is not none
   expect Python.check("x = {"-".repeat(100_000)}1") is not none
 }
 

@@ -38,6 +38,7 @@ pub fn keeps_columns(layout: Layout, targets: [Target], order: [Size?]) -> Bool 
 }
 
 pub fn arrange(layout: Layout, targets: [Target]) -> Arrangement {
+  require targets.count(target => target.is_starred) <= 1
   claim if succeeds { keeps_columns(layout, targets, result.order) }
 
   arrangement = propose(layout, targets)

@@ -20,7 +20,7 @@ class Source:
 
         # ast counts columns in UTF-8 bytes, whatever the script's encoding is.
         self.lines = [self.as_utf8(line.rstrip(b"\r\n"), number) for number, line in enumerate(lines, 1)]
-        self.tree = parse(b"\n".join(self.lines).decode() + "\n", "exec")
+        self.tree = parse(b"\n".join(self.lines).decode() + "\n")
         for parent in ast.walk(self.tree):
             for child in ast.iter_child_nodes(parent):
                 child.parent = parent
@@ -53,11 +53,13 @@ def names_read(tree):
             yield node.attr
 
 
-def parse(text, mode):
+def parse(text):
     with warnings.catch_warnings():
         warnings.simplefilter("ignore")
         try:
-            return ast.parse(text, mode=mode)
+            # Some mistakes, such as two starred targets, are only found by compiling. Nothing is run.
+            compile(text, "script", "exec", dont_inherit=True)
+            return ast.parse(text)
         except ValueError as error:  # A zero byte, before Python 3.11.4.
             raise SyntaxError(str(error)) from None
         except (RecursionError, MemoryError):
