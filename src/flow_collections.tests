@@ -65,3 +65,19 @@ test "sorting whole rows is reported, as their order may change" {
   expect updated(grown, "sorted(rows)[0][1]")
     .starts_with("sorted(rows)[0][2]\n! sorted(rows): uses the whole row")
 }
+
+test "rows are followed as lists of them are joined, copied and cut" {
+  code = each(
+    "([row] + list(rows))[1][3]; ([row] + unknown)[:1]; [row].copy()[0][3]",
+    "kept = []; kept += rows; del kept[1]; kept[:1] = [row]; kept[1][3]",
+    "header, *body = rows; header[3]; body[1][3]",
+    "kept = None\nif a: kept = [row]\nkept += rows; kept[1:][0][3]; kept.pop()[3]",
+  )
+
+  expect updated(grown, code) == code.replace("[3]", "[4]")
+}
+
+test "a search of a row, and a call whose arguments can't be seen, are reported" {
+  code = each("row.index('net')", "[row].insert(*more)")
+  expect updated(grown, code).starts_with("{code}\n! {code}: uses the whole row")
+}

@@ -47,6 +47,10 @@ test "a new separator is reported where the lines are split" {
     """
 }
 
+test "a tab is named in words" {
+  expect updated("date\tname", "for line in open(p): line.split(',')").ends_with("is now a tab")
+}
+
 test "a separator that varies isn't trusted" {
   code = "for line in open(p):\n  line.split(',')\n  line.split(s)[1]\n  s = ',' if a else ';'"
   expect updated(grown, code).starts_with("{code}\n!")
