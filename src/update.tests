@@ -74,3 +74,9 @@ test "positions inside f-strings are rewritten, and their plain text isn't" {
 test "text that looks like a field isn't taken for one" {
   expect updated(grown, `"{row[3]}" f"{{row[3]}} {row[3]}"`) == `"{row[3]}" f"{{row[3]}} {row[4]}"`
 }
+
+test "a loop that reads the client's file and another is left, and reported" {
+  code = "import csv\nfor p in ['acme.csv', 'rates.csv']:\n  for r in csv.reader(open(p)): r[1]"
+  expect shown(outcome(grown, [("a.py", code.bytes)], Hints { inputs: ["acme"] }))
+    == "{code}\n! r[1]: it isn't known which column is where in this row, after a.py:3"
+}
