@@ -12,3 +12,17 @@
 4. If a use of the client's rows would behave differently and isn't rewritten, I'm told about it.
 5. Nothing but positions changes: my comments, spacing and encoding stay, and so do numbers that mean something else.
 6. My original scripts are never overwritten.
+
+## Other rules
+- Names are compared exactly, apart from spaces around them. Headers with the same names and separator are identical, and then the scripts aren't looked at.
+- A column whose name is repeated in either header is reported wherever it's used.
+- A slice gives the same columns as before, so an open one such as `row[2:]` doesn't take in a new column. If its columns are no longer side by side, it becomes a sum of slices.
+- A slice or a starred target that holds a removed column is left and reported, and so is each later use of it.
+- New columns get `_` in an unpacking, or `_unused` if the script reads `_`. A target for a removed column is dropped only if its name starts with `_` and is never read, or if it's starred and never read.
+- A number or a helper that serves uses with different needs is left as it is, and the uses that need a change are reported.
+- A row that's appended to anywhere is only rewritten where it's counted from the start. One that's shifted in place anywhere isn't rewritten at all.
+- A string that equals a removed column's name is reported, and so is a change of separator.
+- Files are told apart by where their paths are made. So one expression that builds a path in a loop counts as one file, and `sys.argv[1]` counts as the same file in every script.
+- Imports are matched to scripts by file name, and two scripts with the same name are refused.
+- A script that isn't valid Python 3 is saved unchanged, and reported.
+- A saved script has its original's permissions, and replaces any other file of that name in the output folder.
