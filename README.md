@@ -57,4 +57,4 @@ Python's ast turns the scripts into steps (src/lowering), in a sandbox. The rest
 
 **Checked on every run:** a moved slice gives the same column names in the same order, each plain target of a rearranged unpacking gets the column that it had, and an edited script still compiles.
 
-**Only tested:** finding the rows and their uses, which layout each use sees, the text of each edit, that a use which can't be moved is reported, reading the headers, and saving without overwriting an original. Beside the examples in the tests, test/same_results.py has Python run 3,000 generated scripts before and after, and compares the columns that they read.
+**Only tested:** finding the rows and their uses, which layout each use sees, which positions a Python slice covers, the text of each edit, that a use which can't be moved is reported, reading the headers, and saving without overwriting an original. Beside the examples in the tests, test/same_results.py has Python run 3,000 generated scripts before and after, and compares the columns that they read.
