@@ -1,0 +1,113 @@
+// Tries each way of looping over paths with each way of reading two clients' files. Only Acme's
+// export has changed.
+import ./examples { grown, outcome, shown }
+import ./update { Hints }
+
+// Each of these runs BODY for many files, with the path in `path`.
+const loops: List<Text> = [
+  "for path in glob.glob('in/*'):\n  BODY",
+  "for path in sys.argv[1:]:\n  BODY",
+  "_, *paths = sys.argv\nfor path in paths:\n  BODY",
+  "for n, path in enumerate(sorted(glob.glob('in/*'))):\n  BODY",
+  "paths = []\npaths.extend(glob.glob('in/*'))\nfor path in paths:\n  BODY",
+  "paths = []\npaths += glob.glob('in/*')\nfor path in paths:\n  BODY",
+  "for path in [] + glob.glob('in/*'):\n  BODY",
+  "for path, size in sizes().items():\n  BODY",
+  "for folder, _, names in os.walk('in'):\n for name in names:\n  path = folder + name\n  BODY",
+  "for entry in os.scandir('in'):\n  path = entry.path\n  BODY",
+  "for name in ['acme', 'birch']:\n  path = f'\{name}.csv'\n  BODY",
+  "for name in ['acme.csv', 'birch.csv']:\n  path = Path(name)\n  BODY",
+  "for n in range(1, len(sys.argv)):\n  path = sys.argv[n]\n  BODY",
+  "paths = [os.path.join('in', n) for n in os.listdir('in')]\nfor path in paths:\n  BODY",
+  "def paths():\n for n in os.listdir('in'): yield 'in/' + n\nfor path in paths():\n  BODY",
+  "def path_of(n): return 'in/' + n\nfor n in os.listdir('in'):\n  path = path_of(n)\n  BODY",
+  "while path := input():\n  BODY",
+  "paths = list(sys.argv)\nwhile paths:\n  path = paths.pop()\n  BODY",
+  "def handle(name):\n  path = 'in/' + name\n  BODY\nfor name in os.listdir('in'): handle(name)",
+  "def handle(path):\n  BODY\n[handle(p) for p in glob.glob('in/*')]",
+  "def handle(path):\n  BODY\nlist(map(handle, glob.glob('in/*')))",
+  "def handle(path):\n  BODY\npool.map(handle, glob.glob('in/*'))",
+  "def handle(path):\n  BODY\nfor p in glob.glob('in/*'): pool.submit(handle, p)",
+  "def handle():\n  path = input()\n  BODY\n  handle()\nhandle()",
+]
+
+// Each has its helpers and a BODY. It reads Acme's rows into `a`, and Birch's into `b`.
+const readers: List<(Text, Text)> = [
+  (
+    "",
+    "if is_acme(path):\n for a in csv.reader(open(path)): a[1]\nelse:\n for b in csv.reader(open(path)): b[1]",
+  ),
+  (
+    "def acme(p):\n for a in csv.reader(open(p)): a[1]\ndef birch(p):\n for line in open(p): b = line.split(','); b[1]",
+    "acme(path) if is_acme(path) else birch(path)",
+  ),
+  (
+    "def acme(f):\n for a in csv.reader(f): a[1]\ndef birch(f):\n for b in csv.reader(f): b[1]",
+    "with Path(path).open() as f: (acme if is_acme(path) else birch)(f)",
+  ),
+  (
+    "def load(p): return list(csv.reader(open(p)))",
+    "if is_acme(path): [a[1] for a in load(path)]\nelse: [b[1] for b in load(path)]",
+  ),
+  (
+    "def load(p): return list(csv.reader(open(p)))",
+    "[a[1] for a in load(path)] if is_acme(path) else [b[1] for b in load(path)]",
+  ),
+  (
+    "class Base:\n def rows(self): return csv.reader(open(self.p))\nclass Acme(Base):\n def run(self): [a[1] for a in self.rows()]\nclass Birch(Base):\n def run(self): [b[1] for b in self.rows()]",
+    "job = Acme() if is_acme(path) else Birch()\njob.p = path\njob.run()",
+  ),
+]
+
+fn script(looping: Str, helpers: Str, body: Str) -> Text {
+  imports = "import csv, glob, os, sys\nfrom pathlib import Path"
+  "{imports}\n{helpers}\n{looping.replace("BODY", body.replace("\n", "\n  "))}"
+}
+
+// The lines that the user is asked to choose from.
+fn listed(code: Str) -> List<Text> {
+  _ = outcome(grown, [("a.py", code.bytes)]) catch problem {
+    return if problem is :several(lines) { lines } else { [] }
+  }
+
+  []
+}
+
+fn updated(code: Str, inputs: [Text] = []) -> Text {
+  shown(outcome(grown, [("a.py", code.bytes)], Hints { inputs }))
+}
+
+// It has to stop and ask. Then either answer has to rewrite one client's rows, and nothing else.
+fn expect_a_choice(code: Str) {
+  expect listed(code).size == 2
+  expect Set.of(listed(code).map(line => updated(code, [line])))
+    == Set.of([code.replace("a[1]", "a[2]"), code.replace("b[1]", "b[2]")])
+}
+
+test "no client's rows are rewritten until that client is chosen" {
+  (helpers, body) = each(readers)
+  expect_a_choice(script(each(loops), helpers, body))
+}
+
+test "a loop whose files are read in one place needs no choice" {
+  code = script(each(loops), "def load(p): return csv.reader(open(p))", "for a in load(path): a[1]")
+  expect updated(code) == code.replace("a[1]", "a[2]")
+}
+
+test "one file needs no choice, however many places read it" {
+  one_file = each(
+    "path = args.export\nfor month in months:\n  BODY",
+    "for month in months:\n  path = args.export\n  BODY",
+    "for month in months:\n  path = Path(config['export'])\n  BODY",
+    "while True:\n  path = sys.argv[1]\n  BODY",
+    "for path in ['acme.csv']:\n  BODY",
+    "for path in [os.path.join('in', 'acme.csv')]:\n  BODY",
+    "def main(path):\n  BODY",
+    "if True:\n  path = max(glob.glob('in/*'), key=os.path.getmtime)\n  BODY",
+    "if True:\n  path = sorted(list(glob.glob('in/*')))[-1]\n  BODY",
+  )
+
+  (helpers, body) = each(readers)
+  code = script("args = parse(); config = settings()\n{one_file}", helpers, body)
+  expect updated(code) == code.replace("a[1]", "a[2]").replace("b[1]", "b[2]")
+}
