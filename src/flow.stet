@@ -58,7 +58,8 @@ pub type Flow {
   started: Set<(ScopeId, Size)> = Set(),
   run_counts: Map<ScopeId, Int> = Map(),
   entered: Map<(Node, ScopeId), Size> = Map(),  // the context that each call gives a function
-  gaps: Set<Node> = Set(),                      // reads that found nothing
+  entrances: Map<(ScopeId, Size), Set<Node>> = Map(),  // the nodes that start each run
+  gaps: Set<Node> = Set(),  // reads that found nothing
   pending: Deque<Node> = Deque(),
   is_pending: Set<Node> = Set(),
 }

@@ -43,7 +43,7 @@ fn Flow.arguments(edit self, node: Node, call: Call) -> List<Shape> {
 
 fn Flow.enter(edit self, node: Node, scope: ScopeId, call: Call, receiver: Shape?) -> List<Shape> {
   context = @context_of_call(node, scope)
-  @start(scope, context)
+  @start_from(node, scope, context)
   var unfilled = copy @program.scopes[scope].parameters
   if receiver is some(shape) and unfilled.first() is some(first) and first.is_positional {
     @add(:value(Node { step: unfilled.remove(0).step, context }), [shape])
@@ -79,7 +79,7 @@ fn Flow.fill(edit self, caller: Node, parameter: Node, may_be_unknown: Bool) {
 
 // Runs a function as unknown code might, and returns what that code would get.
 fn Flow.enter_from_outside(edit self, node: Node, scope: ScopeId) -> List<Shape> {
-  @start(scope, 0)
+  @start_from(node, scope, 0)
   function = copy @program.scopes[scope]
   for at, parameter in function.parameters {
     target = Node { step: parameter.step, context: 0 }
@@ -92,6 +92,16 @@ fn Flow.enter_from_outside(edit self, node: Node, scope: ScopeId) -> List<Shape>
   }
 
   @watch(node, :result(scope, 0))
+}
+
+fn Flow.start_from(edit self, node: Node, scope: ScopeId, context: Size) {
+  @entrances.get_or_insert((scope, context), Set()).add(node)
+  @start(scope, context)
+}
+
+// The nodes that call a function in this context, or hand it to code that isn't followed.
+pub fn Flow.entrances_to(self, scope: ScopeId, context: Size) -> List<Node> {
+  (@entrances.get((scope, context)) else return []).keys()
 }
 
 fn Flow.context_of_call(edit self, node: Node, callee: ScopeId) -> Size {

@@ -39,4 +39,4 @@ def lower(scripts, row_names):
     sys.setrecursionlimit(LOWERING_DEPTH)
     for number, source in readable.items():
         Statements(builder, number, source).block(source.tree.body)
-    return Program(builder.steps, builder.scopes, unreadable)
+    return Program(builder.steps, builder.scopes, builder.regions, unreadable)

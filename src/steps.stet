@@ -1,22 +1,32 @@
 // Has Python's ast turn the scripts into a flat list of steps. steps.py answers the port.
 //
-// A step is one operation, and names the steps that give it its operands. Branches and loops are
-// gone: a name that may hold several values becomes an `either` of them.
+// A step is one operation, and names the steps that give it its operands. Branches and loops
+// only leave a region: a name that may hold several values becomes an `either` of them.
 import ./patch { Span }
 import ./slices { Stride }
 import ./unpacking { Target }
 
 pub type StepId = Size
 pub type ScopeId = Size
+pub type RegionId = Size
 
 pub data Script { name: Text, source: List<u8> }
 
 // The first scopes are the scripts themselves, in order.
-pub data Program { steps: List<Step>, scopes: List<Scope>, unreadable: Map<ScopeId, Unreadable> }
+pub data Program {
+  steps: List<Step>,
+  scopes: List<Scope>,
+  regions: List<Region>,
+  unreadable: Map<ScopeId, Unreadable>,
+}
+
 pub data Unreadable { line: Size, reason: Text }
 
 // `scope` is the script or function that runs the step.
-pub data Step { op: Op, scope: ScopeId, span: Span, line: Size }
+pub data Step { op: Op, scope: ScopeId, region: RegionId, span: Span, line: Size }
+
+// A branch, a loop, or the whole of a script or a function, which has no parent.
+pub data Region { scope: ScopeId, parent: RegionId?, is_loop: Bool }
 
 pub type ScopeKind = script | function | class
 

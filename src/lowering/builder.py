@@ -1,7 +1,7 @@
 """Collects the steps, and keeps track of which one each name holds."""
 import contextlib
 
-from stet import Op, Scope, Span, Step, Variable
+from stet import Op, Region, Scope, Span, Step, Variable
 
 from .names import Names
 
@@ -9,11 +9,15 @@ from .names import Names
 class Builder:
     def __init__(self, modules, row_names, names_read):
         self.modules, self.row_names, self.names_read = modules, row_names, names_read
-        self.steps, self.scopes = [], []
+        self.steps, self.scopes, self.regions = [], [], []
 
     def add_scope(self, kind, script, name, receiver=None, defines=()):
         self.scopes.append(Scope(kind, script, name, name in self.names_read, [], receiver, list(defines)))
         return len(self.scopes) - 1
+
+    def add_region(self, scope, parent=None, is_loop=False):
+        self.regions.append(Region(scope, parent, is_loop))
+        return len(self.regions) - 1
 
 
 class Emitter:
@@ -21,14 +25,14 @@ class Emitter:
 
     def __init__(self, builder, script, source):
         self.builder, self.script, self.source = builder, script, source
-        self.running = script
+        self.running, self.region = script, builder.add_region(script)
         self.names = Names("script", script, None, source.tree.body)
 
     def span(self, node):
         return Span(*self.source.span(node))
 
     def emit(self, op, node):
-        self.builder.steps.append(Step(op, self.running, self.span(node), node.lineno))
+        self.builder.steps.append(Step(op, self.running, self.region, self.span(node), node.lineno))
         return len(self.builder.steps) - 1
 
     def opaque(self, node, *operands):
@@ -40,12 +44,19 @@ class Emitter:
 
     @contextlib.contextmanager
     def inside(self, names):
-        outer = self.names, self.running
+        outer = self.names, self.running, self.region
         self.names = names
         if names.kind == "function":
-            self.running = names.scope
+            self.running, self.region = names.scope, self.builder.add_region(names.scope)
         yield
-        self.names, self.running = outer
+        self.names, self.running, self.region = outer
+
+    @contextlib.contextmanager
+    def nested(self, is_loop=False):
+        outer = self.region
+        self.region = self.builder.add_region(self.running, outer, is_loop)
+        yield
+        self.region = outer
 
     def read(self, name, node):
         owner, is_running = self.names.owner(name)

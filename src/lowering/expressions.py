@@ -148,7 +148,11 @@ class Expressions(Emitter):
 
     def lower_IfExp(self, node):
         self.condition(node.test)
-        return self.either(node, self.value(node.body), self.value(node.orelse))
+        return self.either(node, self.branch(node.body), self.branch(node.orelse))
+
+    def branch(self, node):
+        with self.nested():
+            return self.value(node)
 
     def lower_BoolOp(self, node):
         tested = [self.condition(part) for part in node.values[:-1]]
@@ -208,17 +212,19 @@ class Expressions(Emitter):
         )
         return self.emit(Op.slice(slicing), node)
 
-    def comprehension(self, node, finish, first=None):
+    def comprehension(self, node, finish, source=None, take=Op.item):
         """Runs a comprehension's loops, and returns what `finish` gives inside them."""
-        if first is None:
-            first = self.item(node.generators[0].iter)
+        if source is None:
+            source = self.value(node.generators[0].iter)
         targets = [loop.target for loop in node.generators]
-        with self.inside(Names("comprehension", self.running, self.names, targets, suffix=f"@{first}")):
-            for loop in node.generators:
-                self.assign(loop.target, first if loop is node.generators[0] else self.item(loop.iter))
-                for test in loop.ifs:
-                    self.condition(test)
-            return finish()
+        with self.nested(is_loop=True):
+            first = self.emit(take(source), node.generators[0].iter)
+            with self.inside(Names("comprehension", self.running, self.names, targets, suffix=f"@{first}")):
+                for loop in node.generators:
+                    self.assign(loop.target, first if loop is node.generators[0] else self.item(loop.iter))
+                    for test in loop.ifs:
+                        self.condition(test)
+                return finish()
 
     def lower_SetComp(self, node):
         return self.comprehension(node, lambda: self.opaque(node, self.value(node.elt)))
@@ -229,8 +235,8 @@ class Expressions(Emitter):
             return self.comprehension(node, lambda: self.list_of(node, self.value(node.elt)))
         source = self.value(loop.iter)
         is_harmless = isinstance(loop.target, ast.Name) and only_tidies(node.elt)
-        first = self.emit((Op.cell if is_harmless else Op.item)(source), loop.iter)
-        return self.comprehension(node, lambda: self.emit(Op.map(source, self.value(node.elt)), node), first)
+        take = Op.cell if is_harmless else Op.item
+        return self.comprehension(node, lambda: self.emit(Op.map(source, self.value(node.elt)), node), source, take)
 
     lower_GeneratorExp = lower_ListComp
 

@@ -49,7 +49,12 @@ class Library(Functions):
 
     def compare(self, node, item, key):
         """Sorting uses all of each item, or all of its key."""
-        self.opaque(node, item if is_absent(key) else self.apply(node, self.value(key), item))
+        self.opaque(node, item if is_absent(key) else self.apply_to_each(node, key, item))
+
+    def apply_to_each(self, node, function, item):
+        callee = self.value(function)
+        with self.nested(is_loop=True):
+            return self.apply(node, callee, item)
 
     def lower_Name(self, node):
         return self.standard_input(node) if self.is_standard_input(node) else super().lower_Name(node)
@@ -153,12 +158,12 @@ class Library(Functions):
         is_harmless = self.names.full_name(function) in {f"str.{method}" for method in STRING_METHODS}
         source = self.value(items)
         item = self.emit((Op.cell if is_harmless else Op.item)(source), items)
-        return self.emit(Op.map(source, self.apply(node, self.value(function), item)), node)
+        return self.emit(Op.map(source, self.apply_to_each(node, function, item)), node)
 
     @known("filter", "itertools.filterfalse", "itertools.takewhile", "itertools.dropwhile")
     def filter(self, node, test, items, /):
         item = self.item(items)
-        self.emit(Op.condition(item if is_absent(test) else self.apply(node, self.value(test), item)), node)
+        self.emit(Op.condition(item if is_absent(test) else self.apply_to_each(node, test, item)), node)
         return self.list_of(node, item)
 
     @known("sorted")

@@ -108,7 +108,8 @@ class Statements(Library):
             self.names.current = dict(start)
             if head:
                 self.start_branch(head)
-            self.block(body)
+            with self.nested():
+                self.block(body)
             if not (body and isinstance(body[-1], JUMPS)):
                 ends.append(self.names.current)
         self.merge(node, ends or [start])
@@ -141,8 +142,9 @@ class Statements(Library):
             choices[name] = [names.current[name]] if name in names.current else []
             names.current[name] = self.emit(Op.either(choices[name]), node)
         start, mark = dict(names.current), len(names.history)
-        start_pass()
-        self.block(node.body)
+        with self.nested(is_loop=True):
+            start_pass()
+            self.block(node.body)
         for name, step in names.history[mark:]:
             if name in choices:
                 choices[name].append(step)  # This adds to the step above.
@@ -150,8 +152,8 @@ class Statements(Library):
         self.branches(node, [(None, node.orelse), (None, [])])
 
     def run_For(self, node):
-        item = self.item(node.iter)
-        self.loop(node, lambda: self.assign(node.target, item))
+        source = self.value(node.iter)
+        self.loop(node, lambda: self.assign(node.target, self.emit(Op.item(source), node.iter)))
 
     def run_While(self, node):
         self.loop(node, lambda: self.condition(node.test))

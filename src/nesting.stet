@@ -1,0 +1,65 @@
+// Finds the branches, loops and calls that a node is inside.
+import ./flow { Flow, Node }
+import ./steps { RegionId, StepId }
+
+// A region as it's run for one chain of calls.
+pub data Site { region: RegionId, context: Size }
+
+fn site_of(flow: Flow, node: Node) -> Site {
+  Site { region: flow.step(node.step).region, context: node.context }
+}
+
+fn entrances(flow: Flow, site: Site) -> List<Node> {
+  flow.entrances_to(flow.program.regions[site.region].scope, site.context)
+}
+
+// The sites around a node, in its own function and in those that call it.
+pub fn surroundings(flow: Flow, node: Node) -> Set<Site> {
+  var reached = Set.of([site_of(flow, node)]), at = 0
+  while at < reached.size {
+    site = reached.key_at(at)
+    at += 1
+    if flow.program.regions[site.region].parent is some(region) {
+      reached.add(Site { region, context: site.context })
+    } else {
+      reached.extend(entrances(flow, site).map(caller => site_of(flow, caller)))
+    }
+  }
+
+  reached
+}
+
+// Whether a node may be run more than once.
+pub fn is_repeated(flow: Flow, node: Node) -> Bool {
+  surroundings(flow, node).any(site => {
+    callers = entrances(flow, site)
+    flow.program.regions[site.region].is_loop
+      or callers.size > 1
+      or callers.any(caller => is_pool_map(flow, caller))
+  })
+}
+
+// Such as pool.map and pool.imap_unordered, whose loops are in code that isn't followed.
+fn is_pool_map(flow: Flow, node: Node) -> Bool {
+  flow.step(node.step).op is :method(name, _) and name.contains("map")
+}
+
+// The chains of calls that lead to a node, each with the latest call first. A context only holds
+// the last few, so chains that share one are traced back to the nearest call where they differ.
+pub fn routes(flow: Flow, node: Node) -> List<List<StepId>> {
+  var shared = Set<Node>(), inner = node
+  while inner.context != 0 {
+    // A recursive call keeps its context, and isn't another route.
+    callers =
+      entrances(flow, site_of(flow, inner)).filter(caller => caller.context != inner.context)
+    if callers.size > 1 {
+      latest = shared.map(call => call.step)
+      return callers.map(caller => latest + [caller.step] + flow.callers(caller))
+    }
+
+    inner = callers.first() else break
+    if not shared.add(inner) { break }
+  }
+
+  [copy flow.callers(node)]
+}
