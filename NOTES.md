@@ -12,6 +12,7 @@
 4. If a use of the client's rows would behave differently and isn't rewritten, I'm told about it.
 5. Nothing but positions changes: my comments, spacing and encoding stay, and so do numbers that mean something else.
 6. My original scripts are never overwritten.
+7. When my scripts read tables in several places that may be different files, nothing is rewritten until I've said which is the client's, and the others' positions never change.
 
 ## Other rules
 - Names are compared exactly, apart from spaces around them. Headers with the same names and separator are identical, and then the scripts aren't looked at.
@@ -22,7 +23,11 @@
 - A number or a helper that serves uses with different needs is left as it is, and the uses that need a change are reported.
 - A row that's appended to anywhere is only rewritten where it's counted from the start. One that's shifted in place anywhere isn't rewritten at all.
 - A string that equals a removed column's name is reported, and so is a change of separator.
-- Files are told apart by where their paths are made. So one expression that builds a path in a loop counts as one file, and `sys.argv[1]` counts as the same file in every script.
+- Files are told apart by where their paths are made, and `sys.argv[1]` counts as the same file in every script.
+- A path comes from a loop if it's made inside a `for`, a `while` or a comprehension, or in a function that's called from one, by itself, or by `map` or the like. A setting that's only looked up there, such as `args.export`, doesn't.
+- One pick from a folder's entries, such as `sorted(paths)[-1]`, is one file. Two picks count as a loop.
+- Reading places are counted for each path, so two loops with one place each are listed by their paths alone. Places that would look alike in the list are numbered, as in `(read at a.py:3, 1 of 2)`.
+- If the calls of a shared reading helper only differ more than four calls away, and just some of them are chosen, its rows are reported and not rewritten.
 - Imports are matched to scripts by file name, and two scripts with the same name are refused.
 - A script that isn't valid Python 3 is saved unchanged, and reported.
 - A saved script has its original's permissions, and replaces any other file of that name in the output folder.

@@ -41,6 +41,16 @@ Give it the scripts and the helper modules that they import together, since a he
 
 It exits with 0 if nothing needs attention, 1 if something does, 2 for bad input, and 3 if its output couldn't be written.
 
+## Which file is the client's
+If the scripts read several tables, `renumber` lists them and stops, until `--input` says which are the client's. The others' rows are left alone.
+
+Where a path comes from a loop and isn't one of some fixed names (a folder's entries, a run of arguments, a name built in the loop), each place that reads it as a table is a table of its own. A shared reading helper counts once for each place that calls it. If there are two or more, each is listed with its place:
+
+    glob.glob("inbox/*.csv") at inbox.py:8 (read at inbox.py:3)
+    glob.glob("inbox/*.csv") at inbox.py:8 (read at inbox.py:6)
+
+`--input "inbox.py:3)"` chooses the first, and without the parenthesis it would match line 30 too. Every file that passes through one reading place is taken to have the same columns.
+
 ## What it follows
 Rows start at `csv.reader`, or where a file's line is split. They're followed through slices, `+`, copies, unpacking, lists, tuples, dicts, functions, generators, classes, imports and the usual builtins, such as `sorted` and `itemgetter`. So are positions, so `NET = 3` is rewritten where it's defined.
 

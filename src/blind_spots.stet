@@ -2,15 +2,10 @@
 import ./concern { Concern }
 import ./flow { Flow, Node, Shape }
 import ./header { Header }
-import ./inputs
+import ./inputs { Inputs, Reading }
 import ./steps { StepId }
 
-pub fn find(
-  flow: Flow,
-  before: Header,
-  after: Header,
-  client_files: Set<Node>,
-) -> List<(StepId, Concern)> {
+pub fn find(flow: Flow, before: Header, after: Header, client: Inputs) -> List<(StepId, Concern)> {
   removed = Set.of(before.names).difference(Set.of(after.names))
   declared = Set.of(flow.nodes.flat_map(node => {
     if flow.step(node.step).op is :declared(_, given) { flow.operand(node, given) } else { [] }
@@ -20,8 +15,9 @@ pub fn find(
     reason: Concern = match flow.step(node.step).op {
       :dynamic => :dynamic
       :text(name) if removed.has(name) and not name.is_empty() => :names_removed
-      :read_table(_) if inputs.origins(flow, node).any(origin => client_files.has(origin)) =>
-        :raw_text
+      :read_table(_)
+        if inputs.origins(flow, node)
+          .any(origin => client.chosen.has(Reading { reader: node, origin })) => :raw_text
       :method("split", call)
         if flow.separator(node) == "{before.separator}"
           and not declared.has(:other(node))

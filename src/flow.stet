@@ -218,6 +218,7 @@ fn Flow.run(edit self, node: Node) -> List<Shape> {
       :file(origin) | :line(origin) | :other(origin) => [:file(origin)]
       else => @use_whole(node, [shape])
     })
+    :as_path(name) => @use_whole(node, @value(node, name))
     :module(scope) => [:module(scope)]
     :class(class, bases) => @define_class(node, class, bases)
     :attribute(holder, name) =>

@@ -1,10 +1,26 @@
 // Finds the files that the scripts read as tables, and decides which are the client's. The rows
 // of any other file, such as a table of rates, have to be left alone.
-import ./flow { Flow, Node }
+import ./flow { Flow, Node, Shape }
+import ./nesting
+import ./paths
 import ./steps { StepId }
 
-// `origins` are the places that make the paths of the client's files.
-pub data Inputs { origins: Set<Node>, descriptions: List<Text> }
+// A node that reads a file as a table, and the one that makes the file's path.
+pub data Reading { reader: Node, origin: Node }
+
+// A reading in a helper may stand for several tables, and so be both chosen and left out.
+pub data Inputs {
+  origins: Set<Node> = Set(),  // the places that make the paths of the client's files
+  chosen: Set<Reading> = Set(),
+  left_out: Set<Reading> = Set(),
+  descriptions: List<Text> = [],
+}
+
+data Table { reading: Reading, description: Text }
+
+// A step that reads a table, and the calls that lead to it.
+data Place { step: StepId, calls: List<StepId> }
+Place is Ordered
 
 // Each case has the descriptions of all the files that were found.
 pub type Problem = several(List<Text>) | no_match(Text, List<Text>)
@@ -34,27 +50,109 @@ pub fn splits_at(flow: Flow, node: Node, separator: Char) -> Bool {
   flow.step(node.step).op is not :method(_, _) or flow.separator(node) == "{separator}"
 }
 
-// Selects the files whose descriptions contain any of `wanted`, or else the only one that there is.
-// The rows that the user has declared by name are always selected.
+// Selects the tables whose descriptions contain any of `wanted`, or else the only one that there
+// is. The rows that the user has declared by name are always selected.
 pub fn choose(flow: Flow, separator: Char, wanted: [Text]) -> Inputs {
-  parsers = flow.nodes.filter(node => splits_at(flow, node, separator))
-  found = Set.of(parsers.flat_map(node => origins(flow, node))).keys()
-  described = found.map(origin => (origin, describe(flow, origin, is_repeated(origin, found))))
-  all = Set.of(described.map(((_, description)) => description)).keys()
+  found = find_tables(flow, separator)
+  all = Set.of(found.map(table => table.description)).keys()
   if wanted.is_empty() and all.size > 1 { fail Problem.several(all) }
   for text in wanted {
     if not all.any(description => description.contains(text)) { fail Problem.no_match(text, all) }
   }
 
-  chosen = described.filter(((origin, description)) => {
-    is_declared = flow.step(origin.step).op is :declared(_, _)
-    is_declared or wanted.is_empty() or wanted.any(text => description.contains(text))
-  })
-
-  Inputs {
-    origins: Set.of(chosen.map(((origin, _)) => origin)),
-    descriptions: Set.of(chosen.map(((_, description)) => description)).keys(),
+  var inputs = Inputs {}
+  for table in found {
+    is_declared = flow.step(table.reading.origin.step).op is :declared(_, _)
+    if is_declared or wanted.is_empty() or wanted.any(text => table.description.contains(text)) {
+      inputs.origins.add(table.reading.origin)
+      inputs.chosen.add(table.reading)
+      inputs.descriptions.push_unique(table.description)
+    } else {
+      inputs.left_out.add(table.reading)
+    }
   }
+
+  inputs
+}
+
+fn find_tables(flow: Flow, separator: Char) -> List<Table> {
+  readings = flow.nodes
+    .filter(reader => splits_at(flow, reader, separator))
+    .flat_map(reader => origins(flow, reader).map(origin => Reading { reader, origin }))
+
+  found = Set.of(readings.map(reading => reading.origin)).keys()
+  described = Map.of(found, origin => (origin, describe(flow, origin, is_shared(origin, found))))
+  labels = place_labels(flow, readings)
+  readings.flat_map(reading => {
+    path = described.get(reading.origin) else panic("each origin is described")
+    places = labels.get(reading) else return [Table { reading, description: path }]
+    places.map(place => Table { reading, description: "{path} ({place})" })
+  })
+}
+
+// A script can't say which of a loop's files is whose, so each place that reads them is a table of
+// its own. This names those places, for the paths that have more than one.
+fn place_labels(flow: Flow, readings: [Reading]) -> Map<Reading, List<Text>> {
+  picks = paths.picks(flow)
+  var by_path = Map<List<Shape>, Set<Reading>>(), labels = Map<Reading, List<Text>>()
+  for reading in readings {
+    by_path.get_or_insert(paths.behind(flow, reading.origin), Set()).add(reading)
+  }
+
+  for _, group in by_path {
+    places = Set.of(group.keys().flat_map(reading => places_of(flow, reading))).keys()
+    if places.size < 2 or not group.any(reading => may_be_several(flow, reading, picks)) {
+      continue
+    }
+
+    names = name_places(flow, places)
+    for reading in group {
+      labels[reading] =
+        places_of(flow, reading).map(place => names.get(place) else panic("each place has a name"))
+    }
+  }
+
+  labels
+}
+
+fn may_be_several(flow: Flow, reading: Reading, picks: paths.Picks) -> Bool {
+  match flow.step(reading.reader.step).op {
+    :declared(_, _) => false
+
+    // The origin makes lines and not a path, so its own loop gives just one table.
+    :parse(lines) | :read_table(lines)
+      if not flow.operand(reading.reader, lines).has(:line(reading.origin))
+        and not nesting.is_repeated(flow, reading.reader) => false
+    else => paths.varies(flow, reading.origin, reading.reader, picks)
+  }
+}
+
+fn places_of(flow: Flow, reading: Reading) -> List<Place> {
+  nesting.routes(flow, reading.reader).map(calls => Place { step: reading.reader.step, calls })
+}
+
+// A helper's callers are only named if it's shared, and places that still look alike are numbered.
+fn name_places(flow: Flow, places: [Place]) -> Map<Place, Text> {
+  var uses = Map<StepId, Int>(), alike = Map<Text, List<Place>>(), names = Map<Place, Text>()
+  for place in places { uses.increment(place.step) }
+  for place in places.sorted() {
+    callers = if uses.get(place.step) == 1 {
+      []
+    } else {
+      place.calls.map(call => located(flow, call))
+    }
+
+    name = (["read at {flow.place(place.step)}"] + callers).join(", from ")
+    alike.get_or_insert(name, []).push(place)
+  }
+
+  for name, group in alike {
+    for at, place in group {
+      names[place] = if group.size == 1 { name } else { "{name}, {at + 1} of {group.size}" }
+    }
+  }
+
+  names
 }
 
 // Two origins are taken for one file if they have the same description. So a literal path or an
@@ -62,20 +160,11 @@ pub fn choose(flow: Flow, separator: Char, wanted: [Text]) -> Inputs {
 // if it has several.
 fn describe(flow: Flow, origin: Node, with_callers: Bool) -> Text {
   if flow.step(origin.step).op is :declared(name, _) { return "the name {name}" }
-  quote = flow.quote(origin.step)
-  if flow.step(origin.step).op is :text(_) or is_from_command_line(quote) { return quote }
+  if paths.is_fixed(flow, origin) { return flow.quote(origin.step) }
   callers: [StepId] = if with_callers { flow.callers(origin) } else { [] }
-  ([origin.step] + callers).map(step => "{flow.quote(step)} at {flow.place(step)}").join(", from ")
+  ([origin.step] + callers).map(step => located(flow, step)).join(", from ")
 }
 
-fn is_repeated(origin: Node, all: [Node]) -> Bool {
-  all.count(each => each.step == origin.step) > 1
-}
+fn located(flow: Flow, step: StepId) -> Text { "{flow.quote(step)} at {flow.place(step)}" }
 
-fn is_from_command_line(quote: Str) -> Bool {
-  if quote.strip_prefix("sys.argv[")?.strip_suffix("]") is some(position) {
-    return position.to_int() is not none
-  }
-
-  quote == "sys.stdin"
-}
+fn is_shared(origin: Node, all: [Node]) -> Bool { all.count(each => each.step == origin.step) > 1 }

@@ -39,6 +39,11 @@ pub fn is_repeated(flow: Flow, node: Node) -> Bool {
   })
 }
 
+// Whether the function that a node is in may be called more than once.
+pub fn is_called_repeatedly(flow: Flow, node: Node) -> Bool {
+  entrances(flow, site_of(flow, node)).any(caller => is_repeated(flow, caller))
+}
+
 // Such as pool.map and pool.imap_unordered, whose loops are in code that isn't followed.
 fn is_pool_map(flow: Flow, node: Node) -> Bool {
   flow.step(node.step).op is :method(name, _) and name.contains("map")

@@ -8,7 +8,7 @@ part plan_tracks, plan_positions, plan_slices, plan_unpacking
 import ./concern { Concern }
 import ./flow { Flow, Node, Shape }
 import ./header { Header }
-import ./inputs
+import ./inputs { Inputs, Reading }
 import ./layout { Layout, Obstacle }
 import ./patch { Edit, Span }
 import ./slices { Bounds }
@@ -25,7 +25,7 @@ type Planner {
   before: read Header,
   after: read Header,
   whole_row: Track,
-  client_files: read Set<Node>,
+  client: read Inputs,
   held: Set<StepId>,
   visited: Set<Node> = Set(),
   tracks: Map<Node, Track> = Map(),
@@ -35,11 +35,11 @@ type Planner {
   reported: Set<StepId> = Set(),
 }
 
-pub fn make(flow: Flow, before: Header, after: Header, client_files: Set<Node>) -> Plan {
+pub fn make(flow: Flow, before: Header, after: Header, client: Inputs) -> Plan {
   whole_row = track_of(Layout.between(before.names, after.names))
   var held = Set<StepId>()
   loop {
-    var planner = Planner { flow, before, after, whole_row, client_files, held }
+    var planner = Planner { flow, before, after, whole_row, client, held }
     for node in flow.nodes { planner.visit(node) }
     if planner.disputed.is_empty() {
       changes = planner.wishes.values().filter(wish => not wish.edits.is_empty())
@@ -73,7 +73,7 @@ fn Planner.visit(edit self, node: Node) {
 fn Planner.use_whole(edit self, node: Node, shape: Shape) {
   match shape {
     :number(literal) => @keep(literal)
-    :file(origin) | :line(origin) => if @client_files.has(origin) { @report(node, :raw_text) }
+    :file(origin) | :line(origin) => if @client.origins.has(origin) { @report(node, :raw_text) }
     else => if @moved_layout(node, shape, reach: 0) is some(layout) {
       @report(node, :whole_row(layout.difference()))
     }

@@ -54,14 +54,21 @@ fn Planner.moved_layout(
 
 fn Planner.parsed(edit self, node: Node) -> Track {
   origins = inputs.origins(@flow, node)
-  from_client = origins.count(origin => @client_files.has(origin))
-  if from_client == 0 { return :same(none) }
-  if not inputs.splits_at(@flow, node, @before.separator) { return :lost(node.step) }
+  if not inputs.splits_at(@flow, node, @before.separator) {
+    return if origins.any(origin => @client.origins.has(origin)) {
+      :lost(node.step)
+    } else {
+      :same(none)
+    }
+  }
+
+  readings = origins.map(origin => Reading { reader: node, origin })
+  if not readings.any(reading => @client.chosen.has(reading)) { return :same(none) }
   if @before.separator != @after.separator and @after.names.size > 1 {
     @report(node, :new_separator(@before.separator, @after.separator))
   }
 
-  if from_client < origins.size { :lost(node.step) } else { @whole_row }
+  if readings.any(reading => @client.left_out.has(reading)) { :lost(node.step) } else { @whole_row }
 }
 
 fn Planner.copied(edit self, node: Node, original: StepId) -> Track {

@@ -112,6 +112,7 @@ pub type Op =
   | map(StepId, StepId)  // a value, and what each of its items becomes
   | length(StepId)
   | as_file(StepId)  // a file that holds the same text as a value
+  | as_path(StepId)  // such as Path(name), which isn't followed but names the same file
   | module(ScopeId)  // one of the scripts
   | attribute(StepId, Text)
   | set_attribute(StepId, Text, StepId)

@@ -111,3 +111,15 @@ test "one file needs no choice, however many places read it" {
   code = script("args = parse(); config = settings()\n{one_file}", helpers, body)
   expect updated(code) == code.replace("a[1]", "a[2]").replace("b[1]", "b[2]")
 }
+
+test "a reading place that's too deep in helpers to follow for each client is reported" {
+  var helpers = Text("def load0(p): return list(csv.reader(open({each("p", "'in/' + p")})))")
+  for level in 1..=4 {
+    helpers.add("\ndef load{level}(p): return load{level - 1}(p)")
+  }
+
+  code = script(loops[0], helpers, "for a in load4(path): a[1]\nfor b in load4(path): b[1]")
+  expect listed(code).size == 2
+  expect updated(code, [listed(code)[0]]).starts_with("{code}\n! a[1]: it isn't known")
+  expect updated(code, listed(code)) == code.replace("[1]", "[2]")
+}

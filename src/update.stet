@@ -34,8 +34,8 @@ pub fn run(scripts: [Script], before: Header, after: Header, hints: Hints) -> Ou
 fn rewrite(scripts: [Script], before: Header, after: Header, hints: Hints) -> Outcome {
   flow = Flow.of(scripts, hints.row_names)
   client = inputs.choose(flow, before.separator, hints.inputs)
-  planned = plan.make(flow, before, after, client.origins)
-  unseen = blind_spots.find(flow, before, after, client.origins)
+  planned = plan.make(flow, before, after, client)
+  unseen = blind_spots.find(flow, before, after, client)
   var concerns = (planned.concerns + unseen).map(((step, reason)) => {
     remark(flow, step, "{flow.quote(step)}: {reason.message()}")
   })

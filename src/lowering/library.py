@@ -39,7 +39,10 @@ class Library(Functions):
 
     def dict_items(self, node, receiver):
         value = self.emit(Op.item(self.call_method(node, self.value(receiver), "values")), node)
-        return self.list_of(node, self.tuple_of(node, self.opaque(node), value))
+        return self.list_of(node, self.tuple_of(node, self.any_key(node), value))
+
+    def any_key(self, node):
+        return self.emit(Op.item(self.opaque(node)), node)
 
     def sort_in_place(self, node, receiver, key=None, reverse=None):
         items = self.value(receiver)
@@ -96,6 +99,10 @@ class Library(Functions):
     def as_file(self, node, source, /, *rest, **options):
         self.use(node, *rest, *options.values())
         return self.emit(Op.as_file(self.value(source)), node)
+
+    @known("pathlib.Path", "os.fspath", "str")
+    def as_path(self, node, name, /):
+        return self.emit(Op.as_path(self.value(name)), node)
 
     @known("csv.reader")
     def csv_reader(self, node, lines, /, *rest, **options):
@@ -178,7 +185,7 @@ class Library(Functions):
     @known("itertools.groupby")
     def group(self, node, items, /, key=None):
         members = self.list_of(node, self.compared_item(node, items, key))
-        return self.list_of(node, self.tuple_of(node, self.opaque(node), members))
+        return self.list_of(node, self.tuple_of(node, self.any_key(node), members))
 
     def compared_item(self, node, items, key):
         item = self.item(items)

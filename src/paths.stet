@@ -1,0 +1,127 @@
+// Works out what the scripts show about a file's path, from the node that makes it.
+import ./flow { Flow, Node, Shape }
+import ./nesting
+import ./steps { Call, StepId }
+
+// A literal, one argument or standard input, which is the same file wherever it's written.
+pub fn is_fixed(flow: Flow, path: Node) -> Bool {
+  if flow.step(path.step).op is :text(_) { return true }
+  quote = flow.quote(path.step)
+  if quote.strip_prefix("sys.argv[")?.strip_suffix("]") is some(position) {
+    return position.to_int() is not none
+  }
+
+  quote == "sys.stdin"
+}
+
+// The values that name an origin's file, such as `name` for Path(name).open(). A path that's read
+// from another file is a line of that one.
+pub fn behind(flow: Flow, origin: Node) -> List<Shape> {
+  var reached = Set<Shape>(), found = List<Shape>(), at = 0
+  reached.add(:other(origin))
+  while at < reached.size {
+    shape = reached.key_at(at)
+    at += 1
+    inner = if shape is :other(made) and wrapped(flow, made) is some(step) {
+      flow.operand(made, step).filter(each => each is :other(_) | :line(_))
+    } else {
+      []
+    }
+
+    if inner.is_empty() { found.push(shape) } else { reached.extend(inner) }
+  }
+
+  found
+}
+
+// The operand that names the same file as the node does.
+fn wrapped(flow: Flow, node: Node) -> StepId? {
+  match flow.step(node.step).op {
+    :open(path) | :as_path(path) => path
+    :method("read_text", call) => call.callee
+    :method("open", call) if not names_a_member(flow, node, call) => call.callee
+    else => none
+  }
+}
+
+const mode_letters = ascii_set("rwaxbt+")
+
+// Tells archive.open("acme.csv") from path.open("r").
+fn names_a_member(flow: Flow, node: Node, call: Call) -> Bool {
+  first = call.arguments.first_where(argument => argument.name is none or argument.name == "name")
+    else return call.has_more
+  not flow.operand(node, first.value).all(shape => {
+    shape is :other(made)
+      and flow.step(made.step).op is :text(mode)
+      and mode.bytes.all(letter => mode_letters.has(letter))
+  })
+}
+
+// For each value, the nodes that take it out of a collection.
+pub type Picks { by_value: Map<Node, List<Node>> = Map() }
+
+pub fn picks(flow: Flow) -> Picks {
+  // These only move items to another list, as sorted does.
+  var moves = Set<StepId>(), found = Picks {}
+  for step in flow.program.steps {
+    if step.op is :collect(item) | :map(_, item) { moves.add(item) }
+  }
+
+  for node in flow.nodes {
+    step = flow.step(node.step)
+    is_pick = step.op is :item(_)
+      | :cell(_)
+      | :index(_, _)
+      | :part(_, _)
+      | :method("pop" | "popleft" | "get", _)
+    if not is_pick or (moves.has(node.step) and not flow.program.regions[step.region].is_loop) {
+      continue
+    }
+
+    for shape in flow.operand(node, node.step) {
+      if shape is :other(made) { found.by_value.get_or_insert(made, []).push(node) }
+    }
+  }
+
+  found
+}
+
+// Whether an origin may stand for several files, by the time that it reaches a reader.
+pub fn varies(flow: Flow, origin: Node, reader: Node, picks: Picks) -> Bool {
+  var reached = Set.of([origin]), at = 0
+  while at < reached.size {
+    made = reached.key_at(at)
+    at += 1
+    if is_fixed(flow, made) { continue }
+    if is_any_item(flow, made) and not is_picked_once(flow, made, reader, picks) { return true }
+    if not nesting.is_repeated(flow, made) { continue }
+
+    // Looking up a setting such as args.export gives the same path each time around a loop.
+    source = looked_up(flow, made) else return true
+    [:other(inner)] =
+      flow.operand(made, source).filter(shape => shape is not :nothing) else return true
+    reached.add(inner)
+  }
+
+  false
+}
+
+fn looked_up(flow: Flow, node: Node) -> StepId? {
+  match flow.step(node.step).op {
+    :attribute(holder, _) => holder
+    :index(base, key) if flow.step(key).op is :text(_) => base
+    else => wrapped(flow, node)
+  }
+}
+
+// Whether a node stands for every item of a list that isn't written out, as in sorted(glob(…)).
+fn is_any_item(flow: Flow, node: Node) -> Bool {
+  flow.step(node.step).op is :item(_) | :cell(_) | :method("extend", _)
+    or flow.operand(node, node.step).any(shape => shape is :collection(_))
+}
+
+// As in sorted(glob(…))[-1]. A function that's called for each item, as by map, needs no pick.
+fn is_picked_once(flow: Flow, item: Node, reader: Node, picks: Picks) -> Bool {
+  some([pick]) = picks.by_value.get(item) else return false
+  not nesting.is_repeated(flow, pick) and not nesting.is_called_repeatedly(flow, reader)
+}
