@@ -123,3 +123,15 @@ test "a reading place that's too deep in helpers to follow for each client is re
   expect updated(code, [listed(code)[0]]).starts_with("{code}\n! a[1]: it isn't known")
   expect updated(code, listed(code)) == code.replace("[1]", "[2]")
 }
+
+test "two paths that are made on one line are two files" {
+  paths = each(
+    "from settings import ACME, BIRCH",
+    "ACME, BIRCH = input(), input()",
+    "[(ACME, BIRCH)] = pairs().items()",
+    "def ask(): return input()\nACME, BIRCH = ask(), ask()",
+  )
+
+  readers_of_each = "for a in csv.reader(open(ACME)): a[1]\nfor b in csv.reader(open(BIRCH)): b[1]"
+  expect_a_choice("import csv\n{paths}\n{readers_of_each}")
+}
