@@ -26,6 +26,7 @@
 - Files are told apart by where their paths are made, and `sys.argv[1]` counts as the same file in every script.
 - A path comes from a loop if it's made inside a `for`, a `while` or a comprehension, or in a function that's called from one, by itself, or by `map` or the like. A setting that's only looked up there, such as `args.export`, doesn't.
 - One pick from a folder's entries, such as `sorted(paths)[-1]`, is one file. Two picks count as a loop.
+- Two paths that one line makes, as `from settings import ACME, BIRCH` does, are also listed by the places that read them.
 - Reading places are counted for each path, so two loops with one place each are listed by their paths alone. Places that would look alike in the list are numbered, as in `(read at a.py:3, 1 of 2)`.
 - If the calls of a shared reading helper only differ more than four calls away, and just some of them are chosen, its rows are reported and not rewritten.
 - Imports are matched to scripts by file name, and two scripts with the same name are refused.

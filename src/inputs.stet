@@ -1,6 +1,6 @@
 // Finds the files that the scripts read as tables, and decides which are the client's. The rows
 // of any other file, such as a table of rates, have to be left alone.
-import ./flow { Flow, Node, Shape }
+import ./flow { Flow, Node }
 import ./nesting
 import ./paths
 import ./steps { StepId }
@@ -62,8 +62,9 @@ pub fn choose(flow: Flow, separator: Char, wanted: [Text]) -> Inputs {
 
   var inputs = Inputs {}
   for table in found {
-    is_declared = flow.step(table.reading.origin.step).op is :declared(_, _)
-    if is_declared or wanted.is_empty() or wanted.any(text => table.description.contains(text)) {
+    if is_declared(flow, table.reading.origin)
+        or wanted.is_empty()
+        or wanted.any(text => table.description.contains(text)) {
       inputs.origins.add(table.reading.origin)
       inputs.chosen.add(table.reading)
       inputs.descriptions.push_unique(table.description)
@@ -82,38 +83,54 @@ fn find_tables(flow: Flow, separator: Char) -> List<Table> {
 
   found = Set.of(readings.map(reading => reading.origin)).keys()
   described = Map.of(found, origin => (origin, describe(flow, origin, is_shared(origin, found))))
-  labels = place_labels(flow, readings)
+  labels = place_labels(flow, from_loops(flow, readings) + look_alikes(flow, readings, described))
   readings.flat_map(reading => {
-    path = described.get(reading.origin) else panic("each origin is described")
+    path = described[reading.origin]
     places = labels.get(reading) else return [Table { reading, description: path }]
     places.map(place => Table { reading, description: "{path} ({place})" })
   })
 }
 
-// A script can't say which of a loop's files is whose, so each place that reads them is a table of
-// its own. This names those places, for the paths that have more than one.
-fn place_labels(flow: Flow, readings: [Reading]) -> Map<Reading, List<Text>> {
+// A script can't say which of a loop's files is whose. Returns the readings of each such path.
+fn from_loops(flow: Flow, readings: [Reading]) -> List<List<Reading>> {
   picks = paths.picks(flow)
-  var by_path = Map<List<Shape>, Set<Reading>>(), labels = Map<Reading, List<Text>>()
-  for reading in readings {
-    by_path.get_or_insert(paths.behind(flow, reading.origin), Set()).add(reading)
-  }
+  readings
+    .group_by(reading => paths.behind(flow, reading.origin))
+    .values()
+    .filter(group => group.any(reading => may_be_several(flow, reading, picks)))
+}
 
-  for _, group in by_path {
-    places = Set.of(group.keys().flat_map(reading => places_of(flow, reading))).keys()
-    if places.size < 2 or not group.any(reading => may_be_several(flow, reading, picks)) {
-      continue
-    }
+// Returns the readings of paths that only look alike, as two that one line imports do.
+fn look_alikes(flow: Flow, readings: [Reading], described: Map<Node, Text>) -> List<List<Reading>> {
+  readings
+    .filter(
+      reading => not is_declared(flow, reading.origin) and not paths.is_fixed(flow, reading.origin)
+    )
+    .group_by(reading => described[reading.origin])
+    .values()
+    .filter(
+      group => group.any(
+        reading => paths.behind(flow, reading.origin) != paths.behind(flow, group[0].origin)
+      )
+    )
+}
 
+// Each place in a group is a table of its own. This names them, wherever there's more than one.
+fn place_labels(flow: Flow, groups: [List<Reading>]) -> Map<Reading, List<Text>> {
+  var labels = Map<Reading, List<Text>>()
+  for group in groups {
+    places = Set.of(group.flat_map(reading => places_of(flow, reading))).keys()
+    if places.size == 1 { continue }
     names = name_places(flow, places)
     for reading in group {
-      labels[reading] =
-        places_of(flow, reading).map(place => names.get(place) else panic("each place has a name"))
+      labels[reading] = places_of(flow, reading).map(place => names[place])
     }
   }
 
   labels
 }
+
+fn is_declared(flow: Flow, origin: Node) -> Bool { flow.step(origin.step).op is :declared(_, _) }
 
 fn may_be_several(flow: Flow, reading: Reading, picks: paths.Picks) -> Bool {
   match flow.step(reading.reader.step).op {
@@ -155,7 +172,7 @@ fn name_places(flow: Flow, places: [Place]) -> Map<Place, Text> {
   names
 }
 
-// Two origins are taken for one file if they have the same description. So a literal path or an
+// Two tables are taken for one file if they have the same description. So a literal path or an
 // argument is described by its text alone, and anything else by its place too, and by its callers
 // if it has several.
 fn describe(flow: Flow, origin: Node, with_callers: Bool) -> Text {
