@@ -28,6 +28,7 @@
 - One pick from a folder's entries, such as `sorted(paths)[-1]`, is one file. Two picks count as a loop.
 - Two paths that one line makes, as `from settings import ACME, BIRCH` does, are also listed by the places that read them.
 - Reading places are counted for each path, so two loops with one place each are listed by their paths alone. Places that would look alike in the list are numbered, as in `(read at a.py:3, 1 of 2)`.
+- If only some of a path's tables are chosen, a use of its lines that isn't followed is reported, unless it's inside a branch, a loop, a function or a script that only reads the ones left out.
 - If the calls of a shared reading helper only differ more than four calls away, and just some of them are chosen, its rows are reported and not rewritten.
 - Imports are matched to scripts by file name, and two scripts with the same name are refused.
 - A script that isn't valid Python 3 is saved unchanged, and reported.

@@ -5,12 +5,11 @@ import ./nesting
 import ./paths
 import ./steps { StepId }
 
-// A node that reads a file as a table, and the one that makes the file's path.
+// A node that reads a file, and the one that makes the file's path.
 pub data Reading { reader: Node, origin: Node }
 
 // A reading in a helper may stand for several tables, and so be both chosen and left out.
 pub data Inputs {
-  origins: Set<Node> = Set(),  // the places that make the paths of the client's files
   chosen: Set<Reading> = Set(),
   left_out: Set<Reading> = Set(),
   descriptions: List<Text> = [],
@@ -65,7 +64,6 @@ pub fn choose(flow: Flow, separator: Char, wanted: [Text]) -> Inputs {
     if is_declared(flow, table.reading.origin)
         or wanted.is_empty()
         or wanted.any(text => table.description.contains(text)) {
-      inputs.origins.add(table.reading.origin)
       inputs.chosen.add(table.reading)
       inputs.descriptions.push_unique(table.description)
     } else {

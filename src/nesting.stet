@@ -13,20 +13,31 @@ fn entrances(flow: Flow, site: Site) -> List<Node> {
   flow.entrances_to(flow.program.regions[site.region].scope, site.context)
 }
 
-// The sites around a node, in its own function and in those that call it.
-pub fn surroundings(flow: Flow, node: Node) -> Set<Site> {
+// The next site out, or for a function's body, the sites of its calls.
+fn outside(flow: Flow, site: Site) -> List<Site> {
+  if flow.program.regions[site.region].parent is some(region) {
+    return [Site { region, context: site.context }]
+  }
+
+  entrances(flow, site).map(caller => site_of(flow, caller))
+}
+
+// The sites around a node, in its own function and in those that call it. It goes no further out
+// than any of `limits`.
+pub fn surroundings(flow: Flow, node: Node, limits: Set<Site> = Set()) -> Set<Site> {
   var reached = Set.of([site_of(flow, node)]), at = 0
   while at < reached.size {
     site = reached.key_at(at)
     at += 1
-    if flow.program.regions[site.region].parent is some(region) {
-      reached.add(Site { region, context: site.context })
-    } else {
-      reached.extend(entrances(flow, site).map(caller => site_of(flow, caller)))
-    }
+    if not limits.has(site) { reached.extend(outside(flow, site)) }
   }
 
   reached
+}
+
+// Whether every way to a node leads through one of these sites.
+pub fn is_confined_to(flow: Flow, node: Node, sites: Set<Site>) -> Bool {
+  surroundings(flow, node, sites).all(site => sites.has(site) or not outside(flow, site).is_empty())
 }
 
 // Whether a node may be run more than once.

@@ -11,6 +11,7 @@ import ./header { Header }
 import ./inputs { Inputs, Reading }
 import ./layout { Layout, Obstacle }
 import ./patch { Edit, Span }
+import ./raw_text
 import ./slices { Bounds }
 import ./steps { Pattern, Slicing, StepId }
 import ./unpacking
@@ -26,6 +27,7 @@ type Planner {
   after: read Header,
   whole_row: Track,
   client: read Inputs,
+  raw_uses: read Set<Reading>,
   held: Set<StepId>,
   visited: Set<Node> = Set(),
   tracks: Map<Node, Track> = Map(),
@@ -37,9 +39,10 @@ type Planner {
 
 pub fn make(flow: Flow, before: Header, after: Header, client: Inputs) -> Plan {
   whole_row = track_of(Layout.between(before.names, after.names))
+  raw_uses = raw_text.find(flow, before.separator, client)
   var held = Set<StepId>()
   loop {
-    var planner = Planner { flow, before, after, whole_row, client, held }
+    var planner = Planner { flow, before, after, whole_row, client, raw_uses, held }
     for node in flow.nodes { planner.visit(node) }
     if planner.disputed.is_empty() {
       changes = planner.wishes.values().filter(wish => not wish.edits.is_empty())
@@ -73,7 +76,9 @@ fn Planner.visit(edit self, node: Node) {
 fn Planner.use_whole(edit self, node: Node, shape: Shape) {
   match shape {
     :number(literal) => @keep(literal)
-    :file(origin) | :line(origin) => if @client.origins.has(origin) { @report(node, :raw_text) }
+    :file(origin) | :line(origin) => if @raw_uses.has(Reading { reader: node, origin }) {
+      @report(node, :raw_text)
+    }
     else => if @moved_layout(node, shape, reach: 0) is some(layout) {
       @report(node, :whole_row(layout.difference()))
     }

@@ -53,16 +53,8 @@ fn Planner.moved_layout(
 }
 
 fn Planner.parsed(edit self, node: Node) -> Track {
-  origins = inputs.origins(@flow, node)
-  if not inputs.splits_at(@flow, node, @before.separator) {
-    return if origins.any(origin => @client.origins.has(origin)) {
-      :lost(node.step)
-    } else {
-      :same(none)
-    }
-  }
-
-  readings = origins.map(origin => Reading { reader: node, origin })
+  readings = inputs.origins(@flow, node).map(origin => Reading { reader: node, origin })
+  if readings.any(reading => @raw_uses.has(reading)) { return :lost(node.step) }
   if not readings.any(reading => @client.chosen.has(reading)) { return :same(none) }
   if @before.separator != @after.separator and @after.names.size > 1 {
     @report(node, :new_separator(@before.separator, @after.separator))

@@ -135,3 +135,30 @@ test "two paths that are made on one line are two files" {
   readers_of_each = "for a in csv.reader(open(ACME)): a[1]\nfor b in csv.reader(open(BIRCH)): b[1]"
   expect_a_choice("import csv\n{paths}\n{readers_of_each}")
 }
+
+test "a use of a loop's lines is reported, unless it's among the other client's code" {
+  check = "open(path).readline() == 'date'"
+  code = """
+    import csv
+    def check(path): {check}
+    def acme(path):
+      ACME
+      for a in csv.reader(open(path)): a[1]
+    def birch(path):
+      BIRCH
+      for b in csv.reader(open(path)): b[1]
+    for path in paths:
+      BOTH
+      if is_acme(path):
+        acme(path)
+      else:
+        ELSE
+        birch(path)
+    """
+
+  (spot, is_reported) = each(("ACME", true), ("BOTH", true), ("BIRCH", false), ("ELSE", false))
+  placed = code.replace(spot, each(check, "check(path)"))
+  report = "\n! {check}: uses the client's file or lines in a way that isn't followed"
+  expect updated(placed, ["a.py:5)"])
+    == placed.replace("a[1]", "a[2]") + if is_reported { report } else { "" }
+}

@@ -1,0 +1,47 @@
+// Finds the uses of the client's file or lines that don't read them as its table.
+import ./flow { Flow, Node }
+import ./inputs { Inputs, Reading }
+import ./nesting { Site }
+
+// Whose file a path names, going by the tables that are read from it.
+type Owner =
+  | other
+  | client(Set<Site>)  // except in these sites, where only tables that were left out are read
+
+pub fn find(flow: Flow, separator: Char, client: Inputs) -> Set<Reading> {
+  tables = client.chosen.union(client.left_out).keys().group_by(table => table.origin)
+  var found = Set<Reading>()
+  for origin, uses in all_uses(flow, separator).group_by(use => use.origin) {
+    :client(exceptions) = owner(flow, client, tables.get(origin) else continue) else continue
+    found.extend(uses.filter(use => not nesting.is_confined_to(flow, use.reader, exceptions)))
+  }
+
+  found
+}
+
+// Such uses of any file. They aren't followed, or else they split at the wrong separator.
+fn all_uses(flow: Flow, separator: Char) -> List<Reading> {
+  var uses = List<Reading>()
+  for reader, shapes in flow.leaks {
+    for shape in shapes {
+      if shape is :file(origin) | :line(origin) { uses.push(Reading { reader, origin }) }
+    }
+  }
+
+  for reader in flow.nodes.filter(node => not inputs.splits_at(flow, node, separator)) {
+    uses += inputs.origins(flow, reader).map(origin => Reading { reader, origin })
+  }
+
+  uses
+}
+
+fn owner(flow: Flow, client: Inputs, tables: [Reading]) -> Owner {
+  chosen = tables.filter(table => client.chosen.has(table))
+  if chosen.is_empty() { return :other }
+  if chosen.size == tables.size { return :client(Set()) }
+  :client(sites_around(flow, tables).difference(sites_around(flow, chosen)))
+}
+
+fn sites_around(flow: Flow, tables: [Reading]) -> Set<Site> {
+  Set.of(tables.flat_map(table => nesting.surroundings(flow, table.reader).keys()))
+}
