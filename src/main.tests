@@ -193,3 +193,106 @@ test "a folder's entries that are read in one place are one table" with scenario
     expect run_command("{headers} months.py") == CommandResult { stdout }
   })
 }
+
+const unfollowed = "uses the client's file or lines in a way that isn't followed"
+
+test "a control total from a second opening of the same argument is reported" with scenarios {
+  with_tool(() => {
+    write_file(
+      "total.py",
+      """
+        import csv, sys
+        lines = open(sys.argv[1]).readlines()[1:]
+        print(sum(float(line.rsplit(",", 1)[1]) for line in lines))
+        for row in csv.reader(open(sys.argv[1])):
+            print(row[1])
+
+        """,
+    )
+
+    stdout = """
+      Taken as the client's file:
+        sys.argv[1]
+
+      Rewritten:
+        total.py:5: row[1] -> row[2] ("name")
+
+      Needs attention:
+        total.py:3: line.rsplit(",", 1): {unfollowed}
+
+      1 rewritten, 1 to look at
+
+      """
+
+    expect run_command("{headers} total.py") == CommandResult { exit_code: 1, stdout }
+  })
+}
+
+test "a check of the header is reported, whichever quotes its path has" with scenarios {
+  with_tool(() => {
+    write_file(
+      "check.py",
+      """
+        import csv, sys
+        print(open("banner.txt").readline())
+        if open('acme.csv').readline().strip() != "date,name,net":
+            sys.exit("unexpected header")
+        for row in csv.reader(open("acme.csv")):
+            print(row[2])
+
+        """,
+    )
+
+    stdout = """
+      Taken as the client's file:
+        "acme.csv"
+
+      Rewritten:
+        check.py:6: row[2] -> row[3] ("net")
+
+      Needs attention:
+        check.py:3: open('acme.csv').readline().strip() != "date,name,net": {unfollowed}
+
+      1 rewritten, 1 to look at
+
+      """
+
+    expect run_command("{headers} check.py") == CommandResult { exit_code: 1, stdout }
+  })
+}
+
+test "a split with a limit is reported, where the path is in the same words" with scenarios {
+  with_tool(() => {
+    write_file(
+      "names.py",
+      """
+        import argparse, csv
+        parser = argparse.ArgumentParser()
+        parser.add_argument("export")
+        args = parser.parse_args()
+        for line in open(args.export):
+            date, name, rest = line.split(",", 2)
+            print(name)
+        for row in csv.reader(open(args.export)):
+            print(row[2])
+
+        """,
+    )
+
+    stdout = """
+      Taken as the client's file:
+        args.export at names.py:8
+
+      Rewritten:
+        names.py:9: row[2] -> row[3] ("net")
+
+      Needs attention:
+        names.py:6: line.split(",", 2): {unfollowed}
+
+      1 rewritten, 1 to look at
+
+      """
+
+    expect run_command("{headers} names.py") == CommandResult { exit_code: 1, stdout }
+  })
+}
