@@ -13,6 +13,7 @@
 5. Nothing but positions changes: my comments, spacing and encoding stay, and so do numbers that mean something else.
 6. My original scripts are never overwritten.
 7. When my scripts read tables in several places that may be different files, nothing is rewritten until I've said which is the client's, and the others' positions never change.
+8. A use of the client's lines that isn't followed is reported, whether its path is kept in a variable or written out again.
 
 ## Other rules
 - Names are compared exactly, apart from spaces around them. Headers with the same names and separator are identical, and then the scripts aren't looked at.
@@ -28,6 +29,7 @@
 - One pick from a folder's entries, such as `sorted(paths)[-1]`, is one file. Two picks count as a loop.
 - Two paths that one line makes, as `from settings import ACME, BIRCH` does, are also listed by the places that read them.
 - Reading places are counted for each path, so two loops with one place each are listed by their paths alone. Places that would look alike in the list are numbered, as in `(read at a.py:3, 1 of 2)`.
+- When paths are compared by their words, spacing and quotes don't count, and nor does a `Path(…)` or `str(…)` around one. A loop's path goes by the words that make its list. A path that one helper builds is the same only if the helper is given the same things.
 - If only some of a path's tables are chosen, a use of its lines that isn't followed is reported, unless it's inside a branch, a loop, a function or a script that only reads the ones left out.
 - If the calls of a shared reading helper only differ more than four calls away, and just some of them are chosen, its rows are reported and not rewritten.
 - Imports are matched to scripts by file name, and two scripts with the same name are refused.

@@ -51,6 +51,8 @@ Where a path comes from a loop and isn't one of some fixed names (a folder's ent
 
 `--input "inbox.py:3)"` chooses the first, and without the parenthesis it would match line 30 too. Every file that passes through one reading place is taken to have the same columns.
 
+If the client's file is opened again and its lines are used in a way that isn't followed, as for a control total or a check of the header, that's reported. The path may be kept in a variable, or written out again in any script of the run: as the same text in either kind of quotes, the same argument, or an expression in the same words, such as `args.export`. A path that's spelled another way, such as `"./acme.csv"` for `"acme.csv"`, isn't recognized.
+
 ## What it follows
 Rows start at `csv.reader`, or where a file's line is split. They're followed through slices, `+`, copies, unpacking, lists, tuples, dicts, functions, generators, classes, imports and the usual builtins, such as `sorted` and `itemgetter`. So are positions, so `NET = 3` is rewritten where it's defined.
 

@@ -229,7 +229,7 @@ fn Flow.run(edit self, node: Node) -> List<Shape> {
     }
     :declared(_, given) =>
       @value(node, given).map(shape => if shape is :other(_) { :row(node) } else { shape })
-    :dynamic => [:other(node)]
+    :dynamic | :imported(_) => [:other(node)]
     :read_table(lines) =>
       @use_whole(node, @value(node, lines).filter(shape => shape is not :line(_)))
     :open(path) => @value(node, path).filter_map(shape => @open(node, shape))

@@ -2,6 +2,7 @@
 import ./flow { Flow, Node }
 import ./inputs { Inputs, Reading }
 import ./nesting { Site }
+import ./spelling
 
 // Whose file a path names, going by the tables that are read from it.
 type Owner =
@@ -10,10 +11,22 @@ type Owner =
 
 pub fn find(flow: Flow, separator: Char, client: Inputs) -> Set<Reading> {
   tables = client.chosen.union(client.left_out).keys().group_by(table => table.origin)
+  uses = all_uses(flow, separator).group_by(use => use.origin)
+
+  // A path that no table is read from may be a table's path that's written out again.
+  repeats =
+    spelling.matches(flow, uses.keys().filter(origin => not tables.has(origin)), tables.keys())
   var found = Set<Reading>()
-  for origin, uses in all_uses(flow, separator).group_by(use => use.origin) {
-    :client(exceptions) = owner(flow, client, tables.get(origin) else continue) else continue
-    found.extend(uses.filter(use => not nesting.is_confined_to(flow, use.reader, exceptions)))
+  for origin, group in uses {
+    same_paths: List<Node> = if tables.has(origin) {
+      [origin]
+    } else {
+      repeats.get(origin) else continue
+    }
+
+    :client(exceptions) =
+      owner(flow, client, same_paths.flat_map(path => tables[path])) else continue
+    found.extend(group.filter(use => not nesting.is_confined_to(flow, use.reader, exceptions)))
   }
 
   found

@@ -1,7 +1,10 @@
 """The Python side of steps.stet."""
+import ast
 import sys
+import warnings
 
 from lowering.builder import Builder
+from lowering.expressions import plain_text
 from lowering.modules import Modules
 from lowering.source import Source
 from lowering.statements import Statements
@@ -24,6 +27,15 @@ def read(data):
 def check(source):
     result = read(source)
     return result if isinstance(result, Unreadable) else None
+
+
+def respell(code):
+    with warnings.catch_warnings():
+        warnings.simplefilter("ignore")
+        try:
+            return plain_text(ast.unparse(ast.parse(f"({code}\n)", mode="eval")))
+        except (SyntaxError, ValueError, RecursionError, MemoryError):
+            return code
 
 
 def lower(scripts, row_names):

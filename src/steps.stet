@@ -114,6 +114,7 @@ pub type Op =
   | as_file(StepId)  // a file that holds the same text as a value
   | as_path(StepId)  // such as Path(name), which isn't followed but names the same file
   | module(ScopeId)  // one of the scripts
+  | imported(Text)   // the dotted name of something that isn't in the scripts
   | attribute(StepId, Text)
   | set_attribute(StepId, Text, StepId)
   | class(ScopeId, List<StepId>)  // with its bases
@@ -126,4 +127,7 @@ pub port Python {
 
   // Says why a script can't be parsed, or returns none if it can.
   check(source: [u8]) readonly -> Unreadable?
+
+  // Gives an expression standard quotes and spacing. Any other code is returned as it is.
+  respell(code: Str) readonly -> Text
 }

@@ -75,7 +75,7 @@ class Library(Functions):
             return self.emit(Op.attribute(self.emit(Op.module(script), node), name), node)
         if (script := self.builder.modules.find(dotted_name)) is not None:
             return self.emit(Op.module(script), node)
-        return self.opaque(node)
+        return self.emit(Op.imported(dotted_name), node)
 
     def is_standard_input(self, node):
         return self.names.full_name(node) in ("sys.stdin", "sys.stdin.buffer")
