@@ -1,9 +1,7 @@
 # Notes
 
 ## Open questions
-- **Should a use of a removed column be made to fail?** The spec says that it's reported and never redirected, so it's left exactly as written. Until a person mends it, it reads whichever column has taken that place.
-- **Is a renamed column the same column?** Only the headers are given, so a new name counts as one column removed and another added.
-- **Which of a script's files is the client's?** The spec doesn't say. If the scripts read one table, it's that one. If they read several, the user has to say which.
+None.
 
 ## Rules that must always hold
 1. Every access that's rewritten reaches the same named column as before, even if it counts from the end.
@@ -16,6 +14,8 @@
 8. A use of the client's lines that isn't followed is reported, whether its path is kept in a variable or written out again.
 
 ## Other rules
+- A use of a removed column is left as written, and reported. Until a person mends it, it reads whichever column has taken that place.
+- A renamed column is one removed and one added.
 - Names are compared exactly, apart from spaces around them. Headers with the same names and separator are identical, and then the scripts aren't looked at.
 - A column whose name is repeated in either header is reported wherever it's used.
 - A slice gives the same columns as before, so an open one such as `row[2:]` doesn't take in a new column. If its columns are no longer side by side, it becomes a sum of slices.

@@ -42,6 +42,8 @@ Give it the scripts and the helper modules that they import together, since a he
 It exits with 0 if nothing needs attention, 1 if something does, 2 for bad input, and 3 if its output couldn't be written.
 
 ## Which file is the client's
+A lone table is taken as the client's, and named at the top of the report. **Check that name.** If the client's rows come from something that isn't followed, such as a spreadsheet library, the lone table may be a lookup table, and its positions would be rewritten by mistake. If so, discard the edited scripts and run it again with `--row NAME --input "the name NAME"`, where NAME is the variable that holds the client's rows.
+
 If the scripts read several tables, `renumber` lists them and stops, until `--input` says which are the client's. The others' rows are left alone.
 
 Where a path comes from a loop and isn't one of some fixed names (a folder's entries, a run of arguments, a name built in the loop), each place that reads it as a table is a table of its own. A shared reading helper counts once for each place that calls it. If there are two or more, each is listed with its place:
@@ -69,4 +71,4 @@ Python's ast turns the scripts into steps (src/lowering), in a sandbox. The rest
 
 **Checked on every run:** a moved slice gives the same column names in the same order, each plain target of a rearranged unpacking gets the column that it had, and an edited script still compiles.
 
-**Only tested:** finding the rows and their uses, which layout each use sees, which positions a Python slice covers, the text of each edit, that a use which can't be moved is reported, reading the headers, and saving without overwriting an original. Beside the examples in the tests, test/same_results.py has Python run 3,000 generated scripts before and after, and compares the columns that they read.
+**Only tested:** finding the rows and their uses, which layout each use sees, which positions a Python slice covers, telling tables apart, recognizing a path that's written out again, the text of each edit, that a use which can't be moved is reported, reading the headers, and saving without overwriting an original. Beside the examples in the tests, test/same_results.py has Python run 3,000 generated scripts before and after, and compares the columns that they read.
