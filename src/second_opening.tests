@@ -75,6 +75,7 @@ fn is_reported(a: Str, b: Str) -> Bool {
 
 test is_reported {
   "csv.reader(sys.stdin)", "send(sys.stdin.readline())"                                => true
+  "csv.reader(open('acme'))", "import fileinput\nsend(fileinput.input('acme'))"        => true
   "csv.reader(open(EXPORT))", "import settings\nsend(open(settings.EXPORT))"           => true
   "def f(path: str): csv.reader(open(path))", "def g(path): send(open(path))"          => true
   "for p in glob(a): csv.reader(open(p))", "ps = sorted(glob(a))\nfor p in ps: send(open(p))" => true

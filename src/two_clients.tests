@@ -162,3 +162,15 @@ test "a use of a loop's lines is reported, unless it's among the other client's 
   expect updated(placed, ["a.py:5)"])
     == placed.replace("a[1]", "a[2]") + if is_reported { report } else { "" }
 }
+
+test "fileinput's files come from a loop, unless it's given one fixed name" {
+  code = """
+    import fileinput, sys
+    for line in fileinput.input(FILES):
+      if is_acme(fileinput.filename()): a = line.split(','); a[1]
+      else: b = line.split(','); b[1]
+    """
+
+  expect_a_choice(code.replace("FILES", each("", "sys.argv[2:]", "files=glob('in/*')")))
+  expect listed(code.replace("FILES", each("'acme.csv'", "sys.argv[1]"))).is_empty()
+}
