@@ -38,6 +38,8 @@ pub fn behind(flow: Flow, origin: Node) -> List<Shape> {
 fn wrapped(flow: Flow, node: Node) -> StepId? {
   match flow.step(node.step).op {
     :open(path) | :as_path(path) => path
+    // fileinput takes a name or a list.
+    :item(names) if flow.step(names).op is :as_path(_) => names
     :method("read_text", call) => call.callee
     :method("open", call) if not names_a_member(flow, node, call) => call.callee
     else => none
@@ -92,7 +94,7 @@ pub fn varies(flow: Flow, origin: Node, reader: Node, picks: Picks) -> Bool {
   while at < reached.size {
     made = reached.key_at(at)
     at += 1
-    if is_fixed(flow, made) { continue }
+    if behind(flow, made) is [:other(name)] and is_fixed(flow, name) { continue }
     if is_any_item(flow, made) and not is_picked_once(flow, made, reader, picks) { return true }
     if not nesting.is_repeated(flow, made) { continue }
 

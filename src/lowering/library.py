@@ -92,8 +92,11 @@ class Library(Functions):
         return self.emit(Op.open(self.value(file)), node)
 
     @known("fileinput.input")
-    def open_arguments(self, node, /, *rest, **options):
-        return self.emit(Op.open(self.use(node, *rest, *options.values())), node)
+    def open_arguments(self, node, /, files=None, *rest, **options):
+        self.use(node, *rest, *options.values())
+        names = self.as_path(node, files) if files else self.opaque(node)
+        with self.nested(is_loop=True):
+            return self.emit(Op.open(self.emit(Op.item(names), node)), node)
 
     @known("io.StringIO", "io.TextIOWrapper")
     def as_file(self, node, source, /, *rest, **options):
