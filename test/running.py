@@ -1,0 +1,38 @@
+"""Runs a generated script on a file whose cells hold their columns' names."""
+import dataclasses
+import functools
+import io
+import random
+
+
+@dataclasses.dataclass
+class Result:
+    seen: list[str]  # what the statement gave to probe
+    error: str | None = None
+
+
+@functools.lru_cache(maxsize=10_000)
+def compiled(text):
+    return compile(text, "statement", "exec")
+
+
+def table(header):
+    return "".join(",".join(name + n for name in header) + "\n" for n in "12")
+
+
+def run(statements, header):
+    """Returns a Result for each statement. One that fails doesn't stop the rest, or change their coin flips."""
+    results, coin = [], random.Random()
+    names = {
+        "open": lambda _: io.StringIO(table(header)),
+        "probe": lambda *values: results[-1].seen.append(repr(values)),
+        "flip": lambda: coin.random() < 0.5,
+    }
+    for text in statements:
+        coin.seed(len(results))
+        results.append(Result([]))
+        try:
+            exec(compiled(text), names)
+        except (IndexError, ValueError, TypeError, NameError) as error:
+            results[-1].error = repr(error)
+    return results
