@@ -2,7 +2,8 @@
 """Has Python itself judge the built program, $PROGRAM, on generated scripts and headers.
 
 Each original script is run on an old file, and the edited one on a new file. A cell holds its column's name, so a
-probe shows which columns a statement reached. Each statement that wasn't reported has to reach the same ones.
+probe shows which columns a statement reached. Each statement that wasn't reported has to reach the same ones. A plain
+statement is also reported exactly when it needs a column that's lost, and then its text has to stay as it was.
 
 An optional argument gives the number of rounds.
 """
@@ -43,6 +44,18 @@ def reported_among(statements, lines):
     return reported
 
 
+def check_reports(statements, edited, reported, tally):
+    for number, statement in enumerate(statements):
+        if statement.needs_report is None:
+            continue
+        if statement.needs_report != (number in reported):
+            raise Fault(f"{statement.text} {'was not' if statement.needs_report else 'was needlessly'} reported")
+        if statement.needs_report and edited[number] != statement.text:
+            raise Fault(f"{statement.text} needs a person, but became {edited[number]}")
+        tally["rightly reported"] += statement.needs_report
+        tally["rightly rewritten"] += edited[number] != statement.text
+
+
 def compare(statements, edited, reported, old, new, tally):
     # A write that was reported lands in another cell until a person mends it, so both runs leave it out.
     def without_reported_writes(texts):
@@ -65,10 +78,10 @@ def compare(statements, edited, reported, old, new, tally):
             tally["probes compared"] += len(before[number].seen)
 
 
-def play(seed, tally):
+def play(seed, tally, has_repeat=False):
     rng = random.Random(seed)
-    old, new = headers(rng)
-    scripts = {f"s{n}.py": Writer(rng, old).statements for n in range(SCRIPTS_PER_ROUND)}
+    old, new = headers(rng, has_repeat)
+    scripts = {f"s{n}.py": Writer(rng, old, new).statements for n in range(SCRIPTS_PER_ROUND)}
     for name, statements in scripts.items():
         pathlib.Path(name).write_text(joined(statements))
     command = [os.environ["PROGRAM"], "--old", ",".join(old), "--new", ",".join(new), "--out", "new", *scripts]
@@ -81,21 +94,27 @@ def play(seed, tally):
     assert result.returncode == (1 if concerns else 0), (seed, result.stderr)
 
     for name, statements in scripts.items():
-        original, edited = joined(statements), pathlib.Path("new", name).read_text()
-        reported = reported_among(statements, reported_lines[name])
+        text = pathlib.Path("new", name).read_text()
+        edited, reported = split_like(statements, text), reported_among(statements, reported_lines[name])
         try:
-            compare(statements, split_like(statements, edited), reported, old, new, tally)
+            check_reports(statements, edited, reported, tally)
+            compare(statements, edited, reported, old, new, tally)
         except Fault as fault:
-            sys.exit(f"round {seed}, {name}, from {old} to {new}: {fault}\n{original}\n{edited}")
+            sys.exit(f"round {seed}, {name}, from {old} to {new}: {fault}\n{joined(statements)}\n{text}")
+        tangled = {number for number, statement in enumerate(statements) if statement.needs_report is None}
+        is_edited = any(edited[number] != statements[number].text for number in tangled)
         tally["scripts"] += 1
-        tally["edited with nothing reported"] += edited != original and not reported
+        tally["tangles edited with nothing reported"] += is_edited and not reported & tangled
 
 
-tally = collections.Counter()
-for seed in range(int(sys.argv[1]) if sys.argv[1:] else 50):
+rounds, tally = int(sys.argv[1]) if sys.argv[1:] else 50, collections.Counter()
+for seed in range(rounds):
     play(seed, tally)
+for seed in range(rounds // 10):
+    play(seed, collections.Counter(), has_repeat=True)
 print(dict(tally))
 
-# A program that reported everything would pass the rest. Most of these scripts are meant to need a report.
-assert tally["edited with nothing reported"] > tally["scripts"] / 5
+# These keep the test from passing with little to judge. Most tangled statements are meant to need a report.
+assert tally["tangles edited with nothing reported"] > tally["scripts"] / 5
+assert tally["rightly rewritten"] > tally["scripts"] and tally["rightly reported"] > tally["scripts"] / 10
 assert tally["let off"] < tally["probes compared"] / 100

@@ -1,5 +1,6 @@
 """Writes the headers and scripts for same_results.py."""
 import dataclasses
+import re
 
 from running import run
 
@@ -11,8 +12,8 @@ OPENING = [
 ]
 
 READERS = [
-    "rows = list(csv.reader(open('client')))",
-    "rows = [line.rstrip('\\n').split(',') for line in open('client')]",
+    "list(csv.reader(open('client')))",
+    "[line.rstrip('\\n').split(',') for line in open('client')]",
 ]
 
 
@@ -20,9 +21,10 @@ READERS = [
 class Statement:
     text: str
     makes: str | None = None  # the name that it may give a row to
+    needs_report: bool | None = None  # None if it's tangled enough that either is fair
 
 
-def headers(rng):
+def headers(rng, has_repeat):
     old = list("abcdefg"[: rng.randint(1, 7)])
     new = list(old)
     while new == old:
@@ -32,24 +34,39 @@ def headers(rng):
             rng.shuffle(new)
         if rng.random() < 0.25 and len(new) > 1:
             new.pop(rng.randrange(len(new)))
+    if has_repeat:
+        header = rng.choice([old, new])
+        header.insert(rng.randint(0, len(header)), rng.choice(old))
     return old, new
 
 
 class Writer:
-    """Writes a script a statement at a time, and keeps only the statements that work on the old file."""
+    """Writes a script a statement at a time, and keeps only the statements that work on the old file.
 
-    def __init__(self, rng, old):
-        self.rng, self.old, self.names, self.count = rng, old, ["row"], 0
-        self.statements = [Statement(text) for text in [*OPENING, rng.choice(READERS), "row = rows[0]"]]
-        for _ in range(rng.randint(2, 9)):
-            self.add(self.statement, self.names)
+    Tangled statements start from `row`, and may do anything with it. Plain ones start from `plain`, which is read
+    separately, and only do what README.md says is followed.
+    """
+
+    def __init__(self, rng, old, new):
+        self.rng, self.old, self.new, self.count = rng, old, new, 0
+        self.names, self.plain_names = ["row"], ["plain"]
+        self.statements = [Statement(text) for text in OPENING]
+        for text in [f"rows = {rng.choice(READERS)}; row = rows[0]", f"plain = {rng.choice(READERS)}[0]"]:
+            self.statements.append(Statement(text, needs_report=False))
+        writers = [(self.tangled, self.names)] * rng.randint(2, 9) + [(self.plain, self.plain_names)] * 4
+        for write, names in rng.sample(writers, len(writers)):
+            self.add(write, names)
 
     def add(self, write, names):
         self.count += 1
         statement = write()
-        if not run([each.text for each in [*self.statements, statement]], self.old)[-1].error:
+        if not self.result_of(statement.text).error:
             self.statements.append(statement)
-            names += [statement.makes] if statement.makes and statement.makes not in names else []
+            if statement.makes and statement.makes not in names and not statement.needs_report:
+                names.append(statement.makes)
+
+    def result_of(self, text):
+        return run([*(statement.text for statement in self.statements), text], self.old)[-1]
 
     def number(self):
         return self.rng.randint(-len(self.old), len(self.old))
@@ -68,7 +85,7 @@ class Writer:
             + [f"({a} if flip() else {b})", "rows[1]", f"{{'k': {a}}}['k']"]
         )
 
-    def statement(self):
+    def tangled(self):
         rng, row, at, new = self.rng, self.row(), self.number(), f"v{self.count}"
         name, other = rng.choice(self.names), rng.choice(self.names)
         kind = rng.choice(["probe"] * 5 + ["assign"] * 2 + ["unpack"] * 2 + ["flow", "alter"])
@@ -115,3 +132,57 @@ class Writer:
             ],
         }
         return Statement(rng.choice(choices[kind]), makes=name if kind == "flow" else None)
+
+    def plain_row(self):
+        a, b = self.rng.choice(self.plain_names), self.rng.choice(self.plain_names)
+        return self.rng.choice(
+            [a] * 8
+            + [f"({a} + {b})", f"(['p'] + {a})", f"({a} + ['p', 'q'])", f"['p', *{a}]", f"list({a})", f"{a}[:]"]
+            + [f"[c.upper() for c in {a}]", f"same({a})", f"('p', {a})[1]", f"{{'k': {a}}}['k']", f"next(iter([{a}]))"]
+        )
+
+    def plain(self):
+        """It has to be reported if a column that it needs can't be found in the new file, and not otherwise."""
+        rng, row, at, new = self.rng, self.plain_row(), self.number(), f"p{self.count}"
+        name, bounds = rng.choice(self.plain_names), self.bounds()
+        bounds = "0:" if bounds == ":" else bounds  # That would be a copy, which needs no column.
+        choices = [
+            (f"probe({row}[{at}])", None),
+            (f"probe(f'{{{name}[{at}]}}')", None),
+            (f"probe({name}[len({name}) - {abs(at) or 1}])", None),
+            (f"probe(operator.itemgetter({at})({row}))", None),
+            (f"probe([each[{at}] for each in [{name}, {name}]])", None),
+            (f"probe(sorted([{name}], key=lambda r: r[{at}])[0][{at}])", None),
+            (f"N{new} = {at}; probe({name}[N{new}], list({name})[N{new}])", None),
+            (f"{new} = list(plain); {new}.append('p'); probe({new}[{rng.randrange(len(self.old))}])", None),
+            (f"probe('-'.join({name}[{bounds}]))", None),
+            (f"{new} = {name}[{bounds}]; probe({new})", new),
+            (f"{new} = {row}", new),
+        ]
+        if rng.random() < 0.25:
+            return self.plain_unpacking(row, new)
+        text, makes = rng.choice(choices)
+        return Statement(text, makes, self.needs_lost_column(text))
+
+    def plain_unpacking(self, row, new):
+        rng = self.rng
+        size = "".join(self.result_of(f"probe(*{row})").seen).count("'") // 2
+        targets = [rng.choice([f"{new}_{n}"] * 2 + ["_"]) for n in range(size or 1)]
+        start = rng.randint(0, len(targets))
+
+        # Another target's column may come between a starred one's, unless the columns keep their order.
+        is_in_order = [name for name in self.new if name in self.old] == [name for name in self.old if name in self.new]
+        if star := rng.choice([None, "*_", f"*{new}" if is_in_order else None]):
+            targets[start : rng.randint(start, len(targets))] = [star]
+        used = [each for each in targets if each.startswith(new)]
+        unpacking = f"{', '.join(targets)}, = {row}"
+        if star == f"*{new}":
+            needs_report = self.needs_lost_column(f"{unpacking}; probe({', '.join([new, *used])})")
+            used.append(f"{new}[{rng.choice([0, 1, -1])}]")
+        else:
+            needs_report = self.needs_lost_column(f"{unpacking}; probe({', '.join(used)})")
+        return Statement(f"{unpacking}; probe({', '.join(used)})", None, needs_report)
+
+    def needs_lost_column(self, text):
+        columns = re.findall(r"([a-g])[12]", "".join(self.result_of(text).seen).lower())
+        return any(self.old.count(name) != 1 or self.new.count(name) != 1 for name in columns)
