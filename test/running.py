@@ -4,10 +4,14 @@ import functools
 import io
 import random
 
+# The second table, whose columns never change.
+RATES = list("mnorstu")
+
 
 @dataclasses.dataclass
 class Result:
     seen: list[str]  # what the statement gave to probe
+    others: list[str]  # what it gave to other, which is only for cells of the second table
     error: str | None = None
 
 
@@ -24,13 +28,14 @@ def run(statements, header):
     """Returns a Result for each statement. One that fails doesn't stop the rest, or change their coin flips."""
     results, coin = [], random.Random()
     names = {
-        "open": lambda _: io.StringIO(table(header)),
+        "open": lambda path: io.StringIO(table({"client": header, "rates": RATES}[path])),
         "probe": lambda *values: results[-1].seen.append(repr(values)),
+        "other": lambda *values: results[-1].others.append(repr(values)),
         "flip": lambda: coin.random() < 0.5,
     }
     for text in statements:
         coin.seed(len(results))
-        results.append(Result([]))
+        results.append(Result([], []))
         try:
             exec(compiled(text), names)
         except (IndexError, ValueError, TypeError, NameError) as error:

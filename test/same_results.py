@@ -5,6 +5,8 @@ Each original script is run on an old file, and the edited one on a new file. A 
 probe shows which columns a statement reached. Each statement that wasn't reported has to reach the same ones. A plain
 statement is also reported exactly when it needs a column that's lost, and then its text has to stay as it was.
 
+In every second round the scripts read another table too, whose cells have to stay the same whatever is reported.
+
 An optional argument gives the number of rounds.
 """
 import collections
@@ -46,6 +48,8 @@ def reported_among(statements, lines):
 
 def check_reports(statements, edited, reported, tally):
     for number, statement in enumerate(statements):
+        if statement.must_stay and edited[number] != statement.text:
+            raise Fault(f"{statement.text} doesn't use the client's rows, but became {edited[number]}")
         if statement.needs_report is None:
             continue
         if statement.needs_report != (number in reported):
@@ -67,6 +71,9 @@ def compare(statements, edited, reported, old, new, tally):
     # A reported statement may also fail before it has made its row. Only the uses of that name are let off.
     unmade = set()
     for number, statement in enumerate(statements):
+        if before[number].others != after[number].others:
+            raise Fault(f"{statement.text} gave {after[number].others} of the second table for {before[number].others}")
+        tally["probes of the second table"] += len(before[number].others)
         if unmade.intersection(re.findall(r"\w+", statement.text)):
             unmade.add(statement.makes)
             tally["let off"] += number not in reported
@@ -78,14 +85,23 @@ def compare(statements, edited, reported, old, new, tally):
             tally["probes compared"] += len(before[number].seen)
 
 
+def renumber(old, new, *arguments):
+    command = [os.environ["PROGRAM"], "--old", ",".join(old), "--new", ",".join(new), *arguments]
+    return subprocess.run(command, capture_output=True, text=True)
+
+
 def play(seed, tally, has_repeat=False):
     rng = random.Random(seed)
-    old, new = headers(rng, has_repeat)
-    scripts = {f"s{n}.py": Writer(rng, old, new).statements for n in range(SCRIPTS_PER_ROUND)}
+    (old, new), has_rates = headers(rng, has_repeat), seed % 2 == 1
+    scripts = {f"s{n}.py": Writer(rng, old, new, has_rates).statements for n in range(SCRIPTS_PER_ROUND)}
     for name, statements in scripts.items():
         pathlib.Path(name).write_text(joined(statements))
-    command = [os.environ["PROGRAM"], "--old", ",".join(old), "--new", ",".join(new), "--out", "new", *scripts]
-    result = subprocess.run(command, capture_output=True, text=True)
+    if has_rates:
+        undecided = renumber(old, new, "--out", "undecided", "s0.py")
+        assert undecided.returncode == 2 and "several tables" in undecided.stderr, (seed, undecided)
+        assert not os.path.exists("undecided")
+
+    result = renumber(old, new, *(["--input", "client"] if has_rates else []), "--out", "new", *scripts)
     reported_lines = collections.defaultdict(set)
     concerns = result.stdout.partition("Needs attention:\n")[2]
     for name, line, message in re.findall(r"^  (\S+):(\d+): (.*)", concerns, re.MULTILINE):
@@ -101,7 +117,7 @@ def play(seed, tally, has_repeat=False):
             compare(statements, edited, reported, old, new, tally)
         except Fault as fault:
             sys.exit(f"round {seed}, {name}, from {old} to {new}: {fault}\n{joined(statements)}\n{text}")
-        tangled = {number for number, statement in enumerate(statements) if statement.needs_report is None}
+        tangled = {number for number, statement in enumerate(statements) if statement.is_tangled}
         is_edited = any(edited[number] != statements[number].text for number in tangled)
         tally["scripts"] += 1
         tally["tangles edited with nothing reported"] += is_edited and not reported & tangled
@@ -117,4 +133,5 @@ print(dict(tally))
 # These keep the test from passing with little to judge. Most tangled statements are meant to need a report.
 assert tally["tangles edited with nothing reported"] > tally["scripts"] / 5
 assert tally["rightly rewritten"] > tally["scripts"] and tally["rightly reported"] > tally["scripts"] / 10
+assert tally["probes of the second table"] > tally["scripts"]
 assert tally["let off"] < tally["probes compared"] / 100

@@ -21,7 +21,9 @@ READERS = [
 class Statement:
     text: str
     makes: str | None = None  # the name that it may give a row to
-    needs_report: bool | None = None  # None if it's tangled enough that either is fair
+    needs_report: bool | None = None  # None if either is fair
+    is_tangled: bool = False
+    must_stay: bool = False
 
 
 def headers(rng, has_repeat):
@@ -47,13 +49,17 @@ class Writer:
     separately, and only do what README.md says is followed.
     """
 
-    def __init__(self, rng, old, new):
+    def __init__(self, rng, old, new, has_rates):
         self.rng, self.old, self.new, self.count = rng, old, new, 0
         self.names, self.plain_names = ["row"], ["plain"]
         self.statements = [Statement(text) for text in OPENING]
         for text in [f"rows = {rng.choice(READERS)}; row = rows[0]", f"plain = {rng.choice(READERS)}[0]"]:
             self.statements.append(Statement(text, needs_report=False))
         writers = [(self.tangled, self.names)] * rng.randint(2, 9) + [(self.plain, self.plain_names)] * 4
+        if has_rates:
+            text = f"rates = {rng.choice(READERS).replace('client', 'rates')}; rate = rates[0]"
+            self.statements.insert(len(OPENING) + rng.randint(0, 2), Statement(text, None, False, must_stay=True))
+            writers += [(self.of_rates, []), (self.of_both_tables, [])] * 2
         for write, names in rng.sample(writers, len(writers)):
             self.add(write, names)
 
@@ -90,14 +96,14 @@ class Writer:
         name, other = rng.choice(self.names), rng.choice(self.names)
         kind = rng.choice(["probe"] * 5 + ["assign"] * 2 + ["unpack"] * 2 + ["flow", "alter"])
         if kind == "assign":
-            return Statement(f"{new} = {row}", makes=new)
+            return Statement(f"{new} = {row}", makes=new, is_tangled=True)
         if kind == "unpack":
             targets = [rng.choice([f"{new}_{n}"] * 3 + ["_"]) for n in range(rng.randint(1, len(self.old)))]
             if rng.random() < 0.6:
                 targets.insert(rng.randint(0, len(targets)), rng.choice([f"*{new}", "*_"]))
             used = "".join(f"{each}, " for each in targets if each.startswith(new))
             text = f"{', '.join(targets)}, = {row}; probe({used})"
-            return Statement(text, makes=new if f"*{new}" in targets else None)
+            return Statement(text, makes=new if f"*{new}" in targets else None, is_tangled=True)
         choices = {
             "probe": [
                 f"probe({row}[{at}])",
@@ -131,7 +137,7 @@ class Writer:
                 f"{name}.reverse()",
             ],
         }
-        return Statement(rng.choice(choices[kind]), makes=name if kind == "flow" else None)
+        return Statement(rng.choice(choices[kind]), makes=name if kind == "flow" else None, is_tangled=True)
 
     def plain_row(self):
         a, b = self.rng.choice(self.plain_names), self.rng.choice(self.plain_names)
@@ -186,3 +192,35 @@ class Writer:
     def needs_lost_column(self, text):
         columns = re.findall(r"([a-g])[12]", "".join(self.result_of(text).seen).lower())
         return any(self.old.count(name) != 1 or self.new.count(name) != 1 for name in columns)
+
+    def of_rates(self):
+        at, bounds, new = self.number(), self.bounds(), f"r{self.count}"
+        choices = [
+            f"other(rate[{at}], rates[1][{bounds}])",
+            f"other(len(rate), rate, same(rate)[{at}], (['p'] + rate)[{at}])",
+            f"N{new} = {at}; other(rate[N{new}], rate[N{new}:], rate[N{new} - 1])",
+            f"{new}_0, _, *{new}, {new}_1 = rate; other({new}_0, {new}[{at}], {new}_1)",
+            f"{new} = list(rate); {new}.insert({at}, 'p'); other({new}[{self.number()}])",
+            f"other({{r[0]: r[{at}] for r in rates}})",
+            f"other(open('rates').readline().split(',')[{at}])",
+        ]
+        return Statement(self.rng.choice(choices), needs_report=False, must_stay=True)
+
+    def of_both_tables(self):
+        """The second table comes first, so that it's still probed if the rest needs a person and fails."""
+        name, at, bounds, new = self.rng.choice(self.plain_names), self.number(), self.bounds(), f"b{self.count}"
+        targets = ", ".join(f"{new}_{n}" for n in range(self.rng.randint(1, 3)))
+        choices = [
+            f"N{new} = {at}; other(rate[N{new}]); probe({name}[N{new}])",
+            f"N{new} = {at}; other(rate[N{new}:4]); probe({name}[N{new}:4])",
+            f"other(get(rate, {at})); probe({name}[{at}])",
+            f"f{new} = lambda r: r[{at}]; other(f{new}(rate)); probe(f{new}({name}))",
+            f"f{new} = lambda r: r[{bounds}]; other(f{new}(rate)); probe(f{new}({name}))",
+            f"for each, show in [(rate, other), ({name}, probe)]: {targets}, *_ = each; show({targets})",
+            f"{new} = rate; other({new}[{at}]); {new} = {name}; probe({new}[{at}])",
+            f"{new} = {{'r': rate, 'c': {name}}}; other({new}['r'][{at}]); probe({new}['c'][{at}])",
+            f"{new} = [rate, {name}]; other({new}[0][{at}]); probe({new}[1][{at}])",
+            f"other((rate + {name})[{abs(at) % 7}]); probe((rate + {name})[{at}])",
+            f"for path, show in [('rates', other), ('client', probe)]: show(next(csv.reader(open(path)))[{at}])",
+        ]
+        return Statement(self.rng.choice(choices))
