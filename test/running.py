@@ -1,8 +1,10 @@
 """Runs a generated script on a file whose cells hold their columns' names."""
+import builtins
 import dataclasses
 import functools
 import io
 import random
+import types
 
 # The second table, whose columns never change.
 RATES = list("mnorstu")
@@ -27,12 +29,18 @@ def table(header):
 def run(statements, header):
     """Returns a Result for each statement. One that fails doesn't stop the rest, or change their coin flips."""
     results, coin = [], random.Random()
-    names = {
+    modules = {
+        "sys": types.SimpleNamespace(argv=["script", "client", "rates"]),
+        "options": types.SimpleNamespace(args=types.SimpleNamespace(export="client", prices="rates")),
+    }
+    provided = vars(builtins) | {
+        "__import__": lambda name, *_: modules.get(name) or __import__(name),
         "open": lambda path: io.StringIO(table({"client": header, "rates": RATES}[path])),
         "probe": lambda *values: results[-1].seen.append(repr(values)),
         "other": lambda *values: results[-1].others.append(repr(values)),
         "flip": lambda: coin.random() < 0.5,
     }
+    names = {"__builtins__": provided, "__name__": "script"}
     for text in statements:
         coin.seed(len(results))
         results.append(Result([], []))

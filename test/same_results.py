@@ -3,7 +3,8 @@
 
 Each original script is run on an old file, and the edited one on a new file. A cell holds its column's name, so a
 probe shows which columns a statement reached. Each statement that wasn't reported has to reach the same ones. A plain
-statement is also reported exactly when it needs a column that's lost, and then its text has to stay as it was.
+statement is also reported exactly when it needs a column that's lost, and then its text has to stay as it was. So is
+a use of the client's raw lines, however its path is written.
 
 In every second round the scripts read another table too, whose cells have to stay the same whatever is reported.
 
@@ -18,7 +19,7 @@ import subprocess
 import sys
 
 from running import run
-from writing import Writer, headers
+from writing import PATHS, Writer, headers
 
 SCRIPTS_PER_ROUND = 60
 
@@ -92,8 +93,8 @@ def renumber(old, new, *arguments):
 
 def play(seed, tally, has_repeat=False):
     rng = random.Random(seed)
-    (old, new), has_rates = headers(rng, has_repeat), seed % 2 == 1
-    scripts = {f"s{n}.py": Writer(rng, old, new, has_rates).statements for n in range(SCRIPTS_PER_ROUND)}
+    (old, new), paths, has_rates = headers(rng, has_repeat), PATHS[seed % len(PATHS)], seed % 2 == 1
+    scripts = {f"s{n}.py": Writer(rng, old, new, paths, has_rates).statements for n in range(SCRIPTS_PER_ROUND)}
     for name, statements in scripts.items():
         pathlib.Path(name).write_text(joined(statements))
     if has_rates:
@@ -101,7 +102,8 @@ def play(seed, tally, has_repeat=False):
         assert undecided.returncode == 2 and "several tables" in undecided.stderr, (seed, undecided)
         assert not os.path.exists("undecided")
 
-    result = renumber(old, new, *(["--input", "client"] if has_rates else []), "--out", "new", *scripts)
+    choice = ["--input", paths.choice] if has_rates or not paths.is_one_table else []
+    result = renumber(old, new, *choice, "--out", "new", *scripts)
     reported_lines = collections.defaultdict(set)
     concerns = result.stdout.partition("Needs attention:\n")[2]
     for name, line, message in re.findall(r"^  (\S+):(\d+): (.*)", concerns, re.MULTILINE):
@@ -132,6 +134,6 @@ print(dict(tally))
 
 # These keep the test from passing with little to judge. Most tangled statements are meant to need a report.
 assert tally["tangles edited with nothing reported"] > tally["scripts"] / 5
-assert tally["rightly rewritten"] > tally["scripts"] and tally["rightly reported"] > tally["scripts"] / 10
+assert tally["rightly rewritten"] > tally["scripts"] and tally["rightly reported"] > tally["scripts"]
 assert tally["probes of the second table"] > tally["scripts"]
 assert tally["let off"] < tally["probes compared"] / 100

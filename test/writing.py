@@ -5,15 +5,31 @@ import re
 from running import run
 
 OPENING = [
-    "import csv, operator",
+    "import csv, operator, re, sys; from options import args",
     "def get(cells, at):\n    return cells[at]",
     "def same(x):\n    return x",
     "class Box:\n    def __init__(self, cells):\n        self.cells = cells",
 ]
 
 READERS = [
-    "list(csv.reader(open('client')))",
-    "[line.rstrip('\\n').split(',') for line in open('client')]",
+    "list(csv.reader(open(PATH)))",
+    "[line.rstrip('\\n').split(',') for line in open(PATH)]",
+]
+
+
+@dataclasses.dataclass
+class Paths:
+    client: str
+    again: str  # the same path, written out another time
+    rates: str
+    choice: str  # for --input
+    is_one_table: bool = True  # whether the places that read it are known to read the same file
+
+
+PATHS = [
+    Paths("'client'", '"client"', "'rates'", "'client'"),
+    Paths("sys.argv[1]", "sys.argv[ 1 ]", "sys.argv[2]", "sys.argv[1]"),
+    Paths("args.export", "args.export", "args.prices", "args.export", is_one_table=False),
 ]
 
 
@@ -49,17 +65,20 @@ class Writer:
     separately, and only do what README.md says is followed.
     """
 
-    def __init__(self, rng, old, new, has_rates):
-        self.rng, self.old, self.new, self.count = rng, old, new, 0
+    def __init__(self, rng, old, new, paths, has_rates):
+        self.rng, self.old, self.new, self.paths, self.count = rng, old, new, paths, 0
         self.names, self.plain_names = ["row"], ["plain"]
-        self.statements = [Statement(text) for text in OPENING]
-        for text in [f"rows = {rng.choice(READERS)}; row = rows[0]", f"plain = {rng.choice(READERS)}[0]"]:
-            self.statements.append(Statement(text, needs_report=False))
+        self.statements = [Statement(text) for text in [*OPENING, f"export = {paths.client}"]]
+        readings = [
+            f"rows = {self.reader('export', paths.client)}; row = rows[0]",
+            f"plain = {self.reader('export', paths.client)}[0]",
+        ]
         writers = [(self.tangled, self.names)] * rng.randint(2, 9) + [(self.plain, self.plain_names)] * 4
+        writers.append((self.of_raw_lines, []))
         if has_rates:
-            text = f"rates = {rng.choice(READERS).replace('client', 'rates')}; rate = rates[0]"
-            self.statements.insert(len(OPENING) + rng.randint(0, 2), Statement(text, None, False, must_stay=True))
+            readings.insert(rng.randint(0, 2), f"rates = {self.reader(paths.rates)}; rate = rates[0]")
             writers += [(self.of_rates, []), (self.of_both_tables, [])] * 2
+        self.statements += [Statement(text, needs_report=False, must_stay=True) for text in readings]
         for write, names in rng.sample(writers, len(writers)):
             self.add(write, names)
 
@@ -73,6 +92,9 @@ class Writer:
 
     def result_of(self, text):
         return run([*(statement.text for statement in self.statements), text], self.old)[-1]
+
+    def reader(self, *paths):
+        return self.rng.choice(READERS).replace("PATH", self.rng.choice(paths))
 
     def number(self):
         return self.rng.randint(-len(self.old), len(self.old))
@@ -202,7 +224,7 @@ class Writer:
             f"{new}_0, _, *{new}, {new}_1 = rate; other({new}_0, {new}[{at}], {new}_1)",
             f"{new} = list(rate); {new}.insert({at}, 'p'); other({new}[{self.number()}])",
             f"other({{r[0]: r[{at}] for r in rates}})",
-            f"other(open('rates').readline().split(',')[{at}])",
+            f"other(open({self.paths.rates}).readline().split(',')[{at}])",
         ]
         return Statement(self.rng.choice(choices), needs_report=False, must_stay=True)
 
@@ -221,6 +243,36 @@ class Writer:
             f"{new} = {{'r': rate, 'c': {name}}}; other({new}['r'][{at}]); probe({new}['c'][{at}])",
             f"{new} = [rate, {name}]; other({new}[0][{at}]); probe({new}[1][{at}])",
             f"other((rate + {name})[{abs(at) % 7}]); probe((rate + {name})[{at}])",
-            f"for path, show in [('rates', other), ('client', probe)]: show(next(csv.reader(open(path)))[{at}])",
+            f"for path, show in [({self.paths.rates}, other), ({self.paths.client}, probe)]: "
+            f"show(next(csv.reader(open(path)))[{at}])",
         ]
         return Statement(self.rng.choice(choices))
+
+    def of_raw_lines(self):
+        """Uses a file's text in a way that isn't followed. That's reported if the file is the client's."""
+        rng, paths, at, new = self.rng, self.paths, self.rng.choice([0, 1, -1]), f"t{self.count}"
+        path = rng.choice(["export", paths.client, paths.again, f"str({paths.again})", paths.rates])
+        file = rng.choice([f"open({path})", f"open(same({path}))", f"same(open({path}))", f"open({path}).readlines()"])
+        line = rng.choice([f"next(iter({file}))", f"list({file})[1].strip()", f"open({path}).read()"])
+        uses = [
+            f"{line}.rsplit(',', 1)[{at}]",
+            f"{line}.split(',', 2)[{at}]",
+            f"{line}.partition(',')[{at}]",
+            f"{line}.replace(',', ';').split(';')[{at}]",
+            f"re.split(',', {line})[{at}]",
+            f"{line}[3:5]",
+            f"{line}.startswith('a1,b1')",
+            f"{line} == 'a1,b1'",
+            f"'b1' in {line}",
+            f"len({line})",
+            f"'%s!' % {line}",
+            f"[{new}.count(',') for {new} in {file}]",
+            f"[{new} + '!' for {new} in {file}]",
+            f"max({file})",
+            f"''.join({file})",
+        ]
+        if path == paths.rates:
+            return Statement(f"other({rng.choice(uses)})", needs_report=False, must_stay=True)
+        if rng.random() < 0.1:
+            return Statement(f"probe(sum(1 for {new} in {file} if {new}.strip()))", needs_report=False, must_stay=True)
+        return Statement(f"probe({rng.choice(uses)})", needs_report=True)
