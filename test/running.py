@@ -28,24 +28,26 @@ def table(header):
 
 def run(statements, header):
     """Returns a Result for each statement. One that fails doesn't stop the rest, or change their coin flips."""
-    results, coin = [], random.Random()
+    results, coin, tools = [], random.Random(), types.ModuleType("tools")
     modules = {
         "sys": types.SimpleNamespace(argv=["script", "client", "rates"]),
         "options": types.SimpleNamespace(args=types.SimpleNamespace(export="client", prices="rates")),
     }
     provided = vars(builtins) | {
-        "__import__": lambda name, *_: modules.get(name) or __import__(name),
+        "__import__": lambda name, *_: tools if name.startswith("tools") else modules.get(name) or __import__(name),
         "open": lambda path: io.StringIO(table({"client": header, "rates": RATES}[path])),
         "probe": lambda *values: results[-1].seen.append(repr(values)),
         "other": lambda *values: results[-1].others.append(repr(values)),
         "flip": lambda: coin.random() < 0.5,
     }
     names = {"__builtins__": provided, "__name__": "script"}
-    for text in statements:
+    tools.__builtins__ = provided
+    for statement in statements:
         coin.seed(len(results))
         results.append(Result([], []))
         try:
-            exec(compiled(text), names)
+            exec(compiled(statement.helper), vars(tools))
+            exec(compiled(statement.text), names)
         except (IndexError, ValueError, TypeError, NameError) as error:
             results[-1].error = repr(error)
     return results

@@ -6,11 +6,13 @@ probe shows which columns a statement reached. Each statement that wasn't report
 statement is also reported exactly when it needs a column that's lost, and then its text has to stay as it was. So is
 a use of the client's raw lines, however its path is written.
 
-In every second round the scripts read another table too, whose cells have to stay the same whatever is reported.
+Each script imports a module of helpers. In every second round they read another table too, whose cells have to
+stay the same whatever is reported.
 
 An optional argument gives the number of rounds.
 """
 import collections
+import dataclasses
 import os
 import pathlib
 import random
@@ -19,7 +21,7 @@ import subprocess
 import sys
 
 from running import run
-from writing import PATHS, Writer, headers
+from writing import PATHS, Statement, Writer, headers
 
 SCRIPTS_PER_ROUND = 60
 
@@ -28,52 +30,55 @@ class Fault(Exception):
     pass
 
 
-def joined(statements):
-    return "".join(statement.text + "\n" for statement in statements)
+class File:
+    """A script or its helper module, which has a piece of text for each statement."""
+
+    def __init__(self, name, pieces):
+        self.name, self.pieces = name, pieces
+        pathlib.Path(name).write_text("".join(piece + "\n" for piece in pieces))
+
+    def edited_pieces(self):
+        lines = iter(pathlib.Path("new", self.name).read_text().splitlines())
+        return ["\n".join(next(lines) for _ in piece.split("\n")) for piece in self.pieces]
+
+    def pieces_at(self, lines):
+        owners = [number for number, piece in enumerate(self.pieces) for _ in piece.split("\n")]
+        return {owners[line - 1] for line in lines}
 
 
-def split_like(statements, edited):
-    """Returns what each statement has become."""
-    lines = iter(edited.splitlines())
-    return ["\n".join(next(lines) for _ in statement.text.splitlines()) for statement in statements]
-
-
-def reported_among(statements, lines):
-    """Returns the numbers of the statements that have one of these lines, or that call `get` if it has one."""
-    owners = [number for number, statement in enumerate(statements) for _ in statement.text.splitlines()]
-    reported = {owners[line - 1] for line in lines}
-    if any(statements[number].text.startswith("def get(") for number in reported):
-        reported |= {number for number, statement in enumerate(statements) if re.search(r"\bget\(", statement.text)}
-    return reported
+def with_callers_of_get(statements, reported):
+    if not any(statements[number].text.startswith("def get(") for number in reported):
+        return reported
+    return reported | {number for number, statement in enumerate(statements) if re.search(r"\bget\(", statement.text)}
 
 
 def check_reports(statements, edited, reported, tally):
     for number, statement in enumerate(statements):
-        if statement.must_stay and edited[number] != statement.text:
-            raise Fault(f"{statement.text} doesn't use the client's rows, but became {edited[number]}")
+        if statement.must_stay and edited[number] != statement:
+            raise Fault(f"{statement} has no position to move, but became {edited[number]}")
         if statement.needs_report is None:
             continue
         if statement.needs_report != (number in reported):
-            raise Fault(f"{statement.text} {'was not' if statement.needs_report else 'was needlessly'} reported")
-        if statement.needs_report and edited[number] != statement.text:
-            raise Fault(f"{statement.text} needs a person, but became {edited[number]}")
+            raise Fault(f"{statement} {'was not' if statement.needs_report else 'was needlessly'} reported")
+        if statement.needs_report and edited[number] != statement:
+            raise Fault(f"{statement} needs a person, but became {edited[number]}")
         tally["rightly reported"] += statement.needs_report
-        tally["rightly rewritten"] += edited[number] != statement.text
+        tally["rightly rewritten"] += edited[number] != statement
 
 
 def compare(statements, edited, reported, old, new, tally):
     # A write that was reported lands in another cell until a person mends it, so both runs leave it out.
-    def without_reported_writes(texts):
-        return ["pass" if number in reported and "] = 'p'" in text else text for number, text in enumerate(texts)]
+    def without_reported_writes(script):
+        return [Statement("") if at in reported and "] = 'p'" in each.text else each for at, each in enumerate(script)]
 
-    before = run(without_reported_writes(statement.text for statement in statements), old)
+    before = run(without_reported_writes(statements), old)
     after = run(without_reported_writes(edited), new)
 
     # A reported statement may also fail before it has made its row. Only the uses of that name are let off.
     unmade = set()
     for number, statement in enumerate(statements):
         if before[number].others != after[number].others:
-            raise Fault(f"{statement.text} gave {after[number].others} of the second table for {before[number].others}")
+            raise Fault(f"{statement} gave {after[number].others} of the second table for {before[number].others}")
         tally["probes of the second table"] += len(before[number].others)
         if unmade.intersection(re.findall(r"\w+", statement.text)):
             unmade.add(statement.makes)
@@ -81,7 +86,7 @@ def compare(statements, edited, reported, old, new, tally):
         elif number in reported:
             unmade.add(statement.makes if after[number].error else None)
         elif before[number] != after[number]:
-            raise Fault(f"{statement.text} wasn't reported, but gave {after[number]} for {before[number]}")
+            raise Fault(f"{statement} wasn't reported, but gave {after[number]} for {before[number]}")
         else:
             tally["probes compared"] += len(before[number].seen)
 
@@ -94,16 +99,18 @@ def renumber(old, new, *arguments):
 def play(seed, tally, has_repeat=False):
     rng = random.Random(seed)
     (old, new), paths, has_rates = headers(rng, has_repeat), PATHS[seed % len(PATHS)], seed % 2 == 1
-    scripts = {f"s{n}.py": Writer(rng, old, new, paths, has_rates).statements for n in range(SCRIPTS_PER_ROUND)}
-    for name, statements in scripts.items():
-        pathlib.Path(name).write_text(joined(statements))
+    scripts = []
+    for n in range(SCRIPTS_PER_ROUND):
+        statements = Writer(old, new, paths, has_rates, f"tools{n}", seed).statements
+        main = File(f"s{n}.py", [statement.text for statement in statements])
+        scripts.append((statements, main, File(f"tools{n}.py", [statement.helper for statement in statements])))
     if has_rates:
-        undecided = renumber(old, new, "--out", "undecided", "s0.py")
+        undecided = renumber(old, new, "--out", "undecided", "s0.py", "tools0.py")
         assert undecided.returncode == 2 and "several tables" in undecided.stderr, (seed, undecided)
         assert not os.path.exists("undecided")
 
     choice = ["--input", paths.choice] if has_rates or not paths.is_one_table else []
-    result = renumber(old, new, *choice, "--out", "new", *scripts)
+    result = renumber(old, new, *choice, "--out", "new", *(file.name for _, *files in scripts for file in files))
     reported_lines = collections.defaultdict(set)
     concerns = result.stdout.partition("Needs attention:\n")[2]
     for name, line, message in re.findall(r"^  (\S+):(\d+): (.*)", concerns, re.MULTILINE):
@@ -111,16 +118,21 @@ def play(seed, tally, has_repeat=False):
             reported_lines[name].add(int(line))
     assert result.returncode == (1 if concerns else 0), (seed, result.stderr)
 
-    for name, statements in scripts.items():
-        text = pathlib.Path("new", name).read_text()
-        edited, reported = split_like(statements, text), reported_among(statements, reported_lines[name])
+    for statements, main, tools in scripts:
+        edited = [
+            dataclasses.replace(statement, text=text, helper=helper)
+            for statement, text, helper in zip(statements, main.edited_pieces(), tools.edited_pieces())
+        ]
+        reported = main.pieces_at(reported_lines[main.name]) | tools.pieces_at(reported_lines[tools.name])
+        reported = with_callers_of_get(statements, reported)
         try:
             check_reports(statements, edited, reported, tally)
             compare(statements, edited, reported, old, new, tally)
         except Fault as fault:
-            sys.exit(f"round {seed}, {name}, from {old} to {new}: {fault}\n{joined(statements)}\n{text}")
+            listing = "\n".join(map(str, [*statements, "", *edited]))
+            sys.exit(f"round {seed}, {main.name}, from {old} to {new}: {fault}\n{listing}")
         tangled = {number for number, statement in enumerate(statements) if statement.is_tangled}
-        is_edited = any(edited[number] != statements[number].text for number in tangled)
+        is_edited = any(edited[number] != statements[number] for number in tangled)
         tally["scripts"] += 1
         tally["tangles edited with nothing reported"] += is_edited and not reported & tangled
 

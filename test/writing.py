@@ -1,11 +1,13 @@
 """Writes the headers and scripts for same_results.py."""
 import dataclasses
+import random
 import re
 
 from running import run
 
+IMPORTS = "import csv, operator, re, sys; from options import args"
+
 OPENING = [
-    "import csv, operator, re, sys; from options import args",
     "def get(cells, at):\n    return cells[at]",
     "def same(x):\n    return x",
     "class Box:\n    def __init__(self, cells):\n        self.cells = cells",
@@ -40,6 +42,10 @@ class Statement:
     needs_report: bool | None = None  # None if either is fair
     is_tangled: bool = False
     must_stay: bool = False
+    helper: str = ""  # what it needs in the other script, which is imported as `tools`
+
+    def __str__(self):
+        return f"{self.helper}\n{self.text}".strip()
 
 
 def headers(rng, has_repeat):
@@ -55,43 +61,49 @@ def headers(rng, has_repeat):
     if has_repeat:
         header = rng.choice([old, new])
         header.insert(rng.randint(0, len(header)), rng.choice(old))
-    return old, new
+    return (old, new) if old != new else headers(rng, has_repeat)
 
 
 class Writer:
     """Writes a script a statement at a time, and keeps only the statements that work on the old file.
 
     Tangled statements start from `row`, and may do anything with it. Plain ones start from `plain`, which is read
-    separately, and only do what README.md says is followed.
+    separately, and only do what README.md says is followed. `module` is the name of a second script, for helpers.
     """
 
-    def __init__(self, rng, old, new, paths, has_rates):
+    def __init__(self, old, new, paths, has_rates, module, seed):
+        # Tangles have their own numbers, so that they stay the same when another kind of statement is added.
+        rng, tangles = random.Random(f"{seed} {module}"), random.Random(f"tangles {seed} {module}")
         self.rng, self.old, self.new, self.paths, self.count = rng, old, new, paths, 0
-        self.names, self.plain_names = ["row"], ["plain"]
-        self.statements = [Statement(text) for text in [*OPENING, f"export = {paths.client}"]]
+        self.names, self.plain_names, self.module = ["row"], ["plain"], module
+        load = f"{IMPORTS}\ndef load(path): return {self.reader('path')}"
+        self.statements = [Statement(f"{IMPORTS}; import {module} as tools", None, False, helper=load, must_stay=True)]
+        self.statements += [Statement(text) for text in [*OPENING, f"export = {paths.client}"]]
         readings = [
             f"rows = {self.reader('export', paths.client)}; row = rows[0]",
-            f"plain = {self.reader('export', paths.client)}[0]",
+            f"plain = tools.load({rng.choice(['export', paths.client])})[0]",
         ]
-        writers = [(self.tangled, self.names)] * rng.randint(2, 9) + [(self.plain, self.plain_names)] * 4
-        writers.append((self.of_raw_lines, []))
+        writers = [(self.tangled, self.names)] * tangles.randint(2, 9) + [(self.plain, self.plain_names)] * 4
+        writers += [(self.with_helper, []), (self.of_raw_lines, [])]
         if has_rates:
-            readings.insert(rng.randint(0, 2), f"rates = {self.reader(paths.rates)}; rate = rates[0]")
+            reader = rng.choice([self.reader(paths.rates), f"tools.load({paths.rates})"])
+            readings.insert(rng.randint(0, 2), f"rates = {reader}; rate = rates[0]")
             writers += [(self.of_rates, []), (self.of_both_tables, [])] * 2
         self.statements += [Statement(text, needs_report=False, must_stay=True) for text in readings]
         for write, names in rng.sample(writers, len(writers)):
+            self.rng = tangles if write == self.tangled else rng
             self.add(write, names)
 
     def add(self, write, names):
         self.count += 1
         statement = write()
-        if not self.result_of(statement.text).error:
+        if not self.result_of(statement).error:
             self.statements.append(statement)
             if statement.makes and statement.makes not in names and not statement.needs_report:
                 names.append(statement.makes)
 
-    def result_of(self, text):
-        return run([*(statement.text for statement in self.statements), text], self.old)[-1]
+    def result_of(self, statement):
+        return run([*self.statements, statement], self.old)[-1]
 
     def reader(self, *paths):
         return self.rng.choice(READERS).replace("PATH", self.rng.choice(paths))
@@ -194,7 +206,7 @@ class Writer:
 
     def plain_unpacking(self, row, new):
         rng = self.rng
-        size = "".join(self.result_of(f"probe(*{row})").seen).count("'") // 2
+        size = "".join(self.result_of(Statement(f"probe(*{row})")).seen).count("'") // 2
         targets = [rng.choice([f"{new}_{n}"] * 2 + ["_"]) for n in range(size or 1)]
         start = rng.randint(0, len(targets))
 
@@ -211,8 +223,30 @@ class Writer:
             needs_report = self.needs_lost_column(f"{unpacking}; probe({', '.join(used)})")
         return Statement(f"{unpacking}; probe({', '.join(used)})", None, needs_report)
 
-    def needs_lost_column(self, text):
-        columns = re.findall(r"([a-g])[12]", "".join(self.result_of(text).seen).lower())
+    def with_helper(self):
+        """A plain statement whose position may be in the other script."""
+        row, at, new = self.plain_row(), self.number(), f"h{self.count}"
+        bounds = self.bounds()
+        choices = [
+            (f"def {new}(r): return r[{at}]", f"probe(tools.{new}({row}))"),
+            (f"def {new}(r): return r[{at}]", f"from {self.module} import {new}; probe({new}(r={row}))"),
+            (f"def {new}(r, at={at}): return r[at]", f"probe(tools.{new}({row}))"),
+            (f"def {new}(r, at): return r[at]", f"probe(tools.{new}({row}, {at}))"),
+            (f"def {new}(r): return r[{'0:' if bounds == ':' else bounds}]", f"probe(tools.{new}({row}))"),
+            (f"def {new}(r):\n    *_, last = r\n    return last", f"probe(tools.{new}({row}))"),
+            (f"def {new}(rs):\n    for r in rs:\n        yield r[{at}]", f"probe(list(tools.{new}([{row}])))"),
+            (f"N{new} = {at}", f"probe({row}[tools.N{new}])"),
+            (f"N{new} = {at}", f"from {self.module} import N{new} as AT{new}; probe({row}[AT{new}])"),
+            (
+                f"class {new}:\n    def __init__(self, r): self.r = r\n    def cell(self): return self.r[{at}]",
+                f"probe(tools.{new}({row}).cell())",
+            ),
+        ]
+        helper, text = self.rng.choice(choices)
+        return Statement(text, needs_report=self.needs_lost_column(text, helper), helper=helper)
+
+    def needs_lost_column(self, text, helper=""):
+        columns = re.findall(r"([a-g])[12]", "".join(self.result_of(Statement(text, helper=helper)).seen).lower())
         return any(self.old.count(name) != 1 or self.new.count(name) != 1 for name in columns)
 
     def of_rates(self):
@@ -246,6 +280,9 @@ class Writer:
             f"for path, show in [({self.paths.rates}, other), ({self.paths.client}, probe)]: "
             f"show(next(csv.reader(open(path)))[{at}])",
         ]
+        if self.rng.random() < 0.2:
+            text = f"other(tools.{new}(rate)); probe({name}[tools.N{new}])"
+            return Statement(text, helper=f"N{new} = {at}\ndef {new}(r): return r[N{new}]")
         return Statement(self.rng.choice(choices))
 
     def of_raw_lines(self):
@@ -271,8 +308,12 @@ class Writer:
             f"max({file})",
             f"''.join({file})",
         ]
+        use, show, needs_report = rng.choice(uses), "probe", True
         if path == paths.rates:
-            return Statement(f"other({rng.choice(uses)})", needs_report=False, must_stay=True)
-        if rng.random() < 0.1:
-            return Statement(f"probe(sum(1 for {new} in {file} if {new}.strip()))", needs_report=False, must_stay=True)
-        return Statement(f"probe({rng.choice(uses)})", needs_report=True)
+            show, needs_report = "other", False
+        elif rng.random() < 0.1:
+            use, needs_report = f"sum(1 for {new} in {file} if {new}.strip())", False
+        if rng.random() < 0.3:
+            helper = f"def {new}(export, same): return {use}"
+            return Statement(f"{show}(tools.{new}(export, same))", None, needs_report, must_stay=True, helper=helper)
+        return Statement(f"{show}({use})", None, needs_report, must_stay=True)
