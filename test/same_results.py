@@ -12,6 +12,8 @@ stay the same whatever is reported.
 An optional argument gives the number of rounds.
 """
 import collections
+import concurrent.futures
+import contextlib
 import dataclasses
 import os
 import pathlib
@@ -19,6 +21,7 @@ import random
 import re
 import subprocess
 import sys
+import tempfile
 
 from running import run
 from writing import PATHS, Statement, Writer, headers
@@ -96,14 +99,14 @@ def renumber(old, new, *arguments):
     return subprocess.run(command, capture_output=True, text=True)
 
 
-def play(seed, tally, has_repeat=False):
-    rng = random.Random(seed)
+def play(seed, has_repeat):
+    rng, tally = random.Random(seed), collections.Counter()
     (old, new), paths, has_rates = headers(rng, has_repeat), PATHS[seed % len(PATHS)], seed % 2 == 1
     scripts = []
     for n in range(SCRIPTS_PER_ROUND):
         statements = Writer(old, new, paths, has_rates, f"tools{n}", seed).statements
-        main = File(f"s{n}.py", [statement.text for statement in statements])
-        scripts.append((statements, main, File(f"tools{n}.py", [statement.helper for statement in statements])))
+        script = File(f"s{n}.py", [statement.text for statement in statements])
+        scripts.append((statements, script, File(f"tools{n}.py", [statement.helper for statement in statements])))
     if has_rates:
         undecided = renumber(old, new, "--out", "undecided", "s0.py", "tools0.py")
         assert undecided.returncode == 2 and "several tables" in undecided.stderr, (seed, undecided)
@@ -118,34 +121,43 @@ def play(seed, tally, has_repeat=False):
             reported_lines[name].add(int(line))
     assert result.returncode == (1 if concerns else 0), (seed, result.stderr)
 
-    for statements, main, tools in scripts:
+    for statements, script, tools in scripts:
         edited = [
             dataclasses.replace(statement, text=text, helper=helper)
-            for statement, text, helper in zip(statements, main.edited_pieces(), tools.edited_pieces())
+            for statement, text, helper in zip(statements, script.edited_pieces(), tools.edited_pieces())
         ]
-        reported = main.pieces_at(reported_lines[main.name]) | tools.pieces_at(reported_lines[tools.name])
+        reported = script.pieces_at(reported_lines[script.name]) | tools.pieces_at(reported_lines[tools.name])
         reported = with_callers_of_get(statements, reported)
         try:
             check_reports(statements, edited, reported, tally)
             compare(statements, edited, reported, old, new, tally)
         except Fault as fault:
             listing = "\n".join(map(str, [*statements, "", *edited]))
-            sys.exit(f"round {seed}, {main.name}, from {old} to {new}: {fault}\n{listing}")
+            raise Fault(f"round {seed}, {script.name}, from {old} to {new}: {fault}\n{listing}") from None
         tangled = {number for number, statement in enumerate(statements) if statement.is_tangled}
         is_edited = any(edited[number] != statements[number] for number in tangled)
         tally["scripts"] += 1
         tally["tangles edited with nothing reported"] += is_edited and not reported & tangled
+    return tally
 
 
-rounds, tally = int(sys.argv[1]) if sys.argv[1:] else 50, collections.Counter()
-for seed in range(rounds):
-    play(seed, tally)
-for seed in range(rounds // 10):
-    play(seed, collections.Counter(), has_repeat=True)
-print(dict(tally))
+def play_in_own_folder(seed, has_repeat):
+    with tempfile.TemporaryDirectory(dir=".") as folder, contextlib.chdir(folder):
+        return play(seed, has_repeat)
 
-# These keep the test from passing with little to judge. Most tangled statements are meant to need a report.
-assert tally["tangles edited with nothing reported"] > tally["scripts"] / 5
-assert tally["rightly rewritten"] > tally["scripts"] and tally["rightly reported"] > tally["scripts"]
-assert tally["probes of the second table"] > tally["scripts"]
-assert tally["let off"] < tally["probes compared"] / 100
+
+def main(rounds):
+    with concurrent.futures.ProcessPoolExecutor(max_workers=4) as pool:
+        tally = sum(pool.map(play_in_own_folder, range(rounds), [False] * rounds), collections.Counter())
+        list(pool.map(play_in_own_folder, range(rounds // 10), [True] * rounds))
+    print(dict(tally))
+
+    # These keep the test from passing with little to judge. Most tangled statements are meant to need a report.
+    assert tally["tangles edited with nothing reported"] > tally["scripts"] / 5
+    assert tally["rightly rewritten"] > tally["scripts"] and tally["rightly reported"] > tally["scripts"]
+    assert tally["probes of the second table"] > tally["scripts"]
+    assert tally["let off"] < tally["probes compared"] / 100
+
+
+if __name__ == "__main__":
+    main(int(sys.argv[1]) if sys.argv[1:] else 50)
