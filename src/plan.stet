@@ -12,8 +12,8 @@ import ./inputs { Inputs, Reading }
 import ./layout { Layout, Obstacle }
 import ./patch { Edit, Span }
 import ./raw_text
-import ./slices { Bounds }
-import ./steps { Pattern, Slicing, StepId }
+import ./slices { Bounds, bound_text }
+import ./steps { Literals, Pattern, Slicing, StepId }
 import ./unpacking
 
 // `site` is the step whose text is edited, and `use` is the one that needs it.

@@ -59,3 +59,24 @@ test "a sum doesn't run into the keyword before it" {
   code = "def f(r): return(r)[:2]\nf(row)"
   expect updated(grown, code).starts_with("{code}\n! (r)[:2]: has to be written another way")
 }
+
+test "a slice keeps its spacing, and whatever in it needn't change" {
+  expect updated(grown, "row[ 1 : 3 ]; row[1 :\n 5 : 2]; row[0 : 1]; row[1:3:1]")
+    == "row[ 2 : 4 ]; row[2 :\n 5 : 2]; row[0 : 1]; row[2:4:1]"
+  expect updated("x,date,name,memo,net,vat", "row[1:None]; row[0x1:0x9]; row[: 2]")
+    == "row[2:None]; row[2:0x9]; row[1: 3]"
+}
+
+test "a slice that becomes a sum keeps its spacing and comments in the first part" {
+  expect updated(grown, "x = row [  # who and when\n 0 : 2  # no memo\n]")
+    == "x = row [  # who and when\n 0 : 1  # no memo\n] + row[2:3]"
+  expect updated(grown, "x = row[:3:2]") == "x = row[0:1] + row[3:4]"
+}
+
+test "a slice with a comment, parentheses or a spaced sign among its bounds keeps its form" {
+  code = each("row[1:  # from the name\n 3]", "row[(1):(3)]", "row[1:3:  # each\n]")
+  expect updated(grown, code) == code.replace("3", "4").replace("1", "2")
+  expect updated(grown, "row[- 4:- 2]") == "row[- 5:- 3]"
+  expect updated(grown, "row[0:  # two\n 2]")
+    == "row[0:  # two\n 2]\n! row[0: # two 2]: has to be written another way to reach \"date\", \"name\""
+}

@@ -99,6 +99,6 @@ pub fn Bounds.text(self) -> Text {
   "{bound_text(@start)}:{bound_text(@stop)}{stride}"
 }
 
-fn bound_text(bound: Int?) -> Text {
+pub fn bound_text(bound: Int?) -> Text {
   if bound is some(at) { "{at}" } else { "" }
 }

@@ -59,12 +59,16 @@ pub data Slicing {
   base: StepId,
   start: StepId?,
   stop: StepId?,
-  stride: Stride?,       // none unless it's a literal, or left out
-  bounds: Span,          // what's between the brackets
-  is_spelled_out: Bool,  // whether each bound is a literal, or left out
-  name: Span?,           // the base, if it's a name and so can be repeated
-  stands_alone: Bool,    // whether a sum could replace the slice with no parentheses
+  stride: Stride?,  // none unless it's a literal, or left out
+  bounds: Span,     // what's between the brackets
+  // if each bound is a literal or left out, with only spaces around the colons
+  literals: Literals?,
+  name: Span?,         // the base, if it's a name and so can be repeated
+  stands_alone: Bool,  // whether a sum could replace the slice with no parentheses
 }
+
+// Where a slice's bounds are written. The span of one that's left out is empty.
+pub data Literals { start: Span, stop: Span }
 
 pub data Pattern {
   source: StepId,

@@ -2,14 +2,18 @@
 import ast
 import functools
 import itertools
+import re
 
-from stet import CollectionKind, Display, Entry, Key, Number, Op, Slicing
+from stet import CollectionKind, Display, Entry, Key, Literals, Number, Op, Slicing, Span
 
 from . import patterns
 from .builder import Emitter
 from .names import Names
 
 STRING_METHODS = {"strip", "lstrip", "rstrip", "lower", "upper", "title", "casefold", "replace"}
+
+# Bounds with no comments or parentheses among them. The groups are the start and the stop.
+BARE_BOUNDS = re.compile(rb"(-?\w+|)[\s\\]*:(?:[\s\\]*(?=[-\w]))?(-?\w+|)(?:[\s\\]*:[\s\\]*(?:-?\w+)?)?")
 
 
 def literal_number(node):
@@ -200,13 +204,15 @@ class Expressions(Emitter):
             stride = literal[0] if literal and literal[0] != 0 else None
             self.opaque(node, self.value(node.slice.step))
         is_repeatable = is_name(node.value) and self.span(node.value).start == self.span(node).start
+        bare = BARE_BOUNDS.fullmatch(self.source.data, *self.source.span(node.slice))
+        is_spelled_out = bare and all(bound is None or literal_number(bound) for bound in bounds)
         slicing = Slicing(
             base,
             start,
             stop,
             stride,
             bounds=self.span(node.slice),
-            is_spelled_out=all(bound is None or literal_number(bound) for bound in bounds),
+            literals=Literals(Span(*bare.span(1)), Span(*bare.span(2))) if is_spelled_out else None,
             name=self.span(node.value) if is_repeatable else None,
             stands_alone=stands_alone(node),
         )
