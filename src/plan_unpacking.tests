@@ -1,4 +1,7 @@
 import ./examples { grown, reordered, shrunk, updated }
+import ./header
+import ./steps { Script }
+import ./update
 
 test "targets move to their columns, and new columns get fillers" {
   expect updated(grown, "for d, n, m, net, vat in rows: pass")
@@ -37,4 +40,19 @@ test "unpacking a slice needs no change of targets" {
 test "targets that touch a keyword are left" {
   code = each("for*_, vat in rows: pass", "for *_, e['vat']in rows: pass")
   expect updated(reordered, code).starts_with("{code}\n!")
+}
+
+test "a lone target in its own parentheses is left, since a filler there would nest" {
+  code = each("(a), = row", "[(a)] = row", "( a  # date\n), = row")
+  source = "import csv\nrow = next(csv.reader(f))\n{code}"
+  script = Script { name: "a.py", source: source.bytes }
+  outcome = update.run([script], header.parse("date"), header.parse("x,date"), update.Hints {})
+  expect outcome.scripts == [script]
+  expect outcome.concerns.map(remark => remark.line) == [3]
+}
+
+test "a final comma is found after a comment" {
+  expect updated("date", "(d, _, _, _, _  # the rest\n,) = row") == "(d  # the rest\n,) = row"
+  expect updated("date", "(d, _, _, _, _  # well, the rest\n) = row")
+    == "(d,  # well, the rest\n) = row"
 }

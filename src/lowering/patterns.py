@@ -5,6 +5,7 @@ import re
 from stet import Pattern, Span, Target
 
 COMMA = re.compile(rb"[\s\\]*,[\s\\]*")
+SPACE_OR_COMMENT = re.compile(rb"[\s\\]|#[^\r\n]*")
 
 
 def describe(node, step, source):
@@ -12,12 +13,15 @@ def describe(node, step, source):
     targets = [Target(isinstance(part, ast.Starred), is_ignored(part, source)) for part in node.elts]
     used = [unstarred(part) for part, target in zip(node.elts, targets) if not target.is_ignored]
     has_only_commas = all(COMMA.fullmatch(source.data, a.end, b.start) for a, b in zip(spans, spans[1:]))
+    ending = SPACE_OR_COMMENT.sub(b"", source.data[spans[-1].end : source.span(node)[1]]) if spans else b""
+    is_wrapped = len(spans) == 1 and ending.startswith(b")")  # As in `(a), = row`.
+    is_bare = has_only_commas and not is_wrapped and not touches_keyword(spans, source.data)
     return Pattern(
         step,
         targets,
         spans,
-        is_movable=has_only_commas and not touches_keyword(spans, source.data) and are_independent(used),
-        has_final_comma=bool(spans and COMMA.match(source.data, spans[-1].end, source.span(node)[1])),
+        is_movable=is_bare and are_independent(used),
+        has_final_comma=ending.startswith(b","),
         filler=filler(source),
     )
 
