@@ -40,6 +40,7 @@ def run(statements, header):
         "other": lambda *values: results[-1].others.append(repr(values)),
         "flip": lambda: coin.random() < 0.5,
     }
+    provided["próbe"] = provided["probe"]
     names = {"__builtins__": provided, "__name__": "script"}
     tools.__builtins__ = provided
     for statement in statements:

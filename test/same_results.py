@@ -9,8 +9,11 @@ a use of the client's raw lines, however its path is written.
 Each script imports a module of helpers. In every second round they read another table too, whose cells have to
 stay the same whatever is reported.
 
+Every third script has odd spacing and comments. Those have to stay, as do each file's encoding and line endings.
+
 An optional argument gives the number of rounds.
 """
+import ast
 import collections
 import concurrent.futures
 import contextlib
@@ -24,6 +27,7 @@ import sys
 import tempfile
 
 from running import run
+from scruffing import differs_only_in_positions, scruffy
 from writing import PATHS, Statement, Writer, headers
 
 SCRIPTS_PER_ROUND = 60
@@ -36,23 +40,45 @@ class Fault(Exception):
 class File:
     """A script or its helper module, which has a piece of text for each statement."""
 
-    def __init__(self, name, pieces):
-        self.name, self.pieces = name, pieces
-        pathlib.Path(name).write_text("".join(piece + "\n" for piece in pieces))
+    DIVIDER = "\n# £\n"
+
+    def __init__(self, name, pieces, rng):
+        self.name, self.pieces, self.newline = name, pieces, rng.choice(["\n", "\r\n"])
+        self.head, self.encoding = rng.choice([("", "utf-8"), ("\ufeff", "utf-8"), ("# coding: latin-1\n", "latin-1")])
+        pathlib.Path(name).write_bytes(self.encoded(pieces))
+
+    def encoded(self, pieces):
+        return (self.head + self.DIVIDER.join(pieces)).replace("\n", self.newline).encode(self.encoding)
 
     def edited_pieces(self):
-        lines = iter(pathlib.Path("new", self.name).read_text().splitlines())
-        return ["\n".join(next(lines) for _ in piece.split("\n")) for piece in self.pieces]
+        saved = pathlib.Path("new", self.name).read_bytes()
+        pieces = saved.decode(self.encoding).replace(self.newline, "\n").removeprefix(self.head).split(self.DIVIDER)
+        if self.encoded(pieces) != saved or len(pieces) != len(self.pieces):
+            raise Fault(f"{self.name} lost its encoding, line endings or comments")
+        for before, after in zip(self.pieces, pieces):
+            if before != after and not differs_only_in_positions(before, after):
+                raise Fault(f"more than positions changed when {before!r} became {after!r}")
+        return pieces
 
     def pieces_at(self, lines):
-        owners = [number for number, piece in enumerate(self.pieces) for _ in piece.split("\n")]
-        return {owners[line - 1] for line in lines}
+        owners = [number for number, piece in enumerate(self.pieces) for _ in range(piece.count("\n") + 2)]
+        return {owners[line - 1 - self.head.count("\n")] for line in lines}
+
+
+def scruffed(statement, rng):
+    is_plain = statement.needs_report is not None
+    text, helper = scruffy(statement.text, rng, is_plain), scruffy(statement.helper, rng, is_plain)
+    return dataclasses.replace(statement, text=text, helper=helper)
+
+
+def neat(statement):
+    return ast.unparse(ast.parse(statement.text))
 
 
 def with_callers_of_get(statements, reported):
-    if not any(statements[number].text.startswith("def get(") for number in reported):
+    if not any(neat(statements[number]).startswith("def get(") for number in reported):
         return reported
-    return reported | {number for number, statement in enumerate(statements) if re.search(r"\bget\(", statement.text)}
+    return reported | {number for number, statement in enumerate(statements) if re.search(r"\bget\(", neat(statement))}
 
 
 def check_reports(statements, edited, reported, tally):
@@ -72,7 +98,7 @@ def check_reports(statements, edited, reported, tally):
 def compare(statements, edited, reported, old, new, tally):
     # A write that was reported lands in another cell until a person mends it, so both runs leave it out.
     def without_reported_writes(script):
-        return [Statement("") if at in reported and "] = 'p'" in each.text else each for at, each in enumerate(script)]
+        return [Statement("") if at in reported and "] = 'p'" in neat(each) else each for at, each in enumerate(script)]
 
     before = run(without_reported_writes(statements), old)
     after = run(without_reported_writes(edited), new)
@@ -105,8 +131,10 @@ def play(seed, has_repeat):
     scripts = []
     for n in range(SCRIPTS_PER_ROUND):
         statements = Writer(old, new, paths, has_rates, f"tools{n}", seed).statements
-        script = File(f"s{n}.py", [statement.text for statement in statements])
-        scripts.append((statements, script, File(f"tools{n}.py", [statement.helper for statement in statements])))
+        statements = [scruffed(statement, rng) for statement in statements] if n % 3 == 0 else statements
+        script = File(f"s{n}.py", [statement.text for statement in statements], rng)
+        tools = File(f"tools{n}.py", [statement.helper for statement in statements], rng)
+        scripts.append((statements, script, tools))
     if has_rates:
         undecided = renumber(old, new, "--out", "undecided", "s0.py", "tools0.py")
         assert undecided.returncode == 2 and "several tables" in undecided.stderr, (seed, undecided)
