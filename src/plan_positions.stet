@@ -7,7 +7,7 @@ fn Planner.index(edit self, node: Node, base: StepId, position: StepId) {
       match shape {
         :nothing => {}
         :number(literal) => @move_index(node, literal, row)
-        else => if @moved_layout(node, row) is not none { @report(node, :computed) }
+        else => if @moved_layout(node, row) is not none { @draft.report(node.step, :computed) }
       }
     }
   }
@@ -16,15 +16,15 @@ fn Planner.index(edit self, node: Node, base: StepId, position: StepId) {
 fn Planner.move_index(edit self, node: Node, literal: StepId, row: Shape) {
   index = @number(literal).value
   reach = if index < 0 { none } else { index.checked_add(1) }
-  layout = @moved_layout(node, row, reach) else return @keep(literal)
+  layout = @moved_layout(node, row, reach) else return @draft.keep(literal)
   moved = layout.new_index(index) catch obstacle {
-    @report(node, :obstacle(obstacle))
-    @keep(literal)
+    @draft.report(node.step, :obstacle(obstacle))
+    @draft.keep(literal)
     return
   }
 
   column = layout.before[index.floor_mod(layout.before.size)]
-  _ = @propose(node, [@renumber(node, literal, moved, [column])])
+  _ = @draft.propose(node.step, [@renumber(node, literal, moved, [column])])
 }
 
 fn Planner.number(self, literal: StepId) -> steps.Number {

@@ -39,23 +39,23 @@ fn Planner.bounds(self, node: Node, slicing: Slicing) -> Bounds {
 }
 
 fn Planner.keep_slice(edit self, node: Node, slicing: Slicing) {
-  @keep(node.step)
+  @draft.keep(node.step)
   for bound in [slicing.start, slicing.stop] {
     step = bound else continue
     for shape in @flow.operand(node, step) {
-      if shape is :number(literal) { @keep(literal) }
+      if shape is :number(literal) { @draft.keep(literal) }
     }
   }
 }
 
 fn Planner.move_slice(edit self, node: Node, slicing: Slicing, layout: Layout) -> Bool {
   wishes = @slice_wishes(node, slicing, layout) catch reason {
-    @report(node, reason)
+    @draft.report(node.step, reason)
     @keep_slice(node, slicing)
     return false
   }
 
-  @propose(node, wishes)
+  @draft.propose(node.step, wishes)
 }
 
 fn Planner.slice_wishes(self, node: Node, slicing: Slicing, layout: Layout) -> List<Wish> {

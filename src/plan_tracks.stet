@@ -45,8 +45,8 @@ fn Planner.moved_layout(
       Frozen.of(layout.joined(Layout.filler(1)))
     :extended(_, step) | :lost(step) => {
       place = @flow.place(step)
-      is_explained = @reported.has(step) and place == @flow.place(node.step)
-      if not is_explained { @report(node, :lost_at(place)) }
+      is_explained = @draft.has_reported(step) and place == @flow.place(node.step)
+      if not is_explained { @draft.report(node.step, :lost_at(place)) }
       none
     }
   }
@@ -57,7 +57,7 @@ fn Planner.parsed(edit self, node: Node) -> Track {
   if readings.any(reading => @raw_uses.has(reading)) { return :lost(node.step) }
   if not readings.any(reading => @client.chosen.has(reading)) { return :same(none) }
   if @before.separator != @after.separator and @after.names.size > 1 {
-    @report(node, :new_separator(@before.separator, @after.separator))
+    @draft.report(node.step, :new_separator(@before.separator, @after.separator))
   }
 
   if readings.any(reading => @client.left_out.has(reading)) { :lost(node.step) } else { @whole_row }
@@ -104,7 +104,7 @@ fn common_track(node: Node, tracks: [Track]) -> Track {
 fn Planner.measure(edit self, node: Node, measured: StepId) {
   for shape in @flow.operand(node, measured) {
     if @moved_layout(node, shape) is some(layout) and layout.before.size != layout.after.size {
-      @report(node, :new_length(layout.before.size, layout.after.size))
+      @draft.report(node.step, :new_length(layout.before.size, layout.after.size))
     }
   }
 }

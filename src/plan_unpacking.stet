@@ -9,7 +9,7 @@ fn Planner.unpack(edit self, node: Node, pattern: Pattern) -> Track {
     if @moved_layout(node, shape) is some(layout) {
       tracks.push(@rearrange(node, pattern, layout))
     } else {
-      @keep(node.step)
+      @draft.keep(node.step)
       tracks.push(if @track(shape) is :same(_) { :same(none) } else { :lost(node.step) })
     }
   }
@@ -36,7 +36,9 @@ fn Planner.rearrange(edit self, node: Node, pattern: Pattern, layout: Layout) ->
     [@targets_edit(node, pattern, arrangement.order)]
   }
 
-  if not @propose(node, [Wish { site: node.step, use: node.step, edits, columns: layout.before }]) {
+  if not @draft.propose(node.step, [
+    Wish { site: node.step, use: node.step, edits, columns: layout.before },
+  ]) {
     return :lost(node.step)
   }
 
@@ -44,8 +46,8 @@ fn Planner.rearrange(edit self, node: Node, pattern: Pattern, layout: Layout) ->
 }
 
 fn Planner.leave_unpacking(edit self, node: Node, take concern: Concern) -> Track {
-  @report(node, concern)
-  @keep(node.step)
+  @draft.report(node.step, concern)
+  @draft.keep(node.step)
   :lost(node.step)
 }
 

@@ -2,11 +2,12 @@
 // the user.
 import ./blind_spots
 import ./concern
+import ./draft { Wish }
 import ./flow { Flow, one_line }
 import ./header { Header }
 import ./inputs
 import ./patch
-import ./plan { Wish }
+import ./plan
 import ./steps { Python, Script, StepId }
 
 // What the user says about where the client's rows come from.
