@@ -55,7 +55,10 @@ pub fn Layout.new_index(self, index: Int) -> Int {
   }
 
   claim if succeeds { (result < 0) == (index < 0) }
-  claim if name_at(@before, index) is some(name) and not @after.has(name) { fails :removed(_) }
+  claim if name_at(@before, index) is some(name) and not @after.has(name) {
+    fails :removed(missing) and missing == name
+  }
+
   claim succeeds
     == (-@before.size <= index < @before.size
       and @moves[if index < 0 { @before.size + index } else { index }] is not none)

@@ -9,7 +9,7 @@ import ./draft { Draft, Plan, Wish }
 import ./flow { Flow, Node, Shape }
 import ./header { Header }
 import ./inputs { Inputs, Reading }
-import ./layout { Layout, Obstacle }
+import ./layout { Layout, Obstacle, name_at }
 import ./patch { Edit, Span }
 import ./raw_text
 import ./slices { Bounds, bound_text }

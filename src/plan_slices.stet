@@ -32,8 +32,8 @@ fn size_of(bounds: Bounds?, row_size: Size?) -> Size? { (try bounds).positions(t
 
 fn Planner.bounds(self, node: Node, slicing: Slicing) -> Bounds {
   Bounds {
-    start: @bound_literal(node, slicing.start).map(literal => @number(literal).value),
-    stop: @bound_literal(node, slicing.stop).map(literal => @number(literal).value),
+    start: @bound_literal(node, slicing.start).map(literal => literal.number.value),
+    stop: @bound_literal(node, slicing.stop).map(literal => literal.number.value),
     stride: slicing.stride else fail Concern.computed,
   }
 }
@@ -83,8 +83,8 @@ fn Planner.slice_wishes(self, node: Node, slicing: Slicing, layout: Layout) -> L
   for pair in [(start, moved.start), (stop, moved.stop)] {
     match pair {
       (none, none) => {}
-      (some(literal), some(value)) if (value < 0) == (@number(literal).value < 0) =>
-        wishes.push(@renumber(node, literal, value, columns))
+      (some(literal), some(value)) if (value < 0) == (literal.number.value < 0) =>
+        wishes.push(renumber(node.step, literal, value, columns))
       else => fail Concern.new_form(columns)
     }
   }
@@ -93,9 +93,9 @@ fn Planner.slice_wishes(self, node: Node, slicing: Slicing, layout: Layout) -> L
 }
 
 // Returns the one literal that a bound can be, or none if the bound is left out.
-fn Planner.bound_literal(self, node: Node, bound: StepId?) -> StepId? {
+fn Planner.bound_literal(self, node: Node, bound: StepId?) -> Literal? {
   match @flow.operand(node, try bound) {
-    [:number(literal)] => literal
+    [:number(site)] => @literal(site)
     else => fail Concern.computed
   }
 }
