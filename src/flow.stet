@@ -65,6 +65,8 @@ pub type Flow {
 }
 
 pub fn Flow.of(scripts: [Script], row_names: [Text] = []) -> Flow {
+  claim result.scripts == scripts
+
   var flow = Flow { scripts, program: Frozen.of(Python.lower(scripts, row_names)) }
   for id, step in flow.program.steps { flow.steps_by_scope.get_or_insert(step.scope, []).push(id) }
   for scope in 0..scripts.size { flow.start(scope, 0) }

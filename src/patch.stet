@@ -15,12 +15,17 @@ spec fn edited(source: [u8], edits: [Edit]) -> [u8] {
   edited(source, earlier) + (source.slice(reach(earlier), last.span.start) else []) + last.text
 }
 
+// The source with each edit's text in place of its span.
+pub spec fn patched(source: [u8], edits: [Edit]) -> [u8] {
+  edited(source, edits) + (source.slice(reach(edits), source.size) else [])
+}
+
 pub fn apply(source: [u8], edits: [Edit]) -> List<u8> {
   require edits.all(change => change.span.end <= source.size)
   require every i in 1..edits.size { edits[i - 1].span.end <= edits[i].span.start }
 
   // Every byte outside the edits is kept, in order.
-  claim result == edited(source, edits) + source[reach(edits)..]
+  claim result == patched(source, edits)
   claim if edits.is_empty() { result == source }
 
   var out = List<u8>(), copied = 0

@@ -1,12 +1,12 @@
 // The whole job: takes scripts and two headers, and returns the edited scripts and what to tell
 // the user.
 import ./blind_spots
-import ./concern
-import ./draft { Wish }
+import ./concern { Concern }
+import ./draft { Plan, Wish }
 import ./flow { Flow, one_line }
 import ./header { Header }
 import ./inputs
-import ./patch
+import ./patch { Edit }
 import ./plan
 import ./steps { Python, Script, StepId }
 
@@ -27,20 +27,51 @@ pub data Outcome {
 pub fn run(scripts: [Script], before: Header, after: Header, hints: Hints) -> Outcome {
   // Identical headers leave the scripts unchanged, byte for byte.
   claim if before == after { succeeds and result.scripts == scripts }
+  claim if before != after and succeeds { last rewrite returned outcome and result == outcome }
 
   if before == after { return Outcome { scripts } }
   rewrite(scripts, before, after, hints)
 }
 
 fn rewrite(scripts: [Script], before: Header, after: Header, hints: Hints) -> Outcome {
+  // What's returned is the plan for these headers, carried out on these scripts.
+  claim if succeeds {
+    last plan.make(_, from, to, _) returned planned
+      and from == before
+      and to == after
+      and last carry_out(followed, given, _, _) returned outcome
+      and followed.scripts == scripts
+      and identical(given, planned)
+      and result == outcome
+  }
+
   flow = Flow.of(scripts, hints.row_names)
   client = inputs.choose(flow, before.separator, hints.inputs)
   planned = plan.make(flow, before, after, client)
-  unseen = blind_spots.find(flow, before, after, client)
-  var concerns = (planned.concerns + unseen).map(((step, reason)) => {
-    remark(flow, step, "{flow.quote(step)}: {reason.message()}")
-  })
+  carry_out(flow, planned, blind_spots.find(flow, before, after, client), client.descriptions)
+}
 
+fn carry_out(
+  flow: Flow,
+  planned: Plan,
+  unseen: [(StepId, Concern)],
+  take client_files: List<Text>,
+) -> Outcome {
+  // Each script is its original, with the plan's edits and no others.
+  claim result.scripts.size == flow.scripts.size
+  claim every number, script in result.scripts {
+    script.name == flow.scripts[number].name
+      and script.source
+        == patch.patched(flow.scripts[number].source, edits_in(flow, number, planned))
+  }
+
+  // Every concern is listed at its own line.
+  claim every (step, reason) in planned.concerns + unseen {
+    lists(result.concerns, concern_remark(flow, step, reason))
+  }
+
+  var concerns =
+    (planned.concerns + unseen).map(((step, reason)) => concern_remark(flow, step, reason))
   for script, problem in flow.program.unreadable {
     text = "Python can't read this script, so none of it was checked: {problem.reason}"
     concerns.push(Remark { script, line: problem.line, offset: 0, text })
@@ -51,22 +82,60 @@ fn rewrite(scripts: [Script], before: Header, after: Header, hints: Hints) -> Ou
     concerns.push(Remark { script, line: 1, offset: 0, text })
   }
 
-  concerns.sort()
-  concerns.dedup_by(each => (each.script, each.line, copy each.text))
   Outcome {
-    scripts: List.filled_by(scripts.size, number => edited(flow, number, planned.changes)),
-    client_files: client.descriptions,
+    scripts: edited_scripts(flow, planned),
+    client_files,
     changes: planned.changes.map(change => describe(flow, change)).sorted(),
-    concerns,
+    concerns: without_repeats(concerns.sorted()),
   }
 }
 
-fn edited(flow: Flow, number: Size, changes: [Wish]) -> Script {
-  script = flow.scripts[number]
-  edits = changes
-    .filter(change => flow.script_of(change.site) == number)
-    .flat_map(change => change.edits)
-    .sorted_by(each => each.span.start)
+fn edited_scripts(flow: Flow, planned: Plan) -> List<Script> {
+  var scripts = List<Script>()
+  for number, script in flow.scripts {
+    scripts.push(edited(script, edits_in(flow, number, planned)))
+  }
+
+  scripts
+}
+
+fn edits_in(flow: Flow, script: Size, planned: Plan) -> List<Edit> {
+  // Each edit that a use asked for is made in its own script.
+  claim every wish in planned.asked {
+    if flow.script_of(wish.site) == script {
+      every each in wish.edits { result.has(each) }
+    }
+  }
+
+  // Each edit is for a site whose uses all asked for it.
+  claim every each in result {
+    any wish in planned.asked {
+      flow.script_of(wish.site) == script
+        and wish.edits.has(each)
+        and every other in planned.asked { other.site != wish.site or other.edits == wish.edits }
+    }
+  }
+
+  var edits = List<Edit>()
+  for at, change in planned.changes {
+    invariant every done in planned.changes[..at] {
+      if flow.script_of(done.site) == script {
+        every each in done.edits { edits.has(each) }
+      }
+    }
+
+    invariant every each in edits {
+      any done in planned.changes { flow.script_of(done.site) == script and done.edits.has(each) }
+    }
+
+    if flow.script_of(change.site) == script { edits.extend(change.edits) }
+  }
+
+  edits.sorted_by(each => each.span.start)
+}
+
+fn edited(script: Script, edits: [Edit]) -> Script {
+  claim result.name == script.name and result.source == patch.patched(script.source, edits)
 
   source = patch.apply(script.source, edits)
   if not edits.is_empty() and Python.check(source) is not none {
@@ -74,6 +143,27 @@ fn edited(flow: Flow, number: Size, changes: [Wish]) -> Script {
   }
 
   Script { name: script.name, source }
+}
+
+// Remarks that only differ in where they are on a line read the same.
+spec fn lists(remarks: [Remark], wanted: Remark) -> Bool {
+  any each in remarks {
+    each.script == wanted.script and each.line == wanted.line and each.text == wanted.text
+  }
+}
+
+fn without_repeats(take remarks: List<Remark>) -> List<Remark> {
+  claim every each in old remarks { lists(result, each) }
+
+  remarks.dedup_by(each => (each.script, each.line, copy each.text))
+  remarks
+}
+
+fn concern_remark(flow: Flow, step: StepId, reason: Concern) -> Remark {
+  claim result.script == flow.script_of(step) and result.line == flow.step(step).line
+  claim result.text.ends_with(reason.message())
+
+  remark(flow, step, "{flow.quote(step)}: {reason.message()}")
 }
 
 fn remark(flow: Flow, id: StepId, take text: Text) -> Remark {
@@ -88,7 +178,7 @@ fn describe(flow: Flow, change: Wish) -> Remark {
 
   shown = if is_inside { change.use } else { change.site }
   span = flow.step(shown).span
-  edits = change.edits.map(each => patch.Edit {
+  edits = change.edits.map(each => Edit {
     span: patch.Span { start: each.span.start - span.start, end: each.span.end - span.start },
     text: each.text,
   })
