@@ -51,11 +51,23 @@ fn read_scripts(files: [cli.File]) -> List<Script> {
   scripts
 }
 
+fn destination(folder: Path, script: Script) -> Path { "{folder}/{script.name}" }
+
+spec fn is_known_apart(path: Path, original: Path) -> Bool {
+  io.is_same_file(path, original) returned false
+}
+
 // A script that was edited in place would be shifted again by a second run.
 fn refuse_overwriting(folder: Path, scripts: [Script], originals: [cli.File]) {
+  claim if succeeds {
+    every script in scripts {
+      every original in originals { is_known_apart(destination(folder, script), original.path()) }
+    }
+  }
+
   for script in scripts {
     for original in originals {
-      is_original = io.is_same_file("{folder}/{script.name}", original.path()) catch e {
+      is_original = io.is_same_file(destination(folder, script), original.path()) catch e {
         fail Failure.write_failed("{e}")
       }
 
@@ -67,11 +79,28 @@ fn refuse_overwriting(folder: Path, scripts: [Script], originals: [cli.File]) {
 }
 
 fn save(folder: Path, scripts: [Script], originals: [cli.File]) {
+  // Nothing is saved at a path that hasn't been found to be apart from every original.
+  claim before io.save(target, _, _) {
+    every original in originals { is_known_apart(target, original.path()) }
+  }
+
+  claim before io.save(target, saved, _) {
+    any script in scripts {
+      target == destination(folder, script) and saved == script.source
+    }
+  }
+
+  claim if succeeds {
+    every script in scripts {
+      io.save(destination(folder, script), script.source, _) returned _
+    }
+  }
+
   refuse_overwriting(folder, scripts, originals)
   {
     io.make_folders(folder)
     for at, script in scripts {
-      path: Path = "{folder}/{script.name}"
+      path = destination(folder, script)
       io.save(path, script.source)
       file_details.chmod(path, file_details.metadata_of(io.open(originals[at].path())).mode & 0o777)
     }
@@ -84,6 +113,17 @@ fn save(folder: Path, scripts: [Script], originals: [cli.File]) {
 fn run(options: Options) -> Bool {
   // Without --out, no script is saved.
   claim if options.out is none { io.save never called }
+
+  // The outcome is what's saved and printed, and it alone says whether anything needs attention.
+  claim if succeeds {
+    last update.run returned made
+      and io.printed() == report.text(made).bytes
+      and result == (made.concerns.size > 0)
+      and (options.out is none or (last save(_, saved, _) returned _ and saved == made.scripts))
+  }
+
+  claim before save(_, _, originals) { identical(originals, options.scripts) }
+  claim never uses io.save except [save]
 
   before = read_header("--old", options.before)
   after = read_header("--new", options.after)
@@ -102,6 +142,8 @@ fn run(options: Options) -> Bool {
 }
 
 fn main() -> u8 {
+  claim if run returned true { result == 1 }
+
   options = cli.read<Options>("renumber") catch e { return cli.report(e) }
   needs_attention = run(options) catch failure {
     (code, message) = match failure {

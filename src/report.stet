@@ -4,18 +4,31 @@ import ./inputs
 import ./update { Outcome, Remark }
 
 pub fn text(outcome: Outcome) -> Text {
-  lines = section("Taken as the client's file:", outcome.client_files)
-    + section("Rewritten:", outcome.changes.map(remark => located(outcome, remark)))
-    + section("Needs attention:", outcome.concerns.map(remark => located(outcome, remark)))
+  // Every concern is in the report.
+  claim every remark in outcome.concerns { result.contains(entry(located(outcome, remark))) }
 
-  summary = "{outcome.changes.size} rewritten, {outcome.concerns.size} to look at\n"
-  lines.map(line => "{printf.replace_control_chars(line)}\n").join("") + summary
+  var report = section("Taken as the client's file:", outcome.client_files)
+  report.add(section("Rewritten:", outcome.changes.map(remark => located(outcome, remark))))
+  report.add(section("Needs attention:", outcome.concerns.map(remark => located(outcome, remark))))
+  report.add("{outcome.changes.size} rewritten, {outcome.concerns.size} to look at\n")
+  report
 }
 
-fn section(title: Str, entries: [Text]) -> List<Text> {
-  if entries.is_empty() { return [] }
-  [Text(title)] + entries.map(entry => "  {entry}") + [""]
+fn section(title: Str, lines: [Text]) -> Text {
+  claim every line in lines { result.contains(entry(line)) }
+
+  if lines.is_empty() { return "" }
+  var text = "{title}\n"
+  for at, line in lines {
+    invariant every done in lines[..at] { text.contains(entry(done)) }
+
+    text.add(entry(line))
+  }
+
+  text + "\n"
 }
+
+fn entry(line: Str) -> Text { "  {printf.replace_control_chars(line)}\n" }
 
 fn located(outcome: Outcome, remark: Remark) -> Text {
   "{outcome.scripts[remark.script].name}:{remark.line}: {remark.text}"
