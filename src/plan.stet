@@ -12,7 +12,8 @@ import ./inputs { Inputs, Reading }
 import ./layout { Layout, Obstacle, name_at }
 import ./patch { Edit, Span }
 import ./raw_text
-import ./slices { Bounds, bound_text }
+import ./slice_text { Written }
+import ./slices { Bounds }
 import ./steps { Literals, Pattern, Slicing, StepId }
 import ./unpacking
 

@@ -63,14 +63,8 @@ fn Planner.slice_wishes(self, node: Node, slicing: Slicing, layout: Layout) -> L
   pieces = slices.move(layout, bounds) catch obstacle { fail Concern.obstacle(obstacle) }
   columns = slices.names_in(layout.before, [bounds])
   if slicing.literals is some(literals) {
-    edits: List<Edit> = if pieces == [bounds] {
-      []
-    } else {
-      [first, ..] = pieces else panic("a moved slice has at least one piece")
-      text = @restated(node, slicing, literals, bounds, first)
-      [@slice_edit(node, slicing, text, pieces[1..], columns)]
-    }
-
+    written = @written(node, slicing, literals, bounds)
+    edits = written.edits(pieces) else fail Concern.new_form(columns)
     return [Wish { site: node.step, use: node.step, edits, columns }]
   }
 
@@ -100,49 +94,13 @@ fn Planner.bound_literal(self, node: Node, bound: StepId?) -> Literal? {
   }
 }
 
-// What goes between the brackets, with the spacing and whichever bounds needn't change.
-fn Planner.restated(
+fn Planner.written(
   self,
   node: Node,
   slicing: Slicing,
   literals: Literals,
-  was: Bounds,
-  now: Bounds,
-) -> List<u8> {
-  require now.stride == was.stride or now.stride == 1
-
+  bounds: Bounds,
+) -> Written {
   source = @flow.scripts[@flow.script_of(node.step)].source
-  Literals { start, stop } = literals
-  concat([
-    if now.start == was.start {
-      source[start.start..start.end]
-    } else {
-      bound_text(now.start).bytes
-    },
-    source[start.end..stop.start],
-    if now.stop == was.stop { source[stop.start..stop.end] } else { bound_text(now.stop).bytes },
-    if now.stride == was.stride { source[stop.end..slicing.bounds.end] } else { [] },
-  ])
-}
-
-// The first piece is written in place, and any others are added after it.
-fn Planner.slice_edit(
-  self,
-  node: Node,
-  slicing: Slicing,
-  take first: List<u8>,
-  others: [Bounds],
-  columns: [Text],
-) -> Edit {
-  if others.is_empty() { return Edit { span: slicing.bounds, text: first } }
-  span = @flow.step(node.step).span
-  row = @flow.source(node.step, slicing.name else fail Concern.new_form(columns))
-  joined = concat([
-    @flow.source(node.step, Span { start: span.start, end: slicing.bounds.start }),
-    first,
-    @flow.source(node.step, Span { start: slicing.bounds.end, end: span.end }),
-    others.flat_map(piece => concat([" + ", row, "[{piece.text()}]"])),
-  ])
-
-  Edit { span, text: if slicing.stands_alone { joined } else { concat(["(", joined, ")"]) } }
+  Written { source, span: @flow.step(node.step).span, slicing, literals, bounds }
 }

@@ -92,13 +92,3 @@ fn runs(positions: [Size]) -> List<Bounds> {
 
   pieces
 }
-
-// What goes between the brackets.
-pub fn Bounds.text(self) -> Text {
-  stride = if @stride == 1 { "" } else { ":{@stride}" }
-  "{bound_text(@start)}:{bound_text(@stop)}{stride}"
-}
-
-pub fn bound_text(bound: Int?) -> Text {
-  if bound is some(at) { "{at}" } else { "" }
-}

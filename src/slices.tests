@@ -1,5 +1,15 @@
 import ./letters { layout }
 
+// What goes between the brackets.
+fn Bounds.text(self) -> Text {
+  stride = if @stride == 1 { "" } else { ":{@stride}" }
+  "{bound_text(@start)}:{bound_text(@stop)}{stride}"
+}
+
+fn bound_text(bound: Int?) -> Text {
+  if bound is some(at) { "{at}" } else { "" }
+}
+
 fn moved(before: Str, after: Str, start: Int?, stop: Int?, stride: Stride = 1) -> Text {
   move(layout(before, after), Bounds { start, stop, stride }).map(piece => piece.text()).join(" + ")
 }

@@ -1,0 +1,99 @@
+// Writes a moved slice, and keeps as much of its old text as it can.
+import ./patch { Edit, Span }
+import ./slices { Bounds }
+import ./steps { Literals, Slicing }
+
+// A slice whose bounds are literals or left out. `span` is all of it, in the script `source`.
+pub data Written {
+  source: [u8],
+  span: Span,
+  slicing: read Slicing,
+  literals: Literals,
+  bounds: Bounds,
+}
+
+spec fn Written.between(self, start: Int, end: Int) -> [u8] { @source.slice(start, end) else [] }
+
+spec fn spelled(bound: Int?) -> [u8] {
+  if bound is some(at) { signed_decimal(at) } else { [] }
+}
+
+// What's between the brackets once it has these bounds. A stride either stays or becomes 1.
+spec fn Written.respelled(self, now: Bounds) -> [u8] {
+  Literals { start, stop } = @literals
+  (if now.start == @bounds.start { @between(start.start, start.end) } else { spelled(now.start) })
+    + @between(start.end, stop.start)
+    + (if now.stop == @bounds.stop { @between(stop.start, stop.end) } else { spelled(now.stop) })
+    + (if now.stride == @bounds.stride { @between(stop.end, @slicing.bounds.end) } else { [] })
+}
+
+spec fn addition(row: [u8], piece: Bounds) -> [u8] {
+  " + ".bytes + row + "[".bytes + spelled(piece.start) + ":".bytes + spelled(piece.stop) + "]".bytes
+}
+
+// Whether these edits turn the slice into the sum of these pieces.
+pub spec fn Written.becomes(self, edits: [Edit], pieces: [Bounds]) -> Bool {
+  if edits.is_empty() { return pieces == [@bounds] }
+  first = pieces.first() else return false
+  if edits.size > 1 or (first.stride != @bounds.stride and first.stride != 1) { return false }
+  Edit { span, text } = edits[0]
+  if pieces.size == 1 { return span == @slicing.bounds and text == @respelled(first) }
+  name = @slicing.name else return false
+  sum = @between(@span.start, @slicing.bounds.start)
+    + @respelled(first)
+    + @between(@slicing.bounds.end, @span.end)
+    + pieces[1..].flat_map(piece => addition(@between(name.start, name.end), piece))
+
+  span == @span
+    and pieces[1..].all(piece => piece.stride == 1)
+    and text == if @slicing.stands_alone { sum } else { "(".bytes + sum + ")".bytes }
+}
+
+// The first piece is written in place, and any others are added after it. That takes a row whose
+// name can be repeated.
+pub fn Written.edits(self, pieces: [Bounds]) -> List<Edit>? {
+  require pieces.size > 0
+  require pieces[0].stride == @bounds.stride or pieces[0].stride == 1
+  require pieces[1..].all(piece => piece.stride == 1)
+  claim (result is none) == (pieces.size > 1 and @slicing.name is none)
+  claim if result is some(edits) { @becomes(edits, pieces) }
+
+  if pieces == [@bounds] { return [] }
+  first = @inside(pieces[0])
+  if pieces.size == 1 { return [Edit { span: @slicing.bounds, text: first }] }
+  name = try @slicing.name
+  sum = @source[@span.start..@slicing.bounds.start]
+    + first
+    + @source[@slicing.bounds.end..@span.end]
+    + pieces[1..].flat_map(piece => added(@source[name.start..name.end], piece))
+
+  [Edit { span: @span, text: if @slicing.stands_alone { sum } else { concat(["(", sum, ")"]) } }]
+}
+
+fn Written.inside(self, now: Bounds) -> List<u8> {
+  claim result == @respelled(now)
+
+  Literals { start, stop } = @literals
+  var text = List<u8>()
+  text.extend(
+    if now.start == @bounds.start { @source[start.start..start.end] } else { digits(now.start) }
+  )
+  text.extend(@source[start.end..stop.start])
+  text.extend(
+    if now.stop == @bounds.stop { @source[stop.start..stop.end] } else { digits(now.stop) }
+  )
+  if now.stride == @bounds.stride { text.extend(@source[stop.end..@slicing.bounds.end]) }
+  text
+}
+
+fn added(row: [u8], piece: Bounds) -> List<u8> {
+  claim result == addition(row, piece)
+
+  concat([" + ", row, "[", digits(piece.start), ":", digits(piece.stop), "]"])
+}
+
+fn digits(bound: Int?) -> List<u8> {
+  claim result == spelled(bound)
+
+  if bound is some(at) { "{at}".into_bytes() } else { [] }
+}
