@@ -25,6 +25,9 @@ fn only_position(names: [Text], name: Str) -> Size? {
   try names.find_where(each => each == name)
 }
 
+// Whether it's known where an old position went.
+pub spec fn Layout.follows(self, from: Int) -> Bool { @moves.get(from) is some(some(_)) }
+
 // The layout of a whole row.
 pub fn Layout.between(before: [Text], after: [Text]) -> Layout {
   claim result.before == before and result.after == after
@@ -71,6 +74,7 @@ pub fn Layout.new_index(self, index: Int) -> Int {
 
 pub fn Layout.new_positions(self, positions: [Size]) -> List<Size> {
   require positions.all(from => from < @before.size)
+  claim succeeds == every from in positions { @follows(from) }
   claim if succeeds {
     every from in positions { @after.has(@before[from]) }
   }

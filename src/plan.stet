@@ -13,7 +13,7 @@ import ./layout { Layout, Obstacle, name_at }
 import ./patch { Edit, Span }
 import ./raw_text
 import ./slice_text { Written }
-import ./slices { Bounds }
+import ./slices { Bounds, Stride }
 import ./steps { Literals, Pattern, Slicing, StepId }
 import ./unpacking
 

@@ -6,7 +6,7 @@ fn Planner.index(edit self, node: Node, base: StepId, position: StepId) {
     for shape in @flow.operand(node, position) {
       match shape {
         :nothing => {}
-        :number(site) => @index_row(node, @literal(site), row)
+        :number(site) => @index_row(node, literal_at(@flow, site), row)
         else => if @moved_layout(node, row) is not none { @draft.report(node.step, :computed) }
       }
     }
@@ -63,8 +63,8 @@ fn move_index(edit draft: Draft, use: StepId, literal: Literal, layout: Layout) 
   _ = draft.propose(use, [renumber(use, literal, moved, [name])])
 }
 
-fn Planner.literal(self, site: StepId) -> Literal {
-  :number(number) = @flow.step(site).op else panic("a number's shape names a literal")
+fn literal_at(flow: Flow, site: StepId) -> Literal {
+  :number(number) = flow.step(site).op else panic("a number's shape names a literal")
   Literal { site, number }
 }
 

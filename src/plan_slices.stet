@@ -3,12 +3,19 @@
 part of plan
 
 fn Planner.slice(edit self, node: Node, slicing: Slicing) -> Track {
-  bounds = some(@bounds(node, slicing)) catch _ { none }  // It's reported where it matters.
+  flow = @flow
+  cut = cut_of(flow, node, slicing)
+  bounds = cut?.bounds()
   var tracks = List<Track>()
   for shape in @flow.operand(node, slicing.base) {
     if shape is :nothing { continue }
     if @moved_layout(node, shape, reach_of(bounds)) is some(layout) {
-      is_moved = @move_slice(node, slicing, layout)
+      if cut is none {
+        @draft.report(node.step, :computed)
+        @keep_slice(node, slicing)
+      }
+
+      is_moved = cut is some(known) and move_slice(edit @draft, known, layout)
       tracks.push(
         if is_moved { :same(size_of(bounds, layout.before.size)) } else { :lost(node.step) }
       )
@@ -30,12 +37,27 @@ fn reach_of(bounds: Bounds?) -> Int? {
 
 fn size_of(bounds: Bounds?, row_size: Size?) -> Size? { (try bounds).positions(try row_size).size }
 
-fn Planner.bounds(self, node: Node, slicing: Slicing) -> Bounds {
-  Bounds {
-    start: @bound_literal(node, slicing.start).map(literal => literal.number.value),
-    stop: @bound_literal(node, slicing.stop).map(literal => literal.number.value),
-    stride: slicing.stride else fail Concern.computed,
+// Returns none if a bound or the stride is worked out while the script runs.
+fn cut_of(flow: Flow, node: Node, slicing: Slicing) -> Cut? {
+  claim if result is some(made) and made.written is some(written) {
+    written.bounds == made.bounds()
   }
+
+  var cut = Cut {
+    use: node.step,
+    start: bound_literal(flow, node, slicing.start) catch _ { return none },
+    stop: bound_literal(flow, node, slicing.stop) catch _ { return none },
+    stride: try slicing.stride,
+    written: none,
+  }
+
+  if slicing.literals is some(literals) {
+    source = flow.scripts[flow.script_of(node.step)].source
+    span = flow.step(node.step).span
+    cut.written = Written { source, span, slicing, literals, bounds: cut.bounds() }
+  }
+
+  cut
 }
 
 fn Planner.keep_slice(edit self, node: Node, slicing: Slicing) {
@@ -48,59 +70,110 @@ fn Planner.keep_slice(edit self, node: Node, slicing: Slicing) {
   }
 }
 
-fn Planner.move_slice(edit self, node: Node, slicing: Slicing, layout: Layout) -> Bool {
-  wishes = @slice_wishes(node, slicing, layout) catch reason {
-    @draft.report(node.step, reason)
-    @keep_slice(node, slicing)
-    return false
-  }
-
-  @draft.propose(node.step, wishes)
-}
-
-fn Planner.slice_wishes(self, node: Node, slicing: Slicing, layout: Layout) -> List<Wish> {
-  bounds = @bounds(node, slicing)
-  pieces = slices.move(layout, bounds) catch obstacle { fail Concern.obstacle(obstacle) }
-  columns = slices.names_in(layout.before, [bounds])
-  if slicing.literals is some(literals) {
-    written = @written(node, slicing, literals, bounds)
-    edits = written.edits(pieces) else fail Concern.new_form(columns)
-    return [Wish { site: node.step, use: node.step, edits, columns }]
-  }
-
-  // A bound is a constant or has more around it, so only the numbers can change, and not the form.
-  [moved] = pieces else fail Concern.new_form(columns)
-  if moved.stride != bounds.stride { fail Concern.new_form(columns) }
-  start = @bound_literal(node, slicing.start)
-  stop = @bound_literal(node, slicing.stop)
-  var wishes = List<Wish>()
-  for pair in [(start, moved.start), (stop, moved.stop)] {
-    match pair {
-      (none, none) => {}
-      (some(literal), some(value)) if (value < 0) == (literal.number.value < 0) =>
-        wishes.push(renumber(node.step, literal, value, columns))
-      else => fail Concern.new_form(columns)
-    }
-  }
-
-  wishes
-}
-
 // Returns the one literal that a bound can be, or none if the bound is left out.
-fn Planner.bound_literal(self, node: Node, bound: StepId?) -> Literal? {
-  match @flow.operand(node, try bound) {
-    [:number(site)] => @literal(site)
+fn bound_literal(flow: Flow, node: Node, bound: StepId?) -> Literal? {
+  match flow.operand(node, try bound) {
+    [:number(site)] => literal_at(flow, site)
     else => fail Concern.computed
   }
 }
 
-fn Planner.written(
-  self,
-  node: Node,
-  slicing: Slicing,
-  literals: Literals,
-  bounds: Bounds,
-) -> Written {
-  source = @flow.scripts[@flow.script_of(node.step)].source
-  Written { source, span: @flow.step(node.step).span, slicing, literals, bounds }
+// A slice whose bounds are known. Unless it's `written` with bare literals, only its numbers can
+// change, and not its form.
+data Cut { use: StepId, start: Literal?, stop: Literal?, stride: Stride, written: Written? }
+
+fn Cut.bounds(self) -> Bounds {
+  Bounds { start: @start?.number.value, stop: @stop?.number.value, stride: @stride }
+}
+
+spec fn Cut.is_kept(self, draft: Draft) -> Bool {
+  draft.keeps(@use)
+    and (if @start is some(literal) { draft.keeps(literal.site) })
+    and (if @stop is some(literal) { draft.keeps(literal.site) })
+}
+
+// Whether these wishes turn the slice into the sum of these pieces.
+spec fn Cut.becomes(self, wishes: [Wish], pieces: [Bounds]) -> Bool {
+  if @written is some(written) {
+    return any wish in wishes { wish.site == @use and written.becomes(wish.edits, pieces) }
+  }
+
+  pieces.size == 1
+    and pieces[0].stride == @stride
+    and bound_becomes(@start, wishes, pieces[0].start)
+    and bound_becomes(@stop, wishes, pieces[0].stop)
+}
+
+spec fn bound_becomes(bound: Literal?, wishes: [Wish], value: Int?) -> Bool {
+  literal = bound else return value is none
+  value is not none and any wish in wishes {
+    wish.site == literal.site and value_after(literal, wish.edits) == value
+  }
+}
+
+fn move_slice(edit draft: Draft, cut: Cut, layout: Layout) -> Bool {
+  proved require if cut.written is some(written) { written.bounds == cut.bounds() }
+
+  // What's asked for gives the same columns, or else the slice stays and is reported.
+  claim if result {
+    slices.move(layout, cut.bounds()) returns pieces
+      and cut.becomes(draft.asked[(old draft.asked).size..], pieces)
+      and slices.names_in(layout.after, pieces) == slices.names_in(layout.before, [cut.bounds()])
+  } else {
+    draft.reports(cut.use) and cut.is_kept(draft)
+  }
+
+  claim if any at in cut.bounds().positions(layout.before.size) {
+    not layout.after.has(layout.before[at])
+  } {
+    not result
+  }
+
+  wishes = slice_wishes(cut, layout) catch reason {
+    draft.report(cut.use, reason)
+    keep_cut(edit draft, cut)
+    return false
+  }
+
+  if draft.propose(cut.use, wishes) { return true }
+  keep_cut(edit draft, cut)
+  false
+}
+
+fn keep_cut(edit draft: Draft, cut: Cut) {
+  claim cut.is_kept(draft) and draft.concerns == old draft.concerns
+
+  draft.keep(cut.use)
+  if cut.start is some(literal) { draft.keep(literal.site) }
+  if cut.stop is some(literal) { draft.keep(literal.site) }
+}
+
+fn slice_wishes(cut: Cut, layout: Layout) -> List<Wish> {
+  claim if succeeds {
+    slices.move(layout, cut.bounds()) returns pieces and cut.becomes(result, pieces)
+  }
+
+  pieces = slices.move(layout, cut.bounds()) catch obstacle { fail Concern.obstacle(obstacle) }
+  columns = slices.names_in(layout.before, [cut.bounds()])
+  if cut.written is some(written) {
+    edits = written.edits(pieces) else fail Concern.new_form(columns)
+    return [Wish { site: cut.use, use: cut.use, edits, columns }]
+  }
+
+  [moved] = pieces else fail Concern.new_form(columns)
+  if moved.stride != cut.stride { fail Concern.new_form(columns) }
+  bound_wishes(cut.use, cut.start, moved.start, columns)
+    + bound_wishes(cut.use, cut.stop, moved.stop, columns)
+}
+
+fn bound_wishes(use: StepId, bound: Literal?, moved: Int?, columns: [Text]) -> List<Wish> {
+  claim if succeeds { bound_becomes(bound, result, moved) }
+
+  match (bound, moved) {
+    (none, none) => []
+    (some(literal), some(value)) if (value < 0) == (literal.number.value < 0) => [
+      renumber(use, literal, value, columns),
+    ]
+    else => fail Concern.new_form(columns)
+  }
 }

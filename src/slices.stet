@@ -43,6 +43,9 @@ pub fn move(layout: Layout, bounds: Bounds) -> List<Bounds> {
     fails
   }
 
+  // Otherwise it's only refused for a name that's repeated.
+  claim succeeds == every at in bounds.positions(layout.before.size) { layout.follows(at) }
+
   wanted = layout.new_positions(bounds.positions(layout.before.size))
   pieces = if one_slice(bounds, wanted, layout.after.size) is some(one) {
     [one]
