@@ -106,6 +106,10 @@ pub fn Layout.difference(self) -> Difference {
 // `start..stop`, and where it begins.
 pub fn Layout.part(self, start: Size, stop: Size) -> (Layout, Size) {
   require start <= stop <= @before.size
+  claim if succeeds {
+    result.0.before == @before[start..stop]
+      and @after.slice(result.1, result.1 + result.0.after.size) == result.0.after[..]
+  }
 
   positions = @new_positions(List.filled_by(stop - start, offset => Size(start + offset)))
   (some(first), some(last)) = (positions.min(), positions.max())
