@@ -86,9 +86,11 @@ pub fn Flow.step(self, id: StepId) -> read steps.Step { @program.steps[id] }
 
 pub fn Flow.script_of(self, id: StepId) -> Size { @program.scopes[@step(id).scope].script }
 
+pub fn Flow.script_source(self, id: StepId) -> [u8] { @scripts[@script_of(id)].source }
+
 // The bytes of a span in the step's script.
 pub fn Flow.source(self, id: StepId, span: Span) -> [u8] {
-  @scripts[@script_of(id)].source[span.start..span.end]
+  @script_source(id)[span.start..span.end]
 }
 
 pub fn Flow.quote(self, id: StepId) -> Text {

@@ -52,7 +52,7 @@ fn cut_of(flow: Flow, node: Node, slicing: Slicing) -> Cut? {
   }
 
   if slicing.literals is some(literals) {
-    source = flow.scripts[flow.script_of(node.step)].source
+    source = flow.script_source(node.step)
     span = flow.step(node.step).span
     cut.written = Written { source, span, slicing, literals, bounds: cut.bounds() }
   }

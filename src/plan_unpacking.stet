@@ -3,11 +3,12 @@ part of plan
 
 // Returns the track of what the starred target is given, if there is one.
 fn Planner.unpack(edit self, node: Node, pattern: Pattern) -> Track {
+  flow = @flow
   var tracks = List<Track>()
   for shape in @flow.operand(node, pattern.source) {
     if shape is :nothing { continue }
     if @moved_layout(node, shape) is some(layout) {
-      tracks.push(@rearrange(node, pattern, layout))
+      tracks.push(rearrange(edit @draft, node.step, flow.script_source(node.step), pattern, layout))
     } else {
       @draft.keep(node.step)
       tracks.push(if @track(shape) is :same(_) { :same(none) } else { :lost(node.step) })
@@ -17,9 +18,29 @@ fn Planner.unpack(edit self, node: Node, pattern: Pattern) -> Track {
   common_track(node, tracks)
 }
 
-fn Planner.rearrange(edit self, node: Node, pattern: Pattern, layout: Layout) -> Track {
+spec fn is_left(draft: Draft, use: StepId, rest: Track) -> Bool {
+  draft.reports(use) and draft.keeps(use) and rest is :lost(_)
+}
+
+fn rearrange(
+  edit draft: Draft,
+  use: StepId,
+  source: [u8],
+  pattern: Pattern,
+  layout: Layout,
+) -> Track {
+  // What's asked for gives each target its column, or else the targets stay and are reported.
+  claim is_left(draft, use, result)
+    or (unpacking.arrange(layout, pattern.targets) returns arranged
+      and unpacking.serves_plain_targets(layout, pattern.targets, arranged.order)
+      and draft.asked.last() is some(wish)
+      and wish.site == use
+      and puts_in_order(source, pattern, wish.edits, arranged.order))
+
+  claim if unpacking.needs_removed(layout, pattern.targets) { is_left(draft, use, result) }
+
   arrangement = unpacking.arrange(layout, pattern.targets) catch e {
-    return @leave_unpacking(node, match e {
+    return leave_unpacking(edit draft, use, match e {
       Obstacle(obstacle) => :obstacle(obstacle)
       unpacking.Tangled(_) => :new_form(layout.before)
     })
@@ -27,44 +48,81 @@ fn Planner.rearrange(edit self, node: Node, pattern: Pattern, layout: Layout) ->
 
   is_unchanged = arrangement.order == List.filled_by(pattern.targets.size, at => some(Size(at)))
   if not (is_unchanged or pattern.is_movable) {
-    return @leave_unpacking(node, :new_form(layout.before))
+    return leave_unpacking(edit draft, use, :new_form(layout.before))
   }
 
   edits: List<Edit> = if is_unchanged {
     []
   } else {
-    [@targets_edit(node, pattern, arrangement.order)]
+    [targets_edit(source, pattern, arrangement.order)]
   }
 
-  if not @draft.propose(node.step, [
-    Wish { site: node.step, use: node.step, edits, columns: layout.before },
-  ]) {
-    return :lost(node.step)
+  if not draft.propose(use, [Wish { site: use, use, edits, columns: layout.before }]) {
+    return :lost(use)
   }
 
   track_of(arrangement.rest else return :same(none))
 }
 
-fn Planner.leave_unpacking(edit self, node: Node, take concern: Concern) -> Track {
-  @draft.report(node.step, concern)
-  @draft.keep(node.step)
-  :lost(node.step)
+fn leave_unpacking(edit draft: Draft, use: StepId, take concern: Concern) -> Track {
+  draft.report(use, concern)
+  draft.keep(use)
+  :lost(use)
+}
+
+// Whether these edits leave the targets in this order.
+spec fn puts_in_order(source: [u8], pattern: Pattern, edits: [Edit], order: [Size?]) -> Bool {
+  if edits.is_empty() {
+    return order.size == pattern.targets.size and every at, place in order { place == at }
+  }
+
+  edits.size == 1
+    and pattern.is_movable
+    and edits[0].span.start == pattern.spans.first()?.start
+    and edits[0].span.end == pattern.spans.last()?.end
+    and edits[0].text
+      == targets_text(source, pattern, order)
+        + if order.size == 1 and not pattern.has_final_comma { ",".bytes } else { [] }
+}
+
+spec fn targets_text(source: [u8], pattern: Pattern, order: [Size?]) -> [u8] {
+  place = order.last() else return []
+  at = order.size - 1
+  comma = if at >= pattern.spans.size {
+    ", ".bytes
+  } else if at > 0 {
+    source.slice(pattern.spans[at - 1].end, pattern.spans[at].start) else []
+  } else {
+    []
+  }
+
+  target = if place is some(number) and pattern.spans.get(number) is some(span) {
+    source.slice(span.start, span.end) else []
+  } else {
+    pattern.filler.bytes
+  }
+
+  targets_text(source, pattern, order[..at]) + comma + target
 }
 
 // The commas stay as they were, so a pattern that has several lines keeps them.
-fn Planner.targets_edit(self, node: Node, pattern: Pattern, order: [Size?]) -> Edit {
+fn targets_edit(source: [u8], pattern: Pattern, order: [Size?]) -> Edit {
+  claim if pattern.is_movable { puts_in_order(source, pattern, [result], order) }
+
   spans = pattern.spans
   var text = List<u8>()
   for at, place in order {
+    invariant text == targets_text(source, pattern, order[..at])
+
     if at >= spans.size {
       text.extend(", ")
     } else if at > 0 {
-      text.extend(@flow.source(node.step, Span { start: spans[at - 1].end, end: spans[at].start }))
+      text.extend(source[spans[at - 1].end..spans[at].start])
     }
 
     text.extend(
       if place is some(number) {
-        @flow.source(node.step, spans[number])
+        source[spans[number].start..spans[number].end]
       } else {
         pattern.filler.bytes
       }
