@@ -28,6 +28,11 @@ type Planner {
   visited: Set<Node> = Set(),
   tracks: Map<Node, Track> = Map(),
 }
+  // Whatever one use has asked for or reported is still there after the others.
+  claim every method {
+    (old @draft.asked).is_prefix_of(@draft.asked)
+      and (old @draft.concerns).is_prefix_of(@draft.concerns)
+  }
 
 pub fn make(flow: Flow, before: Header, after: Header, client: Inputs) -> Plan {
   whole_row = track_of(Layout.between(before.names, after.names))
