@@ -53,6 +53,38 @@ pub fn splits_at(flow: Flow, node: Node, separator: Char) -> Bool {
 // is. The rows that the user has declared by name are always selected.
 pub fn choose(flow: Flow, separator: Char, wanted: [Text]) -> Inputs {
   found = find_tables(flow, separator)
+  declared =
+    Set.of(found.map(table => table.reading.origin).filter(origin => is_declared(flow, origin)))
+  select(found, declared, wanted)
+}
+
+fn select(found: [Table], declared: Set<Node>, wanted: [Text]) -> Inputs {
+  // Nothing is guessed: with no word from the user, all of the tables have to be listed alike.
+  claim if wanted.is_empty() {
+    succeeds == every a in found {
+      every b in found { a.description == b.description }
+    }
+  }
+
+  // A table that the user didn't name is left out, and is only chosen if it shares its reader.
+  claim if succeeds {
+    every table in found {
+      if is_wanted(table, declared, wanted) {
+        result.chosen.has(table.reading)
+      } else {
+        result.left_out.has(table.reading)
+      }
+    }
+  }
+
+  claim if succeeds {
+    every reading in result.chosen {
+      any table in found {
+        table.reading == reading and is_wanted(table, declared, wanted)
+      }
+    }
+  }
+
   all = Set.of(found.map(table => table.description)).keys()
   if wanted.is_empty() and all.size > 1 { fail Problem.several(all) }
   for text in wanted {
@@ -61,7 +93,7 @@ pub fn choose(flow: Flow, separator: Char, wanted: [Text]) -> Inputs {
 
   var inputs = Inputs {}
   for table in found {
-    if is_declared(flow, table.reading.origin)
+    if declared.has(table.reading.origin)
         or wanted.is_empty()
         or wanted.any(text => table.description.contains(text)) {
       inputs.chosen.add(table.reading)
@@ -72,6 +104,12 @@ pub fn choose(flow: Flow, separator: Char, wanted: [Text]) -> Inputs {
   }
 
   inputs
+}
+
+spec fn is_wanted(table: Table, declared: Set<Node>, wanted: [Text]) -> Bool {
+  wanted.is_empty()
+    or declared.has(table.reading.origin)
+    or any text in wanted { table.description.contains(text) }
 }
 
 fn find_tables(flow: Flow, separator: Char) -> List<Table> {

@@ -53,6 +53,13 @@ fn Planner.moved_layout(
 }
 
 fn Planner.parsed(edit self, node: Node) -> Track {
+  // A reader's rows only get the new layout if it reads a chosen table, and none that's left out.
+  claim if result is not :same(_) | :lost(_) {
+    inputs.origins(@flow, node).any(origin => @client.chosen.has(Reading { reader: node, origin }))
+      and not inputs.origins(@flow, node)
+        .any(origin => @client.left_out.has(Reading { reader: node, origin }))
+  }
+
   readings = inputs.origins(@flow, node).map(origin => Reading { reader: node, origin })
   if readings.any(reading => @raw_uses.has(reading)) { return :lost(node.step) }
   if not readings.any(reading => @client.chosen.has(reading)) { return :same(none) }
