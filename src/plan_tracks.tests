@@ -58,3 +58,18 @@ test "a row's length is reported if it changes" {
   expect updated(reordered, "len(row)") == "len(row)"
   expect updated(grown, "row[len(row) - 1]") == "row[len(row) - 2]"
 }
+
+test "the sizes of the parts before a row add up" {
+  expect updated(grown, "x = row[:1] + [a, b] + row; x[3], x[4]")
+    == "x = row[:1] + [a, b] + row; x[3], x[5]"
+}
+
+test "a part that's changed in place has no known size" {
+  code = "start = row[:1]; start.append(a); x = start + row; x[2]"
+  expect updated(grown, code).starts_with("{code}\n! x[2]: it isn't known")
+}
+
+test "a row that's joined to one that grows can still be counted from its start" {
+  expect updated(grown, "x = row + more + [a]; x[4]") == "x = row + more + [a]; x[5]"
+  expect updated(grown, "x = row + (row + more); x[6]") == "x = row + (row + more); x[9]"
+}
