@@ -192,7 +192,15 @@ fn Flow.run(edit self, node: Node) -> List<Shape> {
     }
     :item(source) => @items_of(node, source)
     :index(base, position) => @value(node, base).flat_map(shape => @index(node, shape, position))
-    :slice(slicing) => @value(node, slicing.base).flat_map(shape => @slice(node, shape))
+    :slice(slicing) => {
+      // A number is left to the planner. A bound may also be a label, as in pandas.
+      for bound in [slicing.start, slicing.stop] {
+        step = bound else continue
+        _ = @use_whole(node, @value(node, step).filter(shape => shape is not :number(_)))
+      }
+
+      @value(node, slicing.base).flat_map(shape => @slice(node, shape))
+    }
     :function(scope) => @define(node, scope)
     :parameter(_) => []
     :call(call) => @value(node, call.callee).flat_map(callee => @call(node, callee, call))
