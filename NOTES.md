@@ -22,6 +22,7 @@ None.
 - A slice that has a constant for a bound, or a comment, parentheses or a spaced minus sign among its bounds, only has its numbers changed. If it needs another form, it's reported.
 - A slice or a starred target that holds a removed column is left and reported, and so is each later use of it.
 - New columns get `_` in an unpacking, or `_unused` if the script reads `_`. A target for a removed column is dropped only if its name starts with `_` and is never read, or if it's starred and never read.
+- An unpacking that needs a change is left and reported if it has comments or parentheses among its targets, as `(a), = row` does, or if their order matters.
 - A number or a helper that serves uses with different needs is left as it is, and the uses that need a change are reported.
 - A row that's appended to anywhere is only rewritten where it's counted from the start. One that's shifted in place anywhere isn't rewritten at all.
 - A string that equals a removed column's name is reported, and so is a change of separator.

@@ -60,15 +60,22 @@ Rows start at `csv.reader`, or where a file's line is split. They're followed th
 
 It reports removed columns, positions that are worked out at run time, uses of a whole row or its length, rows whose columns are shifted in place, and rows that go to code that it can't see. It assumes that every row has all of its header's columns, and that unseen code doesn't rearrange a row.
 
-Python's ast turns the scripts into steps (src/lowering), in a sandbox. The rest is Stet: src/flow.stet finds where rows go, and src/plan.stet decides each edit.
+Python's ast turns the scripts into steps (src/lowering), in a sandbox. The rest is Stet: src/flow.stet finds where rows go, src/plan.stet decides each edit, and src/draft.stet checks that the uses of one piece of text agree.
 
 ## What's proved
-- Given a row's layout, a new index reaches a column of the same name as the old one did, and counts from the same end. In a whole row, every name that each header has once is followed.
-- An index or a slice that reaches a column which the new layout lacks is given no new position.
+The proofs start from a use that has been found, the layout of its row, and where Python says that its text is. They end at the bytes that are saved and printed.
+
+- The digits that are written for an index reach a column of the same name as the old ones did, counted from the same end. Otherwise its number gets no edit, and the use is reported. In a whole row, every name that each header has once is followed.
+- The edit for a slice spells the bounds that passed the check below, and the edit for an unpacking writes its targets in the order that passed it. Otherwise they get no edit, and are reported. A starred target is followed with the columns that Python gives it.
+- An index, a slice with known bounds, or a target that's used is always reported and gets no edit if it reaches a column which the new layout lacks.
+- Every edit that a use asks for is saved in its script, and no other is. A number or a helper that any use needs as it is gets no edit. Every byte outside the edits is kept.
+- Every use that's reported is in the printed report and gives exit code 1, unless the output can't be written.
 - Identical headers return the scripts unchanged, byte for byte.
-- Applying edits keeps every byte outside them.
-- Without `--out`, no script is saved.
+- Without `--input`, the tables that were found are only accepted if they're all listed alike. With it, only those that it matches, or that `--row` names, are chosen. A reader's rows only get the new layout if it reads a chosen table, and none that's left out.
+- Without `--out`, no script is saved. With it, a script is only saved at a path that was first found not to be any of the originals. A link that's made between that check and the save isn't covered.
 
-**Checked on every run:** a moved slice gives the same column names in the same order, each plain target of a rearranged unpacking gets the column that it had, and an edited script still compiles.
+**Checked on every run:** a moved slice gives the same column names in the same order, each plain target of a rearranged unpacking gets the column that it had, a script's edits don't overlap, and an edited script still compiles. If one fails, the program stops before it saves anything.
 
-**Only tested:** finding the rows and their uses, which layout each use sees, which positions a Python slice covers, telling tables apart, recognizing a path that's written out again, the text of each edit, that a use which can't be moved is reported, reading the headers, and saving without overwriting an original. Beside the examples in the tests, test/same_results.py has Python run 3,000 generated scripts before and after, and compares the columns that they read.
+**Only tested:** finding the rows and their uses, which layout each use sees, that a number with another meaning is marked as needed, that a use which isn't followed or has a worked-out position is reported, that a slice or an unpacking isn't reported needlessly, where each piece of text is in its script, which positions a Python slice covers, telling tables apart, recognizing a path that's written out again, reading the headers, and the wording of the report.
+
+Beside the examples in the tests, test/same_results.py has Python run 3,300 generated scripts before and after, and compares the columns that each statement reads. They have helpers in a second script and uses of raw lines. Half have a second table, and a third have odd spacing and comments, which have to stay. For statements that only do what's followed, it requires exactly the right reports. For tangled ones, such as a row that's shifted in place, it only requires that nothing changes unreported, and that a fifth of the scripts have theirs edited with no report.

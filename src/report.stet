@@ -31,6 +31,8 @@ fn section(title: Str, lines: [Text]) -> Text {
 fn entry(line: Str) -> Text { "  {printf.replace_control_chars(line)}\n" }
 
 fn located(outcome: Outcome, remark: Remark) -> Text {
+  claim result.ends_with(remark.text)
+
   "{outcome.scripts[remark.script].name}:{remark.line}: {remark.text}"
 }
 
