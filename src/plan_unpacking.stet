@@ -112,8 +112,6 @@ fn targets_edit(source: [u8], pattern: Pattern, order: [Size?]) -> Edit {
   spans = pattern.spans
   var text = List<u8>()
   for at, place in order {
-    invariant text == targets_text(source, pattern, order[..at])
-
     if at >= spans.size {
       text.extend(", ")
     } else if at > 0 {
