@@ -73,3 +73,39 @@ test "a dataclass's default isn't taken for the only value" {
   expect updated(grown, code)
     .ends_with("row[At(1).net]: the position is worked out while the script runs")
 }
+
+test "a path that's passed through super() is another table" {
+  source = """
+    import csv
+    class Importer:
+      def __init__(self, path): self.path = path
+      def run(self): [r[3] for r in csv.reader(open(self.path))]
+    class Birch(Importer):
+      def __init__(self): super().__init__('birch.csv')
+    Importer('acme.csv').run(); Birch().run()
+    """
+
+  expect outcome(grown, [("a.py", source.bytes)]) fails :several(["'acme.csv'", "'birch.csv'"])
+}
+
+test "rows are followed through super(), __class__, __enter__ and functions that become methods" {
+  code = each(
+    "class A:\n def get(s): return row\nclass B(A):\n def get(s): super().get()[3]\nA().get()",
+    "class A: last = row\nA().__class__.last[3]",
+    "class A: last = row\nclass B:\n def __enter__(s): return A()\nwith B() as a: a.last[3]",
+    "class A: net = lambda s, r: r[3]\nA().net(row)",
+  )
+
+  expect updated(grown, code) == code.replace("3", "4")
+}
+
+test "rows are reported at a setter, __dict__, an unseen base and a class's own items()" {
+  code = each(
+    "class A:\n @property\n def r(s): pass\n @r.setter\n def r(s, r): r[3]\nA().r = row",
+    "class A: pass\na = A(); a.r = row; dump(a.__dict__)",
+    "class A(Model): pass\na = A(); a.r = row; a.save()",
+    "class A:\n def items(s, n=0): return rows\nA().items(1); [r[3] for r in A().items()]",
+  )
+
+  expect updated(grown, code).contains("uses the whole row")
+}
