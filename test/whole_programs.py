@@ -1,0 +1,81 @@
+#!/usr/bin/env python3
+"""Has Python judge the built program, $PROGRAM, on the small programs that programs.py lists.
+
+Each is run in a real folder, before and after acme.csv changes its columns. What it prints of birch.csv has to stay
+the same, whatever is reported. So does what it prints of acme.csv, unless the scripts are left alone and reported.
+
+An optional argument names one family of programs.
+"""
+import concurrent.futures
+import os
+import pathlib
+import subprocess
+import sys
+import tempfile
+
+from programs import FAMILIES, OLD
+from running import RATES, table
+
+HEAD = "import csv, io, sys\nfrom pathlib import Path\n"
+
+
+def printed(folder, script, header):
+    """Returns the lines about each file."""
+    (folder / "acme.csv").write_text(table(header))
+    (folder / "birch.csv").write_text(table(RATES))
+    result = subprocess.run([sys.executable, "-BS", script], cwd=folder, capture_output=True, text=True)
+    assert result.returncode == 0 and result.stdout, f"{script} fails: {result.stderr}"
+    lines = result.stdout.splitlines()
+    return [[line for line in lines if line.startswith(name)] for name in ("acme", "birch")]
+
+
+def renumber(folder, program, *arguments):
+    headers = ["--old", ",".join(OLD), "--new", ",".join(program.new)]
+    command = [os.environ["PROGRAM"], *headers, "--out", "saved", *program.arguments, *arguments]
+    return subprocess.run(command, cwd=folder, capture_output=True, text=True)
+
+
+def write(folder, scripts):
+    for name, text in scripts.items():
+        (folder / name).parent.mkdir(parents=True, exist_ok=True)
+        (folder / name).write_text(text)
+
+
+def judge(folder, program):
+    scripts = {"main.py": HEAD + program.main, **program.modules}
+    write(folder, scripts)
+    acme, birch = printed(folder, "main.py", OLD)
+    result = renumber(folder, program, *scripts)
+    if "several tables" in result.stderr:
+        tables = [line.strip() for line in result.stderr.splitlines()[1:]]
+        chosen = [line for line in tables if "acme" in line]
+        assert chosen, f"no table can be told to be the client's: {tables}"
+        result = renumber(folder, program, *(f"--input={line}" for line in chosen), *scripts)
+    assert result.returncode in ((0,) if program.is_followed else (0, 1)), result.stdout + result.stderr
+
+    edited = {name: (folder / "saved" / os.path.basename(name)).read_text() for name in scripts}
+    write(folder / "new", edited)
+    acme_now, birch_now = printed(folder, "new/main.py", program.new)
+    assert birch_now == birch, f"{birch} became {birch_now}"
+    if result.returncode == 0 or edited != scripts:
+        assert acme_now == acme, f"{acme} became {acme_now}, with exit code {result.returncode}"
+
+
+def fault_in(program):
+    with tempfile.TemporaryDirectory(dir=".") as folder:
+        try:
+            judge(pathlib.Path(folder), program)
+        except AssertionError as fault:
+            return f"{program}\n{fault}\n"
+
+
+def main(names):
+    programs = [program for name in names for program in FAMILIES[name]()]
+    with concurrent.futures.ThreadPoolExecutor(max_workers=4) as pool:
+        faults = list(filter(None, pool.map(fault_in, programs)))
+    print(*faults, f"{len(faults)} of {len(programs)} programs went wrong", sep="\n")
+    return 1 if faults else 0
+
+
+if __name__ == "__main__":
+    sys.exit(main(sys.argv[1:] or FAMILIES))
