@@ -59,6 +59,7 @@ pub type Flow {
   run_counts: Map<ScopeId, Int> = Map(),
   entered: Map<(Node, ScopeId), Size> = Map(),  // the context that each call gives a function
   entrances: Map<(ScopeId, Size), Set<Node>> = Map(),  // the nodes that start each run
+  methods: Set<(ScopeId, Text)> = Set(),  // the functions that a class holds, and under which names
   gaps: Set<Node> = Set(),  // reads that found nothing
   pending: Deque<Node> = Deque(),
   is_pending: Set<Node> = Set(),
@@ -134,6 +135,7 @@ fn Flow.fill_gaps(edit self) -> Bool {
         | :part(_, _)
         | :method(_, _)
         | :attribute(_, _)
+        | :inherited(_, _, _)
       and @operand(node, node.step).all(shape => shape is :nothing)
   })
 
@@ -187,7 +189,7 @@ fn Flow.run(edit self, node: Node) -> List<Shape> {
       @use_whole(node, @value(node, tested).filter(shape => shape is :number(_)))
     :load(variable) => @watch(node, :variable(variable))
     :store(variable, stored) => {
-      @set_variable(variable, @value(node, stored))
+      @define_variable(variable, @value(node, stored))
       []
     }
     :item(source) => @items_of(node, source)
@@ -235,6 +237,10 @@ fn Flow.run(edit self, node: Node) -> List<Shape> {
     :class(class, bases) => @define_class(node, class, bases)
     :attribute(holder, name) =>
       @value(node, holder).flat_map(shape => @attribute(node, shape, name))
+    :inherited(class, receiver, name) => classes_among(@value(node, class)).flat_map(skipped => {
+      @value(node, receiver).flat_map(shape => @inherited(node, skipped, shape, name))
+    })
+    :manage(manager) => @value(node, manager).flat_map(shape => @manage(node, shape))
     :set_attribute(holder, name, value) => {
       for shape in @value(node, holder) { @set_attribute(node, shape, name, @value(node, value)) }
       []

@@ -9,26 +9,64 @@ fn Flow.set_variable(edit self, variable: Variable, shapes: [Shape]) {
   }
 }
 
+// A function becomes a method by being put in a class, and not by being put in one of its objects.
+fn Flow.define_variable(edit self, variable: Variable, shapes: [Shape]) {
+  if @program.scopes[variable.scope].kind is :class {
+    for shape in shapes {
+      if shape is :function(scope) { @methods.add((scope, variable.name)) }
+    }
+  }
+
+  @set_variable(variable, shapes)
+}
+
 fn Flow.attribute(edit self, node: Node, holder: Shape, name: Str) -> List<Shape> {
   match holder {
     :nothing => []
     :module(scope) => @watch(node, :variable(Variable { scope, name }))
-    :class(class) | :object(class) => @class_attribute(node, class, name).map(shape => {
-      :function(scope) = shape else return shape
-      receiver = @program.scopes[scope].receiver
-      is_bound = receiver is some(:class(_)) or (receiver is not none and holder is :object(_))
-      if is_bound { :method(scope, class) } else { shape }
-    })
+    :object(class) if name == "__class__" => [:class(class)]
+    :class(class) | :object(class) =>
+      @class_attribute(node, [class], name).map(shape => @bound(shape, holder, name))
     :collection(_) | :file(_) if name is "line_num" | "name" | "closed" => [:other(node)]
     else => @use_whole(node, [holder])
   }
 }
 
+fn Flow.bound(self, found: Shape, holder: Shape, name: Str) -> Shape {
+  :function(scope) = found else return found
+  match (holder, @program.scopes[scope].receiver) {
+    (_, some(:static)) => found
+    (:class(class), some(:class(_))) => :method(scope, class)
+    (:object(class), _) if @methods.has((scope, name)) => :method(scope, class)
+    else => found
+  }
+}
+
+// super() goes on to the bases of the class that it skips, or to one that the receiver lists after
+// it.
+fn Flow.inherited(
+  edit self,
+  node: Node,
+  skipped: ScopeId,
+  receiver: Shape,
+  name: Str,
+) -> List<Shape> {
+  :class(class) | :object(class) = receiver else return @use_whole(node, [receiver])
+  var next = @bases(node, skipped)
+  for ancestor in @ancestors(node, class) {
+    bases = @bases(node, ancestor)
+    at = bases.find_where(base => @ancestors(node, base).has(skipped)) else continue
+    next.extend(bases[at + 1..].filter(base => base != skipped))
+  }
+
+  @class_attribute(node, next, name).map(shape => @bound(shape, receiver, name))
+}
+
 fn Flow.set_attribute(edit self, node: Node, holder: Shape, name: Str, shapes: [Shape]) {
   match holder {
     :nothing => {}
-    :module(scope) | :class(scope) | :object(scope) =>
-      @set_variable(Variable { scope, name }, shapes)
+    :module(scope) | :class(scope) => @define_variable(Variable { scope, name }, shapes)
+    :object(scope) => @set_variable(Variable { scope, name }, shapes)
     else => _ = @use_whole(node, shapes)
   }
 }
@@ -39,19 +77,34 @@ fn Flow.call_attribute(edit self, node: Node, holder: Shape, name: Str, call: Ca
   callees.flat_map(callee => @call(node, callee, call))
 }
 
-// Looks in a class, and then in its bases unless it defines the name itself.
-fn Flow.class_attribute(edit self, node: Node, class: ScopeId, name: Str) -> List<Shape> {
-  var classes = Set.of([class]), found = List<Shape>(), at = 0
+// Looks in each class, and then in its bases unless it defines the name itself.
+fn Flow.class_attribute(edit self, node: Node, first: [ScopeId], name: Str) -> List<Shape> {
+  var classes = Set.of(first), found = List<Shape>(), at = 0
   while at < classes.size {
     scope = classes.key_at(at)
     at += 1
     found += @watch(node, :variable(Variable { scope, name }))
     if not @program.scopes[scope].defines.any(defined => defined == name) {
-      classes.extend(classes_among(@watch(node, :bases(scope))))
+      classes.extend(@bases(node, scope))
     }
   }
 
   found
+}
+
+fn Flow.bases(edit self, node: Node, class: ScopeId) -> List<ScopeId> {
+  classes_among(@watch(node, :bases(class)))
+}
+
+// A class, and all of the scripts' classes that it inherits from.
+fn Flow.ancestors(edit self, node: Node, class: ScopeId) -> Set<ScopeId> {
+  var classes = Set.of([class]), at = 0
+  while at < classes.size {
+    classes.extend(@bases(node, classes.key_at(at)))
+    at += 1
+  }
+
+  classes
 }
 
 fn classes_among(shapes: [Shape]) -> List<ScopeId> {
@@ -71,6 +124,18 @@ fn Flow.construct(edit self, node: Node, class: ScopeId, call: Call) -> List<Sha
   if initializers.is_empty() { _ = @use_whole(node, @arguments(node, call)) }
   for initializer in initializers { _ = @call(node, initializer, call) }
   [:object(class)]
+}
+
+// A manager that isn't the scripts' own is taken to give itself, as a file does.
+fn Flow.manage(edit self, node: Node, manager: Shape) -> List<Shape> {
+  if manager is not :object(_) { return [manager] }
+  entries = @attribute(node, manager, "__enter__") + @attribute(node, manager, "__aenter__")
+  if entries.is_empty() { [manager] } else { @call_without_arguments(node, entries) }
+}
+
+fn Flow.call_without_arguments(edit self, node: Node, callees: [Shape]) -> List<Shape> {
+  call = Call { callee: node.step, arguments: [], has_more: false }
+  callees.flat_map(callee => @call(node, callee, call))
 }
 
 // What a method's first parameter gets, when it's called through this class.

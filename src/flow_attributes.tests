@@ -63,6 +63,7 @@ test "rows that go where a class isn't followed are reported" {
     "class A(Unknown): pass\nA().save(row)",
     "class A:\n  def __init__(self, r): self.r = r\nsave(A(row))",
     "unknown.last = row",
+    "class A(Unknown):\n  def save(self, r): super().save(r)\nA().save(row)",
   )
 
   expect updated(grown, code).contains("uses the whole row")

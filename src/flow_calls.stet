@@ -142,7 +142,7 @@ fn Flow.run_uncalled(edit self) {
 
 fn Flow.define(edit self, node: Node, scope: ScopeId) -> List<Shape> {
   if @uncalled.has(scope) {
-    // A `with` statement is taken to give its name the object itself, which is followed there.
+    // An __enter__ that returns its own object gives its caller nothing new.
     is_entry = @program.scopes[scope].name == "__enter__"
     results =
       @enter_from_outside(node, scope).filter(shape => not (is_entry and shape is :object(_)))

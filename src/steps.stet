@@ -40,8 +40,8 @@ pub data Scope {
   defines: List<Text>,  // for a class, the names in its body
 }
 
-// What a method is passed first, and the class that it's written in.
-pub type Receiver = object(ScopeId) | class(ScopeId)
+// What a method is passed first, and the class that it's written in. A static one is never bound.
+pub type Receiver = object(ScopeId) | class(ScopeId) | static
 
 pub data Parameter { name: Text, step: StepId, is_positional: Bool }
 
@@ -120,6 +120,8 @@ pub type Op =
   | module(ScopeId)  // one of the scripts
   | imported(Text)   // the dotted name of something that isn't in the scripts
   | attribute(StepId, Text)
+  | inherited(StepId, StepId, Text)  // super(class, receiver).name
+  | manage(StepId)                   // what a `with` statement gives its name
   | set_attribute(StepId, Text, StepId)
   | class(ScopeId, List<StepId>)  // with its bases
   | declared(Text, StepId)        // a value that's given to a name which the user says holds rows

@@ -8,8 +8,8 @@ from .names import Names
 
 
 class Functions(Expressions):
-    def lower_Lambda(self, node):
-        return self.function(node, "lambda", [ast.copy_location(ast.Return(node.body), node.body)])
+    def lower_Lambda(self, node, receiver=None):
+        return self.function(node, "lambda", [ast.copy_location(ast.Return(node.body), node.body)], receiver)
 
     def function(self, node, name, body, receiver=None):
         scope = self.builder.add_scope(ScopeKind.function, self.script, name, receiver)

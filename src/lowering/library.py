@@ -6,7 +6,7 @@ its arguments. A call that doesn't fit the method's parameters is left as a call
 import ast
 import inspect
 
-from stet import Entry, Op
+from stet import Entry, Op, Receiver
 
 from .expressions import STRING_METHODS, is_absent
 from .functions import Functions
@@ -28,6 +28,8 @@ class Library(Functions):
         keywords = {keyword.arg or "**": keyword.value for keyword in node.keywords}
         if method and fits(signature, node, keywords):
             return method(self, node, *node.args, **keywords)
+        if self.is_inherited(node.func):
+            return self.emit(Op.call(self.call(node, self.value(node.func))), node)
         if isinstance(node.func, ast.Attribute) and not node.args:
             if node.func.attr == "items" and not keywords:
                 return self.dict_items(node, node.func.value)
@@ -67,7 +69,30 @@ class Library(Functions):
             return self.standard_input(node)
         if (name := self.names.full_name(node)) and self.builder.modules.find(name) is not None:
             return self.imported(name, node)
+        if self.is_inherited(node):
+            return self.emit(Op.inherited(*self.super_arguments(node.value), node.attr), node)
         return self.emit(Op.attribute(self.value(node.value), node.attr), node)
+
+    def is_inherited(self, node):
+        """Whether it's something like super().name."""
+        match node:
+            case ast.Attribute(ast.Call(function, [] | [_, _])):
+                return self.names.full_name(function) == "super"
+        return False
+
+    def super_arguments(self, call):
+        """Python gives a bare super() the class that it's written in, and its method's first parameter."""
+        if call.args:
+            return [self.value(argument) for argument in call.args]
+        method = self.names.method()
+        parameters = self.builder.scopes[method.scope].parameters if method else []
+        if not parameters:
+            return [self.opaque(call)] * 2
+        return [self.emit(Op.class_(method.parent.scope, []), call), self.read(parameters[0].name, call)]
+
+    @known("super")
+    def lone_super(self, node, /, *_):
+        return self.opaque(node, *self.super_arguments(node))
 
     def imported(self, dotted_name, node):
         module, _, name = dotted_name.rpartition(".")
@@ -207,7 +232,7 @@ class Library(Functions):
             subscript.slice = position
         if not more:
             function.body = function.body.elts[0]
-        return self.value(function)
+        return self.lower_Lambda(function, Receiver.static)
 
     @known("dict", "collections.OrderedDict")
     def empty_dict(self, node, /):

@@ -85,6 +85,12 @@ class Names:
             names = names.parent
         return None, False
 
+    def method(self):
+        """Returns the Names of the method that this is, or is inside, or None."""
+        if self.kind == "function" and self.parent.kind == "class":
+            return self
+        return self.parent and self.parent.method()
+
     def full_name(self, node):
         """Returns the dotted name of a builtin or of something imported, such as csv.reader, or None."""
         if isinstance(node, ast.Attribute):

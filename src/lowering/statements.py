@@ -81,7 +81,9 @@ class Statements(Library):
     def run_FunctionDef(self, node):
         decorators = set(map(self.names.full_name, node.decorator_list))
         receiver = None
-        if self.names.kind == "class" and "staticmethod" not in decorators:
+        if "staticmethod" in decorators:
+            receiver = Receiver.static
+        elif self.names.kind == "class":
             receiver = (Receiver.class_ if "classmethod" in decorators else Receiver.object)(self.names.scope)
         self.define(node, self.function(node, node.name, node.body, receiver))
 
@@ -177,7 +179,7 @@ class Statements(Library):
 
     def run_With(self, node):
         for item in node.items:
-            step = self.value(item.context_expr)
+            step = self.emit(Op.manage(self.value(item.context_expr)), item.context_expr)
             if item.optional_vars:
                 self.assign(item.optional_vars, step)
         start, mark = dict(self.names.current), len(self.names.history)
