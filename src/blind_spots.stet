@@ -55,7 +55,7 @@ fn may_be_a_line(flow: Flow, node: Node, text: StepId) -> Bool {
     match flow.step(made.step).op {
       :text(_) => {}
       :method(_, call) => reached.extend(flow.operand(made, call.callee))
-      :index(source, _) | :item(source) | :cell(source) | :part(source, _) =>
+      :index(source, _) | :item(source) | :cell(source) | :dict_value(source) | :part(source, _) =>
         reached.extend(sources(flow, made, source))
       else => return true
     }

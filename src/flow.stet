@@ -131,6 +131,7 @@ fn Flow.fill_gaps(edit self) -> Bool {
   gaps = @nodes.filter(node => {
     @step(node.step).op is :item(_)
         | :cell(_)
+        | :dict_value(_)
         | :index(_, _)
         | :part(_, _)
         | :method(_, _)
@@ -223,6 +224,9 @@ fn Flow.run(edit self, node: Node) -> List<Shape> {
     :grow(target, added) => @value(node, target).flat_map(shape => @grow(node, shape, added))
     :reshape(target) => @value(node, target).flat_map(shape => @reshape(node, shape))
     :duplicate(original) => @value(node, original).flat_map(shape => @duplicate(node, shape))
+    :dict_value(dict) => @value(node, dict).flat_map(shape => {
+      if shape is :collection(made) { @look_up(node, made, none) } else { @item(node, shape) }
+    })
     :cell(source) => @value(node, source).flat_map(shape => {
       if shape is :row(_) { [:other(node)] } else { @item(node, shape) }
     })

@@ -21,6 +21,11 @@ fn Flow.define_variable(edit self, variable: Variable, shapes: [Shape]) {
 }
 
 fn Flow.attribute(edit self, node: Node, holder: Shape, name: Str) -> List<Shape> {
+  // These reach every other attribute.
+  if name is "__dict__" | "__getattribute__" | "__getstate__" | "__bases__" | "__mro__" {
+    return @use_whole(node, [holder])
+  }
+
   match holder {
     :nothing => []
     :module(scope) => @watch(node, :variable(Variable { scope, name }))
@@ -66,14 +71,34 @@ fn Flow.set_attribute(edit self, node: Node, holder: Shape, name: Str, shapes: [
   match holder {
     :nothing => {}
     :module(scope) | :class(scope) => @define_variable(Variable { scope, name }, shapes)
-    :object(scope) => @set_variable(Variable { scope, name }, shapes)
+    :object(scope) => {
+      @set_variable(Variable { scope, name }, shapes)
+      if @has_setter(node, scope, name) or @has_unseen_base(node, scope) {
+        _ = @use_whole(node, shapes)
+      }
+    }
     else => _ = @use_whole(node, shapes)
   }
 }
 
+fn Flow.has_setter(edit self, node: Node, class: ScopeId, name: Str) -> Bool {
+  @ancestors(node, class).any(ancestor => {
+    scope = @program.scopes[ancestor]
+    scope.properties.any(each => each == name) or scope.defines.any(each => each == "__setattr__")
+  })
+}
+
+fn Flow.has_unseen_base(edit self, node: Node, class: ScopeId) -> Bool {
+  @ancestors(node, class).any(scope => @watch(node, :bases(scope)).any(base => base is :other(_)))
+}
+
 fn Flow.call_attribute(edit self, node: Node, holder: Shape, name: Str, call: Call) -> List<Shape> {
   callees = @attribute(node, holder, name)
-  if callees.is_empty() and @gaps.has(node) { return @use_whole(node, @arguments(node, call)) }
+  may_be_inherited = holder is :object(class) and @has_unseen_base(node, class)
+  if callees.is_empty() and (may_be_inherited or @gaps.has(node)) {
+    return @use_whole(node, @arguments(node, call))
+  }
+
   callees.flat_map(callee => @call(node, callee, call))
 }
 

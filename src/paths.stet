@@ -73,6 +73,7 @@ pub fn picks(flow: Flow) -> Picks {
     step = flow.step(node.step)
     is_pick = step.op is :item(_)
       | :cell(_)
+      | :dict_value(_)
       | :index(_, _)
       | :part(_, _)
       | :method("pop" | "popleft" | "get", _)
@@ -118,7 +119,7 @@ fn looked_up(flow: Flow, node: Node) -> StepId? {
 
 // Whether a node stands for every item of a list that isn't written out, as in sorted(glob(…)).
 fn is_any_item(flow: Flow, node: Node) -> Bool {
-  flow.step(node.step).op is :item(_) | :cell(_) | :method("extend", _)
+  flow.step(node.step).op is :item(_) | :cell(_) | :dict_value(_) | :method("extend", _)
     or flow.operand(node, node.step).any(shape => shape is :collection(_))
 }
 

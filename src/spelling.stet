@@ -46,7 +46,7 @@ fn Speller.spellings_of_name(edit self, made: Node) -> List<Spelling> {
   var all_words: List<Text> = [@words(made.step)]
   match flow.step(made.step).op {
     // An item goes by where its list was made, whichever variable holds that.
-    :item(list) | :cell(list) => {
+    :item(list) | :cell(list) | :dict_value(list) => {
       lists = unknowns(flow, made, list)
         .map(source => Spelling { words: @words(source.step), made: source })
       if not lists.is_empty() { return lists }

@@ -36,8 +36,9 @@ pub data Scope {
   name: Text,
   is_mentioned: Bool,  // whether any script reads that name. A lambda counts as mentioned.
   parameters: List<Parameter>,
-  receiver: Receiver?,  // for a method
-  defines: List<Text>,  // for a class, the names in its body
+  receiver: Receiver?,     // for a method
+  defines: List<Text>,     // for a class, the names in its body
+  properties: List<Text>,  // those of them that may run a setter
 }
 
 // What a method is passed first, and the class that it's written in. A static one is never bound.
@@ -112,6 +113,7 @@ pub type Op =
   | grow(StepId, StepId)                // +=
   | reshape(StepId)                     // removes, inserts or reorders items in place
   | duplicate(StepId)
+  | dict_value(StepId)   // any of a dict's values
   | cell(StepId)         // like `item`, for a loop that it's harmless to run on new columns
   | map(StepId, StepId)  // a value, and what each of its items becomes
   | length(StepId)

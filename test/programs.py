@@ -84,6 +84,7 @@ def classes():
         "class B(A): p = property(None, A.__init__)\nclass C(B): pass\nc = C(); c.p = X; got = c.v",
         "class B:\n def __setattr__(s, k, v): B.v = v\nB().k = X; got = B.v",
         "import queue\nclass B(queue.LifoQueue): pass\nb = B(); b.queue = [X]; got = b.get()",
+        "import queue\nclass B(queue.Queue): pass\nA.put = A.__init__\nfor b in A(), B(): b.put(X)\ngot = b.queue[0]",
         "class B(A):\n def items(s, n=0): return [s.v]\nB().items(1); [got] = B(X).items()",
         "class B(A):\n def copy(s, n=0): return s.v\nB().copy(1); got = B(X).copy()",
         "class B(A): __call__ = A.get\ngot = B(X)()",

@@ -11,8 +11,9 @@ class Builder:
         self.modules, self.row_names, self.names_read = modules, row_names, names_read
         self.steps, self.scopes, self.regions = [], [], []
 
-    def add_scope(self, kind, script, name, receiver=None, defines=()):
-        self.scopes.append(Scope(kind, script, name, name in self.names_read, [], receiver, list(defines)))
+    def add_scope(self, kind, script, name, receiver=None, defines=(), properties=()):
+        is_mentioned = name in self.names_read
+        self.scopes.append(Scope(kind, script, name, is_mentioned, [], receiver, list(defines), list(properties)))
         return len(self.scopes) - 1
 
     def add_region(self, scope, parent=None, is_loop=False):

@@ -40,7 +40,7 @@ class Library(Functions):
         return super().lower_Call(node)
 
     def dict_items(self, node, receiver):
-        value = self.emit(Op.item(self.call_method(node, self.value(receiver), "values")), node)
+        value = self.emit(Op.dict_value(self.value(receiver)), node)
         return self.list_of(node, self.tuple_of(node, self.any_key(node), value))
 
     def any_key(self, node):

@@ -4,10 +4,13 @@ import ast
 from stet import Op, Receiver, ScopeKind
 
 from .library import Library
-from .names import Names, bound_names, imports
+from .names import Names, bound_names, imports, own_nodes
 
 JUMPS = (ast.Return, ast.Raise, ast.Continue, ast.Break)
 PLAIN_DECORATORS = {"staticmethod", "classmethod", "dataclasses.dataclass"}
+
+# These do nothing with an object's attributes.
+PLAIN_BASES = {"object", "abc.ABC", "typing.Generic", "typing.Protocol"}
 
 
 class Statements(Library):
@@ -88,13 +91,27 @@ class Statements(Library):
         self.define(node, self.function(node, node.name, node.body, receiver))
 
     def run_ClassDef(self, node):
-        bases = [self.value(base) for base in node.bases]
+        bases = [self.value(base) for base in node.bases if not self.is_plain_base(base)]
         self.use(node, *node.keywords)
-        scope = self.builder.add_scope(ScopeKind.class_, self.script, node.name, defines=bound_names(node.body))
+        properties = bound_names(filter(self.makes_setter, own_nodes(node.body)))
+        scope = self.builder.add_scope(
+            ScopeKind.class_, self.script, node.name, defines=bound_names(node.body), properties=properties
+        )
         step = self.emit(Op.class_(scope, bases), node)
         with self.inside(Names("class", scope, self.names, node.body)):
             self.block(node.body)
         self.define(node, step)
+
+    def is_plain_base(self, base):
+        return self.names.full_name(base.value if isinstance(base, ast.Subscript) else base) in PLAIN_BASES
+
+    def makes_setter(self, node):
+        match node:
+            case ast.FunctionDef(decorator_list=decorators):
+                return any(isinstance(each, ast.Attribute) and each.attr == "setter" for each in decorators)
+            case ast.Assign(value=ast.Call(function)):
+                return self.names.full_name(function) == "property"
+        return False
 
     def define(self, node, step):
         for decorator in reversed(node.decorator_list):
