@@ -74,3 +74,13 @@ test "helpers that call each other many times over don't multiply the work" {
   code.add("f6(row)")
   expect updated(grown, code) == code.replace("[3]", "[4]")
 }
+
+test "a reading helper that's called through unseen code counts once for each call" {
+  calls = each(
+    "net = cache(net)\nnet('acme')\nnet('birch')",
+    "pool.submit(net, 'acme')\npool.submit(net, 'birch')",
+  )
+
+  source = "import csv\ndef net(path): return next(csv.reader(open(path)))[3]\n{calls}"
+  expect outcome(grown, [("a.py", source.bytes)]) fails :several(_)
+}
