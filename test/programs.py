@@ -92,3 +92,35 @@ def classes():
     ]
     for way, value, use, is_followed in journeys(followed, unfollowed):
         yield Program(f"{ROWS}{base}{way.replace('X', value)}\n{use}", is_followed)
+
+
+@family
+def callers():
+    """A helper reads the file that it's told to. It can be rewritten if it's only ever told one."""
+    body = "return next(csv.reader(open(name + '.csv')))[3]"
+    plain, job = f"def net(name): {body}", "class Job:\n def __init__(s, name): s.name = name\n"
+    logged = "def logged(f):\n @functools.wraps(f)\n def call(*a): return f(*a)\n return call\n"
+    ways = [
+        (plain, "net(X)"),
+        (f"@functools.cache\n{plain}", "net(X)"),
+        (f"@functools.lru_cache(9)\n@functools.cache\n{plain}", "net(X)"),
+        (f"{plain}\n@functools.cache\ndef outer(name): return net(name)", "outer(X)"),
+        (f"@functools.cache\n{plain}\ndef outer(name): return net(name)", "outer(X)"),
+        (f"@functools.cache\ndef net(name, n=2):\n if n: return net(name, n - 1)\n {body}", "net(X)"),
+        (f"{logged}@logged\n{plain}", "net(X)"),
+        (plain, "functools.partial(net, X)()"),
+        (f"{plain}\nread = functools.partial(net)", "read(X)"),
+        (f"{plain}\nfrom concurrent.futures import ThreadPoolExecutor as Pool", "Pool().submit(net, X).result()"),
+        (f"{job} @property\n def net(s): name = s.name; {body}", "Job(X).net"),
+        (f"{job} @functools.cache\n def net(s): name = s.name; {body}", "Job(X).net()"),
+        (f"{job} def __call__(s): name = s.name; {body}", "Job(X)()"),
+        (f"{job} def __str__(s): name = s.name; {body}", "Job(X)"),
+        (
+            f"{plain}\nimport dataclasses\n@dataclasses.dataclass\n"
+            "class Job:\n name: str\n def __post_init__(s): s.net = net(s.name)",
+            "Job(X).net",
+        ),
+    ]
+    for (helper, call), names in itertools.product(ways, [["acme"], ["acme", "birch"]]):
+        calls = [f"print({name!r}, {call.replace('X', repr(name))})" for name in names]
+        yield Program("\n".join(["import functools", helper, *calls]), is_followed=len(names) == 1)
