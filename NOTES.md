@@ -29,6 +29,7 @@ None.
 - A string that equals a removed column's name is reported, and so is a change of separator.
 - Files are told apart by where their paths are made, and `sys.argv[1]` counts as the same file in every script.
 - A path comes from a loop if it's made inside a `for`, a `while` or a comprehension, or in a function that's called from one, by itself, or by `map` or the like. So do `fileinput`'s paths, unless it's given one literal or argument. A setting that's only looked up in a loop, such as `args.export`, doesn't come from it.
+- A helper that goes to unseen code counts as called at each place where it's handed over. If that gives a wrapper, as a decorator or `partial` does, it's the calls of the wrapper that count.
 - One pick from a folder's entries, such as `sorted(paths)[-1]`, is one file. Two picks count as a loop.
 - Two paths that one line makes, as `from settings import ACME, BIRCH` does, are also listed by the places that read them.
 - Reading places are counted for each path, so two loops with one place each are listed by their paths alone. Places that would look alike in the list are numbered, as in `(read at a.py:3, 1 of 2)`.

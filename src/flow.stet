@@ -34,6 +34,7 @@ type Cell =
   | bases(ScopeId)
   | heirs(ScopeId)  // a class, and all that inherit from it
   | result(ScopeId, Size)
+  | wrapped(Node)      // where the functions that an unknown value may call were handed over
   | items(Node)        // all that a collection holds
   | entry(Node, Key?)  // what it holds under one key, or under keys that aren't known
 
@@ -59,6 +60,7 @@ pub type Flow {
   run_counts: Map<ScopeId, Int> = Map(),
   entered: Map<(Node, ScopeId), Size> = Map(),  // the context that each call gives a function
   entrances: Map<(ScopeId, Size), Set<Node>> = Map(),  // the nodes that start each run
+  relays: Map<Node, Set<Node>> = Map(),  // for a node such as a decorator, the calls of its result
   methods: Set<(ScopeId, Text)> = Set(),  // the functions that a class holds, and under which names
   gaps: Set<Node> = Set(),  // reads that found nothing
   pending: Deque<Node> = Deque(),

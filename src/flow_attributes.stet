@@ -114,6 +114,7 @@ fn Flow.class_attribute(edit self, node: Node, first: [ScopeId], name: Str) -> L
     }
   }
 
+  for shape in found { @relay(node, shape) }  // Reading a property runs it.
   found
 }
 
@@ -148,6 +149,7 @@ fn Flow.construct(edit self, node: Node, class: ScopeId, call: Call) -> List<Sha
   initializers = @attribute(node, :object(class), "__init__")
   if initializers.is_empty() { _ = @use_whole(node, @arguments(node, call)) }
   for initializer in initializers { _ = @call(node, initializer, call) }
+  _ = @call_without_arguments(node, @attribute(node, :object(class), "__post_init__"))
   [:object(class)]
 }
 

@@ -15,7 +15,10 @@ fn Flow.call(edit self, node: Node, callee: Shape, call: Call) -> List<Shape> {
     :function(scope) => @enter(node, scope, call, none)
     :method(scope, class) => @enter(node, scope, call, @receiver(scope, class))
     :class(class) => @construct(node, class, call)
-    else => @use_whole(node, [callee] + @arguments(node, call))
+    else => {
+      @relay(node, callee)
+      @call_unknown(node, callee, call)
+    }
   }
 }
 
@@ -33,7 +36,29 @@ fn Flow.method(edit self, node: Node, receiver: Shape, name: Str, call: Call) ->
       _ = @use_whole(node, @arguments(node, call))
       [if name == "open" { :file(node) } else { :line(node) }]
     }
-    else => @use_whole(node, [receiver] + @arguments(node, call))
+    else => @call_unknown(node, receiver, call)
+  }
+}
+
+// Unknown code that's handed a function may return a wrapper for it, as a decorator does.
+fn Flow.call_unknown(edit self, node: Node, callee: Shape, call: Call) -> List<Shape> {
+  arguments = @arguments(node, call)
+  for argument in arguments {
+    match argument {
+      :function(_) | :method(_, _) => @add(:wrapped(node), [:other(node)])
+      :other(made) => @add(:wrapped(node), @watch(node, :wrapped(made)))
+      else => {}
+    }
+  }
+
+  @use_whole(node, [callee] + arguments)
+}
+
+// Records that a node may run the functions that a value wraps.
+fn Flow.relay(edit self, node: Node, wrapper: Shape) {
+  :other(made) = wrapper else return
+  for shape in @watch(node, :wrapped(made)) {
+    if shape is :other(handover) { @relays.get_or_insert(handover, Set()).add(node) }
   }
 }
 
@@ -99,9 +124,11 @@ fn Flow.start_from(edit self, node: Node, scope: ScopeId, context: Size) {
   @start(scope, context)
 }
 
-// The nodes that call a function in this context, or hand it to code that isn't followed.
+// The nodes that call a function in this context, or hand it to code that isn't followed. If that
+// code returns a wrapper, the calls of the wrapper count instead.
 pub fn Flow.entrances_to(self, scope: ScopeId, context: Size) -> List<Node> {
-  (@entrances.get((scope, context)) else return []).keys()
+  entrances = (@entrances.get((scope, context)) else return []).keys()
+  entrances.flat_map(entrance => @relays.get(entrance)?.keys() else [entrance])
 }
 
 fn Flow.context_of_call(edit self, node: Node, callee: ScopeId) -> Size {

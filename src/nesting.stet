@@ -64,10 +64,9 @@ fn is_pool_map(flow: Flow, node: Node) -> Bool {
 // the last few, so chains that share one are traced back to the nearest call where they differ.
 pub fn routes(flow: Flow, node: Node) -> List<List<StepId>> {
   var shared = Set<Node>(), inner = node
-  while inner.context != 0 {
-    // A recursive call keeps its context, and isn't another route.
+  loop {
     callers =
-      entrances(flow, site_of(flow, inner)).filter(caller => caller.context != inner.context)
+      entrances(flow, site_of(flow, inner)).filter(caller => not is_recursive(flow, caller, inner))
     if callers.size > 1 {
       latest = shared.map(call => call.step)
       return callers.map(caller => latest + [caller.step] + flow.callers(caller))
@@ -78,4 +77,10 @@ pub fn routes(flow: Flow, node: Node) -> List<List<StepId>> {
   }
 
   [copy flow.callers(node)]
+}
+
+// A recursive call keeps its context. So does a call through unknown code, whose context is 0.
+fn is_recursive(flow: Flow, caller: Node, inner: Node) -> Bool {
+  caller.context == inner.context
+    and (inner.context != 0 or flow.step(caller.step).scope == flow.step(inner.step).scope)
 }

@@ -48,7 +48,7 @@ def judge(folder, program):
     result = renumber(folder, program, *scripts)
     if "several tables" in result.stderr:
         tables = [line.strip() for line in result.stderr.splitlines()[1:]]
-        chosen = [line for line in tables if "acme" in line]
+        chosen = [line for line in tables if "acme" in line or not birch]
         assert chosen, f"no table can be told to be the client's: {tables}"
         result = renumber(folder, program, *(f"--input={line}" for line in chosen), *scripts)
     assert result.returncode in ((0,) if program.is_followed else (0, 1)), result.stdout + result.stderr
