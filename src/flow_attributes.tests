@@ -110,3 +110,20 @@ test "rows are reported at a setter, __dict__, an unseen base and a class's own 
 
   expect updated(grown, code).contains("uses the whole row")
 }
+
+test "a constant is followed through two star imports" {
+  intake = "import csv, cols\nfrom common import *\nfor r in csv.reader(f): r[cols.NET], rate[NET]"
+  sources = [
+    ("a.py", intake.bytes),
+    ("common.py", "from cols import *".bytes),
+    ("cols.py", "NET = 3".bytes),
+  ]
+  expect shown(outcome(grown, sources)).contains("NET = 3\n! r[cols.NET]: has to change")
+}
+
+test "a script may have the name of a standard module" {
+  loader = "import csv\nrow = next(csv.reader(f))"
+  intake = "from statistics import row\nrow[3]"
+  expect shown(outcome(grown, [("a.py", intake.bytes), ("statistics.py", loader.bytes)]))
+    .contains("! row[3]: has to change")
+}

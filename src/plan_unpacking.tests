@@ -1,4 +1,4 @@
-import ./examples { grown, reordered, shrunk, updated }
+import ./examples { grown, outcome, reordered, shown, shrunk, updated }
 import ./header
 import ./steps { Script }
 import ./update
@@ -55,4 +55,10 @@ test "a final comma is found after a comment" {
   expect updated("date", "(d, _, _, _, _  # the rest\n,) = row") == "(d  # the rest\n,) = row"
   expect updated("date", "(d, _, _, _, _  # well, the rest\n) = row")
     == "(d,  # well, the rest\n) = row"
+}
+
+test "a starred target that only another script reads keeps its columns" {
+  loader = "import csv\ndate, name, *amounts = next(csv.reader(f))"
+  sources = [("load.py", loader.bytes), ("a.py", "from load import amounts\namounts[-1]".bytes)]
+  expect shown(outcome(grown, sources)).contains("date, _, name, *amounts, _ =")
 }
