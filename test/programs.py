@@ -124,3 +124,35 @@ def callers():
     for (helper, call), names in itertools.product(ways, [["acme"], ["acme", "birch"]]):
         calls = [f"print({name!r}, {call.replace('X', repr(name))})" for name in names]
         yield Program("\n".join(["import functools", helper, *calls]), is_followed=len(names) == 1)
+
+
+@family
+def imports():
+    """Each way has what main.py does, the script that holds `value`, and any script between them."""
+    followed = [
+        ("from load import value as got", "load.py", {}),
+        ("from common import value as got", "load.py", {"common.py": "from load import *"}),
+        ("from common import *; got = value", "load.py", {"common.py": "from load import *"}),
+        ("from p import *; got = value", "load.py", {"p.py": "from q import *", "q.py": "from p import *; from load import *"}),
+        ("from common import *; got = load.value", "load.py", {"common.py": "import csv, load"}),
+        ("from common import *; got = l.value", "load.py", {"common.py": "import load as l"}),
+        ("from common import *; got = _v", "load.py", {"common.py": "from load import value as _v; __all__ = ['_v']"}),
+        ("from load import value as got; from common import *", "load.py", {"common.py": "got = ''; __all__ = []"}),
+        ("from common import *", "load.py", {"common.py": "import load\ndef f(): global got; got = load.value\nf()"}),
+        ("import firm.load; got = firm.load.value", "firm/load.py", {}),
+    ]
+    unfollowed = [
+        ("from statistics import value as got", "statistics.py", {}),
+        ("from statistics import *; got = value", "statistics.py", {}),
+        ("import statistics; got = statistics.value", "statistics.py", {}),
+        ("from firm import value as got", "firm/load.py", {"firm/__init__.py": "from .load import *"}),
+        ("import firm; got = firm.value", "firm/__init__.py", {}),
+    ]
+    for (main, holder, between), value, use, is_followed in journeys(followed, unfollowed):
+        modules = {**between, holder: f"from tables import *; value = {value}", "tables.py": ROWS}
+        yield Program(f"{main}\nfrom tables import row, rate, NET\n{use}", is_followed, modules)
+
+    for targets, name in [("a, b, *rest", "rest"), ("*start, e", "start"), ("a, _b, *_", "_b")]:
+        for main in [f"from load import {name} as got", f"import load; got = load.{name}"]:
+            use = "print('acme', got[0], got[-1])"
+            yield Program(f"{main}\n{use}", name != "_b", {"load.py": f"{ROWS}{targets} = row"})
