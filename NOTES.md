@@ -36,6 +36,6 @@ None.
 - When paths are compared by their words, spacing and quotes don't count, and nor does a `Path(…)` or `str(…)` around one. A loop's path goes by the words that make its list. A path that one helper builds is the same only if the helper is given the same things.
 - If only some of a path's tables are chosen, a use of its lines that isn't followed is reported, unless it's inside a branch, a loop, a function or a script that only reads the ones left out.
 - If the calls of a shared reading helper only differ more than four calls away, and just some of them are chosen, its rows are reported and not rewritten.
-- Imports are matched to scripts by file name, and two scripts with the same name are refused.
+- Imports are matched to scripts by file name, and two scripts with the same name are refused. A script that's named `__init__.py` or like a standard module may or may not be the one that's meant, so what passes through it is reported if it needs a change.
 - A script that isn't valid Python 3 is saved unchanged, and reported.
 - A saved script has its original's permissions, and replaces any other file of that name in the output folder.

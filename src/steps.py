@@ -45,6 +45,7 @@ def lower(scripts, row_names):
     modules = Modules([script.name for script in scripts], readable)
     modules.spell_out_stars()
     builder = Builder(modules, row_names, {"lambda"}.union(*[source.names_read for source in readable.values()]))
+    modules.share_reads()
     for number, script in enumerate(scripts):
         builder.add_scope(ScopeKind.script, number, script.name)
 

@@ -95,12 +95,23 @@ class Library(Functions):
         return self.opaque(node, *self.super_arguments(node))
 
     def imported(self, dotted_name, node):
+        modules = self.builder.modules
         module, _, name = dotted_name.rpartition(".")
-        if (script := self.builder.modules.find(module)) is not None:
-            return self.emit(Op.attribute(self.emit(Op.module(script), node), name), node)
-        if (script := self.builder.modules.find(dotted_name)) is not None:
+        if (script := modules.find(module)) is not None:
+            return self.member(script, name, node)
+        if (script := modules.find(dotted_name)) is not None:
             return self.emit(Op.module(script), node)
-        return self.emit(Op.imported(dotted_name), node)
+
+        # Where file names can't settle it, it may be a script's or a library's.
+        choices = [self.emit(Op.imported(dotted_name), node)]
+        if (script := modules.guess(module)) is not None and name in modules.defined(script):
+            choices.append(self.member(script, name, node))
+        elif not module and (script := modules.guess(name)) is not None:
+            choices.append(self.emit(Op.module(script), node))
+        return self.either(node, *choices)
+
+    def member(self, script, name, node):
+        return self.emit(Op.attribute(self.emit(Op.module(script), node), name), node)
 
     def is_standard_input(self, node):
         return self.names.full_name(node) in ("sys.stdin", "sys.stdin.buffer")
