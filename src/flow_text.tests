@@ -55,3 +55,14 @@ test "a separator that varies isn't trusted" {
   code = "for line in open(p):\n  line.split(',')\n  line.split(s)[1]\n  s = ',' if a else ';'"
   expect updated(grown, code).starts_with("{code}\n!")
 }
+
+test "a column that gains or loses the line's ending is reported" {
+  (new_header, use) = each(("date,memo,net,vat,name", "r[1] == 'Ann'"), (grown, "float(r[4][:-1])"))
+  expect updated(new_header, "for line in open(p): r = line.split(','); {use}")
+    .contains("the line's ending")
+}
+
+test "a whole file that's split at commas isn't one row" {
+  code = "open(p).read().split(',')[3:]"
+  expect updated(grown, code).starts_with("{code}\n!")
+}
