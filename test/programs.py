@@ -11,6 +11,7 @@ class Program:
     main: str
     is_followed: bool = False  # whether it has to be mended with no report
     modules: dict[str, str] = dataclasses.field(default_factory=dict)
+    may_edit_and_report: bool = False  # whether the right column may still need a person
     new: str = GROWN
     arguments: tuple[str, ...] = ()
 
@@ -156,3 +157,41 @@ def imports():
         for main in [f"from load import {name} as got", f"import load; got = load.{name}"]:
             use = "print('acme', got[0], got[-1])"
             yield Program(f"{main}\n{use}", name != "_b", {"load.py": f"{ROWS}{targets} = row"})
+
+
+@family
+def endings():
+    """The last column changes, and a use may see the line's ending come or go."""
+    bare = [
+        "[l.strip() for l in f]",
+        "[l.rstrip('\\r\\n').lower() for l in f]",
+        "[l.replace('\\n', '') for l in f]",
+        "f.read().splitlines()",
+        "f.read().strip().split('\\n')",
+    ]
+    ended = [
+        "f",
+        "f.readlines()[1:]",
+        "[f.readline().lower()]",
+        "[l.lstrip().strip(' ') for l in f]",
+        "f.read().splitlines(True)",
+        "io.StringIO(f.read().strip())",
+    ]
+    harmless = ["got = R[2]", "got = R[2:4]", "got = R[1].strip(), R[-1].rstrip()", "got = [c.strip() for c in R][4]"]
+    others = [
+        "got = R[1]",
+        "got = R[-1][:-1]",
+        "got = R[4]; got.strip()",
+        "got = ','.join(R[3:])",
+        "_, got, *_ = R",
+        "_, _, *got = R",
+        "got = (['p'] + R)[5]",
+        "got = list(R)[1]",
+        "got = R[:][4]",
+    ]
+    for lines, use, new in itertools.product(bare + ended, harmless + others, [GROWN, "acdeb"]):
+        main = f"f = open('acme.csv')\nfor line in {lines}: {use}; print('acme', repr(got))"
+        is_followed = lines in bare or use in harmless
+        yield Program(main.replace("R", "line.split(',')"), is_followed, new=new, may_edit_and_report=True)
+    for text in ["open('acme.csv').read().strip()", "Path('acme.csv').read_text()"]:
+        yield Program(f"print('acme', {text}.split(',')[3:])")

@@ -57,7 +57,7 @@ def judge(folder, program):
     write(folder / "new", edited)
     acme_now, birch_now = printed(folder, "new/main.py", program.new)
     assert birch_now == birch, f"{birch} became {birch_now}"
-    if result.returncode == 0 or edited != scripts:
+    if result.returncode == 0 or (edited != scripts and not program.may_edit_and_report):
         assert acme_now == acme, f"{acme} became {acme_now}, with exit code {result.returncode}"
 
 
