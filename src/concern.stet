@@ -9,6 +9,7 @@ pub type Concern =
   | whole_row(Difference)
   | new_length(Size, Size)
   | new_separator(Char, Char)
+  | new_ending(Text, Text)  // The old last column, and the new one.
   | raw_text
   | lost_at(Text)
   | names_removed
@@ -29,6 +30,8 @@ pub fn Concern.message(self) -> Text {
     :new_length(before, after) => "was {before}, and is now {after}"
     :new_separator(before, after) =>
       "the file's separator was {named(before)}, and is now {named(after)}"
+    :new_ending(before, after) =>
+      "the line's ending was on \"{before}\", and is now on \"{after}\". Strip it before the split"
     :names_removed => "names a column that the new file doesn't have"
     :dynamic => "can reach any variable, which isn't followed"
     :unknown_text =>

@@ -14,17 +14,23 @@ pub data Node { step: StepId, context: Size }
 
 pub type Shape =
   | nothing
-  | number(StepId)    // an integer literal
-  | other(Node)       // a value that isn't followed, and where it was made
-  | file(Node)        // an open file or its lines, and where its path was made
-  | line(Node)        // text from such a file
-  | row(Node)         // a row, and where it was made
-  | collection(Node)  // any other list, tuple or dict, and where it was made
+  | number(StepId)      // an integer literal
+  | other(Node)         // a value that isn't followed, and where it was made
+  | file(Node, Extent)  // an open file or its lines, and where its path was made
+  | line(Node, Extent)  // text from such a file
+  | row(Node)           // a row, and where it was made
+  | collection(Node)    // any other list, tuple or dict, and where it was made
   | function(ScopeId)
   | method(ScopeId, ScopeId)  // a function, and the class that it was found through
   | module(ScopeId)
   | class(ScopeId)
   | object(ScopeId)
+
+// How much of a file some text holds, or each of a list's lines does.
+pub type Extent =
+  | bare  // a line without its ending
+  | ended
+  | whole_file
 
 // Somewhere that shapes gather.
 type Cell =
@@ -233,9 +239,10 @@ fn Flow.run(edit self, node: Node) -> List<Shape> {
       if shape is :row(_) { [:other(node)] } else { @item(node, shape) }
     })
     :map(source, element) => @value(node, source).flat_map(shape => @map(node, shape, element))
-    :length(measured) => @use_whole(node, @value(node, measured).filter(shape => shape is :line(_)))
+    :length(measured) =>
+      @use_whole(node, @value(node, measured).filter(shape => shape is :line(_, _)))
     :as_file(source) => @value(node, source).flat_map(shape => match shape {
-      :file(origin) | :line(origin) | :other(origin) => [:file(origin)]
+      :file(origin, _) | :line(origin, _) | :other(origin) => [:file(origin, :ended)]
       else => @use_whole(node, [shape])
     })
     :as_path(name) => @use_whole(node, @value(node, name))
@@ -255,10 +262,10 @@ fn Flow.run(edit self, node: Node) -> List<Shape> {
       @value(node, given).map(shape => if shape is :other(_) { :row(node) } else { shape })
     :dynamic | :imported(_) => [:other(node)]
     :read_table(lines) =>
-      @use_whole(node, @value(node, lines).filter(shape => shape is not :line(_)))
+      @use_whole(node, @value(node, lines).filter(shape => shape is not :line(_, _)))
     :open(path) => @value(node, path).filter_map(shape => @open(node, shape))
     :parse(lines) => {
-      _ = @use_whole(node, @value(node, lines).filter(shape => shape is not :line(_)))
+      _ = @use_whole(node, @value(node, lines).filter(shape => shape is not :line(_, _)))
       [:row(node)]
     }
     :collect(item) => @collect(node, @value(node, item))
@@ -273,7 +280,8 @@ fn Flow.use_whole(edit self, node: Node, shapes: [Shape]) -> List<Shape> {
     at += 1
     match shape {
       :nothing | :other(_) => {}
-      :number(_) | :file(_) | :line(_) | :row(_) => @leaks.get_or_insert(node, Set()).add(shape)
+      :number(_) | :file(_, _) | :line(_, _) | :row(_) =>
+        @leaks.get_or_insert(node, Set()).add(shape)
       :collection(made) => {
         @alter(made, :reshaped(node.step))
         reached.extend(@watch(node, :items(made)))
@@ -295,7 +303,7 @@ fn Flow.items_of(edit self, node: Node, step: StepId) -> List<Shape> {
 fn Flow.item(edit self, node: Node, source: Shape) -> List<Shape> {
   match source {
     :nothing => []
-    :file(path) => [:line(path)]
+    :file(path, extent) => [:line(path, extent)]
     // A dict gives its keys, which aren't followed.
     :collection(made) => if @kind_of(made) is :dict {
       [:other(node)]
@@ -316,7 +324,7 @@ fn Flow.slice(edit self, node: Node, base: Shape) -> List<Shape> {
   match base {
     :nothing => []
     :row(_) => [:row(node)]
-    :file(_) => [base]
+    :file(_, _) => [base]
     :collection(_) => @collect(node, @item(node, base))
     else => @use_whole(node, [base])
   }

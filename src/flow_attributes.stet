@@ -32,7 +32,7 @@ fn Flow.attribute(edit self, node: Node, holder: Shape, name: Str) -> List<Shape
     :object(class) if name == "__class__" => [:class(class)]
     :class(class) | :object(class) =>
       @class_attribute(node, [class], name).map(shape => @bound(shape, holder, name))
-    :collection(_) | :file(_) if name is "line_num" | "name" | "closed" => [:other(node)]
+    :collection(_) | :file(_, _) if name is "line_num" | "name" | "closed" => [:other(node)]
     else => @use_whole(node, [holder])
   }
 }

@@ -28,13 +28,13 @@ fn Flow.method(edit self, node: Node, receiver: Shape, name: Str, call: Call) ->
     :collection(made) => @collection_method(node, made, name, call)
     :row(made) => @row_method(node, made, name, call)
     :module(_) | :class(_) | :object(_) => @call_attribute(node, receiver, name, call)
-    :file(origin) => @file_method(node, origin, name, call)
-    :line(origin) => @line_method(node, origin, name, call)
+    :file(origin, extent) => @file_method(node, origin, extent, name, call)
+    :line(origin, extent) => @line_method(node, origin, extent, name, call)
 
     // These are pathlib's.
     :other(_) if name is "open" | "read_text" => {
       _ = @use_whole(node, @arguments(node, call))
-      [if name == "open" { :file(node) } else { :line(node) }]
+      [if name == "open" { :file(node, :ended) } else { :line(node, :whole_file) }]
     }
     else => @call_unknown(node, receiver, call)
   }

@@ -75,7 +75,7 @@ fn Flow.row_method(edit self, node: Node, made: Node, name: Str, call: Call) -> 
 fn Flow.duplicate(edit self, node: Node, original: Shape) -> List<Shape> {
   match original {
     :row(_) => [:row(node)]
-    :nothing | :collection(_) | :file(_) => [original]
+    :nothing | :collection(_) | :file(_, _) => [original]
     else => @use_whole(node, [original])
   }
 }

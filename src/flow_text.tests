@@ -66,3 +66,8 @@ test "a whole file that's split at commas isn't one row" {
   code = "open(p).read().split(',')[3:]"
   expect updated(grown, code).starts_with("{code}\n!")
 }
+
+test "the line's ending doesn't matter to a number, or to a target that's ignored" {
+  use = each("float(r[4])", "_, name, *_ = r", "*start, _ = r", "list(map(str.strip, r))[4]")
+  expect not updated(grown, "for line in open(p): r = line.split(','); {use}").contains("!")
+}

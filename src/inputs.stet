@@ -30,14 +30,14 @@ pub fn origins(flow: Flow, node: Node) -> List<Node> {
     :parse(lines) | :read_table(lines) => flow.operand(node, lines)
       .filter_map(shape => match shape {
         :nothing => none
-        :line(origin) | :other(origin) => origin
+        :line(origin, _) | :other(origin) => origin
         else => node
       })
     :method("split", call) if flow.operand(node, node.step).has(:row(node)) => flow.operand(
       node, call.callee,
     )
       .filter_map(shape => {
-        if shape is :line(origin) { origin } else { none }
+        if shape is :line(origin, _) { origin } else { none }
       })
     :declared(_, _) if flow.operand(node, node.step).has(:row(node)) => [node]
     else => []
@@ -174,7 +174,8 @@ fn may_be_several(flow: Flow, reading: Reading, picks: paths.Picks) -> Bool {
 
     // The origin makes lines and not a path, so its own loop gives just one table.
     :parse(lines) | :read_table(lines)
-      if not flow.operand(reading.reader, lines).has(:line(reading.origin))
+      if not flow.operand(reading.reader, lines)
+          .any(shape => shape is :line(origin, _) and origin == reading.origin)
         and not nesting.is_repeated(flow, reading.reader) => false
     else => paths.varies(flow, reading.origin, reading.reader, picks)
   }

@@ -23,7 +23,7 @@ pub fn behind(flow: Flow, origin: Node) -> List<Shape> {
     shape = reached.key_at(at)
     at += 1
     inner = if shape is :other(made) and wrapped(flow, made) is some(step) {
-      flow.operand(made, step).filter(each => each is :other(_) | :line(_))
+      flow.operand(made, step).filter(each => each is :other(_) | :line(_, _))
     } else {
       []
     }

@@ -2,7 +2,7 @@
 //
 // Where the uses of one piece of text disagree, it's held as it is, and the plan is made again,
 // with each use that needed a change reported.
-part plan_tracks, plan_positions, plan_slices, plan_unpacking
+part plan_tracks, plan_positions, plan_slices, plan_unpacking, plan_endings
 
 import ./concern { Concern }
 import ./draft { Draft, Plan, Wish }
@@ -64,6 +64,7 @@ fn Planner.visit(edit self, node: Node) {
     for shape in leaked { @use_whole(node, shape) }
   }
 
+  @check_ending(node)
   match flow.step(node.step).op {
     :parse(_) | :method("split", _) | :declared(_, _) => @tracks[node] = @parsed(node)
     :index(base, position) => @index(node, base, position)
@@ -79,7 +80,7 @@ fn Planner.visit(edit self, node: Node) {
 fn Planner.use_whole(edit self, node: Node, shape: Shape) {
   match shape {
     :number(literal) => @draft.keep(literal)
-    :file(origin) | :line(origin) => if @raw_uses.has(Reading { reader: node, origin }) {
+    :file(origin, _) | :line(origin, _) => if @raw_uses.has(Reading { reader: node, origin }) {
       @draft.report(node.step, :raw_text)
     }
     else => if @moved_layout(node, shape, reach: 0) is some(layout) {

@@ -37,7 +37,7 @@ fn all_uses(flow: Flow, separator: Char) -> List<Reading> {
   var uses = List<Reading>()
   for reader, shapes in flow.leaks {
     for shape in shapes {
-      if shape is :file(origin) | :line(origin) { uses.push(Reading { reader, origin }) }
+      if shape is :file(origin, _) | :line(origin, _) { uses.push(Reading { reader, origin }) }
     }
   }
 

@@ -36,7 +36,7 @@ pub fn matches(flow: Flow, origins: [Node], others: [Node]) -> Map<Node, List<No
 fn Speller.spellings(edit self, origin: Node) -> List<Spelling> {
   paths.behind(@flow, origin).flat_map(shape => match shape {
     :other(made) => @spellings_of_name(made)
-    :line(made) => [Spelling { words: "a line of {@words(made.step)}", made }]
+    :line(made, _) => [Spelling { words: "a line of {@words(made.step)}", made }]
     else => panic("only unknown values and lines are behind a path")
   })
 }

@@ -16,6 +16,17 @@ fn index_of(at: Int, star: Int?, places: Int) -> Int {
   if star is some(starred) and at > starred { at - places } else { at }
 }
 
+// Whether a position in a row of this size goes to a target that isn't ignored.
+pub fn is_used(targets: [Target], position: Size, size: Size) -> Bool {
+  number = if targets.find_where(target => target.is_starred) is some(star) and position > star {
+    max(star, position - size + targets.size)
+  } else {
+    position
+  }
+
+  targets.get(number) is some(target) and not target.is_ignored
+}
+
 fn fits(places: Int, star: Int?, size: Int) -> Bool {
   if star is none { places == size } else { places - 1 <= size }
 }
