@@ -71,3 +71,17 @@ test "the line's ending doesn't matter to a number, or to a target that's ignore
   use = each("float(r[4])", "_, name, *_ = r", "*start, _ = r", "list(map(str.strip, r))[4]")
   expect not updated(grown, "for line in open(p): r = line.split(','); {use}").contains("!")
 }
+
+test "rows aren't rewritten if their lines were altered on the way to the reader" {
+  code = "import csv\nfor r in csv.reader('acme,' + line for line in open(p)): r[1]"
+  expect updated(grown, code).starts_with("{code}\n! 'acme,' + line: uses the client's file")
+}
+
+test "raw uses are reported even if the file didn't come from open()" {
+  code = each(
+    "header = args.file.readline()\nfor r in csv.reader(args.file): header == 'a,b'",
+    "header = p.read_bytes().splitlines()[0]\nfor r in csv.reader(p.open()): header == 'a,b'",
+  )
+
+  expect updated(grown, "import csv\n{code}").contains("! header == 'a,b': uses the client's file")
+}
