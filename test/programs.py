@@ -195,3 +195,39 @@ def endings():
         yield Program(main.replace("R", "line.split(',')"), is_followed, new=new, may_edit_and_report=True)
     for text in ["open('acme.csv').read().strip()", "Path('acme.csv').read_text()"]:
         yield Program(f"print('acme', {text}.split(',')[3:])")
+
+
+@family
+def sources():
+    """Lines come from a source that may be unknown, and may be altered before they're parsed, or used raw too."""
+    files = [
+        "open('acme.csv')",
+        "args.file",
+        "args.file.readlines()",
+        "args.file.read().strip().split('\\n')",
+        "io.StringIO(args.file.read())",
+        "io.TextIOWrapper(io.FileIO('acme.csv'))",
+        "[line.decode() for line in io.FileIO('acme.csv')]",
+        "codecs.iterdecode(open('acme.csv', 'rb'), 'ascii')",
+        "contextlib.ExitStack().enter_context(open('acme.csv'))",
+        "Path('acme.csv').read_bytes().decode().splitlines()",
+    ]
+    harmless = ["F", "(line.strip() for line in F if line)", "map(str.strip, F)", "list(F)[1:]"]
+    altering = [
+        "('p,' + line for line in F)",
+        "[f'p,{line}'.strip() for line in F]",
+        "(line.partition(',')[2] for line in F)",
+        "(line[3:] for line in F)",
+        "(line.replace(',', '', 1) for line in F)",
+        "(re.sub('^', 'p,', re.sub('q', '', line)) for line in F)",
+        "io.StringIO('\\n'.join('p,' + line.strip() for line in F))",
+    ]
+    raw_uses = ["next(iter(F)).rsplit(',', 1)[1]", "[line[3:5] for line in F]", "len(''.join(F))"]
+    head = "import argparse, codecs, contextlib, re\nargs = argparse.Namespace(file=argparse.FileType()('acme.csv'))\n"
+    for file, lines in itertools.product(files, harmless + altering):
+        main = f"for row in csv.reader({lines.replace('F', file)}): print('acme', row[0], row[1])"
+        yield Program(head + main, lines in harmless)
+    for file, use in itertools.product(files, raw_uses):
+        main = f"print('acme', repr({use})); csv.reader(F)"
+        yield Program(f"{head}F = {file}\n{main}")
+        yield Program(head + main.replace("F", file))
