@@ -2,7 +2,7 @@
 //
 // Every value is a set of shapes. The sets only grow, and a step is run again whenever one that it
 // read has grown, so at the end each holds all that can reach it.
-part flow_calls, flow_collections, flow_rows, flow_text, flow_attributes
+part flow_calls, flow_collections, flow_rows, flow_text, flow_attributes, flow_sources
 
 import ./patch { Span }
 import ./steps {
@@ -54,6 +54,7 @@ const unknowns_kept = 16
 pub type Flow {
   pub readonly scripts: List<Script>,
   pub readonly program: Frozen<Program>,
+  pub readonly sources: Map<StepId, Source>,  // unknown values that hold a table's text
   pub readonly nodes: List<Node> = [],
   // What each node uses as a whole, or passes to code that isn't followed.
   pub readonly leaks: Map<Node, Set<Shape>> = Map(),
@@ -76,7 +77,16 @@ pub type Flow {
 pub fn Flow.of(scripts: [Script], row_names: [Text] = []) -> Flow {
   claim result.scripts == scripts
 
-  var flow = Flow { scripts, program: Frozen.of(Python.lower(scripts, row_names)) }
+  program = Frozen.of(Python.lower(scripts, row_names))
+  first = follow(scripts, program, Map())
+  sources = first.find_sources()
+  if sources.is_empty() { first } else { follow(scripts, program, sources) }
+}
+
+fn follow(scripts: [Script], program: Frozen<Program>, take sources: Map<StepId, Source>) -> Flow {
+  claim result.scripts == scripts
+
+  var flow = Flow { scripts, program, sources }
   for id, step in flow.program.steps { flow.steps_by_scope.get_or_insert(step.scope, []).push(id) }
   for scope in 0..scripts.size { flow.start(scope, 0) }
   flow.settle()
@@ -89,6 +99,11 @@ pub fn Flow.of(scripts: [Script], row_names: [Text] = []) -> Flow {
 pub fn Flow.operand(self, node: Node, step: StepId) -> List<Shape> {
   contents = @cells.get(:value(node.beside(step))) else return []
   contents.shapes.keys()
+}
+
+// Where the unknown values of an operand were made.
+pub fn Flow.unknowns(self, node: Node, step: StepId) -> List<Node> {
+  @operand(node, step).filter_map(shape => if shape is :other(made) { made } else { none })
 }
 
 pub fn Flow.step(self, id: StepId) -> read steps.Step { @program.steps[id] }
@@ -148,7 +163,9 @@ fn Flow.fill_gaps(edit self) -> Bool {
       and @operand(node, node.step).all(shape => shape is :nothing)
   })
 
-  for node in gaps {
+  // A source goes first, since the reads that follow it then find its lines.
+  sources = gaps.filter(node => @sources.has(node.step))
+  for node in if sources.is_empty() { gaps } else { sources } {
     @gaps.add(node)
     @add(:value(node), [:other(node)])
     @schedule(node)
@@ -174,7 +191,9 @@ fn Flow.add(edit self, cell: Cell, shapes: [Shape]) {
   edit contents = @cells.get_or_insert_by(cell, () => Contents {})
   size_before = contents.shapes.size
   for shape in shapes {
-    if shape is :other(made) and program.steps[made.step].op is not :text(_) {
+    if cell is :value(_) and shape is :other(made) and @sources.get(made.step) is some(source) {
+      contents.shapes.add(source.shape(made))
+    } else if shape is :other(made) and program.steps[made.step].op is not :text(_) {
       if contents.unknowns < unknowns_kept and contents.shapes.add(shape) { contents.unknowns += 1 }
     } else {
       contents.shapes.add(shape)

@@ -32,7 +32,7 @@ fn Flow.method(edit self, node: Node, receiver: Shape, name: Str, call: Call) ->
     :line(origin, extent) => @line_method(node, origin, extent, name, call)
 
     // These are pathlib's.
-    :other(_) if name is "open" | "read_text" => {
+    :other(_) if name is "open" | "read_text" | "read_bytes" => {
       _ = @use_whole(node, @arguments(node, call))
       [if name == "open" { :file(node, :ended) } else { :line(node, :whole_file) }]
     }

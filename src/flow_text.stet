@@ -44,20 +44,39 @@ fn Flow.line_method(
 
   // What the call does depends on its arguments, so it waits for them.
   if call.arguments.any(argument => @operand(node, argument.value).is_empty()) { return [] }
-  texts = @texts(node, call)
-  spares_columns = texts is some(all) and all.all(text => text.find_in(separators) is none)
-  names_ending = texts is some(all) and (all.is_empty() or all[0].contains("\n"))
+  if @only_tidies(node, name, call) {
+    is_bared = extent is :ended and @strips_ending(node, name, call)
+    return [:line(origin, if is_bared { :bare } else { extent })]
+  }
+
+  if @splits_lines(node, name, call) {
+    keeps_endings = name == "splitlines" and not call.arguments.is_empty()
+    return [:file(origin, if keeps_endings { :ended } else { :bare })]
+  }
+
   match name {
-    "strip" | "rstrip" | "replace" | "removesuffix"
-      if spares_columns and extent is :ended and names_ending => [:line(origin, :bare)]
-    "strip" | "lstrip" | "rstrip" | "replace" | "removeprefix" | "removesuffix" | "lower" | "upper"
-        | "decode" if spares_columns => [:line(origin, extent)]
-    "splitlines" => [:file(origin, if call.arguments.is_empty() { :bare } else { :ended })]
-    "split" if texts == ["\n"] or texts == ["\r\n"] => [:file(origin, :bare)]
     "split" if extent is not :whole_file and @separator(node) is not none => [:row(node)]
     "isspace" => [:other(node)]
     else => @use_whole(node, [:line(origin, extent)])
   }
+}
+
+fn Flow.only_tidies(self, node: Node, name: Str, call: Call) -> Bool {
+  name is "strip" | "lstrip" | "rstrip" | "replace" | "removeprefix" | "removesuffix" | "lower"
+      | "upper" | "decode"
+    and @texts(node, call) is some(texts)
+    and texts.all(text => text.find_in(separators) is none)
+}
+
+fn Flow.strips_ending(self, node: Node, name: Str, call: Call) -> Bool {
+  name is "strip" | "rstrip" | "replace" | "removesuffix"
+    and @texts(node, call) is some(texts)
+    and (texts.is_empty() or texts[0].contains("\n"))
+}
+
+fn Flow.splits_lines(self, node: Node, name: Str, call: Call) -> Bool {
+  texts = @texts(node, call)
+  name == "splitlines" or (name == "split" and (texts == ["\n"] or texts == ["\r\n"]))
 }
 
 // A call's arguments, if each can only be one string literal.

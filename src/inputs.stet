@@ -174,11 +174,16 @@ fn may_be_several(flow: Flow, reading: Reading, picks: paths.Picks) -> Bool {
 
     // The origin makes lines and not a path, so its own loop gives just one table.
     :parse(lines) | :read_table(lines)
-      if not flow.operand(reading.reader, lines)
-          .any(shape => shape is :line(origin, _) and origin == reading.origin)
-        and not nesting.is_repeated(flow, reading.reader) => false
+      if makes_lines(flow, reading, lines) and not nesting.is_repeated(flow, reading.reader) =>
+        false
     else => paths.varies(flow, reading.origin, reading.reader, picks)
   }
+}
+
+fn makes_lines(flow: Flow, reading: Reading, lines: StepId) -> Bool {
+  flow.sources.get(reading.origin.step) is some(:line)
+    or not flow.operand(reading.reader, lines)
+      .any(shape => shape is :line(origin, _) and origin == reading.origin)
 }
 
 fn places_of(flow: Flow, reading: Reading) -> List<Place> {

@@ -40,7 +40,7 @@ fn wrapped(flow: Flow, node: Node) -> StepId? {
     :open(path) | :as_path(path) => path
     // fileinput takes a name or a list.
     :item(names) if flow.step(names).op is :as_path(_) => names
-    :method("read_text", call) => call.callee
+    :method("read_text" | "read_bytes", call) => call.callee
     :method("open", call) if not names_a_member(flow, node, call) => call.callee
     else => none
   }

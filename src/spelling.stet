@@ -47,7 +47,7 @@ fn Speller.spellings_of_name(edit self, made: Node) -> List<Spelling> {
   match flow.step(made.step).op {
     // An item goes by where its list was made, whichever variable holds that.
     :item(list) | :cell(list) | :dict_value(list) => {
-      lists = unknowns(flow, made, list)
+      lists = flow.unknowns(made, list)
         .map(source => Spelling { words: @words(source.step), made: source })
       if not lists.is_empty() { return lists }
     }
@@ -56,17 +56,13 @@ fn Speller.spellings_of_name(edit self, made: Node) -> List<Spelling> {
 
     // The arguments may be under another name, as after `from sys import argv`.
     :index(base, position) => if flow.step(position).op is :number(number)
-        and unknowns(flow, made, base).any(source => @words(source.step) == "sys.argv") {
+        and flow.unknowns(made, base).any(source => @words(source.step) == "sys.argv") {
       all_words.push_unique("sys.argv[{number.value}]")
     }
     else => {}
   }
 
   all_words.map(words => Spelling { words, made })
-}
-
-fn unknowns(flow: Flow, node: Node, operand: StepId) -> List<Node> {
-  flow.operand(node, operand).filter_map(shape => if shape is :other(made) { made } else { none })
 }
 
 fn Speller.words(edit self, id: StepId) -> Text {

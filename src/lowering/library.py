@@ -30,6 +30,9 @@ class Library(Functions):
             return method(self, node, *node.args, **keywords)
         if self.is_inherited(node.func):
             return self.emit(Op.call(self.call(node, self.value(node.func))), node)
+        if isinstance(node.func, ast.Attribute) and node.func.attr == "enter_context" and len(node.args) == 1:
+            self.use(node, node.func.value)
+            return self.emit(Op.manage(self.value(node.args[0])), node)
         if isinstance(node.func, ast.Attribute) and not node.args:
             if node.func.attr == "items" and not keywords:
                 return self.dict_items(node, node.func.value)
@@ -134,7 +137,7 @@ class Library(Functions):
         with self.nested(is_loop=True):
             return self.emit(Op.open(self.emit(Op.item(names), node)), node)
 
-    @known("io.StringIO", "io.TextIOWrapper")
+    @known("io.StringIO", "io.TextIOWrapper", "codecs.iterdecode")
     def as_file(self, node, source, /, *rest, **options):
         self.use(node, *rest, *options.values())
         return self.emit(Op.as_file(self.value(source)), node)
@@ -201,10 +204,12 @@ class Library(Functions):
 
     @known("map")
     def map(self, node, function, items, /):
-        is_harmless = self.names.full_name(function) in {f"str.{method}" for method in STRING_METHODS}
         source = self.value(items)
-        item = self.emit((Op.cell if is_harmless else Op.item)(source), items)
-        return self.emit(Op.map(source, self.apply_to_each(node, function, item)), node)
+        if self.names.full_name(function) in {f"str.{method}" for method in STRING_METHODS}:
+            element = self.call_method(node, self.emit(Op.cell(source), items), function.attr)
+        else:
+            element = self.apply_to_each(node, function, self.emit(Op.item(source), items))
+        return self.emit(Op.map(source, element), node)
 
     @known("filter", "itertools.filterfalse", "itertools.takewhile", "itertools.dropwhile")
     def filter(self, node, test, items, /):
