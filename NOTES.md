@@ -26,6 +26,7 @@ None.
 - A number or a helper that serves uses with different needs is left as it is, and the uses that need a change are reported.
 - A row that's appended to anywhere is only rewritten where it's counted from the start. One that's shifted in place anywhere isn't rewritten at all.
 - What's put in an object's attribute counts as given to unseen code if a setter may run, or if its class has a base that isn't in the scripts (other than `object`, `ABC`, `Generic` and `Protocol`).
+- If a table's lines are put together by the script, or pass through code that isn't followed before they're parsed, its rows are reported and not rewritten.
 - If a line may still have its ending when it's split, and another column is now the last, a use of either column is rewritten and also reported. So is a join or a copy of that row. A cell that goes straight to `strip()`, `rstrip()`, `int`, `float` or `Decimal` isn't reported.
 - A string that equals a removed column's name is reported, and so is a change of separator.
 - Files are told apart by where their paths are made, and `sys.argv[1]` counts as the same file in every script.

@@ -11,6 +11,11 @@ fn Flow.display(edit self, node: Node, display: Display) -> List<Shape> {
   [:collection(node)]
 }
 
+// All that a collection may hold.
+pub fn Flow.items(self, made: Node) -> List<Shape> {
+  (@cells.get(:items(made)) else return []).shapes.keys()
+}
+
 fn Flow.kind_of(self, made: Node) -> CollectionKind {
   if @step(made.step).op is :display(display) { display.kind } else { :list }
 }

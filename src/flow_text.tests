@@ -85,3 +85,9 @@ test "raw uses are reported even if the file didn't come from open()" {
 
   expect updated(grown, "import csv\n{code}").contains("! header == 'a,b': uses the client's file")
 }
+
+test "a download isn't taken for altered lines because its address came from a file" {
+  lines = each("fetch(config['url'])", "http.get(config.url).text.splitlines()", "job.file")
+  code = "import csv\nclass Job: pass\njob = Job(f); config = load(open('c'))\nfor r in csv.reader({lines}): r[3]"
+  expect updated(grown, code) == code.replace("3", "4")
+}

@@ -1,4 +1,5 @@
 // Finds the uses of the client's file or lines that don't read them as its table.
+import ./altered_lines
 import ./flow { Flow, Node }
 import ./inputs { Inputs, Reading }
 import ./nesting { Site }
@@ -10,13 +11,21 @@ type Owner =
   | client(Set<Site>)  // except in these sites, where only tables that were left out are read
 
 pub fn find(flow: Flow, separator: Char, client: Inputs) -> Set<Reading> {
-  tables = client.chosen.union(client.left_out).keys().group_by(table => table.origin)
+  var tables = Map<Node, List<Reading>>(), found = Set<Reading>()
+  for table in client.chosen.union(client.left_out) {
+    tables.get_or_insert(table.origin, []).push(table)
+
+    // A table of altered lines isn't followed, but it does say whose files they came from.
+    files = altered_lines.made_from(flow, table.origin) else continue
+    for origin in files { tables.get_or_insert(origin, []).push(table) }
+    if client.chosen.has(table) { found.add(table) }
+  }
+
   uses = all_uses(flow, separator).group_by(use => use.origin)
 
   // A path that no table is read from may be a table's path that's written out again.
   repeats =
     spelling.matches(flow, uses.keys().filter(origin => not tables.has(origin)), tables.keys())
-  var found = Set<Reading>()
   for origin, group in uses {
     same_paths: List<Node> = if tables.has(origin) {
       [origin]

@@ -1,0 +1,52 @@
+// Finds the tables whose lines the scripts have put together, or passed through code that isn't
+// followed. Their columns may not be the header's.
+import ./flow { Flow, Node, Shape }
+import ./steps { StepId }
+
+// Returns none if an origin's text is as it came. Otherwise returns the origins of any known files
+// that went into it.
+pub fn made_from(flow: Flow, origin: Node) -> List<Node>? {
+  source = try flow.sources.get(origin.step)
+  parts = ingredients(flow, origin)
+  files = parts.filter_map(part => match part {
+    :file(file, _) | :line(file, _) if file != origin => file
+    else => none
+  })
+
+  is_made_in_loop =
+    parts.any(part => part is :other(made) and flow.step(made.step).op is :item(_) | :cell(_))
+  is_put_together =
+    (source is :line and is_made_in_loop) or flow.step(origin.step).op is :method("join", _)
+  if files.is_empty() and not is_put_together { none } else { files }
+}
+
+fn ingredients(flow: Flow, origin: Node) -> List<Shape> {
+  var reached = Set.of([Shape.other(origin)]), at = 0
+  while at < reached.size {
+    match reached.key_at(at) {
+      :other(made) =>
+        reached.extend(operands(flow, made).flat_map(step => flow.operand(made, step)))
+      :collection(made) => reached.extend(flow.items(made))
+      else => {}
+    }
+
+    at += 1
+  }
+
+  reached.keys()[1..]
+}
+
+// A lookup by name has none, since a setting such as config["url"] isn't its file's text.
+fn operands(flow: Flow, node: Node) -> List<StepId> {
+  match flow.step(node.step).op {
+    :index(_, key) if flow.step(key).op is :text(_) => []
+    :method("get", _) => []
+    :opaque(parts) => parts
+    :join(left, right) | :grow(left, right) => [left, right]
+    :index(base, _) | :item(base) | :cell(base) | :as_path(base) => [base]
+    :slice(slicing) => [slicing.base]
+    :part(unpacking, _) if flow.step(unpacking).op is :unpack(pattern) => [pattern.source]
+    :call(call) | :method(_, call) => [call.callee] + call.arguments.map(argument => argument.value)
+    else => []
+  }
+}
