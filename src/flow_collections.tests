@@ -81,3 +81,12 @@ test "a search of a row, and a call whose arguments can't be seen, are reported"
   code = each("row.index('net')", "[row].insert(*more)")
   expect updated(grown, code).starts_with("{code}\n! {code}: uses the whole row")
 }
+
+test "a position that unseen code may have replaced is reported" {
+  expect updated(grown, "AT = \{}; AT.update(settings); row[AT.get('net', 3)]")
+    .ends_with("the position is worked out while the script runs")
+}
+
+test "a generator that's kept sees the positions that are set after it" {
+  expect updated(grown, "at = 0; nets = (r[at] for r in rows); at = 3; f(nets)").contains("at = 4")
+}
