@@ -231,3 +231,28 @@ def sources():
         main = f"print('acme', repr({use})); csv.reader(F)"
         yield Program(f"{head}F = {file}\n{main}")
         yield Program(head + main.replace("F", file))
+
+
+@family
+def replacements():
+    """A position starts as X, and is 4 by the time that it's used."""
+    ways = [
+        "AT = {'net': X}; AT.update(saved); got = row[AT['net']]",
+        "AT = {'net': X}; AT |= saved; got = row[AT['net']]",
+        "AT = {'net': X}; AT = {**AT, **saved}; got = row[AT['net']]",
+        "AT = {'net': X}; AT.update(saved); got = [row[at] for _, at in AT.items()]",
+        "AT = {'net': X}; AT.update(saved); got = row[AT['net']::9]",
+        "AT = {}; AT.update(saved); got = row[AT.get('net', X)]",
+        "AT = {}; dict.update(AT, saved); got = row[AT.setdefault('net', X)]",
+        "AT = {'net': X}\nfor key in saved: AT[key] = saved[key]\ngot = row[AT['net']]",
+        "AT = [X]; list.insert(AT, 0, saved['net']); got = row[AT[0]]",
+        "class At: net = X\nsetattr(At, 'net', saved['net']); got = row[At.net]",
+        "class At: net = X\nclass B(At): pass\nb = B(); b.__dict__.update(saved); got = row[b.net]",
+        "import at; at.net = X; setattr(at, 'net', saved['net']); got = row[at.net]",
+        "at = X; later = (r[at] for r in [row]); at = 4; got = list(later)",
+        "at = X; later = filter(None, (r[at] for r in [row])); at = 4; got = list(later)",
+        "at = X; later = lambda: row[at]; at = 4; got = later()",
+    ]
+    for way, first in itertools.product(ways, "03"):
+        main = f"import json; saved = json.loads('{{\"net\": 4}}')\n{way.replace('X', first)}\nprint('acme', got)"
+        yield Program(ROWS + main, modules={"at.py": ""}, may_edit_and_report=True)
