@@ -24,6 +24,7 @@ None.
 - New columns get `_` in an unpacking, or `_unused` if the script reads `_`. A target for a removed column is dropped only if its name starts with `_` and is never read, or if it's starred and never read.
 - An unpacking that needs a change is left and reported if it has comments or parentheses among its targets, as `(a), = row` does, or if their order matters.
 - A number or a helper that serves uses with different needs is left as it is, and the uses that need a change are reported.
+- A position counts as worked out at run time if the dict, list, object or module that holds it goes to unseen code, as in `COLUMNS.update(settings)`.
 - A row that's appended to anywhere is only rewritten where it's counted from the start. One that's shifted in place anywhere isn't rewritten at all.
 - What's put in an object's attribute counts as given to unseen code if a setter may run, or if its class has a base that isn't in the scripts (other than `object`, `ABC`, `Generic` and `Protocol`).
 - If a table's lines are put together by the script, or pass through code that isn't followed before they're parsed, its rows are reported and not rewritten.

@@ -40,6 +40,7 @@ type Cell =
   | bases(ScopeId)
   | heirs(ScopeId)  // a class, and all that inherit from it
   | result(ScopeId, Size)
+  | exposed(Shape)     // holds that shape, once code that isn't followed may have changed it
   | wrapped(Node)      // where the functions that an unknown value may call were handed over
   | items(Node)        // all that a collection holds
   | entry(Node, Key?)  // what it holds under one key, or under keys that aren't known
@@ -267,8 +268,8 @@ fn Flow.run(edit self, node: Node) -> List<Shape> {
     :as_path(name) => @use_whole(node, @value(node, name))
     :module(scope) => [:module(scope)]
     :class(class, bases) => @define_class(node, class, bases)
-    :attribute(holder, name) =>
-      @value(node, holder).flat_map(shape => @attribute(node, shape, name))
+    :attribute(holder, name) => @value(node, holder)
+      .flat_map(shape => @or_replaced(node, shape, @attribute(node, shape, name)))
     :inherited(class, receiver, name) => classes_among(@value(node, class)).flat_map(skipped => {
       @value(node, receiver).flat_map(shape => @inherited(node, skipped, shape, name))
     })
@@ -297,6 +298,7 @@ fn Flow.use_whole(edit self, node: Node, shapes: [Shape]) -> List<Shape> {
   while at < reached.size {
     shape = reached.key_at(at)
     at += 1
+    if @can_change(shape) { @add(:exposed(shape), [shape]) }
     match shape {
       :nothing | :other(_) => {}
       :number(_) | :file(_, _) | :line(_, _) | :row(_) =>
@@ -313,6 +315,21 @@ fn Flow.use_whole(edit self, node: Node, shapes: [Shape]) -> List<Shape> {
   }
 
   [:other(node)]
+}
+
+fn Flow.can_change(self, holder: Shape) -> Bool {
+  holder is :module(_) | :class(_) | :object(_)
+    or (holder is :collection(made) and @kind_of(made) is not :tuple)
+}
+
+// What's found in a holder, given that unseen code may have put other positions in place of its
+// own.
+fn Flow.or_replaced(edit self, node: Node, holder: Shape, take found: List<Shape>) -> List<Shape> {
+  if found.any(shape => shape is :number(_)) and not @watch(node, :exposed(holder)).is_empty() {
+    found.push(:other(node))
+  }
+
+  found
 }
 
 fn Flow.items_of(edit self, node: Node, step: StepId) -> List<Shape> {

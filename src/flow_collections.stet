@@ -36,8 +36,13 @@ fn Flow.put(edit self, made: Node, key: Key?, shapes: [Shape]) {
 
 // A list's items can shift, so any of them may be at any position.
 fn Flow.look_up(edit self, node: Node, made: Node, key: Key?) -> List<Shape> {
-  if key is none or @kind_of(made) is :list { return @watch(node, :items(made)) }
-  @watch(node, :entry(made, key)) + @watch(node, :entry(made, none))
+  found = if key is none or @kind_of(made) is :list {
+    @watch(node, :items(made))
+  } else {
+    @watch(node, :entry(made, key)) + @watch(node, :entry(made, none))
+  }
+
+  @or_replaced(node, :collection(made), found)
 }
 
 fn Flow.store_item(edit self, node: Node, base: StepId, position: StepId, value: StepId) {
@@ -70,7 +75,9 @@ fn Flow.collection_method(edit self, node: Node, made: Node, name: Str, call: Ca
       _ = @use_whole(node, @value(node, key))
       default = arguments[1..].flat_map(step => @value(node, step))
       if name == "setdefault" { @put(made, @key(key), default) }
-      return @look_up(node, made, @key(key)) + default + [:nothing]
+      return @look_up(node, made, @key(key))
+        + @or_replaced(node, :collection(made), default)
+        + [:nothing]
     }
     ("values", []) => return @collect(node, @look_up(node, made, none))
     ("keys" | "clear" | "reverse" | "sort", []) => {}

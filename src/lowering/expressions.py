@@ -12,6 +12,9 @@ from .names import Names
 
 STRING_METHODS = {"strip", "lstrip", "rstrip", "lower", "upper", "title", "casefold", "replace"}
 
+# These run a generator at once.
+CONSUMERS = {"all", "any", "dict", "list", "max", "min", "next", "set", "sorted", "sum", "tuple"}
+
 # Bounds with no comments or parentheses among them. The groups are the start and the stop.
 BARE_BOUNDS = re.compile(rb"(-?\w+|)[\s\\]*:(?:[\s\\]*(?=[-\w]))?(-?\w+|)(?:[\s\\]*:[\s\\]*(?:-?\w+)?)?")
 
@@ -223,14 +226,23 @@ class Expressions(Emitter):
         if source is None:
             source = self.value(node.generators[0].iter)
         targets = [loop.target for loop in node.generators]
+        kind = "generator" if self.may_run_later(node) else "comprehension"
         with self.nested(is_loop=True):
             first = self.emit(take(source), node.generators[0].iter)
-            with self.inside(Names("comprehension", self.running, self.names, targets, suffix=f"@{first}")):
+            with self.inside(Names(kind, self.running, self.names, targets, suffix=f"@{first}")):
                 for loop in node.generators:
                     self.assign(loop.target, first if loop is node.generators[0] else self.item(loop.iter))
                     for test in loop.ifs:
                         self.condition(test)
                 return finish()
+
+    def may_run_later(self, node):
+        match node.parent:
+            case ast.Call(ast.Attribute(attr="join" | "extend" | "writerow" | "writerows")):
+                return False
+            case ast.Call(function) if self.names.full_name(function) in CONSUMERS:
+                return False
+        return isinstance(node, ast.GeneratorExp)
 
     def lower_SetComp(self, node):
         return self.comprehension(node, lambda: self.opaque(node, self.value(node.elt)))

@@ -50,7 +50,7 @@ def imports(nodes):
 
 
 class Names:
-    """The names of one script, function, class or comprehension."""
+    """The names of one script, function, class, comprehension, or generator that may run later."""
 
     def __init__(self, kind, scope, parent, body, parameters=(), suffix=""):
         self.kind, self.scope, self.parent, self.suffix = kind, scope, parent, suffix
@@ -81,7 +81,7 @@ class Names:
                 is_visible = not (is_global and names.parent)
             if is_visible and name in names.bound:
                 return names, is_running
-            is_running = is_running and names.kind != "function"
+            is_running = is_running and names.kind not in ("function", "generator")
             names = names.parent
         return None, False
 
