@@ -80,3 +80,8 @@ test "a loop that reads the client's file and another is left, and reported" {
   expect shown(outcome(grown, [("a.py", code.bytes)], Hints { inputs: ["acme"] }))
     == "{code}\n! r[1]: it isn't known which column is where in this row, after a.py:3"
 }
+
+test "an f-string of several lines inside another isn't damaged" {
+  code = `f"""<ul>{f'''<li>{row[1]}` + "\n" + `</li>'''}</ul>"""`
+  expect updated(grown, code).starts_with("{code}\n!")
+}
