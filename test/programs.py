@@ -256,3 +256,13 @@ def replacements():
     for way, first in itertools.product(ways, "03"):
         main = f"import json; saved = json.loads('{{\"net\": 4}}')\n{way.replace('X', first)}\nprint('acme', got)"
         yield Program(ROWS + main, modules={"at.py": ""}, may_edit_and_report=True)
+
+
+@family
+def templates():
+    """Puts a use in two f-strings, one inside the other, with a line break at any two of the gaps."""
+    uses = ["row[1]", "row[2:4]", "[b for _, b, *_ in [row]]"]
+    for use, breaks in itertools.product(uses, itertools.combinations_with_replacement(range(7), 2)):
+        gaps = ["\n" if at in breaks else " " for at in range(7)]
+        text = "f\"\"\"<é%s{%sf'''<li%s{%sUSE%s}%s>'''}%s>\"\"\"".replace("USE", use) % tuple(gaps)
+        yield Program(f"{ROWS}print('acme', ascii({text}))", is_followed="\n" not in gaps[2:6])
