@@ -66,6 +66,13 @@ def stands_alone(node):
     return isinstance(node.parent, (ast.stmt, ast.keyword, ast.Tuple, ast.List, ast.Dict))
 
 
+def has_misplaced_fields(text):
+    """Before Python 3.12, ast gives wrong columns in an f-string of several lines that's inside another."""
+    fields = [node for node in ast.walk(text) if isinstance(node, ast.FormattedValue)]
+    inner = [node for field in fields for node in ast.walk(field.value)]
+    return any(isinstance(node, ast.JoinedStr) and node.lineno != node.end_lineno for node in inner)
+
+
 class Expressions(Emitter):
     def value(self, node):
         if literal := literal_number(node):
@@ -141,6 +148,11 @@ class Expressions(Emitter):
         if isinstance(node.value, str):
             return self.emit(Op.text(plain_text(node.value)), node)
         return self.emit(Op.nothing, node) if node.value is None else self.opaque(node)
+
+    def lower_JoinedStr(self, node):
+        if not has_misplaced_fields(node):
+            return self.use_parts(node)
+        return self.opaque(node, *[self.read(part.id, node) for part in ast.walk(node) if isinstance(part, ast.Name)])
 
     def lower_Name(self, node):
         return self.read(node.id, node)
