@@ -85,3 +85,9 @@ test "an f-string of several lines inside another isn't damaged" {
   code = `f"""<ul>{f'''<li>{row[1]}` + "\n" + `</li>'''}</ul>"""`
   expect updated(grown, code).starts_with("{code}\n!")
 }
+
+test "a declared row's slice doesn't become a sum, since + may add its cells up" {
+  code = "for r in frame.values: r[:2]"
+  expect shown(outcome(grown, [("a.py", code.bytes)], Hints { row_names: ["r"] }))
+    == "{code}\n! r[:2]: has to be written another way to reach \"date\", \"name\""
+}
