@@ -266,3 +266,17 @@ def templates():
         gaps = ["\n" if at in breaks else " " for at in range(7)]
         text = "f\"\"\"<é%s{%sf'''<li%s{%sUSE%s}%s>'''}%s>\"\"\"".replace("USE", use) % tuple(gaps)
         yield Program(f"{ROWS}print('acme', ascii({text}))", is_followed="\n" not in gaps[2:6])
+
+
+@family
+def declared():
+    """Rows come from a library, as tuples or as arrays, whose + adds their cells one by one."""
+    library = (
+        "import collections, linecache, re\n"
+        "Array = type('Array', (collections.UserList,), {'__add__': lambda a, b: Array(map(str.__add__, a, b))})\n"
+    )
+    rows = ["row", "row[:]", "row[:][:]", "(lambda r: r)(row)", "list(row)", "[c for c in row][:]"]
+    for kind, row, use in itertools.product(["type(())", "Array"], rows, ["[3]", "[2:]", "[:2]", "[::-1]"]):
+        main = f"row = {kind}(re.split(',', linecache.getline('acme.csv', 1).strip()))\nprint('acme', {row}{use})"
+        is_followed = use in ("[3]", "[2:]") or row.startswith(("list", "["))
+        yield Program(library + main, is_followed, arguments=("--row", "row"))
