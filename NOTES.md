@@ -18,7 +18,7 @@ None.
 - A renamed column is one removed and one added.
 - Names are compared exactly, apart from spaces around them. Headers with the same names and separator are identical, and then the scripts aren't looked at.
 - A column whose name is repeated in either header is reported wherever it's used.
-- A slice gives the same columns as before, so an open one such as `row[2:]` doesn't take in a new column. If its columns are no longer side by side, it becomes a sum of slices, and the first has its spacing and comments.
+- A slice gives the same columns as before, so an open one such as `row[2:]` doesn't take in a new column. If its columns are no longer side by side, it becomes a sum of slices, and the first has its spacing and comments. A row that `--row` names may be an array, whose `+` adds, so there it's reported instead.
 - A slice that has a constant for a bound, or a comment, parentheses or a spaced minus sign among its bounds, only has its numbers changed. If it needs another form, it's reported.
 - A slice or a starred target that holds a removed column is left and reported, and so is each later use of it.
 - New columns get `_` in an unpacking, or `_unused` if the script reads `_`. A target for a removed column is dropped only if its name starts with `_` and is never read, or if it's starred and never read.

@@ -68,7 +68,7 @@ fn Planner.visit(edit self, node: Node) {
   match flow.step(node.step).op {
     :parse(_) | :method("split", _) | :declared(_, _) => @tracks[node] = @parsed(node)
     :index(base, position) => @index(node, base, position)
-    :slice(slicing) => @tracks[node] = @slice(node, slicing)
+    :slice(slicing) => @tracks[node] = @slice(node, as_summable(flow, node, slicing))
     :unpack(pattern) => @tracks[node] = @unpack(node, pattern)
     :join(left, right) => @tracks[node] = @joined(node, left, right)
     :duplicate(original) | :map(original, _) => @tracks[node] = @copied(node, original)

@@ -30,6 +30,23 @@ fn Planner.slice(edit self, node: Node, slicing: Slicing) -> Track {
   common_track(node, tracks)
 }
 
+// A row that --row names may be an array, whose + adds up its cells. So its name isn't repeated.
+fn as_summable(flow: Flow, node: Node, slicing: Slicing) -> Slicing {
+  var rows = Set.of(flow.operand(node, slicing.base)), at = 0
+  while at < rows.size {
+    shape = rows.key_at(at)
+    at += 1
+    :row(made) = shape else continue
+    match flow.step(made.step).op {
+      :declared(_, _) => return Slicing { ..slicing, name: none }
+      :duplicate(original) => rows.extend(flow.operand(made, original))
+      else => {}
+    }
+  }
+
+  slicing
+}
+
 fn reach_of(bounds: Bounds?) -> Int? {
   Bounds { start, stop: some(stop), stride: 1 } = try bounds else return none
   if (start else 0) >= 0 and stop >= 0 { stop } else { none }
