@@ -134,7 +134,11 @@ def imports():
         ("from load import value as got", "load.py", {}),
         ("from common import value as got", "load.py", {"common.py": "from load import *"}),
         ("from common import *; got = value", "load.py", {"common.py": "from load import *"}),
-        ("from p import *; got = value", "load.py", {"p.py": "from q import *", "q.py": "from p import *; from load import *"}),
+        (
+            "from p import *; got = value",
+            "load.py",
+            {"p.py": "from q import *", "q.py": "from p import *; from load import *"},
+        ),
         ("from common import *; got = load.value", "load.py", {"common.py": "import csv, load"}),
         ("from common import *; got = l.value", "load.py", {"common.py": "import load as l"}),
         ("from common import *; got = _v", "load.py", {"common.py": "from load import value as _v; __all__ = ['_v']"}),
@@ -277,6 +281,7 @@ def declared():
     )
     rows = ["row", "row[:]", "row[:][:]", "(lambda r: r)(row)", "list(row)", "[c for c in row][:]"]
     for kind, row, use in itertools.product(["type(())", "Array"], rows, ["[3]", "[2:]", "[:2]", "[::-1]"]):
-        main = f"row = {kind}(re.split(',', linecache.getline('acme.csv', 1).strip()))\nprint('acme', {row}{use})"
+        main = f"row = {kind}(re.split(',', linecache.getline('acme.csv', 1).strip()))\n"
+        main += f"got = {row}; print('acme', got{use})"
         is_followed = use in ("[3]", "[2:]") or row.startswith(("list", "["))
         yield Program(library + main, is_followed, arguments=("--row", "row"))
