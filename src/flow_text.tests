@@ -11,6 +11,9 @@ test "rows are found wherever a file's lines are split" {
     "for line in open(p).read().strip().split('\\n'):\n  if line.strip(): line.split(',')[3]",
     "for line in path.read_text().splitlines(): line.split(',')[3]",
     "with path.open() as f: f.readline().split(',')[3]; f.close()",
+    "import csv, contextlib\nwith contextlib.closing(open(p)) as f: next(csv.reader(f))[3]",
+    "import csv, contextlib\nwith contextlib.nullcontext(open(p)) as f: next(csv.reader(f))[3]",
+    "import csv, tqdm\nfor r in csv.reader(tqdm.tqdm(open(p), unit='line')): r[3]",
     "import fileinput\nfor line in fileinput.input(): line.split(',')[3]",
     "import csv, io\nfor r in csv.reader(io.StringIO(open(p).read())): r[3]",
     "import csv\nfor r in csv.reader(l.replace('\\0', '') for l in open(p) if l): r[3]",

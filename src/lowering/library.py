@@ -142,6 +142,11 @@ class Library(Functions):
         self.use(node, *rest, *options.values())
         return self.emit(Op.as_file(self.value(source)), node)
 
+    @known("contextlib.closing", "contextlib.nullcontext", "tqdm.tqdm")
+    def same_value(self, node, wrapped, /, **options):
+        self.use(node, *options.values())
+        return self.value(wrapped)
+
     @known("pathlib.Path", "os.fspath", "str")
     def as_path(self, node, name, /):
         return self.emit(Op.as_path(self.value(name)), node)
