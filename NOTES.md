@@ -1,7 +1,17 @@
 # Notes
 
 ## Open questions
-None.
+Each of these was tried. All but the last can give a wrong result with exit code 0.
+
+1. **Should one reading place that serves several clients be refused?** In a loop over clients, `row[NET[client]]` has every client's number rewritten. So does a second script that reads another client's file as `sys.argv[1]`. Asking would also stop a run over one client's monthly files.
+2. **Should `--input` always be required?** A lone table is taken as the client's, so a lookup table is rewritten if the client's rows come from a library that isn't followed. Only the name at the top of the report shows it.
+3. **Should handing the client's path to unseen code be reported?** `subprocess.run(["cut", "-f4", path])` isn't today. Reporting it would also list each `print(path)` and `shutil.move(path, …)`.
+4. **Should `"./acme.csv"` count as `"acme.csv"`?** A raw use under the other spelling isn't reported. Literals could be matched by their file names, at the cost of confusing two folders.
+5. **Do the exports have title or total lines of another shape?** `if row[0] == "TOTAL": row[1]` is rewritten like any row. Uses under such a test could be reported instead.
+6. **Is an option for the separator wanted?** It's guessed, and `Net, EUR;Tax, EUR` is split at its commas. Quoting the names avoids that.
+7. **Should an uncalled helper that loops over its argument be reported?** `def net(row): row[3]` is, but `def total(rows): … for row in rows: row[3]` isn't, if its script has other rows.
+8. **Should positions that no row uses be reported when their neighbors move?** After `NET = 3` becomes 4, an unused `VAT = 4` stays, and in an `IntEnum` it becomes another name for `NET`.
+9. **May unseen code rearrange a row?** The call is reported, but the row's other uses are rewritten as if it didn't. Otherwise one `print(row)` would stop every rewrite.
 
 ## Rules that must always hold
 1. Every access that's rewritten reaches the same named column as before, even if it counts from the end.
@@ -21,7 +31,7 @@ None.
 - A slice gives the same columns as before, so an open one such as `row[2:]` doesn't take in a new column. If its columns are no longer side by side, it becomes a sum of slices, and the first has its spacing and comments. A row that `--row` names may be an array, whose `+` adds, so there it's reported instead.
 - A slice that has a constant for a bound, or a comment, parentheses or a spaced minus sign among its bounds, only has its numbers changed. If it needs another form, it's reported.
 - A slice or a starred target that holds a removed column is left and reported, and so is each later use of it.
-- New columns get `_` in an unpacking, or `_unused` if the script reads `_`. A target for a removed column is dropped only if its name starts with `_` and is never read, or if it's starred and never read.
+- New columns get `_` in an unpacking, or `_unused` if the script reads `_`. A target for a removed column is dropped only if no script reads it, and it's starred or its name starts with `_`.
 - An unpacking that needs a change is left and reported if it has comments or parentheses among its targets, as `(a), = row` does, or if their order matters.
 - A number or a helper that serves uses with different needs is left as it is, and the uses that need a change are reported.
 - A position counts as worked out at run time if the dict, list, object or module that holds it goes to unseen code, as in `COLUMNS.update(settings)`.

@@ -56,9 +56,9 @@ Where a path comes from a loop and isn't one of some fixed names (a folder's ent
 If the client's file is opened again and its lines are used in a way that isn't followed, as for a control total or a check of the header, that's reported. The path may be kept in a variable, or written out again in any script of the run: as the same text in either kind of quotes, the same argument, or an expression in the same words, such as `args.export`. A path that's spelled another way, such as `"./acme.csv"` for `"acme.csv"`, isn't recognized.
 
 ## What it follows
-Rows start at `csv.reader`, or where a file's line is split. They're followed through slices, `+`, copies, unpacking, lists, tuples, dicts, functions, generators, classes, imports and the usual builtins, such as `sorted` and `itemgetter`. So are positions, so `NET = 3` is rewritten where it's defined.
+Rows start at `csv.reader`, or where a file's line is split. Whatever `csv.reader` is given, such as `args.file` or a download, counts as a file. They're followed through slices, `+`, copies, unpacking, lists, tuples, dicts, functions, generators, classes, imports and the usual builtins, such as `sorted` and `itemgetter`. So are positions, so `NET = 3` is rewritten where it's defined.
 
-It reports removed columns, positions that are worked out at run time, uses of a whole row or its length, rows whose columns are shifted in place, and rows that go to code that it can't see. It assumes that every row has all of its header's columns, and that unseen code doesn't rearrange a row.
+It reports removed columns, positions that are worked out at run time, uses of a whole row or its length, rows whose columns are shifted in place, lines that are altered before they're parsed, a column that gains or loses the line's ending, and rows that go to code that it can't see. It assumes that every row has all of its header's columns, and that unseen code doesn't rearrange a row. NOTES.md begins with the cases that it's known to miss.
 
 Python's ast turns the scripts into steps (src/lowering), in a sandbox. The rest is Stet: src/flow.stet finds where rows go, src/plan.stet decides each edit, and src/draft.stet checks that the uses of one piece of text agree.
 
@@ -76,6 +76,8 @@ The proofs start from a use that has been found, the layout of its row, and wher
 
 **Checked on every run:** a moved slice gives the same column names in the same order, each plain target of a rearranged unpacking gets the column that it had, a script's edits don't overlap, and an edited script still compiles. If one fails, the program stops before it saves anything.
 
-**Only tested:** finding the rows and their uses, which layout each use sees, that a number with another meaning is marked as needed, that a use which isn't followed or has a worked-out position is reported, that a slice or an unpacking isn't reported needlessly, where each piece of text is in its script, which positions a Python slice covers, telling tables apart, recognizing a path that's written out again, reading the headers, and the wording of the report.
+**Only tested:** finding the rows and their uses, which layout each use sees, which of an unpacking's targets are used, that `+` joins a row's slices, that a number with another meaning is marked as needed, that a use which isn't followed or has a worked-out position is reported, that a slice or an unpacking isn't reported needlessly, where each piece of text is in its script, which positions a Python slice covers, telling tables apart, recognizing a path that's written out again, reading the headers, and the wording of the report.
 
 Beside the examples in the tests, test/same_results.py has Python run 3,300 generated scripts before and after, and compares the columns that each statement reads. They have helpers in a second script and uses of raw lines. Half have a second table, and a third have odd spacing and comments, which have to stay. For statements that only do what's followed, it requires exactly the right reports. For tangled ones, such as a row that's shifted in place, it only requires that nothing changes unreported, and that a fifth of the scripts have theirs edited with no report.
+
+test/whole_programs.py does the same in real folders, for about 900 small programs that use classes, imports, decorators, settings, templates and other sources of lines.
