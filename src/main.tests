@@ -296,3 +296,42 @@ test "a split with a limit is reported, where the path is in the same words" wit
     expect run_command("{headers} names.py") == CommandResult { exit_code: 1, stdout }
   })
 }
+
+const tax = """
+  import sys
+  for line in open(sys.argv[1]):
+      row = line.strip().split(";")
+      print(row[1])
+
+  """
+
+test "a header with two kinds of separator is refused, and nothing is saved" with scenarios {
+  with_tool(() => {
+    write_file("tax.py", tax)
+    (option, before) = each(("--old", "Net, EUR;Tax, EUR"), ("--new", "Net;Tax"))
+    expect run_command("--old '{before}' --new 'Net, EUR;Fee, EUR;Tax, EUR' -o new tax.py")
+      == refusal(
+        "{option}: it has more than one kind of separator. Put quotes around the names that hold one"
+      )
+    expect read_file("new/tax.py") is none
+  })
+}
+
+test "a name in quotes may hold another separator" with scenarios {
+  with_tool(() => {
+    write_file("tax.py", tax)
+    stdout = """
+      Taken as the client's file:
+        sys.argv[1]
+
+      Rewritten:
+        tax.py:4: row[1] -> row[2] ("Tax, EUR")
+
+      1 rewritten, 0 to look at
+
+      """
+
+    quoted = `--old '"Net, EUR";"Tax, EUR"' --new '"Net, EUR";"Fee, EUR";"Tax, EUR"'`
+    expect run_command("{quoted} tax.py") == CommandResult { stdout }
+  })
+}
