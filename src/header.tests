@@ -20,3 +20,12 @@ test "what isn't one header line is refused" {
   expect parse("a,b\n1,2") fails :several_lines
   expect parse("a,\"b") fails :malformed(:unclosed_quote)
 }
+
+test "a header gives the names that were written, or is refused if one needed quotes" {
+  (separator, inner) = (each(",", ";", "\t", "|"), each(",", ";", "\t", "|"))
+  special = each("net{inner} EUR", "1{inner}5", "a{inner}b{inner}c{inner}d")
+  names = each([special, "vat", "tip"], ["date", "vat", special], [special, special, special])
+  in_quotes = names.map(name => if name == special { "\"{name}\"" } else { name })
+  expect parse(in_quotes.join(separator)).names == names
+  if inner != separator { expect parse(names.join(separator)) fails _ }
+}
