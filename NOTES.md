@@ -8,7 +8,6 @@ Each of these was tried. All but the last can give a wrong result with exit code
 3. **Should handing the client's path to unseen code be reported?** `subprocess.run(["cut", "-f4", path])` isn't today. Reporting it would also list each `print(path)` and `shutil.move(path, …)`.
 4. **Should `"./acme.csv"` count as `"acme.csv"`?** A raw use under the other spelling isn't reported. Literals could be matched by their file names, at the cost of confusing two folders.
 5. **Do the exports have title or total lines of another shape?** `if row[0] == "TOTAL": row[1]` is rewritten like any row. Uses under such a test could be reported instead.
-6. **Is an option for the separator wanted?** It's guessed, and `Net, EUR;Tax, EUR` is split at its commas. Quoting the names avoids that.
 7. **Should an uncalled helper that loops over its argument be reported?** `def net(row): row[3]` is, but `def total(rows): … for row in rows: row[3]` isn't, if its script has other rows.
 8. **Should positions that no row uses be reported when their neighbors move?** After `NET = 3` becomes 4, an unused `VAT = 4` stays, and in an `IntEnum` it becomes another name for `NET`.
 9. **May unseen code rearrange a row?** The call is reported, but the row's other uses are rewritten as if it didn't. Otherwise one `print(row)` would stop every rewrite.

@@ -34,7 +34,7 @@ Give it the scripts and the helper modules that they import together, since a he
 
 | Option | Meaning |
 |-|-|
-| `--old LINE`, `--new LINE` | The header lines, separated by commas, semicolons, tabs or bars. |
+| `--old LINE`, `--new LINE` | The header lines, separated by commas, semicolons, tabs or bars. A header that has two or more of those kinds outside quotes is refused, so put quotes around the names that hold one, as in `--old '"Net, EUR";"Tax, EUR"'`. |
 | `--out FOLDER` | Where to save the scripts, under their own file names. Without it, only the report is printed. |
 | `--input TEXT` | If the scripts read several tables, it lists them and stops. Give part of the client's line in that list. It can be repeated. |
 | `--row NAME` | A variable or parameter that holds whole rows from a source that isn't followed, such as a spreadsheet library. It can be repeated. |
@@ -70,13 +70,14 @@ The proofs start from a use that has been found, the layout of its row, and wher
 - An index, a slice with known bounds, or a target that's used is always reported and gets no edit if it reaches a column which the new layout lacks.
 - Every edit that a use asks for is saved in its script, and no other is. A number or a helper that any use needs as it is gets no edit. Every byte outside the edits is kept.
 - Every use that's reported is in the printed report and gives exit code 1, unless the output can't be written.
+- A header is only accepted if every separator outside its quotes is the one that it's split at.
 - Identical headers return the scripts unchanged, byte for byte.
 - Without `--input`, the tables that were found are only accepted if they're all listed alike. With it, only those that it matches, or that `--row` names, are chosen. A reader's rows only get the new layout if it reads a chosen table, and none that's left out.
 - Without `--out`, no script is saved. With it, a script is only saved at a path that was first found not to be any of the originals. A link that's made between that check and the save isn't covered.
 
 **Checked on every run:** a moved slice gives the same column names in the same order, each plain target of a rearranged unpacking gets the column that it had, a script's edits don't overlap, and an edited script still compiles. If one fails, the program stops before it saves anything.
 
-**Only tested:** finding the rows and their uses, which layout each use sees, which of an unpacking's targets are used, that `+` joins a row's slices, that a number with another meaning is marked as needed, that a use which isn't followed or has a worked-out position is reported, that a slice or an unpacking isn't reported needlessly, where each piece of text is in its script, which positions a Python slice covers, telling tables apart, recognizing a path that's written out again, reading the headers, and the wording of the report.
+**Only tested:** finding the rows and their uses, which layout each use sees, which of an unpacking's targets are used, that `+` joins a row's slices, that a number with another meaning is marked as needed, that a use which isn't followed or has a worked-out position is reported, that a slice or an unpacking isn't reported needlessly, where each piece of text is in its script, which positions a Python slice covers, telling tables apart, recognizing a path that's written out again, the rest of reading the headers, and the wording of the report.
 
 Beside the examples in the tests, test/same_results.py has Python run 3,300 generated scripts before and after, and compares the columns that each statement reads. They have helpers in a second script and uses of raw lines. Half have a second table, and a third have odd spacing and comments, which have to stay. For statements that only do what's followed, it requires exactly the right reports. For tangled ones, such as a row that's shifted in place, it only requires that nothing changes unreported, and that a fifth of the scripts have theirs edited with no report.
 

@@ -3,12 +3,14 @@ import csv
 
 pub data Header { names: List<Text>, separator: Char }
 
-pub type Problem = empty | several_lines | malformed(csv.ErrorKind)
+pub type Problem = empty | several_lines | several_separators | malformed(csv.ErrorKind)
 
 pub fn Problem.message(self) -> Text {
   match self {
     :empty => "it names no column"
     :several_lines => "it has more than one line"
+    :several_separators =>
+      "it has more than one kind of separator. Put quotes around the names that hold one"
     :malformed(kind) => "{kind.message()}"
   }
 }
@@ -22,11 +24,36 @@ pub fn parse(line: Str) -> Header {
     }
   }
 
-  separator = csv.guess_separator(line)
+  separator = separator_of(line)
   rows = csv.rows(line.trim_chars(line_ends), separator) catch e { fail Problem.malformed(e.kind) }
   if rows.size > 1 { fail Problem.several_lines }
   cells = rows.first() else fail Problem.empty
   Header { names: cells.map(cell => Text(cell.trim())), separator: Char(separator) }
+}
+
+// A line of one column has none, and counts as having commas.
+fn separator_of(line: Str) -> csv.Separator {
+  claim if succeeds {
+    every at in 0..line.size {
+      if separates(line, at) { line[at] == result }
+    }
+  }
+
+  var found: csv.Separator? = none
+  var is_quoted = false
+  for at, byte in line.bytes {
+    invariant is_quoted == (line.bytes[..at].count(each => each == '"') % 2 == 1)
+    invariant every done in 0..at {
+      if separates(line, done) { found == line[done] }
+    }
+
+    if byte == '"' { is_quoted = not is_quoted }
+    if is_quoted or byte is not ',' | ';' | '\t' | '|' { continue }
+    if found is some(earlier) and earlier != byte { fail Problem.several_separators }
+    found = byte
+  }
+
+  found else ','
 }
 
 // Whether a byte is a separator that's outside quotes.

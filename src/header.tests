@@ -27,5 +27,7 @@ test "a header gives the names that were written, or is refused if one needed qu
   names = each([special, "vat", "tip"], ["date", "vat", special], [special, special, special])
   in_quotes = names.map(name => if name == special { "\"{name}\"" } else { name })
   expect parse(in_quotes.join(separator)).names == names
-  if inner != separator { expect parse(names.join(separator)) fails _ }
+  if inner != separator {
+    expect parse(names.join(separator)) fails :several_separators
+  }
 }
