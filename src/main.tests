@@ -335,3 +335,42 @@ test "a name in quotes may hold another separator" with scenarios {
     expect run_command("{quoted} tax.py") == CommandResult { stdout }
   })
 }
+
+const wider = "--old date,name,net,vat --new date,branch,name,net,vat,currency"
+
+test "an uncalled helper that loops over its argument is reported" with scenarios {
+  with_tool(() => {
+    write_file(
+      "helpers.py",
+      """
+        import csv
+        def total(rows):
+            return sum(float(row[2]) for row in rows)
+        def names(rows):
+            for row in rows:
+                date, name, net, vat = row
+                yield name
+        for row in csv.reader(open("acme.csv")):
+            print(row[1])
+
+        """,
+    )
+
+    stdout = """
+      Taken as the client's file:
+        "acme.csv"
+
+      Rewritten:
+        helpers.py:9: row[1] -> row[2] ("name")
+
+      Needs attention:
+        helpers.py:3: row[2]: this may be a row, but nothing in these scripts calls total. If so, name it with --row
+        helpers.py:6: date, name, net, vat: this may be a row, but nothing in these scripts calls names. If so, name it with --row
+
+      1 rewritten, 2 to look at
+
+      """
+
+    expect run_command("{wider} helpers.py") == CommandResult { exit_code: 1, stdout }
+  })
+}
