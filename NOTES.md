@@ -8,7 +8,6 @@ Each of these was tried. All but the last can give a wrong result with exit code
 3. **Should handing the client's path to unseen code be reported?** `subprocess.run(["cut", "-f4", path])` isn't today. Reporting it would also list each `print(path)` and `shutil.move(path, …)`.
 4. **Should `"./acme.csv"` count as `"acme.csv"`?** A raw use under the other spelling isn't reported. Literals could be matched by their file names, at the cost of confusing two folders.
 5. **Do the exports have title or total lines of another shape?** `if row[0] == "TOTAL": row[1]` is rewritten like any row. Uses under such a test could be reported instead.
-7. **Should an uncalled helper that loops over its argument be reported?** `def net(row): row[3]` is, but `def total(rows): … for row in rows: row[3]` isn't, if its script has other rows.
 8. **Should positions that no row uses be reported when their neighbors move?** After `NET = 3` becomes 4, an unused `VAT = 4` stays, and in an `IntEnum` it becomes another name for `NET`.
 9. **May unseen code rearrange a row?** The call is reported, but the row's other uses are rewritten as if it didn't. Otherwise one `print(row)` would stop every rewrite.
 
@@ -42,6 +41,7 @@ Each of these was tried. All but the last can give a wrong result with exit code
 - A string that equals a removed column's name is reported, and so is a change of separator.
 - Files are told apart by where their paths are made, and `sys.argv[1]` counts as the same file in every script.
 - A path comes from a loop if it's made inside a `for`, a `while` or a comprehension, or in a function that's called from one, by itself, or by `map` or the like. So do `fileinput`'s paths, unless it's given one literal or argument. A setting that's only looked up in a loop, such as `args.export`, doesn't come from it.
+- In a function that nothing calls, an index, slice or unpacking of an argument is reported, and so is one of its items, however many loops deep. What's picked out of an item, as `row[0]` is in `row[0][:4]`, or looked up by a string, isn't taken for a row.
 - A helper that goes to unseen code counts as called at each place where it's handed over. If that gives a wrapper, as a decorator or `partial` does, it's the calls of the wrapper that count.
 - One pick from a folder's entries, such as `sorted(paths)[-1]`, is one file. Two picks count as a loop.
 - Two paths that one line makes, as `from settings import ACME, BIRCH` does, are also listed by the places that read them.

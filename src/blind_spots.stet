@@ -3,7 +3,7 @@ import ./concern { Concern }
 import ./flow { Flow, Node, Shape }
 import ./header { Header }
 import ./inputs { Inputs, Reading }
-import ./steps { StepId }
+import ./steps { Call, StepId }
 
 pub fn find(flow: Flow, before: Header, after: Header, client: Inputs) -> List<(StepId, Concern)> {
   removed = Set.of(before.names).difference(Set.of(after.names))
@@ -33,9 +33,10 @@ pub fn find(flow: Flow, before: Header, after: Header, client: Inputs) -> List<(
   })
 }
 
+// Says so if an operand may be an uncalled function's argument, or an item of one.
 fn unknown_argument(flow: Flow, node: Node, operand: StepId) -> Concern? {
-  for shape in flow.operand(node, operand) {
-    :other(made) = shape else continue
+  values = flow.unknowns(node, operand)
+  for made in values + values.flat_map(value => containers(flow, value)) {
     step = flow.step(made.step)
     if step.op is :parameter(_) and flow.uncalled.has(step.scope) {
       return :unknown_argument(flow.program.scopes[step.scope].name)
@@ -43,6 +44,50 @@ fn unknown_argument(flow: Flow, node: Node, operand: StepId) -> Concern? {
   }
 
   none
+}
+
+// How an unknown value is taken from another.
+type Taking =
+  | in_loop
+  | picked      // by position
+  | by_name     // as in record["date"]
+  | same_items  // as by a slice or a copy
+
+// The unknown values that this one is an item of. Loops may nest, but what's picked out of an item
+// is taken for a cell, and so is what's looked up by name.
+fn containers(flow: Flow, item: Node) -> List<Node> {
+  (last, _) = taken_from(flow, item) else return []
+  if last is :by_name | :same_items { return [] }
+  var reached = Set.of([item]), at = 0
+  while at < reached.size {
+    made = reached.key_at(at)
+    at += 1
+    (how, operands) = taken_from(flow, made) else continue
+    if last is :picked and made != item and how is :in_loop | :picked { continue }
+    reached.extend(operands.flat_map(step => flow.unknowns(made, step)))
+  }
+
+  reached.keys()[1..]
+}
+
+fn taken_from(flow: Flow, made: Node) -> (Taking, List<StepId>)? {
+  match flow.step(made.step).op {
+    :item(source) | :cell(source) | :dict_value(source) => (:in_loop, [source])
+    :index(base, key) => (picked_by(flow, [key]), [base])
+    :method("get" | "pop" | "popleft", call) =>
+      (picked_by(flow, call.arguments.map(argument => argument.value)), [call.callee])
+    :part(unpacking, _) if flow.step(unpacking).op is :unpack(pattern) =>
+      (:picked, [pattern.source])
+    :slice(slicing) => (:same_items, [slicing.base])
+    :duplicate(original) | :method("values", Call { callee: original, .. }) =>
+      (:same_items, [original])
+    :join(left, right) | :grow(left, right) => (:same_items, [left, right])
+    else => none
+  }
+}
+
+fn picked_by(flow: Flow, keys: [StepId]) -> Taking {
+  if keys.first() is some(key) and flow.step(key).op is :text(_) { :by_name } else { :picked }
 }
 
 // Whether a value may be text from an unknown source, and not just a cell that has been tidied.
