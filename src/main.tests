@@ -374,3 +374,85 @@ test "an uncalled helper that loops over its argument is reported" with scenario
     expect run_command("{wider} helpers.py") == CommandResult { exit_code: 1, stdout }
   })
 }
+
+test "an enum's unused positions are reported where they go stale" with scenarios {
+  with_tool(() => {
+    cols = """
+      from enum import IntEnum
+      class Col(IntEnum):
+          DATE = 0
+          NAME = 1
+          NET = 2
+          VAT = 3
+
+      """
+
+    write_file("cols.py", cols)
+    write_file(
+      "intake.py",
+      """
+        import csv
+        from cols import Col
+        for row in csv.reader(open("acme.csv")):
+            print(row[Col.NET])
+
+        """,
+    )
+
+    stdout = """
+      Taken as the client's file:
+        "acme.csv"
+
+      Rewritten:
+        cols.py:5: 2 -> 3 ("net")
+
+      Needs attention:
+        cols.py:4: 1: isn't used, but may be the position of "name"
+        cols.py:6: 3: isn't used, but may be the position of "vat"
+
+      1 rewritten, 2 to look at
+
+      """
+
+    expect run_command("{wider} -o new cols.py intake.py") == CommandResult { exit_code: 1, stdout }
+    expect read_file("new/cols.py") == cols.replace("NET = 2", "NET = 3")
+  })
+}
+
+test "unused constants and a dict's unused values are reported, and other numbers aren't"
+    with scenarios {
+  with_tool(() => {
+    write_file(
+      "named.py",
+      """
+        import csv
+        NAME = 1
+        VAT = 3
+        PLACES = 2
+        YEAR = 2027
+        COL = \{"date": 0, "net": 2, "vat": -1}
+        for row in csv.reader(open("acme.csv")):
+            print(row[NAME], round(float(row[COL["net"]]), PLACES))
+
+        """,
+    )
+
+    stdout = """
+      Taken as the client's file:
+        "acme.csv"
+
+      Rewritten:
+        named.py:2: 1 -> 2 ("name")
+        named.py:6: 2 -> 3 ("net")
+
+      Needs attention:
+        named.py:3: 3: isn't used, but may be the position of "vat"
+        named.py:6: -1: isn't used, but may be the position of "vat"
+
+      2 rewritten, 2 to look at
+
+      """
+
+    expect run_command("{wider} named.py") == CommandResult { exit_code: 1, stdout }
+  })
+}
