@@ -8,7 +8,6 @@ Each of these was tried. All but the last can give a wrong result with exit code
 3. **Should handing the client's path to unseen code be reported?** `subprocess.run(["cut", "-f4", path])` isn't today. Reporting it would also list each `print(path)` and `shutil.move(path, …)`.
 4. **Should `"./acme.csv"` count as `"acme.csv"`?** A raw use under the other spelling isn't reported. Literals could be matched by their file names, at the cost of confusing two folders.
 5. **Do the exports have title or total lines of another shape?** `if row[0] == "TOTAL": row[1]` is rewritten like any row. Uses under such a test could be reported instead.
-8. **Should positions that no row uses be reported when their neighbors move?** After `NET = 3` becomes 4, an unused `VAT = 4` stays, and in an `IntEnum` it becomes another name for `NET`.
 9. **May unseen code rearrange a row?** The call is reported, but the row's other uses are rewritten as if it didn't. Otherwise one `print(row)` would stop every rewrite.
 
 ## Rules that must always hold
@@ -20,6 +19,7 @@ Each of these was tried. All but the last can give a wrong result with exit code
 6. My original scripts are never overwritten.
 7. When my scripts read tables in several places that may be different files, nothing is rewritten until I've said which is the client's, and the others' positions never change.
 8. A use of the client's lines that isn't followed is reported, whether its path is kept in a variable or written out again.
+9. A position that goes stale beside the ones that I use is reported, and never changed on a guess.
 
 ## Other rules
 - A use of a removed column is left as written, and reported. Until a person mends it, it reads whichever column has taken that place.
@@ -33,6 +33,7 @@ Each of these was tried. All but the last can give a wrong result with exit code
 - An unpacking that needs a change is left and reported if it has comments or parentheses among its targets, as `(a), = row` does, or if their order matters.
 - A number or a helper that serves uses with different needs is left as it is, and the uses that need a change are reported.
 - A position counts as worked out at run time if the dict, list, object or module that holds it goes to unseen code, as in `COLUMNS.update(settings)`.
+- A number is named by an assignment or as a parameter's default, and one such as `self.vat = 3` belongs to both its method and its class. Importing a name isn't reading it, and nor is using a whole dict or class.
 - A row that's appended to anywhere is only rewritten where it's counted from the start. One that's shifted in place anywhere isn't rewritten at all.
 - What's put in an object's attribute counts as given to unseen code if a setter may run, or if its class has a base that isn't in the scripts (other than `object`, `ABC`, `Generic` and `Protocol`).
 - If a table's lines are put together by the script, or pass through code that isn't followed before they're parsed, its rows are reported and not rewritten.

@@ -60,6 +60,10 @@ Rows start at `csv.reader`, or where a file's line is split. Whatever `csv.reade
 
 It reports removed columns, positions that are worked out at run time, uses of a whole row or its length, rows whose columns are shifted in place, lines that are altered before they're parsed, a column that gains or loses the line's ending, and rows that go to code that it can't see. It assumes that every row has all of its header's columns, and that unseen code doesn't rearrange a row. NOTES.md begins with the cases that it's known to miss.
 
+Where a named number is a position in the client's rows, its neighbors are checked: the other whole numbers in the same dict, or that have names in the same class, function or top level of a script. One is reported if it's no table's position, nothing reads it by its name or key, and it no longer reaches the column that it did. It's left as written.
+
+    cols.py:6: 3: isn't used, but may be the position of "vat"
+
 Python's ast turns the scripts into steps (src/lowering), in a sandbox. The rest is Stet: src/flow.stet finds where rows go, src/plan.stet decides each edit, and src/draft.stet checks that the uses of one piece of text agree.
 
 ## What's proved

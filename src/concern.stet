@@ -16,6 +16,7 @@ pub type Concern =
   | dynamic
   | unknown_text
   | unknown_argument(Text)  // The function's name.
+  | unused_position(Text)   // The column that it used to reach.
 
 pub fn Concern.message(self) -> Text {
   match self {
@@ -38,6 +39,7 @@ pub fn Concern.message(self) -> Text {
       "this may be a row, but the text's source isn't known. If so, name it with --row"
     :unknown_argument(function) =>
       "this may be a row, but nothing in these scripts calls {function}. If so, name it with --row"
+    :unused_position(name) => "isn't used, but may be the position of \"{name}\""
     :raw_text => "uses the client's file or lines in a way that isn't followed"
     :lost_at(place) => "it isn't known which column is where in this row, after {place}"
   }

@@ -98,9 +98,13 @@ fn follow(scripts: [Script], program: Frozen<Program>, take sources: Map<StepId,
 
 // What one of a node's operands may be.
 pub fn Flow.operand(self, node: Node, step: StepId) -> List<Shape> {
-  contents = @cells.get(:value(node.beside(step))) else return []
-  contents.shapes.keys()
+  @held_in(:value(node.beside(step)))
 }
+
+// All that a variable is ever given.
+pub fn Flow.variable(self, variable: Variable) -> List<Shape> { @held_in(:variable(variable)) }
+
+fn Flow.held_in(self, cell: Cell) -> List<Shape> { (@cells.get(cell) else return []).shapes.keys() }
 
 // Where the unknown values of an operand were made.
 pub fn Flow.unknowns(self, node: Node, step: StepId) -> List<Node> {

@@ -12,11 +12,12 @@ fn Flow.display(edit self, node: Node, display: Display) -> List<Shape> {
 }
 
 // All that a collection may hold.
-pub fn Flow.items(self, made: Node) -> List<Shape> {
-  (@cells.get(:items(made)) else return []).shapes.keys()
-}
+pub fn Flow.items(self, made: Node) -> List<Shape> { @held_in(:items(made)) }
 
-fn Flow.kind_of(self, made: Node) -> CollectionKind {
+// What's put in a collection under one key.
+pub fn Flow.entry(self, made: Node, key: Key) -> List<Shape> { @held_in(:entry(made, key)) }
+
+pub fn Flow.kind_of(self, made: Node) -> CollectionKind {
   if @step(made.step).op is :display(display) { display.kind } else { :list }
 }
 

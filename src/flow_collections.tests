@@ -19,7 +19,8 @@ test "positions are followed through them too" {
   expect updated(grown, "[row[i] for i in (0, 1, -1)]") == "[row[i] for i in (0, 2, -2)]"
   expect updated(grown, "AT = \{'net': 3, 'skip': 1}; row[AT['net']]; f(AT['skip'])")
     == "AT = \{'net': 4, 'skip': 1}; row[AT['net']]; f(AT['skip'])"
-  expect updated(grown, "NAME, NET = 1, 3; row[NET]") == "NAME, NET = 1, 4; row[NET]"
+  expect updated(grown, "NAME, NET = 1, 3; row[NET]")
+    == "NAME, NET = 1, 4; row[NET]\n! 1: isn't used, but may be the position of \"name\""
 }
 
 test "positions that are compared or counted are left" {

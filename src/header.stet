@@ -3,6 +3,11 @@ import csv
 
 pub data Header { names: List<Text>, separator: Char }
 
+// The name that Python's index reaches, if any.
+pub fn Header.column(self, index: Int) -> Text? {
+  @names.get(if index < 0 { @names.size + index } else { index })
+}
+
 pub type Problem = empty | several_lines | several_separators | malformed(csv.ErrorKind)
 
 pub fn Problem.message(self) -> Text {

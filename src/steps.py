@@ -8,7 +8,7 @@ from lowering.expressions import plain_text
 from lowering.modules import Modules
 from lowering.source import Source
 from lowering.statements import Statements
-from stet import Program, ScopeKind, Unreadable
+from stet import Program, ScopeKind, Unreadable, Variable
 
 PARSING_DEPTH = 1000
 
@@ -52,4 +52,5 @@ def lower(scripts, row_names):
     sys.setrecursionlimit(LOWERING_DEPTH)
     for number, source in readable.items():
         Statements(builder, number, source).block(source.tree.body)
-    return Program(builder.steps, builder.scopes, builder.regions, unreadable)
+    variables_read = [Variable(*each) for each in sorted(builder.variables_read)]
+    return Program(builder.steps, builder.scopes, builder.regions, unreadable, variables_read)

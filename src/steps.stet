@@ -18,6 +18,7 @@ pub data Program {
   scopes: List<Scope>,
   regions: List<Region>,
   unreadable: Map<ScopeId, Unreadable>,
+  variables_read: List<Variable>,
 }
 
 pub data Unreadable { line: Size, reason: Text }
@@ -36,6 +37,7 @@ pub data Scope {
   name: Text,
   is_mentioned: Bool,  // whether any script reads that name. A lambda counts as mentioned.
   parameters: List<Parameter>,
+  numbers: List<StepId>,   // the integer literals that are given names in it
   receiver: Receiver?,     // for a method
   defines: List<Text>,     // for a class, the names in its body
   properties: List<Text>,  // those of them that may run a setter

@@ -9,6 +9,7 @@ import ./inputs
 import ./patch { Edit }
 import ./plan
 import ./steps { Python, Script, StepId }
+import ./unused_positions
 
 // What the user says about where the client's rows come from.
 pub data Hints { inputs: List<Text> = [], row_names: List<Text> = [] }
@@ -48,7 +49,9 @@ fn rewrite(scripts: [Script], before: Header, after: Header, hints: Hints) -> Ou
   flow = Flow.of(scripts, hints.row_names)
   client = inputs.choose(flow, before.separator, hints.inputs)
   planned = plan.make(flow, before, after, client)
-  carry_out(flow, planned, blind_spots.find(flow, before, after, client), client.descriptions)
+  unseen = blind_spots.find(flow, before, after, client)
+    + unused_positions.find(flow, before, after, client)
+  carry_out(flow, planned, unseen, client.descriptions)
 }
 
 fn carry_out(

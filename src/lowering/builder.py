@@ -10,10 +10,11 @@ class Builder:
     def __init__(self, modules, row_names, names_read):
         self.modules, self.row_names, self.names_read = modules, row_names, names_read
         self.steps, self.scopes, self.regions = [], [], []
+        self.variables_read = set()  # Each is a scope and a name.
 
     def add_scope(self, kind, script, name, receiver=None, defines=(), properties=()):
         is_mentioned = name in self.names_read
-        self.scopes.append(Scope(kind, script, name, is_mentioned, [], receiver, list(defines), list(properties)))
+        self.scopes.append(Scope(kind, script, name, is_mentioned, [], [], receiver, list(defines), list(properties)))
         return len(self.scopes) - 1
 
     def add_region(self, scope, parent=None, is_loop=False):
@@ -28,6 +29,7 @@ class Emitter:
         self.builder, self.script, self.source = builder, script, source
         self.running, self.region = script, builder.add_region(script)
         self.names = Names("script", script, None, source.tree.body)
+        self.number_steps = {}  # The step of each integer literal's node.
 
     def span(self, node):
         return Span(*self.source.span(node))
@@ -63,6 +65,7 @@ class Emitter:
         owner, is_running = self.names.owner(name)
         if not owner:
             return self.opaque(node)
+        self.builder.variables_read.add((owner.scope, name + owner.suffix))
         if is_running and name not in owner.volatile:
             return owner.current[name] if name in owner.current else self.opaque(node)
         return self.emit(Op.load(Variable(owner.scope, name + owner.suffix)), node)

@@ -84,7 +84,31 @@ class Expressions(Emitter):
         return self.opaque(node, *[self.value(part) for part in parts])
 
     def number(self, node, value, digits):
-        return self.emit(Op.number(Number(value, self.span(digits))), node)
+        self.number_steps[node] = self.emit(Op.number(Number(value, self.span(digits))), node)
+        return self.number_steps[node]
+
+    def name_numbers(self, target, value):
+        """Records the literals that an assignment or a default gives names to, once its value has been lowered."""
+        match target, value:
+            case _, ast.IfExp(_, body, orelse):
+                self.name_numbers(target, body)
+                self.name_numbers(target, orelse)
+            case ast.Tuple(targets) | ast.List(targets), ast.Tuple(values) | ast.List(values):
+                for pair in zip(targets, values):
+                    self.name_numbers(*pair)
+            case _ if value in self.number_steps:
+                for names in filter(None, self.homes(target)):
+                    self.builder.scopes[names.scope].numbers.append(self.number_steps[value])
+
+    def homes(self, target):
+        """Returns the Names that a target is among. One such as self.net is also its class's."""
+        match target:
+            case ast.Name(name) | ast.arg(name):
+                return [self.names.owner(name, is_binding=True)[0]]
+            case ast.Attribute():
+                method = self.names.method()
+                return [self.names, method and method.parent]
+        return []
 
     def condition(self, node):
         step = self.value(node)
@@ -160,6 +184,7 @@ class Expressions(Emitter):
     def lower_NamedExpr(self, node):
         step = self.value(node.value)
         self.bind(node.target.id, step, node)
+        self.name_numbers(node.target, node.value)
         return step
 
     def lower_Await(self, node):

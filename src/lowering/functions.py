@@ -32,6 +32,10 @@ class Functions(Expressions):
             self.block(body)
             if not isinstance(body[-1], ast.Return):
                 self.give(node, self.emit(Op.nothing, node))
+            for parameter, default in zip(named, defaults):
+                self.name_numbers(parameter, default)
+                if (scope, parameter.arg) in self.builder.variables_read:
+                    self.builder.variables_read.add((scope, default_of(scope, parameter).name))
         return self.emit(Op.function(scope), node)
 
     def give(self, node, step):

@@ -41,6 +41,7 @@ class Statements(Library):
         step = self.value(node.value)
         for target in node.targets:
             self.assign(target, step)
+            self.name_numbers(target, node.value)
 
     def run_AnnAssign(self, node):
         if not node.value:
@@ -51,6 +52,7 @@ class Statements(Library):
         if isinstance(node.parent, ast.ClassDef) and (node.parent.decorator_list or node.parent.bases):
             step = self.either(node, step, self.opaque(node))
         self.assign(node.target, step)
+        self.name_numbers(node.target, node.value)
 
     def run_AugAssign(self, node):
         def change(old):
