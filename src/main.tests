@@ -456,3 +456,37 @@ test "unused constants and a dict's unused values are reported, and other number
     expect run_command("{wider} named.py") == CommandResult { exit_code: 1, stdout }
   })
 }
+
+test "a dataclass that opens its path is one table" with scenarios {
+  with_tool(() => {
+    write_file(
+      "export.py",
+      """
+        import csv, sys
+        from dataclasses import dataclass
+        @dataclass
+        class Export:
+            path: str
+            def rows(self):
+                with open(self.path) as f:
+                    yield from csv.reader(f)
+        for row in Export(sys.argv[1]).rows():
+            print(row[2])
+
+        """,
+    )
+
+    stdout = """
+      Taken as the client's file:
+        self.path at export.py:7
+
+      Rewritten:
+        export.py:10: row[2] -> row[3] ("net")
+
+      1 rewritten, 0 to look at
+
+      """
+
+    expect run_command("{wider} export.py") == CommandResult { stdout }
+  })
+}
