@@ -46,6 +46,7 @@ Each of these was tried. All but the last can give a wrong result with exit code
 - A helper that goes to unseen code counts as called at each place where it's handed over. If that gives a wrapper, as a decorator or `partial` does, it's the calls of the wrapper that count.
 - One pick from a folder's entries, such as `sorted(paths)[-1]`, is one file. Two picks count as a loop.
 - Two paths that one line makes, as `from settings import ACME, BIRCH` does, are also listed by the places that read them.
+- A field's path counts as the one that its object was given, so a field that's only ever given one path is one table, however often it's opened. If an object keeps the field's default, the table is listed by that default. Objects that share one reading place are listed with the calls that made them, and if just some are chosen, the rows are reported and not rewritten.
 - Reading places are counted for each path, so two loops with one place each are listed by their paths alone. Places that would look alike in the list are numbered, as in `(read at a.py:3, 1 of 2)`.
 - When paths are compared by their words, spacing and quotes don't count, and nor does a `Path(…)` or `str(…)` around one. A loop's path goes by the words that make its list. A path that one helper builds is the same only if the helper is given the same things.
 - If only some of a path's tables are chosen, a use of its lines that isn't followed is reported, unless it's inside a branch, a loop, a function or a script that only reads the ones left out.

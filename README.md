@@ -53,6 +53,8 @@ Where a path comes from a loop and isn't one of some fixed names (a folder's ent
 
 `--input "inbox.py:3)"` chooses the first, and without the parenthesis it would match line 30 too. Every file that passes through one reading place is taken to have the same columns.
 
+One opening of a file is one table. If a dataclass or a `NamedTuple` holds the path, it's listed by the field that's opened, as in `self.path at export.py:7`. Two such objects for two files are two tables.
+
 If the client's file is opened again and its lines are used in a way that isn't followed, as for a control total or a check of the header, that's reported. The path may be kept in a variable, or written out again in any script of the run: as the same text in either kind of quotes, the same argument, or an expression in the same words, such as `args.export`. A path that's spelled another way, such as `"./acme.csv"` for `"acme.csv"`, isn't recognized.
 
 ## What it follows

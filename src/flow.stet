@@ -2,7 +2,7 @@
 //
 // Every value is a set of shapes. The sets only grow, and a step is run again whenever one that it
 // read has grown, so at the end each holds all that can reach it.
-part flow_calls, flow_collections, flow_rows, flow_text, flow_attributes, flow_sources
+part flow_calls, flow_collections, flow_rows, flow_text, flow_attributes, flow_fields, flow_sources
 
 import ./patch { Span }
 import ./steps {
@@ -21,10 +21,10 @@ pub type Shape =
   | row(Node)           // a row, and where it was made
   | collection(Node)    // any other list, tuple or dict, and where it was made
   | function(ScopeId)
-  | method(ScopeId, ScopeId)  // a function, and the class that it was found through
+  | method(ScopeId, ScopeId, Node?)  // a function, and the class or object that it's bound to
   | module(ScopeId)
   | class(ScopeId)
-  | object(ScopeId)
+  | object(ScopeId, Node?)  // with the call that made it, or none for any of the class's objects
 
 // How much of a file some text holds, or each of a list's lines does.
 pub type Extent =
@@ -38,19 +38,29 @@ type Cell =
   | variable(Variable)
   | members(ScopeId)  // all of a module's or a class's variables
   | bases(ScopeId)
-  | heirs(ScopeId)  // a class, and all that inherit from it
+  | heirs(ScopeId)    // a class, and all that inherit from it
+  | objects(ScopeId)  // those that the scripts make of a class
   | result(ScopeId, Size)
   | exposed(Shape)     // holds that shape, once code that isn't followed may have changed it
   | wrapped(Node)      // where the functions that an unknown value may call were handed over
   | items(Node)        // all that a collection holds
   | entry(Node, Key?)  // what it holds under one key, or under keys that aren't known
 
-type Contents { shapes: Set<Shape> = Set(), readers: Set<Node> = Set(), unknowns: Int = 0 }
+type Contents {
+  shapes: Set<Shape> = Set(),
+  readers: Set<Node> = Set(),
+  unknowns: Int = 0,
+  objects: Int = 0,
+  is_written: Bool = false,
+}
 
 // Unknown values all act alike, and differ only in where they were made. That's needed to tell
 // files apart, which a few are enough for, so a cell keeps no more than this. It keeps every
 // literal.
 const unknowns_kept = 16
+
+// Objects are only told apart for the same reason. Past this many, one stands for all of its class.
+const objects_kept = 16
 
 pub type Flow {
   pub readonly scripts: List<Script>,
@@ -70,6 +80,7 @@ pub type Flow {
   entrances: Map<(ScopeId, Size), Set<Node>> = Map(),  // the nodes that start each run
   relays: Map<Node, Set<Node>> = Map(),  // for a node such as a decorator, the calls of its result
   methods: Set<(ScopeId, Text)> = Set(),  // the functions that a class holds, and under which names
+  field_names: Map<ScopeId, Set<Text>?> = Map(),  // in order, or none if the class has an __init__
   gaps: Set<Node> = Set(),  // reads that found nothing
   pending: Deque<Node> = Deque(),
   is_pending: Set<Node> = Set(),
@@ -168,16 +179,40 @@ fn Flow.fill_gaps(edit self) -> Bool {
       and @operand(node, node.step).all(shape => shape is :nothing)
   })
 
-  // A source goes first, since the reads that follow it then find its lines.
-  sources = gaps.filter(node => @sources.has(node.step))
-  for node in if sources.is_empty() { gaps } else { sources } {
+  if gaps.is_empty() { return false }
+
+  // Filling one gap may fill others, which then need no values of their own. So the sources go
+  // first, and then the reads that wait for no other, and then those that have only found None.
+  without_value = @readers_of(shapes => shapes.all(shape => shape is :nothing))
+  without_anything = @readers_of(shapes => shapes.is_empty())
+  rounds = [
+    gaps.filter(node => @sources.has(node.step)),
+    gaps.filter(node => not without_value.has(node)),
+    gaps.filter(node => not without_anything.has(node)),
+  ]
+
+  for node in rounds.first_where(nodes => not nodes.is_empty()) else gaps {
     @gaps.add(node)
     @add(:value(node), [:other(node)])
     @schedule(node)
   }
 
   @settle()
-  not gaps.is_empty()
+  true
+}
+
+// The nodes that read from somewhere that the scripts put a value, if its shapes pass a test.
+fn Flow.readers_of(self, passes: fn(Set<Shape>) -> Bool) -> Set<Node> {
+  var found = Set<Node>()
+  for cell, contents in @cells {
+    if cell is :value(_) | :variable(_) | :result(_, _) | :items(_) | :entry(_, _)
+        and contents.is_written
+        and passes(contents.shapes) {
+      found.add_all(contents.readers)
+    }
+  }
+
+  found
 }
 
 // Returns a cell's shapes, and has the node run again if it gets more.
@@ -194,12 +229,19 @@ fn Flow.value(edit self, node: Node, step: StepId) -> List<Shape> {
 fn Flow.add(edit self, cell: Cell, shapes: [Shape]) {
   program = copy @program
   edit contents = @cells.get_or_insert_by(cell, () => Contents {})
+  contents.is_written = true
   size_before = contents.shapes.size
   for shape in shapes {
     if cell is :value(_) and shape is :other(made) and @sources.get(made.step) is some(source) {
       contents.shapes.add(source.shape(made))
     } else if shape is :other(made) and program.steps[made.step].op is not :text(_) {
       if contents.unknowns < unknowns_kept and contents.shapes.add(shape) { contents.unknowns += 1 }
+    } else if shape is :object(class, some(_)) and cell is not :objects(_) {
+      if contents.objects < objects_kept {
+        if contents.shapes.add(shape) { contents.objects += 1 }
+      } else if not contents.shapes.has(shape) {
+        contents.shapes.add(:object(class, none))
+      }
     } else {
       contents.shapes.add(shape)
     }
@@ -284,7 +326,7 @@ fn Flow.run(edit self, node: Node) -> List<Shape> {
     }
     :declared(_, given) =>
       @value(node, given).map(shape => if shape is :other(_) { :row(node) } else { shape })
-    :dynamic | :imported(_) => [:other(node)]
+    :dynamic | :imported(_) | :override(_) => [:other(node)]
     :read_table(lines) =>
       @use_whole(node, @value(node, lines).filter(shape => shape is not :line(_, _)))
     :open(path) => @value(node, path).filter_map(shape => @open(node, shape))
@@ -302,7 +344,7 @@ fn Flow.use_whole(edit self, node: Node, shapes: [Shape]) -> List<Shape> {
   while at < reached.size {
     shape = reached.key_at(at)
     at += 1
-    if @can_change(shape) { @add(:exposed(shape), [shape]) }
+    if @can_change(shape) { @add(exposure(shape), [shape]) }
     match shape {
       :nothing | :other(_) => {}
       :number(_) | :file(_, _) | :line(_, _) | :row(_) =>
@@ -311,9 +353,9 @@ fn Flow.use_whole(edit self, node: Node, shapes: [Shape]) -> List<Shape> {
         @alter(made, :reshaped(node.step))
         reached.extend(@watch(node, :items(made)))
       }
-      :function(scope) | :method(scope, _) => reached.extend(@enter_from_outside(node, scope))
+      :function(scope) | :method(scope, _, _) => reached.extend(@enter_from_outside(node, scope))
       :module(scope) => reached.extend(@watch(node, :members(scope)))
-      :class(scope) | :object(scope) =>
+      :class(scope) | :object(scope, _) =>
         reached.extend(@watch(node, :members(scope)) + @watch(node, :bases(scope)))
     }
   }
@@ -322,14 +364,19 @@ fn Flow.use_whole(edit self, node: Node, shapes: [Shape]) -> List<Shape> {
 }
 
 fn Flow.can_change(self, holder: Shape) -> Bool {
-  holder is :module(_) | :class(_) | :object(_)
+  holder is :module(_) | :class(_) | :object(_, _)
     or (holder is :collection(made) and @kind_of(made) is not :tuple)
+}
+
+// A class's objects share their attributes, so they're all exposed together.
+fn exposure(holder: Shape) -> Cell {
+  :exposed(if holder is :object(class, _) { :object(class, none) } else { holder })
 }
 
 // What's found in a holder, given that unseen code may have put other positions in place of its
 // own.
 fn Flow.or_replaced(edit self, node: Node, holder: Shape, take found: List<Shape>) -> List<Shape> {
-  if found.any(shape => shape is :number(_)) and not @watch(node, :exposed(holder)).is_empty() {
+  if found.any(shape => shape is :number(_)) and not @watch(node, exposure(holder)).is_empty() {
     found.push(:other(node))
   }
 

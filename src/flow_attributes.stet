@@ -29,9 +29,11 @@ fn Flow.attribute(edit self, node: Node, holder: Shape, name: Str) -> List<Shape
   match holder {
     :nothing => []
     :module(scope) => @watch(node, :variable(Variable { scope, name }))
-    :object(class) if name == "__class__" => [:class(class)]
-    :class(class) | :object(class) =>
-      @class_attribute(node, [class], name).map(shape => @bound(shape, holder, name))
+    :object(class, _) if name == "__class__" => [:class(class)]
+    :class(class) | :object(class, _) => {
+      found = @class_attribute(node, [class], name)
+      @as_field(node, holder, name, found).map(shape => @bound(shape, holder, name))
+    }
     :collection(_) | :file(_, _) if name is "line_num" | "name" | "closed" => [:other(node)]
     else => @use_whole(node, [holder])
   }
@@ -41,8 +43,8 @@ fn Flow.bound(self, found: Shape, holder: Shape, name: Str) -> Shape {
   :function(scope) = found else return found
   match (holder, @program.scopes[scope].receiver) {
     (_, some(:static)) => found
-    (:class(class), some(:class(_))) => :method(scope, class)
-    (:object(class), _) if @methods.has((scope, name)) => :method(scope, class)
+    (:class(class), some(:class(_))) => :method(scope, class, none)
+    (:object(class, maker), _) if @methods.has((scope, name)) => :method(scope, class, maker)
     else => found
   }
 }
@@ -56,7 +58,7 @@ fn Flow.inherited(
   receiver: Shape,
   name: Str,
 ) -> List<Shape> {
-  :class(class) | :object(class) = receiver else return @use_whole(node, [receiver])
+  :class(class) | :object(class, _) = receiver else return @use_whole(node, [receiver])
   var next = @bases(node, skipped)
   for ancestor in @ancestors(node, class) {
     bases = @bases(node, ancestor)
@@ -71,7 +73,7 @@ fn Flow.set_attribute(edit self, node: Node, holder: Shape, name: Str, shapes: [
   match holder {
     :nothing => {}
     :module(scope) | :class(scope) => @define_variable(Variable { scope, name }, shapes)
-    :object(scope) => {
+    :object(scope, _) => {
       @set_variable(Variable { scope, name }, shapes)
       if @has_setter(node, scope, name) or @has_unseen_base(node, scope) {
         _ = @use_whole(node, shapes)
@@ -94,7 +96,11 @@ fn Flow.has_unseen_base(edit self, node: Node, class: ScopeId) -> Bool {
 
 fn Flow.call_attribute(edit self, node: Node, holder: Shape, name: Str, call: Call) -> List<Shape> {
   callees = @attribute(node, holder, name)
-  may_be_inherited = holder is :object(class) and @has_unseen_base(node, class)
+  if callees.is_empty() and name == "_replace" and holder is :object(class, _) {
+    return @construct(node, class, call)
+  }
+
+  may_be_inherited = holder is :object(class, _) and @has_unseen_base(node, class)
   if callees.is_empty() and (may_be_inherited or @gaps.has(node)) {
     return @use_whole(node, @arguments(node, call))
   }
@@ -146,16 +152,18 @@ fn Flow.define_class(edit self, node: Node, class: ScopeId, bases: [StepId]) -> 
 }
 
 fn Flow.construct(edit self, node: Node, class: ScopeId, call: Call) -> List<Shape> {
-  initializers = @attribute(node, :object(class), "__init__")
+  object = Shape.object(class, node)
+  @add(:objects(class), [object])
+  initializers = @attribute(node, object, "__init__")
   if initializers.is_empty() { _ = @use_whole(node, @arguments(node, call)) }
   for initializer in initializers { _ = @call(node, initializer, call) }
-  _ = @call_without_arguments(node, @attribute(node, :object(class), "__post_init__"))
-  [:object(class)]
+  _ = @call_without_arguments(node, @attribute(node, object, "__post_init__"))
+  [object]
 }
 
 // A manager that isn't the scripts' own is taken to give itself, as a file does.
 fn Flow.manage(edit self, node: Node, manager: Shape) -> List<Shape> {
-  if manager is not :object(_) { return [manager] }
+  if manager is not :object(_, _) { return [manager] }
   entries = @attribute(node, manager, "__enter__") + @attribute(node, manager, "__aenter__")
   if entries.is_empty() { [manager] } else { @call_without_arguments(node, entries) }
 }
@@ -165,7 +173,11 @@ fn Flow.call_without_arguments(edit self, node: Node, callees: [Shape]) -> List<
   callees.flat_map(callee => @call(node, callee, call))
 }
 
-// What a method's first parameter gets, when it's called through this class.
-fn Flow.receiver(self, method: ScopeId, class: ScopeId) -> Shape {
-  if @program.scopes[method].receiver is some(:class(_)) { :class(class) } else { :object(class) }
+// What a method's first parameter gets, when it's called through this class or object.
+fn Flow.receiver(self, method: ScopeId, class: ScopeId, maker: Node? = none) -> Shape {
+  if @program.scopes[method].receiver is some(:class(_)) {
+    :class(class)
+  } else {
+    :object(class, maker)
+  }
 }

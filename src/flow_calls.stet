@@ -13,7 +13,7 @@ fn Flow.call(edit self, node: Node, callee: Shape, call: Call) -> List<Shape> {
   match callee {
     :nothing => []
     :function(scope) => @enter(node, scope, call, none)
-    :method(scope, class) => @enter(node, scope, call, @receiver(scope, class))
+    :method(scope, class, maker) => @enter(node, scope, call, @receiver(scope, class, maker))
     :class(class) => @construct(node, class, call)
     else => {
       @relay(node, callee)
@@ -27,7 +27,7 @@ fn Flow.method(edit self, node: Node, receiver: Shape, name: Str, call: Call) ->
     :nothing => []
     :collection(made) => @collection_method(node, made, name, call)
     :row(made) => @row_method(node, made, name, call)
-    :module(_) | :class(_) | :object(_) => @call_attribute(node, receiver, name, call)
+    :module(_) | :class(_) | :object(_, _) => @call_attribute(node, receiver, name, call)
     :file(origin, extent) => @file_method(node, origin, extent, name, call)
     :line(origin, extent) => @line_method(node, origin, extent, name, call)
 
@@ -45,7 +45,7 @@ fn Flow.call_unknown(edit self, node: Node, callee: Shape, call: Call) -> List<S
   arguments = @arguments(node, call)
   for argument in arguments {
     match argument {
-      :function(_) | :method(_, _) => @add(:wrapped(node), [:other(node)])
+      :function(_) | :method(_, _, _) => @add(:wrapped(node), [:other(node)])
       :other(made) => @add(:wrapped(node), @watch(node, :wrapped(made)))
       else => {}
     }
@@ -172,7 +172,7 @@ fn Flow.define(edit self, node: Node, scope: ScopeId) -> List<Shape> {
     // An __enter__ that returns its own object gives its caller nothing new.
     is_entry = @program.scopes[scope].name == "__enter__"
     results =
-      @enter_from_outside(node, scope).filter(shape => not (is_entry and shape is :object(_)))
+      @enter_from_outside(node, scope).filter(shape => not (is_entry and shape is :object(_, _)))
     _ = @use_whole(node, results)
   }
 

@@ -117,14 +117,38 @@ fn find_tables(flow: Flow, separator: Char) -> List<Table> {
     .filter(reader => splits_at(flow, reader, separator))
     .flat_map(reader => origins(flow, reader).map(origin => Reading { reader, origin }))
 
-  found = Set.of(readings.map(reading => reading.origin)).keys()
-  described = Map.of(found, origin => (origin, describe(flow, origin, is_shared(origin, found))))
-  labels = place_labels(flow, from_loops(flow, readings) + look_alikes(flow, readings, described))
+  by_step = Set.of(readings.map(reading => reading.origin)).keys().group_by(origin => origin.step)
+  var described = Map<Node, Text>(), objects = Map<Node, List<Text>>(), one_file = Set<Node>()
+  for _, found in by_step {
+    is_one_file = paths.are_given_one_path(flow, found)
+    with_callers = found.size > 1 and not is_one_file
+    for origin in found { described[origin] = describe(flow, origin, with_callers) }
+    if is_one_file {
+      one_file.extend(found)
+    } else if found is [origin] {
+      objects[origin] = name_objects(flow, origin)
+    }
+  }
+
+  uncertain = readings.filter(reading => not one_file.has(reading.origin))
+  labels = place_labels(flow, from_loops(flow, readings) + look_alikes(flow, uncertain, described))
   readings.flat_map(reading => {
     path = described[reading.origin]
-    places = labels.get(reading) else return [Table { reading, description: path }]
-    places.map(place => Table { reading, description: "{path} ({place})" })
+    names = labels.get(reading) else objects.get(reading.origin) else []
+    if names.is_empty() { return [Table { reading, description: path }] }
+    names.map(name => Table { reading, description: "{path} ({name})" })
   })
+}
+
+// Where one opening serves several objects, each is a table of its own. Returns no names otherwise.
+fn name_objects(flow: Flow, origin: Node) -> List<Text> {
+  names = paths.fields(flow, origin).flat_map(field => {
+    maker = describe(flow, field.maker, true)
+    if field.unknowns.is_empty() { return ["made by {maker}"] }
+    field.unknowns.map(path => "given {describe(flow, path, true)} by {maker}")
+  })
+
+  if names.size > 1 { names } else { [] }
 }
 
 // A script can't say which of a loop's files is whose. Returns the readings of each such path.
@@ -225,5 +249,3 @@ fn describe(flow: Flow, origin: Node, with_callers: Bool) -> Text {
 }
 
 fn located(flow: Flow, step: StepId) -> Text { "{flow.quote(step)} at {flow.place(step)}" }
-
-fn is_shared(origin: Node, all: [Node]) -> Bool { all.count(each => each.step == origin.step) > 1 }

@@ -83,6 +83,7 @@ test "a path that unseen code supplies is one table too" {
     "class Job(namedtuple('Job', 'path')): pass\np = Job(sys.argv[1]).path",
     "config = \{}; config.update(load()); p = config['path']",
     "config = \{}; config.update(load())\nclass Job: path = config.get('path')\np = Job().path",
+    "class Job: path = None\njob = Job(); load(job); p = job.path",
     "paths = []; fill(paths); p = paths[0]",
     "paths = []; fill(paths); [p] = paths",
     "@dataclass\nclass Job:\n path: str\n def __post_init__(s): s.path = Path(s.path)\n def get(s): return s.path\np = Job(x).get()",
@@ -120,6 +121,8 @@ test needs_choice {
   "for p in glob(): it = Export(p); ROWS"                => false
   "for p in glob(): it = Export(p); ROWS if x else ROWS" => true
   "all = [Export(p) for p in glob()]; all[0].rows(); all[1].rows()" => true
+  "it = ACME; ROWS; it._replace(path='b').rows()"        => true
+  "from dataclasses import replace\nit = ACME; ROWS; replace(it, path='b').rows()" => true
   "it = ACME; print(it); ROWS"                           => false
   "class B(Export):\n def __init__(s): super().__init__('b')\nACME.rows(); B().rows()" => true
   "class P(Export):\n @property\n def all(s): return s.rows()\nP('a').all; P('b').all" => true
@@ -137,4 +140,9 @@ test "a path is still recognized after __post_init__ has made it a Path" {
   reader = (" def __post_init__(s): s.path = Path(s.path)", "csv.reader(open(OBJECT.path))")
   code = script(classes[0], reader, "it = ACME; ROWS\nsend(open(sys.argv[1]))")
   expect run(code).concerns.size == 1
+}
+
+test "objects that are too many to tell apart still need a choice" {
+  objects = List.filled_by(20, n => "Export('{n}')").join(", ")
+  expect listed(script(classes[0], readers[0], "for it in {objects}: ROWS")).size == 20
 }

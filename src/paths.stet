@@ -1,5 +1,5 @@
 // Works out what the scripts show about a file's path, from the node that makes it.
-import ./flow { Flow, Node, Shape }
+import ./flow { Field, Flow, Node, Shape }
 import ./nesting
 import ./steps { Call, StepId }
 
@@ -17,21 +17,50 @@ pub fn is_fixed(flow: Flow, path: Node) -> Bool {
 // The values that name an origin's file, such as `name` for Path(name).open(). A path that's read
 // from another file is a line of that one.
 pub fn behind(flow: Flow, origin: Node) -> List<Shape> {
-  var reached = Set<Shape>(), found = List<Shape>(), at = 0
-  reached.add(:other(origin))
-  while at < reached.size {
-    shape = reached.key_at(at)
-    at += 1
-    inner = if shape is :other(made) and wrapped(flow, made) is some(step) {
-      flow.operand(made, step).filter(each => each is :other(_) | :line(_, _))
-    } else {
-      []
-    }
+  trail(flow, origin).filter(shape => names_inside(flow, shape).is_empty())
+}
 
-    if inner.is_empty() { found.push(shape) } else { reached.extend(inner) }
+// The fields that an origin's path is read from, as it is in open(export.path).
+pub fn fields(flow: Flow, origin: Node) -> List<Field> {
+  trail(flow, origin).flat_map(shape => if shape is :other(made) { flow.fields(made) } else { [] })
+}
+
+// Whether these origins all come from fields that are known to have been given the same path.
+pub fn are_given_one_path(flow: Flow, origins: [Node]) -> Bool {
+  names = origins.flat_map(origin => behind(flow, origin))
+  origins
+      .map(origin => fields(flow, origin))
+      .all(found => not found.is_empty() and found.all(field => not field.unknowns.is_empty()))
+    and names.all(name => name == names[0] or are_fixed_alike(flow, name, names[0]))
+}
+
+fn are_fixed_alike(flow: Flow, first: Shape, second: Shape) -> Bool {
+  (:other(a), :other(b)) = (first, second) else return false
+  is_fixed(flow, a) and flow.quote(a.step) == flow.quote(b.step)
+}
+
+// An origin, and each value on the way to those that are behind it.
+fn trail(flow: Flow, origin: Node) -> List<Shape> {
+  var reached = Set.of([Shape.other(origin)]), at = 0
+  while at < reached.size {
+    reached.extend(names_inside(flow, reached.key_at(at)))
+    at += 1
   }
 
-  found
+  reached.keys()
+}
+
+fn names_inside(flow: Flow, shape: Shape) -> List<Shape> {
+  :other(made) = shape else return []
+  step = wrapped(flow, made) else return given_to(flow, made)
+
+  // After self.path = Path(self.path), the field's first value is only known to its object's maker.
+  flow.operand(made, step).filter(each => each is :other(_) | :line(_, _))
+    + given_to(flow, made.beside(step))
+}
+
+fn given_to(flow: Flow, attribute: Node) -> List<Shape> {
+  flow.fields(attribute).flat_map(field => field.unknowns.map(made => Shape.other(made)))
 }
 
 // The operand that names the same file as the node does.
@@ -91,7 +120,8 @@ pub fn picks(flow: Flow) -> Picks {
 
 // Whether an origin may stand for several files, by the time that it reaches a reader.
 pub fn varies(flow: Flow, origin: Node, reader: Node, picks: Picks) -> Bool {
-  var reached = Set.of([origin]), at = 0
+  var reached = Set.of([origin] + fields(flow, origin).flat_map(field => copy field.unknowns))
+  var at = 0
   while at < reached.size {
     made = reached.key_at(at)
     at += 1

@@ -41,6 +41,7 @@ pub data Scope {
   receiver: Receiver?,     // for a method
   defines: List<Text>,     // for a class, the names in its body
   properties: List<Text>,  // those of them that may run a setter
+  fields: List<Text>,      // the names that a dataclass or a NamedTuple would take by position
 }
 
 // What a method is passed first, and the class that it's written in. A static one is never bound.
@@ -128,6 +129,7 @@ pub type Op =
   | manage(StepId)                   // what a `with` statement gives its name
   | set_attribute(StepId, Text, StepId)
   | class(ScopeId, List<StepId>)  // with its bases
+  | override(StepId)              // what a field may be given in place of this default
   | declared(Text, StepId)        // a value that's given to a name which the user says holds rows
   | read_table(StepId)            // reads lines as a table, in a way that isn't followed
   | dynamic                       // such as eval, which can reach any variable

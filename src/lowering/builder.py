@@ -12,9 +12,10 @@ class Builder:
         self.steps, self.scopes, self.regions = [], [], []
         self.variables_read = set()  # Each is a scope and a name.
 
-    def add_scope(self, kind, script, name, receiver=None, defines=(), properties=()):
+    def add_scope(self, kind, script, name, receiver=None, defines=(), properties=(), fields=()):
         is_mentioned = name in self.names_read
-        self.scopes.append(Scope(kind, script, name, is_mentioned, [], [], receiver, list(defines), list(properties)))
+        members = map(list, [defines, properties, fields])
+        self.scopes.append(Scope(kind, script, name, is_mentioned, [], [], receiver, *members))
         return len(self.scopes) - 1
 
     def add_region(self, scope, parent=None, is_loop=False):

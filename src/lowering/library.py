@@ -173,6 +173,12 @@ class Library(Functions):
     def duplicate(self, node, original, /):
         return self.emit(Op.duplicate(self.value(original)), node)
 
+    @known("dataclasses.replace")
+    def replace_fields(self, node, original, /, **_):
+        """This does for a dataclass what _replace does for a NamedTuple."""
+        changes = ast.Call(node.func, [], node.keywords)
+        return self.emit(Op.method("_replace", self.call(changes, self.value(original))), node)
+
     @known("list", "tuple")
     def make_list(self, node, items=None, /):
         return self.as_list(node, items) if items else self.written_list(node, [])

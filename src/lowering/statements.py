@@ -12,6 +12,9 @@ PLAIN_DECORATORS = {"staticmethod", "classmethod", "dataclasses.dataclass"}
 # These do nothing with an object's attributes.
 PLAIN_BASES = {"object", "abc.ABC", "typing.Generic", "typing.Protocol"}
 
+# Each of these keeps a field out of the arguments that a dataclass takes by position.
+NOT_POSITIONAL = {"typing.ClassVar", "dataclasses.KW_ONLY", "init=False", "kw_only=True"}
+
 
 class Statements(Library):
     def block(self, body):
@@ -50,7 +53,7 @@ class Statements(Library):
 
         # A field of a dataclass or a NamedTuple may be given another value in place of its default.
         if isinstance(node.parent, ast.ClassDef) and (node.parent.decorator_list or node.parent.bases):
-            step = self.either(node, step, self.opaque(node))
+            step = self.either(node, step, self.emit(Op.override(step), node))
         self.assign(node.target, step)
         self.name_numbers(node.target, node.value)
 
@@ -96,8 +99,9 @@ class Statements(Library):
         bases = [self.value(base) for base in node.bases if not self.is_plain_base(base)]
         self.use(node, *node.keywords)
         properties = bound_names(filter(self.makes_setter, own_nodes(node.body)))
+        fields = [each.target.id for each in node.body if self.is_positional_field(each)]
         scope = self.builder.add_scope(
-            ScopeKind.class_, self.script, node.name, defines=bound_names(node.body), properties=properties
+            ScopeKind.class_, self.script, node.name, None, bound_names(node.body), properties, fields
         )
         step = self.emit(Op.class_(scope, bases), node)
         with self.inside(Names("class", scope, self.names, node.body)):
@@ -106,6 +110,14 @@ class Statements(Library):
 
     def is_plain_base(self, base):
         return self.names.full_name(base.value if isinstance(base, ast.Subscript) else base) in PLAIN_BASES
+
+    def is_positional_field(self, node):
+        match node:
+            case ast.AnnAssign(ast.Name(), annotation, default):
+                marker = self.names.full_name(annotation.value if isinstance(annotation, ast.Subscript) else annotation)
+                options = map(ast.unparse, default.keywords if isinstance(default, ast.Call) else [])
+                return NOT_POSITIONAL.isdisjoint([marker, *options])
+        return False
 
     def makes_setter(self, node):
         match node:
