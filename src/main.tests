@@ -490,3 +490,76 @@ test "a dataclass that opens its path is one table" with scenarios {
     expect run_command("{wider} export.py") == CommandResult { stdout }
   })
 }
+
+test "a call that gives the client's path to a library or a program is reported" with scenarios {
+  with_tool(() => {
+    write_file(
+      "post.py",
+      """
+        import csv, shutil, subprocess, sys
+        import legacy
+        print("reading", sys.argv[1])
+        for row in csv.reader(open(sys.argv[1])):
+            print(row[1])
+        legacy.post_totals(sys.argv[1], amount_column=2)
+        legacy.load_rates("rates.csv")
+        subprocess.run(["cut", "-d,", "-f3", sys.argv[1]])
+        shutil.move(sys.argv[1], "done")
+
+        """,
+    )
+
+    stdout = """
+      Taken as the client's file:
+        sys.argv[1]
+
+      Rewritten:
+        post.py:5: row[1] -> row[2] ("name")
+
+      Needs attention:
+        post.py:6: legacy.post_totals(sys.argv[1], amount_column=2): {unfollowed}
+        post.py:8: subprocess.run(["cut", "-d,", "-f3", sys.argv[1]]): {unfollowed}
+
+      1 rewritten, 2 to look at
+
+      """
+
+    expect run_command("{wider} post.py") == CommandResult { exit_code: 1, stdout }
+  })
+}
+
+test "a command that's built from the client's path is reported, and logging isn't" with scenarios {
+  with_tool(() => {
+    write_file(
+      "shell.py",
+      """
+        import csv, logging, os, subprocess
+        path = "acme.csv"
+        rates = \{r[0]: r[1] for r in csv.reader(open("rates.csv"))}
+        for row in csv.reader(open(path)):
+            print(row[2])
+        logging.getLogger("intake").info("read %s", path)
+        os.system(f"cut -d, -f3 \{path}")
+        subprocess.run(["sort", "rates.csv"])
+
+        """,
+    )
+
+    stdout = """
+      Taken as the client's file:
+        "acme.csv"
+
+      Rewritten:
+        shell.py:5: row[2] -> row[3] ("net")
+
+      Needs attention:
+        shell.py:7: os.system(f"cut -d, -f3 \{path}"): {unfollowed}
+
+      1 rewritten, 1 to look at
+
+      """
+
+    expect run_command("{wider} --input acme.csv shell.py")
+      == CommandResult { exit_code: 1, stdout }
+  })
+}
