@@ -5,7 +5,6 @@ Each of these was tried. All but the last can give a wrong result with exit code
 
 1. **Should one reading place that serves several clients be refused?** In a loop over clients, `row[NET[client]]` has every client's number rewritten. So does a second script that reads another client's file as `sys.argv[1]`. Asking would also stop a run over one client's monthly files.
 2. **Should `--input` always be required?** A lone table is taken as the client's, so a lookup table is rewritten if the client's rows come from a library that isn't followed. Only the name at the top of the report shows it.
-3. **Should handing the client's path to unseen code be reported?** `subprocess.run(["cut", "-f4", path])` isn't today. Reporting it would also list each `print(path)` and `shutil.move(path, …)`.
 4. **Should `"./acme.csv"` count as `"acme.csv"`?** A raw use under the other spelling isn't reported. Literals could be matched by their file names, at the cost of confusing two folders.
 5. **Do the exports have title or total lines of another shape?** `if row[0] == "TOTAL": row[1]` is rewritten like any row. Uses under such a test could be reported instead.
 9. **May unseen code rearrange a row?** The call is reported, but the row's other uses are rewritten as if it didn't. Otherwise one `print(row)` would stop every rewrite.
@@ -20,6 +19,7 @@ Each of these was tried. All but the last can give a wrong result with exit code
 7. When my scripts read tables in several places that may be different files, nothing is rewritten until I've said which is the client's, and the others' positions never change.
 8. A use of the client's lines that isn't followed is reported, whether its path is kept in a variable or written out again.
 9. A position that goes stale beside the ones that I use is reported, and never changed on a guess.
+10. If the client's path goes to another program, or to code outside my scripts and the standard library, I'm told.
 
 ## Other rules
 - A use of a removed column is left as written, and reported. Until a person mends it, it reads whichever column has taken that place.
@@ -49,6 +49,8 @@ Each of these was tried. All but the last can give a wrong result with exit code
 - A field's path counts as the one that its object was given, so a field that's only ever given one path is one table, however often it's opened. If an object keeps the field's default, the table is listed by that default. Objects that share one reading place are listed with the calls that made them, and if just some are chosen, the rows are reported and not rewritten.
 - Reading places are counted for each path, so two loops with one place each are listed by their paths alone. Places that would look alike in the list are numbered, as in `(read at a.py:3, 1 of 2)`.
 - When paths are compared by their words, spacing and quotes don't count, and nor does a `Path(…)` or `str(…)` around one. A loop's path goes by the words that make its list. A path that one helper builds is the same only if the helper is given the same things.
+- The client's path counts as handed over if it's in a set, a dict's key or an object, or if what it was taken from is, as with `sys.argv[1:]` or `args`. So does storing it in outside code, as in `legacy.SOURCE = path`, and giving both it and outside code to `partial`, `Thread`, `pool.submit` or the like.
+- Code whose source can't be told counts as outside when it's called with the path. That's so for a name that's never defined, and for the argument of a function that nothing calls. `tqdm` is outside code too.
 - If only some of a path's tables are chosen, a use of its lines that isn't followed is reported, unless it's inside a branch, a loop, a function or a script that only reads the ones left out.
 - If the calls of a shared reading helper only differ more than four calls away, and just some of them are chosen, its rows are reported and not rewritten.
 - Imports are matched to scripts by file name, and two scripts with the same name are refused. A script that's named `__init__.py` or like a standard module may or may not be the one that's meant, so what passes through it is reported if it needs a change.

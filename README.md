@@ -57,6 +57,8 @@ One opening of a file is one table. If a dataclass or a `NamedTuple` holds the p
 
 If the client's file is opened again and its lines are used in a way that isn't followed, as for a control total or a check of the header, that's reported. The path may be kept in a variable, or written out again in any script of the run: as the same text in either kind of quotes, the same argument, or an expression in the same words, such as `args.export`. A path that's spelled another way, such as `"./acme.csv"` for `"acme.csv"`, isn't recognized.
 
+A call is also reported if it gives the client's path, alone or in a list, tuple or dict, to code that's neither in the scripts nor in Python's standard library. So is one that starts another program (`subprocess`, `os.system`, `os.popen`) with the path among its arguments or built into its command, or that reads the file by `linecache`. Printing, logging or moving it by the standard library isn't reported.
+
 ## What it follows
 Rows start at `csv.reader`, or where a file's line is split. Whatever `csv.reader` is given, such as `args.file` or a download, counts as a file. They're followed through slices, `+`, copies, unpacking, lists, tuples, dicts, functions, generators, classes, imports and the usual builtins, such as `sorted` and `itemgetter`. So are positions, so `NET = 3` is rewritten where it's defined.
 

@@ -41,7 +41,7 @@ fn operands(flow: Flow, node: Node) -> List<StepId> {
   match flow.step(node.step).op {
     :index(_, key) if flow.step(key).op is :text(_) => []
     :method("get", _) => []
-    :opaque(parts) => parts
+    :opaque(parts) | :bundle(parts) => parts
     :join(left, right) | :grow(left, right) => [left, right]
     :index(base, _) | :item(base) | :cell(base) | :as_path(base) => [base]
     :slice(slicing) => [slicing.base]

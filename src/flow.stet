@@ -71,6 +71,9 @@ pub type Flow {
   pub readonly leaks: Map<Node, Set<Shape>> = Map(),
   pub readonly alterations: Map<Node, Alteration> = Map(),
   pub readonly uncalled: Set<ScopeId> = Set(),  // the functions that the scripts never call
+  pub readonly gaps: Set<Node> = Set(),         // reads that found nothing
+  // For a call of unseen code, the unknown value that it calls, or the class that inherits it.
+  pub readonly callees: Map<Node, Set<Shape>> = Map(),
   cells: Map<Cell, Contents> = Map(),
   steps_by_scope: Map<ScopeId, List<StepId>> = Map(),
   contexts: Set<List<StepId>> = Set.of([List<StepId>()]),  // A node's context is a position here.
@@ -78,10 +81,10 @@ pub type Flow {
   run_counts: Map<ScopeId, Int> = Map(),
   entered: Map<(Node, ScopeId), Size> = Map(),  // the context that each call gives a function
   entrances: Map<(ScopeId, Size), Set<Node>> = Map(),  // the nodes that start each run
+  extras: Map<(ScopeId, Size), Set<Node>> = Map(),  // each run's arguments that fit no parameter
   relays: Map<Node, Set<Node>> = Map(),  // for a node such as a decorator, the calls of its result
   methods: Set<(ScopeId, Text)> = Set(),  // the functions that a class holds, and under which names
   field_names: Map<ScopeId, Set<Text>?> = Map(),  // in order, or none if the class has an __init__
-  gaps: Set<Node> = Set(),  // reads that found nothing
   pending: Deque<Node> = Deque(),
   is_pending: Set<Node> = Set(),
 }
@@ -119,7 +122,11 @@ fn Flow.held_in(self, cell: Cell) -> List<Shape> { (@cells.get(cell) else return
 
 // Where the unknown values of an operand were made.
 pub fn Flow.unknowns(self, node: Node, step: StepId) -> List<Node> {
-  @operand(node, step).filter_map(shape => if shape is :other(made) { made } else { none })
+  unknowns_among(@operand(node, step))
+}
+
+pub fn unknowns_among(shapes: [Shape]) -> List<Node> {
+  shapes.filter_map(shape => if shape is :other(made) { made } else { none })
 }
 
 pub fn Flow.step(self, id: StepId) -> read steps.Step { @program.steps[id] }
@@ -258,7 +265,8 @@ fn Flow.run(edit self, node: Node) -> List<Shape> {
     :nothing => [:nothing]
     :number(_) => [:number(node.step)]
     :text(_) => [:other(Node { step: node.step, context: 0 })]
-    :opaque(operands) => @use_whole(node, operands.flat_map(step => @value(node, step)))
+    :opaque(operands) | :bundle(operands) =>
+      @use_whole(node, operands.flat_map(step => @value(node, step)))
     :either(choices) => choices.flat_map(step => @value(node, step))
     :condition(tested) =>
       @use_whole(node, @value(node, tested).filter(shape => shape is :number(_)))
@@ -326,7 +334,7 @@ fn Flow.run(edit self, node: Node) -> List<Shape> {
     }
     :declared(_, given) =>
       @value(node, given).map(shape => if shape is :other(_) { :row(node) } else { shape })
-    :dynamic | :imported(_) | :override(_) => [:other(node)]
+    :dynamic | :extras | :imported(_, _) | :override(_) => [:other(node)]
     :read_table(lines) =>
       @use_whole(node, @value(node, lines).filter(shape => shape is not :line(_, _)))
     :open(path) => @value(node, path).filter_map(shape => @open(node, shape))

@@ -100,9 +100,11 @@ fn Flow.call_attribute(edit self, node: Node, holder: Shape, name: Str, call: Ca
     return @construct(node, class, call)
   }
 
-  may_be_inherited = holder is :object(class, _) and @has_unseen_base(node, class)
+  may_be_inherited = holder is :object(class, _)
+    and @has_unseen_base(node, class)
+    and @find_field_names(node, class)?.has(name) != true
   if callees.is_empty() and (may_be_inherited or @gaps.has(node)) {
-    return @use_whole(node, @arguments(node, call))
+    return @hand_over(node, holder, call)
   }
 
   callees.flat_map(callee => @call(node, callee, call))
@@ -127,6 +129,8 @@ fn Flow.class_attribute(edit self, node: Node, first: [ScopeId], name: Str) -> L
 fn Flow.bases(edit self, node: Node, class: ScopeId) -> List<ScopeId> {
   classes_among(@watch(node, :bases(class)))
 }
+
+pub fn Flow.bases_of(self, class: ScopeId) -> List<Shape> { @held_in(:bases(class)) }
 
 // A class, and all of the scripts' classes that it inherits from.
 fn Flow.ancestors(edit self, node: Node, class: ScopeId) -> Set<ScopeId> {
@@ -155,7 +159,7 @@ fn Flow.construct(edit self, node: Node, class: ScopeId, call: Call) -> List<Sha
   object = Shape.object(class, node)
   @add(:objects(class), [object])
   initializers = @attribute(node, object, "__init__")
-  if initializers.is_empty() { _ = @use_whole(node, @arguments(node, call)) }
+  if initializers.is_empty() { _ = @hand_over(node, :class(class), call) }
   for initializer in initializers { _ = @call(node, initializer, call) }
   _ = @call_without_arguments(node, @attribute(node, object, "__post_init__"))
   [object]
@@ -169,7 +173,7 @@ fn Flow.manage(edit self, node: Node, manager: Shape) -> List<Shape> {
 }
 
 fn Flow.call_without_arguments(edit self, node: Node, callees: [Shape]) -> List<Shape> {
-  call = Call { callee: node.step, arguments: [], has_more: false }
+  call = Call { callee: node.step, arguments: [], rest: [] }
   callees.flat_map(callee => @call(node, callee, call))
 }
 

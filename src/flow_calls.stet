@@ -33,7 +33,7 @@ fn Flow.method(edit self, node: Node, receiver: Shape, name: Str, call: Call) ->
 
     // These are pathlib's.
     :other(_) if name is "open" | "read_text" | "read_bytes" => {
-      _ = @use_whole(node, @arguments(node, call))
+      _ = @hand_over(node, receiver, call)
       [if name == "open" { :file(node, :ended) } else { :line(node, :whole_file) }]
     }
     else => @call_unknown(node, receiver, call)
@@ -51,7 +51,14 @@ fn Flow.call_unknown(edit self, node: Node, callee: Shape, call: Call) -> List<S
     }
   }
 
+  @callees.get_or_insert(node, Set()).add(callee)
   @use_whole(node, [callee] + arguments)
+}
+
+// Gives a call's arguments to the unseen code that's found through a value.
+fn Flow.hand_over(edit self, node: Node, callee: Shape, call: Call) -> List<Shape> {
+  @callees.get_or_insert(node, Set()).add(callee)
+  @use_whole(node, @arguments(node, call))
 }
 
 // Records that a node may run the functions that a value wraps.
@@ -84,11 +91,16 @@ fn Flow.enter(edit self, node: Node, scope: ScopeId, call: Call, receiver: Shape
       @add(:value(Node { step: unfilled.remove(at).step, context }), shapes)
     } else {
       _ = @use_whole(node, shapes)  // It goes to *args or **kwargs.
+      @extras.get_or_insert((scope, context), Set()).add(node.beside(argument.value))
     }
   }
 
+  for step in call.rest {
+    @extras.get_or_insert((scope, context), Set()).add(node.beside(step))
+  }
+
   for parameter in unfilled {
-    @fill(node, Node { step: parameter.step, context }, call.has_more)
+    @fill(node, Node { step: parameter.step, context }, call.has_more())
   }
 
   @watch(node, :result(scope, context))
@@ -129,6 +141,28 @@ fn Flow.start_from(edit self, node: Node, scope: ScopeId, context: Size) {
 pub fn Flow.entrances_to(self, scope: ScopeId, context: Size) -> List<Node> {
   entrances = (@entrances.get((scope, context)) else return []).keys()
   entrances.flat_map(entrance => @relays.get(entrance)?.keys() else [entrance])
+}
+
+// What may reach a parameter unseen: the arguments that fit no other, and those given to unseen
+// code along with its function.
+pub fn Flow.unseen_arguments(self, parameter: Node) -> List<Shape> {
+  run = (@step(parameter.step).scope, parameter.context)
+  var arguments = @extras.get(run)?.keys() else []
+  for caller in (@entrances.get(run)?.keys() else []) + @entrances_to(run.0, run.1) {
+    if @callees.has(caller) and @step(caller.step).op is :call(call) | :method(_, call) {
+      arguments += call.values().map(step => caller.beside(step))
+    }
+  }
+
+  arguments.flat_map(argument => @operand(argument, argument.step))
+}
+
+// What unseen code gets from the scripts' functions that a call hands to it.
+pub fn Flow.results_for(self, node: Node) -> List<Shape> {
+  :call(call) | :method(_, call) = @step(node.step).op else return []
+  call.values().flat_map(step => @operand(node, step)).flat_map(shape => {
+    if shape is :function(scope) | :method(scope, _, _) { @held_in(:result(scope, 0)) } else { [] }
+  })
 }
 
 fn Flow.context_of_call(edit self, node: Node, callee: ScopeId) -> Size {

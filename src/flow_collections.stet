@@ -59,7 +59,7 @@ fn Flow.store_item(edit self, node: Node, base: StepId, position: StepId, value:
 
 fn Flow.collection_method(edit self, node: Node, made: Node, name: Str, call: Call) -> List<Shape> {
   arguments = call.arguments.map(argument => argument.value)
-  if call.has_more {
+  if call.has_more() {
     return @use_whole(node, [:collection(made)] + @arguments(node, call))
   }
 

@@ -2,8 +2,10 @@
 // followed, but if it's a path, that says which file it names.
 part of flow
 
-// The call that made an object, and the unknown values that it gave to one field.
-pub data Field { maker: Node, unknowns: List<Node> }
+// The call that made an object, and what it's known to have given to one field.
+pub data Field { maker: Node, given: List<Shape> }
+
+pub fn Field.unknowns(self) -> List<Node> { unknowns_among(@given) }
 
 type Given =
   | argument(StepId)
@@ -18,7 +20,7 @@ pub fn Flow.fields(self, attribute: Node) -> List<Field> {
     .flat_map(shape => @givens(shape, name))
     .map(((maker, given)) => Field {
       maker,
-      unknowns: if given is :argument(step) { @unknowns(maker, step) } else { [] },
+      given: if given is :argument(step) { @operand(maker, step) } else { [] },
     })
 }
 
@@ -80,5 +82,9 @@ fn Flow.given(self, maker: Node, name: Str, position: Size?) -> Given {
     }
   }
 
-  if call.has_more or @step(maker.step).op is :method("_replace", _) { :perhaps } else { :default }
+  if call.has_more() or @step(maker.step).op is :method("_replace", _) {
+    :perhaps
+  } else {
+    :default
+  }
 }

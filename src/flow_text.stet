@@ -81,7 +81,7 @@ fn Flow.splits_lines(self, node: Node, name: Str, call: Call) -> Bool {
 
 // A call's arguments, if each can only be one string literal.
 fn Flow.texts(self, node: Node, call: Call) -> List<Text>? {
-  if call.has_more { return none }
+  if call.has_more() { return none }
   var texts = List<Text>()
   for argument in call.arguments {
     [:other(made)] = @operand(node, argument.value) else return none

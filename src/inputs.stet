@@ -144,8 +144,8 @@ fn find_tables(flow: Flow, separator: Char) -> List<Table> {
 fn name_objects(flow: Flow, origin: Node) -> List<Text> {
   names = paths.fields(flow, origin).flat_map(field => {
     maker = describe(flow, field.maker, true)
-    if field.unknowns.is_empty() { return ["made by {maker}"] }
-    field.unknowns.map(path => "given {describe(flow, path, true)} by {maker}")
+    if field.unknowns().is_empty() { return ["made by {maker}"] }
+    field.unknowns().map(path => "given {describe(flow, path, true)} by {maker}")
   })
 
   if names.size > 1 { names } else { [] }

@@ -1,5 +1,5 @@
 // Works out what the scripts show about a file's path, from the node that makes it.
-import ./flow { Field, Flow, Node, Shape }
+import ./flow { Field, Flow, Node, Shape, unknowns_among }
 import ./nesting
 import ./steps { Call, StepId }
 
@@ -30,13 +30,38 @@ pub fn are_given_one_path(flow: Flow, origins: [Node]) -> Bool {
   names = origins.flat_map(origin => behind(flow, origin))
   origins
       .map(origin => fields(flow, origin))
-      .all(found => not found.is_empty() and found.all(field => not field.unknowns.is_empty()))
+      .all(found => not found.is_empty() and found.all(field => not field.unknowns().is_empty()))
     and names.all(name => name == names[0] or are_fixed_alike(flow, name, names[0]))
 }
 
 fn are_fixed_alike(flow: Flow, first: Shape, second: Shape) -> Bool {
   (:other(a), :other(b)) = (first, second) else return false
   is_fixed(flow, a) and flow.quote(a.step) == flow.quote(b.step)
+}
+
+// The unknown lists, dicts and objects that an origin's path is taken out of, such as sys.argv.
+pub fn holders(flow: Flow, origin: Node) -> List<Node> {
+  var reached = Set.of(unknowns_among(behind(flow, origin))), at = 0
+  names = reached.size
+  while at < reached.size {
+    made = reached.key_at(at)
+    at += 1
+    source = match flow.step(made.step).op {
+      :index(base, _) | :item(base) | :attribute(base, _) => base
+      :method("get" | "pop", call) => call.callee
+      :slice(slicing) => slicing.base
+      :part(unpacking, _) if flow.step(unpacking).op is :unpack(pattern) => pattern.source
+      else => continue
+    }
+
+    // A module holds much else, and its functions are called through it.
+    is_attribute = flow.step(made.step).op is :attribute(_, _)
+    reached.extend(flow.unknowns(made, source).filter(holder => {
+      not (is_attribute and flow.step(holder.step).op is :imported(_, _))
+    }))
+  }
+
+  reached.keys()[names..]
 }
 
 // An origin, and each value on the way to those that are behind it.
@@ -60,7 +85,7 @@ fn names_inside(flow: Flow, shape: Shape) -> List<Shape> {
 }
 
 fn given_to(flow: Flow, attribute: Node) -> List<Shape> {
-  flow.fields(attribute).flat_map(field => field.unknowns.map(made => Shape.other(made)))
+  flow.fields(attribute).flat_map(field => field.unknowns().map(made => Shape.other(made)))
 }
 
 // The operand that names the same file as the node does.
@@ -80,7 +105,7 @@ const mode_letters = ascii_set("rwaxbt+")
 // Tells archive.open("acme.csv") from path.open("r").
 fn names_a_member(flow: Flow, node: Node, call: Call) -> Bool {
   first = call.arguments.first_where(argument => argument.name is none or argument.name == "name")
-    else return call.has_more
+    else return call.has_more()
   not flow.operand(node, first.value).all(shape => {
     shape is :other(made)
       and flow.step(made.step).op is :text(mode)
@@ -120,7 +145,7 @@ pub fn picks(flow: Flow) -> Picks {
 
 // Whether an origin may stand for several files, by the time that it reaches a reader.
 pub fn varies(flow: Flow, origin: Node, reader: Node, picks: Picks) -> Bool {
-  var reached = Set.of([origin] + fields(flow, origin).flat_map(field => copy field.unknowns))
+  var reached = Set.of([origin] + fields(flow, origin).flat_map(field => field.unknowns()))
   var at = 0
   while at < reached.size {
     made = reached.key_at(at)

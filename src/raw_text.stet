@@ -21,7 +21,18 @@ pub fn find(flow: Flow, separator: Char, client: Inputs) -> Set<Reading> {
     if client.chosen.has(table) { found.add(table) }
   }
 
-  uses = all_uses(flow, separator).group_by(use => use.origin)
+  found.union(of_client(flow, client, tables, all_uses(flow, separator)))
+}
+
+// Keeps the uses whose origins have the client's path. `tables` has those read from each path.
+pub fn of_client(
+  flow: Flow,
+  client: Inputs,
+  tables: Map<Node, List<Reading>>,
+  all: [Reading],
+) -> Set<Reading> {
+  uses = all.group_by(use => use.origin)
+  var found = Set<Reading>()
 
   // A path that no table is read from may be a table's path that's written out again.
   repeats =

@@ -51,7 +51,7 @@ fn Speller.spellings_of_name(edit self, made: Node) -> List<Spelling> {
         .map(source => Spelling { words: @words(source.step), made: source })
       if not lists.is_empty() { return lists }
     }
-    :imported(name) =>
+    :imported(name, _) =>
       all_words.push(name.split('.').last() else panic("a split has at least one part"))
 
     // The arguments may be under another name, as after `from sys import argv`.
@@ -69,7 +69,7 @@ fn Speller.words(edit self, id: StepId) -> Text {
   flow = @flow
   match flow.step(id).op {
     :text(text) => "'{text}'"
-    :imported(name) => name
+    :imported(name, _) => name
     :parameter(_) => flow.quote(id).cut(':').0.trim()
     else => @known.get_or_insert_by(
       id,
@@ -119,7 +119,7 @@ fn Speller.are_alike(
 // The operands that a name is put together from.
 fn pieces(flow: Flow, id: StepId) -> List<StepId> {
   match flow.step(id).op {
-    :opaque(operands) => operands
+    :opaque(operands) | :bundle(operands) => operands
     :join(left, right) | :grow(left, right) => [left, right]
     :index(_, key) => [key]
     :call(call) | :method(_, call) => [call.callee] + call.arguments.map(argument => argument.value)

@@ -49,9 +49,16 @@ pub type Receiver = object(ScopeId) | class(ScopeId) | static
 
 pub data Parameter { name: Text, step: StepId, is_positional: Bool }
 
-// `has_more` is true if * or ** may give it other arguments.
-pub data Call { callee: StepId, arguments: List<Argument>, has_more: Bool }
+// `rest` has what's given with * or **, or at a position that isn't known.
+pub data Call { callee: StepId, arguments: List<Argument>, rest: List<StepId> }
 pub data Argument { name: Text?, value: StepId }
+
+pub fn Call.has_more(self) -> Bool { not @rest.is_empty() }
+
+pub fn Call.values(self) -> List<StepId> { @arguments.map(argument => argument.value) + @rest }
+
+// Where something that isn't in the scripts may be from. A standard one has its top module's name.
+pub type Library = standard(Text) | outside
 
 // A name that another scope can read. It holds every value that it's ever given.
 pub data Variable { scope: ScopeId, name: Text }
@@ -86,13 +93,14 @@ pub data Pattern {
 pub type CollectionKind = list | tuple | dict
 pub type Key = position(Int) | text(Text)
 pub data Entry { key: Key?, value: StepId }
-pub data Display { kind: CollectionKind, entries: List<Entry> }
+pub data Display { kind: CollectionKind, entries: List<Entry>, keys: List<StepId> }
 
 pub type Op =
   | nothing  // None
   | number(Number)
   | text(Text)            // a string literal
   | opaque(List<StepId>)  // uses all of each operand, and gives a value that isn't followed
+  | bundle(List<StepId>)  // the same, for a set or a dict that holds them
   | either(List<StepId>)
   | condition(StepId)  // tests whether a value is true
   | load(Variable)
@@ -105,6 +113,7 @@ pub type Op =
   | slice(Slicing)
   | function(ScopeId)
   | parameter(Variable)  // The variable holds its default.
+  | extras               // *args or **kwargs
   | call(Call)
   | give(StepId)  // returns a value
   | unpack(Pattern)
@@ -123,7 +132,7 @@ pub type Op =
   | as_file(StepId)  // a file that holds the same text as a value
   | as_path(StepId)  // such as Path(name), which isn't followed but names the same file
   | module(ScopeId)  // one of the scripts
-  | imported(Text)   // the dotted name of something that isn't in the scripts
+  | imported(Text, List<Library>)  // the dotted name of something that isn't in the scripts
   | attribute(StepId, Text)
   | inherited(StepId, StepId, Text)  // super(class, receiver).name
   | manage(StepId)                   // what a `with` statement gives its name

@@ -59,9 +59,11 @@ const readers: List<(Text, Text)> = [
   ),
 ]
 
+const is_acme = "is_acme = lambda path: 'acme' in path"
+
 fn script(looping: Str, helpers: Str, body: Str) -> Text {
   imports = "import csv, glob, os, sys\nfrom pathlib import Path"
-  "{imports}\n{helpers}\n{looping.replace("BODY", body.replace("\n", "\n  "))}"
+  "{imports}; {is_acme}\n{helpers}\n{looping.replace("BODY", body.replace("\n", "\n  "))}"
 }
 
 // The lines that the user is asked to choose from.
@@ -139,7 +141,7 @@ test "two paths that are made on one line are two files" {
 test "a use of a loop's lines is reported, unless it's among the other client's code" {
   check = "open(path).readline() == 'date'"
   code = """
-    import csv
+    import csv; {is_acme}
     def check(path): {check}
     def acme(path):
       ACME
@@ -165,7 +167,7 @@ test "a use of a loop's lines is reported, unless it's among the other client's 
 
 test "fileinput's files come from a loop, unless it's given one fixed name" {
   code = """
-    import fileinput, sys
+    import fileinput, sys; {is_acme}
     for line in fileinput.input(FILES):
       if is_acme(fileinput.filename()): a = line.split(','); a[1]
       else: b = line.split(','); b[1]

@@ -4,6 +4,7 @@ import ./blind_spots
 import ./concern { Concern }
 import ./draft { Plan, Wish }
 import ./flow { Flow, one_line }
+import ./handovers
 import ./header { Header }
 import ./inputs
 import ./patch { Edit }
@@ -50,6 +51,7 @@ fn rewrite(scripts: [Script], before: Header, after: Header, hints: Hints) -> Ou
   client = inputs.choose(flow, before.separator, hints.inputs)
   planned = plan.make(flow, before, after, client)
   unseen = blind_spots.find(flow, before, after, client)
+    + handovers.find(flow, client)
     + unused_positions.find(flow, before, after, client)
   carry_out(flow, planned, unseen, client.descriptions)
 }

@@ -4,7 +4,7 @@ set -eu
 
 python3 - <<'END'
 def script(position_for_7):
-    lines = ["import csv, glob", "def load(path): return list(csv.reader(open(path)))"]
+    lines = ["import csv, glob; client_of = lambda path: int(path[6:])", "def load(path): return list(csv.reader(open(path)))"]
     for n in range(2000):
         lines += [
             f"def import{n}(path):",

@@ -65,7 +65,7 @@ class Emitter:
     def read(self, name, node):
         owner, is_running = self.names.owner(name)
         if not owner:
-            return self.opaque(node)
+            return self.emit(Op.imported(name, self.builder.modules.libraries_of_unbound(name)), node)
         self.builder.variables_read.add((owner.scope, name + owner.suffix))
         if is_running and name not in owner.volatile:
             return owner.current[name] if name in owner.current else self.opaque(node)

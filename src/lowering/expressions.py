@@ -79,9 +79,14 @@ class Expressions(Emitter):
             return self.number(node, *literal)
         return getattr(self, "lower_" + type(node).__name__, self.use_parts)(node)
 
-    def use_parts(self, node):
+    def use_parts(self, node, op=Op.opaque):
         parts = [part for part in ast.iter_child_nodes(node) if isinstance(part, (ast.expr, ast.keyword))]
-        return self.opaque(node, *[self.value(part) for part in parts])
+        return self.emit(op([self.value(part) for part in parts]), node)
+
+    def bundle_parts(self, node):
+        return self.use_parts(node, Op.bundle)
+
+    lower_Set = lower_Starred = bundle_parts
 
     def number(self, node, value, digits):
         self.number_steps[node] = self.emit(Op.number(Number(value, self.span(digits))), node)
@@ -123,15 +128,18 @@ class Expressions(Emitter):
 
     def tuple_of(self, node, *steps):
         entries = [Entry(Key.position(number), step) for number, step in enumerate(steps)]
-        return self.emit(Op.display(Display(CollectionKind.tuple, entries)), node)
+        return self.emit(Op.display(Display(CollectionKind.tuple, entries, [])), node)
 
-    def dict_of(self, node, entries):
-        return self.emit(Op.display(Display(CollectionKind.dict, entries)), node)
+    def dict_of(self, node, entries, keys=()):
+        return self.emit(Op.display(Display(CollectionKind.dict, entries, list(keys))), node)
 
-    def entry(self, key, value):
-        self.opaque(key, self.value(key))
-        is_text = isinstance(key, ast.Constant) and isinstance(key.value, str)
-        return Entry(Key.text(plain_text(key.value)) if is_text else None, self.value(value))
+    def written_dict(self, node, pairs):
+        entries, keys = [], []
+        for key, value in pairs:
+            keys.append(self.emit(Op.bundle([self.value(key)]), key))
+            is_text = isinstance(key, ast.Constant) and isinstance(key.value, str)
+            entries.append(Entry(Key.text(plain_text(key.value)) if is_text else None, self.value(value)))
+        return self.dict_of(node, entries, keys)
 
     def lower_Tuple(self, node):
         if any(map(is_starred, node.elts)):
@@ -152,21 +160,23 @@ class Expressions(Emitter):
 
     def written_list(self, node, parts):
         entries = [Entry(None, self.value(part)) for part in parts]
-        return self.emit(Op.display(Display(CollectionKind.list, entries)), node)
+        return self.emit(Op.display(Display(CollectionKind.list, entries, [])), node)
 
     def as_list(self, node, items):
         source = self.value(items)
         return self.emit(Op.map(source, self.emit(Op.cell(source), node)), node)
 
     def lower_BinOp(self, node):
+        if isinstance(node.op, ast.BitOr):
+            return self.bundle_parts(node)
         if not isinstance(node.op, ast.Add):
             return self.use_parts(node)
         return self.emit(Op.join(self.value(node.left), self.value(node.right)), node)
 
     def lower_Dict(self, node):
         if None in node.keys:
-            return self.use_parts(node)
-        return self.dict_of(node, [self.entry(key, value) for key, value in zip(node.keys, node.values)])
+            return self.bundle_parts(node)
+        return self.written_dict(node, zip(node.keys, node.values))
 
     def lower_Constant(self, node):
         if isinstance(node.value, str):
@@ -282,7 +292,7 @@ class Expressions(Emitter):
         return isinstance(node, ast.GeneratorExp)
 
     def lower_SetComp(self, node):
-        return self.comprehension(node, lambda: self.opaque(node, self.value(node.elt)))
+        return self.comprehension(node, lambda: self.emit(Op.bundle([self.value(node.elt)]), node))
 
     def lower_ListComp(self, node):
         loop, *inner_loops = node.generators
@@ -296,7 +306,7 @@ class Expressions(Emitter):
     lower_GeneratorExp = lower_ListComp
 
     def lower_DictComp(self, node):
-        return self.comprehension(node, lambda: self.dict_of(node, [self.entry(node.key, node.value)]))
+        return self.comprehension(node, lambda: self.written_dict(node, [(node.key, node.value)]))
 
     def assign(self, target, step):
         match target:

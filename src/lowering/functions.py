@@ -28,7 +28,7 @@ class Functions(Expressions):
                 self.builder.scopes[scope].parameters.append(Parameter(parameter.arg, step, parameter in positional))
                 self.bind(parameter.arg, step, parameter)
             for parameter in collectors:
-                self.bind(parameter.arg, self.opaque(parameter), parameter)
+                self.bind(parameter.arg, self.emit(Op.extras, parameter), parameter)
             self.block(body)
             if not isinstance(body[-1], ast.Return):
                 self.give(node, self.emit(Op.nothing, node))
@@ -58,26 +58,24 @@ class Functions(Expressions):
         return self.emit(Op.call(self.call(node, self.value(node.func))), node)
 
     def call(self, node, callee):
-        arguments, has_more = [], False
+        arguments, rest = [], []
         for argument in node.args:
-            has_more = has_more or isinstance(argument, ast.Starred)
-            if has_more:  # Its position isn't known.
-                self.opaque(argument, self.value(argument))
+            if rest or isinstance(argument, ast.Starred):  # Its position isn't known.
+                rest.append(self.emit(Op.bundle([self.value(argument)]), argument))
             else:
                 arguments.append(Argument(None, self.value(argument)))
         for keyword in node.keywords:
             if keyword.arg:
                 arguments.append(Argument(keyword.arg, self.value(keyword.value)))
             else:
-                self.use_parts(keyword)
-                has_more = True
-        return Call(callee, arguments, has_more)
+                rest.append(self.bundle_parts(keyword))
+        return Call(callee, arguments, rest)
 
     def call_method(self, node, receiver, name):
-        return self.emit(Op.method(name, Call(receiver, [], False)), node)
+        return self.emit(Op.method(name, Call(receiver, [], [])), node)
 
     def apply(self, node, callee, *steps):
-        return self.emit(Op.call(Call(callee, [Argument(None, step) for step in steps], False)), node)
+        return self.emit(Op.call(Call(callee, [Argument(None, step) for step in steps], [])), node)
 
 
 def default_of(scope, parameter):

@@ -6,7 +6,7 @@ its arguments. A call that doesn't fit the method's parameters is left as a call
 import ast
 import inspect
 
-from stet import Entry, Op, Receiver
+from stet import Call, Entry, Op, Receiver
 
 from .expressions import STRING_METHODS, is_absent
 from .functions import Functions
@@ -106,7 +106,7 @@ class Library(Functions):
             return self.emit(Op.module(script), node)
 
         # Where file names can't settle it, it may be a script's or a library's.
-        choices = [self.emit(Op.imported(dotted_name), node)]
+        choices = [self.emit(Op.imported(dotted_name, [modules.library(dotted_name)]), node)]
         if (script := modules.guess(module)) is not None and name in modules.defined(script):
             choices.append(self.member(script, name, node))
         elif not module and (script := modules.guess(name)) is not None:
@@ -142,10 +142,18 @@ class Library(Functions):
         self.use(node, *rest, *options.values())
         return self.emit(Op.as_file(self.value(source)), node)
 
-    @known("contextlib.closing", "contextlib.nullcontext", "tqdm.tqdm")
+    @known("contextlib.closing", "contextlib.nullcontext")
     def same_value(self, node, wrapped, /, **options):
         self.use(node, *options.values())
         return self.value(wrapped)
+
+    @known("tqdm.tqdm")
+    def progress_bar(self, node, items, /, **options):
+        """This gives the same items, but it's still a call of outside code if it's given a path."""
+        step = self.value(items)
+        others = self.emit(Op.bundle([self.value(option) for option in options.values()]), node)
+        self.emit(Op.call(Call(self.value(node.func), [], [step, others])), node)
+        return step
 
     @known("pathlib.Path", "os.fspath", "str")
     def as_path(self, node, name, /):
@@ -162,7 +170,8 @@ class Library(Functions):
         lines = self.value(source)
         if self.names.full_name(node.func) != "csv.DictReader":  # The others take a path too.
             lines = self.emit(Op.as_file(lines), source)
-        return self.emit(Op.read_table(self.emit(Op.item(lines), source)), node)
+        self.emit(Op.read_table(self.emit(Op.item(lines), source)), node)
+        return self.use(node, node.func)  # What it gives is that library's.
 
     @known("eval", "exec", "globals", "locals", "vars")
     def dynamic(self, node, /, *arguments):

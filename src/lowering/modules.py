@@ -1,6 +1,9 @@
 """Matches imports to the scripts that were given, by their file names."""
 import ast
+import builtins
 import sys
+
+from stet import Library
 
 from .library import KNOWN
 from .names import bound_names, declared, imports, own_nodes
@@ -10,6 +13,7 @@ class Modules:
     def __init__(self, names, sources):
         self.sources = sources
         self.numbers = {names[number].removesuffix(".py"): number for number in sources}
+        self.starred = []  # The libraries that any script imports * from.
 
     def find(self, dotted_name):
         """Returns the number of the script that a name such as firm.helpers stands for, or None."""
@@ -22,11 +26,22 @@ class Modules:
             return number
         return self.numbers.get(dotted_name if is_standard(dotted_name) else "__init__")
 
+    def library(self, dotted_name):
+        return Library.standard(dotted_name.partition(".")[0]) if is_standard(dotted_name) else Library.outside
+
+    def libraries_of_unbound(self, name):
+        """Returns where a name that a script never binds may be from."""
+        if hasattr(builtins, name) or name in ("exit", "quit"):
+            return [self.library("builtins")]
+        modules = self.starred if self.starred and not is_standard(name) else [name]
+        return list(map(self.library, modules))
+
     def spell_out_stars(self):
         """Replaces the * in each `from module import *` with the names that matter here."""
         stars = [node for node in self.nodes(ast.ImportFrom) if node.names[0].name == "*"]
         for star in stars:
             star.names = []
+        self.starred = sorted({module for module in map(module_of, stars) if self.find(module) is None})
 
         # One star may give names to another, in any order of the scripts.
         while any([self.add_names(star) for star in stars]):
@@ -34,7 +49,7 @@ class Modules:
 
     def add_names(self, star):
         """Returns the names that are new."""
-        names = self.exports("." * star.level + (star.module or "")) - {alias.name for alias in star.names}
+        names = self.exports(module_of(star)) - {alias.name for alias in star.names}
         star.names += [ast.copy_location(ast.alias(name), star) for name in sorted(names)]
         return names
 
@@ -67,6 +82,10 @@ class Modules:
 
     def nodes(self, kind):
         return [node for source in self.sources.values() for node in ast.walk(source.tree) if isinstance(node, kind)]
+
+
+def module_of(star):
+    return "." * star.level + (star.module or "")
 
 
 def is_standard(dotted_name):

@@ -1,0 +1,183 @@
+// Finds where the client's path is handed to another program, or to code outside the scripts and
+// Python's library. That code may read the file by position.
+import ./concern { Concern }
+import ./flow { Flow, Node, Shape, unknowns_among }
+import ./inputs { Inputs, Reading }
+import ./paths
+import ./raw_text
+import ./recipients
+import ./steps { Slicing, StepId }
+
+pub fn find(flow: Flow, client: Inputs) -> List<(StepId, Concern)> {
+  var tables = client.chosen.union(client.left_out).keys().group_by(table => table.origin)
+  for table in client.chosen {
+    for holder in paths.holders(flow, table.origin) { tables.get_or_insert(holder, []).push(table) }
+  }
+
+  search = Search { flow, stowed: stowed(flow), last_position: last_position(flow, client) }
+  uses = flow.nodes.flat_map(node => {
+    search.handed_over(node).map(origin => Reading { reader: node, origin })
+  })
+
+  raw_text.of_client(flow, client, tables, uses).map(use => (use.reader.step, Concern.raw_text))
+}
+
+type Search { flow: read Flow, stowed: Map<Shape, List<Shape>>, last_position: Int? }
+
+// The unknown values that a node gives to such code.
+fn Search.handed_over(self, node: Node) -> List<Node> {
+  flow = @flow
+  match flow.step(node.step).op {
+    :call(call) | :method(_, call) if flow.callees.has(node) and not call.values().is_empty() => {
+      recipient = recipients.of(flow, [:other(node)])
+      if recipient is :standard { return [] }
+      @within(values(flow, node, call.values()), is_command: recipient is :program)
+    }
+    :set_attribute(holder, _, value) | :store_item(holder, _, value)
+      if recipients.of(flow, flow.operand(node, holder)) is :outside =>
+        @within(flow.operand(node, value), is_command: false)
+    else => []
+  }
+}
+
+// The unknown values among some shapes, inside them, or built into them if they're a command.
+fn Search.within(self, shapes: [Shape], is_command: Bool) -> List<Node> {
+  var reached = Set.of(shapes), at = 0
+  while at < reached.size {
+    shape = reached.key_at(at)
+    at += 1
+    reached.extend(@contents(shape))
+    if is_command and shape is :other(made) { reached.extend(pieces(@flow, made)) }
+  }
+
+  unknowns_among(reached.keys())
+}
+
+fn Search.contents(self, shape: Shape) -> List<Shape> {
+  flow = @flow
+  held: List<Shape> = match shape {
+    :collection(made) => flow.items(made) + @made_of(made)
+    :other(made) => @made_of(made)
+    :object(class, _) => [:class(class)]
+    :class(class) => flow.bases_of(class)
+    else => []
+  }
+
+  held + (@stowed.get(shape) else [])
+}
+
+// The values that a node gathers, or whose items it takes.
+fn Search.made_of(self, made: Node) -> List<Shape> {
+  flow = @flow
+  match flow.step(made.step).op {
+    :bundle(operands) => values(flow, made, operands)
+    :display(display) =>
+      values(flow, made, display.entries.map(entry => entry.value) + display.keys)
+    :join(left, right) | :grow(left, right) => {
+      sides = values(flow, made, [left, right])
+      if sides.any(side => is_text(flow, side)) { [] } else { sides }
+    }
+    :item(source) | :cell(source) | :duplicate(source) => flow.operand(made, source)
+    :slice(slicing) if not @starts_after_path(made, slicing) => flow.operand(made, slicing.base)
+    :parameter(_) | :extras => flow.unseen_arguments(made)
+    :attribute(_, _) => flow.fields(made).flat_map(field => copy field.given)
+    :call(call) | :method(_, call) => if recipients.called_name(flow, made) is "dict"
+        | "OrderedDict" | "set" | "frozenset" {
+      values(flow, made, call.values())
+    } else {
+      flow.results_for(made)  // such as a property's value
+    }
+    else => []
+  }
+}
+
+// A literal, an f-string or the like.
+fn is_text(flow: Flow, shape: Shape) -> Bool {
+  shape is :other(made) and flow.step(made.step).op is :text(_) | :opaque(_)
+}
+
+// As sys.argv[2:] does, if the client's path is sys.argv[1].
+fn Search.starts_after_path(self, node: Node, slicing: Slicing) -> Bool {
+  (some(last), some(start)) = (@last_position, slicing.start) else return false
+  slicing.stride == 1 and literal(@flow, node, start) is some(first) and first > last
+}
+
+// The last position that the client's paths are taken from, if each is counted from a list's start.
+fn last_position(flow: Flow, client: Inputs) -> Int? {
+  var positions = List<Int>()
+  for name in client.chosen.keys().flat_map(table => paths.behind(flow, table.origin)) {
+    :other(made) = name else return none
+    :index(_, position) = flow.step(made.step).op else return none
+    positions.push(try literal(flow, made, position))
+  }
+
+  if positions.any(position => position < 0) { none } else { positions.max() }
+}
+
+fn literal(flow: Flow, node: Node, step: StepId) -> Int? {
+  [:number(site)] = flow.operand(node, step) else return none
+  if flow.step(site).op is :number(number) { number.value } else { none }
+}
+
+// The values that some text is put together from.
+fn pieces(flow: Flow, made: Node) -> List<Shape> {
+  match flow.step(made.step).op {
+    :opaque(operands) => values(flow, made, operands)
+    :join(left, right) | :grow(left, right) => values(flow, made, [left, right])
+    :as_path(name) => flow.operand(made, name)
+    :call(call) | :method(_, call) if keeps_its_text(flow, made) =>
+      values(flow, made, [call.callee] + call.values())
+    else => []
+  }
+}
+
+// A lookup gives just one of several things, and the others give other files' paths. A call that's
+// a handover itself has been reported.
+fn keeps_its_text(flow: Flow, call: Node) -> Bool {
+  recipients.called_name(flow, call) is not "get" | "pop" | "getattr" | "dirname" | "with_name"
+      | "with_suffix"
+    and recipients.of(flow, [:other(call)]) is :standard
+}
+
+// What's put into each value after it's made, and what each object is made from.
+fn stowed(flow: Flow) -> Map<Shape, List<Shape>> {
+  var found = Map<Shape, List<Shape>>()
+  for node in flow.nodes {
+    (holders, steps): (List<Shape>, List<StepId>) = match flow.step(node.step).op {
+      :method("append" | "extend" | "insert" | "add" | "update" | "setdefault", call) =>
+        (flow.operand(node, call.callee), call.values())
+      :store_item(holder, key, value) => (flow.operand(node, holder), [key, value])
+      :grow(holder, value) =>
+        (flow.operand(node, holder).filter(shape => shape is :collection(_)), [value])
+      :set_attribute(holder, _, value) => (flow.operand(node, holder), [value])
+      :store(variable, value) if flow.program.scopes[variable.scope].kind is not :function =>
+        ([:class(variable.scope), :module(variable.scope)], [value])
+      :call(call) | :method(_, call) => (
+        flow.operand(node, node.step)
+          .filter(shape => shape is :object(_, some(maker)) and maker == node),
+        call.values(),
+      )
+      else => continue
+    }
+
+    for holder in holders.flat_map(shape => sharers(shape)) {
+      found.get_or_insert(holder, []).extend(values(flow, node, steps))
+    }
+  }
+
+  found
+}
+
+// What one object has, any of its class may have. What any may have, they all share.
+fn sharers(holder: Shape) -> List<Shape> {
+  match holder {
+    :object(class, some(_)) => [holder, :object(class, none)]
+    :object(class, none) => [:class(class)]
+    :nothing => []
+    else => [holder]
+  }
+}
+
+fn values(flow: Flow, node: Node, steps: [StepId]) -> List<Shape> {
+  steps.flat_map(step => flow.operand(node, step))
+}

@@ -1,0 +1,151 @@
+// Works out whose code is behind a value that isn't followed, by tracing it back to its imports.
+import ./flow { Flow, Node, Shape }
+import ./steps { Call, StepId }
+
+pub type Recipient =
+  | standard  // Python's library, where it takes no interest in a file's columns
+  | unknown   // such as the argument of a function that nothing calls
+  | outside   // other code that may read a file by position
+  | program   // another program
+
+// These call the function that they're given at this position, or pass on a part of it.
+table function_position(name: Str) -> Size? {
+  "partial" or "cache" or "getattr" or "register" or "callback" or "to_thread" => 0
+  "submit" or "apply" or "apply_async" or "Thread" or "Process" => 0
+  "map" or "map_async" or "imap" or "imap_unordered" or "starmap" or "starmap_async" => 0
+  "Timer" or "run_in_executor" or "cast" => 1
+  else                                   => none
+}
+
+fn standard_recipient(module: Str, name: Str) -> Recipient {
+  match (module, name) {
+    ("subprocess", "run" | "call" | "check_call" | "check_output" | "Popen") => :program
+    ("subprocess", "getoutput" | "getstatusoutput") => :program
+    ("os", "system" | "popen" | "startfile") | ("pty", "spawn") | ("webbrowser", "open") => :program
+    ("os", _) if name.starts_with("exec") or name.contains("spawn") => :program
+    ("asyncio", _) if name.contains("subprocess_") => :program
+    ("linecache", "getline" | "getlines" | "updatecache") => :outside
+    ("importlib", "import_module" | "module_from_spec") | ("builtins", "__import__") => :outside
+    ("ctypes" | "runpy", _) => :outside
+    else => :standard
+  }
+}
+
+// The names that a value may be reached by, such as "os" and "popen" for os.popen(command).read.
+type Trace {
+  flow: read Flow,
+  modules: Set<Text> = Set(),
+  names: Set<Text> = Set(),
+  is_outside: Bool = false,
+  is_unknown: Bool = false,
+}
+
+// Whose code runs when these values are called, or are given something to keep.
+pub fn of(flow: Flow, values: [Shape]) -> Recipient {
+  var trace = Trace { flow }
+
+  // The Bool says whether something has been looked up in the value, as opposed to calling it.
+  var reached = Set.of(values.map(shape => (shape, false))), at = 0
+  while at < reached.size {
+    (shape, is_looked_into) = reached.key_at(at)
+    at += 1
+    if shape is :class(class) | :object(class, _) {
+      reached.extend(flow.bases_of(class).map(base => (base, false)))
+    }
+
+    :other(made) = shape else continue
+    is_lookup = is_looked_into or looks_into(flow, made)
+    reached.extend(trace.visit(made).map(source => (source, is_lookup)))
+
+    // Calling a cached function runs the scripts' own code, but what it returns may be anyone's.
+    if is_looked_into {
+      reached.extend(
+        flow.results_for(made)
+          .flat_map(result => {
+            if result is :collection(yielded) { flow.items(yielded) } else { [result] }
+          })
+          .map(result => (result, true))
+      )
+    }
+  }
+
+  trace.recipient()
+}
+
+fn looks_into(flow: Flow, node: Node) -> Bool {
+  match flow.step(node.step).op {
+    :method(_, call) => not flow.unknowns(node, call.callee).is_empty()
+    :call(_) => false
+    else => true
+  }
+}
+
+// Notes what a node shows, and returns the values that it comes from.
+fn Trace.visit(edit self, made: Node) -> List<Shape> {
+  flow = @flow
+  op = flow.step(made.step).op
+  given = flow.fields(made).flat_map(field => copy field.given)
+  if not given.is_empty() { return given }
+  if flow.gaps.has(made) and op is not :inherited(_, _, _) { @is_unknown = true }
+  if op is :attribute(_, name) | :method(name, _) { @names.add(name) }
+  sources: List<StepId> = match op {
+    :imported(name, libraries) => {
+      @names.add(last_part(name))
+      for library in libraries {
+        if library is :standard(module) { @modules.add(module) } else { @is_outside = true }
+      }
+
+      []
+    }
+    :parameter(_) | :extras | :override(_) | :dynamic => {
+      @is_unknown = true
+      []
+    }
+    :call(call) | :method(_, call) => {
+      callees = flow.callees.get(made)?.keys() else []
+      return callees + passed_function(flow, made, call)
+    }
+    :opaque(operands) | :bundle(operands) => operands
+    :join(left, right) | :grow(left, right) => [left, right]
+    :attribute(source, _) | :inherited(_, source, _) | :index(source, _) | :duplicate(source) => [
+      source,
+    ]
+    :item(source) | :cell(source) | :dict_value(source) => [source]
+    :slice(slicing) => [slicing.base]
+    :part(unpacking, _) if flow.step(unpacking).op is :unpack(pattern) => [pattern.source]
+    else => []
+  }
+
+  sources.flat_map(step => flow.operand(made, step))
+}
+
+fn Trace.recipient(self) -> Recipient {
+  found = @modules.keys().flat_map(module => @names.map(name => standard_recipient(module, name)))
+  if found.has(:program) { return :program }
+  if @is_outside or found.has(:outside) { return :outside }
+  if @is_unknown { :unknown } else { :standard }
+}
+
+// What a call such as pool.submit(post, path) goes on to run.
+fn passed_function(flow: Flow, node: Node, call: Call) -> List<Shape> {
+  position = function_position(called_name(flow, node)) else return []
+  argument = call.arguments.first_where(each => each.name is some("target" | "function" | "func"))
+    else call.arguments.get(position)
+    else return []
+  flow.operand(node, argument.value)
+}
+
+// The name of the method or the imported function that a node calls, or else an empty text.
+pub fn called_name(flow: Flow, node: Node) -> Text {
+  match flow.step(node.step).op {
+    :method(name, _) => name
+    :call(call)
+      if flow.unknowns(node, call.callee) is [callee]
+        and flow.step(callee.step).op is :imported(name, _) | :attribute(_, name) => last_part(name)
+    else => ""
+  }
+}
+
+fn last_part(dotted_name: Str) -> Text {
+  dotted_name.split('.').last() else panic("a split has at least one part")
+}
