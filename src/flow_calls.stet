@@ -147,20 +147,28 @@ pub fn Flow.entrances_to(self, scope: ScopeId, context: Size) -> List<Node> {
 // code along with its function.
 pub fn Flow.unseen_arguments(self, parameter: Node) -> List<Shape> {
   run = (@step(parameter.step).scope, parameter.context)
-  var arguments = @extras.get(run)?.keys() else []
-  for caller in (@entrances.get(run)?.keys() else []) + @entrances_to(run.0, run.1) {
-    if @callees.has(caller) and @step(caller.step).op is :call(call) | :method(_, call) {
-      arguments += call.values().map(step => caller.beside(step))
+  var found = (@extras.get(run)?.keys() else []).flat_map(each => @operand(each, each.step))
+  for entrance in @entrances.get(run)?.keys() else [] {
+    is_handed = @given_at(entrance)
+      .any(shape => shape is :function(each) | :method(each, _, _) and each == run.0)
+    if @callees.has(entrance) and (is_handed or @program.scopes[run.0].name == "__call__") {
+      callers = [entrance] + (@relays.get(entrance)?.keys() else [])
+      found += callers.flat_map(caller => @given_at(caller))
     }
   }
 
-  arguments.flat_map(argument => @operand(argument, argument.step))
+  found
+}
+
+// All that a node may be given as arguments, if it's a call.
+pub fn Flow.given_at(self, node: Node) -> List<Shape> {
+  :call(call) | :method(_, call) = @step(node.step).op else return []
+  call.values().flat_map(step => @operand(node, step))
 }
 
 // What unseen code gets from the scripts' functions that a call hands to it.
 pub fn Flow.results_for(self, node: Node) -> List<Shape> {
-  :call(call) | :method(_, call) = @step(node.step).op else return []
-  call.values().flat_map(step => @operand(node, step)).flat_map(shape => {
+  @given_at(node).flat_map(shape => {
     if shape is :function(scope) | :method(scope, _, _) { @held_in(:result(scope, 0)) } else { [] }
   })
 }

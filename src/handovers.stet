@@ -8,37 +8,46 @@ import ./raw_text
 import ./recipients
 import ./steps { Slicing, StepId }
 
+// A node that gives these values to such code.
+data Handover { node: Node, given: List<Shape>, is_command: Bool }
+
 pub fn find(flow: Flow, client: Inputs) -> List<(StepId, Concern)> {
-  var tables = client.chosen.union(client.left_out).keys().group_by(table => table.origin)
+  handovers = flow.nodes.filter_map(node => handover_at(flow, node))
+  if handovers.is_empty() { return [] }
+  var tables = raw_text.tables_by_origin(flow, client)
   for table in client.chosen {
     for holder in paths.holders(flow, table.origin) { tables.get_or_insert(holder, []).push(table) }
   }
 
   search = Search { flow, stowed: stowed(flow), last_position: last_position(flow, client) }
-  uses = flow.nodes.flat_map(node => {
-    search.handed_over(node).map(origin => Reading { reader: node, origin })
-  })
-
-  raw_text.of_client(flow, client, tables, uses).map(use => (use.reader.step, Concern.raw_text))
+  everything = search.within(handovers.flat_map(each => copy each.given), is_command: true)
+  known = raw_text.client_paths(flow, client, tables, everything)
+  handovers
+    .filter(each => {
+      found = search.within(each.given, each.is_command)
+      found.any(origin => known.has(flow, Reading { reader: each.node, origin }))
+    })
+    .map(each => (each.node.step, Concern.raw_text))
 }
 
-type Search { flow: read Flow, stowed: Map<Shape, List<Shape>>, last_position: Int? }
-
-// The unknown values that a node gives to such code.
-fn Search.handed_over(self, node: Node) -> List<Node> {
-  flow = @flow
+fn handover_at(flow: Flow, node: Node) -> Handover? {
   match flow.step(node.step).op {
     :call(call) | :method(_, call) if flow.callees.has(node) and not call.values().is_empty() => {
       recipient = recipients.of(flow, [:other(node)])
-      if recipient is :standard { return [] }
-      @within(values(flow, node, call.values()), is_command: recipient is :program)
+      if recipient is :standard { return none }
+      Handover { node, given: flow.given_at(node), is_command: recipient is :program }
     }
     :set_attribute(holder, _, value) | :store_item(holder, _, value)
-      if recipients.of(flow, flow.operand(node, holder)) is :outside =>
-        @within(flow.operand(node, value), is_command: false)
-    else => []
+      if recipients.of(flow, flow.operand(node, holder)) is :outside => Handover {
+        node,
+        given: flow.operand(node, value),
+        is_command: false,
+      }
+    else => none
   }
 }
+
+type Search { flow: read Flow, stowed: Map<Shape, List<Shape>>, last_position: Int? }
 
 // The unknown values among some shapes, inside them, or built into them if they're a command.
 fn Search.within(self, shapes: [Shape], is_command: Bool) -> List<Node> {
@@ -81,9 +90,9 @@ fn Search.made_of(self, made: Node) -> List<Shape> {
     :slice(slicing) if not @starts_after_path(made, slicing) => flow.operand(made, slicing.base)
     :parameter(_) | :extras => flow.unseen_arguments(made)
     :attribute(_, _) => flow.fields(made).flat_map(field => copy field.given)
-    :call(call) | :method(_, call) => if recipients.called_name(flow, made) is "dict"
-        | "OrderedDict" | "set" | "frozenset" {
-      values(flow, made, call.values())
+    :call(_) | :method(_, _) => if recipients.called_name(flow, made) is "dict" | "OrderedDict"
+        | "set" | "frozenset" {
+      flow.given_at(made)
     } else {
       flow.results_for(made)  // such as a property's value
     }
@@ -134,8 +143,9 @@ fn pieces(flow: Flow, made: Node) -> List<Shape> {
 // A lookup gives just one of several things, and the others give other files' paths. A call that's
 // a handover itself has been reported.
 fn keeps_its_text(flow: Flow, call: Node) -> Bool {
-  recipients.called_name(flow, call) is not "get" | "pop" | "getattr" | "dirname" | "with_name"
-      | "with_suffix"
+  name = recipients.called_name(flow, call)
+  not name.starts_with("get")
+    and name is not "pop" | "dirname" | "with_name" | "with_suffix"
     and recipients.of(flow, [:other(call)]) is :standard
 }
 

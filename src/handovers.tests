@@ -44,6 +44,7 @@ const outside: List<Text> = [
   "def send(p): legacy.post(p)\nsend(*[X])",
   "def send(p): legacy.post(p)\npool.submit(send, X)",
   "@functools.cache\ndef send(p): legacy.post(p)\nsend(X)",
+  "class A:\n def __call__(s, p): legacy.post(p)\nA()(X)",
   "def hook(ledger): ledger.post(X)",
   "pool.submit(legacy.post, X)",
   "threading.Thread(target=legacy.post, args=(X,))",
@@ -148,6 +149,7 @@ test "the standard library and the scripts may have the path" {
     "class A(NamedTuple): log: object\nA(logging.getLogger()).log.info(X); A(X)",
     "class A:\n def check(s, p): pass\nA().check(X); tools.keep(X)",
     "def note(record): record['source'] = X",
+    "class A:\n def send(s, total): legacy.post(total)\nprint(A(), X)",
   )
 
   expect reported("sys.argv[1]", with_path(each(holders + commands), call, "sys.argv[1]")) == []
@@ -181,12 +183,19 @@ test is_reported {
   "sys.argv[1]", "os.system('ls ' + os.path.dirname(sys.argv[1]))"    => false
   "sys.argv[1]", "os.system('echo ' + row[0]); legacy.post(row[0])"   => false
   "config['files']['acme']", "legacy.run(config)"                     => true
+  "config['acme']", "os.system('sleep ' + config.getint('delay'))"    => false
   "args.export", "legacy.run(args)"                                   => true
 }
 
 test "a path is only reported if its table is chosen" {
   code = "csv.reader(open('rates'))\nlegacy.post('rates'); legacy.post('acme')"
   expect reported("'acme'", code, ["acme"]) == ["legacy.post('acme')"]
+}
+
+test "a path is recognized if its lines are altered before they're parsed" {
+  source =
+    "import csv, legacy\ncsv.reader('p,' + line for line in open('acme'))\nlegacy.post('acme')"
+  expect outcome(grown, [("a.py", source.bytes)]).concerns.any(concern => concern.line == 3)
 }
 
 test "a path that's in a field is reported by either name" {

@@ -10,46 +10,56 @@ type Owner =
   | other
   | client(Set<Site>)  // except in these sites, where only tables that were left out are read
 
+// The origins that the client owns.
+pub type ClientPaths { exceptions: Map<Node, Set<Site>> }
+
+pub fn ClientPaths.has(self, flow: Flow, use: Reading) -> Bool {
+  @exceptions.get(use.origin) is some(sites) and not nesting.is_confined_to(flow, use.reader, sites)
+}
+
 pub fn find(flow: Flow, separator: Char, client: Inputs) -> Set<Reading> {
-  var tables = Map<Node, List<Reading>>(), found = Set<Reading>()
+  altered = client.chosen.filter(table => altered_lines.made_from(flow, table.origin) is not none)
+  uses = all_uses(flow, separator)
+  origins = Set.of(uses.map(use => use.origin)).keys()
+  known = client_paths(flow, client, tables_by_origin(flow, client), origins)
+  altered.union(Set.of(uses.filter(use => known.has(flow, use))))
+}
+
+pub fn tables_by_origin(flow: Flow, client: Inputs) -> Map<Node, List<Reading>> {
+  var tables = Map<Node, List<Reading>>()
   for table in client.chosen.union(client.left_out) {
     tables.get_or_insert(table.origin, []).push(table)
 
     // A table of altered lines isn't followed, but it does say whose files they came from.
     files = altered_lines.made_from(flow, table.origin) else continue
     for origin in files { tables.get_or_insert(origin, []).push(table) }
-    if client.chosen.has(table) { found.add(table) }
   }
 
-  found.union(of_client(flow, client, tables, all_uses(flow, separator)))
+  tables
 }
 
-// Keeps the uses whose origins have the client's path. `tables` has those read from each path.
-pub fn of_client(
+// Finds which of some origins have the client's path.
+pub fn client_paths(
   flow: Flow,
   client: Inputs,
   tables: Map<Node, List<Reading>>,
-  all: [Reading],
-) -> Set<Reading> {
-  uses = all.group_by(use => use.origin)
-  var found = Set<Reading>()
-
+  origins: [Node],
+) -> ClientPaths {
   // A path that no table is read from may be a table's path that's written out again.
-  repeats =
-    spelling.matches(flow, uses.keys().filter(origin => not tables.has(origin)), tables.keys())
-  for origin, group in uses {
+  repeats = spelling.matches(flow, origins.filter(origin => not tables.has(origin)), tables.keys())
+  var exceptions = Map<Node, Set<Site>>()
+  for origin in origins {
     same_paths: List<Node> = if tables.has(origin) {
       [origin]
     } else {
       repeats.get(origin) else continue
     }
 
-    :client(exceptions) =
-      owner(flow, client, same_paths.flat_map(path => tables[path])) else continue
-    found.extend(group.filter(use => not nesting.is_confined_to(flow, use.reader, exceptions)))
+    :client(sites) = owner(flow, client, same_paths.flat_map(path => tables[path])) else continue
+    exceptions[origin] = sites
   }
 
-  found
+  ClientPaths { exceptions }
 }
 
 // Such uses of any file. They aren't followed, or else they split at the wrong separator.
