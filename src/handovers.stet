@@ -90,12 +90,7 @@ fn Search.made_of(self, made: Node) -> List<Shape> {
     :slice(slicing) if not @starts_after_path(made, slicing) => flow.operand(made, slicing.base)
     :parameter(_) | :extras => flow.unseen_arguments(made)
     :attribute(_, _) => flow.fields(made).flat_map(field => copy field.given)
-    :call(_) | :method(_, _) => if recipients.called_name(flow, made) is "dict" | "OrderedDict"
-        | "set" | "frozenset" {
-      flow.given_at(made)
-    } else {
-      flow.results_for(made)  // such as a property's value
-    }
+    :call(_) | :method(_, _) => recipients.passed_on(flow, made)
     else => []
   }
 }
@@ -140,13 +135,13 @@ fn pieces(flow: Flow, made: Node) -> List<Shape> {
   }
 }
 
-// A lookup gives just one of several things, and the others give other files' paths. A call that's
-// a handover itself has been reported.
+// A lookup gives just one of several things, and the others give other files' paths. A program's
+// output isn't its command.
 fn keeps_its_text(flow: Flow, call: Node) -> Bool {
   name = recipients.called_name(flow, call)
   not name.starts_with("get")
     and name is not "pop" | "dirname" | "with_name" | "with_suffix"
-    and recipients.of(flow, [:other(call)]) is :standard
+    and recipients.of(flow, [:other(call)]) is not :program
 }
 
 // What's put into each value after it's made, and what each object is made from.

@@ -32,6 +32,8 @@ const outside: List<Text> = [
   "legacy.open(X)",
   "legacy.Ledger().post(X)",
   "legacy.HANDLERS['acme'](X)",
+  "dict(acme=legacy.post)['acme'](X)",
+  "\{**\{'acme': legacy.post}}['acme'](X)",
   "legacy.post(*options, X)",
   "from legacy import post as send\nsend(X)",
   "from legacy import *\npost(X)",
@@ -182,6 +184,7 @@ test is_reported {
   "sys.argv[1]", "_, _, rates = sys.argv; os.system('sort ' + rates)" => false
   "sys.argv[1]", "os.system('ls ' + os.path.dirname(sys.argv[1]))"    => false
   "sys.argv[1]", "os.system('echo ' + row[0]); legacy.post(row[0])"   => false
+  "sys.argv[1]", "os.system(legacy.sudo('cut ' + sys.argv[1]))"       => true
   "config['files']['acme']", "legacy.run(config)"                     => true
   "config['acme']", "os.system('sleep ' + config.getint('delay'))"    => false
   "args.export", "legacy.run(args)"                                   => true

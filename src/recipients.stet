@@ -31,7 +31,7 @@ fn standard_recipient(module: Str, name: Str) -> Recipient {
   }
 }
 
-// The names that a value may be reached by, such as "os" and "popen" for os.popen(command).read.
+// What a value may be reached through, such as the module os and the names popen and read.
 type Trace {
   flow: read Flow,
   modules: Set<Text> = Set(),
@@ -49,24 +49,17 @@ pub fn of(flow: Flow, values: [Shape]) -> Recipient {
   while at < reached.size {
     (shape, is_looked_into) = reached.key_at(at)
     at += 1
-    if shape is :class(class) | :object(class, _) {
-      reached.extend(flow.bases_of(class).map(base => (base, false)))
+    sources: List<Shape> = match shape {
+      :class(class) | :object(class, _) => flow.bases_of(class)
+      :collection(made) => flow.items(made)
+
+      // Calling a cached function runs the scripts' own code, but what it returns may be anyone's.
+      :other(made) => trace.visit(made) + if is_looked_into { passed_on(flow, made) } else { [] }
+      else => []
     }
 
-    :other(made) = shape else continue
-    is_lookup = is_looked_into or looks_into(flow, made)
-    reached.extend(trace.visit(made).map(source => (source, is_lookup)))
-
-    // Calling a cached function runs the scripts' own code, but what it returns may be anyone's.
-    if is_looked_into {
-      reached.extend(
-        flow.results_for(made)
-          .flat_map(result => {
-            if result is :collection(yielded) { flow.items(yielded) } else { [result] }
-          })
-          .map(result => (result, true))
-      )
-    }
+    is_lookup = is_looked_into or (shape is :other(made) and looks_into(flow, made))
+    reached.extend(sources.map(source => (source, is_lookup)))
   }
 
   trace.recipient()
@@ -78,6 +71,13 @@ fn looks_into(flow: Flow, node: Node) -> Bool {
     :call(_) => false
     else => true
   }
+}
+
+// What a call's result may hold: a new dict's arguments, or the results of the functions that it's
+// given, as for a property.
+pub fn passed_on(flow: Flow, node: Node) -> List<Shape> {
+  is_collection = called_name(flow, node) is "dict" | "OrderedDict" | "set" | "frozenset"
+  if is_collection { flow.given_at(node) } else { flow.results_for(node) }
 }
 
 // Notes what a node shows, and returns the values that it comes from.
@@ -101,16 +101,12 @@ fn Trace.visit(edit self, made: Node) -> List<Shape> {
       @is_unknown = true
       []
     }
-    :call(call) | :method(_, call) => {
-      callees = flow.callees.get(made)?.keys() else []
-      return callees + passed_function(flow, made, call)
-    }
+    :call(call) | :method(_, call) =>
+      return (flow.callees.get(made)?.keys() else []) + passed_function(flow, made, call)
     :opaque(operands) | :bundle(operands) => operands
     :join(left, right) | :grow(left, right) => [left, right]
-    :attribute(source, _) | :inherited(_, source, _) | :index(source, _) | :duplicate(source) => [
-      source,
-    ]
-    :item(source) | :cell(source) | :dict_value(source) => [source]
+    :attribute(source, _) | :inherited(_, source, _) | :index(source, _) => [source]
+    :item(source) | :cell(source) | :dict_value(source) | :duplicate(source) => [source]
     :slice(slicing) => [slicing.base]
     :part(unpacking, _) if flow.step(unpacking).op is :unpack(pattern) => [pattern.source]
     else => []
