@@ -1,13 +1,7 @@
 # Notes
 
 ## Open questions
-Each of these was tried. All but the last can give a wrong result with exit code 0.
-
-1. **Should one reading place that serves several clients be refused?** In a loop over clients, `row[NET[client]]` has every client's number rewritten. So does a second script that reads another client's file as `sys.argv[1]`. Asking would also stop a run over one client's monthly files.
-2. **Should `--input` always be required?** A lone table is taken as the client's, so a lookup table is rewritten if the client's rows come from a library that isn't followed. Only the name at the top of the report shows it.
-4. **Should `"./acme.csv"` count as `"acme.csv"`?** A raw use under the other spelling isn't reported. Literals could be matched by their file names, at the cost of confusing two folders.
-5. **Do the exports have title or total lines of another shape?** `if row[0] == "TOTAL": row[1]` is rewritten like any row. Uses under such a test could be reported instead.
-9. **May unseen code rearrange a row?** The call is reported, but the row's other uses are rewritten as if it didn't. Otherwise one `print(row)` would stop every rewrite.
+None. README.md has the limits that the owner has accepted.
 
 ## Rules that must always hold
 1. Every access that's rewritten reaches the same named column as before, even if it counts from the end.
@@ -22,6 +16,11 @@ Each of these was tried. All but the last can give a wrong result with exit code
 10. If the client's path goes to another program, or to code outside my scripts and the standard library, I'm told.
 
 ## Other rules
+- One reading place is one layout, even if it serves several clients.
+- A lone table is the client's.
+- A path that's spelled another way isn't recognized.
+- Every line has the header's columns, so a use of a title or total line is rewritten like any row's.
+- Unseen code doesn't rearrange a row. The call is reported, and the row's other uses are still rewritten.
 - A use of a removed column is left as written, and reported. Until a person mends it, it reads whichever column has taken that place.
 - A renamed column is one removed and one added.
 - Names are compared exactly, apart from spaces around them. Headers with the same names and separator are identical, and then the scripts aren't looked at.
@@ -33,7 +32,7 @@ Each of these was tried. All but the last can give a wrong result with exit code
 - An unpacking that needs a change is left and reported if it has comments or parentheses among its targets, as `(a), = row` does, or if their order matters.
 - A number or a helper that serves uses with different needs is left as it is, and the uses that need a change are reported.
 - A position counts as worked out at run time if the dict, list, object or module that holds it goes to unseen code, as in `COLUMNS.update(settings)`.
-- A number is named by an assignment or as a parameter's default, and one such as `self.vat = 3` belongs to both its method and its class. Importing a name isn't reading it, and nor is using a whole dict or class.
+- A number is named by an assignment or as a parameter's default, and one such as `self.vat = 3` belongs to both its method and its class. Importing a name isn't reading it, and nor is using a whole dict or class. Neighbors aren't checked if the position itself is worked out at run time, as in `row[NET - 1]`, since that use is reported. They are for an enum's `row[Col.NET.value]`.
 - A row that's appended to anywhere is only rewritten where it's counted from the start. One that's shifted in place anywhere isn't rewritten at all.
 - What's put in an object's attribute counts as given to unseen code if a setter may run, or if its class has a base that isn't in the scripts (other than `object`, `ABC`, `Generic` and `Protocol`).
 - If a table's lines are put together by the script, or pass through code that isn't followed before they're parsed, its rows are reported and not rewritten.

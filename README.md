@@ -51,24 +51,33 @@ Where a path comes from a loop and isn't one of some fixed names (a folder's ent
     glob.glob("inbox/*.csv") at inbox.py:8 (read at inbox.py:3)
     glob.glob("inbox/*.csv") at inbox.py:8 (read at inbox.py:6)
 
-`--input "inbox.py:3)"` chooses the first, and without the parenthesis it would match line 30 too. Every file that passes through one reading place is taken to have the same columns.
+`--input "inbox.py:3)"` chooses the first, and without the parenthesis it would match line 30 too.
 
 One opening of a file is one table. If a dataclass or a `NamedTuple` holds the path, it's listed by the field that's opened, as in `self.path at export.py:7`. Two such objects for two files are two tables.
 
-If the client's file is opened again and its lines are used in a way that isn't followed, as for a control total or a check of the header, that's reported. The path may be kept in a variable, or written out again in any script of the run: as the same text in either kind of quotes, the same argument, or an expression in the same words, such as `args.export`. A path that's spelled another way, such as `"./acme.csv"` for `"acme.csv"`, isn't recognized.
+If the client's file is opened again and its lines are used in a way that isn't followed, as for a control total or a check of the header, that's reported. The path may be kept in a variable, or written out again in any script of the run: as the same text in either kind of quotes, the same argument, or an expression in the same words, such as `args.export`.
 
 A call is also reported if it gives the client's path, alone or in a list, tuple or dict, to code that's neither in the scripts nor in Python's standard library. So is one that starts another program (`subprocess`, `os.system`, `os.popen`) with the path among its arguments or built into its command, or that reads the file by `linecache`. Printing, logging or moving it by the standard library isn't reported.
 
 ## What it follows
 Rows start at `csv.reader`, or where a file's line is split. Whatever `csv.reader` is given, such as `args.file` or a download, counts as a file. They're followed through slices, `+`, copies, unpacking, lists, tuples, dicts, functions, generators, classes, imports and the usual builtins, such as `sorted` and `itemgetter`. So are positions, so `NET = 3` is rewritten where it's defined.
 
-It reports removed columns, positions that are worked out at run time, uses of a whole row or its length, rows whose columns are shifted in place, lines that are altered before they're parsed, a column that gains or loses the line's ending, and rows that go to code that it can't see. It assumes that every row has all of its header's columns, and that unseen code doesn't rearrange a row. NOTES.md begins with the cases that it's known to miss.
+It reports removed columns, positions that are worked out at run time, uses of a whole row or its length, rows whose columns are shifted in place, lines that are altered before they're parsed, a column that gains or loses the line's ending, and rows that go to code that it can't see. In a function that nothing calls, it reports each index, slice or unpacking of an argument or of its items.
 
 Where a named number is a position in the client's rows, its neighbors are checked: the other whole numbers in the same dict, or that have names in the same class, function or top level of a script. One is reported if it's no table's position, nothing reads it by its name or key, and it no longer reaches the column that it did. It's left as written.
 
     cols.py:6: 3: isn't used, but may be the position of "vat"
 
 Python's ast turns the scripts into steps (src/lowering), in a sandbox. The rest is Stet: src/flow.stet finds where rows go, src/plan.stet decides each edit, and src/draft.stet checks that the uses of one piece of text agree.
+
+## Limits
+Each of these can give a wrong result with nothing reported.
+
+- **One reading place is one layout.** Every file that passes through it is taken to have the same columns. In a loop over clients, `row[NET[client]]` has every client's number rewritten. So does a second script that reads another client's file as `sys.argv[1]`, so leave such a script out of the run.
+- **A lone table is the client's,** even if it's only a lookup table. Check the name at the top of the report.
+- **A path that's spelled another way isn't recognized,** such as `"./acme.csv"` or `os.path.abspath(path)` for `"acme.csv"`. Its raw uses and the library calls that it goes to aren't reported. Nor is a program that gets the path indirectly, as from a file or from `os.environ`.
+- **Every line has the header's columns.** Uses of title and total lines, as in `if row[0] == "TOTAL": row[1]`, are rewritten like any row's. **Check them by hand.**
+- **Unseen code doesn't rearrange a row.** A call that gives it a row is reported, but the row's other uses are rewritten as if its columns had stayed in place.
 
 ## What's proved
 The proofs start from a use that has been found, the layout of its row, and where Python says that its text is. They end at the bytes that are saved and printed.
@@ -85,7 +94,7 @@ The proofs start from a use that has been found, the layout of its row, and wher
 
 **Checked on every run:** a moved slice gives the same column names in the same order, each plain target of a rearranged unpacking gets the column that it had, a script's edits don't overlap, and an edited script still compiles. If one fails, the program stops before it saves anything.
 
-**Only tested:** finding the rows and their uses, which layout each use sees, which of an unpacking's targets are used, that `+` joins a row's slices, that a number with another meaning is marked as needed, that a use which isn't followed or has a worked-out position is reported, that a slice or an unpacking isn't reported needlessly, where each piece of text is in its script, which positions a Python slice covers, telling tables apart, recognizing a path that's written out again, the rest of reading the headers, and the wording of the report.
+**Only tested:** finding the rows and their uses, which layout each use sees, which of an unpacking's targets are used, that `+` joins a row's slices, that a number with another meaning is marked as needed, that a use which isn't followed or has a worked-out position is reported, that a slice or an unpacking isn't reported needlessly, where each piece of text is in its script, which positions a Python slice covers, telling tables apart, recognizing a path that's written out again, finding where the client's path goes to other code, finding the unused positions that go stale, the rest of reading the headers, and the wording of the report.
 
 Beside the examples in the tests, test/same_results.py has Python run 3,300 generated scripts before and after, and compares the columns that each statement reads. They have helpers in a second script and uses of raw lines. Half have a second table, and a third have odd spacing and comments, which have to stay. For statements that only do what's followed, it requires exactly the right reports. For tangled ones, such as a row that's shifted in place, it only requires that nothing changes unreported, and that a fifth of the scripts have theirs edited with no report.
 
