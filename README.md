@@ -87,7 +87,7 @@ The proofs start from a use that has been found, the layout of its row, and wher
 - An index, a slice with known bounds, or a target that's used is always reported and gets no edit if it reaches a column which the new layout lacks.
 - Every edit that a use asks for is saved in its script, and no other is. A number or a helper that any use needs as it is gets no edit. Every byte outside the edits is kept.
 - Every use that's reported is in the printed report and gives exit code 1, unless the output can't be written.
-- A header is only accepted if every separator outside its quotes is the one that it's split at.
+- A header is only accepted if every separator outside its quotes is the one that's taken as the file's.
 - Identical headers return the scripts unchanged, byte for byte.
 - Without `--input`, the tables that were found are only accepted if they're all listed alike. With it, only those that it matches, or that `--row` names, are chosen. A reader's rows only get the new layout if it reads a chosen table, and none that's left out.
 - Without `--out`, no script is saved. With it, a script is only saved at a path that was first found not to be any of the originals. A link that's made between that check and the save isn't covered.
