@@ -8,12 +8,14 @@ None. README.md has the limits that the owner has accepted.
 2. A use of a removed column is always reported, and never pointed at another column.
 3. Identical headers leave my scripts unchanged, byte for byte.
 4. If a use of the client's rows would behave differently and isn't rewritten, I'm told about it.
-5. Nothing but positions changes: my comments, spacing and encoding stay, and so do numbers that mean something else.
+5. Nothing changes but positions, and with `--whole-rows` the whole rows and lengths that are listed. My comments, spacing and encoding stay, and so do numbers that mean something else.
 6. My original scripts are never overwritten.
 7. When my scripts read tables in several places that may be different files, nothing is rewritten until I've said which is the client's, and the others' positions never change.
 8. A use of the client's lines that isn't followed is reported, whether its path is kept in a variable or written out again.
 9. A position that goes stale beside the ones that I use is reported, and never changed on a guess.
 10. If the client's path goes to another program, or to code outside my scripts and the standard library, I'm told.
+11. A whole-row use that's rewritten gets the same cells in the same order as before, and no other use sees the row differently because of it.
+12. A rewritten length check gives a full row of the new file the answer that it gave a full row of the old one.
 
 ## Other rules
 - One reading place is one layout, even if it serves several clients.
@@ -55,3 +57,10 @@ None. README.md has the limits that the owner has accepted.
 - Imports are matched to scripts by file name, and two scripts with the same name are refused. A script that's named `__init__.py` or like a standard module may or may not be the one that's meant, so what passes through it is reported if it needs a change.
 - A script that isn't valid Python 3 is saved unchanged, and reported.
 - A saved script has its original's permissions, and replaces any other file of that name in the output folder.
+
+With `--whole-rows`:
+- A use that only reads a row's cells gets the slices that give its old columns. Each run of neighbors is one slice with both bounds, and a moved slice's rules for parentheses, sums and the line's ending apply.
+- A list or reader of whole rows that the standard library writes, inserts or maps to records becomes a generator of such slices.
+- A number that's compared with a whole row's length, and equals the old number of columns, becomes the new one, unless something else needs it as it is. Two whole rows' lengths are compared with no edit and no report.
+- A use is left, and reported as it is without the option, if its row holds a removed or repeated column, is shifted in place, is searched or numbered, may be changed by the use, goes to outside code other than by `*`, or is written back to the client's file. So is a use that serves another table too, and any other use of all the rows together.
+- The saved scripts work as input at the next change of layout.
