@@ -9,6 +9,7 @@ pub const old_header = "date,name,memo,net,vat"
 pub const grown = "date,branch,name,memo,net,vat,currency"
 pub const reordered = "date,vat,memo,name,net"
 pub const shrunk = "date,name,net,vat"
+pub const longer = "date,name,memo,net,vat,currency"
 
 // Two lines that come before each example. They leave a row in `row`, and the others in `rows`.
 const opening = "import csv, sys\nrows = csv.reader(sys.stdin); row = next(rows)\n"
@@ -19,8 +20,19 @@ pub fn outcome(new_header: Str, sources: [(Str, [u8])], hints: Hints = Hints {})
 }
 
 // Returns the edited code, followed by a line that starts with ! for each concern.
-pub fn updated(new_header: Str, code: Str) -> Text {
-  shown(outcome(new_header, [("a.py", "{opening}{code}".bytes)])).trim_prefix(opening)
+pub fn updated(new_header: Str, code: Str, hints: Hints = Hints {}) -> Text {
+  shown(outcome(new_header, [("a.py", "{opening}{code}".bytes)], hints)).trim_prefix(opening)
+}
+
+// The same, with --whole-rows.
+pub fn restored(new_header: Str, code: Str) -> Text {
+  updated(new_header, code, Hints { whole_rows: true })
+}
+
+// Whether something is reported, and --whole-rows changes neither that nor the edits.
+pub fn is_only_reported(new_header: Str, code: Str, hints: Hints = Hints {}) -> Bool {
+  plain = updated(new_header, code, hints)
+  plain.contains("\n! ") and updated(new_header, code, Hints { ..hints, whole_rows: true }) == plain
 }
 
 pub fn shown(outcome: Outcome) -> Text {

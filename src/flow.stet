@@ -89,10 +89,10 @@ pub type Flow {
   is_pending: Set<Node> = Set(),
 }
 
-pub fn Flow.of(scripts: [Script], row_names: [Text] = []) -> Flow {
+pub fn Flow.of(scripts: [Script], row_names: [Text] = [], whole_rows: Bool = false) -> Flow {
   claim result.scripts == scripts
 
-  program = Frozen.of(Python.lower(scripts, row_names))
+  program = Frozen.of(Python.lower(scripts, row_names, whole_rows))
   first = follow(scripts, program, Map())
   sources = first.find_sources()
   if sources.is_empty() { first } else { follow(scripts, program, sources) }
@@ -287,7 +287,7 @@ fn Flow.run(edit self, node: Node) -> List<Shape> {
       @value(node, slicing.base).flat_map(shape => @slice(node, shape))
     }
     :function(scope) => @define(node, scope)
-    :parameter(_) => []
+    :parameter(_) | :mark => []
     :call(call) => @value(node, call.callee).flat_map(callee => @call(node, callee, call))
     :give(given) => {
       @add(:result(program.steps[node.step].scope, node.context), @value(node, given))
@@ -369,6 +369,28 @@ fn Flow.use_whole(edit self, node: Node, shapes: [Shape]) -> List<Shape> {
   }
 
   [:other(node)]
+}
+
+// The rows that `use_whole` finds among these values and inside them.
+pub fn Flow.rows_within(self, shapes: [Shape]) -> List<Shape> {
+  var reached = Set.of(shapes), at = 0
+  while at < reached.size {
+    reached.extend(@inside(reached.key_at(at)))
+    at += 1
+  }
+
+  reached.keys().filter(shape => shape is :row(_))
+}
+
+// What code that isn't followed can get out of a value.
+pub fn Flow.inside(self, shape: Shape) -> List<Shape> {
+  match shape {
+    :nothing | :other(_) | :number(_) | :file(_, _) | :line(_, _) | :row(_) => []
+    :collection(made) => @items(made)
+    :function(scope) | :method(scope, _, _) => @held_in(:result(scope, 0))
+    :module(scope) => @held_in(:members(scope))
+    :class(scope) | :object(scope, _) => @held_in(:members(scope)) + @bases_of(scope)
+  }
 }
 
 fn Flow.can_change(self, holder: Shape) -> Bool {

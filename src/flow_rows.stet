@@ -8,6 +8,11 @@ fn Flow.alter(edit self, made: Node, alteration: Alteration) {
   if @alterations.get(made) is not some(:reshaped(_)) { @alterations[made] = alteration }
 }
 
+// Where the rows of an operand were made.
+pub fn Flow.rows(self, node: Node, step: StepId) -> List<Node> {
+  @operand(node, step).filter_map(shape => if shape is :row(made) { made } else { none })
+}
+
 // The size of a list or a tuple that's written out and never changed.
 pub fn Flow.fixed_size(self, made: Node) -> Size? {
   :display(display) = @step(made.step).op else return none

@@ -17,6 +17,7 @@ data Options {
   out: cli.File?,         // save the scripts in this folder. Without it, only the report is printed
   inputs: List<Text>,     // which file is the client's, if the scripts read several
   row_names: List<Text>,  // a name that holds whole rows which come from code that isn't followed
+  whole_rows: Bool,       // give rows that are used whole their old columns, and mend length checks
 }
 
 type Scripts = List<cli.File> where it.size > 0
@@ -27,7 +28,8 @@ Options is cli.Cli {
   after as "--new LINE",
   out as "-o --out FOLDER",
   inputs as "--input TEXT",
-  row_names as "--row NAME"
+  row_names as "--row NAME",
+  whole_rows as "--whole-rows"
 }
 
 type Failure = bad_input(Text) | write_failed(Text)
@@ -128,7 +130,12 @@ fn run(options: Options) -> Bool {
   before = read_header("--old", options.before)
   after = read_header("--new", options.after)
   scripts = read_scripts(options.scripts)
-  hints = Hints { inputs: options.inputs, row_names: options.row_names }
+  hints = Hints {
+    inputs: options.inputs,
+    row_names: options.row_names,
+    whole_rows: options.whole_rows,
+  }
+
   outcome = update.run(scripts, before, after, hints) catch problem {
     fail Failure.bad_input(report.input_problem(problem))
   }

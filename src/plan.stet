@@ -2,7 +2,7 @@
 //
 // Where the uses of one piece of text disagree, it's held as it is, and the plan is made again,
 // with each use that needed a change reported.
-part plan_tracks, plan_positions, plan_slices, plan_unpacking, plan_endings
+part plan_tracks, plan_positions, plan_slices, plan_unpacking, plan_endings, plan_whole_rows
 
 import ./concern { Concern }
 import ./draft { Draft, Plan, Wish }
@@ -14,8 +14,9 @@ import ./patch { Edit, Span }
 import ./raw_text
 import ./slice_text { Written }
 import ./slices { Bounds, Stride }
-import ./steps { Literals, Pattern, Slicing, StepId }
+import ./steps { Literals, Operand, Pattern, Slicing, StepId, WholeUse }
 import ./unpacking
+import ./whole_uses { Access, Survey }
 
 type Planner {
   flow: read Flow,
@@ -24,9 +25,11 @@ type Planner {
   whole_row: Track,
   client: read Inputs,
   raw_uses: read Set<Reading>,
+  survey: read Survey,
   draft: Draft,
   visited: Set<Node> = Set(),
   tracks: Map<Node, Track> = Map(),
+  restored: Map<Node, Bool> = Map(),  // for the first step of each whole use
 }
   // Whatever one use has asked for or reported is still there after the others.
   claim every method {
@@ -37,6 +40,7 @@ type Planner {
 pub fn make(flow: Flow, before: Header, after: Header, client: Inputs) -> Plan {
   whole_row = track_of(Layout.between(before.names, after.names))
   raw_uses = raw_text.find(flow, before.separator, client)
+  survey = Survey.of(flow)
   var held = Set<StepId>()
   loop {
     var planner = Planner {
@@ -46,6 +50,7 @@ pub fn make(flow: Flow, before: Header, after: Header, client: Inputs) -> Plan {
       whole_row,
       client,
       raw_uses,
+      survey,
       draft: Draft.new(held),
     }
 
@@ -60,8 +65,11 @@ pub fn make(flow: Flow, before: Header, after: Header, client: Inputs) -> Plan {
 fn Planner.visit(edit self, node: Node) {
   if not @visited.add(node) { return }
   flow = @flow
+  is_restored = @restore(node)
   if flow.leaks.get(node) is some(leaked) {
-    for shape in leaked { @use_whole(node, shape) }
+    for shape in leaked {
+      if not (is_restored and shape is :row(_)) { @use_whole(node, shape) }
+    }
   }
 
   @check_ending(node)

@@ -11,6 +11,14 @@ fn Planner.check_ending(edit self, node: Node) {
   }
 }
 
+// A whole row always holds the old last column.
+fn Planner.check_whole_ending(edit self, node: Node, rows: [Shape]) {
+  (some(was_last), some(is_last)) = (@before.names.last(), @after.names.last()) else return
+  if was_last != is_last and rows.any(row => @is_ended_row(row)) {
+    @draft.report(node.step, :new_ending(was_last, is_last))
+  }
+}
+
 fn Planner.takes_ended_row(self, node: Node) -> Bool {
   operands: List<StepId> = match @flow.step(node.step).op {
     :index(row, _) | :duplicate(row) | :cell(row) => [row]
@@ -20,13 +28,15 @@ fn Planner.takes_ended_row(self, node: Node) -> Bool {
     else => []
   }
 
-  operands.flat_map(step => @flow.operand(node, step)).any(shape => {
-    shape is :row(reader)
-      and @flow.step(reader.step).op is :method("split", call)
-      and @flow.operand(reader, call.callee).any(text => {
-        text is :line(origin, :ended) and @client.chosen.has(Reading { reader, origin })
-      })
-  })
+  operands.flat_map(step => @flow.operand(node, step)).any(shape => @is_ended_row(shape))
+}
+
+fn Planner.is_ended_row(self, shape: Shape) -> Bool {
+  shape is :row(reader)
+    and @flow.step(reader.step).op is :method("split", call)
+    and @flow.operand(reader, call.callee).any(text => {
+      text is :line(origin, :ended) and @client.chosen.has(Reading { reader, origin })
+    })
 }
 
 // The old positions that a use takes. A join or a copy takes them all, and one that's worked out

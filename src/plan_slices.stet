@@ -30,21 +30,30 @@ fn Planner.slice(edit self, node: Node, slicing: Slicing) -> Track {
   common_track(node, tracks)
 }
 
-// A row that --row names may be an array, whose + adds up its cells. So its name isn't repeated.
+// An array's + adds up its cells, so its name isn't repeated.
 fn as_summable(flow: Flow, node: Node, slicing: Slicing) -> Slicing {
-  var rows = Set.of(flow.operand(node, slicing.base)), at = 0
+  if may_be_array(flow, flow.operand(node, slicing.base)) {
+    Slicing { ..slicing, name: none }
+  } else {
+    slicing
+  }
+}
+
+// A row that --row names may be one.
+fn may_be_array(flow: Flow, shapes: [Shape]) -> Bool {
+  var rows = Set.of(shapes), at = 0
   while at < rows.size {
     shape = rows.key_at(at)
     at += 1
     :row(made) = shape else continue
     match flow.step(made.step).op {
-      :declared(_, _) => return Slicing { ..slicing, name: none }
+      :declared(_, _) => return true
       :duplicate(original) => rows.extend(flow.operand(made, original))
       else => {}
     }
   }
 
-  slicing
+  false
 }
 
 fn reach_of(bounds: Bounds?) -> Int? {

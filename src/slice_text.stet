@@ -1,4 +1,4 @@
-// Writes a moved slice, and keeps as much of its old text as it can.
+// Writes a moved slice, or the slices of a whole row, and keeps as much of the old text as it can.
 import ./patch { Edit, Span }
 import ./slices { Bounds }
 import ./steps { Literals, Slicing }
@@ -85,6 +85,26 @@ fn Written.inside(self, now: Bounds) -> List<u8> {
   if now.stride == @bounds.stride { text.extend(@source[stop.end..@slicing.bounds.end]) }
   text
 }
+
+// Turns the row at `span` into the sum of these pieces of it. Its text is only added to, since
+// other edits may be inside it.
+pub fn sliced(source: [u8], span: Span, pieces: [Bounds], stands_alone: Bool) -> List<Edit> {
+  require pieces.size > 0
+
+  rest = subscripts(source[span.start..span.end], pieces)
+  if pieces.size == 1 or stands_alone { return [insertion(span.end, rest)] }
+  [insertion(span.start, "("), insertion(span.end, concat([rest, ")"]))]
+}
+
+// What follows a row's name to make it the sum of these pieces.
+fn subscripts(row: [u8], pieces: [Bounds]) -> List<u8> {
+  require pieces.size > 0
+
+  concat(["[", digits(pieces[0].start), ":", digits(pieces[0].stop), "]"])
+    + pieces[1..].flat_map(piece => added(row, piece))
+}
+
+fn insertion(at: Size, text: [u8]) -> Edit { Edit { span: Span { start: at, end: at }, text } }
 
 fn added(row: [u8], piece: Bounds) -> List<u8> {
   claim result == addition(row, piece)

@@ -60,6 +60,18 @@ pub fn move(layout: Layout, bounds: Bounds) -> List<Bounds> {
   pieces
 }
 
+// Returns a slice for each run of neighbors among a row's old columns, or none if one isn't
+// followed.
+pub fn whole(layout: Layout) -> List<Bounds>? {
+  all = List.filled_by(layout.before.size, at => Size(at))
+  pieces = runs(layout.new_positions(all) catch _ { return none })
+  if names_in(layout.after, pieces) != layout.before {
+    panic("a whole row's slices give its old columns")
+  }
+
+  pieces
+}
+
 // Keeps each bound that still works, and counts a changed one from the same end as before.
 fn one_slice(bounds: Bounds, wanted: [Size], size: Size) -> Bounds? {
   if bounds.positions(size) == wanted { return bounds }

@@ -8,6 +8,7 @@ from lowering.expressions import plain_text
 from lowering.modules import Modules
 from lowering.source import Source
 from lowering.statements import Statements
+from lowering.whole_rows import WholeRowFinder
 from stet import Program, ScopeKind, Unreadable, Variable
 
 PARSING_DEPTH = 1000
@@ -38,7 +39,7 @@ def respell(code):
             return code
 
 
-def lower(scripts, row_names):
+def lower(scripts, row_names, whole_rows):
     sources = {number: read(script.source) for number, script in enumerate(scripts)}
     unreadable = {number: source for number, source in sources.items() if isinstance(source, Unreadable)}
     readable = {number: source for number, source in sources.items() if number not in unreadable}
@@ -51,6 +52,6 @@ def lower(scripts, row_names):
 
     sys.setrecursionlimit(LOWERING_DEPTH)
     for number, source in readable.items():
-        Statements(builder, number, source).block(source.tree.body)
+        (WholeRowFinder if whole_rows else Statements)(builder, number, source).lower_script()
     variables_read = [Variable(*each) for each in sorted(builder.variables_read)]
-    return Program(builder.steps, builder.scopes, builder.regions, unreadable, variables_read)
+    return Program(builder.steps, builder.scopes, builder.regions, unreadable, variables_read, builder.whole_rows)

@@ -19,6 +19,7 @@ pub data Program {
   regions: List<Region>,
   unreadable: Map<ScopeId, Unreadable>,
   variables_read: List<Variable>,
+  whole_rows: WholeRows,
 }
 
 pub data Unreadable { line: Size, reason: Text }
@@ -142,9 +143,39 @@ pub type Op =
   | declared(Text, StepId)        // a value that's given to a name which the user says holds rows
   | read_table(StepId)            // reads lines as a table, in a way that isn't followed
   | dynamic                       // such as eval, which can reach any variable
+  | mark                          // does nothing, and stands for a piece of text that may be edited
+
+// What --whole-rows needs to know. Without that option, it's empty.
+pub data WholeRows {
+  uses: List<WholeUse>,
+  iterators: List<StepId>,  // values such as generators, which may be followed as rows
+}
+
+// Code that may do no more than read its operands' cells. `steps` are those that use them whole,
+// and `until` is the offset in the script by which they've been read.
+pub data WholeUse { kind: UseKind, steps: List<StepId>, operands: List<Operand>, until: Size }
+
+pub type UseKind =
+  | spread
+  | inspection  // formats or compares
+
+// An expression that a use is given, perhaps by way of a copy, a join or a display.
+pub data Operand {
+  site: StepId,  // its mark
+  value: StepId,
+  form: Form,
+  stands_alone: Bool,  // whether a sum could replace it with no parentheses
+  is_copied: Bool,     // whether its cells go straight into a copy or a join
+  is_inside: Bool,     // whether it ends up as an item of a list, tuple or dict
+}
+
+pub type Form =
+  | repeatable  // a name, such as row or self.row
+  | primary     // A subscript can follow it.
+  | fixed
 
 pub port Python {
-  lower(scripts: [Script], row_names: [Text]) readonly -> Program
+  lower(scripts: [Script], row_names: [Text], whole_rows: Bool) readonly -> Program
 
   // Says why a script can't be parsed, or returns none if it can.
   check(source: [u8]) readonly -> Unreadable?

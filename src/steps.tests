@@ -16,7 +16,7 @@ test "a script that Python can't read is refused, with its line" {
 
 // The numbers that may be the position in the script's last subscript.
 fn positions(source: Str) -> List<Int> {
-  steps = Python.lower([Script { name: "a.py", source: source.bytes }], []).steps
+  steps = Python.lower([Script { name: "a.py", source: source.bytes }], [], false).steps
   last = steps.last_where(step => step.op is :index(_, _)) else panic("there's a subscript")
   :index(_, position) = last.op else panic("it's a subscript")
   var seen = Set.of([position]), numbers = List<Int>(), at = 0

@@ -12,8 +12,8 @@ import ./plan
 import ./steps { Python, Script, StepId }
 import ./unused_positions
 
-// What the user says about where the client's rows come from.
-pub data Hints { inputs: List<Text> = [], row_names: List<Text> = [] }
+// What the user says about where the client's rows come from, and whether to rewrite whole ones.
+pub data Hints { inputs: List<Text> = [], row_names: List<Text> = [], whole_rows: Bool = false }
 
 // Remarks sort in the order of the scripts' text.
 pub data Remark { script: Size, line: Size, offset: Size, text: Text }
@@ -47,7 +47,7 @@ fn rewrite(scripts: [Script], before: Header, after: Header, hints: Hints) -> Ou
       and result == outcome
   }
 
-  flow = Flow.of(scripts, hints.row_names)
+  flow = Flow.of(scripts, hints.row_names, hints.whole_rows)
   client = inputs.choose(flow, before.separator, hints.inputs)
   planned = plan.make(flow, before, after, client)
   unseen = blind_spots.find(flow, before, after, client)

@@ -17,6 +17,9 @@ NOT_POSITIONAL = {"typing.ClassVar", "dataclasses.KW_ONLY", "init=False", "kw_on
 
 
 class Statements(Library):
+    def lower_script(self):
+        self.block(self.source.tree.body)
+
     def block(self, body):
         for statement in body:
             getattr(self, "run_" + type(statement).__name__, self.run_other)(statement)
