@@ -29,6 +29,14 @@ pub fn restored(new_header: Str, code: Str) -> Text {
   updated(new_header, code, Hints { whole_rows: true })
 }
 
+// Whether --whole-rows gives each row its old columns, and reports nothing. In the code, § is a row
+// that becomes a bare sum, and $ is one that needs parentheses.
+pub fn is_restored(code: Str) -> Bool {
+  sum = "row[0:1] + row[2:6]"
+  restored(grown, code.replace("§", "row").replace("$", "row"))
+    == code.replace("§", sum).replace("$", "({sum})")
+}
+
 // Whether something is reported, and --whole-rows changes neither that nor the edits.
 pub fn is_only_reported(new_header: Str, code: Str, hints: Hints = Hints {}) -> Bool {
   plain = updated(new_header, code, hints)

@@ -27,7 +27,7 @@ fn Planner.restore(edit self, node: Node) -> Bool {
 fn Planner.restoring_wishes(edit self, node: Node, use: WholeUse) -> List<Wish>? {
   leaked = use.steps.flat_map(step => @flow.leaks.get(node.beside(step))?.keys() else [])
   if not @any_moved(leaked) { return none }
-  access = try @survey.access(use)
+  access = try @survey.access(node, use)
   var wishes = List<Wish>()
   for operand in use.operands {
     if not @any_moved(@flow.rows_within(@flow.operand(node, operand.value))) {

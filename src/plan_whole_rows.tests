@@ -1,12 +1,7 @@
-import ./examples { grown, is_only_reported, longer, outcome, reordered, restored, shown, shrunk }
-import ./update { Hints }
-
-// In the code, @ is a row that becomes a bare sum, and $ is one that needs parentheses.
-fn is_restored(code: Str) -> Bool {
-  sum = "row[0:1] + row[2:6]"
-  restored(grown, code.replace("@", "row").replace("$", "row"))
-    == code.replace("@", sum).replace("$", "({sum})")
+import ./examples {
+  grown, is_only_reported, is_restored, longer, outcome, reordered, restored, shown, shrunk,
 }
+import ./update { Hints }
 
 test "a row that's spread, compared or formatted gets its old columns" {
   expect is_restored(
@@ -16,29 +11,29 @@ test "a row that's spread, compared or formatted gets its old columns" {
       "def f(*cells): pass\nf(*$)",
       "$ == names",
       "a < $ <= $",
-      "(n, @) != last",
+      "(n, §) != last",
       `f"{$} {$!r:>40}"`,
       "'%s' % $",
-      "'%s %s' % (n, @)",
-      "'%(a)s' % \{'a': @}",
-      "str(@)",
+      "'%s %s' % (n, §)",
+      "'%(a)s' % \{'a': §}",
+      "str(§)",
     )
   )
 }
 
 test "a copy or a join is made from the old columns" {
   made = each(
-    "tuple(@)",
-    "list(tuple(@))",
+    "tuple(§)",
+    "list(tuple(§))",
     "$[:]",
     "$.copy()",
-    "copy.deepcopy(@)",
+    "copy.deepcopy(§)",
     "$ + [fee]",
     "more + $ + $",
     "[n, *$]",
     "[c.strip() for c in $]",
     "(c.strip() for c in $)",
-    "map(str.strip, @)",
+    "map(str.strip, §)",
     "($ if a else [])",
   )
 

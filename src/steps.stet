@@ -156,8 +156,9 @@ pub data WholeRows {
 pub data WholeUse { kind: UseKind, steps: List<StepId>, operands: List<Operand>, until: Size }
 
 pub type UseKind =
-  | spread
+  | each_cell   // spreads or counts
   | inspection  // formats or compares
+  | call        // which depends on what's called
 
 // An expression that a use is given, perhaps by way of a copy, a join or a display.
 pub data Operand {

@@ -1,12 +1,24 @@
 // Decides which uses of a whole row only read its cells, so that slices of the row would do as
 // well.
-import ./flow { Flow, Node }
+import ./flow { Flow, Node, Shape }
+import ./recipients
 import ./steps { Operand, StepId, WholeUse }
 
 // What a use does with the values that it's given.
 pub type Access =
   | cells  // It takes each one's items, and so fails on None.
   | deep   // It formats or compares each one, with any rows inside it.
+
+// The standard library's functions and methods that are known to do no more than read a row.
+table access_by(name: Str) -> Access? {
+  "print" or "pprint" or "pp" or "pformat" or "repr" or "ascii" or "dump" or "dumps" => :deep
+  "format" or "format_map" or "substitute" or "safe_substitute" => :deep
+  "log" or "debug" or "info" or "warn" or "warning" or "error" or "exception" or "critical" => :deep
+  "join" or "writerow" or "writelines" or "execute" => :cells
+  "_make" or "namedtuple" or "make_dataclass" or "DictWriter" => :cells
+  "any" or "all" or "sum" or "fsum" or "mean" or "set" or "frozenset" or "Counter" => :cells
+  else => none
+}
 
 pub type Survey {
   flow: read Flow,
@@ -39,11 +51,33 @@ pub fn Survey.use_at(self, step: StepId) -> read WholeUse? {
 }
 
 // Returns none if the use has to be left as it is.
-pub fn Survey.access(self, use: WholeUse) -> Access? {
+pub fn Survey.access(self, node: Node, use: WholeUse) -> Access? {
   match use.kind {
-    :spread => :cells
+    :each_cell => :cells
     :inspection => :deep
+    :call => access_by(try standard_name(@flow, node))
   }
+}
+
+// The name of what a node calls, if that can only be in the standard library.
+fn standard_name(flow: Flow, node: Node) -> Text? {
+  :call(call) | :method(_, call) = flow.step(node.step).op else panic("the use is a call")
+  name = recipients.called_name(flow, node)
+  unseen = flow.callees.get(node)
+  is_unseen = flow.operand(node, call.callee)
+    .all(shape => shape is :nothing | :file(_, _) or unseen?.has(shape) == true)
+
+  // A NamedTuple's _make isn't found in its class, so it goes by the class's bases.
+  code: List<Shape> = if name == "_make" { makers(flow, node, call.callee) } else { [:other(node)] }
+  if is_unseen and recipients.of(flow, code) is :standard { name } else { none }
+}
+
+fn makers(flow: Flow, node: Node, callee: StepId) -> List<Shape> {
+  flow.operand(node, callee).flat_map(shape => match shape {
+    :other(made) if flow.step(made.step).op is :attribute(class, "_make") =>
+      flow.operand(made, class)
+    else => [shape]
+  })
 }
 
 // Slices are copies, so they'd miss a cell that's assigned before the use has finished.

@@ -1,9 +1,11 @@
 """Lowers a script as usual, and then lists the expressions that --whole-rows may edit."""
 import ast
+import itertools
 
 from stet import Form, Op, Operand, Step, UseKind, WholeUse
 
-from .expressions import is_name, only_tidies, stands_alone
+from .expressions import is_name, is_starred, only_tidies, stands_alone
+from .library import KNOWN
 from .statements import Statements
 
 ORDERINGS = (ast.Eq, ast.NotEq, ast.Lt, ast.LtE, ast.Gt, ast.GtE)
@@ -36,15 +38,28 @@ class WholeRowFinder(Statements):
     def find_use(self, node, step):
         match node:
             case ast.Starred(cells):
-                self.add_use(UseKind.spread, [step], [cells], node.parent)
+                self.add_use(UseKind.each_cell, [step], [cells], node.parent)
             case ast.Compare(left, tests, others) if all(isinstance(test, ORDERINGS) for test in tests):
                 self.add_use(UseKind.inspection, [step], [left, *others], node)
             case ast.FormattedValue(shown) if not self.shows_its_code(node):
                 self.add_use(UseKind.inspection, [step], [shown], node)
             case ast.BinOp(_, ast.Mod(), shown):
                 self.add_use(UseKind.inspection, [step], [shown], node, fixed=[node.left])
-            case ast.Call(_, [shown], []) if self.called[node] == "str" and not isinstance(shown, ast.Starred):
+            case ast.Call(_, [shown], []) if self.called[node] == "str" and not is_starred(shown):
                 self.add_use(UseKind.inspection, [step], [shown], node)
+            case ast.Call(ast.Attribute(cells, "count"), [cell], []) if cells in self.values:
+                self.add_use(UseKind.each_cell, [step], [cells], node, fixed=[cell])
+            case ast.Call() if self.called[node] not in KNOWN and isinstance(self.op(node), (Op.call, Op.method)):
+                self.add_use(UseKind.call, [step], self.arguments(node), node)
+
+    def op(self, node):
+        return self.builder.steps[self.values[node]].op
+
+    def arguments(self, call):
+        """Those after a * are left out, since they're used by steps of their own."""
+        placed = itertools.takewhile(lambda each: not is_starred(each), call.args)
+        named = [keyword.value for keyword in call.keywords if keyword.arg]
+        return [each for each in [*placed, *named] if each in self.values]
 
     def shows_its_code(self, field):
         """As in f"{row=}", where an edit would be printed too."""
@@ -68,7 +83,7 @@ class WholeRowFinder(Statements):
                 case ast.Starred(cells):
                     pending.append((cells, True, is_inside))
                 case ast.List(parts) | ast.Tuple(parts):
-                    pending += [(part, False, is_inside or not isinstance(part, ast.Starred)) for part in parts]
+                    pending += [(part, False, is_inside or not is_starred(part)) for part in parts]
                 case ast.Dict(keys, parts) if None not in keys:
                     pending += [(part, False, True) for part in parts]
                 case _ if sources := self.copied_from(node):
@@ -79,7 +94,7 @@ class WholeRowFinder(Statements):
                     yield node, self.form(node), is_copied, is_inside
 
     def copied_from(self, node):
-        match node, self.builder.steps[self.values[node]].op:
+        match node, self.op(node):
             case ast.BinOp(left, ast.Add(), right), _:
                 return [left, right]
             case ast.Subscript(original) | ast.Call(ast.Attribute(original, "copy"), []), Op.duplicate():
