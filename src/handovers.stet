@@ -145,7 +145,7 @@ fn keeps_its_text(flow: Flow, call: Node) -> Bool {
 }
 
 // What's put into each value after it's made, and what each object is made from.
-fn stowed(flow: Flow) -> Map<Shape, List<Shape>> {
+pub fn stowed(flow: Flow) -> Map<Shape, List<Shape>> {
   var found = Map<Shape, List<Shape>>()
   for node in flow.nodes {
     (holders, steps): (List<Shape>, List<StepId>) = match flow.step(node.step).op {

@@ -40,7 +40,7 @@ type Planner {
 pub fn make(flow: Flow, before: Header, after: Header, client: Inputs) -> Plan {
   whole_row = track_of(Layout.between(before.names, after.names))
   raw_uses = raw_text.find(flow, before.separator, client)
-  survey = Survey.of(flow)
+  survey = Survey.of(flow, client, raw_uses)
   var held = Set<StepId>()
   loop {
     var planner = Planner {

@@ -36,12 +36,18 @@ type Trace {
   flow: read Flow,
   modules: Set<Text> = Set(),
   names: Set<Text> = Set(),
+  visited: List<Node> = [],
   is_outside: Bool = false,
   is_unknown: Bool = false,
 }
 
 // Whose code runs when these values are called, or are given something to keep.
-pub fn of(flow: Flow, values: [Shape]) -> Recipient {
+pub fn of(flow: Flow, values: [Shape]) -> Recipient { traced(flow, values).recipient() }
+
+// A call, and the unknown values that it's made through, as csv.writer(f) is for out.writerow(row).
+pub fn made_through(flow: Flow, call: Node) -> List<Node> { traced(flow, [:other(call)]).visited }
+
+fn traced(flow: Flow, values: [Shape]) -> Trace {
   var trace = Trace { flow }
 
   // The Bool says whether something has been looked up in the value, as opposed to calling it.
@@ -62,7 +68,7 @@ pub fn of(flow: Flow, values: [Shape]) -> Recipient {
     reached.extend(sources.map(source => (source, is_lookup)))
   }
 
-  trace.recipient()
+  trace
 }
 
 fn looks_into(flow: Flow, node: Node) -> Bool {
@@ -83,6 +89,7 @@ pub fn passed_on(flow: Flow, node: Node) -> List<Shape> {
 // Notes what a node shows, and returns the values that it comes from.
 fn Trace.visit(edit self, made: Node) -> List<Shape> {
   flow = @flow
+  @visited.push(made)
   op = flow.step(made.step).op
   given = flow.fields(made).flat_map(field => copy field.given)
   if not given.is_empty() { return given }

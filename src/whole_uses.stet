@@ -1,8 +1,10 @@
 // Decides which uses of a whole row only read its cells, so that slices of the row would do as
 // well.
 import ./flow { Flow, Node, Shape }
+import ./inputs { Inputs, Reading }
 import ./recipients
 import ./steps { Operand, StepId, WholeUse }
+import ./write_backs
 
 // What a use does with the values that it's given.
 pub type Access =
@@ -25,9 +27,10 @@ pub type Survey {
   uses: Map<StepId, Size> = Map(),        // the number of the use that each step is part of
   iterators: Set<Node> = Set(),           // the rows that can't be sliced
   stores: Map<Node, List<Node>> = Map(),  // where each row's cells are assigned to
+  written_back: Set<Node> = Set(),
 }
 
-pub fn Survey.of(flow: Flow) -> Survey {
+pub fn Survey.of(flow: Flow, client: Inputs, raw_uses: Set<Reading>) -> Survey {
   found = flow.program.whole_rows
   var survey = Survey { flow }
   if found.uses.is_empty() { return survey }
@@ -35,6 +38,7 @@ pub fn Survey.of(flow: Flow) -> Survey {
     for step in use.steps { survey.uses[step] = number }
   }
 
+  survey.written_back = write_backs.find(flow, client, raw_uses)
   iterators = Set.of(found.iterators)
   for node in flow.nodes {
     if iterators.has(node.step) { survey.iterators.extend(flow.rows(node, node.step)) }
@@ -52,6 +56,7 @@ pub fn Survey.use_at(self, step: StepId) -> read WholeUse? {
 
 // Returns none if the use has to be left as it is.
 pub fn Survey.access(self, node: Node, use: WholeUse) -> Access? {
+  if use.steps.any(step => @written_back.has(node.beside(step))) { return none }
   match use.kind {
     :each_cell => :cells
     :inspection => :deep

@@ -1,0 +1,120 @@
+// Finds what the scripts write back to the client's file. It's read again with the new layout, so
+// it has to keep that.
+import ./flow { Flow, Node, Shape }
+import ./handovers
+import ./inputs { Inputs, Reading }
+import ./raw_text
+import ./recipients
+import ./steps { StepId }
+
+// Returns the nodes that write there, and those whose values go into what's written.
+pub fn find(flow: Flow, client: Inputs, raw_uses: Set<Reading>) -> Set<Node> {
+  outlets =
+    Set.of(raw_uses.filter_map(use => if takes_file(flow, use) { use.reader } else { none }))
+  writes = flow.nodes.filter(node => is_write(recipients.called_name(flow, node)))
+  (by_path, replacements) = path_writes(flow, client)
+  direct = writes.filter(node => recipients.made_through(flow, node).any(made => outlets.has(made)))
+  written = gone_into(flow, outlets.keys() + direct + by_path)
+
+  // What the file gets by way of another file, a buffer or standard output isn't traced, so then it
+  // may get anything that's written.
+  is_roundabout = not replacements.is_empty()
+    or flow.nodes.any(node => redirects_output(flow, node, outlets))
+    or written.any(shape => is_read_back(flow, shape, client, raw_uses))
+
+  reached = if is_roundabout { written + gone_into(flow, writes) } else { written }
+  Set.of(reached.filter_map(shape => if shape is :other(made) | :row(made) { made } else { none }))
+}
+
+// As f.write(text), print(file=f) and csv.writer(f) do.
+fn takes_file(flow: Flow, use: Reading) -> Bool {
+  (flow.leaks.get(use.reader) else return false).any(
+    shape => shape is :file(origin, _) and origin == use.origin
+  )
+}
+
+fn is_write(name: Str) -> Bool {
+  name.starts_with("write") or name is "print" | "pprint" | "pp" | "dump" | "DictWriter"
+}
+
+// The calls that write text to the client's path, and those that move or copy a file onto it.
+fn path_writes(flow: Flow, client: Inputs) -> (List<Node>, List<Node>) {
+  var texts = List<Reading>(), moves = List<Reading>()
+  for reader in flow.nodes {
+    :call(call) | :method(_, call) = flow.step(reader.step).op else continue
+    match recipients.called_name(flow, reader) {
+      "write_text" | "write_bytes" => texts += readings(flow, reader, call.callee)
+      "replace" | "rename" | "renames" | "move" | "copy" | "copy2" | "copyfile" => {
+        target = call.arguments.last_where(each => each.name is none | some("dst" | "target"))
+          else continue
+        moves += readings(flow, reader, target.value)
+      }
+      else => {}
+    }
+  }
+
+  origins = (texts + moves).map(use => use.origin)
+  known = raw_text.client_paths(flow, client, raw_text.tables_by_origin(flow, client), origins)
+  (
+    texts.filter(use => known.has(flow, use)).map(use => use.reader),
+    moves.filter(use => known.has(flow, use)).map(use => use.reader),
+  )
+}
+
+fn readings(flow: Flow, reader: Node, path: StepId) -> List<Reading> {
+  flow.unknowns(reader, path).map(origin => Reading { reader, origin })
+}
+
+fn redirects_output(flow: Flow, node: Node, outlets: Set<Node>) -> Bool {
+  match flow.step(node.step).op {
+    :open(_) => flow.quote(node.step).contains("inplace")  // as fileinput has
+    :set_attribute(_, "stdout", _) => outlets.has(node)
+    else => outlets.has(node) and recipients.called_name(flow, node) == "redirect_stdout"
+  }
+}
+
+// Whether it's the text of a buffer, or of a file that isn't the client's.
+fn is_read_back(flow: Flow, shape: Shape, client: Inputs, raw_uses: Set<Reading>) -> Bool {
+  match shape {
+    :other(made) =>
+      recipients.called_name(flow, made) is "StringIO" | "TemporaryFile" | "NamedTemporaryFile"
+    :file(origin, _) | :line(origin, _) => not raw_uses.any(use => use.origin == origin)
+      and not client.chosen.any(use => use.origin == origin)
+    else => false
+  }
+}
+
+// These nodes' values, and all that they're made from, as far back as the rows that were read.
+fn gone_into(flow: Flow, nodes: [Node]) -> List<Shape> {
+  if nodes.is_empty() { return [] }
+  stowed = handovers.stowed(flow)
+  var reached = Set.of(nodes.map(node => Shape.other(node))), at = 0
+  while at < reached.size {
+    shape = reached.key_at(at)
+    at += 1
+    reached.extend(flow.inside(shape) + (stowed.get(shape) else []))
+    is_read = shape is :row(made) and not inputs.origins(flow, made).is_empty()
+    if shape is :other(made) | :row(made) and not is_read {
+      reached.extend(ingredients(flow, made))
+    }
+  }
+
+  reached.keys()
+}
+
+fn ingredients(flow: Flow, made: Node) -> List<Shape> {
+  operands: List<StepId> = match flow.step(made.step).op {
+    :parameter(_) | :extras => return flow.unseen_arguments(made)
+    :opaque(parts) | :bundle(parts) => parts
+    :call(call) | :method(_, call) => [call.callee] + call.values()
+    :join(left, right) | :grow(left, right) | :map(left, right) => [left, right]
+    :item(source) | :cell(source) | :dict_value(source) | :index(source, _) => [source]
+    :attribute(source, _) | :duplicate(source) | :as_path(source) => [source]
+    :slice(slicing) => [slicing.base]
+    :unpack(pattern) => [pattern.source]
+    :part(unpacking, _) if flow.step(unpacking).op is :unpack(pattern) => [pattern.source]
+    else => []
+  }
+
+  operands.flat_map(step => flow.operand(made, step))
+}
