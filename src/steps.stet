@@ -149,16 +149,21 @@ pub type Op =
 pub data WholeRows {
   uses: List<WholeUse>,
   iterators: List<StepId>,  // values such as generators, which may be followed as rows
+  numbered: List<StepId>,   // values whose items are numbered, or searched for a position
 }
 
 // Code that may do no more than read its operands' cells. `steps` are those that use them whole,
-// and `until` is the offset in the script by which they've been read.
-pub data WholeUse { kind: UseKind, steps: List<StepId>, operands: List<Operand>, until: Size }
+// and it's finished when the code in `during` is, if that's known.
+pub data WholeUse { kind: UseKind, steps: List<StepId>, operands: List<Operand>, during: Span? }
 
 pub type UseKind =
   | each_cell   // spreads or counts
   | inspection  // formats or compares
   | call        // which depends on what's called
+  | looping
+  | pairing             // loops over several at once
+  | extension(StepId)   // adds the cells to this value
+  | membership(StepId)  // looks for the row in this value
 
 // An expression that a use is given, perhaps by way of a copy, a join or a display.
 pub data Operand {

@@ -2,6 +2,7 @@
 // well.
 import ./flow { Flow, Node, Shape }
 import ./inputs { Inputs, Reading }
+import ./numbering
 import ./recipients
 import ./steps { Operand, StepId, WholeUse }
 import ./write_backs
@@ -28,6 +29,7 @@ pub type Survey {
   iterators: Set<Node> = Set(),           // the rows that can't be sliced
   stores: Map<Node, List<Node>> = Map(),  // where each row's cells are assigned to
   written_back: Set<Node> = Set(),
+  numbered: Set<Node> = Set(),
 }
 
 pub fn Survey.of(flow: Flow, client: Inputs, raw_uses: Set<Reading>) -> Survey {
@@ -39,6 +41,7 @@ pub fn Survey.of(flow: Flow, client: Inputs, raw_uses: Set<Reading>) -> Survey {
   }
 
   survey.written_back = write_backs.find(flow, client, raw_uses)
+  survey.numbered = numbering.find(flow)
   iterators = Set.of(found.iterators)
   for node in flow.nodes {
     if iterators.has(node.step) { survey.iterators.extend(flow.rows(node, node.step)) }
@@ -56,12 +59,29 @@ pub fn Survey.use_at(self, step: StepId) -> read WholeUse? {
 
 // Returns none if the use has to be left as it is.
 pub fn Survey.access(self, node: Node, use: WholeUse) -> Access? {
-  if use.steps.any(step => @written_back.has(node.beside(step))) { return none }
+  flow = @flow
+  nodes = use.steps.map(step => node.beside(step))
+  if nodes.any(each => @written_back.has(each)) { return none }
+  is_numbered = nodes.any(each => @numbered.has(each))
   match use.kind {
     :each_cell => :cells
     :inspection => :deep
-    :call => access_by(try standard_name(@flow, node))
+    :call => access_by(try standard_name(flow, node))
+    :looping | :pairing if not is_numbered => :cells
+    :extension(target)
+      if not is_numbered
+        and flow.operand(node, target).all(shape => shape is :nothing | :row(_) | :collection(_)) =>
+          :cells
+
+    // A set's items and a dict's keys aren't followed, and may be rows that have the new layout.
+    :membership(holder) if flow.operand(node, holder).all(shape => is_list(flow, shape)) => :deep
+    else => none
   }
+}
+
+// A tuple and an iterator count too.
+fn is_list(flow: Flow, shape: Shape) -> Bool {
+  shape is :collection(made) and flow.kind_of(made) is not :dict
 }
 
 // The name of what a node calls, if that can only be in the standard library.
@@ -88,11 +108,13 @@ fn makers(flow: Flow, node: Node, callee: StepId) -> List<Shape> {
 // Slices are copies, so they'd miss a cell that's assigned before the use has finished.
 pub fn Survey.can_slice(self, row: Node, use: WholeUse, operand: Operand) -> Bool {
   flow = @flow
-  start = flow.step(operand.site).span.end
-  not @iterators.has(row) and not (@stores.get(row) else []).any(store => {
-    ([store.step] + flow.callers(store)).any(step => {
-      flow.script_of(step) == flow.script_of(operand.site)
-        and start <= flow.step(step).span.start < use.until
-    })
+  if @iterators.has(row) { return false }
+  stores = @stores.get(row) else return true
+  during = use.during else return false
+  not stores.flat_map(store => [store.step] + flow.callers(store)).any(step => {
+    span = flow.step(step).span
+    flow.script_of(step) == flow.script_of(operand.site)
+      and during.covers(span)
+      and not flow.step(operand.site).span.covers(span)
   })
 }

@@ -94,27 +94,8 @@ fn gone_into(flow: Flow, nodes: [Node]) -> List<Shape> {
     at += 1
     reached.extend(flow.inside(shape) + (stowed.get(shape) else []))
     is_read = shape is :row(made) and not inputs.origins(flow, made).is_empty()
-    if shape is :other(made) | :row(made) and not is_read {
-      reached.extend(ingredients(flow, made))
-    }
+    if shape is :other(made) | :row(made) and not is_read { reached.extend(flow.ingredients(made)) }
   }
 
   reached.keys()
-}
-
-fn ingredients(flow: Flow, made: Node) -> List<Shape> {
-  operands: List<StepId> = match flow.step(made.step).op {
-    :parameter(_) | :extras => return flow.unseen_arguments(made)
-    :opaque(parts) | :bundle(parts) => parts
-    :call(call) | :method(_, call) => [call.callee] + call.values()
-    :join(left, right) | :grow(left, right) | :map(left, right) => [left, right]
-    :item(source) | :cell(source) | :dict_value(source) | :index(source, _) => [source]
-    :attribute(source, _) | :duplicate(source) | :as_path(source) => [source]
-    :slice(slicing) => [slicing.base]
-    :unpack(pattern) => [pattern.source]
-    :part(unpacking, _) if flow.step(unpacking).op is :unpack(pattern) => [pattern.source]
-    else => []
-  }
-
-  operands.flat_map(step => flow.operand(made, step))
 }

@@ -4,7 +4,7 @@ import itertools
 
 from stet import Form, Op, Operand, Step, UseKind, WholeUse
 
-from .expressions import is_name, is_starred, only_tidies, stands_alone
+from .expressions import CONSUMERS, is_name, is_starred, only_tidies, stands_alone
 from .library import KNOWN
 from .statements import Statements
 
@@ -13,6 +13,30 @@ ORDERINGS = (ast.Eq, ast.NotEq, ast.Lt, ast.LtE, ast.Gt, ast.GtE)
 # A subscript can follow these with no parentheses.
 PRIMARIES = (ast.Call, ast.Subscript, ast.Attribute, ast.ListComp)
 
+# These take their items later, as their own are taken.
+ITERATORS = ("iter", "reversed", "zip", "map", "filter", "itertools")
+
+# These give each name the cell in its position.
+TABLE_READERS = ("csv.DictReader", "pandas.read_csv", "pandas.read_table")
+
+
+def loop_around(node):
+    """The statement, comprehension or call that takes an expression's items."""
+    return node.parent.parent if isinstance(node.parent, ast.comprehension) else node.parent
+
+
+def is_increment(node):
+    match node:
+        case ast.AugAssign(_, ast.Add(), ast.Constant(1)) | ast.Assign(_, ast.BinOp(_, ast.Add(), ast.Constant(1))):
+            return True
+    return False
+
+
+def keeps_a_position(loop):
+    """Whether a `for` counts all of its passes, or those before the one that ends it."""
+    can_leave = any(isinstance(node, (ast.Break, ast.Return)) for node in ast.walk(loop))
+    return any(map(is_increment, ast.walk(loop) if can_leave else loop.body))
+
 
 class WholeRowFinder(Statements):
     def __init__(self, builder, script, source):
@@ -20,6 +44,17 @@ class WholeRowFinder(Statements):
         self.found = builder.whole_rows
         self.values = {}  # The step that gives each expression's value.
         self.called = {}  # The full name of what each call calls, if it has one.
+        self.loops = {}  # The step that takes each expression's items.
+        self.growths = {}  # The step of each +=, and its target's.
+
+    def emit(self, op, node):
+        step = super().emit(op, node)
+        match op:
+            case Op.item(source) if self.values.get(node) == source:
+                self.loops[node] = step
+            case Op.grow(target, _) if isinstance(node, ast.AugAssign):
+                self.growths[node] = step, target
+        return step
 
     def value(self, node):
         if isinstance(node, ast.Call):
@@ -30,6 +65,11 @@ class WholeRowFinder(Statements):
     def lower_script(self):
         super().lower_script()
         for node in ast.walk(self.source.tree):
+            if node in self.growths:
+                step, target = self.growths[node]
+                self.add_use(UseKind.extension(target), [step], [node.value], node)
+            if node in self.loops:
+                self.find_loop(node)
             if node in self.values:
                 self.find_use(node, self.values[node])
                 if isinstance(node, ast.GeneratorExp) or self.called.get(node) in ("map", "tqdm.tqdm"):
@@ -41,6 +81,8 @@ class WholeRowFinder(Statements):
                 self.add_use(UseKind.each_cell, [step], [cells], node.parent)
             case ast.Compare(left, tests, others) if all(isinstance(test, ORDERINGS) for test in tests):
                 self.add_use(UseKind.inspection, [step], [left, *others], node)
+            case ast.Compare(sought, [ast.In() | ast.NotIn()], [holder]):
+                self.add_use(UseKind.membership(self.values[holder]), [step], [sought], node, fixed=[holder])
             case ast.FormattedValue(shown) if not self.shows_its_code(node):
                 self.add_use(UseKind.inspection, [step], [shown], node)
             case ast.BinOp(_, ast.Mod(), shown):
@@ -49,8 +91,42 @@ class WholeRowFinder(Statements):
                 self.add_use(UseKind.inspection, [step], [shown], node)
             case ast.Call(ast.Attribute(cells, "count"), [cell], []) if cells in self.values:
                 self.add_use(UseKind.each_cell, [step], [cells], node, fixed=[cell])
+            case ast.Call(ast.Attribute(target, "extend"), [_], []) if target in self.values:
+                self.add_use(UseKind.extension(self.values[target]), [step], self.arguments(node), node)
+            case ast.Call(ast.Attribute(searched, "index")) if searched in self.values:
+                self.found.numbered.append(self.values[searched])
+            case ast.Call() if self.called[node] in TABLE_READERS:
+                self.found.numbered.extend(self.values[each] for each in self.arguments(node)[1:])
+            case ast.Call(_, [first, *_]) if self.called[node] == "zip" and first in self.loops:
+                steps = [self.loops[part] for part in node.args]
+                self.add_use(UseKind.pairing, steps, node.args, self.finisher(node))
+            case ast.Call() if self.called[node] == "itertools.zip_longest" and not any(map(is_starred, node.args)):
+                filler = [keyword.value for keyword in node.keywords if keyword.arg]
+                self.add_use(UseKind.pairing, [step], node.args, self.finisher(node), fixed=filler)
             case ast.Call() if self.called[node] not in KNOWN and isinstance(self.op(node), (Op.call, Op.method)):
                 self.add_use(UseKind.call, [step], self.arguments(node), node)
+
+    def find_loop(self, node):
+        loop = loop_around(node)
+        name = self.called.get(loop)
+        if name == "enumerate" or (isinstance(loop, ast.For) and keeps_a_position(loop)):
+            self.found.numbered.append(self.values[node])
+        elif loop in self.values and isinstance(self.op(loop), Op.map):
+            pass  # It makes a row of its own, which is followed with the new layout.
+        elif name not in ("zip", "csv.reader", *TABLE_READERS):
+            self.add_use(UseKind.looping, [self.loops[node]], [node], self.finisher(loop))
+
+    def finisher(self, loop):
+        """Returns the code that runs a loop to its end, or None if that may happen anywhere."""
+        taker = loop
+        while isinstance(taker, ast.GeneratorExp) or (self.called.get(taker) or "").partition(".")[0] in ITERATORS:
+            taker = loop_around(taker)
+        match taker:
+            case ast.For() | ast.ListComp() | ast.SetComp() | ast.DictComp() | ast.Compare() | ast.Starred():
+                return taker
+            case ast.Call(ast.Attribute(attr="join" | "extend" | "writerow")):
+                return taker
+        return taker if self.called.get(taker) in CONSUMERS else None
 
     def op(self, node):
         return self.builder.steps[self.values[node]].op
@@ -66,11 +142,11 @@ class WholeRowFinder(Statements):
         after = self.source.data[self.source.span(field.value)[1] : self.source.span(field)[1]]
         return after.lstrip(b") \t\r\n").startswith(b"=")
 
-    def add_use(self, kind, steps, parts, node, fixed=()):
+    def add_use(self, kind, steps, parts, during, fixed=()):
         operands = [self.operand(steps[0], *leaf) for part in parts for leaf in self.leaves(part)]
         operands += [self.operand(steps[0], part, Form.fixed) for part in fixed]
         if operands := list(filter(None, operands)):
-            self.found.uses.append(WholeUse(kind, steps, operands, self.source.span(node)[1]))
+            self.found.uses.append(WholeUse(kind, steps, operands, during and self.span(during)))
 
     def leaves(self, whole):
         """Yields the expressions that a value is copied, joined or gathered from, with the rest of their Operands."""
