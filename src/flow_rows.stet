@@ -13,6 +13,32 @@ pub fn Flow.rows(self, node: Node, step: StepId) -> List<Node> {
   @operand(node, step).filter_map(shape => if shape is :row(made) { made } else { none })
 }
 
+// These rows, and all that are made out of them.
+pub fn Flow.with_derived_rows(self, originals: [Node]) -> Set<Node> {
+  var derived = Map<Node, List<Node>>()
+  for node in @nodes {
+    operands: List<StepId> = match @step(node.step).op {
+      :slice(slicing) => [slicing.base]
+      :unpack(pattern) => [pattern.source]
+      :join(left, right) => [left, right]
+      :duplicate(original) | :map(original, _) => [original]
+      else => continue
+    }
+
+    for shape in operands.flat_map(step => @operand(node, step)) {
+      if shape is :row(made) { derived.get_or_insert(made, []).push(node) }
+    }
+  }
+
+  var rows = Set.of(originals), at = 0
+  while at < rows.size {
+    rows.extend(derived.get(rows.key_at(at)) else [])
+    at += 1
+  }
+
+  rows
+}
+
 // The size of a list or a tuple that's written out and never changed.
 pub fn Flow.fixed_size(self, made: Node) -> Size? {
   :display(display) = @step(made.step).op else return none

@@ -41,6 +41,7 @@ test "counting some cells, searching one, or numbering the rows, finds no positi
       "for n, row in enumerate(rows): [c for c in $ if c]",
       "for row in rows:\n n += 1\n for c in §: f(c)",
       "enumerate([dict(zip(names, §)) for row in rows])",
+      "enumerate([[float(c) for c in $] for row in rows])",
       "enumerate([','.join(§) for row in rows])",
     )
   )

@@ -79,7 +79,8 @@ fn Planner.visit(edit self, node: Node) {
     :slice(slicing) => @tracks[node] = @slice(node, as_summable(flow, node, slicing))
     :unpack(pattern) => @tracks[node] = @unpack(node, pattern)
     :join(left, right) => @tracks[node] = @joined(node, left, right)
-    :duplicate(original) | :map(original, _) => @tracks[node] = @copied(node, original)
+    :duplicate(original) => @tracks[node] = @copied(node, original)
+    :map(original, _) => @tracks[node] = @mapped(node, original)
     :length(measured) => @measure(node, measured)
     else => {}
   }

@@ -75,6 +75,14 @@ fn Planner.copied(edit self, node: Node, original: StepId) -> Track {
   common_track(node, rows.map(row => @track(row)))
 }
 
+// If a loop is given a row's old columns, so are its results.
+fn Planner.mapped(edit self, node: Node, original: StepId) -> Track {
+  track = @copied(node, original)
+  loop_step = @survey.loops.get(node.step) else return track
+  if not @restore(node.beside(loop_step)) { return track }
+  :same(if track is :moved(layout) { layout.before.size } else { none })
+}
+
 fn Planner.joined(edit self, node: Node, left: StepId, right: StepId) -> Track {
   rights = @flow.operand(node, right).filter(shape => shape is not :nothing)
   var tracks = List<Track>()

@@ -161,6 +161,7 @@ pub type UseKind =
   | inspection  // formats or compares
   | call        // which depends on what's called
   | looping
+  | conversion(StepId)  // a loop whose results this step makes into a row
   | pairing             // loops over several at once
   | extension(StepId)   // adds the cells to this value
   | membership(StepId)  // looks for the row in this value

@@ -3,11 +3,11 @@
 import ./concern { Concern }
 import ./flow { Flow, Node, Shape }
 import ./header { Header }
-import ./inputs { Inputs, Reading }
+import ./inputs { Inputs }
 import ./steps { StepId }
 
 pub fn find(flow: Flow, before: Header, after: Header, client: Inputs) -> List<(StepId, Concern)> {
-  clients_rows = rows_of(flow, client)
+  clients_rows = flow.with_derived_rows(client.chosen.map(reading => reading.reader))
   var used = read_by_name(flow).union(read_by_key(flow)), clients_positions = Set<StepId>()
   for node in flow.nodes {
     (base, positions) = positions_at(flow, node) else continue
@@ -56,32 +56,6 @@ fn positions_at(flow: Flow, node: Node) -> (StepId, List<StepId>)? {
   })
 
   (base, literals)
-}
-
-// Where the client's rows are made: by its readers, and out of their rows.
-fn rows_of(flow: Flow, client: Inputs) -> Set<Node> {
-  var derived = Map<Node, List<Node>>()
-  for node in flow.nodes {
-    operands: List<StepId> = match flow.step(node.step).op {
-      :slice(slicing) => [slicing.base]
-      :unpack(pattern) => [pattern.source]
-      :join(left, right) => [left, right]
-      :duplicate(original) | :map(original, _) => [original]
-      else => continue
-    }
-
-    for shape in operands.flat_map(step => flow.operand(node, step)) {
-      if shape is :row(made) { derived.get_or_insert(made, []).push(node) }
-    }
-  }
-
-  var rows = Set.of(client.chosen.map(reading => reading.reader)), at = 0
-  while at < rows.size {
-    rows.extend(derived.get(rows.key_at(at)) else [])
-    at += 1
-  }
-
-  rows
 }
 
 fn read_by_name(flow: Flow) -> Set<StepId> {

@@ -1,5 +1,6 @@
 // Decides which uses of a whole row only read its cells, so that slices of the row would do as
 // well.
+import ./conversions
 import ./flow { Flow, Node, Shape }
 import ./inputs { Inputs, Reading }
 import ./numbering
@@ -30,6 +31,8 @@ pub type Survey {
   stores: Map<Node, List<Node>> = Map(),  // where each row's cells are assigned to
   written_back: Set<Node> = Set(),
   numbered: Set<Node> = Set(),
+  pinned: Set<Node> = Set(),
+  pub readonly loops: Map<StepId, StepId> = Map(),  // the loop behind each conversion's row
 }
 
 pub fn Survey.of(flow: Flow, client: Inputs, raw_uses: Set<Reading>) -> Survey {
@@ -38,10 +41,12 @@ pub fn Survey.of(flow: Flow, client: Inputs, raw_uses: Set<Reading>) -> Survey {
   if found.uses.is_empty() { return survey }
   for number, use in found.uses {
     for step in use.steps { survey.uses[step] = number }
+    if use.kind is :conversion(made) { survey.loops[made] = use.steps[0] }
   }
 
   survey.written_back = write_backs.find(flow, client, raw_uses)
   survey.numbered = numbering.find(flow)
+  survey.pinned = conversions.pinned(flow, Set.of(survey.loops.keys()))
   iterators = Set.of(found.iterators)
   for node in flow.nodes {
     if iterators.has(node.step) { survey.iterators.extend(flow.rows(node, node.step)) }
@@ -60,7 +65,8 @@ pub fn Survey.use_at(self, step: StepId) -> read WholeUse? {
 // Returns none if the use has to be left as it is.
 pub fn Survey.access(self, node: Node, use: WholeUse) -> Access? {
   flow = @flow
-  nodes = use.steps.map(step => node.beside(step))
+  var nodes = use.steps.map(step => node.beside(step))
+  if use.kind is :conversion(made) { nodes.push(node.beside(made)) }
   if nodes.any(each => @written_back.has(each)) { return none }
   is_numbered = nodes.any(each => @numbered.has(each))
   match use.kind {
@@ -68,6 +74,7 @@ pub fn Survey.access(self, node: Node, use: WholeUse) -> Access? {
     :inspection => :deep
     :call => access_by(try standard_name(flow, node))
     :looping | :pairing if not is_numbered => :cells
+    :conversion(made) if not is_numbered and not @pinned.has(node.beside(made)) => :cells
     :extension(target)
       if not is_numbered
         and flow.operand(node, target).all(shape => shape is :nothing | :row(_) | :collection(_)) =>

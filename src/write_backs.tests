@@ -26,6 +26,9 @@ const ways: List<Text> = [
   "csv.DictWriter(f, row).writeheader()",
   "print(*row, sep=',', file=f)",
   "json.dump(row, f)",
+  "for cell in row: f.write(cell)",
+  "csv.writer(f).writerow([cell[:9] for cell in row])",
+  "csv.DictWriter(f, names).writerow(dict(zip(names, row)))",
   "f.write(','.join(row) + '\\n')",
   "line = ','.join(row); f.write(f'\{line.upper()}\\n')",
   "lines = []; lines.append('%s,%s' % tuple(row)); f.writelines(lines)",

@@ -111,10 +111,10 @@ class WholeRowFinder(Statements):
         name = self.called.get(loop)
         if name == "enumerate" or (isinstance(loop, ast.For) and keeps_a_position(loop)):
             self.found.numbered.append(self.values[node])
-        elif loop in self.values and isinstance(self.op(loop), Op.map):
-            pass  # It makes a row of its own, which is followed with the new layout.
         elif name not in ("zip", "csv.reader", *TABLE_READERS):
-            self.add_use(UseKind.looping, [self.loops[node]], [node], self.finisher(loop))
+            is_conversion = loop in self.values and isinstance(self.op(loop), Op.map)
+            kind = UseKind.conversion(self.values[loop]) if is_conversion else UseKind.looping
+            self.add_use(kind, [self.loops[node]], [node], self.finisher(loop))
 
     def finisher(self, loop):
         """Returns the code that runs a loop to its end, or None if that may happen anywhere."""

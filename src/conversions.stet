@@ -1,0 +1,53 @@
+// A loop such as [float(c) for c in row] makes a row of its own. If the loop is given the old
+// columns, that row has the old layout, which its uses have to be able to take.
+import ./flow { Flow, Node }
+import ./steps { StepId }
+
+// Returns the rows that have to keep the new layout, and those that they're made from. Each is read
+// at a position that's worked out, or that also serves a row which no such loop has made.
+pub fn pinned(flow: Flow, conversions: Set<StepId>) -> Set<Node> {
+  if conversions.is_empty() { return Set() }
+  converted = flow.with_derived_rows(flow.nodes.filter(node => conversions.has(node.step)))
+  var rows_by_site = Map<StepId, Set<Node>>(), found = Set<Node>()
+  for node in flow.nodes {
+    (bases, positions) = layout_use(flow.step(node.step).op) else continue
+    shapes = positions.flat_map(position => flow.operand(node, position))
+    for base in bases {
+      rows = flow.rows(node, base)
+      if shapes.any(shape => shape is not :number(_) | :nothing) { found.extend(rows) }
+      literals = shapes.filter_map(shape => if shape is :number(site) { site } else { none })
+      for site in [base] + literals { rows_by_site.get_or_insert(site, Set()).extend(rows) }
+    }
+  }
+
+  for _, rows in rows_by_site {
+    if not converted.has_all(rows) { found.add_all(rows) }
+  }
+
+  with_originals(flow, found.intersection(converted))
+}
+
+// The operands whose layout a step depends on, and the positions that it takes from them.
+fn layout_use(op: steps.Op) -> (List<StepId>, List<StepId>)? {
+  match op {
+    :index(base, position) => ([base], [position])
+    :slice(slicing) => ([slicing.base], [slicing.start, slicing.stop].filter_map(bound => bound))
+    :unpack(pattern) => ([pattern.source], [])
+    :join(left, right) => ([left, right], [])
+    :duplicate(base) | :map(base, _) | :length(base) => ([base], [])
+    else => none
+  }
+}
+
+fn with_originals(flow: Flow, take rows: Set<Node>) -> Set<Node> {
+  var at = 0
+  while at < rows.size {
+    for shape in flow.ingredients(rows.key_at(at)) {
+      if shape is :row(made) { rows.add(made) }
+    }
+
+    at += 1
+  }
+
+  rows
+}
