@@ -21,6 +21,11 @@ pub fn Flow.kind_of(self, made: Node) -> CollectionKind {
   if @step(made.step).op is :display(display) { display.kind } else { :list }
 }
 
+// A tuple and an iterator count too.
+pub fn Flow.is_list(self, shape: Shape) -> Bool {
+  shape is :collection(made) and @kind_of(made) is not :dict
+}
+
 // The key that a step stands for, if it's a literal.
 fn Flow.key(self, step: StepId) -> Key? {
   match @step(step).op {

@@ -17,7 +17,8 @@ fn Planner.restore(edit self, node: Node) -> Bool {
 
   _ = @draft.propose(first.step, wishes)
   for operand in use.operands.filter(operand => not operand.is_copied) {
-    @check_whole_ending(node.beside(operand.site), @flow.operand(node, operand.value))
+    rows = @flow.rows_within(@flow.operand(node, operand.value))
+    @check_whole_ending(node.beside(operand.site), rows)
   }
 
   @restored[first] = true
@@ -34,6 +35,8 @@ fn Planner.restoring_wishes(edit self, node: Node, use: WholeUse) -> List<Wish>?
       wishes.push(Wish { site: operand.site, use: operand.site })
     } else if @draft.held.has(operand.site) {
       return none
+    } else if access is :rows {
+      wishes.push(try @list_wish(node, use, operand))
     } else {
       wishes.push(try @row_wish(node, use, operand, access))
     }
@@ -72,6 +75,18 @@ fn Planner.row_wish(
 
   span = flow.step(operand.site).span
   edits = slice_text.sliced(flow.script_source(operand.site), span, pieces, operand.stands_alone)
+  Wish { site: operand.site, use: operand.site, edits, columns: layout.before }
+}
+
+fn Planner.list_wish(edit self, node: Node, use: WholeUse, operand: Operand) -> Wish? {
+  flow = @flow
+  lists = flow.operand(node, operand.value).filter(shape => shape is not :nothing)
+  if operand.form is not :iterable or not lists.all(shape => flow.is_list(shape)) { return none }
+  rows = lists.flat_map(list => flow.inside(list))
+  layout = try @shared_layout(rows, use, operand)
+  pieces = try slices.whole(layout)
+  if pieces.size > 1 and may_be_array(flow, rows) { return none }
+  edits = slice_text.each_sliced(flow.step(operand.site).span, pieces)
   Wish { site: operand.site, use: operand.site, edits, columns: layout.before }
 }
 

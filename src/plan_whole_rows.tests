@@ -127,3 +127,64 @@ test "a row is left if a cell may be assigned while it's being used" {
   expect restored(longer, "row[0] = a; f(*row); row[0] = b")
     == "row[0] = a; f(*row[0:5]); row[0] = b"
 }
+
+const batches =
+  "import collections, itertools, json, sqlite3, legacy\nout = csv.writer(sys.stdout)\n"
+
+// In the code, < and > are around the rows that become a generator.
+fn is_wrapped(code: Str) -> Bool {
+  restored(grown, batches + code.replace("<", "").replace(">", ""))
+    == batches + code.replace("<", "(r[0:1] + r[2:6] for r in ").replace(">", ")")
+}
+
+test "rows that are written, inserted or mapped to records each get their old columns" {
+  use = each(
+    "out.writerows(X)",
+    "sqlite3.connect(p).executemany(sql, X)",
+    "map(collections.namedtuple('Entry', names)._make, X)",
+    "class Entry: pass\nitertools.starmap(Entry, X)",
+    "'\\n'.join(map(','.join, X))",
+  )
+
+  rows = each(
+    "<rows>",
+    "<[row] + list(rows)[1:]>",
+    "<[tuple(r) for r in rows]>",
+    "<rows> if a else []",
+    "<rows or []>",
+  )
+
+  expect is_wrapped(use.replace("X", rows))
+}
+
+test "the rows may be a lone generator, be named r, or have edits of their own" {
+  expect is_wrapped("out.writerows<(x for x in rows if x[0])>")
+  expect is_wrapped("r = list(rows); out.writerows(<r>)")
+  expect restored(longer, "{batches}out.writerows(sorted(rows, key=lambda x: x[-1]))")
+    == "{batches}out.writerows((r[0:5] for r in sorted(rows, key=lambda x: x[-2])))"
+}
+
+test "any other use of all the rows is left" {
+  use = each(
+    "sorted(rows)",
+    "print(list(rows))",
+    "json.dump(list(rows), f)",
+    "zip(*rows)",
+    "filter(any, rows)",
+    "map(legacy.check, rows)",
+    "itertools.starmap(legacy.Entry, rows)",
+    "legacy.writerows(rows)",
+    "out.writerows([names] + list(rows))",
+    "out.writerows(\{'k': row})",
+    "out.writerows(map(str.strip, r) for r in rows)",
+    "out.writerows([r for r in rows if (last := r)])",
+  )
+
+  expect is_only_reported(grown, batches + use)
+  expect is_only_reported(shrunk, "{batches}out.writerows(rows)")
+}
+
+test "rows whose last cells lose the line's ending are rewritten, and reported" {
+  expect restored(longer, "{batches}x = [line.split(',') for line in sys.stdin]; out.writerows(x)")
+    .contains("out.writerows((r[0:5] for r in x))\n! x: the line's ending was on")
+}

@@ -96,6 +96,17 @@ pub fn sliced(source: [u8], span: Span, pieces: [Bounds], stands_alone: Bool) ->
   [insertion(span.start, "("), insertion(span.end, concat([rest, ")"]))]
 }
 
+// Turns the rows at `span` into a generator of each one's pieces. Python works out what follows its
+// `in` outside the generator, so that may have an `r` of its own.
+pub fn each_sliced(span: Span, pieces: [Bounds]) -> List<Edit> {
+  require pieces.size > 0
+
+  [
+    insertion(span.start, concat(["(r", subscripts("r", pieces), " for r in "])),
+    insertion(span.end, ")"),
+  ]
+}
+
 // What follows a row's name to make it the sum of these pieces.
 fn subscripts(row: [u8], pieces: [Bounds]) -> List<u8> {
   require pieces.size > 0

@@ -160,6 +160,8 @@ pub type UseKind =
   | each_cell   // spreads or counts
   | inspection  // formats or compares
   | call        // which depends on what's called
+  | batch       // a call such as writerows, which takes one row after another
+  | mapping     // map's call of a function, for each of a list's rows
   | looping
   | conversion(StepId)  // a loop whose results this step makes into a row
   | pairing             // loops over several at once
@@ -179,6 +181,7 @@ pub data Operand {
 pub type Form =
   | repeatable  // a name, such as row or self.row
   | primary     // A subscript can follow it.
+  | iterable    // It can follow the `in` of a generator, and is only used that way.
   | fixed
 
 pub port Python {

@@ -12,14 +12,15 @@ import ./write_backs
 pub type Access =
   | cells  // It takes each one's items, and so fails on None.
   | deep   // It formats or compares each one, with any rows inside it.
+  | rows   // It takes the rows of a list or an iterator, and reads each one's cells.
 
 // The standard library's functions and methods that are known to do no more than read a row.
 table access_by(name: Str) -> Access? {
-  "print" or "pprint" or "pp" or "pformat" or "repr" or "ascii" or "dump" or "dumps" => :deep
+  "print" or "pprint" or "pp" or "pformat" or "str" or "repr" or "ascii" or "dump" or "dumps" => :deep
   "format" or "format_map" or "substitute" or "safe_substitute" => :deep
   "log" or "debug" or "info" or "warn" or "warning" or "error" or "exception" or "critical" => :deep
   "join" or "writerow" or "writelines" or "execute" => :cells
-  "_make" or "namedtuple" or "make_dataclass" or "DictWriter" => :cells
+  "_make" or "tuple" or "namedtuple" or "make_dataclass" or "DictWriter" => :cells
   "any" or "all" or "sum" or "fsum" or "mean" or "set" or "frozenset" or "Counter" => :cells
   else => none
 }
@@ -73,6 +74,8 @@ pub fn Survey.access(self, node: Node, use: WholeUse) -> Access? {
     :each_cell => :cells
     :inspection => :deep
     :call => access_by(try standard_name(flow, node))
+    :batch if standard_name(flow, node) is not none => :rows
+    :mapping if access_by(try standard_name(flow, node)) is not none => :rows
     :looping | :pairing if not is_numbered => :cells
     :conversion(made) if not is_numbered and not @pinned.has(node.beside(made)) => :cells
     :extension(target)
@@ -81,14 +84,9 @@ pub fn Survey.access(self, node: Node, use: WholeUse) -> Access? {
           :cells
 
     // A set's items and a dict's keys aren't followed, and may be rows that have the new layout.
-    :membership(holder) if flow.operand(node, holder).all(shape => is_list(flow, shape)) => :deep
+    :membership(holder) if flow.operand(node, holder).all(shape => flow.is_list(shape)) => :deep
     else => none
   }
-}
-
-// A tuple and an iterator count too.
-fn is_list(flow: Flow, shape: Shape) -> Bool {
-  shape is :collection(made) and flow.kind_of(made) is not :dict
 }
 
 // The name of what a node calls, if that can only be in the standard library.

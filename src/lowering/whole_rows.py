@@ -13,6 +13,12 @@ ORDERINGS = (ast.Eq, ast.NotEq, ast.Lt, ast.LtE, ast.Gt, ast.GtE)
 # A subscript can follow these with no parentheses.
 PRIMARIES = (ast.Call, ast.Subscript, ast.Attribute, ast.ListComp)
 
+# These can follow the `in` of a generator as they are.
+ITERABLES = (*PRIMARIES, ast.Name, ast.List, ast.Tuple, ast.GeneratorExp, ast.BinOp, ast.BoolOp, ast.Await)
+
+# These take rows from any iterator. Others, such as json.dump, need a list.
+BATCHES = ("writerows", "executemany", "starmap")
+
 # These take their items later, as their own are taken.
 ITERATORS = ("iter", "reversed", "zip", "map", "filter", "itertools")
 
@@ -103,6 +109,12 @@ class WholeRowFinder(Statements):
             case ast.Call() if self.called[node] == "itertools.zip_longest" and not any(map(is_starred, node.args)):
                 filler = [keyword.value for keyword in node.keywords if keyword.arg]
                 self.add_use(UseKind.pairing, [step], node.args, self.finisher(node), fixed=filler)
+            case ast.Call(_, [_, rows]) if self.called[node] == "map" and rows in self.loops:
+                match self.op(node):
+                    case Op.map(_, applied):
+                        self.add_batch(UseKind.mapping, applied, [rows], node)
+            case ast.Call(ast.Attribute(attr=name) | ast.Name(name)) if name in BATCHES:
+                self.add_batch(UseKind.batch, step, self.arguments(node), node)
             case ast.Call() if self.called[node] not in KNOWN and isinstance(self.op(node), (Op.call, Op.method)):
                 self.add_use(UseKind.call, [step], self.arguments(node), node)
 
@@ -147,6 +159,17 @@ class WholeRowFinder(Statements):
         operands += [self.operand(steps[0], part, Form.fixed) for part in fixed]
         if operands := list(filter(None, operands)):
             self.found.uses.append(WholeUse(kind, steps, operands, during and self.span(during)))
+
+    def add_batch(self, kind, step, lists, call):
+        pending, operands = list(lists), []
+        while pending:
+            node = pending.pop()
+            if isinstance(node, ast.IfExp):
+                pending += [node.body, node.orelse]
+                continue
+            can_wrap = isinstance(node, ITERABLES) and not any(isinstance(at, ast.NamedExpr) for at in ast.walk(node))
+            operands.append(self.operand(step, node, Form.iterable if can_wrap else Form.fixed))
+        self.found.uses.append(WholeUse(kind, [step], list(filter(None, operands)), self.span(call)))
 
     def leaves(self, whole):
         """Yields the expressions that a value is copied, joined or gathered from, with the rest of their Operands."""
