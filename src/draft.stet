@@ -7,7 +7,13 @@ import ./patch { Edit }
 import ./steps { StepId }
 
 // `site` is the step whose text is edited, and `use` is the one that needs it.
-pub data Wish { site: StepId, use: StepId, edits: List<Edit> = [], columns: List<Text> = [] }
+pub data Wish {
+  site: StepId,
+  use: StepId,
+  edits: List<Edit> = [],
+  columns: List<Text> = [],
+  is_length: Bool = false,
+}
 
 pub type Plan {
   pub readonly changes: List<Wish>,

@@ -115,6 +115,10 @@ pub fn Flow.operand(self, node: Node, step: StepId) -> List<Shape> {
   @held_in(:value(node.beside(step)))
 }
 
+pub fn Flow.operands(self, node: Node, steps: [StepId]) -> List<Shape> {
+  steps.flat_map(step => @operand(node, step))
+}
+
 // All that a variable is ever given.
 pub fn Flow.variable(self, variable: Variable) -> List<Shape> { @held_in(:variable(variable)) }
 
@@ -128,6 +132,13 @@ pub fn Flow.unknowns(self, node: Node, step: StepId) -> List<Node> {
 pub fn unknowns_among(shapes: [Shape]) -> List<Node> {
   shapes.filter_map(shape => if shape is :other(made) { made } else { none })
 }
+
+pub fn numbers_among(shapes: [Shape]) -> List<StepId> {
+  shapes.filter_map(shape => if shape is :number(site) { site } else { none })
+}
+
+// Whether a node is a call of len. What it gives isn't known, but its uses are recorded.
+pub fn Flow.is_length(self, node: Node) -> Bool { @step(node.step).op is :length(_) }
 
 pub fn Flow.step(self, id: StepId) -> read steps.Step { @program.steps[id] }
 
@@ -242,7 +253,11 @@ fn Flow.add(edit self, cell: Cell, shapes: [Shape]) {
     if cell is :value(_) and shape is :other(made) and @sources.get(made.step) is some(source) {
       contents.shapes.add(source.shape(made))
     } else if shape is :other(made) and program.steps[made.step].op is not :text(_) {
-      if contents.unknowns < unknowns_kept and contents.shapes.add(shape) { contents.unknowns += 1 }
+      if contents.unknowns < unknowns_kept {
+        if contents.shapes.add(shape) { contents.unknowns += 1 }
+      } else if program.steps[made.step].op is :length(_) and not contents.shapes.has(shape) {
+        @leaks.get_or_insert(made, Set()).add(shape)  // Its later uses won't be found.
+      }
     } else if shape is :object(class, some(_)) and cell is not :objects(_) {
       if contents.objects < objects_kept {
         if contents.shapes.add(shape) { contents.objects += 1 }
@@ -354,7 +369,8 @@ fn Flow.use_whole(edit self, node: Node, shapes: [Shape]) -> List<Shape> {
     at += 1
     if @can_change(shape) { @add(exposure(shape), [shape]) }
     match shape {
-      :nothing | :other(_) => {}
+      :nothing => {}
+      :other(made) => if @is_length(made) { @leaks.get_or_insert(node, Set()).add(shape) }
       :number(_) | :file(_, _) | :line(_, _) | :row(_) =>
         @leaks.get_or_insert(node, Set()).add(shape)
       :collection(made) => {
@@ -408,7 +424,7 @@ pub fn Flow.ingredients(self, made: Node) -> List<Shape> {
     else => []
   }
 
-  operands.flat_map(step => @operand(made, step))
+  @operands(made, operands)
 }
 
 fn Flow.can_change(self, holder: Shape) -> Bool {

@@ -79,11 +79,11 @@ fn Search.contents(self, shape: Shape) -> List<Shape> {
 fn Search.made_of(self, made: Node) -> List<Shape> {
   flow = @flow
   match flow.step(made.step).op {
-    :bundle(operands) => values(flow, made, operands)
+    :bundle(operands) => flow.operands(made, operands)
     :display(display) =>
-      values(flow, made, display.entries.map(entry => entry.value) + display.keys)
+      flow.operands(made, display.entries.map(entry => entry.value) + display.keys)
     :join(left, right) | :grow(left, right) => {
-      sides = values(flow, made, [left, right])
+      sides = flow.operands(made, [left, right])
       if sides.any(side => is_text(flow, side)) { [] } else { sides }
     }
     :item(source) | :cell(source) | :duplicate(source) => flow.operand(made, source)
@@ -126,11 +126,11 @@ fn literal(flow: Flow, node: Node, step: StepId) -> Int? {
 // The values that some text is put together from.
 fn pieces(flow: Flow, made: Node) -> List<Shape> {
   match flow.step(made.step).op {
-    :opaque(operands) => values(flow, made, operands)
-    :join(left, right) | :grow(left, right) => values(flow, made, [left, right])
+    :opaque(operands) => flow.operands(made, operands)
+    :join(left, right) | :grow(left, right) => flow.operands(made, [left, right])
     :as_path(name) => flow.operand(made, name)
     :call(call) | :method(_, call) if keeps_its_text(flow, made) =>
-      values(flow, made, [call.callee] + call.values())
+      flow.operands(made, [call.callee] + call.values())
     else => []
   }
 }
@@ -166,7 +166,7 @@ pub fn stowed(flow: Flow) -> Map<Shape, List<Shape>> {
     }
 
     for holder in holders.flat_map(shape => sharers(shape)) {
-      found.get_or_insert(holder, []).extend(values(flow, node, steps))
+      found.get_or_insert(holder, []).extend(flow.operands(node, steps))
     }
   }
 
@@ -181,8 +181,4 @@ fn sharers(holder: Shape) -> List<Shape> {
     :nothing => []
     else => [holder]
   }
-}
-
-fn values(flow: Flow, node: Node, steps: [StepId]) -> List<Shape> {
-  steps.flat_map(step => flow.operand(node, step))
 }

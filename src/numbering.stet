@@ -12,7 +12,7 @@ pub fn find(flow: Flow) -> Set<Node> {
   for node in flow.nodes {
     if numbered.has(node.step) { cells += cells_of(flow, flow.operand(node, node.step)) }
     use = pairings.get(node.step) else continue
-    taken = use.steps.flat_map(step => flow.operand(node, step))
+    taken = flow.operands(node, use.steps)
     given = use.operands.flat_map(operand => flow.operand(node, operand.value))
     if unknowns_among(taken + given).any(made => is_counter(flow, made)) {
       cells += taken.filter(shape => shape is :other(_)) + cells_of(flow, given)

@@ -2,7 +2,13 @@
 //
 // Where the uses of one piece of text disagree, it's held as it is, and the plan is made again,
 // with each use that needed a change reported.
-part plan_tracks, plan_positions, plan_slices, plan_unpacking, plan_endings, plan_whole_rows
+part plan_tracks
+part plan_positions
+part plan_slices
+part plan_unpacking
+part plan_endings
+part plan_whole_rows
+part plan_lengths
 
 import ./concern { Concern }
 import ./draft { Draft, Plan, Wish }
@@ -66,9 +72,11 @@ fn Planner.visit(edit self, node: Node) {
   if not @visited.add(node) { return }
   flow = @flow
   is_restored = @restore(node)
+  is_checked = @check_length(node)
   if flow.leaks.get(node) is some(leaked) {
     for shape in leaked {
-      if not (is_restored and shape is :row(_)) { @use_whole(node, shape) }
+      is_mended = (is_restored and shape is :row(_)) or (is_checked and shape is :number(_))
+      if not is_mended { @use_whole(node, shape) }
     }
   }
 

@@ -115,11 +115,3 @@ fn common_track(node: Node, tracks: [Track]) -> Track {
   if tracks.first() is some(first) and tracks.all(track => track == first) { return first }
   if tracks.all(track => track is :same(_)) { :same(none) } else { :lost(node.step) }
 }
-
-fn Planner.measure(edit self, node: Node, measured: StepId) {
-  for shape in @flow.operand(node, measured) {
-    if @moved_layout(node, shape) is some(layout) and layout.before.size != layout.after.size {
-      @draft.report(node.step, :new_length(layout.before.size, layout.after.size))
-    }
-  }
-}

@@ -149,7 +149,8 @@ pub type Op =
 pub data WholeRows {
   uses: List<WholeUse>,
   iterators: List<StepId>,  // values such as generators, which may be followed as rows
-  numbered: List<StepId>,   // values whose items are numbered, or searched for a position
+  numbered: List<StepId>,  // values whose items are numbered, or searched for a position
+  comparisons: Map<StepId, List<StepId>>,  // the sides of each ==, < and the like
 }
 
 // Code that may do no more than read its operands' cells. `steps` are those that use them whole,

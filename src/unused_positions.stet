@@ -1,7 +1,7 @@
 // Finds the unused numbers that stand beside the client's positions, and that no longer reach the
 // same column. They may not be positions at all, so they're only reported.
 import ./concern { Concern }
-import ./flow { Flow, Node, Shape }
+import ./flow { Flow, Node, numbers_among }
 import ./header { Header }
 import ./inputs { Inputs }
 import ./steps { StepId }
@@ -30,11 +30,9 @@ pub fn find(flow: Flow, before: Header, after: Header, client: Inputs) -> List<(
 // The numbers that each script, class or function gives names to, and those in each dict.
 fn neighborhoods(flow: Flow) -> List<List<StepId>> {
   flow.program.scopes.map(scope => copy scope.numbers)
-    + flow.nodes.filter(node => flow.kind_of(node) is :dict).map(dict => numbers(flow.items(dict)))
-}
-
-fn numbers(shapes: [Shape]) -> List<StepId> {
-  shapes.filter_map(shape => if shape is :number(site) { site } else { none })
+    + flow.nodes
+      .filter(node => flow.kind_of(node) is :dict)
+      .map(dict => numbers_among(flow.items(dict)))
 }
 
 // The base of an index or a slice, and the literals that may be its position or its bounds.
@@ -47,7 +45,7 @@ fn positions_at(flow: Flow, node: Node) -> (StepId, List<StepId>)? {
 
   literals = operands.flat_map(step => {
     // An enum's Col.NET.value isn't rewritten, but it's a position all the same.
-    numbers(
+    numbers_among(
       flow.operand(
         node,
         if flow.step(step).op is :attribute(member, "value") { member } else { step },
@@ -59,13 +57,16 @@ fn positions_at(flow: Flow, node: Node) -> (StepId, List<StepId>)? {
 }
 
 fn read_by_name(flow: Flow) -> Set<StepId> {
-  var found = Set.of(flow.program.variables_read.flat_map(each => numbers(flow.variable(each))))
+  var found =
+    Set.of(flow.program.variables_read.flat_map(each => numbers_among(flow.variable(each))))
   for node in flow.nodes {
     step = flow.step(node.step)
     :attribute(holder, _) | :inherited(_, holder, _) = step.op else continue
 
     // An import reads nothing yet. Its module and its name both have the whole statement's span.
-    if flow.step(holder).span != step.span { found.extend(numbers(flow.operand(node, node.step))) }
+    if flow.step(holder).span != step.span {
+      found.extend(numbers_among(flow.operand(node, node.step)))
+    }
   }
 
   // A loop over a dict puts its values in a variable, but they have no names.
@@ -86,7 +87,7 @@ fn read_by_key(flow: Flow) -> Set<StepId> {
       :collection(made) = shape else continue
       for literal in flow.unknowns(node, key) {
         :text(name) = flow.step(literal.step).op else continue
-        found.extend(numbers(flow.entry(made, :text(name))))
+        found.extend(numbers_among(flow.entry(made, :text(name))))
       }
     }
   }

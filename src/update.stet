@@ -189,5 +189,6 @@ fn describe(flow: Flow, change: Wish) -> Remark {
   })
 
   now = one_line(patch.apply(flow.source(shown, span), edits))
-  remark(flow, shown, "{flow.quote(shown)} -> {now} ({concern.listed(change.columns)})")
+  reason: Text = if change.is_length { "the row's length" } else { concern.listed(change.columns) }
+  remark(flow, shown, "{flow.quote(shown)} -> {now} ({reason})")
 }

@@ -1,7 +1,7 @@
 // Decides which uses of a whole row only read its cells, so that slices of the row would do as
 // well.
 import ./conversions
-import ./flow { Flow, Node, Shape }
+import ./flow { Flow, Node, Shape, unknowns_among }
 import ./inputs { Inputs, Reading }
 import ./numbering
 import ./recipients
@@ -34,6 +34,7 @@ pub type Survey {
   numbered: Set<Node> = Set(),
   pinned: Set<Node> = Set(),
   pub readonly loops: Map<StepId, StepId> = Map(),  // the loop behind each conversion's row
+  pub readonly length_uses: Map<Node, List<Node>> = Map(),
 }
 
 pub fn Survey.of(flow: Flow, client: Inputs, raw_uses: Set<Reading>) -> Survey {
@@ -51,12 +52,26 @@ pub fn Survey.of(flow: Flow, client: Inputs, raw_uses: Set<Reading>) -> Survey {
   iterators = Set.of(found.iterators)
   for node in flow.nodes {
     if iterators.has(node.step) { survey.iterators.extend(flow.rows(node, node.step)) }
+    for length in lengths_used(flow, node) {
+      survey.length_uses.get_or_insert(length, []).push(node)
+    }
+
     if flow.step(node.step).op is :store_item(base, _, _) {
       for row in flow.rows(node, base) { survey.stores.get_or_insert(row, []).push(node) }
     }
   }
 
   survey
+}
+
+// A test of a value's truth and a position in a row are the only uses that aren't leaks.
+fn lengths_used(flow: Flow, node: Node) -> List<Node> {
+  var used = unknowns_among(flow.leaks.get(node)?.keys() else [])
+  if flow.step(node.step).op is :condition(value) | :index(_, value) {
+    used += flow.unknowns(node, value)
+  }
+
+  used.filter(made => flow.is_length(made))
 }
 
 pub fn Survey.use_at(self, step: StepId) -> read WholeUse? {

@@ -11,7 +11,7 @@ class Builder:
         self.modules, self.row_names, self.names_read = modules, row_names, names_read
         self.steps, self.scopes, self.regions = [], [], []
         self.variables_read = set()  # Each is a scope and a name.
-        self.whole_rows = WholeRows([], [], [])
+        self.whole_rows = WholeRows([], [], [], {})
 
     def add_scope(self, kind, script, name, receiver=None, defines=(), properties=(), fields=()):
         is_mentioned = name in self.names_read

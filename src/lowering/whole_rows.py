@@ -87,6 +87,7 @@ class WholeRowFinder(Statements):
                 self.add_use(UseKind.each_cell, [step], [cells], node.parent)
             case ast.Compare(left, tests, others) if all(isinstance(test, ORDERINGS) for test in tests):
                 self.add_use(UseKind.inspection, [step], [left, *others], node)
+                self.found.comparisons[step] = [self.values[side] for side in (left, *others)]
             case ast.Compare(sought, [ast.In() | ast.NotIn()], [holder]):
                 self.add_use(UseKind.membership(self.values[holder]), [step], [sought], node, fixed=[holder])
             case ast.FormattedValue(shown) if not self.shows_its_code(node):
