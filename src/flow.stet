@@ -56,7 +56,7 @@ type Contents {
 
 // Unknown values all act alike, and differ only in where they were made. That's needed to tell
 // files apart, which a few are enough for, so a cell keeps no more than this. It keeps every
-// literal.
+// literal, and with --whole-rows every length, since all of a length's uses have to be found.
 const unknowns_kept = 16
 
 // Objects are only told apart for the same reason. Past this many, one stands for all of its class.
@@ -252,12 +252,8 @@ fn Flow.add(edit self, cell: Cell, shapes: [Shape]) {
   for shape in shapes {
     if cell is :value(_) and shape is :other(made) and @sources.get(made.step) is some(source) {
       contents.shapes.add(source.shape(made))
-    } else if shape is :other(made) and program.steps[made.step].op is not :text(_) {
-      if contents.unknowns < unknowns_kept {
-        if contents.shapes.add(shape) { contents.unknowns += 1 }
-      } else if program.steps[made.step].op is :length(_) and not contents.shapes.has(shape) {
-        @leaks.get_or_insert(made, Set()).add(shape)  // Its later uses won't be found.
-      }
+    } else if shape is :other(made) and not is_always_kept(program, made) {
+      if contents.unknowns < unknowns_kept and contents.shapes.add(shape) { contents.unknowns += 1 }
     } else if shape is :object(class, some(_)) and cell is not :objects(_) {
       if contents.objects < objects_kept {
         if contents.shapes.add(shape) { contents.objects += 1 }
@@ -271,6 +267,11 @@ fn Flow.add(edit self, cell: Cell, shapes: [Shape]) {
 
   if contents.shapes.size == size_before { return }
   for reader in contents.readers.keys() { @schedule(reader) }
+}
+
+fn is_always_kept(program: Program, made: Node) -> Bool {
+  op = program.steps[made.step].op
+  op is :text(_) or (op is :length(_) and not program.whole_rows.comparisons.is_empty())
 }
 
 // Returns what the node's value may be.

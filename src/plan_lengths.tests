@@ -51,7 +51,9 @@ test "a length that's both checked and used another way is reported too" {
     .starts_with("n = len(row); n == 7\n{use}\n! len(row): was 5, and is now 7")
 }
 
-test "a length is reported if it's lost among more unknown values than are kept" {
+test "a length is followed among more unknown values than are kept" {
+  crowd = "a = f(); ".repeat(20)
+  expect restored(grown, "{crowd}n = len(row); n == 5") == "{crowd}n = len(row); n == 7"
   code = "n = len(row); n == 5; notes = [{"f(), ".repeat(20)}n]; print(notes)"
   expect restored(grown, code).ends_with("! len(row): was 5, and is now 7")
 }
