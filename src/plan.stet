@@ -18,7 +18,7 @@ import ./inputs { Inputs, Reading }
 import ./layout { Layout, Obstacle, name_at }
 import ./patch { Edit, Span }
 import ./raw_text
-import ./slice_text { Written }
+import ./slice_text { WholeText, Written }
 import ./slices { Bounds, Stride }
 import ./steps { Literals, Operand, Pattern, Slicing, StepId, WholeUse }
 import ./unpacking

@@ -13,7 +13,7 @@ fn Planner.measure(edit self, node: Node, measured: StepId) {
 fn Planner.is_only_checked(edit self, length: Node) -> Bool {
   survey = @survey
   for use in survey.length_uses.get(length) else return false {
-    if @checked_counts(use) is none { return false }
+    if @length_wishes(use) is none { return false }
   }
 
   true
@@ -21,14 +21,12 @@ fn Planner.is_only_checked(edit self, length: Node) -> Bool {
 
 // Returns whether the node is a check that now gives a full row the answer that it did before.
 fn Planner.check_length(edit self, node: Node) -> Bool {
-  counts = @checked_counts(node) else return false
-  size = @after.names.size
-  @draft.propose(node.step, counts.map(count => recount(count, size)))
+  @draft.propose(node.step, @length_wishes(node) else return false)
 }
 
-// Returns a comparison's numbers, if each of its sides is either a whole row's length, or the old
+// Returns none unless each of a comparison's sides is either a whole row's length, or the old
 // number of columns and free to change. Then they were all equal, and can be made so again.
-fn Planner.checked_counts(edit self, node: Node) -> List<Literal>? {
+fn Planner.length_wishes(edit self, node: Node) -> List<Wish>? {
   flow = @flow
   sides = try flow.program.whole_rows.comparisons.get(node.step)
   var counts = List<Literal>(), has_length = false
@@ -44,10 +42,8 @@ fn Planner.checked_counts(edit self, node: Node) -> List<Literal>? {
     }
   }
 
-  can_change = counts.all(
-    count => count.number.value == @before.names.size and not @draft.held.has(count.site)
-  )
-  if has_length and can_change { counts } else { none }
+  if not has_length or counts.any(count => @draft.held.has(count.site)) { return none }
+  recounted(counts, @before.names.size, @after.names.size)
 }
 
 fn Planner.is_whole_row(edit self, shapes: [Shape]) -> Bool {
@@ -59,7 +55,20 @@ fn Planner.is_whole_row(edit self, shapes: [Shape]) -> Bool {
   not rows.is_empty()
 }
 
-// The number is listed alone, wherever it's written.
-fn recount(count: Literal, size: Size) -> Wish {
-  Wish { ..renumber(count.site, count, size, []), is_length: true }
+fn recounted(counts: [Literal], before: Size, after: Size) -> List<Wish>? {
+  claim (result is not none) == every count in counts { count.number.value == before }
+
+  // Each number is as far from the new length as it was from the old, so no comparison can tell.
+  claim if result is some(wishes) {
+    wishes.size == counts.size and every at, count in counts {
+      wishes[at].site == count.site
+        and value_after(count, wishes[at].edits) is some(now)
+        and now - after == count.number.value - before
+    }
+  }
+
+  if counts.any(count => count.number.value != before) { return none }
+
+  // The number is listed alone, wherever it's written.
+  counts.map(count => Wish { ..renumber(count.site, count, after, []), is_length: true })
 }

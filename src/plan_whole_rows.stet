@@ -61,42 +61,25 @@ fn Planner.row_wish(
   access: Access,
 ) -> Wish? {
   flow = @flow
-  if operand.form is :fixed or (operand.is_inside and access is not :deep) { return none }
+  if operand.is_inside and access is not :deep { return none }
 
   // Slicing None fails, which only does no harm where None failed already.
   fails_on_none = access is :cells or operand.is_copied
   rows =
     flow.operand(node, operand.value).filter(shape => not (fails_on_none and shape is :nothing))
-  layout = try @shared_layout(rows, use, operand)
-  pieces = try slices.whole(layout)
-  if pieces.size > 1 and (operand.form is not :repeatable or may_be_array(flow, rows)) {
-    return none
-  }
-
-  span = flow.step(operand.site).span
-  edits = slice_text.sliced(flow.script_source(operand.site), span, pieces, operand.stands_alone)
-  Wish { site: operand.site, use: operand.site, edits, columns: layout.before }
+  @rows_wish(rows, use, operand)
 }
 
 fn Planner.list_wish(edit self, node: Node, use: WholeUse, operand: Operand) -> Wish? {
   flow = @flow
   lists = flow.operand(node, operand.value).filter(shape => shape is not :nothing)
-  if operand.form is not :iterable or not lists.all(shape => flow.is_list(shape)) { return none }
-  rows = lists.flat_map(list => flow.inside(list))
-  layout = try @shared_layout(rows, use, operand)
-  pieces = try slices.whole(layout)
-  if pieces.size > 1 and may_be_array(flow, rows) { return none }
-  edits = slice_text.each_sliced(flow.step(operand.site).span, pieces)
-  Wish { site: operand.site, use: operand.site, edits, columns: layout.before }
+  if not lists.all(shape => flow.is_list(shape)) { return none }
+  @rows_wish(lists.flat_map(list => flow.inside(list)), use, operand)
 }
 
 // Returns none unless each value is a row that can be sliced, and they've all moved alike.
-fn Planner.shared_layout(
-  edit self,
-  values: [Shape],
-  use: WholeUse,
-  operand: Operand,
-) -> Frozen<Layout>? {
+fn Planner.rows_wish(edit self, values: [Shape], use: WholeUse, operand: Operand) -> Wish? {
+  flow = @flow
   var tracks = List<Track>()
   for value in values {
     :row(made) = value else return none
@@ -105,5 +88,28 @@ fn Planner.shared_layout(
   }
 
   :moved(layout) = try tracks.first() else return none
-  if tracks.all(track => track == tracks[0]) { layout } else { none }
+  if tracks.any(track => track != tracks[0]) { return none }
+  text = WholeText {
+    source: flow.script_source(operand.site),
+    span: flow.step(operand.site).span,
+    operand,
+  }
+
+  edits = try old_columns(text, layout, may_be_array(flow, values))
+  Wish { site: operand.site, use: operand.site, edits, columns: layout.before }
+}
+
+fn old_columns(text: WholeText, layout: Layout, is_array: Bool) -> List<Edit>? {
+  // What's written gives the old columns in their old order, and an array's slices aren't added.
+  claim if result is some(edits) {
+    slices.whole(layout) is some(pieces)
+      and text.becomes(edits, pieces)
+      and slices.names_in(layout.after, pieces) == layout.before
+      and not (is_array and pieces.size > 1)
+  }
+
+  claim if any name in layout.before { not layout.after.has(name) } { result is none }
+
+  pieces = try slices.whole(layout)
+  if is_array and pieces.size > 1 { none } else { text.edits(pieces) }
 }

@@ -1,7 +1,7 @@
 // Writes a moved slice, or the slices of a whole row, and keeps as much of the old text as it can.
 import ./patch { Edit, Span }
 import ./slices { Bounds }
-import ./steps { Literals, Slicing }
+import ./steps { Literals, Operand, Slicing }
 
 // A slice whose bounds are literals or left out. `span` is all of it, in the script `source`.
 pub data Written {
@@ -86,37 +86,6 @@ fn Written.inside(self, now: Bounds) -> List<u8> {
   text
 }
 
-// Turns the row at `span` into the sum of these pieces of it. Its text is only added to, since
-// other edits may be inside it.
-pub fn sliced(source: [u8], span: Span, pieces: [Bounds], stands_alone: Bool) -> List<Edit> {
-  require pieces.size > 0
-
-  rest = subscripts(source[span.start..span.end], pieces)
-  if pieces.size == 1 or stands_alone { return [insertion(span.end, rest)] }
-  [insertion(span.start, "("), insertion(span.end, concat([rest, ")"]))]
-}
-
-// Turns the rows at `span` into a generator of each one's pieces. Python works out what follows its
-// `in` outside the generator, so that may have an `r` of its own.
-pub fn each_sliced(span: Span, pieces: [Bounds]) -> List<Edit> {
-  require pieces.size > 0
-
-  [
-    insertion(span.start, concat(["(r", subscripts("r", pieces), " for r in "])),
-    insertion(span.end, ")"),
-  ]
-}
-
-// What follows a row's name to make it the sum of these pieces.
-fn subscripts(row: [u8], pieces: [Bounds]) -> List<u8> {
-  require pieces.size > 0
-
-  concat(["[", digits(pieces[0].start), ":", digits(pieces[0].stop), "]"])
-    + pieces[1..].flat_map(piece => added(row, piece))
-}
-
-fn insertion(at: Size, text: [u8]) -> Edit { Edit { span: Span { start: at, end: at }, text } }
-
 fn added(row: [u8], piece: Bounds) -> List<u8> {
   claim result == addition(row, piece)
 
@@ -128,3 +97,83 @@ fn digits(bound: Int?) -> List<u8> {
 
   if bound is some(at) { "{at}".into_bytes() } else { [] }
 }
+
+// A whole row or a list of them, which is at `span` in the script `source`. Its text is only added
+// to, since other edits may be inside it.
+pub data WholeText { source: [u8], span: Span, operand: read Operand }
+
+// Whether these edits turn the row into the sum of these pieces, or the list into a generator of
+// such sums.
+pub spec fn WholeText.becomes(self, edits: [Edit], pieces: [Bounds]) -> Bool {
+  row = @source.slice(@span.start, @span.end) else []
+  match @operand.form {
+    :fixed => false
+    :iterable =>
+      @is_between(edits, "(r".bytes + summed("r".bytes, pieces) + " for r in ".bytes, ")".bytes)
+    :primary => pieces.size == 1 and @is_followed_by(edits, summed(row, pieces))
+    :repeatable => if pieces.size == 1 or @operand.stands_alone {
+      @is_followed_by(edits, summed(row, pieces))
+    } else {
+      @is_between(edits, "(".bytes, summed(row, pieces) + ")".bytes)
+    }
+  }
+}
+
+spec fn inserts(change: Edit, at: Int, text: [u8]) -> Bool {
+  change.span.start == at and change.span.end == at and change.text == text
+}
+
+spec fn WholeText.is_followed_by(self, edits: [Edit], text: [u8]) -> Bool {
+  edits.size == 1 and inserts(edits[0], @span.end, text)
+}
+
+spec fn WholeText.is_between(self, edits: [Edit], before: [u8], after: [u8]) -> Bool {
+  edits.size == 2 and inserts(edits[0], @span.start, before) and inserts(edits[1], @span.end, after)
+}
+
+spec fn summed(row: [u8], pieces: [Bounds]) -> [u8] {
+  first = pieces.first() else return []
+  "[".bytes
+    + spelled(first.start)
+    + ":".bytes
+    + spelled(first.stop)
+    + "]".bytes
+    + pieces[1..].flat_map(piece => addition(row, piece))
+}
+
+// Returns none if the text can't take that form.
+pub fn WholeText.edits(self, pieces: [Bounds]) -> List<Edit>? {
+  require pieces.size > 0
+  require pieces.all(piece => piece.stride == 1)
+  claim (result is none)
+    == (@operand.form is :fixed or (@operand.form is :primary and pieces.size > 1))
+  claim if result is some(edits) { @becomes(edits, pieces) }
+
+  Span { start, end } = @span
+  match @operand.form {
+    :fixed => none
+    :primary if pieces.size > 1 => none
+
+    // What follows the `in` is worked out outside the generator, so it may have an `r` of its own.
+    :iterable => [
+      insertion(start, concat(["(r", subscripts("r", pieces), " for r in "])),
+      insertion(end, ")"),
+    ]
+    :primary | :repeatable => {
+      rest = subscripts(@source[start..end], pieces)
+      if pieces.size == 1 or @operand.stands_alone { return [insertion(end, rest)] }
+      [insertion(start, "("), insertion(end, concat([rest, ")"]))]
+    }
+  }
+}
+
+// What follows a row's name to make it the sum of these pieces.
+fn subscripts(row: [u8], pieces: [Bounds]) -> List<u8> {
+  require pieces.size > 0
+  claim result == summed(row, pieces)
+
+  concat(["[", digits(pieces[0].start), ":", digits(pieces[0].stop), "]"])
+    + pieces[1..].flat_map(piece => added(row, piece))
+}
+
+fn insertion(at: Size, text: [u8]) -> Edit { Edit { span: Span { start: at, end: at }, text } }

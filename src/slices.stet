@@ -63,6 +63,10 @@ pub fn move(layout: Layout, bounds: Bounds) -> List<Bounds> {
 // Returns a slice for each run of neighbors among a row's old columns, or none if one isn't
 // followed.
 pub fn whole(layout: Layout) -> List<Bounds>? {
+  claim if result is some(pieces) { names_in(layout.after, pieces) == layout.before }
+  claim if any name in layout.before { not layout.after.has(name) } { result is none }
+  claim (result is not none) == every at in 0..layout.before.size { layout.follows(at) }
+
   all = List.filled_by(layout.before.size, at => Size(at))
   pieces = runs(layout.new_positions(all) catch _ { return none })
   if names_in(layout.after, pieces) != layout.before {
