@@ -1,7 +1,10 @@
 # Notes
 
 ## Open questions
-None. README.md has the limits that the owner has accepted.
+- Should `--whole-rows` rewrite a row that's appended to in place, as in `row.append(fee)` and then `out.writerow(row)`? Its last slice could have no end bound, and would be reported at the next change of layout. So it's left and reported. `row + [fee]` is rewritten.
+- Should `json.dump(rows, file)` count as writing the rows? It can't take a generator, and a list would no longer read them one at a time. So it's left and reported.
+
+README.md has the limits that the owner has accepted.
 
 ## Rules that must always hold
 1. Every access that's rewritten reaches the same named column as before, even if it counts from the end.
@@ -59,8 +62,13 @@ None. README.md has the limits that the owner has accepted.
 - A saved script has its original's permissions, and replaces any other file of that name in the output folder.
 
 With `--whole-rows`:
-- A use that only reads a row's cells gets the slices that give its old columns. Each run of neighbors is one slice with both bounds, and a moved slice's rules for parentheses, sums and the line's ending apply.
-- A list or reader of whole rows that the standard library writes, inserts or maps to records becomes a generator of such slices.
-- A number that's compared with a whole row's length, and equals the old number of columns, becomes the new one, unless something else needs it as it is. Two whole rows' lengths are compared with no edit and no report.
-- A use is left, and reported as it is without the option, if its row holds a removed or repeated column, is shifted in place, is searched or numbered, may be changed by the use, goes to outside code other than by `*`, or is written back to the client's file. So is a use that serves another table too, and any other use of all the rows together.
+- Each run of neighboring columns is one slice with both bounds, and a moved slice's rules for parentheses, sums and the line's ending apply. A row that can't become a sum is reported as a use of the whole row.
 - The saved scripts work as input at the next change of layout.
+- `in`, `count`, `extend`, `sorted`, `any`, `sum`, `set` and the like count as looping over a row. An exception, an `assert`'s message, a `match`, a set's item and a dict's key may keep the row, so they're reported.
+- The rows of one call, comparison or `zip` are all rewritten, or none is. `row in seen` is only rewritten if `seen` is a list or a tuple with none of the client's whole rows.
+- A cell that's joined on is listed as `""` if the joined row has a name of its own.
+- A row is left if slicing it could fail or lose something: if it may be `None` where it's compared or printed, if it's a generator or a `map` that has been given a name, or if one of its cells may be assigned before the use has finished. So is `f"{row=}"`, which prints its own code.
+- The results of a rewritten loop, such as `[float(c) for c in row]`, have the old layout, so their positions stay. If those are worked out at run time, or also serve a row with the new layout, the loop is left and reported instead.
+- Numbering includes pairing a row with `range` or `count`, a `for` that adds 1 to a counter on every pass or until it's left, and giving the cells to `csv.DictReader` as names. A loop is also left if its results are numbered or searched.
+- A row counts as written back if anything that's made from it is. If the client's file is filled by way of another file, a buffer or standard output, every row that's written or printed is left.
+- A length is followed through names and helpers, and is reported if any one use of it isn't a check that's been mended. A chain such as `2 < len(row) <= 4` is left whole. The length of a slice or a joined row isn't a whole row's.

@@ -38,8 +38,51 @@ Give it the scripts and the helper modules that they import together, since a he
 | `--out FOLDER` | Where to save the scripts, under their own file names. Without it, only the report is printed. |
 | `--input TEXT` | If the scripts read several tables, it lists them and stops. Give part of the client's line in that list. It can be repeated. |
 | `--row NAME` | A variable or parameter that holds whole rows from a source that isn't followed, such as a spreadsheet library. It can be repeated. |
+| `--whole-rows` | Give rows that are used whole their old columns, and rewrite checks of their length. See below. |
 
 It exits with 0 if nothing needs attention, 1 if something does, 2 for bad input, and 3 if its output couldn't be written.
+
+## Whole rows
+Without `--whole-rows`, a use of a whole row or its length is only reported. With it, a use that only reads the row's cells is given slices that hold the old columns, in their old order.
+
+    $ cat sample/post.py
+    import collections, csv, sys
+
+    Entry = collections.namedtuple("Entry", "date name net vat")
+    out = csv.writer(sys.stdout)
+    rows = list(csv.reader(open("acme.csv")))
+    for row in rows:
+        if len(row) == 4:
+            print(Entry(*row).name, row[2])
+    out.writerows(rows)
+
+    $ tmp/main --old date,name,net,vat --new date,branch,name,net,vat,currency --whole-rows sample/post.py
+    Taken as the client's file:
+      "acme.csv"
+
+    Rewritten:
+      post.py:7: 4 -> 6 (the row's length)
+      post.py:8: row -> (row[0:1] + row[2:5]) ("date", "name", "net", "vat")
+      post.py:8: row[2] -> row[3] ("net")
+      post.py:9: rows -> (r[0:1] + r[2:5] for r in rows) ("date", "name", "net", "vat")
+
+    4 rewritten, 0 to look at
+
+**Files that the scripts write keep the old layout, so the new columns don't reach them.** The same goes for what they print or put in a database.
+
+- **One row** is rewritten where it's spread with `*`, looped over, compared or formatted, or given to the standard library to print, log, join, write, insert, make a record of or pair with names. So is the header, a copy, and a row with cells joined on. The variable keeps the new layout.
+- **A list or reader of rows** is rewritten where it goes to `writerows`, `executemany` or `starmap`, or to `map` with one of those standard functions.
+- **A number that's compared with a whole row's length** becomes the new number of columns, if it was the old one and nothing else needs it. Comparing two whole rows' lengths needs no edit.
+
+These are left, and reported as they are without the option:
+
+- A row that holds a removed or repeated column, or that's shifted in place or appended to.
+- A row that's searched for a position or numbered, as by `index` or `enumerate`.
+- A row that goes to outside code other than by `*`, or to anything that may change or keep it.
+- A use that also serves another table's rows.
+- A row that's written back to the client's file.
+- A row that needs a sum of slices but isn't a name, such as `next(reader)`, or is one that `--row` names.
+- Any other use of all the rows together, such as `sorted(rows)` or `json.dump(rows, file)`, and any other use of a length.
 
 ## Which file is the client's
 A lone table is taken as the client's, and named at the top of the report. **Check that name.** If the client's rows come from something that isn't followed, such as a spreadsheet library, the lone table may be a lookup table, and its positions would be rewritten by mistake. If so, discard the edited scripts and run it again with `--row NAME --input "the name NAME"`, where NAME is the variable that holds the client's rows.
@@ -75,7 +118,7 @@ Each of these can give a wrong result with nothing reported.
 
 - **One reading place is one layout.** Every file that passes through it is taken to have the same columns. In a loop over clients, `row[NET[client]]` has every client's number rewritten. So does a second script that reads another client's file as `sys.argv[1]`, so leave such a script out of the run.
 - **A lone table is the client's,** even if it's only a lookup table. Check the name at the top of the report.
-- **A path that's spelled another way isn't recognized,** such as `"./acme.csv"` or `os.path.abspath(path)` for `"acme.csv"`. Its raw uses and the library calls that it goes to aren't reported. Nor is a program that gets the path indirectly, as from a file or from `os.environ`.
+- **A path that's spelled another way isn't recognized,** such as `"./acme.csv"` or `os.path.abspath(path)` for `"acme.csv"`. Its raw uses and the library calls that it goes to aren't reported, and with `--whole-rows`, rows that are written to it get the old layout. Nor is a program that gets the path indirectly, as from a file or from `os.environ`.
 - **Every line has the header's columns.** Uses of title and total lines, as in `if row[0] == "TOTAL": row[1]`, are rewritten like any row's. **Check them by hand.**
 - **Unseen code doesn't rearrange a row.** A call that gives it a row is reported, but the row's other uses are rewritten as if its columns had stayed in place.
 
@@ -85,6 +128,8 @@ The proofs start from a use that has been found, the layout of its row, and wher
 - The digits that are written for an index reach a column of the same name as the old ones did, counted from the same end. Otherwise its number gets no edit, and the use is reported. In a whole row, every name that each header has once is followed.
 - The edit for a slice spells the bounds that passed the check below, and the edit for an unpacking writes its targets in the order that passed it. Otherwise they get no edit, and are reported. A starred target is followed with the columns that Python gives it.
 - An index, a slice with known bounds, or a target that's used is always reported and gets no edit if it reaches a column which the new layout lacks.
+- The edit that's made for a whole row, or a list of them, spells the slices that passed the check below. None is made for a row that holds a column which the new layout lacks.
+- The edits that are made for a length check turn each of its numbers from the old number of columns into the new one. None is made if any of them is another number.
 - Every edit that a use asks for is saved in its script, and no other is. A number or a helper that any use needs as it is gets no edit. Every byte outside the edits is kept.
 - Every use that's reported is in the printed report and gives exit code 1, unless the output can't be written.
 - A header is only accepted if every separator outside its quotes is the one that's taken as the file's.
@@ -92,10 +137,12 @@ The proofs start from a use that has been found, the layout of its row, and wher
 - Without `--input`, the tables that were found are only accepted if they're all listed alike. With it, only those that it matches, or that `--row` names, are chosen. A reader's rows only get the new layout if it reads a chosen table, and none that's left out.
 - Without `--out`, no script is saved. With it, a script is only saved at a path that was first found not to be any of the originals. A link that's made between that check and the save isn't covered.
 
-**Checked on every run:** a moved slice gives the same column names in the same order, each plain target of a rearranged unpacking gets the column that it had, a script's edits don't overlap, and an edited script still compiles. If one fails, the program stops before it saves anything.
+**Checked on every run:** a moved slice gives the same column names in the same order, a whole row's slices give its old column names in their old order, each plain target of a rearranged unpacking gets the column that it had, a script's edits don't overlap, and an edited script still compiles. If one fails, the program stops before it saves anything.
 
-**Only tested:** finding the rows and their uses, which layout each use sees, which of an unpacking's targets are used, that `+` joins a row's slices, that a number with another meaning is marked as needed, that a use which isn't followed or has a worked-out position is reported, that a slice or an unpacking isn't reported needlessly, where each piece of text is in its script, which positions a Python slice covers, telling tables apart, recognizing a path that's written out again, finding where the client's path goes to other code, finding the unused positions that go stale, the rest of reading the headers, and the wording of the report.
+**Only tested:** finding the rows and their uses, which layout each use sees, which of an unpacking's targets are used, that `+` joins a row's slices, that a number with another meaning is marked as needed, that a use which isn't followed or has a worked-out position is reported, that a slice or an unpacking isn't reported needlessly, where each piece of text is in its script, which positions a Python slice covers, telling tables apart, recognizing a path that's written out again, finding where the client's path goes to other code, finding the unused positions that go stale, the rest of reading the headers, and the wording of the report. For `--whole-rows`, so are deciding which uses only read a row and which comparisons are length checks, that each one either asks for its edits or is reported, finding what's numbered or written back, and that no other use sees a row differently.
 
 Beside the examples in the tests, test/same_results.py has Python run 3,300 generated scripts before and after, and compares the columns that each statement reads. They have helpers in a second script and uses of raw lines. Half have a second table, and a third have odd spacing and comments, which have to stay. For statements that only do what's followed, it requires exactly the right reports. For tangled ones, such as a row that's shifted in place, it only requires that nothing changes unreported, and that a fifth of the scripts have theirs edited with no report.
 
 test/whole_programs.py does the same in real folders, for about 900 small programs that use classes, imports, decorators, settings, templates and other sources of lines.
+
+test/whole_rows.py runs 6,000 statements that use whole rows, before and after `--whole-rows`, and again after a second change of layout. One that isn't reported has to give what it did, and one that is has to give either that or what it gives without the option.
