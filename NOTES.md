@@ -1,13 +1,12 @@
 # Notes
 
 ## Open questions
-- Should `--whole-rows` rewrite a row that's appended to in place, as in `row.append(fee)` and then `out.writerow(row)`? Its last slice could have no end bound, and would be reported at the next change of layout. So it's left and reported. `row + [fee]` is rewritten.
-- Should `json.dump(rows, file)` count as writing the rows? It can't take a generator, and a list would no longer read them one at a time. So it's left and reported.
+- After `--rename`, the file's header row holds the new name, and the header isn't told from the other rows. Should every use of a row that may be the header be reported, as rule 4 would suggest? That would bring back most of what `--rename` is meant to mend. So it's only reported where a script plainly depends on the old name (see the end of this page). A header that's written out, lowercased or paired with the cells gives the new name, and nothing is reported.
 
 README.md has the limits that the owner has accepted.
 
 ## Rules that must always hold
-1. Every access that's rewritten reaches the same named column as before, even if it counts from the end.
+1. Every access that's rewritten reaches the same named column as before, or for a renamed column the one that I named for it, even if it counts from the end.
 2. A use of a removed column is always reported, and never pointed at another column.
 3. Identical headers leave my scripts unchanged, byte for byte.
 4. If a use of the client's rows would behave differently and isn't rewritten, I'm told about it.
@@ -19,6 +18,7 @@ README.md has the limits that the owner has accepted.
 10. If the client's path goes to another program, or to code outside my scripts and the standard library, I'm told.
 11. A whole-row use that's rewritten gets the same cells in the same order as before, and no other use sees the row differently because of it.
 12. A rewritten length check gives a full row of the new file the answer that it gave a full row of the old one.
+13. No column is taken as renamed unless I've said so.
 
 ## Other rules
 - One reading place is one layout, even if it serves several clients.
@@ -27,7 +27,7 @@ README.md has the limits that the owner has accepted.
 - Every line has the header's columns, so a use of a title or total line is rewritten like any row's.
 - Unseen code doesn't rearrange a row. The call is reported, and the row's other uses are still rewritten.
 - A use of a removed column is left as written, and reported. Until a person mends it, it reads whichever column has taken that place.
-- A renamed column is one removed and one added.
+- A renamed column is one removed and one added, unless `--rename` names it.
 - Names are compared exactly, apart from spaces around them. Headers with the same names and separator are identical, and then the scripts aren't looked at.
 - A column whose name is repeated in either header is reported wherever it's used.
 - A slice gives the same columns as before, so an open one such as `row[2:]` doesn't take in a new column. If its columns are no longer side by side, it becomes a sum of slices, and the first has its spacing and comments. A row that `--row` names may be an array, whose `+` adds, so there it's reported instead.
@@ -68,7 +68,15 @@ With `--whole-rows`:
 - The rows of one call, comparison or `zip` are all rewritten, or none is. `row in seen` is only rewritten if `seen` is a list or a tuple with none of the client's whole rows.
 - A cell that's joined on is listed as `""` if the joined row has a name of its own.
 - A row is left if slicing it could fail or lose something: if it may be `None` where it's compared or printed, if it's a generator or a `map` that has been given a name, or if one of its cells may be assigned before the use has finished. So is `f"{row=}"`, which prints its own code.
+- A row that's appended to in place, as in `row.append(fee)` and then `out.writerow(row)`, is left and reported. `row + [fee]` is rewritten.
+- All the rows that are dumped as JSON, as in `json.dump(rows, file)`, are left and reported.
 - The results of a rewritten loop, such as `[float(c) for c in row]`, have the old layout, so their positions stay. If those are worked out at run time, or also serve a row with the new layout, the loop is left and reported instead.
 - Numbering includes pairing a row with `range` or `count`, a `for` that adds 1 to a counter on every pass or until it's left, and giving the cells to `csv.DictReader` as names. A loop is also left if its results are numbered or searched.
 - A row counts as written back if anything that's made from it is. If the client's file is filled by way of another file, a buffer or standard output, every row that's written or printed is left.
 - A length is followed through names and helpers, and is reported if any one use of it isn't a check that's been mended. A chain such as `2 < len(row) <= 4` is left whole. The length of a slice or a joined row isn't a whole row's.
+
+With `--rename`:
+- A renamed column counts as one that has only moved, and has its old name everywhere in the report. So a whole row neither gains nor loses it.
+- The scripts are looked at even if the headers only differ by renames.
+- A string that equals a renamed column's old name is left and reported, as a removed column's is. So is one that spells the whole old header, with its separator.
+- A call of `namedtuple` or `make_dataclass` that's given the client's row, or part of one, is reported, since a field may get the new name. `--whole-rows` still rewrites the row.
