@@ -5,6 +5,7 @@ import cli
 import file_details
 import io
 import ./header { Header }
+import ./renames
 import ./report
 import ./steps { Script }
 import ./update { Hints }
@@ -14,6 +15,7 @@ data Options {
   scripts: Scripts,
   before: Text,           // the file's old header line
   after: Text,            // its new header line
+  renamed: List<Text>,    // the column that was called OLD is now called NEW
   out: cli.File?,         // save the scripts in this folder. Without it, only the report is printed
   inputs: List<Text>,     // which file is the client's, if the scripts read several
   row_names: List<Text>,  // a name that holds whole rows which come from code that isn't followed
@@ -26,6 +28,7 @@ Options is cli.Cli {
   scripts as "SCRIPT",
   before as "--old LINE",
   after as "--new LINE",
+  renamed as "--rename OLD=NEW",
   out as "-o --out FOLDER",
   inputs as "--input TEXT",
   row_names as "--row NAME",
@@ -129,11 +132,16 @@ fn run(options: Options) -> Bool {
 
   before = read_header("--old", options.before)
   after = read_header("--new", options.after)
+  renamed = renames.parse(options.renamed, before, after) catch refusal {
+    fail Failure.bad_input("--rename: {refusal.message()}")
+  }
+
   scripts = read_scripts(options.scripts)
   hints = Hints {
     inputs: options.inputs,
     row_names: options.row_names,
     whole_rows: options.whole_rows,
+    renames: renamed,
   }
 
   outcome = update.run(scripts, before, after, hints) catch problem {

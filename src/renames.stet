@@ -62,3 +62,13 @@ fn problem_with(rename: Rename, earlier: [Rename], before: Header, after: Header
   if earlier.any(other => other.to == to) { return :same_to(to) }
   none
 }
+
+// The new header, with each renamed column under its old name, so that it's followed like any
+// other.
+pub fn with_old_names(after: Header, renames: [Rename]) -> Header {
+  Header { ..after, names: after.names.map(name => old_name(renames, name)) }
+}
+
+fn old_name(renames: [Rename], name: Str) -> Text {
+  if renames.first_where(rename => rename.to == name) is some(rename) { rename.from } else { name }
+}

@@ -9,11 +9,18 @@ import ./header { Header }
 import ./inputs
 import ./patch { Edit }
 import ./plan
+import ./renames { Rename }
 import ./steps { Python, Script, StepId }
 import ./unused_positions
 
-// What the user says about where the client's rows come from, and whether to rewrite whole ones.
-pub data Hints { inputs: List<Text> = [], row_names: List<Text> = [], whole_rows: Bool = false }
+// What the user says about where the client's rows come from, whether to rewrite whole ones, and
+// which columns have been renamed.
+pub data Hints {
+  inputs: List<Text> = [],
+  row_names: List<Text> = [],
+  whole_rows: Bool = false,
+  renames: List<Rename> = [],
+}
 
 // Remarks sort in the order of the scripts' text.
 pub data Remark { script: Size, line: Size, offset: Size, text: Text }
@@ -40,7 +47,7 @@ fn rewrite(scripts: [Script], before: Header, after: Header, hints: Hints) -> Ou
   claim if succeeds {
     last plan.make(_, from, to, _) returned planned
       and from == before
-      and to == after
+      and to == renames.with_old_names(after, hints.renames)
       and last carry_out(followed, given, _, _) returned outcome
       and followed.scripts == scripts
       and identical(given, planned)
@@ -49,10 +56,13 @@ fn rewrite(scripts: [Script], before: Header, after: Header, hints: Hints) -> Ou
 
   flow = Flow.of(scripts, hints.row_names, hints.whole_rows)
   client = inputs.choose(flow, before.separator, hints.inputs)
-  planned = plan.make(flow, before, after, client)
+
+  // A position follows a renamed column, but a script that looks for its old name won't find it.
+  relabeled = renames.with_old_names(after, hints.renames)
+  planned = plan.make(flow, before, relabeled, client)
   unseen = blind_spots.find(flow, before, after, client)
     + handovers.find(flow, client)
-    + unused_positions.find(flow, before, after, client)
+    + unused_positions.find(flow, before, relabeled, client)
   carry_out(flow, planned, unseen, client.descriptions)
 }
 

@@ -1,0 +1,41 @@
+// Runs scripts through the whole job, where the client now calls "name" "customer".
+import ./examples { grown, longer, old_header, reordered, shrunk, updated }
+import ./renames { Rename }
+import ./update { Hints }
+
+// The header is given with the column's old name.
+fn renamed(new_header: Str, code: Str, whole_rows: Bool = false) -> Text {
+  hints = Hints { whole_rows, renames: [Rename { from: "name", to: "customer" }] }
+  updated(new_header.replace("name", "customer"), code, hints)
+}
+
+test "a renamed column is edited and reported just as one that has only moved" {
+  new_header = each(grown, reordered, shrunk, longer, "date,memo,net,vat,name", "name;date;net")
+  code = each(
+    "row[1], row[-4], row[1:], row[-4:-2], row[::-1], row[n]",
+    "a, b, c, d, e = row; _, *rest = row; rest[0]",
+    "f(*row); print(row + [fee]); out.writerows(rows); len(row) == 5",
+    "DATE = 0; NAME = 1; LAST = -4; row[DATE]",
+    "for line in sys.stdin: r = line.split(','); r[1], r[4]",
+  )
+
+  whole_rows = each(false, true)
+  expect renamed(new_header, code, whole_rows) == updated(new_header, code, Hints { whole_rows })
+}
+
+test "a column that's renamed where it stands needs no edit" {
+  code = "row[1], row[-4], row[1:], row[n]; a, b, *c = row; print(row); A = 0; B = 1; row[A]"
+  expect renamed(old_header, code, each(false, true)) == code
+}
+
+test "a renamed last column keeps the line's ending" {
+  code = "for line in sys.stdin: line.split(',')[4]"
+  hints = Hints { renames: [Rename { from: "vat", to: "tax" }] }
+  expect updated("x,date,name,memo,net,tax", code, hints) == code.replace("4", "5")
+}
+
+test "a use by the old name is reported, even if no column has moved" {
+  code = each("record['name']", "row.index('name')", "row[0:2] == ['date', 'name']")
+  expect renamed(each(old_header, grown), code, each(false, true))
+    .contains("\n! 'name': names a column that the new file doesn't have")
+}
