@@ -13,6 +13,7 @@ pub type Concern =
   | raw_text
   | lost_at(Text)
   | names_removed
+  | renamed_fields(List<Text>)  // The old names of the renamed columns.
   | dynamic
   | unknown_text
   | unknown_argument(Text)  // The function's name.
@@ -34,6 +35,8 @@ pub fn Concern.message(self) -> Text {
     :new_ending(before, after) =>
       "the line's ending was on \"{before}\", and is now on \"{after}\". Strip it before the split"
     :names_removed => "names a column that the new file doesn't have"
+    :renamed_fields(columns) =>
+      "takes its fields' names from the header, which no longer has {listed(columns)}"
     :dynamic => "can reach any variable, which isn't followed"
     :unknown_text =>
       "this may be a row, but the text's source isn't known. If so, name it with --row"

@@ -39,3 +39,38 @@ test "a use by the old name is reported, even if no column has moved" {
   expect renamed(each(old_header, grown), code, each(false, true))
     .contains("\n! 'name': names a column that the new file doesn't have")
 }
+
+test "a string that spells the old header is reported" {
+  line = each("'date,name,memo,net,vat'", `'"date", name,memo,net,vat\n'`)
+  code = "','.join(row) == {line}"
+  expect renamed(old_header, code)
+    == "{code}\n! {line}: names a column that the new file doesn't have"
+  expect not updated(grown, line).contains("!")
+}
+
+const renamed_field = `takes its fields' names from the header, which no longer has "name"`
+
+test "a record that takes its fields' names from the header is reported" {
+  start = "import collections; from dataclasses import make_dataclass as make\n"
+  call = each(
+    "collections.namedtuple('R', row)",
+    "collections.namedtuple('R', field_names=row[:2])",
+    "make('R', [(c.lower(), str) for c in row])",
+  )
+
+  expect renamed(old_header, start + call, each(false, true))
+    == "{start}{call}\n! {call}: {renamed_field}"
+}
+
+test "that record's header is still given its old columns, to match its rows" {
+  code = "import collections; collections.namedtuple('R', §)._make(§)"
+  expect renamed(longer, code.replace("§", "row"), whole_rows: true)
+    == code.replace("§", "row[0:5]") + "\n! collections.namedtuple('R', row): {renamed_field}"
+}
+
+test "a record with names of its own, or another table's, isn't reported" {
+  fields = each("'date name memo net vat'", "next(csv.reader(open('rates.csv')))")
+  code = "import collections; collections.namedtuple('R', {fields})(*row).name"
+  hints = Hints { inputs: ["stdin"], renames: [Rename { from: "name", to: "customer" }] }
+  expect updated(old_header.replace("name", "customer"), code, hints) == code
+}

@@ -6,6 +6,7 @@ import ./draft { Plan, Wish }
 import ./flow { Flow, one_line }
 import ./handovers
 import ./header { Header }
+import ./header_names
 import ./inputs
 import ./patch { Edit }
 import ./plan
@@ -61,6 +62,7 @@ fn rewrite(scripts: [Script], before: Header, after: Header, hints: Hints) -> Ou
   relabeled = renames.with_old_names(after, hints.renames)
   planned = plan.make(flow, before, relabeled, client)
   unseen = blind_spots.find(flow, before, after, client)
+    + header_names.find(flow, before, hints.renames, client)
     + handovers.find(flow, client)
     + unused_positions.find(flow, before, relabeled, client)
   carry_out(flow, planned, unseen, client.descriptions)
