@@ -31,10 +31,17 @@ def script(shift):
     return "\n".join(lines)
 
 columns = ",".join(f"c{n}" for n in range(2000))
-for name, text in {"big.py": script(0), "expected": script(1), "old": columns, "new": f"x,{columns},y"}.items():
+renames = " ".join(f"--rename c{n}=C{n}" for n in range(2000))
+files = {"big.py": script(0), "expected": script(1), "old": columns, "new": f"x,{columns},y", "renames": renames}
+for name, text in files.items():
     open(name, "w").write(text)
 END
 
 "$PROGRAM" --old "$(cat old)" --new "$(cat new)" --out edited big.py > report
 grep -qx '10000 rewritten, 0 to look at' report
 cmp edited/big.py expected
+
+# It gives the same if every column has been renamed too.
+"$PROGRAM" --old "$(cat old)" --new "$(tr c C < new)" $(cat renames) --out renamed big.py > renamed_report
+cmp renamed_report report
+cmp renamed/big.py expected

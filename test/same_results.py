@@ -11,6 +11,8 @@ stay the same whatever is reported.
 
 Every third script has odd spacing and comments. Those have to stay, as do each file's encoding and line endings.
 
+Some further rounds rename columns. Their cells stay the same, so they're judged as if they had only moved.
+
 An optional argument gives the number of rounds.
 """
 import ast
@@ -120,12 +122,20 @@ def compare(statements, edited, reported, old, new, tally):
             tally["probes compared"] += len(before[number].seen)
 
 
-def renumber(old, new, *arguments):
-    command = [os.environ["PROGRAM"], "--old", ",".join(old), "--new", ",".join(new), *arguments]
+def some_renames(rng, old, new):
+    """Returns a new name for one or more of the columns that each header has once, if there are any."""
+    kept = [name for name in old if old.count(name) == new.count(name) == 1]
+    return {name: f"new {name}" for name in rng.sample(kept, len(kept))[: rng.randint(1, len(old))]}
+
+
+def renumber(old, new, *arguments, renames={}):
+    new = [renames.get(name, name) for name in new]
+    options = [word for pair in renames.items() for word in ("--rename", "=".join(pair))]
+    command = [os.environ["PROGRAM"], "--old", ",".join(old), "--new", ",".join(new), *options, *arguments]
     return subprocess.run(command, capture_output=True, text=True)
 
 
-def play(seed, has_repeat):
+def play(seed, has_repeat, has_renames):
     rng, tally = random.Random(seed), collections.Counter()
     (old, new), paths, has_rates = headers(rng, has_repeat), PATHS[seed % len(PATHS)], seed % 2 == 1
     scripts = []
@@ -141,7 +151,9 @@ def play(seed, has_repeat):
         assert not os.path.exists("undecided")
 
     choice = ["--input", paths.choice] if has_rates or not paths.is_one_table else []
-    result = renumber(old, new, *choice, "--out", "new", *(file.name for _, *files in scripts for file in files))
+    names = [file.name for _, *files in scripts for file in files]
+    renames = some_renames(rng, old, new) if has_renames else {}
+    result = renumber(old, new, *choice, "--out", "new", *names, renames=renames)
     reported_lines = collections.defaultdict(set)
     concerns = result.stdout.partition("Needs attention:\n")[2]
     for name, line, message in re.findall(r"^  (\S+):(\d+): (.*)", concerns, re.MULTILINE):
@@ -169,15 +181,16 @@ def play(seed, has_repeat):
     return tally
 
 
-def play_in_own_folder(seed, has_repeat):
+def play_in_own_folder(seed, has_repeat, has_renames=False):
     with tempfile.TemporaryDirectory(dir=".") as folder, contextlib.chdir(folder):
-        return play(seed, has_repeat)
+        return play(seed, has_repeat, has_renames)
 
 
 def main(rounds):
     with concurrent.futures.ProcessPoolExecutor(max_workers=4) as pool:
         tally = sum(pool.map(play_in_own_folder, range(rounds), [False] * rounds), collections.Counter())
         list(pool.map(play_in_own_folder, range(rounds // 10), [True] * rounds))
+        list(pool.map(play_in_own_folder, range(rounds // 5), [False] * rounds, [True] * rounds))
     print(dict(tally))
 
     # These keep the test from passing with little to judge. Most tangled statements are meant to need a report.

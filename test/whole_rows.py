@@ -4,7 +4,8 @@
 A statement that isn't reported has to give on the new file what it gave on the old one. One that's reported has to give
 either that, or what it gives without the option. A plain one is only reported if a column is lost.
 
-The saved scripts are then taken through a second change of layout, and judged again.
+The saved scripts are then taken through a second change of layout, and judged again. Some further rounds rename columns
+in the first change.
 
 An optional argument gives the number of rounds.
 """
@@ -18,7 +19,7 @@ import sys
 import tempfile
 
 from running import run
-from same_results import Fault, renumber
+from same_results import Fault, renumber, some_renames
 from scruffing import COMMENT, scruffy
 from writing import Statement, headers
 
@@ -113,12 +114,12 @@ def write_script(rng, old, is_scruffy):
     return script
 
 
-def edited(scripts, old, new, *options):
+def edited(scripts, old, new, renames, *options):
     """Returns each script as it's saved, with the numbers of its statements that are reported."""
     names = [f"s{n}.py" for n in range(len(scripts))]
     for name, script in zip(names, scripts):
         pathlib.Path(name).write_text(DIVIDER.join(statement.text for statement in script))
-    result = renumber(old, new, *options, "--input", "client", "--out", "new", *names)
+    result = renumber(old, new, *options, "--input", "client", "--out", "new", *names, renames=renames)
     assert result.returncode in (0, 1), result.stderr
     concerns = re.findall(r"^  (\S+):(\d+): (.*)", result.stdout.partition("Needs attention:\n")[2], re.MULTILINE)
     for name, script in zip(names, scripts):
@@ -138,10 +139,10 @@ def results(script, header):
             yield repr(error)
 
 
-def judge(scripts, old, new, tally):
+def judge(scripts, old, new, renames, tally):
     """Returns the saved scripts, without the statements that were reported."""
     loses_a_column = any(old.count(name) != 1 or new.count(name) != 1 for name in old)
-    runs = zip(scripts, list(edited(scripts, old, new, "--whole-rows")), list(edited(scripts, old, new)))
+    runs = zip(scripts, list(edited(scripts, old, new, renames, "--whole-rows")), list(edited(scripts, old, new, renames)))
     mended = []
     for script, (saved, reported), (plain, reported_anyway) in runs:
         outcomes = zip(script, saved, results(script, old), results(saved, new), results(plain, new))
@@ -161,22 +162,23 @@ def judge(scripts, old, new, tally):
     return mended
 
 
-def play(seed):
+def play(seed, has_renames=False):
     rng, tally = random.Random(seed), collections.Counter()
     old, new = headers(rng, has_repeat=False)
     scripts = [write_script(rng, old, n % 3 == 0) for n in range(SCRIPTS_PER_ROUND)]
     if seed % 10 == 9:
         new.append(rng.choice(old))
     with tempfile.TemporaryDirectory(dir=".") as folder, contextlib.chdir(folder):
-        mended = judge(scripts, old, new, tally)
+        mended = judge(scripts, old, new, some_renames(rng, old, new) if has_renames else {}, tally)
         later = rng.sample([*new, "w"], len(new) + 1)
-        judge(mended, new, later, collections.Counter())
+        judge(mended, new, later, {}, collections.Counter())
     return tally
 
 
 def main(rounds):
     with concurrent.futures.ProcessPoolExecutor(max_workers=4) as pool:
         tally = sum(pool.map(play, range(rounds)), collections.Counter())
+        list(pool.map(play, range(rounds // 5), [True] * rounds))
     print(dict(tally))
 
     # These keep the test from passing with little to judge.
