@@ -127,6 +127,14 @@ fn run(options: Options) -> Bool {
       and (options.out is none or (last save(_, saved, _) returned _ and saved == made.scripts))
   }
 
+  // The renames that are followed are the user's, and were checked against these headers.
+  claim before update.run(_, from, to, hints) {
+    last renames.parse(texts, checked_from, checked_to) returned checked
+      and texts == options.renamed
+      and (checked_from, checked_to) == (from, to)
+      and hints.renames == checked
+  }
+
   claim before save(_, _, originals) { identical(originals, options.scripts) }
   claim never uses io.save except [save]
 
