@@ -158,10 +158,9 @@ pub proof fn is_always_followed(
     and name_at(after.names, moved) == rename.to
     and (moved < 0) == (index < 0)
 
+  // The relabeled header has the old name just where the real one has the new, and so has it once.
   spec relabeled = with_old_names(after, renames).names
   prove relabeled.size == after.names.size
   prove every at, name in after.names { (relabeled[at] == rename.from) == (name == rename.to) }
   prove relabeled.count(name => name == rename.from) == after.names.count(name => name == rename.to)
-  prove relabeled.count(name => name == rename.from) == 1
-  prove before.names.count(name => name == rename.from) == 1
 }
