@@ -1,5 +1,5 @@
 # Column Number Updater
-When a client's file gains, loses or reorders columns, `renumber` rewrites the positions, slices and unpackings in the Python scripts that read it, and lists the uses that need a person's attention. It never runs the scripts.
+When a client's file gains, loses, renames or reorders columns, `renumber` rewrites the positions, slices and unpackings in the Python scripts that read it, and lists the uses that need a person's attention. It never runs the scripts.
 
 ## Building and running
 Build it with `stet build`, which needs Python 3.11 or later and a C compiler. That writes tmp/main, and the folder tmp/main.foreign, which has to stay beside it.
@@ -35,12 +35,34 @@ Give it the scripts and the helper modules that they import together, since a he
 | Option | Meaning |
 |-|-|
 | `--old LINE`, `--new LINE` | The header lines, separated by commas, semicolons, tabs or bars. A header that has two or more of those kinds outside quotes is refused, so put quotes around the names that hold one, as in `--old '"Net, EUR";"Tax, EUR"'`. |
+| `--rename OLD=NEW` | The column that the old header calls OLD is the one that the new header calls NEW. It can be repeated, in any order. See below. |
 | `--out FOLDER` | Where to save the scripts, under their own file names. Without it, only the report is printed. |
 | `--input TEXT` | If the scripts read several tables, it lists them and stops. Give part of the client's line in that list. It can be repeated. |
 | `--row NAME` | A variable or parameter that holds whole rows from a source that isn't followed, such as a spreadsheet library. It can be repeated. |
 | `--whole-rows` | Give rows that are used whole their old columns, and rewrite checks of their length. See below. |
 
 It exits with 0 if nothing needs attention, 1 if something does, 2 for bad input, and 3 if its output couldn't be written.
+
+## Renamed columns
+A column with a new name counts as one removed and one added, unless you give `--rename`. Then indexes, slices, unpackings and `--whole-rows` follow it as if it had only moved, and the report lists it by its old name.
+
+    $ tmp/main --old date,name,memo,net,vat --new date,branch,name,memo,amount,vat,currency --rename net=amount sample/intake.py
+    Taken as the client's file:
+      sys.stdin
+
+    Rewritten:
+      intake.py:4: row[-2] -> row[-3] ("net")
+      intake.py:9: date, name, *_ -> date, _, name, *_ ("date", "name", "memo", "net", "vat")
+      intake.py:10: row[2:] -> row[3:6] ("memo", "net", "vat")
+
+    Needs attention:
+      intake.py:7: len(row): was 5, and is now 7
+
+    3 rewritten, 1 to look at
+
+The text is split at its first `=`, and spaces around each name are ignored. OLD has to be in the old header exactly once and not in the new one, and NEW the other way around. Neither may be empty, and no two renames may share a name. Anything else is bad input.
+
+**Names in the scripts aren't changed, and the file's header row now has the new one.** So these are reported, even if no column has moved: a string that equals the old name, as in `record["net"]`, a string that spells the whole old header, and a `namedtuple` or `make_dataclass` that takes its fields from the header.
 
 ## Whole rows
 Without `--whole-rows`, a use of a whole row or its length is only reported. With it, a use that only reads the row's cells is given slices that hold the old columns, in their old order.
@@ -120,10 +142,11 @@ Each of these can give a wrong result with nothing reported.
 - **A lone table is the client's,** even if it's only a lookup table. Check the name at the top of the report.
 - **A path that's spelled another way isn't recognized,** such as `"./acme.csv"` or `os.path.abspath(path)` for `"acme.csv"`. Its raw uses and the library calls that it goes to aren't reported, and with `--whole-rows`, rows that are written to it get the old layout. Nor is a program that gets the path indirectly, as from a file or from `os.environ`.
 - **Every line has the header's columns.** Uses of title and total lines, as in `if row[0] == "TOTAL": row[1]`, are rewritten like any row's. **Check them by hand.**
+- **A renamed column's cell in the header row has the new name.** A script that writes the header out writes that name. One that needs the old name in a way that isn't listed under Renamed columns, as `Entry(**dict(zip(header, row)))` does, or a search of the lowercased header, isn't reported. **Check uses of the header by hand.**
 - **Unseen code doesn't rearrange a row.** A call that gives it a row is reported, but the row's other uses are rewritten as if its columns had stayed in place.
 
 ## What's proved
-The proofs start from a use that has been found, the layout of its row, and where Python says that its text is. They end at the bytes that are saved and printed.
+The proofs start from a use that has been found, the layout of its row, and where Python says that its text is. They end at the bytes that are saved and printed. A renamed column goes by its old name in them.
 
 - The digits that are written for an index reach a column of the same name as the old ones did, counted from the same end. Otherwise its number gets no edit, and the use is reported. In a whole row, every name that each header has once is followed.
 - The edit for a slice spells the bounds that passed the check below, and the edit for an unpacking writes its targets in the order that passed it. Otherwise they get no edit, and are reported. A starred target is followed with the columns that Python gives it.
@@ -133,16 +156,18 @@ The proofs start from a use that has been found, the layout of its row, and wher
 - Every edit that a use asks for is saved in its script, and no other is. A number or a helper that any use needs as it is gets no edit. Every byte outside the edits is kept.
 - Every use that's reported is in the printed report and gives exit code 1, unless the output can't be written.
 - A header is only accepted if every separator outside its quotes is the one that's taken as the file's.
+- The renames that are followed are just those that `--rename` gave. They're accepted if they meet the rules under Renamed columns, and not otherwise.
+- The column that has an old name in these proofs is, in the real new header, the one that `--rename` named for it, or else one with that same name. A removed column stays removed unless `--rename` names it. In a whole row, an index of a renamed column always has a new value that reaches the new name, counted from the same end.
 - Identical headers return the scripts unchanged, byte for byte.
 - Without `--input`, the tables that were found are only accepted if they're all listed alike. With it, only those that it matches, or that `--row` names, are chosen. A reader's rows only get the new layout if it reads a chosen table, and none that's left out.
 - Without `--out`, no script is saved. With it, a script is only saved at a path that was first found not to be any of the originals. A link that's made between that check and the save isn't covered.
 
 **Checked on every run:** a moved slice gives the same column names in the same order, a whole row's slices give its old column names in their old order, each plain target of a rearranged unpacking gets the column that it had, a script's edits don't overlap, and an edited script still compiles. If one fails, the program stops before it saves anything.
 
-**Only tested:** finding the rows and their uses, which layout each use sees, which of an unpacking's targets are used, that `+` joins a row's slices, that a number with another meaning is marked as needed, that a use which isn't followed or has a worked-out position is reported, that a slice or an unpacking isn't reported needlessly, where each piece of text is in its script, which positions a Python slice covers, telling tables apart, recognizing a path that's written out again, finding where the client's path goes to other code, finding the unused positions that go stale, the rest of reading the headers, and the wording of the report. For `--whole-rows`, so are deciding which uses only read a row and which comparisons are length checks, that each one either asks for its edits or is reported, finding what's numbered or written back, and that no other use sees a row differently.
+**Only tested:** finding the rows and their uses, which layout each use sees, which of an unpacking's targets are used, that `+` joins a row's slices, that a number with another meaning is marked as needed, that a use which isn't followed or has a worked-out position is reported, that a slice or an unpacking isn't reported needlessly, where each piece of text is in its script, which positions a Python slice covers, telling tables apart, recognizing a path that's written out again, finding where the client's path goes to other code, finding the unused positions that go stale, the rest of reading the headers, splitting a rename into its two names, finding where a script needs a renamed column's old name, and the wording of the report. For `--whole-rows`, so are deciding which uses only read a row and which comparisons are length checks, that each one either asks for its edits or is reported, finding what's numbered or written back, and that no other use sees a row differently.
 
-Beside the examples in the tests, test/same_results.py has Python run 3,300 generated scripts before and after, and compares the columns that each statement reads. They have helpers in a second script and uses of raw lines. Half have a second table, and a third have odd spacing and comments, which have to stay. For statements that only do what's followed, it requires exactly the right reports. For tangled ones, such as a row that's shifted in place, it only requires that nothing changes unreported, and that a fifth of the scripts have theirs edited with no report.
+Beside the examples in the tests, test/same_results.py has Python run 3,300 generated scripts before and after, and compares the columns that each statement reads. They have helpers in a second script and uses of raw lines. Half have a second table, and a third have odd spacing and comments, which have to stay. For statements that only do what's followed, it requires exactly the right reports. For tangled ones, such as a row that's shifted in place, it only requires that nothing changes unreported, and that a fifth of the scripts have theirs edited with no report. Another 600 scripts are judged the same way with columns renamed.
 
 test/whole_programs.py does the same in real folders, for about 900 small programs that use classes, imports, decorators, settings, templates and other sources of lines.
 
-test/whole_rows.py runs 6,000 statements that use whole rows, before and after `--whole-rows`, and again after a second change of layout. One that isn't reported has to give what it did, and one that is has to give either that or what it gives without the option.
+test/whole_rows.py runs 6,000 statements that use whole rows, before and after `--whole-rows`, and again after a second change of layout. One that isn't reported has to give what it did, and one that is has to give either that or what it gives without the option. Another 1,200 are run with columns renamed.
