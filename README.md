@@ -146,25 +146,42 @@ Each of these can give a wrong result with nothing reported.
 - **Unseen code doesn't rearrange a row.** A call that gives it a row is reported, but the row's other uses are rewritten as if its columns had stayed in place.
 
 ## What's proved
-The proofs start from a use that has been found, the layout of its row, and where Python says that its text is. They end at the bytes that are saved and printed. A renamed column goes by its old name in them.
+The proofs cover what's done with a use of a row once it has been found and its row's columns are known. **Finding the uses, and what each row holds, is only tested,** so exit code 0 doesn't prove that a script is right. Nothing checks that a script really splits each line into the header's columns, and REVIEWS.md has cases where it doesn't.
 
-- The digits that are written for an index reach a column of the same name as the old ones did, counted from the same end. Otherwise its number gets no edit, and the use is reported. In a whole row, every name that each header has once is followed.
-- The edit for a slice spells the bounds that passed the check below, and the edit for an unpacking writes its targets in the order that passed it. Otherwise they get no edit, and are reported. A starred target is followed with the columns that Python gives it.
-- An index, a slice with known bounds, or a target that's used is always reported and gets no edit if it reaches a column which the new layout lacks.
-- The edit that's made for a whole row, or a list of them, spells the slices that passed the check below. None is made for a row that holds a column which the new layout lacks.
-- The edits that are made for a length check turn each of its numbers from the old number of columns into the new one. None is made if any of them is another number.
-- Every edit that a use asks for is saved in its script, and no other is. A number or a helper that any use needs as it is gets no edit. Every byte outside the edits is kept.
-- Every use that's reported is in the printed report and gives exit code 1, unless the output can't be written.
-- A header is only accepted if every separator outside its quotes is the one that's taken as the file's.
-- The renames that are followed are just those that `--rename` gave. They're accepted if they meet the rules under Renamed columns, and not otherwise.
-- The column that has an old name in these proofs is, in the real new header, the one that `--rename` named for it, or else one with that same name. A removed column stays removed unless `--rename` names it. In a whole row, an index of a renamed column always has a new value that reaches the new name, counted from the same end.
-- Identical headers return the scripts unchanged, byte for byte.
-- Without `--input`, the tables that were found are only accepted if they're all listed alike. With it, only those that it matches, or that `--row` names, are chosen. A reader's rows only get the new layout if it reads a chosen table, and none that's left out.
-- Without `--out`, no script is saved. With it, a script is only saved at a path that was first found not to be any of the originals. A link that's made between that check and the save isn't covered.
+Edits:
+
+- A rewritten index reaches a column of the same name as before, counted from the same end. An index of a whole row is moved if each header has its column's name once, unless another use needs its number as it is. One that can't be moved is left and reported.
+- A slice or an unpacking is either written in a form that passed the checks below, or left and reported. The columns that are worked out for a starred target, such as `*rest`, are those that Python gives it. They may include new ones.
+- A use of a removed column is left and reported, if it's an index, a slice with known bounds, or an unpacking's target that the script uses.
+- With `--whole-rows`, a row or a list of rows is only given slices that passed the checks below, and gets none if it holds a removed column.
+- With `--whole-rows`, a length check is only edited if all of its numbers were the old number of columns. Each becomes the new number.
+- An edited script has every edit that its uses ask for, and every other byte is kept. A number or a helper gets no edit if a use was found to need it as it is.
+- Identical headers leave the scripts unchanged, byte for byte.
+
+Renames:
+
+- They're accepted if they meet the rules under Renamed columns, and refused otherwise.
+- In the rules above, a renamed column is followed to the column that you named for it. No other column is taken as renamed.
+
+Input and output:
+
+- A header is only accepted if it has at most one kind of separator outside its quotes.
+- If the tables that were found would have different lines in the list, the program stops unless you give `--input`. Then only those that it matches, or that `--row` names, are chosen. Rows only get the new layout if the place that reads them reads a chosen table and no other that was found.
+- Every use that's found to need attention is in the printed report and gives exit code 1, unless the output can't be written.
+- Without `--out`, no script is saved. With it, each path is first checked not to be one of the scripts that you gave. A link that's made between that check and the save isn't covered.
 
 **Checked on every run:** a moved slice gives the same column names in the same order, a whole row's slices give its old column names in their old order, each plain target of a rearranged unpacking gets the column that it had, a script's edits don't overlap, and an edited script still compiles. If one fails, the program stops before it saves anything.
 
-**Only tested:** finding the rows and their uses, which layout each use sees, which of an unpacking's targets are used, that `+` joins a row's slices, that a number with another meaning is marked as needed, that a use which isn't followed or has a worked-out position is reported, that a slice or an unpacking isn't reported needlessly, where each piece of text is in its script, which positions a Python slice covers, telling tables apart, recognizing a path that's written out again, finding where the client's path goes to other code, finding the unused positions that go stale, the rest of reading the headers, splitting a rename into its two names, finding where a script needs a renamed column's old name, and the wording of the report. For `--whole-rows`, so are deciding which uses only read a row and which comparisons are length checks, that each one either asks for its edits or is reported, finding what's numbered or written back, and that no other use sees a row differently.
+**Only tested:**
+
+- Reading the options, the scripts and the headers' names, and splitting a rename into its two names.
+- Finding the rows and their uses, where each is in its script, and that each goes through the rules above.
+- Which columns a row holds at each use, including a starred target's later uses, and which row a cell came from when two are joined.
+- Which of an unpacking's targets are used, which numbers also mean something else, which positions a Python slice covers, and that `+` joins a row's slices.
+- Telling tables apart. Two files that would have the same line in the list are taken for one.
+- Finding everything else that needs attention: uses that aren't followed, positions that are worked out at run time, stale unused positions, line endings, the client's path where it's written out again or goes to other code, and a renamed column's old name.
+- That a slice or an unpacking isn't reported needlessly, that the report lists every edit, and its wording.
+- For `--whole-rows`: which uses only read a row, which comparisons are length checks, that each is either rewritten or reported, what's numbered or written back, and that no other use sees a row differently.
 
 Beside the examples in the tests, test/same_results.py has Python run 3,300 generated scripts before and after, and compares the columns that each statement reads. They have helpers in a second script and uses of raw lines. Half have a second table, and a third have odd spacing and comments, which have to stay. For statements that only do what's followed, it requires exactly the right reports. For tangled ones, such as a row that's shifted in place, it only requires that nothing changes unreported, and that a fifth of the scripts have theirs edited with no report. Another 600 scripts are judged the same way with columns renamed.
 
