@@ -966,3 +966,70 @@ test "a bad --rename is refused, and nothing is saved" with scenarios {
     expect read_file("new/post.py") is none
   })
 }
+
+test "a file that's moved onto the client's is reported" with scenarios {
+  with_tool(() => {
+    write_file(
+      "tidy.py",
+      """
+        import csv, os
+        with open("tidy.tmp", "w") as out:
+            for row in csv.reader(open("acme.csv")):
+                csv.writer(out).writerow([row[0].strip()] + row[1:])
+        os.replace("tidy.tmp", "acme.csv")
+
+        """,
+    )
+
+    stdout = """
+      Taken as the client's file:
+        "acme.csv"
+
+      Rewritten:
+        tidy.py:4: row[1:] -> row[2:5] ("name", "net", "vat")
+
+      Needs attention:
+        tidy.py:5: os.replace("tidy.tmp", "acme.csv"): uses the client's file or lines in a way that isn't followed
+
+      1 rewritten, 1 to look at
+
+      """
+
+    expect run_command("{wider} tidy.py") == CommandResult { exit_code: 1, stdout }
+  })
+}
+
+test "a write of the client's whole text is reported, and a copy elsewhere isn't" with scenarios {
+  with_tool(() => {
+    write_file(
+      "tidy.py",
+      """
+        import csv, shutil
+        from pathlib import Path
+        shutil.copy("acme.csv", "backup.csv")
+        text = ""
+        for row in csv.reader(open("acme.csv")):
+            text += ",".join([row[0].strip()] + row[1:]) + "\\n"
+        Path("acme.csv").write_text(text)
+        Path("copy.csv").write_text(text)
+
+        """,
+    )
+
+    stdout = """
+      Taken as the client's file:
+        "acme.csv"
+
+      Rewritten:
+        tidy.py:6: row[1:] -> row[2:5] ("name", "net", "vat")
+
+      Needs attention:
+        tidy.py:7: Path("acme.csv").write_text(text): uses the client's file or lines in a way that isn't followed
+
+      1 rewritten, 1 to look at
+
+      """
+
+    expect run_command("{wider} tidy.py") == CommandResult { exit_code: 1, stdout }
+  })
+}
