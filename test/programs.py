@@ -285,3 +285,55 @@ def declared():
         main += f"got = {row}; print('acme', got{use})"
         is_followed = use in ("[3]", "[2:]") or row.startswith(("list", "["))
         yield Program(library + main, is_followed, arguments=("--row", "row"))
+
+
+@family
+def overwrites():
+    """The client's rows are tidied into `text` and tmp, and saved at X. Then its file is read again."""
+    ways = [
+        *(f"os.{name}('tmp', X)" for name in ["replace", "rename", "renames"]),
+        *(f"shutil.{name}('tmp', X)" for name in ["move", "copy", "copy2", "copyfile"]),
+        "shutil.move(dst=X, src='tmp')",
+        "os.renames('tmp', new=X)",
+        "os.replace(*['tmp', X])",
+        "from os import replace as put\nput('tmp', X)",
+        "from shutil import *\nmove('tmp', X)",
+        "put = shutil.copy if text else os.replace; put('tmp', X)",
+        "def put(*paths): os.replace(*paths)\nput('tmp', X)",
+        "functools.partial(os.replace, 'tmp')(X)",
+        "with contextlib.ExitStack() as stack: stack.callback(os.replace, 'tmp', X)",
+        "Path('tmp').replace(X)",
+        "Path('tmp').rename(target=Path(X))",
+        "os.remove(X); os.link('tmp', X)",
+        "os.remove(X); Path(X).symlink_to('tmp')",
+        "Path(X).write_text(text)",
+        "Path(X).write_bytes(text.encode())",
+        "Path.write_text(Path(X), text)",
+        "save = Path(X).write_text; save(text)",
+        "open(X, 'w').write(text)",
+        "io.FileIO(X, 'w').write(text.encode())",
+        "opener = io.open if text else open; opener(X, mode='w').write(text)",
+        "os.write(os.open(X, os.O_WRONLY | os.O_TRUNC), text.encode())",
+        "for _ in fileinput.input(X, inplace=True): print(text, end='')",
+        "for _ in fileinput.input([X], True): print(text, end='')",
+        "for _ in fileinput.FileInput(files=X, inplace=1): print(text, end='')",
+    ]
+    harmless = [
+        "shutil.copy(X, 'copy.csv'); shutil.copyfile(src=X, dst=str(X) + str(os.getpid()))",
+        "functools.partial(shutil.copy, X)('copy.csv')",
+        "'read @'.replace('@', str(X)); 'read'.replace(str(X), '')",
+        "def move(a, b): pass\nmove('tmp', X)",
+        "for _ in fileinput.input(X, inplace=False): pass",
+        "open(X, 'r+').close(); open(X, 'a').close(); io.FileIO(X).close()",
+    ]
+    paths = ["'acme.csv'", "Path('.') / 'acme.csv'", "next(open('list')).strip()"]
+    for path, way in itertools.product(paths, ways + harmless):
+        for target in ["P"] if way in harmless else ["P", "'copy.csv'"]:
+            main = (
+                "import contextlib, fileinput, functools, os, shutil\n"
+                f"Path('list').write_text('acme.csv'); Path('copy.csv').touch(); P = {path}\n"
+                "def first(): return next(csv.reader(open(P)))\n"
+                "row = first(); text = ','.join(row[0:]) + '\\n'; Path('tmp').write_text(text)\n"
+                f"{way.replace('X', target)}\nprint('acme', first()[3])"
+            )
+            yield Program(main, is_followed=way in harmless or target != "P", may_edit_and_report=True)
