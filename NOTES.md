@@ -19,6 +19,7 @@ README.md has the limits that the owner has accepted.
 11. A whole-row use that's rewritten gets the same cells in the same order as before, and no other use sees the row differently because of it.
 12. A rewritten length check gives a full row of the new file the answer that it gave a full row of the old one.
 13. No column is taken as renamed unless I've said so.
+14. If an edited script may write over the client's file, by the path that it's read by, I'm told.
 
 ## Other rules
 - One reading place is one layout, even if it serves several clients.
@@ -54,6 +55,8 @@ README.md has the limits that the owner has accepted.
 - Reading places are counted for each path, so two loops with one place each are listed by their paths alone. Places that would look alike in the list are numbered, as in `(read at a.py:3, 1 of 2)`.
 - When paths are compared by their words, spacing and quotes don't count, and nor does a `Path(…)` or `str(…)` around one. A loop's path goes by the words that make its list. A path that one helper builds is the same only if the helper is given the same things.
 - The client's path counts as handed over if it's in a set, a dict's key or an object, or if what it was taken from is, as with `sys.argv[1:]` or `args`. So does storing it in outside code, as in `legacy.SOURCE = path`, and giving both it and outside code to `partial`, `Thread`, `pool.submit` or the like.
+- A call that replaces the client's file is reported whether or not its script is edited. Making a link or a download at its path counts. So does opening it for writing, if no use of the open file is reported. Deleting it doesn't.
+- Where unseen code loads the client's rows, as for `--row`, whatever that code is given counts as their path when it's written over.
 - Code whose source can't be told counts as outside when it's called with the path. That's so for a name that's never defined, and for the argument of a function that nothing calls. `tqdm` is outside code too.
 - If only some of a path's tables are chosen, a use of its lines that isn't followed is reported, unless it's inside a branch, a loop, a function or a script that only reads the ones left out.
 - If the calls of a shared reading helper only differ more than four calls away, and just some of them are chosen, its rows are reported and not rewritten.

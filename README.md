@@ -122,7 +122,9 @@ One opening of a file is one table. If a dataclass or a `NamedTuple` holds the p
 
 If the client's file is opened again and its lines are used in a way that isn't followed, as for a control total or a check of the header, that's reported. The path may be kept in a variable, or written out again in any script of the run: as the same text in either kind of quotes, the same argument, or an expression in the same words, such as `args.export`.
 
-A call is also reported if it gives the client's path, alone or in a list, tuple or dict, to code that's neither in the scripts nor in Python's standard library. So is one that starts another program (`subprocess`, `os.system`, `os.popen`) with the path among its arguments or built into its command, or that reads the file by `linecache`. Printing, logging or moving it by the standard library isn't reported.
+A call is also reported if it gives the client's path, alone or in a list, tuple or dict, to code that's neither in the scripts nor in Python's standard library. So is one that starts another program (`subprocess`, `os.system`, `os.popen`) with the path among its arguments or built into its command, or that reads the file by `linecache`. Printing or logging the path isn't reported, and nor is moving or copying the file elsewhere by the standard library.
+
+**A call that replaces the client's file is reported,** since what it saves may now have just the old columns. That's one that moves or copies something onto it (`os.replace`, `shutil.copy`, `Path.rename`), writes its whole text (`write_text`), or edits it in place (`fileinput`'s `inplace`). A write through an open file is reported where it's written. The script is still edited, so **look before you run it.**
 
 ## What it follows
 Rows start at `csv.reader`, or where a file's line is split. Whatever `csv.reader` is given, such as `args.file` or a download, counts as a file. They're followed through slices, `+`, copies, unpacking, lists, tuples, dicts, functions, generators, classes, imports and the usual builtins, such as `sorted` and `itemgetter`. So are positions, so `NET = 3` is rewritten where it's defined.
@@ -140,7 +142,7 @@ Each of these can give a wrong result with nothing reported.
 
 - **One reading place is one layout.** Every file that passes through it is taken to have the same columns. In a loop over clients, `row[NET[client]]` has every client's number rewritten. So does a second script that reads another client's file as `sys.argv[1]`, so leave such a script out of the run.
 - **A lone table is the client's,** even if it's only a lookup table. Check the name at the top of the report.
-- **A path that's spelled another way isn't recognized,** such as `"./acme.csv"` or `os.path.abspath(path)` for `"acme.csv"`. Its raw uses and the library calls that it goes to aren't reported, and with `--whole-rows`, rows that are written to it get the old layout. Nor is a program that gets the path indirectly, as from a file or from `os.environ`.
+- **A path that's spelled another way isn't recognized,** such as `"./acme.csv"` or `os.path.abspath(path)` for `"acme.csv"`. Its raw uses, the library calls that it goes to and the calls that replace it aren't reported, and with `--whole-rows`, rows that are written to it get the old layout. Nor is a program that gets the path indirectly, as from a file or from `os.environ`.
 - **Every line has the header's columns.** Uses of title and total lines, as in `if row[0] == "TOTAL": row[1]`, are rewritten like any row's. **Check them by hand.**
 - **A renamed column's cell in the header row has the new name.** A script that writes the header out writes that name. One that needs the old name in a way that isn't listed under Renamed columns, as `Entry(**dict(zip(header, row)))` does, or a search of the lowercased header, isn't reported. **Check uses of the header by hand.**
 - **Unseen code doesn't rearrange a row.** A call that gives it a row is reported, but the row's other uses are rewritten as if its columns had stayed in place.
@@ -179,7 +181,7 @@ Input and output:
 - Which columns a row holds at each use, including a starred target's later uses, and which row a cell came from when two are joined.
 - Which of an unpacking's targets are used, which numbers also mean something else, which positions a Python slice covers, and that `+` joins a row's slices.
 - Telling tables apart. Two files that would have the same line in the list are taken for one.
-- Finding everything else that needs attention: uses that aren't followed, positions that are worked out at run time, stale unused positions, line endings, the client's path where it's written out again or goes to other code, and a renamed column's old name.
+- Finding everything else that needs attention: uses that aren't followed, positions that are worked out at run time, stale unused positions, line endings, the client's path where it's written out again, goes to other code or is written over, and a renamed column's old name.
 - That a slice or an unpacking isn't reported needlessly, that the report lists every edit, and its wording.
 - For `--whole-rows`: which uses only read a row, which comparisons are length checks, that each is either rewritten or reported, what's numbered or written back, and that no other use sees a row differently.
 

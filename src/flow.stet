@@ -353,7 +353,7 @@ fn Flow.run(edit self, node: Node) -> List<Shape> {
     :dynamic | :extras | :imported(_, _) | :override(_) => [:other(node)]
     :read_table(lines) =>
       @use_whole(node, @value(node, lines).filter(shape => shape is not :line(_, _)))
-    :open(path) => @value(node, path).filter_map(shape => @open(node, shape))
+    :open(path, _) => @value(node, path).filter_map(shape => @open(node, shape))
     :parse(lines) => {
       _ = @use_whole(node, @value(node, lines).filter(shape => shape is not :line(_, _)))
       [:row(node)]

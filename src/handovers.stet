@@ -14,20 +14,26 @@ data Handover { node: Node, given: List<Shape>, is_command: Bool }
 pub fn find(flow: Flow, client: Inputs) -> List<(StepId, Concern)> {
   handovers = flow.nodes.filter_map(node => handover_at(flow, node))
   if handovers.is_empty() { return [] }
+  tables = tables_by_holder(flow, client)
+  search = Search.of(flow, client)
+  everything = search.within(handovers.flat_map(each => copy each.given), is_command: true)
+  known = raw_text.client_paths(flow, client, tables, unknowns_among(everything))
+  handovers
+    .filter(each => {
+      found = unknowns_among(search.within(each.given, each.is_command))
+      found.any(origin => known.has(flow, Reading { reader: each.node, origin }))
+    })
+    .map(each => (each.node.step, Concern.raw_text))
+}
+
+// The tables of each origin, and of each value that the client's path is taken out of.
+pub fn tables_by_holder(flow: Flow, client: Inputs) -> Map<Node, List<Reading>> {
   var tables = raw_text.tables_by_origin(flow, client)
   for table in client.chosen {
     for holder in paths.holders(flow, table.origin) { tables.get_or_insert(holder, []).push(table) }
   }
 
-  search = Search { flow, stowed: stowed(flow), last_position: last_position(flow, client) }
-  everything = search.within(handovers.flat_map(each => copy each.given), is_command: true)
-  known = raw_text.client_paths(flow, client, tables, everything)
-  handovers
-    .filter(each => {
-      found = search.within(each.given, each.is_command)
-      found.any(origin => known.has(flow, Reading { reader: each.node, origin }))
-    })
-    .map(each => (each.node.step, Concern.raw_text))
+  tables
 }
 
 fn handover_at(flow: Flow, node: Node) -> Handover? {
@@ -47,10 +53,14 @@ fn handover_at(flow: Flow, node: Node) -> Handover? {
   }
 }
 
-type Search { flow: read Flow, stowed: Map<Shape, List<Shape>>, last_position: Int? }
+pub type Search { flow: read Flow, stowed: Map<Shape, List<Shape>>, last_position: Int? }
 
-// The unknown values among some shapes, inside them, or built into them if they're a command.
-fn Search.within(self, shapes: [Shape], is_command: Bool) -> List<Node> {
+pub fn Search.of(flow: Flow, client: Inputs) -> Search {
+  Search { flow, stowed: stowed(flow), last_position: last_position(flow, client) }
+}
+
+// Some shapes, and the values that are inside them, or built into them if they're a command.
+pub fn Search.within(self, shapes: [Shape], is_command: Bool) -> List<Shape> {
   var reached = Set.of(shapes), at = 0
   while at < reached.size {
     shape = reached.key_at(at)
@@ -59,7 +69,7 @@ fn Search.within(self, shapes: [Shape], is_command: Bool) -> List<Node> {
     if is_command and shape is :other(made) { reached.extend(pieces(@flow, made)) }
   }
 
-  unknowns_among(reached.keys())
+  reached.keys()
 }
 
 fn Search.contents(self, shape: Shape) -> List<Shape> {

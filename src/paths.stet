@@ -91,7 +91,7 @@ fn given_to(flow: Flow, attribute: Node) -> List<Shape> {
 // The operand that names the same file as the node does.
 fn wrapped(flow: Flow, node: Node) -> StepId? {
   match flow.step(node.step).op {
-    :open(path) | :as_path(path) => path
+    :open(path, _) | :as_path(path) => path
     // fileinput takes a name or a list.
     :item(names) if flow.step(names).op is :as_path(_) => names
     :method("read_text" | "read_bytes", call) => call.callee
@@ -102,14 +102,14 @@ fn wrapped(flow: Flow, node: Node) -> StepId? {
 
 const mode_letters = ascii_set("rwaxbt+")
 
+pub fn is_mode(text: Str) -> Bool { text.bytes.all(letter => mode_letters.has(letter)) }
+
 // Tells archive.open("acme.csv") from path.open("r").
 fn names_a_member(flow: Flow, node: Node, call: Call) -> Bool {
   first = call.arguments.first_where(argument => argument.name is none or argument.name == "name")
     else return call.has_more()
   not flow.operand(node, first.value).all(shape => {
-    shape is :other(made)
-      and flow.step(made.step).op is :text(mode)
-      and mode.bytes.all(letter => mode_letters.has(letter))
+    shape is :other(made) and flow.step(made.step).op is :text(mode) and is_mode(mode)
   })
 }
 

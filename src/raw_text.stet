@@ -63,7 +63,7 @@ pub fn client_paths(
 }
 
 // Such uses of any file. They aren't followed, or else they split at the wrong separator.
-fn all_uses(flow: Flow, separator: Char) -> List<Reading> {
+pub fn all_uses(flow: Flow, separator: Char) -> List<Reading> {
   var uses = List<Reading>()
   for reader, shapes in flow.leaks {
     for shape in shapes {
@@ -76,6 +76,13 @@ fn all_uses(flow: Flow, separator: Char) -> List<Reading> {
   }
 
   uses
+}
+
+// As f.write(text), print(file=f) and csv.writer(f) do.
+pub fn takes_file(flow: Flow, use: Reading) -> Bool {
+  (flow.leaks.get(use.reader) else return false).any(
+    shape => shape is :file(origin, _) and origin == use.origin
+  )
 }
 
 fn owner(flow: Flow, client: Inputs, tables: [Reading]) -> Owner {

@@ -9,7 +9,7 @@ pub type Recipient =
   | program   // another program
 
 // These call the function that they're given at this position, or pass on a part of it.
-table function_position(name: Str) -> Size? {
+pub table function_position(name: Str) -> Size? {
   "partial" or "cache" or "getattr" or "register" or "callback" or "to_thread" => 0
   "submit" or "apply" or "apply_async" or "Thread" or "Process" => 0
   "map" or "map_async" or "imap" or "imap_unordered" or "starmap" or "starmap_async" => 0
@@ -149,6 +149,6 @@ pub fn called_name(flow: Flow, node: Node) -> Text {
   }
 }
 
-fn last_part(dotted_name: Str) -> Text {
+pub fn last_part(dotted_name: Str) -> Text {
   dotted_name.split('.').last() else panic("a split has at least one part")
 }

@@ -108,7 +108,7 @@ pub type Op =
   | store(Variable, StepId)
   | item(StepId)           // what a loop over the value gives
   | index(StepId, StepId)  // a value and a position in it
-  | open(StepId)           // the file at a path
+  | open(StepId, Call?)    // the file at a path, and any call that opens it
   | parse(StepId)          // the row that a line of a table holds
   | collect(StepId)        // a list or an iterator of the value
   | slice(Slicing)

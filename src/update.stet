@@ -8,6 +8,7 @@ import ./handovers
 import ./header { Header }
 import ./header_names
 import ./inputs
+import ./overwrites
 import ./patch { Edit }
 import ./plan
 import ./renames { Rename }
@@ -64,6 +65,7 @@ fn rewrite(scripts: [Script], before: Header, after: Header, hints: Hints) -> Ou
   unseen = blind_spots.find(flow, before, after, client)
     + header_names.find(flow, before, hints.renames, client)
     + handovers.find(flow, client)
+    + overwrites.find(flow, before.separator, client)
     + unused_positions.find(flow, before, relabeled, client)
   carry_out(flow, planned, unseen, client.descriptions)
 }

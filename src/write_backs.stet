@@ -9,8 +9,12 @@ import ./steps { StepId }
 
 // Returns the nodes that write there, and those whose values go into what's written.
 pub fn find(flow: Flow, client: Inputs, raw_uses: Set<Reading>) -> Set<Node> {
-  outlets =
-    Set.of(raw_uses.filter_map(use => if takes_file(flow, use) { use.reader } else { none }))
+  outlets = Set.of(raw_uses.filter_map(use => if raw_text.takes_file(flow, use) {
+    use.reader
+  } else {
+    none
+  }))
+
   writes = flow.nodes.filter(node => is_write(recipients.called_name(flow, node)))
   (by_path, replacements) = path_writes(flow, client)
   direct = writes.filter(node => recipients.made_through(flow, node).any(made => outlets.has(made)))
@@ -24,13 +28,6 @@ pub fn find(flow: Flow, client: Inputs, raw_uses: Set<Reading>) -> Set<Node> {
 
   reached = if is_roundabout { written + gone_into(flow, writes) } else { written }
   Set.of(reached.filter_map(shape => if shape is :other(made) | :row(made) { made } else { none }))
-}
-
-// As f.write(text), print(file=f) and csv.writer(f) do.
-fn takes_file(flow: Flow, use: Reading) -> Bool {
-  (flow.leaks.get(use.reader) else return false).any(
-    shape => shape is :file(origin, _) and origin == use.origin
-  )
 }
 
 fn is_write(name: Str) -> Bool {
@@ -67,7 +64,7 @@ fn readings(flow: Flow, reader: Node, path: StepId) -> List<Reading> {
 
 fn redirects_output(flow: Flow, node: Node, outlets: Set<Node>) -> Bool {
   match flow.step(node.step).op {
-    :open(_) => flow.quote(node.step).contains("inplace")  // as fileinput has
+    :open(_, _) => flow.quote(node.step).contains("inplace")  // as fileinput has
     :set_attribute(_, "stdout", _) => outlets.has(node)
     else => outlets.has(node) and recipients.called_name(flow, node) == "redirect_stdout"
   }

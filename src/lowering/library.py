@@ -120,22 +120,31 @@ class Library(Functions):
         return self.names.full_name(node) in ("sys.stdin", "sys.stdin.buffer")
 
     def standard_input(self, node):
-        return self.emit(Op.open(self.opaque(node)), node)
+        return self.emit(Op.open(self.opaque(node), None), node)
 
     def use(self, node, *parts):
         return self.opaque(node, *[self.value(part) for part in parts if part])
 
+    def call_on(self, node, subject):
+        """Returns a call, and the step of one of its arguments, if that's given. The others are used whole."""
+        call = self.call(node, self.value(node.func))
+        given = [*node.args, *(keyword.value for keyword in node.keywords if keyword.arg)]
+        steps = {part: argument.value for part, argument in zip(given, call.arguments)}
+        step = steps.pop(subject, None)
+        self.opaque(node, *steps.values())
+        return call, step
+
     @known("open", "io.open", "codecs.open", "gzip.open", "bz2.open", "lzma.open")
     def open_file(self, node, /, file, *rest, **options):
-        self.use(node, *rest, *options.values())
-        return self.emit(Op.open(self.value(file)), node)
+        call, path = self.call_on(node, file)
+        return self.emit(Op.open(path, call), node)
 
     @known("fileinput.input")
     def open_arguments(self, node, /, files=None, *rest, **options):
-        self.use(node, *rest, *options.values())
-        names = self.as_path(node, files) if files else self.opaque(node)
+        call, paths = self.call_on(node, files)
+        names = self.emit(Op.as_path(paths), node) if files else self.opaque(node)
         with self.nested(is_loop=True):
-            return self.emit(Op.open(self.emit(Op.item(names), node)), node)
+            return self.emit(Op.open(self.emit(Op.item(names), node), call), node)
 
     @known("io.StringIO", "io.TextIOWrapper", "codecs.iterdecode")
     def as_file(self, node, source, /, *rest, **options):

@@ -1,0 +1,166 @@
+// Finds the calls that write over the client's file by its path. What they put there may be rows
+// that were rewritten to have just the old columns.
+import ./concern { Concern }
+import ./flow { Flow, Node, Shape, unknowns_among }
+import ./handovers { Search }
+import ./inputs { Inputs, Reading }
+import ./invocations { Invocation }
+import ./paths
+import ./raw_text
+import ./recipients
+import ./steps { StepId }
+
+type Kind =
+  | replacing
+  | in_place  // It may be given a list of paths.
+  | emptying  // It opens the file, to write it anew.
+  | updating  // It opens the file, to read or write it.
+
+// `position` is that of the path, among the call's arguments.
+data Overwrite { node: Node, kind: Kind, call: Invocation, position: Size }
+
+const path_names: List<Text> = ["dst", "new", "target", "file", "files", "filename", "path"]
+
+pub fn find(flow: Flow, separator: Char, client: Inputs) -> List<(StepId, Concern)> {
+  found = flow.nodes.flat_map(node => invocations.at(flow, node).filter_map(call => {
+    (kind, position) = try kind_of(flow, call)
+    Overwrite { node, kind, call, position }
+  }))
+
+  if found.is_empty() { return [] }
+  search = Search.of(flow, client)
+  tables = tables_by_path(flow, client)
+  targets = found.map(
+    each => targets_of(flow, client, search, each).flat_map(shape => origins(flow, client, shape))
+  )
+  known = raw_text.client_paths(flow, client, tables, Set.of(targets.flatten()).keys())
+  used = files_among(flow, raw_text.all_uses(flow, separator))
+  reported = files_among(flow, raw_text.find(flow, separator, client).keys())
+  var concerns = List<(StepId, Concern)>()
+  for at, each in found {
+    is_clients = targets[at].any(origin => known.has(flow, Reading { reader: each.node, origin }))
+    if is_clients and not is_accounted_for(flow, each, used, reported) {
+      concerns.push((each.node.step, :raw_text))
+    }
+  }
+
+  concerns
+}
+
+fn kind_of(flow: Flow, call: Invocation) -> (Kind, Size)? {
+  match call.name {
+    // A string's replace has a third, as do the methods of a server's connection.
+    "replace" | "rename" | "copy" if call.positional.size <= 2 => (:replacing, 1)
+    "renames" | "move" | "copy2" | "copyfile" | "link" | "symlink" | "urlretrieve" =>
+      (:replacing, 1)
+    "write_text" | "write_bytes" | "symlink_to" | "hardlink_to" | "truncate" => (:replacing, 0)
+    "input" | "FileInput" if call.argument(1, ["inplace"]).any(flag => may_be_true(flow, flag)) =>
+      (:in_place, 0)
+    "open" | "FileIO" | "GzipFile" | "BZ2File" | "LZMAFile" => {
+      kinds =
+        unknowns_among(call.argument(1, ["mode", "flags"])).filter_map(mode => opening(flow, mode))
+      (if kinds.has(:emptying) { Kind.emptying } else { try kinds.first() }, 0)
+    }
+    else => none
+  }
+}
+
+fn may_be_true(flow: Flow, flag: Shape) -> Bool {
+  match flag {
+    :nothing => false
+    :number(step) | :other(Node { step, .. }) => flow.quote(step) is not "0" | "False"
+    else => true
+  }
+}
+
+// What a mode or os.open's flags let a script do to the text that's in a file.
+fn opening(flow: Flow, mode: Node) -> Kind? {
+  :text(letters) = flow.step(mode.step).op else {
+    flags = flow.quote(mode.step)
+    return if flags.contains("O_WRONLY") or flags.contains("O_RDWR") { :emptying } else { none }
+  }
+
+  if not paths.is_mode(letters) { return none }
+  if letters.has('w') { :emptying } else if letters.has('+') { :updating } else { none }
+}
+
+fn targets_of(flow: Flow, client: Inputs, search: Search, overwrite: Overwrite) -> List<Shape> {
+  given = overwrite.call.argument(overwrite.position, path_names)
+  unplaced = if given.is_empty() { overwrite.call.rest } else { [] }
+  if overwrite.kind is not :in_place {
+    lists = given.filter(shape => shape is :collection(_))
+    return given + search.within(lists + unplaced, is_command: false)
+  }
+
+  implied = if given.is_empty() { script_arguments(flow, client) } else { [] }
+  opened = flow.operand(overwrite.node, overwrite.node.step)
+  search.within(given + unplaced + opened, is_command: false) + implied
+}
+
+// sys.argv, if the client's path is taken from it. fileinput opens those if it's given no paths.
+fn script_arguments(flow: Flow, client: Inputs) -> List<Shape> {
+  client.chosen.keys()
+    .flat_map(table => paths.holders(flow, table.origin))
+    .filter(holder => flow.quote(holder.step) is "sys.argv" | "argv")
+    .map(holder => Shape.other(holder))
+}
+
+// The origins whose file a value may name.
+fn origins(flow: Flow, client: Inputs, path: Shape) -> List<Node> {
+  match path {
+    :file(origin, _) => [origin]
+
+    // A path that's read from another file has no origin until it's opened.
+    :line(list, _) => client.chosen.map(table => table.origin).filter(origin => {
+      paths.behind(flow, origin).any(name => name is :line(other, _) and other == list)
+    })
+    :other(made) if flow.step(made.step).op is :attribute(file, "name") => [made]
+      + flow.operand(made, file)
+        .filter_map(shape => if shape is :file(origin, _) { origin } else { none })
+    :other(made) => [made]
+    else => []
+  }
+}
+
+// Where unseen code loads the client's rows or lines, whatever it's given may be their path.
+fn tables_by_path(flow: Flow, client: Inputs) -> Map<Node, List<Reading>> {
+  var tables = handovers.tables_by_holder(flow, client)
+  for table in client.chosen {
+    loaded: List<Node> = match flow.step(table.origin.step).op {
+      :declared(_, given) => flow.unknowns(table.origin, given)
+      else => if flow.sources.has(table.origin.step) { [table.origin] } else { continue }
+    }
+
+    for part in loaded
+        .flat_map(value => recipients.made_through(flow, value))
+        .flat_map(made => flow.ingredients(made)) {
+      :other(path) | :file(path, _) | :line(path, _) = part else continue
+      tables.get_or_insert(path, []).push(table)
+    }
+  }
+
+  tables
+}
+
+// The origins of the open files that the scripts use in a way that isn't followed.
+fn files_among(flow: Flow, uses: [Reading]) -> Set<Node> {
+  Set.of(uses.filter(use => raw_text.takes_file(flow, use)).map(use => use.origin))
+}
+
+// What goes through an open file is reported where it's written, so its opening needs no report of
+// its own. Nor does a file that could be updated, but is only read as a table.
+fn is_accounted_for(
+  flow: Flow,
+  overwrite: Overwrite,
+  used: Set<Node>,
+  reported: Set<Node>,
+) -> Bool {
+  flow.operand(overwrite.node, overwrite.node.step).any(shape => {
+    :file(origin, _) = shape else return false
+    match overwrite.kind {
+      :replacing | :in_place => false
+      :emptying => reported.has(origin)
+      :updating => reported.has(origin) or not used.has(origin)
+    }
+  })
+}
