@@ -1033,3 +1033,62 @@ test "a write of the client's whole text is reported, and a copy elsewhere isn't
     expect run_command("{wider} tidy.py") == CommandResult { exit_code: 1, stdout }
   })
 }
+
+test "a trimmed line that may lose its last tab is reported" with scenarios {
+  with_tool(() => {
+    write_file(
+      "vat.py",
+      """
+        for line in open("acme.tsv"):
+            row = line.strip().split("\\t")
+            print(row[-1], row[1])
+
+        """,
+    )
+
+    stdout = """
+      Taken as the client's file:
+        "acme.tsv"
+
+      Rewritten:
+        vat.py:3: row[-1] -> row[-2] ("vat")
+
+      Needs attention:
+        vat.py:2: line.strip().split("\\t"): trimming the line loses "note" when it's empty
+
+      1 rewritten, 1 to look at
+
+      """
+
+    expect run_command("--old 'date\tname\tnet\tvat' --new 'date\tname\tnet\tvat\tnote' vat.py")
+      == CommandResult { exit_code: 1, stdout }
+  })
+}
+
+test "one whose ends have the columns that they had isn't" with scenarios {
+  with_tool(() => {
+    write_file(
+      "vat.py",
+      """
+        for line in open("acme.tsv"):
+            row = line.strip().split("\\t")
+            print(row[-1], row[1])
+
+        """,
+    )
+
+    stdout = """
+      Taken as the client's file:
+        "acme.tsv"
+
+      Rewritten:
+        vat.py:3: row[1] -> row[2] ("name")
+
+      1 rewritten, 0 to look at
+
+      """
+
+    expect run_command("--old 'date\tname\tnet\tvat' --new 'date\tnote\tname\tnet\tvat' vat.py")
+      == CommandResult { stdout }
+  })
+}
