@@ -14,6 +14,8 @@ class Program:
     may_edit_and_report: bool = False  # whether the right column may still need a person
     new: str = GROWN
     arguments: tuple[str, ...] = ()
+    separator: str = ","
+    empty: str = ""  # the columns whose cells are empty
 
     def __str__(self):
         return "\n".join([self.main, *(f"# {name}\n{text}" for name, text in self.modules.items())])
@@ -337,3 +339,34 @@ def overwrites():
                 f"{way.replace('X', target)}\nprint('acme', first()[3])"
             )
             yield Program(main, is_followed=way in harmless or target != "P", may_edit_and_report=True)
+
+
+@family
+def trimmings():
+    """A line of tabs is trimmed at some of its ends, and the column that's now at one of them is empty."""
+    ways = [
+        ("[l.strip() for l in f]", "<>"),
+        ("[l.rstrip().lower() for l in f]", ">"),
+        ("[l.lstrip().rstrip('\\n') for l in f]", "<"),
+        ("[l.rstrip('\\n').lstrip().rstrip() for l in f]", "<>"),
+        ("map(str.strip, f)", "<>"),
+        ("[(lambda text: text.rstrip())(l) for l in f]", ">"),
+        ("f.read().strip().split('\\n')", "<>"),
+        ("io.StringIO(f.read().rstrip()).read().splitlines()", ">"),
+        ("[l.strip(' \\n') for l in f if l.strip()]", ""),
+    ]
+    splits = ["(line.split('\\t') for line in LINES)", "csv.reader(LINES, delimiter='\\t')"]
+    layouts = [("abcdex", "x", ">"), ("xabcde", "x", "<"), ("abced", "d", ">"), ("bacde", "b", "<"), ("abxcde", "x", "")]
+    for (lines, trimmed), split, (new, empty, end) in itertools.product(ways, splits, layouts):
+        main = f"f = open('acme.csv')\nfor row in {split.replace('LINES', lines)}: print('acme', row[2], row[-3])"
+        is_followed = not end or end not in trimmed
+        yield Program(main, is_followed, may_edit_and_report=True, new=new, separator="\t", empty=empty)
+
+    # Here the lines aren't followed, and --row names what they're split into.
+    trims = [(".strip()", "\t"), (".rstrip(',\\n').lower()", ","), (".rstrip('\\n').removesuffix(';')", ";")]
+    for (trim, separator), (new, empty, end) in itertools.product(trims, layouts):
+        main = f"for line in io.FileIO('acme.csv'):\n row = line.decode(){trim}.split({separator!r})\n"
+        main += " print('acme', row[2], row[-3])"
+        is_followed = not end or (end == "<" and trim != ".strip()")
+        options = dict(new=new, arguments=("--row", "row"), separator=separator, empty=empty)
+        yield Program(main, is_followed, may_edit_and_report=True, **options)

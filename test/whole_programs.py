@@ -19,9 +19,10 @@ from running import RATES, table
 HEAD = "import csv, io, sys\nfrom pathlib import Path\n"
 
 
-def printed(folder, script, header):
+def printed(folder, script, header, program):
     """Returns the lines about each file."""
-    (folder / "acme.csv").write_text(table(header))
+    rows = [["" if name in program.empty else name + n for name in header] for n in "12"]
+    (folder / "acme.csv").write_text("".join(program.separator.join(row) + "\n" for row in rows))
     (folder / "birch.csv").write_text(table(RATES))
     result = subprocess.run([sys.executable, "-BS", script], cwd=folder, capture_output=True, text=True)
     assert result.returncode == 0 and result.stdout, f"{script} fails: {result.stderr}"
@@ -30,7 +31,7 @@ def printed(folder, script, header):
 
 
 def renumber(folder, program, *arguments):
-    headers = ["--old", ",".join(OLD), "--new", ",".join(program.new)]
+    headers = ["--old", program.separator.join(OLD), "--new", program.separator.join(program.new)]
     command = [os.environ["PROGRAM"], *headers, "--out", "saved", *program.arguments, *arguments]
     return subprocess.run(command, cwd=folder, capture_output=True, text=True)
 
@@ -44,7 +45,7 @@ def write(folder, scripts):
 def judge(folder, program):
     scripts = {"main.py": HEAD + program.main, **program.modules}
     write(folder, scripts)
-    acme, birch = printed(folder, "main.py", OLD)
+    acme, birch = printed(folder, "main.py", OLD, program)
     result = renumber(folder, program, *scripts)
     if "several tables" in result.stderr:
         tables = [line.strip() for line in result.stderr.splitlines()[1:]]
@@ -55,7 +56,7 @@ def judge(folder, program):
 
     edited = {name: (folder / "saved" / os.path.basename(name)).read_text() for name in scripts}
     write(folder / "new", edited)
-    acme_now, birch_now = printed(folder, "new/main.py", program.new)
+    acme_now, birch_now = printed(folder, "new/main.py", program.new, program)
     assert birch_now == birch, f"{birch} became {birch_now}"
     if result.returncode == 0 or (edited != scripts and not program.may_edit_and_report):
         assert acme_now == acme, f"{acme} became {acme_now}, with exit code {result.returncode}"
