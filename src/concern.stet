@@ -10,6 +10,7 @@ pub type Concern =
   | new_length(Size, Size)
   | new_separator(Char, Char)
   | new_ending(Text, Text)  // The old last column, and the new one.
+  | trimmed_away(Text)      // The column that's now at that end of the line.
   | raw_text
   | lost_at(Text)
   | names_removed
@@ -34,6 +35,7 @@ pub fn Concern.message(self) -> Text {
       "the file's separator was {named(before)}, and is now {named(after)}"
     :new_ending(before, after) =>
       "the line's ending was on \"{before}\", and is now on \"{after}\". Strip it before the split"
+    :trimmed_away(name) => "trimming the line loses \"{name}\" when it's empty"
     :names_removed => "names a column that the new file doesn't have"
     :renamed_fields(columns) =>
       "takes its fields' names from the header, which no longer has {listed(columns)}"

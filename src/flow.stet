@@ -27,10 +27,21 @@ pub type Shape =
   | object(ScopeId, Node?)  // with the call that made it, or none for any of the class's objects
 
 // How much of a file some text holds, or each of a list's lines does.
-pub type Extent =
+pub data Extent {
+  piece: Piece = :ended,
+  stripped: Ends = Ends {},  // where its white space has been taken off, including any tabs
+}
+
+pub type Piece =
   | bare  // a line without its ending
   | ended
   | whole_file
+
+pub data Ends { first: Bool = false, last: Bool = false }
+
+pub fn Ends.with_those_of(self, other: Ends) -> Ends {
+  Ends { first: @first or other.first, last: @last or other.last }
+}
 
 // Somewhere that shapes gather.
 type Cell =
@@ -332,7 +343,10 @@ fn Flow.run(edit self, node: Node) -> List<Shape> {
     :length(measured) =>
       @use_whole(node, @value(node, measured).filter(shape => shape is :line(_, _)))
     :as_file(source) => @value(node, source).flat_map(shape => match shape {
-      :file(origin, _) | :line(origin, _) | :other(origin) => [:file(origin, :ended)]
+      :file(origin, extent) | :line(origin, extent) => [
+        :file(origin, Extent { ..extent, piece: :ended }),
+      ]
+      :other(origin) => [:file(origin, Extent {})]
       else => @use_whole(node, [shape])
     })
     :as_path(name) => @use_whole(node, @value(node, name))

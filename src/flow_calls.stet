@@ -34,7 +34,13 @@ fn Flow.method(edit self, node: Node, receiver: Shape, name: Str, call: Call) ->
     // These are pathlib's.
     :other(_) if name is "open" | "read_text" | "read_bytes" => {
       _ = @hand_over(node, receiver, call)
-      [if name == "open" { :file(node, :ended) } else { :line(node, :whole_file) }]
+      [
+        if name == "open" {
+          :file(node, Extent {})
+        } else {
+          :line(node, Extent { piece: :whole_file })
+        },
+      ]
     }
     else => @call_unknown(node, receiver, call)
   }

@@ -6,9 +6,9 @@ pub type Source = file | line | text
 
 fn Source.shape(self, made: Node) -> Shape {
   match self {
-    :file => :file(made, :ended)
-    :line => :line(made, :ended)
-    :text => :line(made, :whole_file)
+    :file => :file(made, Extent {})
+    :line => :line(made, Extent {})
+    :text => :line(made, Extent { piece: :whole_file })
   }
 }
 

@@ -6,10 +6,10 @@ const separators = ascii_set(",;\t|")
 fn Flow.open(edit self, node: Node, path: Shape) -> Shape? {
   match path {
     :nothing => none
-    :other(made) => :file(made, :ended)
+    :other(made) => :file(made, Extent {})
     else => {
       _ = @use_whole(node, [path])
-      :file(node, :ended)
+      :file(node, Extent {})
     }
   }
 }
@@ -24,7 +24,7 @@ fn Flow.file_method(
 ) -> List<Shape> {
   _ = @use_whole(node, @arguments(node, call))
   match name {
-    "read" => [:line(origin, :whole_file)]
+    "read" => [:line(origin, Extent { ..extent, piece: :whole_file })]
     "readline" | "pop" => [:line(origin, extent)]
     "readlines" => [:file(origin, extent)]
     "close" | "seek" | "tell" => [:other(node)]
@@ -45,17 +45,18 @@ fn Flow.line_method(
   // What the call does depends on its arguments, so it waits for them.
   if call.arguments.any(argument => @operand(node, argument.value).is_empty()) { return [] }
   if @only_tidies(node, name, call) {
-    is_bared = extent is :ended and @strips_ending(node, name, call)
-    return [:line(origin, if is_bared { :bare } else { extent })]
+    is_bared = extent.piece is :ended and @strips_ending(node, name, call)
+    stripped = extent.stripped.with_those_of(@ends_losing(node, '\t'))
+    return [:line(origin, Extent { piece: if is_bared { :bare } else { extent.piece }, stripped })]
   }
 
   if @splits_lines(node, name, call) {
     keeps_endings = name == "splitlines" and not call.arguments.is_empty()
-    return [:file(origin, if keeps_endings { :ended } else { :bare })]
+    return [:file(origin, Extent { ..extent, piece: if keeps_endings { :ended } else { :bare } })]
   }
 
   match name {
-    "split" if extent is not :whole_file and @separator(node) is not none => [:row(node)]
+    "split" if extent.piece is not :whole_file and @separator(node) is not none => [:row(node)]
     "isspace" => [:other(node)]
     else => @use_whole(node, [:line(origin, extent)])
   }
@@ -72,6 +73,22 @@ fn Flow.strips_ending(self, node: Node, name: Str, call: Call) -> Bool {
   name is "strip" | "rstrip" | "replace" | "removesuffix"
     and @texts(node, call) is some(texts)
     and (texts.is_empty() or texts[0].contains("\n"))
+}
+
+// The ends of a text that a node may take this separator off, if it's a call such as line.strip().
+pub fn Flow.ends_losing(self, node: Node, separator: Char) -> Ends {
+  :method(name, call) = @step(node.step).op else return Ends {}
+  texts = @texts(node, call) else return Ends {}
+  is_taken = if texts.first() is some(text) {
+    text.contains("{separator}")
+  } else {
+    separator == '\t'
+  }
+
+  Ends {
+    first: is_taken and name is "strip" | "lstrip" | "removeprefix",
+    last: is_taken and name is "strip" | "rstrip" | "removesuffix",
+  }
 }
 
 fn Flow.splits_lines(self, node: Node, name: Str, call: Call) -> Bool {

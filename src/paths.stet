@@ -1,5 +1,5 @@
 // Works out what the scripts show about a file's path, from the node that makes it.
-import ./flow { Field, Flow, Node, Shape, unknowns_among }
+import ./flow { Extent, Field, Flow, Node, Shape, unknowns_among }
 import ./nesting
 import ./steps { Call, StepId }
 
@@ -80,8 +80,16 @@ fn names_inside(flow: Flow, shape: Shape) -> List<Shape> {
   step = wrapped(flow, made) else return given_to(flow, made)
 
   // After self.path = Path(self.path), the field's first value is only known to its object's maker.
-  flow.operand(made, step).filter(each => each is :other(_) | :line(_, _))
-    + given_to(flow, made.beside(step))
+  flow.operand(made, step).filter_map(each => as_name(each)) + given_to(flow, made.beside(step))
+}
+
+// A line names the same file however it's been trimmed.
+fn as_name(shape: Shape) -> Shape? {
+  match shape {
+    :other(_) => shape
+    :line(origin, extent) => :line(origin, Extent { piece: extent.piece })
+    else => none
+  }
 }
 
 fn given_to(flow: Flow, attribute: Node) -> List<Shape> {

@@ -35,7 +35,9 @@ fn Planner.is_ended_row(self, shape: Shape) -> Bool {
   shape is :row(reader)
     and @flow.step(reader.step).op is :method("split", call)
     and @flow.operand(reader, call.callee).any(text => {
-      text is :line(origin, :ended) and @client.chosen.has(Reading { reader, origin })
+      text is :line(origin, extent)
+        and extent.piece is :ended
+        and @client.chosen.has(Reading { reader, origin })
     })
 }
 

@@ -13,6 +13,7 @@ import ./patch { Edit }
 import ./plan
 import ./renames { Rename }
 import ./steps { Python, Script, StepId }
+import ./trimmed_lines
 import ./unused_positions
 
 // What the user says about where the client's rows come from, whether to rewrite whole ones, and
@@ -66,6 +67,7 @@ fn rewrite(scripts: [Script], before: Header, after: Header, hints: Hints) -> Ou
     + header_names.find(flow, before, hints.renames, client)
     + handovers.find(flow, client)
     + overwrites.find(flow, before.separator, client)
+    + trimmed_lines.find(flow, before, relabeled, client)
     + unused_positions.find(flow, before, relabeled, client)
   carry_out(flow, planned, unseen, client.descriptions)
 }
