@@ -1092,3 +1092,27 @@ test "one whose ends have the columns that they had isn't" with scenarios {
       == CommandResult { stdout }
   })
 }
+
+test "a run that finds no table says so" with scenarios {
+  with_tool(() => {
+    write_file(
+      "net.py",
+      """
+        import re
+        for line in open("acme.csv"):
+            print(re.match(r"[^,]*,[^,]*,([^,]*)", line).group(1))
+
+        """,
+    )
+
+    stdout = """
+      Needs attention:
+        net.py:1: no rows were found in this script. If a variable holds them, name it with --row
+
+      0 rewritten, 1 to look at
+
+      """
+
+    expect run_command("{wider} net.py") == CommandResult { exit_code: 1, stdout }
+  })
+}
