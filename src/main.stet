@@ -42,6 +42,8 @@ fn read_header(option: Str, line: Str) -> Header {
 }
 
 fn read_scripts(files: [cli.File]) -> List<Script> {
+  claim if succeeds { result.size == files.size }
+
   var scripts = List<Script>()
   for file in files {
     source = io.read(file.path()) catch e { fail Failure.bad_input("{e}") }
@@ -125,6 +127,12 @@ fn run(options: Options) -> Bool {
       and io.printed() == report.text(made).bytes
       and result == (made.concerns.size > 0)
       and (options.out is none or (last save(_, saved, _) returned _ and saved == made.scripts))
+  }
+
+  // Where the headers differ, all is only well if a table was taken as the client's.
+  claim if succeeds and not result {
+    last update.run(_, from, to, _) returned made
+      and (from == to or not made.client_files.is_empty())
   }
 
   // The renames that are followed are the user's, and were checked against these headers.

@@ -41,8 +41,17 @@ pub fn run(scripts: [Script], before: Header, after: Header, hints: Hints) -> Ou
   claim if before == after { succeeds and result.scripts == scripts }
   claim if before != after and succeeds { last rewrite returned outcome and result == outcome }
 
+  // If nothing is reported of a change, a table was taken as the client's.
+  claim if before != after and succeeds and not scripts.is_empty() {
+    is_checked_or_reported(result)
+  }
+
   if before == after { return Outcome { scripts } }
   rewrite(scripts, before, after, hints)
+}
+
+spec fn is_checked_or_reported(outcome: Outcome) -> Bool {
+  not outcome.client_files.is_empty() or not outcome.concerns.is_empty()
 }
 
 fn rewrite(scripts: [Script], before: Header, after: Header, hints: Hints) -> Outcome {
@@ -56,6 +65,8 @@ fn rewrite(scripts: [Script], before: Header, after: Header, hints: Hints) -> Ou
       and identical(given, planned)
       and result == outcome
   }
+
+  claim if succeeds and not scripts.is_empty() { is_checked_or_reported(result) }
 
   flow = Flow.of(scripts, hints.row_names, hints.whole_rows)
   client = inputs.choose(flow, before.separator, hints.inputs)
@@ -90,6 +101,8 @@ fn carry_out(
   claim every (step, reason) in planned.concerns + unseen {
     lists(result.concerns, concern_remark(flow, step, reason))
   }
+
+  claim if not flow.scripts.is_empty() { is_checked_or_reported(result) }
 
   var concerns =
     (planned.concerns + unseen).map(((step, reason)) => concern_remark(flow, step, reason))
