@@ -20,6 +20,7 @@ README.md has the limits that the owner has accepted.
 12. A rewritten length check gives a full row of the new file the answer that it gave a full row of the old one.
 13. No column is taken as renamed unless I've said so.
 14. If an edited script may write over the client's file, by the path that it's read by, I'm told.
+15. When the headers differ, exit code 0 means that a table was taken as the client's.
 
 ## Other rules
 - One reading place is one layout, even if it serves several clients.

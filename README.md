@@ -109,6 +109,8 @@ These are left, and reported as they are without the option:
 ## Which file is the client's
 A lone table is taken as the client's, and named at the top of the report. **Check that name.** If the client's rows come from something that isn't followed, such as a spreadsheet library, the lone table may be a lookup table, and its positions would be rewritten by mistake. If so, discard the edited scripts and run it again with `--row NAME --input "the name NAME"`, where NAME is the variable that holds the client's rows.
 
+If no table is found and nothing else is reported, every script is reported as having no rows, since nothing was checked.
+
 If the scripts read several tables, `renumber` lists them and stops, until `--input` says which are the client's. The others' rows are left alone.
 
 Where a path comes from a loop and isn't one of some fixed names (a folder's entries, a run of arguments, a name built in the loop), each place that reads it as a table is a table of its own. A shared reading helper counts once for each place that calls it. If there are two or more, each is listed with its place:
@@ -170,6 +172,7 @@ Input and output:
 - A header is only accepted if it has at most one kind of separator outside its quotes.
 - If the tables that were found would have different lines in the list, the program stops unless you give `--input`. Then only those that it matches, or that `--row` names, are chosen. Rows only get the new layout if the place that reads them reads a chosen table and no other that was found.
 - Every use that's found to need attention is in the printed report and gives exit code 1, unless the output can't be written.
+- If the headers differ, a run only has nothing to report if a table was taken as the client's. It may be the wrong one, so check its name.
 - Without `--out`, no script is saved. With it, each path is first checked not to be one of the scripts that you gave. A link that's made between that check and the save isn't covered.
 
 **Checked on every run:** a moved slice gives the same column names in the same order, a whole row's slices give its old column names in their old order, each plain target of a rearranged unpacking gets the column that it had, a script's edits don't overlap, and an edited script still compiles. If one fails, the program stops before it saves anything.

@@ -78,3 +78,10 @@ test "a script in which no rows are found is reported" {
   expect shown(outcome(grown, [("a.py", "for r in sheet: r[1]".bytes), ("b.py", "X = 1".bytes)]))
     == "for r in sheet: r[1]\nX = 1\n! no rows were found in this script. If a variable holds them, name it with --row"
 }
+
+test "if no table is found and nothing else is reported, every script is" {
+  code = each("", "rates = dict(l.split('\\t') for l in open('rates'))\nfor r in load(): r[2]")
+  concerns = outcome(grown, [("a.py", code.bytes), ("b.py", "X = 1".bytes)]).concerns
+  expect concerns.map(concern => concern.script) == [0, 1]
+  expect concerns.all(concern => concern.text.starts_with("no rows were found"))
+}

@@ -111,9 +111,11 @@ fn carry_out(
     concerns.push(Remark { script, line: problem.line, offset: 0, text })
   }
 
-  for script in blind_spots.scripts_without_rows(flow) {
-    text = "no rows were found in this script. If a variable holds them, name it with --row"
-    concerns.push(Remark { script, line: 1, offset: 0, text })
+  concerns += blind_spots.scripts_without_rows(flow).map(script => no_rows_remark(script))
+
+  // With no table, nothing was checked, which mustn't look as if all were well.
+  if client_files.is_empty() and concerns.is_empty() {
+    concerns = List.filled_by(flow.scripts.size, script => no_rows_remark(script))
   }
 
   Outcome {
@@ -198,6 +200,11 @@ fn concern_remark(flow: Flow, step: StepId, reason: Concern) -> Remark {
   claim result.text.ends_with(reason.message())
 
   remark(flow, step, "{flow.quote(step)}: {reason.message()}")
+}
+
+fn no_rows_remark(script: Size) -> Remark {
+  text = "no rows were found in this script. If a variable holds them, name it with --row"
+  Remark { script, line: 1, offset: 0, text }
 }
 
 fn remark(flow: Flow, id: StepId, take text: Text) -> Remark {
