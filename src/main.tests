@@ -1116,3 +1116,32 @@ test "a run that finds no table says so" with scenarios {
     expect run_command("{wider} net.py") == CommandResult { exit_code: 1, stdout }
   })
 }
+
+test "a reader that splits at another separator than the file's is reported" with scenarios {
+  with_tool(() => {
+    write_file(
+      "net.py",
+      """
+        import csv
+        for row in csv.reader(open("acme.csv")):
+            print(row[0].split(";")[2])
+
+        """,
+    )
+
+    stdout = """
+      Taken as the client's file:
+        "acme.csv"
+
+      Needs attention:
+        net.py:2: csv.reader(open("acme.csv")): splits at ",", but the file's separator is ";"
+        net.py:3: row[0]: it isn't known which column is where in this row, after net.py:2
+
+      0 rewritten, 2 to look at
+
+      """
+
+    expect run_command("--old 'date;name;net;vat' --new 'date;name;vat' net.py")
+      == CommandResult { exit_code: 1, stdout }
+  })
+}
