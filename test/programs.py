@@ -1,6 +1,7 @@
 """Lists the programs for whole_programs.py. Each family tries every combination of its parts."""
 import dataclasses
 import itertools
+import re
 
 OLD, GROWN = "abcde", "axbcdey"
 FAMILIES = {}
@@ -370,3 +371,36 @@ def trimmings():
         is_followed = not end or (end == "<" and trim != ".strip()")
         options = dict(new=new, arguments=("--row", "row"), separator=separator, empty=empty)
         yield Program(main, is_followed, may_edit_and_report=True, **options)
+
+
+@family
+def separators():
+    """A reader is given its separator in some way. If that's not the file's, the script splits the line itself."""
+    fixed = [("csv.reader(f)", ","), ("csv.reader(f, 'unix')", ","), ("csv.reader(f, csv.excel, strict=True)", ",")]
+    fixed += [("csv.reader(f, dialect='excel-tab')", "\t"), ("csv.reader(f, csv.excel_tab)", "\t")]
+    written = [
+        "csv.reader(f, delimiter=S)",
+        "csv.reader(f, 'excel-tab', delimiter=S)",
+        "SEP = S\ncsv.reader(f, delimiter=SEP)",
+        "AT = {'sep': S}\ncsv.reader(f, delimiter=AT['sep'])",
+        "def read(sep=S): return csv.reader(f, delimiter=sep)\nread()",
+        "csv.register_dialect('own', delimiter=S)\ncsv.reader(f, 'own')",
+        "class Own(csv.excel): delimiter = S\ncsv.reader(f, Own)",
+        "class A(csv.excel): delimiter = S\nclass B(A): pass\ncsv.register_dialect('unix', B)\ncsv.reader(f, 'unix')",
+    ]
+    worked_out = [
+        "csv.reader(f, delimiter=chr(ord(S)))",
+        "csv.reader(f, delimiter=S if f else '|')",
+        "csv.reader(f, **{'delimiter': S})",
+        "csv.reader(f, csv.Sniffer().sniff('a b\\nc d'.replace(' ', S), S))",
+        "AT = {'sep': '|'}; AT.update(sep=S)\ncsv.reader(f, delimiter=AT['sep'])",
+        "own = csv.excel; own.delimiter = S\ncsv.reader(f, own)",
+    ]
+    for separator in ",;\t":
+        ways = fixed + [(way, given) for way in written for given in ",;\t"]
+        ways += [(way, separator) for way in worked_out]
+        for way, given in ways:
+            setup, _, reader = re.sub(r"\bS\b", lambda _: repr(given), way).rpartition("\n")
+            cells = "row" if given == separator else f"row[0].split({separator!r})"
+            main = f"f = open('acme.csv')\n{setup}\nfor row in {reader}: print('acme', {cells}[3])"
+            yield Program(main, is_followed=given == separator, separator=separator)
