@@ -43,6 +43,8 @@ README.md has the limits that the owner has accepted.
 - A row that's appended to anywhere is only rewritten where it's counted from the start. One that's shifted in place anywhere isn't rewritten at all.
 - What's put in an object's attribute counts as given to unseen code if a setter may run, or if its class has a base that isn't in the scripts (other than `object`, `ABC`, `Generic` and `Protocol`).
 - If a table's lines are put together by the script, or pass through code that isn't followed before they're parsed, its rows are reported and not rewritten.
+- If a reader of the client's file splits at a separator that's neither header's, it's reported, and its rows' uses are left and reported. A dialect that's Python's or is written out in the scripts counts. If the new header has one column, only the old one's separator fits, and if both have one, any does.
+- A separator counts as worked out at run time if it may be one of several, or is taken from a dict, object or module that goes to unseen code.
 - If a line may still have its ending when it's split, and another column is now the last, a use of either column is rewritten and also reported. So is a join or a copy of that row. A cell that goes straight to `strip()`, `rstrip()`, `int`, `float` or `Decimal` isn't reported.
 - If trimming may take the new file's separator off an end of a line, as `strip()` does a tab, and another column is now at that end, the row's uses are rewritten and the split is reported, once for each such end. Trimming the file's whole text counts, and so does trimming the header's line. A renamed column isn't another one.
 - An f-string that has another of several lines inside it isn't rewritten, and the rows that it names are reported.

@@ -131,7 +131,7 @@ A call is also reported if it gives the client's path, alone or in a list, tuple
 ## What it follows
 Rows start at `csv.reader`, or where a file's line is split. Whatever `csv.reader` is given, such as `args.file` or a download, counts as a file. They're followed through slices, `+`, copies, unpacking, lists, tuples, dicts, functions, generators, classes, imports and the usual builtins, such as `sorted` and `itemgetter`. So are positions, so `NET = 3` is rewritten where it's defined.
 
-It reports removed columns, positions that are worked out at run time, uses of a whole row or its length, rows whose columns are shifted in place, lines that are altered before they're parsed, a column that gains or loses the line's ending, a line of tabs that's trimmed where another column is now first or last, and rows that go to code that it can't see. In a function that nothing calls, it reports each index, slice or unpacking of an argument or of its items.
+It reports removed columns, positions that are worked out at run time, uses of a whole row or its length, rows whose columns are shifted in place, lines that are altered before they're parsed, a reader whose separator is neither header's, a column that gains or loses the line's ending, a line of tabs that's trimmed where another column is now first or last, and rows that go to code that it can't see. In a function that nothing calls, it reports each index, slice or unpacking of an argument or of its items.
 
 Where a named number is a position in the client's rows, its neighbors are checked: the other whole numbers in the same dict, or that have names in the same class, function or top level of a script. One is reported if it's no table's position, nothing reads it by its name or key, and it no longer reaches the column that it did. It's left as written.
 
@@ -145,6 +145,7 @@ Each of these can give a wrong result with nothing reported.
 - **One reading place is one layout.** Every file that passes through it is taken to have the same columns. In a loop over clients, `row[NET[client]]` has every client's number rewritten. So does a second script that reads another client's file as `sys.argv[1]`, so leave such a script out of the run.
 - **A lone table is the client's,** even if it's only a lookup table. Check the name at the top of the report.
 - **A path that's spelled another way isn't recognized,** such as `"./acme.csv"` or `os.path.abspath(path)` for `"acme.csv"`. Its raw uses, the library calls that it goes to and the calls that replace it aren't reported, and with `--whole-rows`, rows that are written to it get the old layout. Nor is a program that gets the path indirectly, as from a file or from `os.environ`.
+- **A separator that's worked out at run time is taken to be right,** as when it comes from `csv.Sniffer`, a setting or `**options`. Only one that's written out, or is the reader's default, is checked against the headers.
 - **Every line has the header's columns.** Uses of title and total lines, as in `if row[0] == "TOTAL": row[1]`, are rewritten like any row's. **Check them by hand.**
 - **A renamed column's cell in the header row has the new name.** A script that writes the header out writes that name. One that needs the old name in a way that isn't listed under Renamed columns, as `Entry(**dict(zip(header, row)))` does, or a search of the lowercased header, isn't reported. **Check uses of the header by hand.**
 - **Unseen code doesn't rearrange a row.** A call that gives it a row is reported, but the row's other uses are rewritten as if its columns had stayed in place.
@@ -184,7 +185,7 @@ Input and output:
 - Which columns a row holds at each use, including a starred target's later uses, and which row a cell came from when two are joined.
 - Which of an unpacking's targets are used, which numbers also mean something else, which positions a Python slice covers, and that `+` joins a row's slices.
 - Telling tables apart. Two files that would have the same line in the list are taken for one.
-- Finding everything else that needs attention: uses that aren't followed, positions that are worked out at run time, stale unused positions, line endings, trimmed lines, the client's path where it's written out again, goes to other code or is written over, and a renamed column's old name.
+- Finding everything else that needs attention: uses that aren't followed, positions that are worked out at run time, stale unused positions, line endings, trimmed lines, a reader's separator, the client's path where it's written out again, goes to other code or is written over, and a renamed column's old name.
 - That a slice or an unpacking isn't reported needlessly, that the report lists every edit, and its wording.
 - For `--whole-rows`: which uses only read a row, which comparisons are length checks, that each is either rewritten or reported, what's numbered or written back, and that no other use sees a row differently.
 

@@ -9,8 +9,9 @@ pub type Concern =
   | whole_row(Difference)
   | new_length(Size, Size)
   | new_separator(Char, Char)
-  | new_ending(Text, Text)  // The old last column, and the new one.
-  | trimmed_away(Text)      // The column that's now at that end of the line.
+  | wrong_separator(Char, Char)  // The reader's, and the file's.
+  | new_ending(Text, Text)       // The old last column, and the new one.
+  | trimmed_away(Text)           // The column that's now at that end of the line.
   | raw_text
   | lost_at(Text)
   | names_removed
@@ -33,6 +34,8 @@ pub fn Concern.message(self) -> Text {
     :new_length(before, after) => "was {before}, and is now {after}"
     :new_separator(before, after) =>
       "the file's separator was {named(before)}, and is now {named(after)}"
+    :wrong_separator(given, actual) =>
+      "splits at {named(given)}, but the file's separator is {named(actual)}"
     :new_ending(before, after) =>
       "the line's ending was on \"{before}\", and is now on \"{after}\". Strip it before the split"
     :trimmed_away(name) => "trimming the line loses \"{name}\" when it's empty"

@@ -368,7 +368,7 @@ fn Flow.run(edit self, node: Node) -> List<Shape> {
     :read_table(lines) =>
       @use_whole(node, @value(node, lines).filter(shape => shape is not :line(_, _)))
     :open(path, _) => @value(node, path).filter_map(shape => @open(node, shape))
-    :parse(lines) => {
+    :parse(lines, _) => {
       _ = @use_whole(node, @value(node, lines).filter(shape => shape is not :line(_, _)))
       [:row(node)]
     }
@@ -451,6 +451,9 @@ fn Flow.can_change(self, holder: Shape) -> Bool {
 fn exposure(holder: Shape) -> Cell {
   :exposed(if holder is :object(class, _) { :object(class, none) } else { holder })
 }
+
+// Whether code that isn't followed may have changed what a value holds.
+pub fn Flow.is_exposed(self, holder: Shape) -> Bool { not @held_in(exposure(holder)).is_empty() }
 
 // What's found in a holder, given that unseen code may have put other positions in place of its
 // own.

@@ -33,8 +33,8 @@ fn Flow.parsed_unknowns(self) -> List<(Node, Source)> {
   for node in @nodes {
     op = @step(node.step).op
     if op is :as_file(text) { files += @unknowns(node, text) }
-    if op is :parse(text) { lines += @unknowns(node, text) }
-    if op is :parse(text) | :method("split", Call { callee: text, .. }) {
+    if op is :parse(text, _) { lines += @unknowns(node, text) }
+    if op is :parse(text, _) | :method("split", Call { callee: text, .. }) {
       for shape in @operand(node, text) {
         if shape is :line(origin, _) { parsed.add(origin) }
       }

@@ -27,7 +27,7 @@ pub type Problem = several(List<Text>) | no_match(Text, List<Text>)
 // Where the lines that a node parses may come from.
 pub fn origins(flow: Flow, node: Node) -> List<Node> {
   match flow.step(node.step).op {
-    :parse(lines) | :read_table(lines) => flow.operand(node, lines)
+    :parse(lines, _) | :read_table(lines) => flow.operand(node, lines)
       .filter_map(shape => match shape {
         :nothing => none
         :line(origin, _) | :other(origin) => origin
@@ -44,7 +44,7 @@ pub fn origins(flow: Flow, node: Node) -> List<Node> {
   }
 }
 
-// csv.reader is trusted to be told the file's separator.
+// csv.reader reads a table whatever its separator, and separators.stet checks that.
 pub fn splits_at(flow: Flow, node: Node, separator: Char) -> Bool {
   flow.step(node.step).op is not :method(_, _) or flow.separator(node) == "{separator}"
 }
@@ -197,7 +197,7 @@ fn may_be_several(flow: Flow, reading: Reading, picks: paths.Picks) -> Bool {
     :declared(_, _) => false
 
     // The origin makes lines and not a path, so its own loop gives just one table.
-    :parse(lines) | :read_table(lines)
+    :parse(lines, _) | :read_table(lines)
       if makes_lines(flow, reading, lines) and not nesting.is_repeated(flow, reading.reader) =>
         false
     else => paths.varies(flow, reading.origin, reading.reader, picks)

@@ -18,6 +18,7 @@ import ./inputs { Inputs, Reading }
 import ./layout { Layout, Obstacle, name_at }
 import ./patch { Edit, Span }
 import ./raw_text
+import ./separators
 import ./slice_text { WholeText, Written }
 import ./slices { Bounds, Stride }
 import ./steps { Literals, Operand, Pattern, Slicing, StepId, WholeUse }
@@ -31,6 +32,7 @@ type Planner {
   whole_row: Track,
   client: read Inputs,
   raw_uses: read Set<Reading>,
+  misreadings: read Map<Node, Concern>,
   survey: read Survey,
   draft: Draft,
   visited: Set<Node> = Set(),
@@ -46,6 +48,7 @@ type Planner {
 pub fn make(flow: Flow, before: Header, after: Header, client: Inputs) -> Plan {
   whole_row = track_of(Layout.between(before.names, after.names))
   raw_uses = raw_text.find(flow, before.separator, client)
+  misreadings = separators.misreadings(flow, before, after, client)
   survey = Survey.of(flow, client, raw_uses)
   var held = Set<StepId>()
   loop {
@@ -56,6 +59,7 @@ pub fn make(flow: Flow, before: Header, after: Header, client: Inputs) -> Plan {
       whole_row,
       client,
       raw_uses,
+      misreadings,
       survey,
       draft: Draft.new(held),
     }
@@ -82,7 +86,7 @@ fn Planner.visit(edit self, node: Node) {
 
   @check_ending(node)
   match flow.step(node.step).op {
-    :parse(_) | :method("split", _) | :declared(_, _) => @tracks[node] = @parsed(node)
+    :parse(_, _) | :method("split", _) | :declared(_, _) => @tracks[node] = @parsed(node)
     :index(base, position) => @index(node, base, position)
     :slice(slicing) => @tracks[node] = @slice(node, as_summable(flow, node, slicing))
     :unpack(pattern) => @tracks[node] = @unpack(node, pattern)

@@ -67,6 +67,11 @@ fn Planner.parsed(edit self, node: Node) -> Track {
     @draft.report(node.step, :new_separator(@before.separator, @after.separator))
   }
 
+  if @misreadings.get(node) is some(concern) {
+    @draft.report(node.step, concern)
+    return :lost(node.step)
+  }
+
   if readings.any(reading => @client.left_out.has(reading)) { :lost(node.step) } else { @whole_row }
 }
 

@@ -109,7 +109,7 @@ pub type Op =
   | item(StepId)           // what a loop over the value gives
   | index(StepId, StepId)  // a value and a position in it
   | open(StepId, Call?)    // the file at a path, and any call that opens it
-  | parse(StepId)          // the row that a line of a table holds
+  | parse(StepId, Call)    // the row that a line of a table holds, and the reader's call
   | collect(StepId)        // a list or an iterator of the value
   | slice(Slicing)
   | function(ScopeId)

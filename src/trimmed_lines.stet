@@ -31,7 +31,7 @@ fn newcomer(before: Header, after: Header, end: Int) -> Text? {
 fn trimmed_splits(flow: Flow, table: Reading, separator: Char) -> List<(StepId, Ends)> {
   reader = table.reader
   match flow.step(reader.step).op {
-    :parse(lines) | :method("split", Call { callee: lines, .. }) => flow.operand(reader, lines)
+    :parse(lines, _) | :method("split", Call { callee: lines, .. }) => flow.operand(reader, lines)
       .filter_map(shape => {
         :line(origin, extent) = shape else return none
         if origin == table.origin and separator == '\t' {

@@ -170,8 +170,8 @@ class Library(Functions):
 
     @known("csv.reader")
     def csv_reader(self, node, lines, /, *rest, **options):
-        self.use(node, *rest, *options.values())
-        return self.list_of(node, self.emit(Op.parse(self.item(lines)), node))
+        call, source = self.call_on(node, lines)
+        return self.list_of(node, self.emit(Op.parse(self.emit(Op.item(source), lines), call), node))
 
     @known("csv.DictReader", "pandas.read_csv", "pandas.read_table", "numpy.loadtxt", "numpy.genfromtxt")
     def read_table(self, node, source, /, *rest, **options):
