@@ -1145,3 +1145,45 @@ test "a reader that splits at another separator than the file's is reported" wit
       == CommandResult { exit_code: 1, stdout }
   })
 }
+
+test "uses of the header are reported after --rename, as is the old name in another case"
+    with scenarios {
+  with_tool(() => {
+    write_file(
+      "post.py",
+      """
+        import csv
+        reader = csv.reader(open("acme.csv"))
+        header = next(reader)
+        print(header[2])
+        for row in reader:
+            if row[1].upper() == "NAME":
+                continue
+            print("\{name}".format(**dict(zip(header, row))))
+
+        """,
+    )
+
+    stdout = """
+      Taken as the client's file:
+        "acme.csv"
+
+      Rewritten:
+        post.py:4: header[2] -> header[3] ("net")
+        post.py:6: row[1] -> row[2] ("name")
+        post.py:8: header -> header[0:1] + header[2:5] ("date", "name", "net", "vat")
+        post.py:8: row -> row[0:1] + row[2:5] ("date", "name", "net", "vat")
+
+      Needs attention:
+        post.py:6: "NAME": names a column that the new file doesn't have
+        post.py:8: header: uses the header, which renames "name"
+
+      4 rewritten, 2 to look at
+
+      """
+
+    expect run_command(
+      "--old date,name,net,vat --new date,branch,customer,net,vat --rename name=customer --whole-rows post.py"
+    ) == CommandResult { exit_code: 1, stdout }
+  })
+}
