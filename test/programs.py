@@ -17,6 +17,7 @@ class Program:
     arguments: tuple[str, ...] = ()
     separator: str = ","
     empty: str = ""  # the columns whose cells are empty
+    renamed: str = ""  # the columns whose names are now capitals. With any, the file starts with its header.
 
     def __str__(self):
         return "\n".join([self.main, *(f"# {name}\n{text}" for name, text in self.modules.items())])
@@ -404,3 +405,39 @@ def separators():
             cells = "row" if given == separator else f"row[0].split({separator!r})"
             main = f"f = open('acme.csv')\n{setup}\nfor row in {reader}: print('acme', {cells}[3])"
             yield Program(main, is_followed=given == separator, separator=separator)
+
+
+@family
+def headers():
+    """Column b is renamed. A row is taken into `h`, and may be carried somewhere before it's used."""
+    rows = "list(csv.reader(f))"
+    header = [
+        "h = next(csv.reader(f))",
+        "h = next(iter([r for r in csv.reader(f) if r]), None)",
+        f"h = {rows}[0]",
+        f"h = {rows}.pop(0)",
+        f"h, *rest = {rows}",
+        "kept = []\nfor r in csv.reader(f): kept.append(r)\nFIRST = 0; h = kept[:2][FIRST]",
+        "h = f.readline().strip().split(',')",
+        "first, *rest = f.read().splitlines(); h = first.split(',')",
+        "class A:\n def __init__(s, rows): s.top = next(rows)\nh = A(csv.reader(f)).top",
+        "def tidy(r): return [c.strip() for c in r[:]]\nh = {'top': tidy(next(csv.reader(f)))}['top']",
+    ]
+    others = [
+        f"h = {rows}[1]",
+        f"h = {rows}[-1]",
+        f"h = list({rows}[1:])[0]",
+        f"_, h, *rest = {rows}",
+        f"_, *rest = {rows}; h = rest[0]",
+        f"h = next(reversed({rows}))",
+        "h = next(itertools.islice(csv.reader(f), 1, None))",
+        "rows = csv.reader(f); next(rows)\nfor h, n in zip(rows, 'ab'): pass",
+        "f.readline()\nfor line in f: h = [line.strip().split(',')][0]",
+    ]
+    reading = ["got = h[1]", "got = h[-4]", "got = h[1:3]", "_, got, *_ = h", "got = (['p'] + h)[2]", "got = [*h]"]
+    reading += ["got = dict(zip(h, 'vwxyz'))", "got = '-'.join(h)"]
+    harmless = ["got = h[2], h[0]", "got = h[2:4]", "_, _, got, *_ = h", "got = (['p'] + h)[1]", "got = len(h) == 5"]
+    for take, use, new in itertools.product(header + others, reading + harmless, ["aBcde", "axBcdey"]):
+        main = f"import itertools; f = open('acme.csv')\n{take}\n{use}\nprint('acme', got)"
+        is_followed = take in others or use in harmless
+        yield Program(main, is_followed, may_edit_and_report=True, new=new, arguments=("--whole-rows",), renamed="b")

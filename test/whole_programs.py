@@ -21,7 +21,8 @@ HEAD = "import csv, io, sys\nfrom pathlib import Path\n"
 
 def printed(folder, script, header, program):
     """Returns the lines about each file."""
-    rows = [["" if name in program.empty else name + n for name in header] for n in "12"]
+    rows = [header] if program.renamed else []
+    rows += [["" if name in program.empty else name.lower() + n for name in header] for n in "12"]
     (folder / "acme.csv").write_text("".join(program.separator.join(row) + "\n" for row in rows))
     (folder / "birch.csv").write_text(table(RATES))
     result = subprocess.run([sys.executable, "-BS", script], cwd=folder, capture_output=True, text=True)
@@ -32,7 +33,8 @@ def printed(folder, script, header, program):
 
 def renumber(folder, program, *arguments):
     headers = ["--old", program.separator.join(OLD), "--new", program.separator.join(program.new)]
-    command = [os.environ["PROGRAM"], *headers, "--out", "saved", *program.arguments, *arguments]
+    renames = [f"--rename={name}={name.upper()}" for name in program.renamed]
+    command = [os.environ["PROGRAM"], *headers, *renames, "--out", "saved", *program.arguments, *arguments]
     return subprocess.run(command, cwd=folder, capture_output=True, text=True)
 
 
