@@ -1,7 +1,7 @@
 # Notes
 
 ## Open questions
-- After `--rename`, the file's header row holds the new name, and the header isn't told from the other rows. Should every use of a row that may be the header be reported, as rule 4 would suggest? That would bring back most of what `--rename` is meant to mend. So it's only reported where a script plainly depends on the old name (see the end of this page). A header that's written out, lowercased or paired with the cells gives the new name, and nothing is reported.
+- After `--rename`, is a `while` loop that takes each row by `next` or `readline` a loop over all the rows, or does it take the header alone? It can't be told from `while not header: header = next(reader)`, so its rows count as the header, and their uses of a renamed cell are reported.
 
 README.md has the limits that the owner has accepted.
 
@@ -85,5 +85,7 @@ With `--whole-rows`:
 With `--rename`:
 - A renamed column counts as one that has only moved, and has its old name everywhere in the report. So a whole row neither gains nor loses it.
 - The scripts are looked at even if the headers only differ by renames.
-- A string that equals a renamed column's old name is left and reported, as a removed column's is. So is one that spells the whole old header, with its separator.
+- A string that equals a renamed column's old name is left and reported, as a removed column's is. So is one that only differs from it in case, unless the new header has that very string, and one that spells the whole old header, with its separator.
 - A call of `namedtuple` or `make_dataclass` that's given the client's row, or part of one, is reported, since a field may get the new name. `--whole-rows` still rewrites the row.
+- A use of the header that reads a renamed cell is reported, unless it's already reported for something else or is part of such a call. Copies and joins of the header are the header too. A slice or a starred target that holds the cell is reported where it's taken, and its later uses aren't.
+- A row that `next`, `readline`, `pop(0)` or `popleft` takes counts as the header even if one was taken before it, and so does the first of a list that's filtered or filled by `append`. The first of rows that are sorted, reversed, grouped or sliced from further on doesn't.

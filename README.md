@@ -62,7 +62,12 @@ A column with a new name counts as one removed and one added, unless you give `-
 
 The text is split at its first `=`, and spaces around each name are ignored. OLD has to be in the old header exactly once and not in the new one, and NEW the other way around. Neither may be empty, and no two renames may share a name. Anything else is bad input.
 
-**Names in the scripts aren't changed, and the file's header row now has the new one.** So these are reported, even if no column has moved: a string that equals the old name, as in `record["net"]`, a string that spells the whole old header, and a `namedtuple` or `make_dataclass` that takes its fields from the header.
+**Names in the scripts aren't changed, and the file's header row now has the new one.** So these are reported, even if no column has moved:
+
+- A string that equals the old name in any case, as in `record["net"]` or `"NET"`, unless the new header has that string.
+- A string that spells the whole old header.
+- A `namedtuple` or `make_dataclass` that takes its fields from the header.
+- Each use of the header row that reads a renamed cell, alone or with others, as `zip(header, row)` does. It's still rewritten. A row is taken for the header if it's taken alone from the start of the client's rows or lines: by `next` or `readline`, at position 0, or as an unpacking's first target. Skipping it, its length and its other cells aren't reported for this.
 
 ## Whole rows
 Without `--whole-rows`, a use of a whole row or its length is only reported. With it, a use that only reads the row's cells is given slices that hold the old columns, in their old order.
@@ -147,7 +152,7 @@ Each of these can give a wrong result with nothing reported.
 - **A path that's spelled another way isn't recognized,** such as `"./acme.csv"` or `os.path.abspath(path)` for `"acme.csv"`. Its raw uses, the library calls that it goes to and the calls that replace it aren't reported, and with `--whole-rows`, rows that are written to it get the old layout. Nor is a program that gets the path indirectly, as from a file or from `os.environ`.
 - **A separator that's worked out at run time is taken to be right,** as when it comes from `csv.Sniffer`, a setting or `**options`. Only one that's written out, or is the reader's default, is checked against the headers.
 - **Every line has the header's columns.** Uses of title and total lines, as in `if row[0] == "TOTAL": row[1]`, are rewritten like any row's. **Check them by hand.**
-- **A renamed column's cell in the header row has the new name.** A script that writes the header out writes that name. One that needs the old name in a way that isn't listed under Renamed columns, as `Entry(**dict(zip(header, row)))` does, or a search of the lowercased header, isn't reported. **Check uses of the header by hand.**
+- **A loop over all the rows doesn't tell the header from the others.** After `--rename`, one that merely passes the header's cell on, as by printing or writing it, gives the new name. Nor is a header that's picked out inside the loop, as by `if number == 0`, told apart. **Check those by hand.**
 - **Unseen code doesn't rearrange a row.** A call that gives it a row is reported, but the row's other uses are rewritten as if its columns had stayed in place.
 
 ## What's proved
@@ -185,7 +190,7 @@ Input and output:
 - Which columns a row holds at each use, including a starred target's later uses, and which row a cell came from when two are joined.
 - Which of an unpacking's targets are used, which numbers also mean something else, which positions a Python slice covers, and that `+` joins a row's slices.
 - Telling tables apart. Two files that would have the same line in the list are taken for one.
-- Finding everything else that needs attention: uses that aren't followed, positions that are worked out at run time, stale unused positions, line endings, trimmed lines, a reader's separator, the client's path where it's written out again, goes to other code or is written over, and a renamed column's old name.
+- Finding everything else that needs attention: uses that aren't followed, positions that are worked out at run time, stale unused positions, line endings, trimmed lines, a reader's separator, the client's path where it's written out again, goes to other code or is written over, a renamed column's old name, and the header row and its uses.
 - That a slice or an unpacking isn't reported needlessly, that the report lists every edit, and its wording.
 - For `--whole-rows`: which uses only read a row, which comparisons are length checks, that each is either rewritten or reported, what's numbered or written back, and that no other use sees a row differently.
 

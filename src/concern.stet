@@ -16,6 +16,7 @@ pub type Concern =
   | lost_at(Text)
   | names_removed
   | renamed_fields(List<Text>)  // The old names of the renamed columns.
+  | renamed_cells(List<Text>)   // The old names of those that a use of the header reads.
   | dynamic
   | unknown_text
   | unknown_argument(Text)  // The function's name.
@@ -42,6 +43,7 @@ pub fn Concern.message(self) -> Text {
     :names_removed => "names a column that the new file doesn't have"
     :renamed_fields(columns) =>
       "takes its fields' names from the header, which no longer has {listed(columns)}"
+    :renamed_cells(columns) => "uses the header, which renames {listed(columns)}"
     :dynamic => "can reach any variable, which isn't followed"
     :unknown_text =>
       "this may be a row, but the text's source isn't known. If so, name it with --row"

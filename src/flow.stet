@@ -151,6 +151,11 @@ pub fn numbers_among(shapes: [Shape]) -> List<StepId> {
 // Whether a node is a call of len. What it gives isn't known, but its uses are recorded.
 pub fn Flow.is_length(self, node: Node) -> Bool { @step(node.step).op is :length(_) }
 
+// Whether an index is only stored to, as in columns["vat"] = 3.
+pub fn Flow.is_assigned_to(self, index: StepId) -> Bool {
+  @program.steps.get(index + 1)?.op is some(:store_item(_, _, _))
+}
+
 pub fn Flow.step(self, id: StepId) -> read steps.Step { @program.steps[id] }
 
 pub fn Flow.script_of(self, id: StepId) -> Size { @program.scopes[@step(id).scope].script }

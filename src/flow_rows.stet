@@ -15,11 +15,20 @@ pub fn Flow.rows(self, node: Node, step: StepId) -> List<Node> {
 
 // These rows, and all that are made out of them.
 pub fn Flow.with_derived_rows(self, originals: [Node]) -> Set<Node> {
+  @with_rows_made_from(originals, with_parts: true)
+}
+
+// These rows, and their copies and joins.
+pub fn Flow.with_copied_rows(self, originals: [Node]) -> Set<Node> {
+  @with_rows_made_from(originals, with_parts: false)
+}
+
+fn Flow.with_rows_made_from(self, originals: [Node], with_parts: Bool) -> Set<Node> {
   var derived = Map<Node, List<Node>>()
   for node in @nodes {
     operands: List<StepId> = match @step(node.step).op {
-      :slice(slicing) => [slicing.base]
-      :unpack(pattern) => [pattern.source]
+      :slice(slicing) if with_parts => [slicing.base]
+      :unpack(pattern) if with_parts => [pattern.source]
       :join(left, right) => [left, right]
       :duplicate(original) | :map(original, _) => [original]
       else => continue
@@ -37,6 +46,25 @@ pub fn Flow.with_derived_rows(self, originals: [Node]) -> Set<Node> {
   }
 
   rows
+}
+
+// A copy in which each of these nodes also gives a row or a line of its own, as if it had made the
+// one that it takes. That shows where just those go.
+pub fn Flow.with_marks_at(self, takers: [Node]) -> Flow {
+  var marked = copy self
+  for node in takers {
+    marked.add(
+      :value(node),
+      @operand(node, node.step).filter_map(shape => match shape {
+        :row(_) => Shape.row(node)
+        :line(_, extent) => Shape.line(node, extent)
+        else => none
+      }),
+    )
+  }
+
+  marked.settle()
+  marked
 }
 
 // The size of a list or a tuple that's written out and never changed.

@@ -1,5 +1,6 @@
-// A renamed column's cells are the same, except for the one in the header row. This finds where a
-// script plainly depends on that cell. A string that's just the old name is found by blind_spots.
+// A renamed column's cells are the same, except for the one in the header row. This finds the
+// strings and records that depend on its old name, and header_uses.stet the uses of that row.
+import unicode
 import ./concern { Concern }
 import ./flow { Flow }
 import ./header { Header }
@@ -11,14 +12,18 @@ import ./steps { StepId }
 pub fn find(
   flow: Flow,
   before: Header,
+  after: Header,
   renamed: [Rename],
   client: Inputs,
 ) -> List<(StepId, Concern)> {
   if renamed.is_empty() { return [] }
   old_names = before.names.filter(name => renamed.any(rename => rename.from == name))
+  folded_names = Set.of(old_names.map(name => unicode.fold_full(name)))
   clients_rows = flow.with_derived_rows(client.chosen.map(reading => reading.reader))
   flow.nodes.filter_map(node => {
     reason: Concern = match flow.step(node.step).op {
+      :text(name) if folded_names.has(unicode.fold_full(name)) and not after.names.has(name) =>
+        :names_removed
       :text(line) if spells(line, before) => :names_removed
       :call(call) | :method(_, call)
         if recipients.called_name(flow, node) is "namedtuple" | "make_dataclass"

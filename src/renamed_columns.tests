@@ -9,9 +9,12 @@ fn renamed(new_header: Str, code: Str, whole_rows: Bool = false) -> Text {
   updated(new_header.replace("name", "customer"), code, hints)
 }
 
+// The examples start with the header in `row`. This puts another row there.
+const later_row = "row = list(rows)[1]\n"
+
 test "a renamed column is edited and reported just as one that has only moved" {
   new_header = each(grown, reordered, shrunk, longer, "date,memo,net,vat,name", "name;date;net")
-  code = each(
+  code = later_row + each(
     "row[1], row[-4], row[1:], row[-4:-2], row[::-1], row[n]",
     "a, b, c, d, e = row; _, *rest = row; rest[0]",
     "f(*row); print(row + [fee]); out.writerows(rows); len(row) == 5",
@@ -24,7 +27,8 @@ test "a renamed column is edited and reported just as one that has only moved" {
 }
 
 test "a column that's renamed where it stands needs no edit" {
-  code = "row[1], row[-4], row[1:], row[n]; a, b, *c = row; print(row); A = 0; B = 1; row[A]"
+  code =
+    later_row + "row[1], row[-4], row[1:], row[n]; a, b, *c = row; print(row); A = 0; B = 1; row[A]"
   expect renamed(old_header, code, each(false, true)) == code
 }
 
@@ -40,9 +44,18 @@ test "a use by the old name is reported, even if no column has moved" {
     .contains("\n! 'name': names a column that the new file doesn't have")
 }
 
+test "so is the old name in another case, unless the new header has that" {
+  word = each("'NAME'", "'Name'")
+  expect renamed(old_header, word)
+    == "{word}\n! {word}: names a column that the new file doesn't have"
+  hints = Hints { renames: [Rename { from: "name", to: "Name" }] }
+  expect updated(old_header.replace("name", "Name"), "'Name'", hints) == "'Name'"
+  expect renamed(shrunk, "'MEMO'") == "'MEMO'"
+}
+
 test "a string that spells the old header is reported" {
   line = each("'date,name,memo,net,vat'", `'"date", name,memo,net,vat\n'`)
-  code = "','.join(row) == {line}"
+  code = "{later_row}','.join(row) == {line}"
   expect renamed(old_header, code)
     == "{code}\n! {line}: names a column that the new file doesn't have"
   expect not updated(grown, line).contains("!")
@@ -63,14 +76,14 @@ test "a record that takes its fields' names from the header is reported" {
 }
 
 test "that record's header is still given its old columns, to match its rows" {
-  code = "import collections; collections.namedtuple('R', §)._make(§)"
+  code = "import collections; R = collections.namedtuple('R', §)\n{later_row}R._make(§)"
   expect renamed(longer, code.replace("§", "row"), whole_rows: true)
     == code.replace("§", "row[0:5]") + "\n! collections.namedtuple('R', row): {renamed_field}"
 }
 
 test "a record with names of its own, or another table's, isn't reported" {
   fields = each("'date name memo net vat'", "next(csv.reader(open('rates.csv')))")
-  code = "import collections; collections.namedtuple('R', {fields})(*row).name"
+  code = "{later_row}import collections; collections.namedtuple('R', {fields})(*row).name"
   hints = Hints { inputs: ["stdin"], renames: [Rename { from: "name", to: "customer" }] }
   expect updated(old_header.replace("name", "customer"), code, hints) == code
 }

@@ -54,4 +54,6 @@ def lower(scripts, row_names, whole_rows):
     for number, source in readable.items():
         (WholeRowFinder if whole_rows else Statements)(builder, number, source).lower_script()
     variables_read = [Variable(*each) for each in sorted(builder.variables_read)]
-    return Program(builder.steps, builder.scopes, builder.regions, unreadable, variables_read, builder.whole_rows)
+    return Program(
+        builder.steps, builder.scopes, builder.regions, unreadable, variables_read, builder.order, builder.whole_rows
+    )

@@ -19,7 +19,14 @@ pub data Program {
   regions: List<Region>,
   unreadable: Map<ScopeId, Unreadable>,
   variables_read: List<Variable>,
+  order: Order,
   whole_rows: WholeRows,
+}
+
+// What the steps leave out about the order of a list's items.
+pub data Order {
+  nexts: List<StepId>,               // the items that `next` takes
+  starting_elsewhere: List<StepId>,  // lists such as sorted(rows), which don't begin as `rows` does
 }
 
 pub data Unreadable { line: Size, reason: Text }

@@ -77,7 +77,7 @@ fn read_by_key(flow: Flow) -> Set<StepId> {
   var found = Set<StepId>()
   for node in flow.nodes {
     (dict, key) = match flow.step(node.step).op {
-      :index(base, key) if not is_assigned_to(flow, node.step) => (base, key)
+      :index(base, key) if not flow.is_assigned_to(node.step) => (base, key)
       :method("get" | "pop" | "setdefault", call) =>
         (call.callee, (call.arguments.first() else continue).value)
       else => continue
@@ -93,9 +93,4 @@ fn read_by_key(flow: Flow) -> Set<StepId> {
   }
 
   found
-}
-
-// As in columns["vat"] = 3.
-fn is_assigned_to(flow: Flow, index: StepId) -> Bool {
-  flow.program.steps.get(index + 1)?.op is some(:store_item(_, _, _))
 }

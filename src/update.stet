@@ -7,6 +7,7 @@ import ./flow { Flow, one_line }
 import ./handovers
 import ./header { Header }
 import ./header_names
+import ./header_uses
 import ./inputs
 import ./overwrites
 import ./patch { Edit }
@@ -75,12 +76,13 @@ fn rewrite(scripts: [Script], before: Header, after: Header, hints: Hints) -> Ou
   relabeled = renames.with_old_names(after, hints.renames)
   planned = plan.make(flow, before, relabeled, client)
   unseen = blind_spots.find(flow, before, after, client)
-    + header_names.find(flow, before, hints.renames, client)
+    + header_names.find(flow, before, after, hints.renames, client)
     + handovers.find(flow, client)
     + overwrites.find(flow, before.separator, client)
     + trimmed_lines.find(flow, before, relabeled, client)
     + unused_positions.find(flow, before, relabeled, client)
-  carry_out(flow, planned, unseen, client.descriptions)
+  of_header = header_uses.find(flow, before, hints.renames, client, planned.concerns + unseen)
+  carry_out(flow, planned, unseen + of_header, client.descriptions)
 }
 
 fn carry_out(

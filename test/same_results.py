@@ -128,6 +128,11 @@ def some_renames(rng, old, new):
     return {name: f"new {name}" for name in rng.sample(kept, len(kept))[: rng.randint(1, len(old))]}
 
 
+def is_about_header(message):
+    """These files have no header, so their first row has to give the same even if it's reported as one."""
+    return "uses the header, which renames" in message
+
+
 def renumber(old, new, *arguments, renames={}):
     new = [renames.get(name, name) for name in new]
     options = [word for pair in renames.items() for word in ("--rename", "=".join(pair))]
@@ -157,7 +162,7 @@ def play(seed, has_repeat, has_renames):
     reported_lines = collections.defaultdict(set)
     concerns = result.stdout.partition("Needs attention:\n")[2]
     for name, line, message in re.findall(r"^  (\S+):(\d+): (.*)", concerns, re.MULTILINE):
-        if "nothing in these scripts calls get" not in message:
+        if "nothing in these scripts calls get" not in message and not is_about_header(message):
             reported_lines[name].add(int(line))
     assert result.returncode == (1 if concerns else 0), (seed, result.stderr)
 

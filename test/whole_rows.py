@@ -19,7 +19,7 @@ import sys
 import tempfile
 
 from running import run
-from same_results import Fault, renumber, some_renames
+from same_results import Fault, is_about_header, renumber, some_renames
 from scruffing import COMMENT, scruffy
 from writing import Statement, headers
 
@@ -122,6 +122,7 @@ def edited(scripts, old, new, renames, *options):
     result = renumber(old, new, *options, "--input", "client", "--out", "new", *names, renames=renames)
     assert result.returncode in (0, 1), result.stderr
     concerns = re.findall(r"^  (\S+):(\d+): (.*)", result.stdout.partition("Needs attention:\n")[2], re.MULTILINE)
+    concerns = [concern for concern in concerns if not is_about_header(concern[2])]
     for name, script in zip(names, scripts):
         owners = [number for number, each in enumerate(script) for _ in range(each.text.count("\n") + 2)]
         lines = [int(line) for at, line, message in concerns if at == name and "names a column" not in message]

@@ -1,7 +1,7 @@
 """Collects the steps, and keeps track of which one each name holds."""
 import contextlib
 
-from stet import Op, Region, Scope, Span, Step, Variable, WholeRows
+from stet import Op, Order, Region, Scope, Span, Step, Variable, WholeRows
 
 from .names import Names
 
@@ -11,6 +11,7 @@ class Builder:
         self.modules, self.row_names, self.names_read = modules, row_names, names_read
         self.steps, self.scopes, self.regions = [], [], []
         self.variables_read = set()  # Each is a scope and a name.
+        self.order = Order([], [])
         self.whole_rows = WholeRows([], [], [], {})
 
     def add_scope(self, kind, script, name, receiver=None, defines=(), properties=(), fields=()):

@@ -207,16 +207,30 @@ class Library(Functions):
 
     @known("next")
     def next_item(self, node, items, default=None, /):
-        return self.either(node, self.item(items), *([self.value(default)] if default else []))
+        item = self.item(items)
+        self.builder.order.nexts.append(item)
+        return self.either(node, item, *([self.value(default)] if default else []))
 
-    @known("iter", "reversed")
+    @known("iter")
     def same_items(self, node, items, /):
         return self.list_of(node, self.item(items))
+
+    @known("reversed")
+    def reversed(self, node, items, /):
+        return self.starting_elsewhere(self.same_items(node, items))
 
     @known("itertools.islice")
     def some_items(self, node, items, /, *bounds):
         self.use(node, *bounds)
-        return self.same_items(node, items)
+        step = self.same_items(node, items)
+        match bounds:
+            case [ast.Constant(start), _, *_] if start:
+                return self.starting_elsewhere(step)
+        return step
+
+    def starting_elsewhere(self, step):
+        self.builder.order.starting_elsewhere.append(step)
+        return step
 
     @known("itertools.chain", "collections.deque")
     def chain(self, node, /, *parts):
@@ -249,7 +263,7 @@ class Library(Functions):
     @known("sorted")
     def sorted(self, node, items, /, key=None, reverse=None):
         self.use(node, reverse)
-        return self.list_of(node, self.compared_item(node, items, key))
+        return self.starting_elsewhere(self.list_of(node, self.compared_item(node, items, key)))
 
     @known("min", "max")
     def extreme(self, node, items, /, *, key=None, default=None):
@@ -257,7 +271,7 @@ class Library(Functions):
 
     @known("itertools.groupby")
     def group(self, node, items, /, key=None):
-        members = self.list_of(node, self.compared_item(node, items, key))
+        members = self.starting_elsewhere(self.list_of(node, self.compared_item(node, items, key)))
         return self.list_of(node, self.tuple_of(node, self.any_key(node), members))
 
     def compared_item(self, node, items, key):
