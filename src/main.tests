@@ -1187,3 +1187,30 @@ test "uses of the header are reported after --rename, as is the old name in anot
     ) == CommandResult { exit_code: 1, stdout }
   })
 }
+
+test "a slice whose bounds are in parentheses is listed once, as it's saved" with scenarios {
+  with_tool(() => {
+    write_file(
+      "part.py",
+      """
+        import csv
+        for row in csv.reader(open("acme.csv")):
+            print(row[(1):(3)])
+
+        """,
+    )
+
+    stdout = """
+      Taken as the client's file:
+        "acme.csv"
+
+      Rewritten:
+        part.py:3: row[(1):(3)] -> row[(2):(4)] ("name", "net")
+
+      1 rewritten, 0 to look at
+
+      """
+
+    expect run_command("{wider} part.py") == CommandResult { stdout }
+  })
+}
