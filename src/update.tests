@@ -29,6 +29,37 @@ test "each change is listed with its line and column" {
     == [(2, "-2 -> -3 (\"net\")"), (3, "r[1] -> r[2] (\"name\")")]
 }
 
+// Each is a row with no edit of its own, or with others inside it.
+const bases: List<Text> = [
+  "row",
+  "pick(row, row[1])",
+  "pick(row, row[(1):(3)])",
+  "max(rows, key=lambda r: r[-1])",
+]
+
+const uses: List<Text> = [
+  "ROW[2]",
+  "ROW[2:4]",
+  "ROW[(1):(3)]",
+  "ROW[1:  # from the name\n 3]",
+  "ROW[- 4:- 2]",
+  "operator.itemgetter(1, 3)(ROW)",
+  "out.writerows([ROW])",
+]
+
+test "each edited piece of code is listed once, as it's saved" {
+  code = each(uses).replace("ROW", each(bases))
+  start = "import csv, operator, sys\ndef pick(r, _): return r\nout = csv.writer(sys.stdout)"
+  source = "{start}\nrows = list(csv.reader(f)); row = rows[1]\n{code}"
+  result = outcome(grown, [("a.py", source.bytes)], Hints { whole_rows: true })
+  listed = result.changes.map(change => change.text.cut_text(" -> "))
+  expect not listed.is_empty() and Set.of(listed.map(each => Text(each.0))).size == listed.size
+  for (_, rest) in listed {
+    now = rest?.cut_text(" (\"").0 else panic("a change has an arrow")
+    expect one_line(result.scripts[0].source).contains(now)
+  }
+}
+
 test "the rows of another file are left alone" {
   source = "import csv\nfor r in csv.reader(open('acme.csv')): r[1]\nfor r in csv.reader(open('rates.csv')): r[1]"
   expect shown(outcome(grown, [("a.py", source.bytes)], Hints { inputs: ["acme"] }))

@@ -11,6 +11,8 @@ stay the same whatever is reported.
 
 Every third script has odd spacing and comments. Those have to stay, as do each file's encoding and line endings.
 
+Each edit has to be listed as it's saved.
+
 Some further rounds rename columns. Their cells stay the same, so they're judged as if they had only moved.
 
 An optional argument gives the number of rounds.
@@ -137,7 +139,18 @@ def renumber(old, new, *arguments, renames={}):
     new = [renames.get(name, name) for name in new]
     options = [word for pair in renames.items() for word in ("--rename", "=".join(pair))]
     command = [os.environ["PROGRAM"], "--old", ",".join(old), "--new", ",".join(new), *options, *arguments]
-    return subprocess.run(command, capture_output=True, text=True)
+    result = subprocess.run(command, capture_output=True, text=True)
+    check_listing(result.stdout)
+    return result
+
+
+def check_listing(report):
+    """Each edit has to be listed with text that's in the script saved in new/, apart from its spacing."""
+    changes = report.partition("Rewritten:\n")[2].partition("\n\n")[0]
+    for name, listed in re.findall(r"^  (\S+):\d+: .* -> (.*) \((?:\"|the row).*", changes, re.MULTILINE):
+        saved = pathlib.Path("new", name).read_bytes().decode(errors="replace")
+        if listed not in " ".join(saved.split()):
+            raise Fault(f"{name} is said to have {listed!r}, but was saved as\n{saved}")
 
 
 def play(seed, has_repeat, has_renames):
