@@ -21,6 +21,7 @@ README.md has the limits that the owner has accepted.
 13. No column is taken as renamed unless I've said so.
 14. If an edited script may write over the client's file, by the path that it's read by, I'm told.
 15. When the headers differ, exit code 0 means that a table was taken as the client's.
+16. Each listed edit shows the text that's saved.
 
 ## Other rules
 - One reading place is one layout, even if it serves several clients.
@@ -65,6 +66,7 @@ README.md has the limits that the owner has accepted.
 - If only some of a path's tables are chosen, a use of its lines that isn't followed is reported, unless it's inside a branch, a loop, a function or a script that only reads the ones left out.
 - If the calls of a shared reading helper only differ more than four calls away, and just some of them are chosen, its rows are reported and not rewritten.
 - Imports are matched to scripts by file name, and two scripts with the same name are refused. A script that's named `__init__.py` or like a standard module may or may not be the one that's meant, so what passes through it is reported if it needs a change.
+- A piece of code is listed and counted once, on one line, however many of its numbers change. An edit inside another is listed too, and the outer one shows both.
 - A script that isn't valid Python 3 is saved unchanged, and reported.
 - A saved script has its original's permissions, and replaces any other file of that name in the output folder.
 

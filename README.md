@@ -191,7 +191,7 @@ Input and output:
 - Which of an unpacking's targets are used, which numbers also mean something else, which positions a Python slice covers, and that `+` joins a row's slices.
 - Telling tables apart. Two files that would have the same line in the list are taken for one.
 - Finding everything else that needs attention: uses that aren't followed, positions that are worked out at run time, stale unused positions, line endings, trimmed lines, a reader's separator, the client's path where it's written out again, goes to other code or is written over, a renamed column's old name, and the header row and its uses.
-- That a slice or an unpacking isn't reported needlessly, that the report lists every edit, and its wording.
+- That a slice or an unpacking isn't reported needlessly, that the report lists every edit as it's saved, and its wording.
 - For `--whole-rows`: which uses only read a row, which comparisons are length checks, that each is either rewritten or reported, what's numbered or written back, and that no other use sees a row differently.
 
 Beside the examples in the tests, test/same_results.py has Python run 3,300 generated scripts before and after, and compares the columns that each statement reads. They have helpers in a second script and uses of raw lines. Half have a second table, and a third have odd spacing and comments, which have to stay. For statements that only do what's followed, it requires exactly the right reports. For tangled ones, such as a row that's shifted in place, it only requires that nothing changes unreported, and that a fifth of the scripts have theirs edited with no report. Another 600 scripts are judged the same way with columns renamed.

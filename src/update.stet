@@ -10,7 +10,7 @@ import ./header_names
 import ./header_uses
 import ./inputs
 import ./overwrites
-import ./patch { Edit }
+import ./patch { Edit, Span }
 import ./plan
 import ./renames { Rename }
 import ./steps { Python, Script, StepId }
@@ -123,7 +123,7 @@ fn carry_out(
   Outcome {
     scripts: edited_scripts(flow, planned),
     client_files,
-    changes: planned.changes.map(change => describe(flow, change)).sorted(),
+    changes: change_remarks(flow, planned.changes),
     concerns: without_repeats(concerns.sorted()),
   }
 }
@@ -214,19 +214,46 @@ fn remark(flow: Flow, id: StepId, take text: Text) -> Remark {
   Remark { script: flow.script_of(id), line: step.line, offset: step.span.start, text }
 }
 
+// Lists each piece of code once, with all of the edits that are inside it.
+fn change_remarks(flow: Flow, changes: [Wish]) -> List<Remark> {
+  var remarks = List<Remark>()
+  for _, in_script in changes.group_by(change => flow.script_of(change.site)) {
+    placed = in_script
+      .flat_map(change => change.edits.map(each => (flow.step(change.site).span, each)))
+      .sorted_by(((_, each)) => each.span.start)
+
+    for span, alike in in_script.group_by(change => flow.step(shown_step(flow, change)).span) {
+      shown = shown_step(flow, alike[0])
+      now = one_line(patch.apply(flow.source(shown, span), edits_within(span, placed)))
+      remarks.push(remark(flow, shown, "{flow.quote(shown)} -> {now} ({purpose(alike)})"))
+    }
+  }
+
+  remarks.sorted()
+}
+
 // Shows the whole use if the edit is inside it, and otherwise just the constant that's edited.
-fn describe(flow: Flow, change: Wish) -> Remark {
+fn shown_step(flow: Flow, change: Wish) -> StepId {
   is_inside = flow.script_of(change.use) == flow.script_of(change.site)
     and flow.step(change.use).span.covers(flow.step(change.site).span)
 
-  shown = if is_inside { change.use } else { change.site }
-  span = flow.step(shown).span
-  edits = change.edits.map(each => Edit {
-    span: patch.Span { start: each.span.start - span.start, end: each.span.end - span.start },
+  if is_inside { change.use } else { change.site }
+}
+
+// Takes a script's edits in order, each with its site's span. Returns those of the sites inside
+// `span`, counted from its start.
+fn edits_within(span: Span, placed: [(Span, Edit)]) -> List<Edit> {
+  first = placed.partition_point(((_, each)) => each.span.start < span.start)
+  end = placed.partition_point(((_, each)) => each.span.start <= span.end)
+  placed[first..end].filter(((site, _)) => span.covers(site)).map(((_, each)) => Edit {
+    span: Span { start: each.span.start - span.start, end: each.span.end - span.start },
     text: each.text,
   })
+}
 
-  now = one_line(patch.apply(flow.source(shown, span), edits))
-  reason: Text = if change.is_length { "the row's length" } else { concern.listed(change.columns) }
-  remark(flow, shown, "{flow.quote(shown)} -> {now} ({reason})")
+// A slice's two bounds are one use, and itemgetter's positions are one each.
+fn purpose(changes: [Wish]) -> Text {
+  if changes[0].is_length { return "the row's length" }
+  by_use = changes.group_by(change => change.use).values()
+  concern.listed(by_use.flat_map(wishes => copy wishes[0].columns))
 }

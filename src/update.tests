@@ -60,6 +60,12 @@ test "each edited piece of code is listed once, as it's saved" {
   }
 }
 
+test "code that picks several columns is listed with all of them" {
+  source = "import csv, operator\nmap(operator.itemgetter(3, 0, 1), csv.reader(f))"
+  expect outcome(grown, [("a.py", source.bytes)]).changes.map(each => copy each.text)
+    == [`operator.itemgetter(3, 0, 1) -> operator.itemgetter(4, 0, 2) ("net", "name")`]
+}
+
 test "the rows of another file are left alone" {
   source = "import csv\nfor r in csv.reader(open('acme.csv')): r[1]\nfor r in csv.reader(open('rates.csv')): r[1]"
   expect shown(outcome(grown, [("a.py", source.bytes)], Hints { inputs: ["acme"] }))
