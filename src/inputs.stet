@@ -52,6 +52,8 @@ pub fn splits_at(flow: Flow, node: Node, separator: Char) -> Bool {
 // Selects the tables whose descriptions contain any of `wanted`, or else the only one that there
 // is. The rows that the user has declared by name are always selected.
 pub fn choose(flow: Flow, separator: Char, wanted: [Text]) -> Inputs {
+  claim if succeeds { result.descriptions.is_empty() == result.chosen.is_empty() }
+
   found = find_tables(flow, separator)
   declared =
     Set.of(found.map(table => table.reading.origin).filter(origin => is_declared(flow, origin)))
@@ -84,6 +86,8 @@ fn select(found: [Table], declared: Set<Node>, wanted: [Text]) -> Inputs {
       }
     }
   }
+
+  claim if succeeds { result.descriptions.is_empty() == result.chosen.is_empty() }
 
   all = Set.of(found.map(table => table.description)).keys()
   if wanted.is_empty() and all.size > 1 { fail Problem.several(all) }

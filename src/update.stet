@@ -68,6 +68,10 @@ fn rewrite(scripts: [Script], before: Header, after: Header, hints: Hints) -> Ou
   }
 
   claim if succeeds and not scripts.is_empty() { is_checked_or_reported(result) }
+  claim if succeeds {
+    last inputs.choose returned client
+      and result.client_files.is_empty() == client.chosen.is_empty()
+  }
 
   flow = Flow.of(scripts, hints.row_names, hints.whole_rows)
   client = inputs.choose(flow, before.separator, hints.inputs)
@@ -104,6 +108,7 @@ fn carry_out(
     lists(result.concerns, concern_remark(flow, step, reason))
   }
 
+  claim result.client_files == old client_files
   claim if not flow.scripts.is_empty() { is_checked_or_reported(result) }
 
   var concerns =
