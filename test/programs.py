@@ -1,10 +1,10 @@
-"""Lists the programs for whole_programs.py. Each family tries every combination of its parts."""
+"""Lists the programs for whole_programs.py and file_programs.py. Each family tries every combination of its parts."""
 import dataclasses
 import itertools
 import re
 
 OLD, GROWN = "abcde", "axbcdey"
-FAMILIES = {}
+FAMILIES, FILE_FAMILIES = {}, {}
 
 
 @dataclasses.dataclass
@@ -25,6 +25,11 @@ class Program:
 
 def family(function):
     FAMILIES[function.__name__] = function
+    return function
+
+
+def file_family(function):
+    FILE_FAMILIES[function.__name__] = function
     return function
 
 
@@ -291,7 +296,7 @@ def declared():
         yield Program(library + main, is_followed, arguments=("--row", "row"))
 
 
-@family
+@file_family
 def overwrites():
     """The client's rows are tidied into `text` and tmp, and saved at X. Then its file is read again."""
     ways = [
@@ -343,7 +348,7 @@ def overwrites():
             yield Program(main, is_followed=way in harmless or target != "P", may_edit_and_report=True)
 
 
-@family
+@file_family
 def trimmings():
     """A line of tabs is trimmed at some of its ends, and the column that's now at one of them is empty."""
     ways = [
@@ -374,7 +379,7 @@ def trimmings():
         yield Program(main, is_followed, may_edit_and_report=True, **options)
 
 
-@family
+@file_family
 def separators():
     """A reader is given its separator in some way. If that's not the file's, the script splits the line itself."""
     fixed = [("csv.reader(f)", ","), ("csv.reader(f, 'unix')", ","), ("csv.reader(f, csv.excel, strict=True)", ",")]
@@ -407,7 +412,7 @@ def separators():
             yield Program(main, is_followed=given == separator, separator=separator)
 
 
-@family
+@file_family
 def headers():
     """Column b is renamed. A row is taken into `h`, and may be carried somewhere before it's used."""
     rows = "list(csv.reader(f))"

@@ -72,8 +72,8 @@ def fault_in(program):
             return f"{program}\n{fault}\n"
 
 
-def main(names):
-    programs = [program for name in names for program in FAMILIES[name]()]
+def main(families):
+    programs = [program for name in sys.argv[1:] or families for program in families[name]()]
     with concurrent.futures.ThreadPoolExecutor(max_workers=4) as pool:
         faults = list(filter(None, pool.map(fault_in, programs)))
     print(*faults, f"{len(faults)} of {len(programs)} programs went wrong", sep="\n")
@@ -81,4 +81,4 @@ def main(names):
 
 
 if __name__ == "__main__":
-    sys.exit(main(sys.argv[1:] or FAMILIES))
+    sys.exit(main(FAMILIES))
