@@ -152,11 +152,11 @@ Each of these can give a wrong result with nothing reported.
 - **A path that's spelled another way isn't recognized,** such as `"./acme.csv"` or `os.path.abspath(path)` for `"acme.csv"`. Its raw uses, the library calls that it goes to and the calls that replace it aren't reported, and with `--whole-rows`, rows that are written to it get the old layout. Nor is a program that gets the path indirectly, as from a file or from `os.environ`.
 - **A separator that's worked out at run time is taken to be right,** as when it comes from `csv.Sniffer`, a setting or `**options`. Only one that's written out, or is the reader's default, is checked against the headers.
 - **Every line has the header's columns.** Uses of title and total lines, as in `if row[0] == "TOTAL": row[1]`, are rewritten like any row's. **Check them by hand.**
-- **A loop over all the rows doesn't tell the header from the others.** After `--rename`, one that merely passes the header's cell on, as by printing or writing it, gives the new name. Nor is a header that's picked out inside the loop, as by `if number == 0`, told apart. **Check those by hand.**
+- **A loop over all the rows doesn't tell the header from the others.** After `--rename`, one that merely passes the header's cell on, as by printing or writing it, gives the new name. Nor is a header that's picked out in another way, as by `if number == 0` inside the loop, told apart. **Check those by hand.**
 - **Unseen code doesn't rearrange a row.** A call that gives it a row is reported, but the row's other uses are rewritten as if its columns had stayed in place.
 
 ## What's proved
-The proofs cover what's done with a use of a row once it has been found and its row's columns are known. **Finding the uses, and what each row holds, is only tested,** so exit code 0 doesn't prove that a script is right. Nothing checks that a script really splits each line into the header's columns, and REVIEWS.md has cases where it doesn't.
+The proofs cover what's done with a use of a row once it has been found and its row's columns are known. **Finding the uses, and what each row holds, is only tested,** so exit code 0 doesn't prove that a script is right. A reader's separator and a trimmed tab are looked for, but it isn't proved that a script splits each line into the header's columns. REVIEWS.md has wrong results that are still open.
 
 Edits:
 

@@ -1,4 +1,5 @@
 # Reviews
+Bugs 1, 2, 5 and 7 below have since been mended, and so has most of the gap about the header after `--rename`.
 
 ## 2027-01-09, after `--rename`
 I ran about 250 hand-written scripts through the built program, and had Python run each one before and after. Most had two changes of layout, with and without `--whole-rows`. They covered f-strings, slices, joins, unpackings, enums, classes, shared numbers, raw lines, several tables and renames. I also tried links and `..` in `--out`, a script that's cut short or piped in, 900 `elif`s and a dict of 20,000 entries.

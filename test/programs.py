@@ -363,7 +363,8 @@ def trimmings():
         ("[l.strip(' \\n') for l in f if l.strip()]", ""),
     ]
     splits = ["(line.split('\\t') for line in LINES)", "csv.reader(LINES, delimiter='\\t')"]
-    layouts = [("abcdex", "x", ">"), ("xabcde", "x", "<"), ("abced", "d", ">"), ("bacde", "b", "<"), ("abxcde", "x", "")]
+    layouts = [("abcdex", "x", ">"), ("xabcde", "x", "<"), ("abced", "d", ">"), ("bacde", "b", "<")]
+    layouts.append(("abxcde", "x", ""))
     for (lines, trimmed), split, (new, empty, end) in itertools.product(ways, splits, layouts):
         main = f"f = open('acme.csv')\nfor row in {split.replace('LINES', lines)}: print('acme', row[2], row[-3])"
         is_followed = not end or end not in trimmed
