@@ -61,7 +61,7 @@ README.md has the limits that the owner has accepted.
 - When paths are compared by their words, spacing and quotes don't count, and nor does a `Path(…)` or `str(…)` around one. A loop's path goes by the words that make its list. A path that one helper builds is the same only if the helper is given the same things.
 - The client's path counts as handed over if it's in a set, a dict's key or an object, or if what it was taken from is, as with `sys.argv[1:]` or `args`. So does storing it in outside code, as in `legacy.SOURCE = path`, and giving both it and outside code to `partial`, `Thread`, `pool.submit` or the like.
 - A call that replaces the client's file is reported whether or not its script is edited. Making a link or a download at its path counts. So does opening it for writing, if no use of the open file is reported. Deleting it doesn't.
-- Where unseen code loads the client's rows, as for `--row`, whatever that code is given counts as their path when it's written over.
+- Where unseen code loads the client's rows, as for `--row`, whatever that code is given counts as their path when it's written over. There an outside call counts as a write if its name starts with `save`, `write` or `to_`, and the path comes first.
 - Code whose source can't be told counts as outside when it's called with the path. That's so for a name that's never defined, and for the argument of a function that nothing calls. `tqdm` is outside code too.
 - If only some of a path's tables are chosen, a use of its lines that isn't followed is reported, unless it's inside a branch, a loop, a function or a script that only reads the ones left out.
 - If the calls of a shared reading helper only differ more than four calls away, and just some of them are chosen, its rows are reported and not rewritten.

@@ -23,7 +23,7 @@ const path_names: List<Text> = ["dst", "new", "target", "file", "files", "filena
 
 pub fn find(flow: Flow, separator: Char, client: Inputs) -> List<(StepId, Concern)> {
   found = flow.nodes.flat_map(node => invocations.at(flow, node).filter_map(call => {
-    (kind, position) = try kind_of(flow, call)
+    (kind, position) = try (kind_of(flow, call) else outside_save(flow, node, call))
     Overwrite { node, kind, call, position }
   }))
 
@@ -63,6 +63,17 @@ fn kind_of(flow: Flow, call: Invocation) -> (Kind, Size)? {
     }
     else => none
   }
+}
+
+// As in workbook.save(path). Other outside calls are left to handovers.stet, which doesn't know the
+// path of rows that outside code loads.
+fn outside_save(flow: Flow, node: Node, call: Invocation) -> (Kind, Size)? {
+  if not ["save", "write", "to_"].any(verb => call.name.starts_with(verb))
+      or recipients.of(flow, [:other(node)]) is not :outside {
+    return none
+  }
+
+  (:replacing, if flow.step(node.step).op is :method(_, _) { 1 } else { 0 })
 }
 
 fn may_be_true(flow: Flow, flag: Shape) -> Bool {
@@ -131,11 +142,12 @@ fn tables_by_path(flow: Flow, client: Inputs) -> Map<Node, List<Reading>> {
       else => if flow.sources.has(table.origin.step) { [table.origin] } else { continue }
     }
 
-    for part in loaded
-        .flat_map(value => recipients.made_through(flow, value))
-        .flat_map(made => flow.ingredients(made)) {
-      :other(path) | :file(path, _) | :line(path, _) = part else continue
-      tables.get_or_insert(path, []).push(table)
+    for made in loaded.flat_map(value => recipients.made_through(flow, value)) {
+      files = flow.ingredients(made)
+        .filter_map(part => if part is :file(path, _) | :line(path, _) { path } else { none })
+      for path in unknowns_among(flow.given_at(made)) + files {
+        tables.get_or_insert(path, []).push(table)
+      }
     }
   }
 

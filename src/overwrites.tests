@@ -42,7 +42,12 @@ test "a call that writes over the client's file is reported once, however its pa
 
 test "so is one that writes over the path that unseen code loads the rows from" {
   rows = each("sheets.load('acme').active.rows", "csv.reader(io.TextIOWrapper(io.FileIO('acme')))")
-  (call, hints) = (each(calls + ["Path(X).write_bytes(data)"]), Hints { row_names: ["row"] })
+  saves: List<Text> = [
+    "sheets.load(X).save(X)",
+    "frame.to_csv(X, index=False)",
+    "Path(X).write_bytes(data)",
+  ]
+  (call, hints) = (each(calls + saves), Hints { row_names: ["row"] })
   expect reported(rows, call.replace("X", "'acme'"), hints) == [call.replace("X", "'acme'")]
   expect reported(rows, call.replace("X", "'done'"), hints) == []
 }
