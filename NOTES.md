@@ -1,10 +1,5 @@
 # Notes
 
-## Open questions
-- After `--rename`, is a `while` loop that takes each row by `next` or `readline` a loop over all the rows, or does it take the header alone? It can't be told from `while not header: header = next(reader)`, so its rows count as the header, and their uses of a renamed cell are reported.
-
-README.md has the limits that the owner has accepted.
-
 ## Rules that must always hold
 1. Every access that's rewritten reaches the same named column as before, or for a renamed column the one that I named for it, even if it counts from the end.
 2. A use of a removed column is always reported, and never pointed at another column.
@@ -24,13 +19,7 @@ README.md has the limits that the owner has accepted.
 16. Each listed edit shows the text that's saved.
 
 ## Other rules
-- One reading place is one layout, even if it serves several clients.
-- A lone table is the client's.
-- A path that's spelled another way isn't recognized.
-- Every line has the header's columns, so a use of a title or total line is rewritten like any row's.
-- Unseen code doesn't rearrange a row. The call is reported, and the row's other uses are still rewritten.
 - A use of a removed column is left as written, and reported. Until a person mends it, it reads whichever column has taken that place.
-- A renamed column is one removed and one added, unless `--rename` names it.
 - Names are compared exactly, apart from spaces around them. Headers with the same names and separator are identical, and then the scripts aren't looked at.
 - A column whose name is repeated in either header is reported wherever it's used.
 - A slice gives the same columns as before, so an open one such as `row[2:]` doesn't take in a new column. If its columns are no longer side by side, it becomes a sum of slices, and the first has its spacing and comments. A row that `--row` names may be an array, whose `+` adds, so there it's reported instead.
@@ -77,17 +66,13 @@ With `--whole-rows`:
 - The rows of one call, comparison or `zip` are all rewritten, or none is. `row in seen` is only rewritten if `seen` is a list or a tuple with none of the client's whole rows.
 - A cell that's joined on is listed as `""` if the joined row has a name of its own.
 - A row is left if slicing it could fail or lose something: if it may be `None` where it's compared or printed, if it's a generator or a `map` that has been given a name, or if one of its cells may be assigned before the use has finished. So is `f"{row=}"`, which prints its own code.
-- A row that's appended to in place, as in `row.append(fee)` and then `out.writerow(row)`, is left and reported. `row + [fee]` is rewritten.
-- All the rows that are dumped as JSON, as in `json.dump(rows, file)`, are left and reported.
 - The results of a rewritten loop, such as `[float(c) for c in row]`, have the old layout, so their positions stay. If those are worked out at run time, or also serve a row with the new layout, the loop is left and reported instead.
 - Numbering includes pairing a row with `range` or `count`, a `for` that adds 1 to a counter on every pass or until it's left, and giving the cells to `csv.DictReader` as names. A loop is also left if its results are numbered or searched.
 - A row counts as written back if anything that's made from it is. If the client's file is filled by way of another file, a buffer or standard output, every row that's written or printed is left.
 - A length is followed through names and helpers, and is reported if any one use of it isn't a check that's been mended. A chain such as `2 < len(row) <= 4` is left whole. The length of a slice or a joined row isn't a whole row's.
 
 With `--rename`:
-- A renamed column counts as one that has only moved, and has its old name everywhere in the report. So a whole row neither gains nor loses it.
-- The scripts are looked at even if the headers only differ by renames.
 - A string that equals a renamed column's old name is left and reported, as a removed column's is. So is one that only differs from it in case, unless the new header has that very string, and one that spells the whole old header, with its separator.
 - A call of `namedtuple` or `make_dataclass` that's given the client's row, or part of one, is reported, since a field may get the new name. `--whole-rows` still rewrites the row.
 - A use of the header that reads a renamed cell is reported, unless it's already reported for something else or is part of such a call. Copies and joins of the header are the header too. A slice or a starred target that holds the cell is reported where it's taken, and its later uses aren't.
-- A row that `next`, `readline`, `pop(0)` or `popleft` takes counts as the header even if one was taken before it, and so does the first of a list that's filtered or filled by `append`. The first of rows that are sorted, reversed, grouped or sliced from further on doesn't.
+- A row that `next`, `readline`, `pop(0)` or `popleft` takes counts as the header even if one was taken before it, as in a `while` loop that takes every row that way. So does the first of a list that's filtered or filled by `append`. The first of rows that are sorted, reversed, grouped or sliced from further on doesn't.
