@@ -1,4 +1,4 @@
-import ./examples { grown, outcome, shown, shrunk, updated }
+import ./test_helpers { grown, outcome, shown, shrunk, updated }
 
 test "a removed column that's used by name is reported" {
   expect updated(shrunk, "record['memo'], record['net']")

@@ -1,4 +1,4 @@
-import ./examples { grown, is_only_reported, is_restored, restored }
+import ./test_helpers { grown, is_only_reported, is_restored, restored }
 
 test "a loop's results have the old layout once the loop has, so their positions stay" {
   made = each("[float(c) for c in $]", "list(map(float, §))", "[n] + [float(c) for c in $ + [a]]")

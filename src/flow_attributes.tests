@@ -1,4 +1,4 @@
-import ./examples { grown, outcome, shown, updated }
+import ./test_helpers { grown, outcome, shown, updated }
 
 test "helpers and constants are followed from one script to another" {
   (import_line, prefix) = each(

@@ -1,4 +1,4 @@
-import ./examples { grown, outcome, shown, updated }
+import ./test_helpers { grown, outcome, updated, updated_script }
 import ./update { Hints }
 
 test "rows are followed into helpers and back out" {
@@ -61,7 +61,7 @@ test "one helper may open several files" {
     """
 
   expect outcome(grown, [("a.py", source.bytes)]) fails :several(_)
-  expect shown(outcome(grown, [("a.py", source.bytes)], Hints { inputs: ["acme"] }))
+  expect updated_script(grown, source, Hints { inputs: ["acme"] })
     == source.replace("('acme')[1]", "('acme')[2]")
 }
 

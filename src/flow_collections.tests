@@ -1,4 +1,4 @@
-import ./examples { grown, updated }
+import ./test_helpers { grown, updated }
 
 test "rows are followed through lists, tuples and dicts" {
   code = each(

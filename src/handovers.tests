@@ -1,5 +1,5 @@
 // Tries each way to hand a path to other code, with each way to hold it and to write it.
-import ./examples { grown, outcome }
+import ./test_helpers { grown, outcome, unfollowed_code }
 import ./update { Hints }
 
 const head = """
@@ -18,11 +18,8 @@ const tools = "from legacy import post\ndef keep(path): print(path)"
 // What's reported in a script that reads the client's rows from `path`, and then runs `code`.
 fn reported(path: Str, code: Str, inputs: [Text] = []) -> List<Text> {
   source = "{head}\nfor row in csv.reader(open({path})): row[1]\n{code}"
-  result = outcome(grown, [("a.py", source.bytes), ("tools.py", tools.bytes)], Hints { inputs })
-  expect result.changes.size == 1
-  result.concerns.map(concern => {
-    Text(concern.text.trim_suffix(": uses the client's file or lines in a way that isn't followed"))
-  })
+  sources = [("a.py", source.bytes), ("tools.py", tools.bytes)]
+  unfollowed_code(outcome(grown, sources, Hints { inputs }))
 }
 
 // Each gives X to code that's neither in the scripts nor in the standard library.

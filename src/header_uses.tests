@@ -1,4 +1,4 @@
-import ./examples { grown, old_header, updated }
+import ./test_helpers { grown, old_header, updated }
 import ./renames { Rename }
 import ./update { Hints }
 

@@ -1,4 +1,4 @@
-import ./examples { grown, is_only_reported, is_restored }
+import ./test_helpers { grown, is_only_reported, is_restored }
 
 test "a row that's searched or numbered is left" {
   cells = each(

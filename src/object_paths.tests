@@ -1,5 +1,5 @@
 // Tries each kind of object that's given a path with each way of opening that path.
-import ./examples { grown, outcome, shown }
+import ./test_helpers { choices, grown, outcome, shown }
 import ./update { Hints, Outcome }
 
 // Each leaves the body of a class `Export` open, and makes one from PATH.
@@ -53,15 +53,6 @@ fn run(code: Str, inputs: [Text] = []) -> Outcome {
   outcome(grown, [("a.py", code.bytes)], Hints { inputs })
 }
 
-// The lines that the user is asked to choose from.
-fn listed(code: Str) -> List<Text> {
-  _ = run(code) catch problem {
-    return if problem is :several(lines) { lines } else { [] }
-  }
-
-  []
-}
-
 test "one opening of an object's path is one table, listed by that path" {
   code = script(each(classes), each(readers), "it = ACME; other = BIRCH\nfor a in ROWS: a[1]")
   result = run(code)
@@ -72,8 +63,8 @@ test "one opening of an object's path is one table, listed by that path" {
 test "two objects for two files need a choice, and only the chosen one's rows are rewritten" {
   body = "it = ACME\nfor a in ROWS: a[1]\nit = BIRCH\nfor b in ROWS: b[1]"
   code = script(each(classes), each(readers), body)
-  expect listed(code).size == 2
-  expect Set.of(listed(code).map(line => shown(run(code, [line]))))
+  expect choices(code).size == 2
+  expect Set.of(choices(code).map(line => shown(run(code, [line]))))
     == Set.of([code.replace("a[1]", "a[2]"), code.replace("b[1]", "b[2]")])
 }
 
@@ -95,9 +86,9 @@ test "a path that unseen code supplies is one table too" {
 
 test "two objects for two files need a choice even if one place reads both" {
   code = script(each(classes), each(readers), "for it in [ACME, BIRCH]:\n for a in ROWS: a[1]")
-  expect listed(code).size == 2
-  expect shown(run(code, [listed(code)[0]])).starts_with("{code}\n! a[1]: it isn't known")
-  expect shown(run(code, listed(code))) == code.replace("a[1]", "a[2]")
+  expect choices(code).size == 2
+  expect shown(run(code, [choices(code)[0]])).starts_with("{code}\n! a[1]: it isn't known")
+  expect shown(run(code, choices(code))) == code.replace("a[1]", "a[2]")
 }
 
 test "one file is one table, however often its objects are read" {
@@ -107,7 +98,7 @@ test "one file is one table, however often its objects are read" {
   expect shown(run(code)) == code.replace("a[1]", "a[2]")
 }
 
-fn needs_choice(body: Str) -> Bool { not listed(script(classes[3], readers[0], body)).is_empty() }
+fn needs_choice(body: Str) -> Bool { not choices(script(classes[3], readers[0], body)).is_empty() }
 
 test needs_choice {
   "Export().rows()"                                      => false
@@ -144,5 +135,5 @@ test "a path is still recognized after __post_init__ has made it a Path" {
 
 test "objects that are too many to tell apart still need a choice" {
   objects = List.filled_by(20, n => "Export('{n}')").join(", ")
-  expect listed(script(classes[0], readers[0], "for it in {objects}: ROWS")).size == 20
+  expect choices(script(classes[0], readers[0], "for it in {objects}: ROWS")).size == 20
 }

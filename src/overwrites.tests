@@ -1,4 +1,4 @@
-import ./examples { grown, outcome }
+import ./test_helpers { grown, outcome, unfollowed_code }
 import ./update { Hints }
 
 const head = """
@@ -8,11 +8,8 @@ const head = """
 
 // What's reported in a script that reads the client's rows, and then runs `code`.
 fn reported(rows: Str, code: Str, hints: Hints = Hints {}) -> List<Text> {
-  result = outcome(grown, [("a.py", "{head}\nfor row in {rows}: row[1]\n{code}".bytes)], hints)
-  expect result.changes.size == 1
-  result.concerns.map(concern => {
-    Text(concern.text.trim_suffix(": uses the client's file or lines in a way that isn't followed"))
-  })
+  source = "{head}\nfor row in {rows}: row[1]\n{code}"
+  unfollowed_code(outcome(grown, [("a.py", source.bytes)], hints))
 }
 
 const calls: List<Text> = [

@@ -1,4 +1,4 @@
-import ./examples { grown, is_only_reported, reordered, restored, shrunk }
+import ./test_helpers { grown, is_only_reported, reordered, restored, shrunk }
 
 test "a length that's compared with the old number of columns is compared with the new one" {
   check = each(

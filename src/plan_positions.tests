@@ -1,4 +1,4 @@
-import ./examples { grown, reordered, shrunk, updated }
+import ./test_helpers { grown, reordered, shrunk, updated }
 
 test "indexes follow their columns, from either end" {
   expect updated(grown, "f(row[0], row[1], row[-1], row[ - 5 ])")

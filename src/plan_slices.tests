@@ -1,4 +1,4 @@
-import ./examples { grown, reordered, shrunk, updated }
+import ./test_helpers { grown, reordered, shrunk, updated }
 
 test "a slice gives the columns that it gave before, and so its own indexes stay" {
   expect updated(grown, "tail = row[2:]\nf(tail[0], tail[-1], tail[1:], tail)")

@@ -1,4 +1,4 @@
-import ./examples { grown, reordered, updated }
+import ./test_helpers { grown, reordered, updated }
 
 test "columns are followed through joins" {
   expect updated(grown, "x = [tag] + row; x[0], x[2], x[-1]")

@@ -1,7 +1,5 @@
-import ./examples { grown, outcome, reordered, shown, shrunk, updated }
-import ./header
+import ./test_helpers { grown, outcome, reordered, shown, shrunk, updated }
 import ./steps { Script }
-import ./update
 
 test "targets move to their columns, and new columns get fillers" {
   expect updated(grown, "for d, n, m, net, vat in rows: pass")
@@ -45,10 +43,9 @@ test "targets that touch a keyword are left" {
 test "a lone target in its own parentheses is left, since a filler there would nest" {
   code = each("(a), = row", "[(a)] = row", "( a  # date\n), = row")
   source = "import csv\nrow = next(csv.reader(f))\n{code}"
-  script = Script { name: "a.py", source: source.bytes }
-  outcome = update.run([script], header.parse("date"), header.parse("x,date"), update.Hints {})
-  expect outcome.scripts == [script]
-  expect outcome.concerns.map(remark => remark.line) == [3]
+  result = outcome("x,date", [("a.py", source.bytes)], before: "date")
+  expect result.scripts == [Script { name: "a.py", source: source.bytes }]
+  expect result.concerns.map(remark => remark.line) == [3]
 }
 
 test "a final comma is found after a comment" {

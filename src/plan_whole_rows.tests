@@ -1,5 +1,5 @@
-import ./examples {
-  grown, is_only_reported, is_restored, longer, outcome, reordered, restored, shown, shrunk,
+import ./test_helpers {
+  grown, is_only_reported, is_restored, longer, reordered, restored, shrunk, updated_script,
 }
 import ./update { Hints }
 
@@ -59,9 +59,8 @@ test "only a name is repeated, and not one that may hold an array" {
   expect is_only_reported(grown, each("f(*next(rows))", "f(*(x := row))", "f(*(row or []))"))
   code = "for r in sheet: f(*r)"
   hints = Hints { row_names: ["r"], whole_rows: true }
-  expect shown(outcome(longer, [("a.py", code.bytes)], hints)) == "for r in sheet: f(*r[0:5])"
-  expect shown(outcome(grown, [("a.py", code.bytes)], hints))
-    .starts_with("{code}\n! *r: uses the whole")
+  expect updated_script(longer, code, hints) == "for r in sheet: f(*r[0:5])"
+  expect updated_script(grown, code, hints).starts_with("{code}\n! *r: uses the whole")
 }
 
 test "a row whose last cell loses the line's ending is rewritten, and reported once" {

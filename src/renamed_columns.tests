@@ -1,5 +1,5 @@
 // Runs scripts through the whole job, where the client now calls "name" "customer".
-import ./examples { grown, longer, old_header, reordered, shrunk, updated }
+import ./test_helpers { grown, longer, old_header, reordered, shrunk, updated }
 import ./renames { Rename }
 import ./update { Hints }
 

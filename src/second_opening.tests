@@ -1,5 +1,5 @@
 // Tries each way of writing the client's path twice with each way of using its lines unfollowed.
-import ./examples { grown, outcome }
+import ./test_helpers { grown, outcome }
 import ./update { Hints }
 
 // Each has a path, the same path written out again, and another file's.

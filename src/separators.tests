@@ -1,13 +1,12 @@
-import ./header
+import ./test_helpers { concern_texts, outcome }
 import ./steps { Script }
 import ./update { Hints }
 
 // What's reported of a reader, without the reader's own code.
-fn reports(old_header: Str, new_header: Str, options: Str) -> Text {
+fn reports(before: Str, new_header: Str, options: Str) -> Text {
   reader = "csv.reader(open(p){options})"
-  scripts = [Script { name: "a.py", source: "import csv\n{reader}".bytes }]
-  outcome = update.run(scripts, header.parse(old_header), header.parse(new_header), Hints {})
-  outcome.concerns.map(remark => Text(remark.text.trim_prefix("{reader}: "))).join(". ")
+  result = outcome(new_header, [("a.py", "import csv\n{reader}".bytes)], before: before)
+  concern_texts(result).map(text => Text(text.trim_prefix("{reader}: "))).join(". ")
 }
 
 test reports {
@@ -28,12 +27,10 @@ test "the uses of such a reader's rows are left, and another table's reader isn'
     for rate in load('rates', '|'): rate[0]
     """
 
-  scripts = [Script { name: "a.py", source: source.bytes }]
-  outcome =
-    update.run(scripts, header.parse("a;b"), header.parse("b;a"), Hints { inputs: ["acme"] })
+  result = outcome("b;a", [("a.py", source.bytes)], Hints { inputs: ["acme"] }, before: "a;b")
   unknown = "it isn't known which column is where in this row, after a.py:2"
-  expect outcome.scripts == scripts
-  expect outcome.concerns.map(remark => copy remark.text) == [
+  expect result.scripts == [Script { name: "a.py", source: source.bytes }]
+  expect concern_texts(result) == [
     `csv.reader(open(path), delimiter=sep): splits at ",", but the file's separator is ";"`,
     "row[0]: {unknown}",
     "row[1:]: {unknown}",

@@ -1,13 +1,11 @@
-import ./header
+import ./test_helpers { concern_texts, outcome }
 import ./renames { Rename }
-import ./steps { Script }
 import ./update { Hints }
 
 // The reports for a script whose old header was "a b c". The headers have spaces for their tabs.
 fn reports(new_header: Str, code: Str, hints: Hints = Hints {}) -> List<Text> {
-  scripts = [Script { name: "a.py", source: "import csv\n{code}".bytes }]
-  (before, after) = (header.parse("a\tb\tc"), header.parse(new_header.replace(" ", "\t")))
-  update.run(scripts, before, after, hints).concerns.map(remark => copy remark.text)
+  sources = [("a.py", "import csv\n{code}".bytes)]
+  concern_texts(outcome(new_header.replace(" ", "\t"), sources, hints, before: "a\tb\tc"))
 }
 
 const loses = ": trimming the line loses \""

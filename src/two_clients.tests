@@ -1,6 +1,6 @@
 // Tries each way of looping over paths with each way of reading two clients' files. Only Acme's
 // export has changed.
-import ./examples { grown, outcome, shown }
+import ./test_helpers { choices, grown, updated_script }
 import ./update { Hints }
 
 // Each of these runs BODY for many files, with the path in `path`.
@@ -66,23 +66,10 @@ fn script(looping: Str, helpers: Str, body: Str) -> Text {
   "{imports}; {is_acme}\n{helpers}\n{looping.replace("BODY", body.replace("\n", "\n  "))}"
 }
 
-// The lines that the user is asked to choose from.
-fn listed(code: Str) -> List<Text> {
-  _ = outcome(grown, [("a.py", code.bytes)]) catch problem {
-    return if problem is :several(lines) { lines } else { [] }
-  }
-
-  []
-}
-
-fn updated(code: Str, inputs: [Text] = []) -> Text {
-  shown(outcome(grown, [("a.py", code.bytes)], Hints { inputs }))
-}
-
 // It has to stop and ask. Then either answer has to rewrite one client's rows, and nothing else.
 fn expect_a_choice(code: Str) {
-  expect listed(code).size == 2
-  expect Set.of(listed(code).map(line => updated(code, [line])))
+  expect choices(code).size == 2
+  expect Set.of(choices(code).map(line => updated_script(grown, code, Hints { inputs: [line] })))
     == Set.of([code.replace("a[1]", "a[2]"), code.replace("b[1]", "b[2]")])
 }
 
@@ -93,7 +80,7 @@ test "no client's rows are rewritten until that client is chosen" {
 
 test "a loop whose files are read in one place needs no choice" {
   code = script(each(loops), "def load(p): return csv.reader(open(p))", "for a in load(path): a[1]")
-  expect updated(code) == code.replace("a[1]", "a[2]")
+  expect updated_script(grown, code) == code.replace("a[1]", "a[2]")
 }
 
 test "one file needs no choice, however many places read it" {
@@ -111,7 +98,7 @@ test "one file needs no choice, however many places read it" {
 
   (helpers, body) = each(readers)
   code = script("args = parse(); config = settings()\n{one_file}", helpers, body)
-  expect updated(code) == code.replace("a[1]", "a[2]").replace("b[1]", "b[2]")
+  expect updated_script(grown, code) == code.replace("a[1]", "a[2]").replace("b[1]", "b[2]")
 }
 
 test "a reading place that's too deep in helpers to follow for each client is reported" {
@@ -121,9 +108,10 @@ test "a reading place that's too deep in helpers to follow for each client is re
   }
 
   code = script(loops[0], helpers, "for a in load4(path): a[1]\nfor b in load4(path): b[1]")
-  expect listed(code).size == 2
-  expect updated(code, [listed(code)[0]]).starts_with("{code}\n! a[1]: it isn't known")
-  expect updated(code, listed(code)) == code.replace("[1]", "[2]")
+  expect choices(code).size == 2
+  expect updated_script(grown, code, Hints { inputs: [choices(code)[0]] })
+    .starts_with("{code}\n! a[1]: it isn't known")
+  expect updated_script(grown, code, Hints { inputs: choices(code) }) == code.replace("[1]", "[2]")
 }
 
 test "two paths that are made on one line are two files" {
@@ -161,7 +149,7 @@ test "a use of a loop's lines is reported, unless it's among the other client's 
   (spot, is_reported) = each(("ACME", true), ("BOTH", true), ("BIRCH", false), ("ELSE", false))
   placed = code.replace(spot, each(check, "check(path)"))
   report = "\n! {check}: uses the client's file or lines in a way that isn't followed"
-  expect updated(placed, ["a.py:5)"])
+  expect updated_script(grown, placed, Hints { inputs: ["a.py:5)"] })
     == placed.replace("a[1]", "a[2]") + if is_reported { report } else { "" }
 }
 
@@ -174,5 +162,5 @@ test "fileinput's files come from a loop, unless it's given one fixed name" {
     """
 
   expect_a_choice(code.replace("FILES", each("", "sys.argv[2:]", "files=glob('in/*')")))
-  expect listed(code.replace("FILES", each("'acme.csv'", "sys.argv[1]"))).is_empty()
+  expect choices(code.replace("FILES", each("'acme.csv'", "sys.argv[1]"))).is_empty()
 }

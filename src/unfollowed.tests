@@ -1,6 +1,6 @@
 // Tries each place in Python's syntax where a value can leave what's followed, with each kind of
 // value that mustn't leave unnoticed.
-import ./examples { grown, outcome, shown, updated }
+import ./test_helpers { concern_texts, grown, outcome, updated, updated_script }
 
 // X is the value, and f and y are unknown.
 const exits: List<Text> = [
@@ -78,7 +78,7 @@ fn concerns(value: Str, exit: Str) -> List<Text> {
 
   result = outcome(grown, [("a.py", source.bytes)])
   expect result.scripts[0].source.ends_with(exit.replace("X", value))
-  result.concerns.map(remark => remark.text)
+  concern_texts(result)
 }
 
 test "a row that isn't followed is reported" {
@@ -110,7 +110,7 @@ test "a line isn't followed once its separators may have changed" {
   )
 
   code = "for line in open(p): line.split(',')[0]; {use}.split(',')[1]"
-  expect shown(outcome(grown, [("a.py", code.bytes)])).starts_with("{code}\n!")
+  expect updated_script(grown, code).starts_with("{code}\n!")
 }
 
 test "another list's length doesn't count from a row's end" {

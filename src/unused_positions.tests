@@ -1,5 +1,7 @@
 // Tries each way to name two numbers side by side, where only one is a position in the rows.
-import ./examples { grown, old_header, outcome, reordered, shown, shrunk, updated }
+import ./test_helpers {
+  grown, old_header, outcome, reordered, shown, shrunk, updated, updated_script,
+}
 import ./update { Hints }
 
 // USED is a position, and SPARE is its neighbor. The second part reads the neighbor.
@@ -80,7 +82,7 @@ test "another table's positions aren't reported, and nor are their neighbors" {
     rate[Rate.CODE], row[D['date']], [rate[at] for at in D.values()]
     """
 
-  expect shown(outcome(grown, [("a.py", code.bytes)], Hints { inputs: ["acme"] })) == code
+  expect updated_script(grown, code, Hints { inputs: ["acme"] }) == code
 }
 
 test "a neighbor counts as read if another script reads it, and not if it's only imported" {

@@ -1,4 +1,4 @@
-import ./examples { grown, old_header, outcome, shown, updated }
+import ./test_helpers { grown, old_header, outcome, updated, updated_script }
 
 test "identical headers leave any bytes unchanged" (source: List<u8>) {
   expect outcome(old_header, [("a.py", source)])
@@ -68,12 +68,12 @@ test "code that picks several columns is listed with all of them" {
 
 test "the rows of another file are left alone" {
   source = "import csv\nfor r in csv.reader(open('acme.csv')): r[1]\nfor r in csv.reader(open('rates.csv')): r[1]"
-  expect shown(outcome(grown, [("a.py", source.bytes)], Hints { inputs: ["acme"] }))
+  expect updated_script(grown, source, Hints { inputs: ["acme"] })
     == source.replace("acme.csv')): r[1]", "acme.csv')): r[2]")
 }
 
 test "a script that isn't Python 3 is returned as it is, and reported" {
-  expect shown(outcome(grown, [("a.py", "print row[1]".bytes)]))
+  expect updated_script(grown, "print row[1]")
     .starts_with("print row[1]\n! Python can't read this script")
 }
 
@@ -84,17 +84,14 @@ test "a name can be declared to hold rows" {
     "r = fetch(); r[3]; r = ('a', 'b'); r[1]",
   )
 
-  expect shown(outcome(grown, [("a.py", code.bytes)], Hints { row_names: ["r"] }))
-    == code.replace("3", "4")
+  expect updated_script(grown, code, Hints { row_names: ["r"] }) == code.replace("3", "4")
 }
 
 test "declared rows don't make another table the client's" {
   code = "import csv\nfor r in csv.reader(open('rates.csv')): r[1]\nfor r in fetch(): r[3]"
   expect outcome(grown, [("a.py", code.bytes)], Hints { row_names: ["r"] }) fails :several(_)
-  expect shown(outcome(grown, [("a.py", code.bytes)], Hints {
-    row_names: ["r"],
-    inputs: ["name r"],
-  })) == code.replace("3", "4")
+  expect updated_script(grown, code, Hints { row_names: ["r"], inputs: ["name r"] })
+    == code.replace("3", "4")
 }
 
 test "positions inside f-strings are rewritten, and their plain text isn't" {
@@ -114,7 +111,7 @@ test "text that looks like a field isn't taken for one" {
 
 test "a loop that reads the client's file and another is left, and reported" {
   code = "import csv\nfor p in ['acme.csv', 'rates.csv']:\n  for r in csv.reader(open(p)): r[1]"
-  expect shown(outcome(grown, [("a.py", code.bytes)], Hints { inputs: ["acme"] }))
+  expect updated_script(grown, code, Hints { inputs: ["acme"] })
     == "{code}\n! r[1]: it isn't known which column is where in this row, after a.py:3"
 }
 
@@ -125,6 +122,6 @@ test "an f-string of several lines inside another isn't damaged" {
 
 test "a declared row's slice doesn't become a sum, since + may add its cells up" {
   code = "for r in frame.values: r[:2]"
-  expect shown(outcome(grown, [("a.py", code.bytes)], Hints { row_names: ["r"] }))
+  expect updated_script(grown, code, Hints { row_names: ["r"] })
     == "{code}\n! r[:2]: has to be written another way to reach \"date\", \"name\""
 }

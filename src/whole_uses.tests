@@ -1,4 +1,4 @@
-import ./examples { grown, is_only_reported, is_restored }
+import ./test_helpers { grown, is_only_reported, is_restored }
 
 const imports = "import collections, json, logging, pprint, random, sqlite3, typing, legacy\n"
 

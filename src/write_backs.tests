@@ -1,4 +1,4 @@
-import ./examples { grown, outcome, shown }
+import ./test_helpers { grown, updated_script }
 import ./update { Hints }
 
 const start = """
@@ -11,7 +11,7 @@ const start = """
 
 // Whether the row's use is rewritten. If it isn't, it has to be reported.
 fn is_rewritten(code: Str) -> Bool {
-  result = shown(outcome(grown, [("a.py", "{start}{code}".bytes)], Hints { whole_rows: true }))
+  result = updated_script(grown, "{start}{code}", Hints { whole_rows: true })
   is_edited = result.contains("row[0:1] + row[2:6]")
   expect is_edited != result.contains("uses the whole row")
   is_edited

@@ -11,17 +11,29 @@ pub const reordered = "date,vat,memo,name,net"
 pub const shrunk = "date,name,net,vat"
 pub const longer = "date,name,memo,net,vat,currency"
 
-// Two lines that come before each example. They leave a row in `row`, and the others in `rows`.
+// These two lines leave a row in `row`, and the others in `rows`.
 const opening = "import csv, sys\nrows = csv.reader(sys.stdin); row = next(rows)\n"
 
-pub fn outcome(new_header: Str, sources: [(Str, [u8])], hints: Hints = Hints {}) -> Outcome {
+pub const unfollowed = "uses the client's file or lines in a way that isn't followed"
+
+pub fn outcome(
+  new_header: Str,
+  sources: [(Str, [u8])],
+  hints: Hints = Hints {},
+  before: Str = old_header,
+) -> Outcome {
   scripts = sources.map(((name, source)) => Script { name, source })
-  update.run(scripts, header.parse(old_header), header.parse(new_header), hints)
+  update.run(scripts, header.parse(before), header.parse(new_header), hints)
 }
 
-// Returns the edited code, followed by a line that starts with ! for each concern.
+// Returns the edited script, followed by a line that starts with ! for each concern.
+pub fn updated_script(new_header: Str, source: Str, hints: Hints = Hints {}) -> Text {
+  shown(outcome(new_header, [("a.py", source.bytes)], hints))
+}
+
+// The same, for code that comes after the opening.
 pub fn updated(new_header: Str, code: Str, hints: Hints = Hints {}) -> Text {
-  shown(outcome(new_header, [("a.py", "{opening}{code}".bytes)], hints)).trim_prefix(opening)
+  updated_script(new_header, "{opening}{code}", hints).trim_prefix(opening)
 }
 
 // The same, with --whole-rows.
@@ -46,4 +58,24 @@ pub fn is_only_reported(new_header: Str, code: Str, hints: Hints = Hints {}) -> 
 pub fn shown(outcome: Outcome) -> Text {
   sources = outcome.scripts.map(script => script.source.utf8_lossy())
   (sources + outcome.concerns.map(remark => "! {remark.text}")).join("\n")
+}
+
+pub fn concern_texts(outcome: Outcome) -> List<Text> {
+  outcome.concerns.map(remark => copy remark.text)
+}
+
+// The code that's reported as not followed, and any other concern in full. The scripts have to have
+// had one edit, which shows that the client's rows were found.
+pub fn unfollowed_code(outcome: Outcome) -> List<Text> {
+  expect outcome.changes.size == 1
+  outcome.concerns.map(remark => Text(remark.text.trim_suffix(": {unfollowed}")))
+}
+
+// The tables that the user is asked to choose from, if any.
+pub fn choices(source: Str) -> List<Text> {
+  _ = outcome(grown, [("a.py", source.bytes)]) catch problem {
+    return if problem is :several(lines) { lines } else { [] }
+  }
+
+  []
 }
