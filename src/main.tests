@@ -63,11 +63,47 @@ test "identical headers give a copy" {
   })
 }
 
+test "headers that only differ in spaces are identical, so the scripts aren't looked at" {
+  with_tool(() => {
+    write_file(
+      "post.py",
+      """
+        import csv
+        for row in csv.reader(open("acme.csv")):
+            print(row[2])
+            print(eval('row[3]'))
+
+        """,
+    )
+
+    stdout = "0 rewritten, 0 to look at\n"
+    expect run_command("--old date,name,net,vat --new 'date, name, net, vat' post.py")
+      == CommandResult { stdout }
+  })
+}
+
 test "an original is never overwritten" {
   with_tool(() => {
     expect run_command("--old a,b --new b,a -o {each("jobs", "./jobs/")} jobs/intake.py")
       == refusal("--out would overwrite jobs/intake.py")
     expect read_file("jobs/intake.py") == intake
+  })
+}
+
+test "--out is refused if it's the folder of a script that would be edited" {
+  with_tool(() => {
+    write_file(
+      "jobs/post.py",
+      """
+        import csv
+        for row in csv.reader(open("acme.csv")):
+            print(row[2])
+
+        """,
+    )
+
+    expect run_command("{wider} --out jobs jobs/post.py")
+      == refusal("--out would overwrite jobs/post.py")
   })
 }
 

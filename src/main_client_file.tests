@@ -246,3 +246,37 @@ test "a write of the client's whole text is reported, and a copy elsewhere isn't
     expect run_command("{wider} tidy.py") == CommandResult { exit_code: 1, stdout }
   })
 }
+
+test "a library's save to the path that --row's rows came from is reported" {
+  with_tool(() => {
+    write_file(
+      "book.py",
+      """
+        import sheets
+        book = sheets.load("acme.xlsx")
+        for row in book.rows():
+            print(row[2])
+            print(row[:2])
+        book.save("acme.xlsx")
+
+        """,
+    )
+
+    stdout = """
+      Taken as the client's file:
+        the name row
+
+      Rewritten:
+        book.py:4: row[2] -> row[3] ("net")
+
+      Needs attention:
+        book.py:5: row[:2]: has to be written another way to reach "date", "name"
+        book.py:6: book.save("acme.xlsx"): uses the client's file or lines in a way that isn't followed
+
+      1 rewritten, 2 to look at
+
+      """
+
+    expect run_command("{wider} --row row book.py") == CommandResult { exit_code: 1, stdout }
+  })
+}

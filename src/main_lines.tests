@@ -4,6 +4,39 @@ import ./main { with_tool }
 
 with scenarios
 
+test "a column that now has the line's ending is rewritten and reported" {
+  with_tool(() => {
+    write_file(
+      "names.py",
+      """
+        for line in open("acme.csv"):
+            row = line.split(",")
+            print(row[1] == "Ann")
+            print(float(row[3]))
+
+        """,
+    )
+
+    stdout = """
+      Taken as the client's file:
+        "acme.csv"
+
+      Rewritten:
+        names.py:3: row[1] -> row[3] ("name")
+        names.py:4: row[3] -> row[2] ("vat")
+
+      Needs attention:
+        names.py:3: row[1]: the line's ending was on "vat", and is now on "name". Strip it before the split
+
+      2 rewritten, 1 to look at
+
+      """
+
+    expect run_command("--old date,name,net,vat --new date,net,vat,name names.py")
+      == CommandResult { exit_code: 1, stdout }
+  })
+}
+
 test "a trimmed line that may lose its last tab is reported" {
   with_tool(() => {
     write_file(
@@ -88,6 +121,39 @@ test "a reader that splits at another separator than the file's is reported" {
       """
 
     expect run_command("--old 'date;name;net;vat' --new 'date;name;vat' net.py")
+      == CommandResult { exit_code: 1, stdout }
+  })
+}
+
+test "a new separator is reported at the reader, whose rows are still rewritten" {
+  with_tool(() => {
+    write_file(
+      "post.py",
+      """
+        import csv
+        for row in csv.reader(open("acme.csv")):
+            print(row[2])
+            print(eval('row[3]'))
+
+        """,
+    )
+
+    stdout = """
+      Taken as the client's file:
+        "acme.csv"
+
+      Rewritten:
+        post.py:3: row[2] -> row[3] ("net")
+
+      Needs attention:
+        post.py:2: csv.reader(open("acme.csv")): the file's separator was ",", and is now ";"
+        post.py:4: eval('row[3]'): can reach any variable, which isn't followed
+
+      1 rewritten, 2 to look at
+
+      """
+
+    expect run_command("--old date,name,net,vat --new 'date;branch;name;net;vat' post.py")
       == CommandResult { exit_code: 1, stdout }
   })
 }

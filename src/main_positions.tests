@@ -4,6 +4,51 @@ import ./main { wider, with_tool }
 
 with scenarios
 
+test "a helper's constant, an unpacking, a join and a slice all follow their columns" {
+  with_tool(() => {
+    write_file(
+      "cols.py",
+      """
+        NET = -2
+        def net(row):
+            return float(row[NET])
+
+        """,
+    )
+
+    write_file(
+      "intake.py",
+      """
+        import csv
+        from cols import net
+        for row in csv.reader(open("acme.csv")):
+            date, name, amount, vat = row
+            tagged = ["acme"] + row
+            print(date, name, amount, vat, tagged[2], net(row))
+            print(row[1:])
+
+        """,
+    )
+
+    stdout = """
+      Taken as the client's file:
+        "acme.csv"
+
+      Rewritten:
+        cols.py:1: -2 -> -1 ("net")
+        intake.py:4: date, name, amount, vat -> vat, date, _, name, amount ("date", "name", "net", "vat")
+        intake.py:6: tagged[2] -> tagged[4] ("name")
+        intake.py:7: row[1:] -> row[3:5] + row[0:1] ("name", "net", "vat")
+
+      4 rewritten, 0 to look at
+
+      """
+
+    expect run_command("--old date,name,net,vat --new vat,date,branch,name,net cols.py intake.py")
+      == CommandResult { stdout }
+  })
+}
+
 test "a slice whose bounds are in parentheses is listed once, as it's saved" {
   with_tool(() => {
     write_file(
@@ -28,6 +73,44 @@ test "a slice whose bounds are in parentheses is listed once, as it's saved" {
       """
 
     expect run_command("{wider} part.py") == CommandResult { stdout }
+  })
+}
+
+test "a position that serves another table too is reported, as is a repeated column" {
+  with_tool(() => {
+    write_file(
+      "fees.py",
+      """
+        import csv
+        AT = 1
+        for rate in csv.reader(open("rates.csv")):
+            print(rate[AT], rate[2])
+        for row in csv.reader(open("acme.csv")):
+            print(row[AT])
+            print(row[2])
+            print(row[3])
+
+        """,
+    )
+
+    stdout = """
+      Taken as the client's file:
+        "acme.csv"
+
+      Rewritten:
+        fees.py:7: row[2] -> row[3] ("net")
+
+      Needs attention:
+        fees.py:6: row[AT]: has to change to reach "name", but is shared with a use that needs something else
+        fees.py:8: row[3]: uses "vat", and several columns have that name
+
+      1 rewritten, 2 to look at
+
+      """
+
+    expect run_command(
+      "--old date,name,net,vat --new date,branch,name,net,vat,vat --input acme fees.py"
+    ) == CommandResult { exit_code: 1, stdout }
   })
 }
 

@@ -138,6 +138,41 @@ test "uses of the header are reported after --rename, as is the old name in anot
   })
 }
 
+test "a while loop that takes rows by next counts as taking the header" {
+  with_tool(() => {
+    write_file(
+      "post.py",
+      """
+        import csv
+        reader = csv.reader(open("acme.csv"))
+        next(reader)
+        while row := next(reader, None):
+            print(row[1], row[2])
+
+        """,
+    )
+
+    stdout = """
+      Taken as the client's file:
+        "acme.csv"
+
+      Rewritten:
+        post.py:5: row[1] -> row[2] ("name")
+        post.py:5: row[2] -> row[3] ("net")
+
+      Needs attention:
+        post.py:5: row[1]: uses the header, which renames "name"
+
+      2 rewritten, 1 to look at
+
+      """
+
+    expect run_command(
+      "--old date,name,net,vat --new date,branch,customer,net,vat --rename name=customer post.py"
+    ) == CommandResult { exit_code: 1, stdout }
+  })
+}
+
 test "a bad --rename is refused, and nothing is saved" {
   with_tool(() => {
     write_post("print(row[1])")
