@@ -45,7 +45,7 @@ fn operands(flow: Flow, node: Node) -> List<StepId> {
     :join(left, right) | :grow(left, right) => [left, right]
     :index(base, _) | :item(base) | :cell(base) | :as_path(base) => [base]
     :slice(slicing) => [slicing.base]
-    :part(unpacking, _) if flow.step(unpacking).op is :unpack(pattern) => [pattern.source]
+    :part(part) => [part.source]
     :call(call) | :method(_, call) => [call.callee] + call.arguments.map(argument => argument.value)
     else => []
   }

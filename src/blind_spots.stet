@@ -76,8 +76,7 @@ fn taken_from(flow: Flow, made: Node) -> (Taking, List<StepId>)? {
     :index(base, key) => (picked_by(flow, [key]), [base])
     :method("get" | "pop" | "popleft", call) =>
       (picked_by(flow, call.arguments.map(argument => argument.value)), [call.callee])
-    :part(unpacking, _) if flow.step(unpacking).op is :unpack(pattern) =>
-      (:picked, [pattern.source])
+    :part(part) => (:picked, [part.source])
     :slice(slicing) => (:same_items, [slicing.base])
     :duplicate(original) | :method("values", Call { callee: original, .. }) =>
       (:same_items, [original])
@@ -100,17 +99,14 @@ fn may_be_a_line(flow: Flow, node: Node, text: StepId) -> Bool {
     match flow.step(made.step).op {
       :text(_) => {}
       :method(_, call) => reached.extend(flow.operand(made, call.callee))
-      :index(source, _) | :item(source) | :cell(source) | :dict_value(source) | :part(source, _) =>
-        reached.extend(sources(flow, made, source))
+      :index(source, _) | :item(source) | :cell(source) | :dict_value(source) =>
+        reached.extend(flow.operand(made, source))
+      :part(part) => reached.extend(flow.operand(made, part.source))
       else => return true
     }
   }
 
   false
-}
-
-fn sources(flow: Flow, node: Node, step: StepId) -> List<Shape> {
-  flow.operand(node, if flow.step(step).op is :unpack(pattern) { pattern.source } else { step })
 }
 
 // The scripts that pick things by position, though no table's rows were found in them.

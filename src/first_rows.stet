@@ -48,7 +48,7 @@ fn Picker.source_of_first(self, node: Node) -> StepId? {
     :method("readline" | "popleft", call) => call.callee
     :method("pop", call) if call.arguments is [position] and is_zero(flow, node, position.value) =>
       call.callee
-    :part(unpacking, 0) if flow.step(unpacking).op is :unpack(pattern) => pattern.source
+    :part(part) if part.number == 0 => part.source
     else => none
   }
 }
@@ -102,7 +102,7 @@ fn Picker.beginnings(self, made: Node) -> List<Shape>? {
     } else {
       @unless_cut(made, slicing.base)
     }
-    :part(_, _) => @unless_cut(made, @source_of_first(made) else return [])
+    :part(_) => @unless_cut(made, @source_of_first(made) else return [])
     :collect(item) => {
       taken = if flow.step(item).op is :parse(line, _) { line } else { item }
       if flow.step(taken).op is :item(source) { @unless_cut(made, source) } else { none }

@@ -6,7 +6,7 @@ part flow_calls, flow_collections, flow_rows, flow_text, flow_attributes, flow_f
 
 import ./patch { Span }
 import ./steps {
-  Call, CollectionKind, Display, Key, Program, Python, ScopeId, Script, StepId, Variable,
+  Call, CollectionKind, Display, Key, Part, Program, Python, ScopeId, Script, StepId, Variable,
 }
 
 // A step as it's run for one chain of calls.
@@ -206,7 +206,7 @@ fn Flow.fill_gaps(edit self) -> Bool {
         | :cell(_)
         | :dict_value(_)
         | :index(_, _)
-        | :part(_, _)
+        | :part(_)
         | :method(_, _)
         | :attribute(_, _)
         | :inherited(_, _, _)
@@ -326,7 +326,7 @@ fn Flow.run(edit self, node: Node) -> List<Shape> {
       []
     }
     :unpack(_) => []
-    :part(unpacking, number) => @part(node, unpacking, number)
+    :part(part) => @part(node, part)
     :display(display) => @display(node, display)
     :store_item(base, position, value) => {
       @store_item(node, base, position, value)
@@ -440,7 +440,7 @@ pub fn Flow.ingredients(self, made: Node) -> List<Shape> {
     :attribute(source, _) | :duplicate(source) | :as_path(source) => [source]
     :slice(slicing) => [slicing.base]
     :unpack(pattern) => [pattern.source]
-    :part(unpacking, _) if @step(unpacking).op is :unpack(pattern) => [pattern.source]
+    :part(part) => [part.source]
     else => []
   }
 
@@ -504,12 +504,13 @@ fn Flow.slice(edit self, node: Node, base: Shape) -> List<Shape> {
   }
 }
 
-fn Flow.part(edit self, node: Node, unpacking: StepId, number: Size) -> List<Shape> {
+fn Flow.part(edit self, node: Node, part: Part) -> List<Shape> {
+  Part { unpacking, number, .. } = part
   program = copy @program
   :unpack(pattern) = program.steps[unpacking].op else panic("a part names an unpacking")
   is_starred = pattern.targets[number].is_starred
   is_counted_from_start = not pattern.targets[..=number].any(target => target.is_starred)
-  @value(node, pattern.source).flat_map(source => match source {
+  @value(node, part.source).flat_map(source => match source {
     :collection(made) if is_counted_from_start and @kind_of(made) is :tuple =>
       @look_up(node, made, :position(number))
     :row(_) => if is_starred { [:row(node.beside(unpacking))] } else { [:other(node)] }

@@ -50,7 +50,7 @@ pub fn holders(flow: Flow, origin: Node) -> List<Node> {
       :index(base, _) | :item(base) | :attribute(base, _) => base
       :method("get" | "pop", call) => call.callee
       :slice(slicing) => slicing.base
-      :part(unpacking, _) if flow.step(unpacking).op is :unpack(pattern) => pattern.source
+      :part(part) => part.source
       else => continue
     }
 
@@ -137,7 +137,7 @@ pub fn picks(flow: Flow) -> Picks {
       | :cell(_)
       | :dict_value(_)
       | :index(_, _)
-      | :part(_, _)
+      | :part(_)
       | :method("pop" | "popleft" | "get", _)
     if not is_pick or (moves.has(node.step) and not flow.program.regions[step.region].is_loop) {
       continue

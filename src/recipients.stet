@@ -115,7 +115,7 @@ fn Trace.visit(edit self, made: Node) -> List<Shape> {
     :attribute(source, _) | :inherited(_, source, _) | :index(source, _) => [source]
     :item(source) | :cell(source) | :dict_value(source) | :duplicate(source) => [source]
     :slice(slicing) => [slicing.base]
-    :part(unpacking, _) if flow.step(unpacking).op is :unpack(pattern) => [pattern.source]
+    :part(part) => [part.source]
     else => []
   }
 

@@ -98,6 +98,9 @@ pub data Pattern {
   filler: Text,  // a name that the script never reads
 }
 
+// `source` is what's unpacked, and `number` is the target's place in the pattern.
+pub data Part { source: StepId, unpacking: StepId, number: Size }
+
 pub type CollectionKind = list | tuple | dict
 pub type Key = position(Int) | text(Text)
 pub data Entry { key: Key?, value: StepId }
@@ -125,7 +128,7 @@ pub type Op =
   | call(Call)
   | give(StepId)  // returns a value
   | unpack(Pattern)
-  | part(StepId, Size)                  // what one of an unpacking's targets is given
+  | part(Part)                          // what one of an unpacking's targets is given
   | display(Display)                    // a list, tuple or dict that's written out
   | store_item(StepId, StepId, StepId)  // a value, a position in it, and what's put there
   | method(Text, Call)                  // The callee is the value whose method it is.

@@ -4,7 +4,7 @@ import functools
 import itertools
 import re
 
-from stet import CollectionKind, Display, Entry, Key, Literals, Number, Op, Slicing, Span
+from stet import CollectionKind, Display, Entry, Key, Literals, Number, Op, Part, Slicing, Span
 
 from . import patterns
 from .builder import Emitter
@@ -315,7 +315,7 @@ class Expressions(Emitter):
             case ast.Tuple() | ast.List():
                 unpacking = self.emit(Op.unpack(patterns.describe(target, step, self.source)), target)
                 for number, part in enumerate(target.elts):
-                    self.assign(patterns.unstarred(part), self.emit(Op.part(unpacking, number), part))
+                    self.assign(patterns.unstarred(part), self.emit(Op.part(Part(step, unpacking, number)), part))
             case ast.Subscript(slice=ast.Slice()):
                 self.emit(Op.grow(self.reshape(target), step), target)
             case ast.Subscript():
