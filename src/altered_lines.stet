@@ -1,5 +1,6 @@
 // Finds the tables whose lines the scripts have put together, or passed through code that isn't
 // followed. Their columns may not be the header's.
+import graph
 import ./flow { Flow, Node, Shape }
 import ./steps { StepId }
 
@@ -21,17 +22,11 @@ pub fn made_from(flow: Flow, origin: Node) -> List<Node>? {
 }
 
 fn ingredients(flow: Flow, origin: Node) -> List<Shape> {
-  var reached = Set.of([Shape.other(origin)]), at = 0
-  while at < reached.size {
-    match reached.key_at(at) {
-      :other(made) =>
-        reached.extend(operands(flow, made).flat_map(step => flow.operand(made, step)))
-      :collection(made) => reached.extend(flow.items(made))
-      else => {}
-    }
-
-    at += 1
-  }
+  reached = graph.reachable([Shape.other(origin)], shape => match shape {
+    :other(made) => flow.operands(made, operands(flow, made))
+    :collection(made) => flow.items(made)
+    else => []
+  })
 
   reached.keys()[1..]
 }

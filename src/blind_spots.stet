@@ -1,4 +1,5 @@
 // Finds the places where a script may use the client's columns in a way that isn't followed.
+import graph
 import ./concern { Concern }
 import ./flow { Flow, Node, Shape }
 import ./header { Header }
@@ -58,14 +59,11 @@ type Taking =
 fn containers(flow: Flow, item: Node) -> List<Node> {
   (last, _) = taken_from(flow, item) else return []
   if last is :by_name | :same_items { return [] }
-  var reached = Set.of([item]), at = 0
-  while at < reached.size {
-    made = reached.key_at(at)
-    at += 1
-    (how, operands) = taken_from(flow, made) else continue
-    if last is :picked and made != item and how is :in_loop | :picked { continue }
-    reached.extend(operands.flat_map(step => flow.unknowns(made, step)))
-  }
+  reached = graph.reachable([item], made => {
+    (how, operands) = taken_from(flow, made) else return []
+    if last is :picked and made != item and how is :in_loop | :picked { return [] }
+    operands.flat_map(step => flow.unknowns(made, step))
+  })
 
   reached.keys()[1..]
 }

@@ -1,5 +1,6 @@
 // A loop such as [float(c) for c in row] makes a row of its own. If the loop is given the old
 // columns, that row has the old layout, which its uses have to be able to take.
+import graph
 import ./flow { Flow, Node, numbers_among, unknowns_among }
 import ./steps { StepId }
 
@@ -24,7 +25,7 @@ pub fn pinned(flow: Flow, conversions: Set<StepId>) -> Set<Node> {
     if not converted.has_all(rows) { found.add_all(rows) }
   }
 
-  with_originals(flow, found.intersection(converted))
+  graph.reachable(found.intersection(converted).keys(), row => originals(flow, row))
 }
 
 // The steps whose text or layout has to suit some rows, with those rows.
@@ -55,15 +56,6 @@ fn layout_use(op: steps.Op) -> (List<StepId>, List<StepId>)? {
   }
 }
 
-fn with_originals(flow: Flow, take rows: Set<Node>) -> Set<Node> {
-  var at = 0
-  while at < rows.size {
-    for shape in flow.ingredients(rows.key_at(at)) {
-      if shape is :row(made) { rows.add(made) }
-    }
-
-    at += 1
-  }
-
-  rows
+fn originals(flow: Flow, row: Node) -> List<Node> {
+  flow.ingredients(row).filter_map(shape => if shape is :row(made) { made } else { none })
 }

@@ -4,6 +4,7 @@
 // read has grown, so at the end each holds all that can reach it.
 part flow_calls, flow_collections, flow_rows, flow_text, flow_attributes, flow_fields, flow_sources
 
+import graph
 import ./patch { Span }
 import ./steps {
   Call, CollectionKind, Display, Key, Part, Program, Python, ScopeId, Script, StepId, Variable,
@@ -383,39 +384,33 @@ fn Flow.run(edit self, node: Node) -> List<Shape> {
 
 // Records that the node uses all of each value, including what it holds, and gives an unknown one.
 fn Flow.use_whole(edit self, node: Node, shapes: [Shape]) -> List<Shape> {
-  var reached = Set.of(shapes), at = 0
-  while at < reached.size {
-    shape = reached.key_at(at)
-    at += 1
-    if @can_change(shape) { @add(exposure(shape), [shape]) }
-    match shape {
-      :nothing => {}
-      :other(made) => if @is_length(made) { @leaks.get_or_insert(node, Set()).add(shape) }
-      :number(_) | :file(_, _) | :line(_, _) | :row(_) =>
-        @leaks.get_or_insert(node, Set()).add(shape)
-      :collection(made) => {
-        @alter(made, :reshaped(node.step))
-        reached.extend(@watch(node, :items(made)))
-      }
-      :function(scope) | :method(scope, _, _) => reached.extend(@enter_from_outside(node, scope))
-      :module(scope) => reached.extend(@watch(node, :members(scope)))
-      :class(scope) | :object(scope, _) =>
-        reached.extend(@watch(node, :members(scope)) + @watch(node, :bases(scope)))
+  _ = graph.reachable(shapes, shape => @expose(node, shape))
+  [:other(node)]
+}
+
+// Records the use of one value, and returns those that can be got out of it.
+fn Flow.expose(edit self, node: Node, shape: Shape) -> List<Shape> {
+  if @can_change(shape) { @add(exposure(shape), [shape]) }
+  match shape {
+    :nothing => {}
+    :other(made) => if @is_length(made) { @leaks.get_or_insert(node, Set()).add(shape) }
+    :number(_) | :file(_, _) | :line(_, _) | :row(_) => @leaks.get_or_insert(node, Set()).add(shape)
+    :collection(made) => {
+      @alter(made, :reshaped(node.step))
+      return @watch(node, :items(made))
     }
+    :function(scope) | :method(scope, _, _) => return @enter_from_outside(node, scope)
+    :module(scope) => return @watch(node, :members(scope))
+    :class(scope) | :object(scope, _) =>
+      return @watch(node, :members(scope)) + @watch(node, :bases(scope))
   }
 
-  [:other(node)]
+  []
 }
 
 // The rows that `use_whole` finds among these values and inside them.
 pub fn Flow.rows_within(self, shapes: [Shape]) -> List<Shape> {
-  var reached = Set.of(shapes), at = 0
-  while at < reached.size {
-    reached.extend(@inside(reached.key_at(at)))
-    at += 1
-  }
-
-  reached.keys().filter(shape => shape is :row(_))
+  graph.reachable(shapes, shape => @inside(shape)).keys().filter(shape => shape is :row(_))
 }
 
 // What code that isn't followed can get out of a value.

@@ -112,15 +112,12 @@ fn Flow.call_attribute(edit self, node: Node, holder: Shape, name: Str, call: Ca
 
 // Looks in each class, and then in its bases unless it defines the name itself.
 fn Flow.class_attribute(edit self, node: Node, first: [ScopeId], name: Str) -> List<Shape> {
-  var classes = Set.of(first), found = List<Shape>(), at = 0
-  while at < classes.size {
-    scope = classes.key_at(at)
-    at += 1
+  var found = List<Shape>()
+  _ = graph.reachable(first, scope => {
     found += @watch(node, :variable(Variable { scope, name }))
-    if not @program.scopes[scope].defines.any(defined => defined == name) {
-      classes.extend(@bases(node, scope))
-    }
-  }
+    is_defined = @program.scopes[scope].defines.any(defined => defined == name)
+    if is_defined { [] } else { @bases(node, scope) }
+  })
 
   for shape in found { @relay(node, shape) }  // Reading a property runs it.
   found
@@ -134,13 +131,7 @@ pub fn Flow.bases_of(self, class: ScopeId) -> List<Shape> { @held_in(:bases(clas
 
 // A class, and all of the scripts' classes that it inherits from.
 fn Flow.ancestors(edit self, node: Node, class: ScopeId) -> Set<ScopeId> {
-  var classes = Set.of([class]), at = 0
-  while at < classes.size {
-    classes.extend(@bases(node, classes.key_at(at)))
-    at += 1
-  }
-
-  classes
+  graph.reachable([class], scope => @bases(node, scope))
 }
 
 fn classes_among(shapes: [Shape]) -> List<ScopeId> {

@@ -39,13 +39,7 @@ fn Flow.with_rows_made_from(self, originals: [Node], with_parts: Bool) -> Set<No
     }
   }
 
-  var rows = Set.of(originals), at = 0
-  while at < rows.size {
-    rows.extend(derived.get(rows.key_at(at)) else [])
-    at += 1
-  }
-
-  rows
+  graph.reachable(originals, row => derived.get(row) else [])
 }
 
 // A copy in which each of these nodes also gives a row or a line of its own, as if it had made the

@@ -13,16 +13,15 @@ fn Source.shape(self, made: Node) -> Shape {
 }
 
 fn Flow.find_sources(self) -> Map<StepId, Source> {
-  var reached = Set.of(@parsed_unknowns()), found = Map<StepId, Source>(), at = 0
-  while at < reached.size {
-    (made, source) = reached.key_at(at)
-    at += 1
+  var found = Map<StepId, Source>()
+  _ = graph.reachable(@parsed_unknowns(), ((made, source)) => {
     if @taken_from(made, source) is some((operand, outer)) {
-      reached.extend(@unknowns(made, operand).map(each => (each, outer)))
-    } else if @step(made.step).op is not :text(_) {
-      found[made.step] = source
+      return @unknowns(made, operand).map(each => (each, outer))
     }
-  }
+
+    if @step(made.step).op is not :text(_) { found[made.step] = source }
+    []
+  })
 
   if found.is_empty() { found } else { @with_repeats(found) }
 }

@@ -1,5 +1,6 @@
 // Finds where the client's path is handed to another program, or to code outside the scripts and
 // Python's library. That code may read the file by position.
+import graph
 import ./concern { Concern }
 import ./flow { Flow, Node, Shape, unknowns_among }
 import ./inputs { Inputs, Reading }
@@ -61,13 +62,10 @@ pub fn Search.of(flow: Flow, client: Inputs) -> Search {
 
 // Some shapes, and the values that are inside them, or built into them if they're a command.
 pub fn Search.within(self, shapes: [Shape], is_command: Bool) -> List<Shape> {
-  var reached = Set.of(shapes), at = 0
-  while at < reached.size {
-    shape = reached.key_at(at)
-    at += 1
-    reached.extend(@contents(shape))
-    if is_command and shape is :other(made) { reached.extend(pieces(@flow, made)) }
-  }
+  reached = graph.reachable(shapes, shape => {
+    held = @contents(shape)
+    if is_command and shape is :other(made) { held + pieces(@flow, made) } else { held }
+  })
 
   reached.keys()
 }

@@ -1,4 +1,5 @@
 // Finds the branches, loops and calls that a node is inside.
+import graph
 import ./flow { Flow, Node }
 import ./steps { RegionId, StepId }
 
@@ -25,14 +26,9 @@ fn outside(flow: Flow, site: Site) -> List<Site> {
 // The sites around a node, in its own function and in those that call it. It goes no further out
 // than any of `limits`.
 pub fn surroundings(flow: Flow, node: Node, limits: Set<Site> = Set()) -> Set<Site> {
-  var reached = Set.of([site_of(flow, node)]), at = 0
-  while at < reached.size {
-    site = reached.key_at(at)
-    at += 1
-    if not limits.has(site) { reached.extend(outside(flow, site)) }
-  }
-
-  reached
+  graph.reachable([site_of(flow, node)], site => {
+    if limits.has(site) { [] } else { outside(flow, site) }
+  })
 }
 
 // Whether every way to a node leads through one of these sites.

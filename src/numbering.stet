@@ -1,5 +1,6 @@
 // Finds the loops over a row whose order may be turned into positions, which may then be used on
 // the real row.
+import graph
 import ./flow { Flow, Node, Shape, unknowns_among }
 import ./recipients
 
@@ -19,20 +20,18 @@ pub fn find(flow: Flow) -> Set<Node> {
     }
   }
 
-  var reached = Set.of(cells), at = 0
-  while at < reached.size {
-    shape = reached.key_at(at)
-    at += 1
-    :other(made) | :row(made) = shape else continue
-
-    // What's worked out from a whole row or list, such as a total, doesn't keep its order.
-    keeps_order = shape is :row(_) or flow.step(made.step).op is :item(_) | :cell(_)
-    reached.extend(flow.ingredients(made).filter(part => {
-      if part is :row(_) { keeps_order } else { part is :other(_) and shape is :other(_) }
-    }))
-  }
-
+  reached = graph.reachable(cells, shape => ordered_by(flow, shape))
   Set.of(reached.filter_map(shape => if shape is :other(made) | :row(made) { made } else { none }))
+}
+
+// The values that one takes its order from. What's worked out from a whole row or list, such as a
+// total, doesn't keep its order.
+fn ordered_by(flow: Flow, shape: Shape) -> List<Shape> {
+  :other(made) | :row(made) = shape else return []
+  keeps_order = shape is :row(_) or flow.step(made.step).op is :item(_) | :cell(_)
+  flow.ingredients(made).filter(part => {
+    if part is :row(_) { keeps_order } else { part is :other(_) and shape is :other(_) }
+  })
 }
 
 // A row stands for its own cells. Numbering a list of rows doesn't number theirs, and nor does

@@ -1,4 +1,5 @@
 // Works out what the scripts show about a file's path, from the node that makes it.
+import graph
 import ./flow { Extent, Field, Flow, Node, Shape, unknowns_among }
 import ./nesting
 import ./steps { Call, StepId }
@@ -41,38 +42,28 @@ fn are_fixed_alike(flow: Flow, first: Shape, second: Shape) -> Bool {
 
 // The unknown lists, dicts and objects that an origin's path is taken out of, such as sys.argv.
 pub fn holders(flow: Flow, origin: Node) -> List<Node> {
-  var reached = Set.of(unknowns_among(behind(flow, origin))), at = 0
-  names = reached.size
-  while at < reached.size {
-    made = reached.key_at(at)
-    at += 1
-    source = match flow.step(made.step).op {
-      :index(base, _) | :item(base) | :attribute(base, _) => base
-      :method("get" | "pop", call) => call.callee
-      :slice(slicing) => slicing.base
-      :part(part) => part.source
-      else => continue
-    }
+  names = unknowns_among(behind(flow, origin))
+  graph.reachable(names, made => taken_out_of(flow, made)).keys()[names.size..]
+}
 
-    // A module holds much else, and its functions are called through it.
-    is_attribute = flow.step(made.step).op is :attribute(_, _)
-    reached.extend(flow.unknowns(made, source).filter(holder => {
-      not (is_attribute and flow.step(holder.step).op is :imported(_, _))
-    }))
+fn taken_out_of(flow: Flow, made: Node) -> List<Node> {
+  source = match flow.step(made.step).op {
+    :index(base, _) | :item(base) | :attribute(base, _) => base
+    :method("get" | "pop", call) => call.callee
+    :slice(slicing) => slicing.base
+    :part(part) => part.source
+    else => return []
   }
 
-  reached.keys()[names..]
+  // A module holds much else, and its functions are called through it.
+  is_attribute = flow.step(made.step).op is :attribute(_, _)
+  flow.unknowns(made, source)
+    .filter(holder => not (is_attribute and flow.step(holder.step).op is :imported(_, _)))
 }
 
 // An origin, and each value on the way to those that are behind it.
 fn trail(flow: Flow, origin: Node) -> List<Shape> {
-  var reached = Set.of([Shape.other(origin)]), at = 0
-  while at < reached.size {
-    reached.extend(names_inside(flow, reached.key_at(at)))
-    at += 1
-  }
-
-  reached.keys()
+  graph.reachable([Shape.other(origin)], shape => names_inside(flow, shape)).keys()
 }
 
 fn names_inside(flow: Flow, shape: Shape) -> List<Shape> {

@@ -1,4 +1,5 @@
 // Works out whose code is behind a value that isn't followed, by tracing it back to its imports.
+import graph
 import ./flow { Flow, Node, Shape }
 import ./steps { Call, StepId }
 
@@ -51,10 +52,7 @@ fn traced(flow: Flow, values: [Shape]) -> Trace {
   var trace = Trace { flow }
 
   // The Bool says whether something has been looked up in the value, as opposed to calling it.
-  var reached = Set.of(values.map(shape => (shape, false))), at = 0
-  while at < reached.size {
-    (shape, is_looked_into) = reached.key_at(at)
-    at += 1
+  _ = graph.reachable(values.map(shape => (shape, false)), ((shape, is_looked_into)) => {
     sources: List<Shape> = match shape {
       :class(class) | :object(class, _) => flow.bases_of(class)
       :collection(made) => flow.items(made)
@@ -65,8 +63,8 @@ fn traced(flow: Flow, values: [Shape]) -> Trace {
     }
 
     is_lookup = is_looked_into or (shape is :other(made) and looks_into(flow, made))
-    reached.extend(sources.map(source => (source, is_lookup)))
-  }
+    sources.map(source => (source, is_lookup))
+  })
 
   trace
 }

@@ -1,5 +1,6 @@
 // Finds the readers of the client's file that split at neither header's separator. Their rows don't
 // have the header's columns.
+import graph
 import ./concern { Concern }
 import ./flow { Flow, Node, Shape }
 import ./header { Header }
@@ -87,20 +88,20 @@ fn Dialects.name_of(self, registration: Format) -> Text? {
 // The delimiter of a dialect's class or object, or of the first class that it inherits one from.
 fn Dialects.of_class(self, dialect: Shape) -> Char? {
   if @are_altered { return none }
-  var lineage = Set.of([dialect]), at = 0
-  while at < lineage.size {
-    match lineage.key_at(at) {
+  lineage = graph.reachable([dialect], shape => {
+    if shape is :class(scope) | :object(scope, _) { @flow.bases_of(scope) } else { [] }
+  })
+
+  for shape in lineage {
+    match shape {
       :class(scope) | :object(scope, _) => {
         own = @flow.variable(Variable { scope, name: "delimiter" })
         if not own.is_empty() { return @character(own) }
-        lineage.extend(@flow.bases_of(scope))
       }
       :other(made) if @flow.step(made.step).op is :imported(name, _) | :attribute(_, name) =>
         return standard_separator(recipients.last_part(name))
       else => return none
     }
-
-    at += 1
   }
 
   none

@@ -1,3 +1,5 @@
+import graph
+
 test "scripts are read in their own encoding, with any line endings" {
   expect Python.check("") is none
   expect Python.check("\u{feff}x = '£'\r\nif x:\r  pass") is none
@@ -19,21 +21,17 @@ fn positions(source: Str) -> List<Int> {
   steps = Python.lower([Script { name: "a.py", source: source.bytes }], [], false).steps
   last = steps.last_where(step => step.op is :index(_, _)) else panic("there's a subscript")
   :index(_, position) = last.op else panic("it's a subscript")
-  var seen = Set.of([position]), numbers = List<Int>(), at = 0
-  while at < seen.size {
-    match steps[seen.key_at(at)].op {
-      :number(number) => numbers.push(number.value)
-      :either(choices) => seen.extend(choices)
-      :load(variable) => for step in steps {
-        if step.op is :store(stored, value) and stored == variable { seen.add(value) }
-      }
-      else => {}
-    }
+  sources = graph.reachable([position], id => match steps[id].op {
+    :either(choices) => choices
+    :load(variable) => steps.filter_map(step => {
+      if step.op is :store(stored, value) and stored == variable { value } else { none }
+    })
+    else => []
+  })
 
-    at += 1
-  }
-
-  numbers.sorted()
+  sources
+    .filter_map(id => if steps[id].op is :number(number) { number.value } else { none })
+    .sorted()
 }
 
 test positions {

@@ -1,5 +1,6 @@
 // A line whose first or last cell is empty loses that cell if its separator is trimmed off, and the
 // others shift. This finds where that's a new risk, since another column is now at that end.
+import graph
 import ./concern { Concern }
 import ./flow { Ends, Flow, Node }
 import ./header { Header }
@@ -50,18 +51,18 @@ fn trimmed_splits(flow: Flow, table: Reading, separator: Char) -> List<(StepId, 
 
 // Goes back through the methods that gave some text, where that text isn't followed.
 fn trimmed_unseen(flow: Flow, node: Node, text: StepId, separator: Char) -> Ends {
-  var reached = Set.of(flow.operand(node, text)), ends = Ends {}, at = 0
-  while at < reached.size {
-    match reached.key_at(at) {
+  texts = graph.reachable(flow.operand(node, text), shape => match shape {
+    :other(made) if flow.step(made.step).op is :method(_, call) => flow.operand(made, call.callee)
+    else => []
+  })
+
+  var ends = Ends {}
+  for shape in texts {
+    match shape {
       :line(_, extent) if separator == '\t' => ends = ends.with_those_of(extent.stripped)
-      :other(made) if flow.step(made.step).op is :method(_, call) => {
-        ends = ends.with_those_of(flow.ends_losing(made, separator))
-        reached.extend(flow.operand(made, call.callee))
-      }
+      :other(made) => ends = ends.with_those_of(flow.ends_losing(made, separator))
       else => {}
     }
-
-    at += 1
   }
 
   ends

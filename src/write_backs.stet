@@ -1,5 +1,6 @@
 // Finds what the scripts write back to the client's file. It's read again with the new layout, so
 // it has to keep that.
+import graph
 import ./flow { Flow, Node, Shape }
 import ./handovers
 import ./inputs { Inputs, Reading }
@@ -85,14 +86,12 @@ fn is_read_back(flow: Flow, shape: Shape, client: Inputs, raw_uses: Set<Reading>
 fn gone_into(flow: Flow, nodes: [Node]) -> List<Shape> {
   if nodes.is_empty() { return [] }
   stowed = handovers.stowed(flow)
-  var reached = Set.of(nodes.map(node => Shape.other(node))), at = 0
-  while at < reached.size {
-    shape = reached.key_at(at)
-    at += 1
-    reached.extend(flow.inside(shape) + (stowed.get(shape) else []))
-    is_read = shape is :row(made) and not inputs.origins(flow, made).is_empty()
-    if shape is :other(made) | :row(made) and not is_read { reached.extend(flow.ingredients(made)) }
-  }
+  reached = graph.reachable(nodes.map(node => Shape.other(node)), shape => {
+    held = flow.inside(shape) + (stowed.get(shape) else [])
+    :other(made) | :row(made) = shape else return held
+    is_read = shape is :row(_) and not inputs.origins(flow, made).is_empty()
+    if is_read { held } else { held + flow.ingredients(made) }
+  })
 
   reached.keys()
 }
