@@ -4,6 +4,7 @@ import ./concern { Concern }
 import ./flow { Flow, Node, Shape }
 import ./header { Header }
 import ./inputs { Inputs, Reading }
+import ./search
 import ./steps { Call, StepId }
 
 pub fn find(flow: Flow, before: Header, after: Header, client: Inputs) -> List<(StepId, Concern)> {
@@ -89,22 +90,18 @@ fn picked_by(flow: Flow, keys: [StepId]) -> Taking {
 
 // Whether a value may be text from an unknown source, and not just a cell that has been tidied.
 fn may_be_a_line(flow: Flow, node: Node, text: StepId) -> Bool {
-  var reached = Set.of(flow.operand(node, text)), at = 0
-  while at < reached.size {
-    shape = reached.key_at(at)
-    at += 1
-    :other(made) = shape else continue
-    match flow.step(made.step).op {
-      :text(_) => {}
-      :method(_, call) => reached.extend(flow.operand(made, call.callee))
-      :index(source, _) | :item(source) | :cell(source) | :dict_value(source) =>
-        reached.extend(flow.operand(made, source))
-      :part(part) => reached.extend(flow.operand(made, part.source))
-      else => return true
+  search.finds(flow.operand(node, text), shape => {
+    :other(made) = shape else return :dead_end
+    source = match flow.step(made.step).op {
+      :text(_) => return :dead_end
+      :method(_, call) => call.callee
+      :index(base, _) | :item(base) | :cell(base) | :dict_value(base) => base
+      :part(part) => part.source
+      else => return :found
     }
-  }
 
-  false
+    :on_to(flow.operand(made, source))
+  })
 }
 
 // The scripts that pick things by position, though no table's rows were found in them.

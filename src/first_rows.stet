@@ -2,6 +2,7 @@
 // its rows or lines.
 import ./flow { Flow, Node, Shape }
 import ./inputs { Inputs }
+import ./search
 import ./steps { Slicing, StepId }
 
 // In `marked`, these rows are told apart from the rest of their table's.
@@ -74,19 +75,12 @@ fn reads_lone_lines(flow: Flow, reader: Node) -> Bool {
 
 // Whether an operand may begin where its file does. One that's been filtered still may.
 fn Picker.may_start_at_top(self, node: Node, source: StepId) -> Bool {
-  var reached = Set.of(@unless_cut(node, source)), at = 0
-  while at < reached.size {
-    match reached.key_at(at) {
-      :file(_, _) => return true
-      :other(made) => if @flow.step(made.step).op is not :item(_) { return true }
-      :collection(made) => reached.extend(@beginnings(made) else return true)
-      else => {}
-    }
-
-    at += 1
-  }
-
-  false
+  search.finds(@unless_cut(node, source), shape => match shape {
+    :file(_, _) => :found
+    :other(made) if @flow.step(made.step).op is not :item(_) => :found
+    :collection(made) => :on_to(@beginnings(made) else return :found)
+    else => :dead_end
+  })
 }
 
 // The values that a collection begins as. Returns none if that isn't known, as for one that's

@@ -2,6 +2,7 @@
 import graph
 import ./flow { Extent, Field, Flow, Node, Shape, unknowns_among }
 import ./nesting
+import ./search
 import ./steps { Call, StepId }
 
 // A literal, one argument or standard input, which is the same file wherever it's written.
@@ -144,23 +145,17 @@ pub fn picks(flow: Flow) -> Picks {
 
 // Whether an origin may stand for several files, by the time that it reaches a reader.
 pub fn varies(flow: Flow, origin: Node, reader: Node, picks: Picks) -> Bool {
-  var reached = Set.of([origin] + fields(flow, origin).flat_map(field => field.unknowns()))
-  var at = 0
-  while at < reached.size {
-    made = reached.key_at(at)
-    at += 1
-    if behind(flow, made) is [:other(name)] and is_fixed(flow, name) { continue }
-    if is_any_item(flow, made) and not is_picked_once(flow, made, reader, picks) { return true }
-    if not nesting.is_repeated(flow, made) { continue }
+  search.finds([origin] + fields(flow, origin).flat_map(field => field.unknowns()), made => {
+    if behind(flow, made) is [:other(name)] and is_fixed(flow, name) { return :dead_end }
+    if is_any_item(flow, made) and not is_picked_once(flow, made, reader, picks) { return :found }
+    if not nesting.is_repeated(flow, made) { return :dead_end }
 
     // Looking up a setting such as args.export gives the same path each time around a loop.
-    source = looked_up(flow, made) else return true
+    source = looked_up(flow, made) else return :found
     [:other(inner)] =
-      flow.operand(made, source).filter(shape => shape is not :nothing) else return true
-    reached.add(inner)
-  }
-
-  false
+      flow.operand(made, source).filter(shape => shape is not :nothing) else return :found
+    :on_to([inner])
+  })
 }
 
 fn looked_up(flow: Flow, node: Node) -> StepId? {

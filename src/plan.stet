@@ -18,6 +18,7 @@ import ./inputs { Inputs, Reading }
 import ./layout { Layout, Obstacle, name_at }
 import ./patch { Edit, Span }
 import ./raw_text
+import ./search
 import ./separators
 import ./slice_text { WholeText, Written }
 import ./slices { Bounds, Stride }

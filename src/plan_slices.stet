@@ -41,19 +41,14 @@ fn as_summable(flow: Flow, node: Node, slicing: Slicing) -> Slicing {
 
 // A row that --row names may be one.
 fn may_be_array(flow: Flow, shapes: [Shape]) -> Bool {
-  var rows = Set.of(shapes), at = 0
-  while at < rows.size {
-    shape = rows.key_at(at)
-    at += 1
-    :row(made) = shape else continue
+  search.finds(shapes, shape => {
+    :row(made) = shape else return :dead_end
     match flow.step(made.step).op {
-      :declared(_, _) => return true
-      :duplicate(original) => rows.extend(flow.operand(made, original))
-      else => {}
+      :declared(_, _) => :found
+      :duplicate(original) => :on_to(flow.operand(made, original))
+      else => :dead_end
     }
-  }
-
-  false
+  })
 }
 
 fn reach_of(bounds: Bounds?) -> Int? {
