@@ -2,13 +2,13 @@
 // followed. Their columns may not be the header's.
 import graph
 import ./flow { Flow, Node, Shape }
-import ./steps { StepId }
+import ./ingredients
 
 // Returns none if an origin's text is as it came. Otherwise returns the origins of any known files
 // that went into it.
 pub fn made_from(flow: Flow, origin: Node) -> List<Node>? {
   source = try flow.sources.get(origin.step)
-  parts = ingredients(flow, origin)
+  parts = gone_into(flow, origin)
   files = parts.filter_map(part => match part {
     :file(file, _) | :line(file, _) if file != origin => file
     else => none
@@ -21,27 +21,13 @@ pub fn made_from(flow: Flow, origin: Node) -> List<Node>? {
   if files.is_empty() and not is_put_together { none } else { files }
 }
 
-fn ingredients(flow: Flow, origin: Node) -> List<Shape> {
+// All that went into an origin's text, however many steps back.
+fn gone_into(flow: Flow, origin: Node) -> List<Shape> {
   reached = graph.reachable([Shape.other(origin)], shape => match shape {
-    :other(made) => flow.operands(made, operands(flow, made))
+    :other(made) => ingredients.of_lines(flow, made)
     :collection(made) => flow.items(made)
     else => []
   })
 
   reached.keys()[1..]
-}
-
-// A lookup by name has none, since a setting such as config["url"] isn't its file's text.
-fn operands(flow: Flow, node: Node) -> List<StepId> {
-  match flow.step(node.step).op {
-    :index(_, key) if flow.step(key).op is :text(_) => []
-    :method("get", _) => []
-    :opaque(parts) | :bundle(parts) => parts
-    :join(left, right) | :grow(left, right) => [left, right]
-    :index(base, _) | :item(base) | :cell(base) | :as_path(base) => [base]
-    :slice(slicing) => [slicing.base]
-    :part(part) => [part.source]
-    :call(call) | :method(_, call) => [call.callee] + call.arguments.map(argument => argument.value)
-    else => []
-  }
 }

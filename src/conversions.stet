@@ -2,6 +2,7 @@
 // columns, that row has the old layout, which its uses have to be able to take.
 import graph
 import ./flow { Flow, Node, numbers_among, unknowns_among }
+import ./ingredients
 import ./steps { StepId }
 
 // Returns the rows that have to keep the new layout, and those that they're made from. Each is read
@@ -57,5 +58,5 @@ fn layout_use(op: steps.Op) -> (List<StepId>, List<StepId>)? {
 }
 
 fn originals(flow: Flow, row: Node) -> List<Node> {
-  flow.ingredients(row).filter_map(shape => if shape is :row(made) { made } else { none })
+  ingredients.of_value(flow, row).filter_map(shape => if shape is :row(made) { made } else { none })
 }

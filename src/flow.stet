@@ -424,24 +424,6 @@ pub fn Flow.inside(self, shape: Shape) -> List<Shape> {
   }
 }
 
-// The values that a node works out its own from.
-pub fn Flow.ingredients(self, made: Node) -> List<Shape> {
-  operands: List<StepId> = match @step(made.step).op {
-    :parameter(_) | :extras => return @unseen_arguments(made)
-    :opaque(parts) | :bundle(parts) => parts
-    :call(call) | :method(_, call) => [call.callee] + call.values()
-    :join(left, right) | :grow(left, right) | :map(left, right) => [left, right]
-    :item(source) | :cell(source) | :dict_value(source) | :index(source, _) => [source]
-    :attribute(source, _) | :duplicate(source) | :as_path(source) => [source]
-    :slice(slicing) => [slicing.base]
-    :unpack(pattern) => [pattern.source]
-    :part(part) => [part.source]
-    else => []
-  }
-
-  @operands(made, operands)
-}
-
 fn Flow.can_change(self, holder: Shape) -> Bool {
   holder is :module(_) | :class(_) | :object(_, _)
     or (holder is :collection(made) and @kind_of(made) is not :tuple)

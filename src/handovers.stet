@@ -3,6 +3,7 @@
 import graph
 import ./concern { Concern }
 import ./flow { Flow, Node, Shape, unknowns_among }
+import ./ingredients
 import ./inputs { Inputs, Reading }
 import ./paths
 import ./raw_text
@@ -64,7 +65,11 @@ pub fn Search.of(flow: Flow, client: Inputs) -> Search {
 pub fn Search.within(self, shapes: [Shape], is_command: Bool) -> List<Shape> {
   reached = graph.reachable(shapes, shape => {
     held = @contents(shape)
-    if is_command and shape is :other(made) { held + pieces(@flow, made) } else { held }
+    if is_command and shape is :other(made) {
+      held + ingredients.of_command(@flow, made)
+    } else {
+      held
+    }
   })
 
   reached.keys()
@@ -129,27 +134,6 @@ fn last_position(flow: Flow, client: Inputs) -> Int? {
 fn literal(flow: Flow, node: Node, step: StepId) -> Int? {
   [:number(site)] = flow.operand(node, step) else return none
   if flow.step(site).op is :number(number) { number.value } else { none }
-}
-
-// The values that some text is put together from.
-fn pieces(flow: Flow, made: Node) -> List<Shape> {
-  match flow.step(made.step).op {
-    :opaque(operands) => flow.operands(made, operands)
-    :join(left, right) | :grow(left, right) => flow.operands(made, [left, right])
-    :as_path(name) => flow.operand(made, name)
-    :call(call) | :method(_, call) if keeps_its_text(flow, made) =>
-      flow.operands(made, [call.callee] + call.values())
-    else => []
-  }
-}
-
-// A lookup gives just one of several things, and the others give other files' paths. A program's
-// output isn't its command.
-fn keeps_its_text(flow: Flow, call: Node) -> Bool {
-  name = recipients.called_name(flow, call)
-  not name.starts_with("get")
-    and name is not "pop" | "dirname" | "with_name" | "with_suffix"
-    and recipients.of(flow, [:other(call)]) is not :program
 }
 
 // What's put into each value after it's made, and what each object is made from.

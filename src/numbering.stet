@@ -2,6 +2,7 @@
 // the real row.
 import graph
 import ./flow { Flow, Node, Shape, unknowns_among }
+import ./ingredients
 import ./recipients
 
 // Returns the nodes that make or take the cells that are numbered or searched.
@@ -29,7 +30,7 @@ pub fn find(flow: Flow) -> Set<Node> {
 fn ordered_by(flow: Flow, shape: Shape) -> List<Shape> {
   :other(made) | :row(made) = shape else return []
   keeps_order = shape is :row(_) or flow.step(made.step).op is :item(_) | :cell(_)
-  flow.ingredients(made).filter(part => {
+  ingredients.of_value(flow, made).filter(part => {
     if part is :row(_) { keeps_order } else { part is :other(_) and shape is :other(_) }
   })
 }

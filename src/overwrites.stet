@@ -3,6 +3,7 @@
 import ./concern { Concern }
 import ./flow { Flow, Node, Shape, unknowns_among }
 import ./handovers { Search }
+import ./ingredients
 import ./inputs { Inputs, Reading }
 import ./invocations { Invocation }
 import ./paths
@@ -143,7 +144,7 @@ fn tables_by_path(flow: Flow, client: Inputs) -> Map<Node, List<Reading>> {
     }
 
     for made in loaded.flat_map(value => recipients.made_through(flow, value)) {
-      files = flow.ingredients(made)
+      files = ingredients.of_value(flow, made)
         .filter_map(part => if part is :file(path, _) | :line(path, _) { path } else { none })
       for path in unknowns_among(flow.given_at(made)) + files {
         tables.get_or_insert(path, []).push(table)

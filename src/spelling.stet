@@ -1,5 +1,6 @@
 // Recognizes a path that's written out again, in the same words.
 import ./flow { Flow, Node, Shape }
+import ./ingredients
 import ./paths
 import ./steps { Python, StepId }
 
@@ -88,7 +89,7 @@ fn Speller.are_given_the_same(
 ) -> Bool {
   if a.step != b.step or a == b or not compared.add((a, b)) { return true }
   flow = @flow
-  pieces(flow, a.step).all(piece => {
+  ingredients.of_path(flow, a.step).all(piece => {
     seconds = flow.operand(b, piece)
     flow.operand(a, piece)
       .any(first => seconds.any(second => @are_alike(first, second, edit compared)))
@@ -113,16 +114,5 @@ fn Speller.are_alike(
       )
     }
     else => true
-  }
-}
-
-// The operands that a name is put together from.
-fn pieces(flow: Flow, id: StepId) -> List<StepId> {
-  match flow.step(id).op {
-    :opaque(operands) | :bundle(operands) => operands
-    :join(left, right) | :grow(left, right) => [left, right]
-    :index(_, key) => [key]
-    :call(call) | :method(_, call) => [call.callee] + call.arguments.map(argument => argument.value)
-    else => []
   }
 }

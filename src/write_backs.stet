@@ -3,6 +3,7 @@
 import graph
 import ./flow { Flow, Node, Shape }
 import ./handovers
+import ./ingredients
 import ./inputs { Inputs, Reading }
 import ./raw_text
 import ./recipients
@@ -90,7 +91,7 @@ fn gone_into(flow: Flow, nodes: [Node]) -> List<Shape> {
     held = flow.inside(shape) + (stowed.get(shape) else [])
     :other(made) | :row(made) = shape else return held
     is_read = shape is :row(_) and not inputs.origins(flow, made).is_empty()
-    if is_read { held } else { held + flow.ingredients(made) }
+    if is_read { held } else { held + ingredients.of_value(flow, made) }
   })
 
   reached.keys()
