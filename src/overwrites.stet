@@ -1,8 +1,9 @@
 // Finds the calls that write over the client's file by its path. What they put there may be rows
 // that were rewritten to have just the old columns.
 import ./concern { Concern }
+import ./contents { Contents }
 import ./flow { Flow, Node, Shape, unknowns_among }
-import ./handovers { Search }
+import ./handovers
 import ./ingredients
 import ./inputs { Inputs, Reading }
 import ./invocations { Invocation }
@@ -29,10 +30,10 @@ pub fn find(flow: Flow, separator: Char, client: Inputs) -> List<(StepId, Concer
   }))
 
   if found.is_empty() { return [] }
-  search = Search.of(flow, client)
+  contents = Contents.of(flow, client)
   tables = tables_by_path(flow, client)
   targets = found.map(
-    each => targets_of(flow, client, search, each).flat_map(shape => origins(flow, client, shape))
+    each => targets_of(flow, client, contents, each).flat_map(shape => origins(flow, client, shape))
   )
   known = raw_text.client_paths(flow, client, tables, Set.of(targets.flatten()).keys())
   used = files_among(flow, raw_text.all_uses(flow, separator))
@@ -96,17 +97,17 @@ fn opening(flow: Flow, mode: Node) -> Kind? {
   if letters.has('w') { :emptying } else if letters.has('+') { :updating } else { none }
 }
 
-fn targets_of(flow: Flow, client: Inputs, search: Search, overwrite: Overwrite) -> List<Shape> {
+fn targets_of(flow: Flow, client: Inputs, contents: Contents, overwrite: Overwrite) -> List<Shape> {
   given = overwrite.call.argument(overwrite.position, path_names)
   unplaced = if given.is_empty() { overwrite.call.rest } else { [] }
   if overwrite.kind is not :in_place {
     lists = given.filter(shape => shape is :collection(_))
-    return given + search.within(lists + unplaced, is_command: false)
+    return given + contents.within(lists + unplaced, is_command: false)
   }
 
   implied = if given.is_empty() { script_arguments(flow, client) } else { [] }
   opened = flow.operand(overwrite.node, overwrite.node.step)
-  search.within(given + unplaced + opened, is_command: false) + implied
+  contents.within(given + unplaced + opened, is_command: false) + implied
 }
 
 // sys.argv, if the client's path is taken from it. fileinput opens those if it's given no paths.

@@ -1,8 +1,8 @@
 // Finds what the scripts write back to the client's file. It's read again with the new layout, so
 // it has to keep that.
 import graph
+import ./contents
 import ./flow { Flow, Node, Shape }
-import ./handovers
 import ./ingredients
 import ./inputs { Inputs, Reading }
 import ./raw_text
@@ -86,7 +86,7 @@ fn is_read_back(flow: Flow, shape: Shape, client: Inputs, raw_uses: Set<Reading>
 // These nodes' values, and all that they're made from, as far back as the rows that were read.
 fn gone_into(flow: Flow, nodes: [Node]) -> List<Shape> {
   if nodes.is_empty() { return [] }
-  stowed = handovers.stowed(flow)
+  stowed = contents.stowed(flow)
   reached = graph.reachable(nodes.map(node => Shape.other(node)), shape => {
     held = flow.inside(shape) + (stowed.get(shape) else [])
     :other(made) | :row(made) = shape else return held
