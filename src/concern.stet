@@ -10,9 +10,11 @@ pub type Concern =
   | new_length(Size, Size)
   | new_separator(Char, Char)
   | wrong_separator(Char, Char)  // The reader's, and the file's.
-  | new_ending(Text, Text)       // The old last column, and the new one.
-  | trimmed_away(Text)           // The column that's now at that end of the line.
-  | raw_text
+  | new_ending(Text, Text)  // The old last column, and the new one.
+  | trimmed_away(Text)  // The column that's now at that end of the line.
+  | raw_text  // The client's file or lines are used as something other than its table.
+  | handover  // Its path goes to outside code, or to another program.
+  | overwrite  // A call replaces it.
   | lost_at(Text)
   | names_removed
   | renamed_fields(List<Text>)  // The old names of the renamed columns.
@@ -50,7 +52,8 @@ pub fn Concern.message(self) -> Text {
     :unknown_argument(function) =>
       "this may be a row, but nothing in these scripts calls {function}. If so, name it with --row"
     :unused_position(name) => "isn't used, but may be the position of \"{name}\""
-    :raw_text => "uses the client's file or lines in a way that isn't followed"
+    :raw_text | :handover | :overwrite =>
+      "uses the client's file or lines in a way that isn't followed"
     :lost_at(place) => "it isn't known which column is where in this row, after {place}"
   }
 }

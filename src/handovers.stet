@@ -1,11 +1,10 @@
 // Finds where the client's path is handed to another program, or to code outside the scripts and
 // Python's library. That code may read the file by position.
+import ./client_paths
 import ./concern { Concern }
 import ./contents { Contents }
 import ./flow { Flow, Node, Shape, unknowns_among }
-import ./inputs { Inputs, Reading }
-import ./paths
-import ./raw_text
+import ./inputs { Inputs }
 import ./recipients
 import ./steps { StepId }
 
@@ -15,26 +14,15 @@ data Handover { node: Node, given: List<Shape>, is_command: Bool }
 pub fn find(flow: Flow, client: Inputs) -> List<(StepId, Concern)> {
   handovers = flow.nodes.filter_map(node => handover_at(flow, node))
   if handovers.is_empty() { return [] }
-  tables = tables_by_holder(flow, client)
   contents = Contents.of(flow, client)
   everything = contents.within(handovers.flat_map(each => copy each.given), is_command: true)
-  known = raw_text.client_paths(flow, client, tables, unknowns_among(everything))
+  known = client_paths.among(flow, client, unknowns_among(everything), :with_holders)
   handovers
     .filter(each => {
       found = unknowns_among(contents.within(each.given, each.is_command))
-      found.any(origin => known.has(flow, Reading { reader: each.node, origin }))
+      known.has_any(flow, each.node, found)
     })
-    .map(each => (each.node.step, Concern.raw_text))
-}
-
-// The tables of each origin, and of each value that the client's path is taken out of.
-pub fn tables_by_holder(flow: Flow, client: Inputs) -> Map<Node, List<Reading>> {
-  var tables = raw_text.tables_by_origin(flow, client)
-  for table in client.chosen {
-    for holder in paths.holders(flow, table.origin) { tables.get_or_insert(holder, []).push(table) }
-  }
-
-  tables
+    .map(each => (each.node.step, Concern.handover))
 }
 
 fn handover_at(flow: Flow, node: Node) -> Handover? {

@@ -1,10 +1,9 @@
 // Finds the calls that write over the client's file by its path. What they put there may be rows
 // that were rewritten to have just the old columns.
+import ./client_paths
 import ./concern { Concern }
 import ./contents { Contents }
 import ./flow { Flow, Node, Shape, unknowns_among }
-import ./handovers
-import ./ingredients
 import ./inputs { Inputs, Reading }
 import ./invocations { Invocation }
 import ./paths
@@ -31,18 +30,20 @@ pub fn find(flow: Flow, separator: Char, client: Inputs) -> List<(StepId, Concer
 
   if found.is_empty() { return [] }
   contents = Contents.of(flow, client)
-  tables = tables_by_path(flow, client)
-  targets = found.map(
-    each => targets_of(flow, client, contents, each).flat_map(shape => origins(flow, client, shape))
-  )
-  known = raw_text.client_paths(flow, client, tables, Set.of(targets.flatten()).keys())
+  targets = found.map(each => {
+    targets_of(flow, client, contents, each)
+      .flat_map(path => client_paths.origins_named_by(flow, client, path))
+  })
+
+  origins = Set.of(targets.flatten()).keys()
+  known = client_paths.among(flow, client, origins, :with_loader_arguments)
   used = files_among(flow, raw_text.all_uses(flow, separator))
   reported = files_among(flow, raw_text.find(flow, separator, client).keys())
   var concerns = List<(StepId, Concern)>()
   for at, each in found {
-    is_clients = targets[at].any(origin => known.has(flow, Reading { reader: each.node, origin }))
+    is_clients = known.has_any(flow, each.node, targets[at])
     if is_clients and not is_accounted_for(flow, each, used, reported) {
-      concerns.push((each.node.step, :raw_text))
+      concerns.push((each.node.step, :overwrite))
     }
   }
 
@@ -116,44 +117,6 @@ fn script_arguments(flow: Flow, client: Inputs) -> List<Shape> {
     .flat_map(table => paths.holders(flow, table.origin))
     .filter(holder => flow.quote(holder.step) is "sys.argv" | "argv")
     .map(holder => Shape.other(holder))
-}
-
-// The origins whose file a value may name.
-fn origins(flow: Flow, client: Inputs, path: Shape) -> List<Node> {
-  match path {
-    :file(origin, _) => [origin]
-
-    // A path that's read from another file has no origin until it's opened.
-    :line(list, _) => client.chosen.map(table => table.origin).filter(origin => {
-      paths.behind(flow, origin).any(name => name is :line(other, _) and other == list)
-    })
-    :other(made) if flow.step(made.step).op is :attribute(file, "name") => [made]
-      + flow.operand(made, file)
-        .filter_map(shape => if shape is :file(origin, _) { origin } else { none })
-    :other(made) => [made]
-    else => []
-  }
-}
-
-// Where unseen code loads the client's rows or lines, whatever it's given may be their path.
-fn tables_by_path(flow: Flow, client: Inputs) -> Map<Node, List<Reading>> {
-  var tables = handovers.tables_by_holder(flow, client)
-  for table in client.chosen {
-    loaded: List<Node> = match flow.step(table.origin.step).op {
-      :declared(_, given) => flow.unknowns(table.origin, given)
-      else => if flow.sources.has(table.origin.step) { [table.origin] } else { continue }
-    }
-
-    for made in loaded.flat_map(value => recipients.made_through(flow, value)) {
-      files = ingredients.of_value(flow, made)
-        .filter_map(part => if part is :file(path, _) | :line(path, _) { path } else { none })
-      for path in unknowns_among(flow.given_at(made)) + files {
-        tables.get_or_insert(path, []).push(table)
-      }
-    }
-  }
-
-  tables
 }
 
 // The origins of the open files that the scripts use in a way that isn't followed.

@@ -1,6 +1,7 @@
 // Finds what the scripts write back to the client's file. It's read again with the new layout, so
 // it has to keep that.
 import graph
+import ./client_paths
 import ./contents
 import ./flow { Flow, Node, Shape }
 import ./ingredients
@@ -53,7 +54,7 @@ fn path_writes(flow: Flow, client: Inputs) -> (List<Node>, List<Node>) {
   }
 
   origins = (texts + moves).map(use => use.origin)
-  known = raw_text.client_paths(flow, client, raw_text.tables_by_origin(flow, client), origins)
+  known = client_paths.among(flow, client, origins, :as_opened)
   (
     texts.filter(use => known.has(flow, use)).map(use => use.reader),
     moves.filter(use => known.has(flow, use)).map(use => use.reader),
