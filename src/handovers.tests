@@ -184,6 +184,8 @@ test is_reported {
   "sys.argv[1]", "os.system(legacy.sudo('cut ' + sys.argv[1]))"       => true
   "config['files']['acme']", "legacy.run(config)"                     => true
   "config['acme']", "os.system('sleep ' + config.getint('delay'))"    => false
+  "sys.argv[1]", "threading.Thread(None, target=legacy.post, args=sys.argv)" => true
+  "sys.argv[1]", "pool.submit(fn=legacy.post, path=sys.argv[1])"      => true
   "args.export", "legacy.run(args)"                                   => true
 }
 

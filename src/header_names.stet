@@ -5,7 +5,7 @@ import ./concern { Concern }
 import ./flow { Flow }
 import ./header { Header }
 import ./inputs { Inputs }
-import ./recipients
+import ./invocations
 import ./renames { Rename }
 import ./steps { StepId }
 
@@ -26,7 +26,7 @@ pub fn find(
         :names_removed
       :text(line) if spells(line, before) => :names_removed
       :call(call) | :method(_, call)
-        if recipients.called_name(flow, node) is "namedtuple" | "make_dataclass"
+        if invocations.called_name(flow, node) is "namedtuple" | "make_dataclass"
           and call.values()
             .flat_map(step => flow.rows(node, step))
             .any(row => clients_rows.has(row)) => :renamed_fields(old_names)

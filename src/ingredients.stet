@@ -1,6 +1,7 @@
 // Says which operands a value is made from. That depends on what's being traced, so there are four
 // answers. They all count what's `combined`, and differ in lookups and calls.
 import ./flow { Flow, Node, Shape }
+import ./invocations
 import ./recipients
 import ./steps { Call, Op, StepId }
 
@@ -81,7 +82,7 @@ fn callee_and_arguments(call: Call) -> List<StepId> {
 // get and pop are lookups, and the other names give other files' paths. A program's output isn't
 // its command.
 fn keeps_its_text(flow: Flow, call: Node) -> Bool {
-  name = recipients.called_name(flow, call)
+  name = invocations.called_name(flow, call)
   not name.starts_with("get")
     and name is not "pop" | "dirname" | "with_name" | "with_suffix"
     and recipients.of(flow, [:other(call)]) is not :program

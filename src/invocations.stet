@@ -1,6 +1,5 @@
 // Works out which unseen functions a call runs, and with what, however they're reached.
 import ./flow { Flow, Node, Shape }
-import ./recipients
 import ./steps { Call }
 
 // A method's receiver is its first argument. `rest` has those whose positions aren't known.
@@ -56,12 +55,12 @@ fn calling(
   callees.flat_map(callee => {
     :other(made) = callee else return []
     match flow.step(made.step).op {
-      :imported(name, _) => named(flow, recipients.last_part(name), arguments, partials)
+      :imported(name, _) => running(flow, last_part(name), arguments, partials)
       :attribute(holder, name) =>
         flow.operand(made, holder).flat_map(shape => of(flow, shape, name, arguments, partials))
       :call(call) | :method(_, call)
-        if recipients.called_name(flow, made) == "partial" and not partials.has(made) =>
-          named(flow, "partial", given(flow, made, call).then(arguments), partials + [made])
+        if called_name(flow, made) == "partial" and not partials.has(made) =>
+          running(flow, "partial", given(flow, made, call).then(arguments), partials + [made])
       else => []
     }
   })
@@ -83,11 +82,11 @@ fn of(
   arguments: Invocation,
   partials: [Node] = [],
 ) -> List<Invocation> {
-  if is_in_library(flow, holder) or recipients.function_position(name) is not none {
-    return named(flow, name, arguments, partials)
+  if is_in_library(flow, holder) or function_position(name) is not none {
+    return running(flow, name, arguments, partials)
   }
 
-  named(flow, name, Invocation { positional: [[holder]] }.then(arguments), partials)
+  running(flow, name, Invocation { positional: [[holder]] }.then(arguments), partials)
 }
 
 // Whether it's something such as shutil, urllib.request or pathlib.Path.
@@ -105,11 +104,21 @@ fn is_in_library(flow: Flow, holder: Shape) -> Bool {
   })
 }
 
+// These call the function that they're given at this position, or pass on a part of it.
+table function_position(name: Str) -> Size? {
+  "partial" or "cache" or "getattr" or "register" or "callback" or "to_thread" => 0
+  "submit" or "apply" or "apply_async" or "Thread" or "Process" => 0
+  "map" or "map_async" or "imap" or "imap_unordered" or "starmap" or "starmap_async" => 0
+  "Timer" or "run_in_executor" or "cast" => 1
+  else                                   => none
+}
+
+// They may be given it under one of these names instead.
 const function_names: List<Text> = ["target", "function", "func"]
 
 // One such as pool.submit goes on to call a function with the arguments that follow it.
-fn named(flow: Flow, name: Str, arguments: Invocation, partials: [Node]) -> List<Invocation> {
-  position = recipients.function_position(name) else return [Invocation { ..arguments, name }]
+fn running(flow: Flow, name: Str, arguments: Invocation, partials: [Node]) -> List<Invocation> {
+  position = function_position(name) else return [Invocation { ..arguments, name }]
   var passed_on = Invocation {
     positional: arguments.positional.slice(position + 1, arguments.positional.size) else [],
     named: arguments.named.filter(((key, _)) => not function_names.has(key)),
@@ -126,4 +135,33 @@ fn named(flow: Flow, name: Str, arguments: Invocation, partials: [Node]) -> List
   }
 
   calling(flow, arguments.argument(position, function_names), passed_on, partials)
+}
+
+// What a call such as pool.submit(post, path) may go on to run. `running` has to know where each
+// argument lands, so it takes the positional argument before a named one. This only has to find
+// whose code it is, so it takes a named one first, as in Thread(None, target=post), and otherwise
+// whatever is written at that position, as in submit(fn=post).
+pub fn passed_function(flow: Flow, node: Node, call: Call) -> List<Shape> {
+  position = function_position(called_name(flow, node)) else return []
+  argument = call.arguments.first_where(
+    each => each.name is some(name) and function_names.has(name)
+  )
+    else call.arguments.get(position)
+    else return []
+  flow.operand(node, argument.value)
+}
+
+// The name of the method or the imported function that a node calls, or else an empty text.
+pub fn called_name(flow: Flow, node: Node) -> Text {
+  match flow.step(node.step).op {
+    :method(name, _) => name
+    :call(call)
+      if flow.unknowns(node, call.callee) is [callee]
+        and flow.step(callee.step).op is :imported(name, _) | :attribute(_, name) => last_part(name)
+    else => ""
+  }
+}
+
+pub fn last_part(dotted_name: Str) -> Text {
+  dotted_name.split('.').last() else panic("a split has at least one part")
 }

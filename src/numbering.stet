@@ -3,7 +3,7 @@
 import graph
 import ./flow { Flow, Node, Shape, unknowns_among }
 import ./ingredients
-import ./recipients
+import ./invocations
 
 // Returns the nodes that make or take the cells that are numbered or searched.
 pub fn find(flow: Flow) -> Set<Node> {
@@ -48,7 +48,7 @@ fn cells_of(flow: Flow, values: [Shape]) -> List<Shape> {
         }
       })
       .filter(item => item is :other(_))
-    :other(made) if recipients.called_name(flow, made) == "zip_longest" => [value]
+    :other(made) if invocations.called_name(flow, made) == "zip_longest" => [value]
     :row(_) => [value]
     else => []
   })
@@ -62,5 +62,5 @@ fn is_counter(flow: Flow, made: Node) -> Bool {
     [made]
   }
 
-  sources.any(source => recipients.called_name(flow, source) is "range" | "count")
+  sources.any(source => invocations.called_name(flow, source) is "range" | "count")
 }

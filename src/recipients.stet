@@ -1,22 +1,14 @@
 // Works out whose code is behind a value that isn't followed, by tracing it back to its imports.
 import graph
 import ./flow { Flow, Node, Shape }
-import ./steps { Call, StepId }
+import ./invocations
+import ./steps { StepId }
 
 pub type Recipient =
   | standard  // Python's library, where it takes no interest in a file's columns
   | unknown   // such as the argument of a function that nothing calls
   | outside   // other code that may read a file by position
   | program   // another program
-
-// These call the function that they're given at this position, or pass on a part of it.
-pub table function_position(name: Str) -> Size? {
-  "partial" or "cache" or "getattr" or "register" or "callback" or "to_thread" => 0
-  "submit" or "apply" or "apply_async" or "Thread" or "Process" => 0
-  "map" or "map_async" or "imap" or "imap_unordered" or "starmap" or "starmap_async" => 0
-  "Timer" or "run_in_executor" or "cast" => 1
-  else                                   => none
-}
 
 fn standard_recipient(module: Str, name: Str) -> Recipient {
   match (module, name) {
@@ -80,7 +72,8 @@ fn looks_into(flow: Flow, node: Node) -> Bool {
 // What a call's result may hold: a new dict's arguments, or the results of the functions that it's
 // given, as for a property.
 pub fn passed_on(flow: Flow, node: Node) -> List<Shape> {
-  is_collection = called_name(flow, node) is "dict" | "OrderedDict" | "set" | "frozenset"
+  is_collection =
+    invocations.called_name(flow, node) is "dict" | "OrderedDict" | "set" | "frozenset"
   if is_collection { flow.given_at(node) } else { flow.results_for(node) }
 }
 
@@ -95,7 +88,7 @@ fn Trace.visit(edit self, made: Node) -> List<Shape> {
   if op is :attribute(_, name) | :method(name, _) { @names.add(name) }
   sources: List<StepId> = match op {
     :imported(name, libraries) => {
-      @names.add(last_part(name))
+      @names.add(invocations.last_part(name))
       for library in libraries {
         if library is :standard(module) { @modules.add(module) } else { @is_outside = true }
       }
@@ -106,8 +99,8 @@ fn Trace.visit(edit self, made: Node) -> List<Shape> {
       @is_unknown = true
       []
     }
-    :call(call) | :method(_, call) =>
-      return (flow.callees.get(made)?.keys() else []) + passed_function(flow, made, call)
+    :call(call) | :method(_, call) => return (flow.callees.get(made)?.keys() else [])
+      + invocations.passed_function(flow, made, call)
     :opaque(operands) | :bundle(operands) => operands
     :join(left, right) | :grow(left, right) => [left, right]
     :attribute(source, _) | :inherited(_, source, _) | :index(source, _) => [source]
@@ -125,28 +118,4 @@ fn Trace.recipient(self) -> Recipient {
   if found.has(:program) { return :program }
   if @is_outside or found.has(:outside) { return :outside }
   if @is_unknown { :unknown } else { :standard }
-}
-
-// What a call such as pool.submit(post, path) goes on to run.
-fn passed_function(flow: Flow, node: Node, call: Call) -> List<Shape> {
-  position = function_position(called_name(flow, node)) else return []
-  argument = call.arguments.first_where(each => each.name is some("target" | "function" | "func"))
-    else call.arguments.get(position)
-    else return []
-  flow.operand(node, argument.value)
-}
-
-// The name of the method or the imported function that a node calls, or else an empty text.
-pub fn called_name(flow: Flow, node: Node) -> Text {
-  match flow.step(node.step).op {
-    :method(name, _) => name
-    :call(call)
-      if flow.unknowns(node, call.callee) is [callee]
-        and flow.step(callee.step).op is :imported(name, _) | :attribute(_, name) => last_part(name)
-    else => ""
-  }
-}
-
-pub fn last_part(dotted_name: Str) -> Text {
-  dotted_name.split('.').last() else panic("a split has at least one part")
 }

@@ -5,7 +5,7 @@ import ./concern { Concern }
 import ./flow { Flow, Node, Shape }
 import ./header { Header }
 import ./inputs { Inputs }
-import ./recipients
+import ./invocations
 import ./steps { Call, StepId, Variable }
 
 // A call of csv.reader or csv.register_dialect. Each takes a dialect second, and a delimiter by
@@ -41,7 +41,7 @@ fn Dialects.of(flow: Flow) -> Dialects {
   var found = Dialects { flow }
   for node in flow.nodes {
     match flow.step(node.step).op {
-      :call(call) | :method(_, call) if recipients.called_name(flow, node) == "register_dialect" =>
+      :call(call) | :method(_, call) if invocations.called_name(flow, node) == "register_dialect" =>
         found.registered.push(Format { node, call })
       :index(holder, _) | :attribute(holder, _) | :method("get", Call { callee: holder, .. })
         if flow.operand(node, holder).any(shape => flow.is_exposed(shape)) =>
@@ -99,7 +99,7 @@ fn Dialects.of_class(self, dialect: Shape) -> Char? {
         if not own.is_empty() { return @character(own) }
       }
       :other(made) if @flow.step(made.step).op is :imported(name, _) | :attribute(_, name) =>
-        return standard_separator(recipients.last_part(name))
+        return standard_separator(invocations.last_part(name))
       else => return none
     }
   }

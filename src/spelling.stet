@@ -1,6 +1,7 @@
 // Recognizes a path that's written out again, in the same words.
 import ./flow { Flow, Node, Shape }
 import ./ingredients
+import ./invocations
 import ./paths
 import ./steps { Python, StepId }
 
@@ -52,8 +53,7 @@ fn Speller.spellings_of_name(edit self, made: Node) -> List<Spelling> {
         .map(source => Spelling { words: @words(source.step), made: source })
       if not lists.is_empty() { return lists }
     }
-    :imported(name, _) =>
-      all_words.push(name.split('.').last() else panic("a split has at least one part"))
+    :imported(name, _) => all_words.push(invocations.last_part(name))
 
     // The arguments may be under another name, as after `from sys import argv`.
     :index(base, position) => if flow.step(position).op is :number(number)

@@ -3,6 +3,7 @@
 import ./conversions
 import ./flow { Flow, Node, Shape, unknowns_among }
 import ./inputs { Inputs, Reading }
+import ./invocations
 import ./numbering
 import ./recipients
 import ./steps { Operand, StepId, WholeUse }
@@ -107,7 +108,7 @@ pub fn Survey.access(self, node: Node, use: WholeUse) -> Access? {
 // The name of what a node calls, if that can only be in the standard library.
 fn standard_name(flow: Flow, node: Node) -> Text? {
   :call(call) | :method(_, call) = flow.step(node.step).op else panic("the use is a call")
-  name = recipients.called_name(flow, node)
+  name = invocations.called_name(flow, node)
   unseen = flow.callees.get(node)
   is_unseen = flow.operand(node, call.callee)
     .all(shape => shape is :nothing | :file(_, _) or unseen?.has(shape) == true)

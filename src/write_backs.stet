@@ -6,6 +6,7 @@ import ./contents
 import ./flow { Flow, Node, Shape }
 import ./ingredients
 import ./inputs { Inputs, Reading }
+import ./invocations
 import ./raw_text
 import ./recipients
 import ./steps { StepId }
@@ -18,7 +19,7 @@ pub fn find(flow: Flow, client: Inputs, raw_uses: Set<Reading>) -> Set<Node> {
     none
   }))
 
-  writes = flow.nodes.filter(node => is_write(recipients.called_name(flow, node)))
+  writes = flow.nodes.filter(node => is_write(invocations.called_name(flow, node)))
   (by_path, replacements) = path_writes(flow, client)
   direct = writes.filter(node => recipients.made_through(flow, node).any(made => outlets.has(made)))
   written = gone_into(flow, outlets.keys() + direct + by_path)
@@ -42,7 +43,7 @@ fn path_writes(flow: Flow, client: Inputs) -> (List<Node>, List<Node>) {
   var texts = List<Reading>(), moves = List<Reading>()
   for reader in flow.nodes {
     :call(call) | :method(_, call) = flow.step(reader.step).op else continue
-    match recipients.called_name(flow, reader) {
+    match invocations.called_name(flow, reader) {
       "write_text" | "write_bytes" => texts += readings(flow, reader, call.callee)
       "replace" | "rename" | "renames" | "move" | "copy" | "copy2" | "copyfile" => {
         target = call.arguments.last_where(each => each.name is none | some("dst" | "target"))
@@ -69,7 +70,7 @@ fn redirects_output(flow: Flow, node: Node, outlets: Set<Node>) -> Bool {
   match flow.step(node.step).op {
     :open(_, _) => flow.quote(node.step).contains("inplace")  // as fileinput has
     :set_attribute(_, "stdout", _) => outlets.has(node)
-    else => outlets.has(node) and recipients.called_name(flow, node) == "redirect_stdout"
+    else => outlets.has(node) and invocations.called_name(flow, node) == "redirect_stdout"
   }
 }
 
@@ -77,7 +78,7 @@ fn redirects_output(flow: Flow, node: Node, outlets: Set<Node>) -> Bool {
 fn is_read_back(flow: Flow, shape: Shape, client: Inputs, raw_uses: Set<Reading>) -> Bool {
   match shape {
     :other(made) =>
-      recipients.called_name(flow, made) is "StringIO" | "TemporaryFile" | "NamedTemporaryFile"
+      invocations.called_name(flow, made) is "StringIO" | "TemporaryFile" | "NamedTemporaryFile"
     :file(origin, _) | :line(origin, _) => not raw_uses.any(use => use.origin == origin)
       and not client.chosen.any(use => use.origin == origin)
     else => false
