@@ -3,31 +3,15 @@
 import ./client_paths
 import ./concern { Concern }
 import ./contents { Contents }
-import ./flow { Flow, Node, Shape, unknowns_among }
+import ./file_writes { Overwrite }
+import ./flow { Flow, Node, Shape }
 import ./inputs { Inputs, Reading }
-import ./invocations { Invocation }
 import ./paths
 import ./raw_text
-import ./recipients
 import ./steps { StepId }
 
-type Kind =
-  | replacing
-  | in_place  // It may be given a list of paths.
-  | emptying  // It opens the file, to write it anew.
-  | updating  // It opens the file, to read or write it.
-
-// `position` is that of the path, among the call's arguments.
-data Overwrite { node: Node, kind: Kind, call: Invocation, position: Size }
-
-const path_names: List<Text> = ["dst", "new", "target", "file", "files", "filename", "path"]
-
 pub fn find(flow: Flow, separator: Char, client: Inputs) -> List<(StepId, Concern)> {
-  found = flow.nodes.flat_map(node => invocations.at(flow, node).filter_map(call => {
-    (kind, position) = try (kind_of(flow, call) else outside_save(flow, node, call))
-    Overwrite { node, kind, call, position }
-  }))
-
+  found = flow.nodes.flat_map(node => file_writes.overwrites_at(flow, node))
   if found.is_empty() { return [] }
   contents = Contents.of(flow, client)
   targets = found.map(each => {
@@ -50,57 +34,9 @@ pub fn find(flow: Flow, separator: Char, client: Inputs) -> List<(StepId, Concer
   concerns
 }
 
-fn kind_of(flow: Flow, call: Invocation) -> (Kind, Size)? {
-  match call.name {
-    // A string's replace has a third, as do the methods of a server's connection.
-    "replace" | "rename" | "copy" if call.positional.size <= 2 => (:replacing, 1)
-    "renames" | "move" | "copy2" | "copyfile" | "link" | "symlink" | "urlretrieve" =>
-      (:replacing, 1)
-    "write_text" | "write_bytes" | "symlink_to" | "hardlink_to" | "truncate" => (:replacing, 0)
-    "input" | "FileInput" if call.argument(1, ["inplace"]).any(flag => may_be_true(flow, flag)) =>
-      (:in_place, 0)
-    "open" | "FileIO" | "GzipFile" | "BZ2File" | "LZMAFile" => {
-      kinds =
-        unknowns_among(call.argument(1, ["mode", "flags"])).filter_map(mode => opening(flow, mode))
-      (if kinds.has(:emptying) { Kind.emptying } else { try kinds.first() }, 0)
-    }
-    else => none
-  }
-}
-
-// As in workbook.save(path). Other outside calls are left to handovers.stet, which doesn't know the
-// path of rows that outside code loads.
-fn outside_save(flow: Flow, node: Node, call: Invocation) -> (Kind, Size)? {
-  if not ["save", "write", "to_"].any(verb => call.name.starts_with(verb))
-      or recipients.of(flow, [:other(node)]) is not :outside {
-    return none
-  }
-
-  (:replacing, if flow.step(node.step).op is :method(_, _) { 1 } else { 0 })
-}
-
-fn may_be_true(flow: Flow, flag: Shape) -> Bool {
-  match flag {
-    :nothing => false
-    :number(step) | :other(Node { step, .. }) => flow.quote(step) is not "0" | "False"
-    else => true
-  }
-}
-
-// What a mode or os.open's flags let a script do to the text that's in a file.
-fn opening(flow: Flow, mode: Node) -> Kind? {
-  :text(letters) = flow.step(mode.step).op else {
-    flags = flow.quote(mode.step)
-    return if flags.contains("O_WRONLY") or flags.contains("O_RDWR") { :emptying } else { none }
-  }
-
-  if not paths.is_mode(letters) { return none }
-  if letters.has('w') { :emptying } else if letters.has('+') { :updating } else { none }
-}
-
 fn targets_of(flow: Flow, client: Inputs, contents: Contents, overwrite: Overwrite) -> List<Shape> {
-  given = overwrite.call.argument(overwrite.position, path_names)
-  unplaced = if given.is_empty() { overwrite.call.rest } else { [] }
+  given = overwrite.path
+  unplaced = if given.is_empty() { overwrite.rest } else { [] }
   if overwrite.kind is not :in_place {
     lists = given.filter(shape => shape is :collection(_))
     return given + contents.within(lists + unplaced, is_command: false)

@@ -3,6 +3,7 @@
 import graph
 import ./client_paths
 import ./contents
+import ./file_writes
 import ./flow { Flow, Node, Shape }
 import ./ingredients
 import ./inputs { Inputs, Reading }
@@ -42,15 +43,9 @@ fn is_write(name: Str) -> Bool {
 fn path_writes(flow: Flow, client: Inputs) -> (List<Node>, List<Node>) {
   var texts = List<Reading>(), moves = List<Reading>()
   for reader in flow.nodes {
-    :call(call) | :method(_, call) = flow.step(reader.step).op else continue
-    match invocations.called_name(flow, reader) {
-      "write_text" | "write_bytes" => texts += readings(flow, reader, call.callee)
-      "replace" | "rename" | "renames" | "move" | "copy" | "copy2" | "copyfile" => {
-        target = call.arguments.last_where(each => each.name is none | some("dst" | "target"))
-          else continue
-        moves += readings(flow, reader, target.value)
-      }
-      else => {}
+    match file_writes.write_back_at(flow, reader) else continue {
+      :text(path) => texts += readings(flow, reader, path)
+      :other_file(path) => moves += readings(flow, reader, path)
     }
   }
 
@@ -68,7 +63,7 @@ fn readings(flow: Flow, reader: Node, path: StepId) -> List<Reading> {
 
 fn redirects_output(flow: Flow, node: Node, outlets: Set<Node>) -> Bool {
   match flow.step(node.step).op {
-    :open(_, _) => flow.quote(node.step).contains("inplace")  // as fileinput has
+    :open(_, _) => file_writes.mentions_inplace(flow, node)
     :set_attribute(_, "stdout", _) => outlets.has(node)
     else => outlets.has(node) and invocations.called_name(flow, node) == "redirect_stdout"
   }
