@@ -152,7 +152,8 @@ pub fn numbers_among(shapes: [Shape]) -> List<StepId> {
 // Whether a node is a call of len. What it gives isn't known, but its uses are recorded.
 pub fn Flow.is_length(self, node: Node) -> Bool { @step(node.step).op is :length(_) }
 
-// Whether an index is only stored to, as in columns["vat"] = 3.
+// Whether an index is only stored to, as in columns["vat"] = 3. The value is lowered before the
+// index, so the store comes next. With += the index is read too, and the sum comes in between.
 pub fn Flow.is_assigned_to(self, index: StepId) -> Bool {
   @program.steps.get(index + 1)?.op is some(:store_item(_, _, _))
 }

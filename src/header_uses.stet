@@ -87,9 +87,10 @@ fn picked(flow: Flow, node: Node, cells: Cells) -> List<Text>? {
   if plan.is_computed(flow, node) { return none }
 
   // In an open row, the positions are only known if one more cell wouldn't change them.
-  positions = plan.reached(flow, node, cells.names.size)
+  positions = plan.picked_positions(flow, node, cells.names.size)
   if cells.is_open
-      and (positions.is_empty() or positions != plan.reached(flow, node, cells.names.size + 1)) {
+      and (positions.is_empty()
+        or positions != plan.picked_positions(flow, node, cells.names.size + 1)) {
     return none
   }
 

@@ -24,6 +24,7 @@ test reports {
   "out.writerow(row + ['fee'])"                    => "out.writerow(row + ['fee']) name, vat"
   "for cell in row: pass"                          => "row name, vat"
   "len(row), bool(row); next(rows); row[1] = 'a'"  => ""
+  "row[1] += 'a'"                                  => "row[1] name"
   "row.append('fee'); row[0], row[1], row[-3]"     => "row[1] name; row[-3] name, vat"
   "def f(r): r[1]\nf(row)\nfor r in rows: f(r)"    => "r[1] name"
   "for r in rows: print(r, r[1])"                  => ""

@@ -6,6 +6,7 @@ part plan_tracks
 part plan_positions
 part plan_slices
 part plan_unpacking
+part plan_picks
 part plan_endings
 part plan_whole_rows
 part plan_lengths

@@ -4,9 +4,13 @@ part of plan
 
 fn Planner.check_ending(edit self, node: Node) {
   (some(was_last), some(is_last)) = (@before.names.last(), @after.names.last()) else return
-  if was_last == is_last or not @takes_ended_row(node) or is_trimmed(@flow, node.step) { return }
+  if was_last == is_last or not @takes_ended_row(node) or ignores_ending(@flow, node.step) {
+    return
+  }
+
   names = @before.names
-  if reached(@flow, node, names.size).any(at => names[at] == was_last or names[at] == is_last) {
+  if picked_positions(@flow, node, names.size)
+      .any(at => names[at] == was_last or names[at] == is_last) {
     @draft.report(node.step, :new_ending(was_last, is_last))
   }
 }
@@ -41,34 +45,12 @@ fn Planner.is_ended_row(self, shape: Shape) -> Bool {
     })
 }
 
-// The old positions that a use takes. A join or a copy takes them all, and one that's worked out
-// while the script runs is reported for that.
-pub fn reached(flow: Flow, node: Node, size: Size) -> List<Size> {
-  all = List.filled_by(size, at => Size(at))
-  match flow.step(node.step).op {
-    :index(_, position) => flow.operand(node, position).flat_map(shape => {
-      :number(site) = shape else return []
-      index = literal_at(flow, site).number.value
-      all.filter(at => at == index or at - size == index)
-    })
-    :slice(slicing) => (cut_of(flow, node, slicing) else return []).bounds().positions(size)
-    :unpack(pattern) => all.filter(at => unpacking.is_used(pattern.targets, at, size))
-    else => all
-  }
-}
-
-// Whether an index or a slice is worked out while the script runs.
-pub fn is_computed(flow: Flow, node: Node) -> Bool {
-  match flow.step(node.step).op {
-    :index(_, position) =>
-      flow.operand(node, position).any(shape => shape is not :number(_) | :nothing)
-    :slice(slicing) => cut_of(flow, node, slicing) is none
-    else => false
-  }
-}
-
 // Whether a cell is stripped or read as a number at once, or by the comprehension that takes it.
-fn is_trimmed(flow: Flow, cell: StepId) -> Bool {
+//
+// An operation's step follows its operands', so row[4].strip() and float(row[4]) come straight
+// after the cell. A later strip doesn't count, since the cell may be kept and used as it is. A
+// comprehension's body has all the steps between its `cell` and its `map`.
+fn ignores_ending(flow: Flow, cell: StepId) -> Bool {
   later = flow.program.steps[cell + 1..]
   count = if flow.step(cell).op is :cell(_) {
     later.find_where(step => step.op is :map(_, _)) else panic("a cell is part of a map")

@@ -2,6 +2,9 @@
 //
 // A step is one operation, and names the steps that give it its operands. Branches and loops
 // only leave a region: a name that may hold several values becomes an `either` of them.
+//
+// An operation's step is added as soon as its operands have been lowered. Flow.is_assigned_to and
+// plan_endings.stet rely on that order.
 import ./patch { Span }
 import ./slices { Stride }
 import ./unpacking { Target }

@@ -324,6 +324,7 @@ class Expressions(Emitter):
                 self.emit(Op.set_attribute(self.value(target.value), target.attr, step), target)
 
     def update_item(self, target, change):
+        """Flow.is_assigned_to tells = from += by whether `change` adds a step between the index and the store."""
         base, position = self.value(target.value), self.position(target)
         step = change(self.emit(Op.index(base, position), target))
         self.emit(Op.store_item(base, position, step), target)
