@@ -19,8 +19,8 @@ pub fn find(flow: Flow, client: Inputs) -> Headers? {
     starting_elsewhere: Set.of(order.starting_elsewhere),
   }
 
-  readers = client.chosen.map(table => table.reader)
-  clients_rows = flow.with_derived_rows(readers)
+  readers = client.readers()
+  clients_rows = client.rows(flow)
   takers = flow.nodes.filter(node => {
     source = picker.source_of_first(node) else return false
     flow.operand(node, node.step).any(shape => shape is :row(_) | :line(_, _))

@@ -17,9 +17,9 @@ pub fn find(
   client: Inputs,
 ) -> List<(StepId, Concern)> {
   if renamed.is_empty() { return [] }
-  old_names = before.names.filter(name => renamed.any(rename => rename.from == name))
+  old_names = renames.old_names(before, renamed)
   folded_names = Set.of(old_names.map(name => unicode.fold_full(name)))
-  clients_rows = flow.with_derived_rows(client.chosen.map(reading => reading.reader))
+  clients_rows = client.rows(flow)
   flow.nodes.filter_map(node => {
     reason: Concern = match flow.step(node.step).op {
       :text(name) if folded_names.has(unicode.fold_full(name)) and not after.names.has(name) =>

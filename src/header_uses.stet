@@ -31,13 +31,8 @@ pub fn find(
   if renamed.is_empty() { return [] }
   first_rows.Headers { marked, rows } = first_rows.find(flow, client) else return []
   headers = marked.with_copied_rows(rows)
-  old_names = before.names.filter(name => renamed.any(rename => rename.from == name))
-  var tracker = Tracker {
-    flow: marked,
-    before,
-    readers: Set.of(client.chosen.map(table => table.reader)),
-  }
-
+  old_names = renames.old_names(before, renamed)
+  var tracker = Tracker { flow: marked, before, readers: Set.of(client.readers()) }
   var names_read = Map<StepId, Set<Text>>()
   for node in marked.nodes {
     for row in marked.leaks.get(node)?.keys() else [] {

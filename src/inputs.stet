@@ -15,6 +15,12 @@ pub data Inputs {
   descriptions: List<Text> = [],
 }
 
+// The nodes that read the client's tables.
+pub fn Inputs.readers(self) -> List<Node> { @chosen.map(table => table.reader) }
+
+// The client's rows, and all that are made out of them.
+pub fn Inputs.rows(self, flow: Flow) -> Set<Node> { flow.with_derived_rows(@readers()) }
+
 data Table { reading: Reading, description: Text }
 
 // A step that reads a table, and the calls that lead to it.

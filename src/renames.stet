@@ -98,6 +98,11 @@ fn problem_with(rename: Rename, earlier: [Rename], before: Header, after: Header
   none
 }
 
+// The names that the renamed columns had, in the old header's order.
+pub fn old_names(before: Header, renames: [Rename]) -> List<Text> {
+  before.names.filter(name => renames.any(rename => rename.from == name))
+}
+
 // The new header, with each renamed column under its old name, so that it's followed like any
 // other.
 pub fn with_old_names(after: Header, renames: [Rename]) -> Header {

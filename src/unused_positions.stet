@@ -7,7 +7,7 @@ import ./inputs { Inputs }
 import ./steps { StepId }
 
 pub fn find(flow: Flow, before: Header, after: Header, client: Inputs) -> List<(StepId, Concern)> {
-  clients_rows = flow.with_derived_rows(client.chosen.map(reading => reading.reader))
+  clients_rows = client.rows(flow)
   var used = read_by_name(flow).union(read_by_key(flow)), clients_positions = Set<StepId>()
   for node in flow.nodes {
     (base, positions) = positions_at(flow, node) else continue
