@@ -104,8 +104,12 @@ fn may_be_a_line(flow: Flow, node: Node, text: StepId) -> Bool {
   })
 }
 
-// The scripts that pick things by position, though no table's rows were found in them.
-pub fn scripts_without_rows(flow: Flow) -> List<Size> {
+// The scripts to report as having no rows: those that pick things by position, though no table's
+// rows were found in them. If there are none and the run `is_silent`, with no table and no other
+// report, it's all of them. Nothing was checked then, which mustn't look as if all were well.
+pub fn unchecked_scripts(flow: Flow, is_silent: Bool) -> List<Size> {
+  claim if is_silent and not flow.scripts.is_empty() { not result.is_empty() }
+
   var with_positions = Set<Size>(), with_rows = Set<Size>()
   for node in flow.nodes {
     script = flow.script_of(node.step)
@@ -116,5 +120,10 @@ pub fn scripts_without_rows(flow: Flow) -> List<Size> {
     }
   }
 
-  with_positions.difference(with_rows).keys()
+  suspects = with_positions.difference(with_rows).keys()
+  if is_silent and suspects.is_empty() {
+    List.filled_by(flow.scripts.size, at => Size(at))
+  } else {
+    suspects
+  }
 }

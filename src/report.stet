@@ -1,7 +1,8 @@
 // Words the outcome for the user.
 import printf
 import ./inputs
-import ./update { Outcome, Remark }
+import ./remarks { Remark }
+import ./update { Outcome }
 
 pub fn text(outcome: Outcome) -> Text {
   // Every concern is in the report.

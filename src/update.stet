@@ -2,18 +2,20 @@
 // the user.
 import ./blind_spots
 import ./concern { Concern }
-import ./draft { Plan, Wish }
-import ./flow { Flow, one_line }
+import ./draft { Plan }
+import ./editing
+import ./flow { Flow }
 import ./handovers
 import ./header { Header }
 import ./header_names
 import ./header_uses
 import ./inputs
 import ./overwrites
-import ./patch { Edit, Span }
+import ./patch
 import ./plan
+import ./remarks { Remark }
 import ./renames { Rename }
-import ./steps { Python, Script, StepId }
+import ./steps { Script, StepId }
 import ./trimmed_lines
 import ./unused_positions
 
@@ -25,10 +27,6 @@ pub data Hints {
   whole_rows: Bool = false,
   renames: List<Rename> = [],
 }
-
-// Remarks sort in the order of the scripts' text.
-pub data Remark { script: Size, line: Size, offset: Size, text: Text }
-Remark is Ordered
 
 pub data Outcome {
   scripts: List<Script>,
@@ -100,165 +98,30 @@ fn carry_out(
   claim every number, script in result.scripts {
     script.name == flow.scripts[number].name
       and script.source
-        == patch.patched(flow.scripts[number].source, edits_in(flow, number, planned))
+        == patch.patched(flow.scripts[number].source, editing.edits_in(flow, number, planned))
   }
 
   // Every concern is listed at its own line.
   claim every (step, reason) in planned.concerns + unseen {
-    lists(result.concerns, concern_remark(flow, step, reason))
+    remarks.lists(result.concerns, remarks.of_concern(flow, step, reason))
   }
 
   claim result.client_files == old client_files
   claim if not flow.scripts.is_empty() { is_checked_or_reported(result) }
 
   var concerns =
-    (planned.concerns + unseen).map(((step, reason)) => concern_remark(flow, step, reason))
+    (planned.concerns + unseen).map(((step, reason)) => remarks.of_concern(flow, step, reason))
   for script, problem in flow.program.unreadable {
-    text = "Python can't read this script, so none of it was checked: {problem.reason}"
-    concerns.push(Remark { script, line: problem.line, offset: 0, text })
+    concerns.push(remarks.of_unreadable(script, problem))
   }
 
-  concerns += blind_spots.scripts_without_rows(flow).map(script => no_rows_remark(script))
-
-  // With no table, nothing was checked, which mustn't look as if all were well.
-  if client_files.is_empty() and concerns.is_empty() {
-    concerns = List.filled_by(flow.scripts.size, script => no_rows_remark(script))
-  }
-
+  is_silent = client_files.is_empty() and concerns.is_empty()
+  concerns += blind_spots.unchecked_scripts(flow, is_silent)
+    .map(script => remarks.of_no_rows(script))
   Outcome {
-    scripts: edited_scripts(flow, planned),
+    scripts: editing.edited_scripts(flow, planned),
     client_files,
-    changes: change_remarks(flow, planned.changes),
-    concerns: without_repeats(concerns.sorted()),
+    changes: remarks.of_changes(flow, planned.changes),
+    concerns: remarks.without_repeats(concerns.sorted()),
   }
-}
-
-fn edited_scripts(flow: Flow, planned: Plan) -> List<Script> {
-  var scripts = List<Script>()
-  for number, script in flow.scripts {
-    scripts.push(edited(script, edits_in(flow, number, planned)))
-  }
-
-  scripts
-}
-
-fn edits_in(flow: Flow, script: Size, planned: Plan) -> List<Edit> {
-  // Each edit that a use asked for is made in its own script.
-  claim every wish in planned.asked {
-    if flow.script_of(wish.site) == script {
-      every each in wish.edits { result.has(each) }
-    }
-  }
-
-  // Each edit is for a site whose uses all asked for it.
-  claim every each in result {
-    any wish in planned.asked {
-      flow.script_of(wish.site) == script
-        and wish.edits.has(each)
-        and every other in planned.asked { other.site != wish.site or other.edits == wish.edits }
-    }
-  }
-
-  var edits = List<Edit>()
-  for at, change in planned.changes {
-    invariant every done in planned.changes[..at] {
-      if flow.script_of(done.site) == script {
-        every each in done.edits { edits.has(each) }
-      }
-    }
-
-    invariant every each in edits {
-      any done in planned.changes { flow.script_of(done.site) == script and done.edits.has(each) }
-    }
-
-    if flow.script_of(change.site) == script { edits.extend(change.edits) }
-  }
-
-  edits.sorted_by(each => each.span.start)
-}
-
-fn edited(script: Script, edits: [Edit]) -> Script {
-  claim result.name == script.name and result.source == patch.patched(script.source, edits)
-
-  source = patch.apply(script.source, edits)
-  if not edits.is_empty() and Python.check(source) is not none {
-    panic("an edit leaves a script as valid Python")
-  }
-
-  Script { name: script.name, source }
-}
-
-// Remarks that only differ in where they are on a line read the same.
-spec fn lists(remarks: [Remark], wanted: Remark) -> Bool {
-  any each in remarks {
-    each.script == wanted.script and each.line == wanted.line and each.text == wanted.text
-  }
-}
-
-fn without_repeats(take remarks: List<Remark>) -> List<Remark> {
-  claim every each in old remarks { lists(result, each) }
-
-  remarks.dedup_by(each => (each.script, each.line, copy each.text))
-  remarks
-}
-
-fn concern_remark(flow: Flow, step: StepId, reason: Concern) -> Remark {
-  claim result.script == flow.script_of(step) and result.line == flow.step(step).line
-  claim result.text.ends_with(reason.message())
-
-  remark(flow, step, "{flow.quote(step)}: {reason.message()}")
-}
-
-fn no_rows_remark(script: Size) -> Remark {
-  text = "no rows were found in this script. If a variable holds them, name it with --row"
-  Remark { script, line: 1, offset: 0, text }
-}
-
-fn remark(flow: Flow, id: StepId, take text: Text) -> Remark {
-  step = flow.step(id)
-  Remark { script: flow.script_of(id), line: step.line, offset: step.span.start, text }
-}
-
-// Lists each piece of code once, with all of the edits that are inside it.
-fn change_remarks(flow: Flow, changes: [Wish]) -> List<Remark> {
-  var remarks = List<Remark>()
-  for _, in_script in changes.group_by(change => flow.script_of(change.site)) {
-    placed = in_script
-      .flat_map(change => change.edits.map(each => (flow.step(change.site).span, each)))
-      .sorted_by(((_, each)) => each.span.start)
-
-    for span, alike in in_script.group_by(change => flow.step(shown_step(flow, change)).span) {
-      shown = shown_step(flow, alike[0])
-      now = one_line(patch.apply(flow.source(shown, span), edits_within(span, placed)))
-      remarks.push(remark(flow, shown, "{flow.quote(shown)} -> {now} ({purpose(alike)})"))
-    }
-  }
-
-  remarks.sorted()
-}
-
-// Shows the whole use if the edit is inside it, and otherwise just the constant that's edited.
-fn shown_step(flow: Flow, change: Wish) -> StepId {
-  is_inside = flow.script_of(change.use) == flow.script_of(change.site)
-    and flow.step(change.use).span.covers(flow.step(change.site).span)
-
-  if is_inside { change.use } else { change.site }
-}
-
-// Takes a script's edits in order, each with its site's span. Returns those of the sites inside
-// `span`, counted from its start.
-fn edits_within(span: Span, placed: [(Span, Edit)]) -> List<Edit> {
-  first = placed.partition_point(((_, each)) => each.span.start < span.start)
-  end = placed.partition_point(((_, each)) => each.span.start <= span.end)
-  placed[first..end].filter(((site, _)) => span.covers(site)).map(((_, each)) => Edit {
-    span: Span { start: each.span.start - span.start, end: each.span.end - span.start },
-    text: each.text,
-  })
-}
-
-// A slice's two bounds are one use, and itemgetter's positions are one each.
-fn purpose(changes: [Wish]) -> Text {
-  if changes[0].is_length { return "the row's length" }
-  by_use = changes.group_by(change => change.use).values()
-  concern.listed(by_use.flat_map(wishes => copy wishes[0].columns))
 }
