@@ -26,19 +26,15 @@ import os
 import pathlib
 import random
 import re
-import subprocess
 import sys
 import tempfile
 
+from renumbering import Fault, concerns_in, renumber, reported_lines, statements_at
 from running import run
 from scruffing import differs_only_in_positions, scruffy
-from writing import PATHS, Statement, Writer, headers
+from writing import PATHS, Statement, Writer, headers, some_renames
 
 SCRIPTS_PER_ROUND = 60
-
-
-class Fault(Exception):
-    pass
 
 
 class File:
@@ -64,9 +60,8 @@ class File:
                 raise Fault(f"more than positions changed when {before!r} became {after!r}")
         return pieces
 
-    def pieces_at(self, lines):
-        owners = [number for number, piece in enumerate(self.pieces) for _ in range(piece.count("\n") + 2)]
-        return {owners[line - 1 - self.head.count("\n")] for line in lines}
+    def reported(self, lines_by_name):
+        return statements_at(lines_by_name[self.name], self.pieces, self.head)
 
 
 def scruffed(statement, rng):
@@ -124,35 +119,6 @@ def compare(statements, edited, reported, old, new, tally):
             tally["probes compared"] += len(before[number].seen)
 
 
-def some_renames(rng, old, new):
-    """Returns a new name for one or more of the columns that each header has once, if there are any."""
-    kept = [name for name in old if old.count(name) == new.count(name) == 1]
-    return {name: f"new {name}" for name in rng.sample(kept, len(kept))[: rng.randint(1, len(old))]}
-
-
-def is_about_header(message):
-    """These files have no header, so their first row has to give the same even if it's reported as one."""
-    return "uses the header, which renames" in message
-
-
-def renumber(old, new, *arguments, renames={}):
-    new = [renames.get(name, name) for name in new]
-    options = [word for pair in renames.items() for word in ("--rename", "=".join(pair))]
-    command = [os.environ["PROGRAM"], "--old", ",".join(old), "--new", ",".join(new), *options, *arguments]
-    result = subprocess.run(command, capture_output=True, text=True)
-    check_listing(result.stdout)
-    return result
-
-
-def check_listing(report):
-    """Each edit has to be listed with text that's in the script saved in new/, apart from its spacing."""
-    changes = report.partition("Rewritten:\n")[2].partition("\n\n")[0]
-    for name, listed in re.findall(r"^  (\S+):\d+: .* -> (.*) \((?:\"|the row).*", changes, re.MULTILINE):
-        saved = pathlib.Path("new", name).read_bytes().decode(errors="replace")
-        if listed not in " ".join(saved.split()):
-            raise Fault(f"{name} is said to have {listed!r}, but was saved as\n{saved}")
-
-
 def play(seed, has_repeat, has_renames):
     rng, tally = random.Random(seed), collections.Counter()
     (old, new), paths, has_rates = headers(rng, has_repeat), PATHS[seed % len(PATHS)], seed % 2 == 1
@@ -172,20 +138,15 @@ def play(seed, has_repeat, has_renames):
     names = [file.name for _, *files in scripts for file in files]
     renames = some_renames(rng, old, new) if has_renames else {}
     result = renumber(old, new, *choice, "--out", "new", *names, renames=renames)
-    reported_lines = collections.defaultdict(set)
-    concerns = result.stdout.partition("Needs attention:\n")[2]
-    for name, line, message in re.findall(r"^  (\S+):(\d+): (.*)", concerns, re.MULTILINE):
-        if "nothing in these scripts calls get" not in message and not is_about_header(message):
-            reported_lines[name].add(int(line))
-    assert result.returncode == (1 if concerns else 0), (seed, result.stderr)
+    assert result.returncode == (1 if concerns_in(result.stdout) else 0), (seed, result.stderr)
+    lines = reported_lines(result.stdout, ignoring="nothing in these scripts calls get")
 
     for statements, script, tools in scripts:
         edited = [
             dataclasses.replace(statement, text=text, helper=helper)
             for statement, text, helper in zip(statements, script.edited_pieces(), tools.edited_pieces())
         ]
-        reported = script.pieces_at(reported_lines[script.name]) | tools.pieces_at(reported_lines[tools.name])
-        reported = with_callers_of_get(statements, reported)
+        reported = with_callers_of_get(statements, script.reported(lines) | tools.reported(lines))
         try:
             check_reports(statements, edited, reported, tally)
             compare(statements, edited, reported, old, new, tally)

@@ -18,10 +18,10 @@ import re
 import sys
 import tempfile
 
+from renumbering import Fault, renumber, reported_lines, statements_at
 from running import run
-from same_results import Fault, is_about_header, renumber, some_renames
 from scruffing import COMMENT, scruffy
-from writing import Statement, headers
+from writing import Statement, headers, some_renames
 
 SCRIPTS_PER_ROUND, STATEMENTS_PER_SCRIPT = 25, 8
 DIVIDER = "\n# next\n"
@@ -121,14 +121,11 @@ def edited(scripts, old, new, renames, *options):
         pathlib.Path(name).write_text(DIVIDER.join(statement.text for statement in script))
     result = renumber(old, new, *options, "--input", "client", "--out", "new", *names, renames=renames)
     assert result.returncode in (0, 1), result.stderr
-    concerns = re.findall(r"^  (\S+):(\d+): (.*)", result.stdout.partition("Needs attention:\n")[2], re.MULTILINE)
-    concerns = [concern for concern in concerns if not is_about_header(concern[2])]
+    lines = reported_lines(result.stdout, ignoring="names a column")
     for name, script in zip(names, scripts):
-        owners = [number for number, each in enumerate(script) for _ in range(each.text.count("\n") + 2)]
-        lines = [int(line) for at, line, message in concerns if at == name and "names a column" not in message]
         texts = pathlib.Path("new", name).read_text().split(DIVIDER)
         saved = [Statement(text, needs_report=each.needs_report) for text, each in zip(texts, script, strict=True)]
-        yield saved, {owners[line - 1] for line in lines}
+        yield saved, statements_at(lines[name], [each.text for each in script])
 
 
 def results(script, header):

@@ -1,4 +1,4 @@
-"""Writes the headers and scripts for same_results.py."""
+"""Writes the scripts for same_results.py, and the headers and renames for it and whole_rows.py."""
 import dataclasses
 import random
 import re
@@ -62,6 +62,12 @@ def headers(rng, has_repeat):
         header = rng.choice([old, new])
         header.insert(rng.randint(0, len(header)), rng.choice(old))
     return (old, new) if old != new else headers(rng, has_repeat)
+
+
+def some_renames(rng, old, new):
+    """Returns a new name for one or more of the columns that each header has once, if there are any."""
+    kept = [name for name in old if old.count(name) == new.count(name) == 1]
+    return {name: f"new {name}" for name in rng.sample(kept, len(kept))[: rng.randint(1, len(old))]}
 
 
 class Writer:
