@@ -196,6 +196,6 @@ Input and output:
 
 Beside the examples in the tests, test/same_results.py has Python run 3,300 generated scripts before and after, and compares the columns that each statement reads. They have helpers in a second script and uses of raw lines. Half have a second table, and a third have odd spacing and comments, which have to stay. For statements that only do what's followed, it requires exactly the right reports. For tangled ones, such as a row that's shifted in place, it only requires that nothing changes unreported, and that a fifth of the scripts have theirs edited with no report. Another 600 scripts are judged the same way with columns renamed.
 
-test/whole_programs.py does the same in real folders, for about 900 small programs that use classes, imports, decorators, settings, templates and other sources of lines. test/file_programs.py does it for 900 more, which write over the client's file, trim its lines, give a reader its separator or use a renamed header.
+test/row_routes.py does the same in real folders, for about 900 small programs that use classes, imports, decorators, settings, templates and other sources of lines. test/file_handling.py does it for 900 more, which write over the client's file, trim its lines, give a reader its separator or use a renamed header.
 
 test/whole_rows.py runs 6,000 statements that use whole rows, before and after `--whole-rows`, and again after a second change of layout. One that isn't reported has to give what it did, and one that is has to give either that or what it gives without the option. Another 1,200 are run with columns renamed.

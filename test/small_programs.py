@@ -1,22 +1,38 @@
-#!/usr/bin/env python3
-"""Has Python judge the built program, $PROGRAM, on the small programs that programs.py lists.
+"""Has Python judge the built program, $PROGRAM, on the small programs of row_routes.py and file_handling.py.
 
 Each is run in a real folder, before and after acme.csv changes its columns. What it prints of birch.csv has to stay
 the same, whatever is reported. So does what it prints of acme.csv, unless the scripts are left alone and reported.
 
-An optional argument names one family of programs.
+Either script's arguments, if it has any, name the families of programs to run.
 """
 import concurrent.futures
+import dataclasses
 import os
 import pathlib
 import subprocess
 import sys
 import tempfile
 
-from programs import FAMILIES, OLD
 from running import RATES, table
 
+OLD, GROWN = "abcde", "axbcdey"
 HEAD = "import csv, io, sys\nfrom pathlib import Path\n"
+
+
+@dataclasses.dataclass
+class Program:
+    main: str
+    is_followed: bool = False  # whether it has to be mended with no report
+    modules: dict[str, str] = dataclasses.field(default_factory=dict)
+    may_edit_and_report: bool = False  # whether the right column may still need a person
+    new: str = GROWN
+    arguments: tuple[str, ...] = ()
+    separator: str = ","
+    empty: str = ""  # the columns whose cells are empty
+    renamed: str = ""  # the columns whose names are now capitals. With any, the file starts with its header.
+
+    def __str__(self):
+        return "\n".join([self.main, *(f"# {name}\n{text}" for name, text in self.modules.items())])
 
 
 def printed(folder, script, header, program):
@@ -72,13 +88,10 @@ def fault_in(program):
             return f"{program}\n{fault}\n"
 
 
-def main(families):
-    programs = [program for name in sys.argv[1:] or families for program in families[name]()]
+def main(*families):
+    by_name = {family.__name__: family for family in families}
+    programs = [program for name in sys.argv[1:] or by_name for program in by_name[name]()]
     with concurrent.futures.ThreadPoolExecutor(max_workers=4) as pool:
         faults = list(filter(None, pool.map(fault_in, programs)))
     print(*faults, f"{len(faults)} of {len(programs)} programs went wrong", sep="\n")
     return 1 if faults else 0
-
-
-if __name__ == "__main__":
-    sys.exit(main(FAMILIES))
